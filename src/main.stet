@@ -4,6 +4,8 @@ import io
 import system
 import ./lines { Mistake }
 import ./log
+import ./replay
+import ./report
 
 // Explains why a home's devices changed.
 data Options {
@@ -27,7 +29,10 @@ fn load<T: Owned>(name: Str, path: Path?, parse: fn(Str) -> T fails Mistake) -> 
 
 fn run(options: Options) {
   events = load(options.log.text(), options.log.path(), log.parse)
-  Console.print("The log has {events.entries.size.with_noun("entry", "entries")}.")
+  history = replay.replay(events)
+  io.with_stdout(add => report.write(history, line => add("{line}\n"))) catch e {
+    fail Failure { exit_code: 3, message: "the report is incomplete: {e.text()}" }
+  }
 }
 
 fn main() -> u8 {

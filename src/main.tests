@@ -4,8 +4,17 @@ import server/scenarios { CommandResult, run_command }
 const home_log = """
   2027-01-08T07:00:00 state lamp off
   2027-01-08T07:01:00 sensor motion detected
-  2027-01-08T07:01:01 command lamp on
+  2027-01-08T07:01:01 command lamp on by Anna
   2027-01-08T07:01:03 state lamp on
+  """
+
+const home_report = """
+  1 change, 0 unexplained.
+
+  2027-01-08 07:01:03  lamp off -> on: Anna
+    07:01:01  Anna commanded lamp on (line 3)
+    07:01:03  lamp reported on, 2s after it was told to (line 4)
+
   """
 
 fn with_tool(scene: fn()) {
@@ -14,7 +23,7 @@ fn with_tool(scene: fn()) {
 
 test "reads a file or standard input" with scenarios {
   with_tool(() => {
-    expect run_command("log") == CommandResult { stdout: "The log has 4 entries.\n" }
+    expect run_command("log") == CommandResult { stdout: home_report }
     expect run_command("-", input: home_log) == run_command("log")
   })
 }

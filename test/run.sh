@@ -20,7 +20,7 @@ expect_text() {
 
 echo '2027-01-08T07:00:00 state lamp off' > log
 expect_exit 0 "$PROGRAM" log
-expect_text out '1 entry'
+expect_text out '0 changes'
 
 expect_exit 2 "$PROGRAM" missing
 expect_text err 'no such file or folder'

@@ -1,0 +1,74 @@
+import ./helpers { causes }
+
+test "a late report confirms its command, up to the deadline" {
+  start = "07:00:00 state lamp off\n07:01:00 command lamp on by Anna\n"
+  expect causes(start + "07:01:30 state lamp on") == ["on: Anna"]
+  expect causes(start + "07:01:30.001 state lamp on") == ["on: nothing"]
+}
+
+test "a command explains only its own device and value, and only once" {
+  expect causes("""
+    07:00:00 state lamp off
+    07:00:00 state fan off
+    07:01:00 command lamp on by Anna
+    07:01:00 command lamp on by Anna
+    07:01:01 state fan on
+    07:01:02 state lamp on
+    07:01:03 state lamp off
+    07:01:04 state lamp on
+    """)
+    == ["on: nothing", "on: Anna", "off: nothing", "on: nothing"]
+}
+
+test "reports that trail several commands each find their own" {
+  expect causes("""
+    07:00:00 state lamp off
+    07:01:00 command lamp on by Anna
+    07:01:01 command lamp off by Ben
+    07:01:10 state lamp on
+    07:01:11 state lamp off
+    """)
+    == ["on: Anna", "off: Ben"]
+}
+
+test "a command that changed nothing isn't blamed for a later change" {
+  expect causes("""
+    07:00:00 state lamp on
+    07:01:00 command lamp on by Anna
+    07:01:05 state lamp off
+    07:01:10 state lamp on
+    """)
+    == ["off: nothing", "on: nothing"]
+}
+
+test "a command that a later one overtook explains nothing" {
+  expect causes("""
+    07:00:00 state shutter open
+    07:01:00 command shutter closed by Anna
+    07:01:05 command shutter open by Ben
+    07:01:10 state shutter open
+    07:01:20 state shutter closed
+    """)
+    == ["closed: nothing"]
+}
+
+test "a report that could confirm two senders' commands names both" {
+  expect causes("""
+    07:01:00 command lamp on by Anna
+    07:01:01 command lamp on
+    07:01:02 state lamp on
+    """)
+    == ["on: Anna or an unexplained command"]
+}
+
+test "a first report, a repeat and a spell off the network aren't changes" {
+  expect causes("""
+    07:00:00 state lamp on
+    07:01:00 state lamp on
+    07:02:00 state lamp unavailable
+    07:03:00 state lamp on
+    07:04:00 state lamp unavailable
+    07:05:00 state lamp off
+    """)
+    == ["off: nothing"]
+}

@@ -1,0 +1,26 @@
+import ./history { History }
+import ./log
+import ./replay
+import ./stories
+import ./wording
+
+// Replays a log whose lines may leave out the date.
+pub fn history_of(log_text: Str) -> History {
+  dated = log_text.lines().map(line => if line.get(2) == ':' { "2027-01-08T{line}" } else { line })
+  replay.replay(log.parse(dated.join("\n")))
+}
+
+// Sums up each change, as in "on: Anna".
+pub fn causes(log_text: Str) -> List<Text> {
+  history = history_of(log_text)
+  history.changes.map(change => {
+    senders = change.orders.map(order => wording.sender(history, order))
+    cause = if senders.is_empty() { "nothing" } else { senders.join(" or ") }
+    "{history.entry(change.entry).value}: {cause}"
+  })
+}
+
+pub fn last_story(log_text: Str) -> Text {
+  history = history_of(log_text)
+  stories.tell(history, history.changes.last() else panic("nothing changed")).join("\n")
+}

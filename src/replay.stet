@@ -1,0 +1,61 @@
+// Goes through a log in order, and links each change to what caused it.
+import ./device { Device, Request }
+import ./history { Author, Change, History, Order, OrderId, Sender }
+import ./log { Entry, EntryId, Log }
+
+const reports_within = 30s
+
+type Replay { history: History, devices: Map<Text, Device> = Map() }
+
+pub fn replay(take log: Log) -> History {
+  var state = Replay { history: History { log } }
+  for index in 0..state.history.log.entries.size {
+    id = EntryId.at(state.history.log.entries, index)
+    entry = state.history.entry(id)
+    match entry.kind {
+      :command => state.read_command(id, entry)
+      :state => state.read_report(id, entry)
+      :sensor | :switch => {}
+    }
+  }
+
+  take state.history
+}
+
+fn Replay.read_command(edit self, id: EntryId, entry: Entry) {
+  sender: Sender = if entry.person is some(name) { :person(name) } else { :unknown }
+  @give(Order { entry: id, device: entry.name, value: entry.value, sender })
+}
+
+fn Replay.give(edit self, take order: Order) {
+  now = @history.entry(order.entry).stamp.at
+  @history.orders.push(order)
+  id = OrderId.at(@history.orders, @history.orders.size - 1)
+  request = Request { order: id, value: order.value, deadline: now + reports_within }
+  _ = @devices.get_or_insert(order.device, Device.new()).receive(request, now)
+}
+
+fn Replay.read_report(edit self, id: EntryId, entry: Entry) {
+  // A device that drops off the network hasn't moved.
+  if entry.value is :unavailable { return }
+  edit device = @devices.get_or_insert(entry.name, Device.new())
+  before = copy device.state
+  orders = device.report(entry.value, entry.stamp.at)
+
+  // A first report that nobody asked for only says how things stood.
+  if before == entry.value or (before is none and orders.is_empty()) { return }
+  @history.changes.push(Change {
+    entry: id,
+    before,
+    orders: first_of_each_author(@history, orders),
+  })
+}
+
+fn first_of_each_author(history: History, orders: [OrderId]) -> List<OrderId> {
+  var authors = Set<Author>(), firsts = List<OrderId>()
+  for order in orders {
+    if authors.add(history.author(order)) { firsts.push(order) }
+  }
+
+  firsts
+}
