@@ -72,3 +72,10 @@ test "a first report, a repeat and a spell off the network aren't changes" {
     """)
     == ["off: nothing"]
 }
+
+test "a slow device can be given longer" {
+  log = "07:01:00 command shutter closed by Anna\n07:01:00 state shutter open\n"
+  rules = "device shutter\n  reports within 2m"
+  expect causes(log + "07:03:00 state shutter closed", rules) == ["closed: Anna"]
+  expect causes(log + "07:03:01 state shutter closed", rules) == ["closed: nothing"]
+}

@@ -1,5 +1,6 @@
 // What a replay found: the links from each change back to its cause.
 import ./log { Entry, EntryId, Log }
+import ./rules { Home }
 import ./value { Value }
 
 pub type OrderId = index of History.orders
@@ -21,7 +22,7 @@ pub data Change {
   orders: List<OrderId>,
 }
 
-pub data History { log: Log, orders: List<Order> = [], changes: List<Change> = [] }
+pub data History { home: Home, log: Log, orders: List<Order> = [], changes: List<Change> = [] }
 
 pub fn History.entry(self, id: EntryId) -> read Entry { @log.entries[id] }
 

@@ -1,18 +1,26 @@
-// shutters LOG
+// shutters RULES LOG
 import cli
 import io
 import system
+import ./limits { Limits }
 import ./lines { Mistake }
 import ./log
 import ./replay
 import ./report
+import ./rules_file
+
+const defaults = Limits {}
+
+type Length = Duration where it >= 0s, "can't be negative"
 
 // Explains why a home's devices changed.
 data Options {
-  log: cli.FileOrDash,  // the home's log, or - for standard input
+  rules: cli.File,                                   // the home's rules
+  log: cli.FileOrDash,                               // the home's log, or - for standard input
+  reports_within: Length = defaults.reports_within,  // how late a device may confirm an order
 }
 
-Options is cli.Cli { log as "LOG" }
+Options is cli.Cli { rules as "RULES", log as "LOG" }
 
 data Failure { exit_code: u8, message: Text }
 
@@ -28,8 +36,10 @@ fn load<T: Owned>(name: Str, path: Path?, parse: fn(Str) -> T fails Mistake) -> 
 }
 
 fn run(options: Options) {
+  limits = Limits { reports_within: options.reports_within }
+  home = load(options.rules.text(), options.rules.path(), rules_file.parse)
   events = load(options.log.text(), options.log.path(), log.parse)
-  history = replay.replay(events)
+  history = replay.replay(home, events, limits)
   io.with_stdout(add => report.write(history, line => add("{line}\n"))) catch e {
     fail Failure { exit_code: 3, message: "the report is incomplete: {e.text()}" }
   }

@@ -1,6 +1,12 @@
 // These tests run the real main on a simulated machine.
 import server/scenarios { CommandResult, run_command }
 
+const home_rules = """
+  rule Hall light
+    when motion is detected
+    set lamp to on
+  """
+
 const home_log = """
   2027-01-08T07:00:00 state lamp off
   2027-01-08T07:01:00 sensor motion detected
@@ -18,23 +24,36 @@ const home_report = """
   """
 
 fn with_tool(scene: fn()) {
-  scenarios.run(main, autostart: false, files: [("log", home_log), ("bad", "\nwhat")], scene)
+  scenarios.run(
+    main,
+    autostart: false,
+    files: [("rules", home_rules), ("log", home_log), ("bad", "\nwhat")],
+    scene,
+  )
 }
 
 test "reads a file or standard input" with scenarios {
   with_tool(() => {
-    expect run_command("log") == CommandResult { stdout: home_report }
-    expect run_command("-", input: home_log) == run_command("log")
+    expect run_command("rules log") == CommandResult { stdout: home_report }
+    expect run_command("rules -", input: home_log) == run_command("rules log")
   })
 }
 
 test "each exit code" with scenarios {
   with_tool(() => {
-    expect run_command("bad")
+    expect run_command("rules bad")
       == CommandResult { exit_code: 1, stderr: "shutters: bad:2: expected TIME KIND NAME VALUE\n" }
-    expect run_command("x")
+    expect run_command("bad log").stderr.starts_with("shutters: bad:2: expected `rule NAME`")
+    expect run_command("rules x")
       == CommandResult { exit_code: 2, stderr: "shutters: x: no such file or folder\n" }
-    expect run_command("").exit_code == 2
+    expect run_command("rules").exit_code == 2
     expect run_command("--help").stdout.contains("usage")
+  })
+}
+
+test "the limits can be changed" with scenarios {
+  with_tool(() => {
+    expect run_command("rules log --reports-within 1s").stdout.contains("on: unexplained")
+    expect run_command("rules log --reports-within=-1s").exit_code == 2
   })
 }

@@ -1,14 +1,14 @@
 // Goes through a log in order, and links each change to what caused it.
 import ./device { Device, Request }
 import ./history { Author, Change, History, Order, OrderId, Sender }
+import ./limits { Limits }
 import ./log { Entry, EntryId, Log }
+import ./rules { Home }
 
-const reports_within = 30s
+type Replay { history: History, limits: Limits, devices: Map<Text, Device> = Map() }
 
-type Replay { history: History, devices: Map<Text, Device> = Map() }
-
-pub fn replay(take log: Log) -> History {
-  var state = Replay { history: History { log } }
+pub fn replay(take home: Home, take log: Log, limits: Limits) -> History {
+  var state = Replay { history: History { home, log }, limits }
   for index in 0..state.history.log.entries.size {
     id = EntryId.at(state.history.log.entries, index)
     entry = state.history.entry(id)
@@ -31,6 +31,8 @@ fn Replay.give(edit self, take order: Order) {
   now = @history.entry(order.entry).stamp.at
   @history.orders.push(order)
   id = OrderId.at(@history.orders, @history.orders.size - 1)
+  reports_within =
+    @history.home.profiles.get(order.device)?.reports_within else @limits.reports_within
   request = Request { order: id, value: order.value, deadline: now + reports_within }
   _ = @devices.get_or_insert(order.device, Device.new()).receive(request, now)
 }

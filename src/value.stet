@@ -19,6 +19,36 @@ pub Value is Shown {
   }
 }
 
+pub type Test = equals(Value) | differs(Value) | above(F64) | below(F64)
+
+// Nothing is known of an unavailable value, so it passes no test, not even `differs`.
+pub fn Test.passes(self, value: Value) -> Bool {
+  if value is :unavailable { return false }
+  match self {
+    :equals(wanted) => value == wanted
+    :differs(unwanted) => value != unwanted
+    :above(limit) => value is :number(amount) and amount > limit
+    :below(limit) => value is :number(amount) and amount < limit
+  }
+}
+
+pub Test is Shown {
+  fn text(self) -> Text {
+    match self {
+      :equals(wanted) => "{wanted}"
+      :differs(unwanted) => "not {unwanted}"
+      :above(limit) => "above {limit}"
+      :below(limit) => "below {limit}"
+    }
+  }
+}
+
+test "a limit is neither above nor below itself, and a word is neither" {
+  expect Test.above(20.0).passes(:number(20.5)) and Test.below(20.0).passes(:number(-1.0))
+  expect not each(Test.above(20.0), Test.below(20.0)).passes(Value.parse(each("20", "warm")))
+}
+
+expect not Test.differs(:word("open")).passes(:unavailable)
 expect Value.parse("21.0") == Value.parse("21")
 expect Value.parse("ON") == :word("on")
 expect Value.parse("NaN") == :word("nan")

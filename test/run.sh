@@ -19,10 +19,10 @@ expect_text() {
 }
 
 echo '2027-01-08T07:00:00 state lamp off' > log
-expect_exit 0 "$PROGRAM" log
+expect_exit 0 "$PROGRAM" /dev/null log
 expect_text out '0 changes'
 
-expect_exit 2 "$PROGRAM" missing
+expect_exit 2 "$PROGRAM" missing log
 expect_text err 'no such file or folder'
 
 expect_exit 0 "$PROGRAM" --help

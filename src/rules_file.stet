@@ -1,0 +1,122 @@
+// Reads a rules file. A line that begins with `rule` or `device` opens a block, and the lines up to
+// the next such line belong to it.
+import time
+import ./lines { Mistake }
+import ./rules { Action, Condition, Home, Profile, Rule, Trigger }
+import ./value { Test, Value }
+
+// A mistake whose line isn't known yet.
+data Problem { message: Text }
+
+fn problem(message: Str) -> Problem { Problem { message } }
+
+type Block = outside | rule | device(Text)
+
+type Reader { home: Home = Home {}, block: Block = :outside }
+
+pub fn parse(text: Str) -> Home {
+  var reader = Reader {}
+  lines.each_line(text, (line, words) => {
+    reader.read_line(line, words) catch e { fail Mistake { line, message: e.message } }
+  })
+
+  for rule in reader.home.rules {
+    if missing_part(rule) is some(part) {
+      fail Mistake { line: rule.line, message: "this rule has no `{part}`" }
+    }
+  }
+
+  take reader.home
+}
+
+fn missing_part(rule: Rule) -> Str? {
+  if rule.triggers.is_empty() { return "when" }
+  if rule.actions.is_empty() { return "set" }
+  none
+}
+
+fn Reader.read_line(edit self, line: Int, words: [Str]) {
+  match words {
+    ["rule", _, ..] => @open_rule(line, words[1..].join(" "))
+    ["device", name] => {
+      if @home.profiles.has(name) { fail problem("{name} is described twice") }
+      @home.profiles[name] = Profile {}
+      @block = :device(name)
+    }
+    else => match @block {
+      :outside => fail problem("expected `rule NAME` or `device NAME`")
+      :rule => read_rule_line(edit @home.rules[@home.rules.size - 1], words)
+      :device(name) => read_device_line(edit @home.profiles.get_or_insert(name, Profile {}), words)
+    }
+  }
+}
+
+fn Reader.open_rule(edit self, line: Int, name: Str) {
+  if @home.rules.any(rule => rule.name == name) { fail problem("two rules are named {name}") }
+  @home.rules.push(Rule { name, line })
+  @block = :rule
+}
+
+fn read_rule_line(edit rule: Rule, words: [Str]) {
+  match words {
+    ["when", ..] => rule.triggers.push(parse_trigger(words[1..]))
+    ["if", ..] => rule.conditions.push(parse_condition(words[1..]))
+    ["set", device, "to", value] => {
+      if rule.actions.any(action => action.device == device) {
+        fail problem("this rule already sets {device}")
+      }
+
+      rule.actions.push(Action { device, value: parse_value(value) })
+    }
+    else => fail problem("expected `when`, `if` or `set DEVICE to VALUE`")
+  }
+}
+
+fn read_device_line(edit profile: Profile, words: [Str]) {
+  match words {
+    ["reports", "within", length] => {
+      if profile.reports_within is not none { fail problem("`reports within` is given twice") }
+      profile.reports_within = parse_duration(length)
+    }
+    else => fail problem("expected `reports within DURATION`")
+  }
+}
+
+fn parse_trigger(words: [Str]) -> Trigger {
+  match words {
+    [name, "changes"] => Trigger { name, test: none }
+    [name, "is", ..] => Trigger { name, test: parse_test(words[2..]) }
+    else => fail problem("expected `NAME is …` or `NAME changes`")
+  }
+}
+
+fn parse_condition(words: [Str]) -> Condition {
+  [name, "is", ..] = words else fail problem("expected `NAME is …`")
+  Condition { name, test: parse_test(words[2..]) }
+}
+
+fn parse_test(words: [Str]) -> Test {
+  match words {
+    ["above", limit] => :above(parse_number(limit))
+    ["below", limit] => :below(parse_number(limit))
+    ["not", value] => :differs(parse_value(value))
+    [value] if value is not "above" | "below" | "not" => :equals(parse_value(value))
+    else => fail problem("expected a value, `not VALUE`, `above NUMBER` or `below NUMBER`")
+  }
+}
+
+fn parse_value(text: Str) -> Value {
+  value = Value.parse(text)
+  if value is :unavailable { fail problem("{text} means that there's no value") }
+  value
+}
+
+fn parse_number(text: Str) -> F64 {
+  :number(amount) = Value.parse(text) else fail problem("{text} isn't a number")
+  amount
+}
+
+fn parse_duration(text: Str) -> Duration {
+  if time.parse_duration(text) is some(length) and length > 0s { return length }
+  fail problem("{text} isn't a length of time such as 30s, 5m or 1h30m")
+}

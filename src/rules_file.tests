@@ -1,0 +1,43 @@
+fn mistake_in(text: Str) -> Text {
+  _ = parse(text) catch mistake { return "{mistake.line}: {mistake.message}" }
+  "no mistake"
+}
+
+test "reads rules and devices" {
+  home = parse("""
+    device shutter
+      reports within 1m30s
+    rule Afternoon shade  # added in May
+      when lux is above 40000
+      when wind changes
+      if door is not OPEN
+      if outside is below -2.5
+      set shutter to closed
+    """)
+  [rule] = home.rules else panic("there's one rule")
+  expect rule.name == "Afternoon shade" and rule.line == 3
+  expect "{rule.triggers[0]}; {rule.triggers[1]}" == "lux is above 40000; wind changes"
+  expect "{rule.conditions[0]}; {rule.conditions[1]}" == "door is not open; outside is below -2.5"
+  expect rule.actions == [Action { device: "shutter", value: :word("closed") }]
+  expect home.profiles.get("shutter")?.reports_within == 90s
+}
+
+test "a rule that's incomplete or unclear is refused" {
+  expect mistake_in("rule a\nset b to on") == "1: this rule has no `when`"
+  expect mistake_in("rule a\nwhen b is on") == "1: this rule has no `set`"
+  expect mistake_in("rule a\nrule a") == "2: two rules are named a"
+  expect mistake_in("rule a\nset b to on\nset b to off") == "3: this rule already sets b"
+  expect mistake_in("rule a\nif b is above high") == "2: high isn't a number"
+  expect mistake_in("rule a\nif b is unknown") == "2: unknown means that there's no value"
+  expect mistake_in("rule a\n" + each("if b is above", "if b on", "when b", "set b on", "unless"))
+    .starts_with("2: expected")
+  expect mistake_in("when b is on").starts_with("1: expected `rule NAME`")
+}
+
+test "a device that's unclear is refused" {
+  expect mistake_in("device a\ndevice a") == "2: a is described twice"
+  expect mistake_in("device a\nreports within 1s\nreports within 2s")
+    == "3: `reports within` is given twice"
+  expect mistake_in("device a\nreports within -5s")
+    == "2: -5s isn't a length of time such as 30s, 5m or 1h30m"
+}
