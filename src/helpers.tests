@@ -16,7 +16,7 @@ pub fn history_of(log_text: Str, rules: Str = "") -> History {
 pub fn causes(log_text: Str, rules: Str = "") -> List<Text> {
   history = history_of(log_text, rules)
   history.changes.map(change => {
-    senders = change.orders.map(order => wording.sender(history, order))
+    senders = wording.suspects(history, change)
     cause = if senders.is_empty() { "nothing" } else { senders.join(" or ") }
     "{history.entry(change.entry).value}: {cause}"
   })

@@ -1,18 +1,27 @@
 // What a replay found: the links from each change back to its cause.
+import ./firing { Firing }
 import ./log { Entry, EntryId, Log }
-import ./rules { Home }
+import ./rules { Home, RuleId }
 import ./value { Value }
 
+pub type FiringId = index of History.firings
 pub type OrderId = index of History.orders
 pub type ChangeId = index of History.changes
 
 // There's no case for a device's own report, so a confirmation can't pass for a person's order.
 pub type Sender =
+  | rule(FiringId)
   | person(Text)  // A command that names who sent it.
   | unknown       // A command that nothing accounts for.
 
 // Something that told a device to be in a state.
-pub data Order { entry: EntryId, device: Text, value: Value, sender: Sender }
+pub data Order {
+  entry: EntryId,
+  device: Text,
+  value: Value,
+  sender: Sender,
+  also_fired: List<FiringId> = [],  // Later firings that called for the same command.
+}
 
 // A device's report of a new state.
 pub data Change {
@@ -22,20 +31,61 @@ pub data Change {
   orders: List<OrderId>,
 }
 
-pub data History { home: Home, log: Log, orders: List<Order> = [], changes: List<Change> = [] }
+pub data History {
+  home: Home,
+  log: Log,
+  firings: List<Firing> = [],
+  orders: List<Order> = [],
+  changes: List<Change> = [],
+}
 
 pub fn History.entry(self, id: EntryId) -> read Entry { @log.entries[id] }
 
 // Who stands behind an order.
-pub type Author = resident | unknown
+pub type Author = rule(RuleId) | resident | unknown
 
 pub fn History.author(self, order: OrderId) -> Author {
   match @orders[order].sender {
+    :rule(firing) if @is_by_hand(firing) => :resident
+    :rule(firing) => :rule(@firings[firing].run.rule)
     :person(_) => :resident
     :unknown => :unknown
   }
 }
 
+// A rule that answers a wall switch is only doing what the resident asked for.
+pub fn History.is_by_hand(self, firing: FiringId) -> Bool {
+  @entry(@firings[firing].run.spark.entry).kind is :switch
+}
+
 pub fn History.is_explained(self, change: Change) -> Bool {
   change.orders.any(order => @author(order) is not :unknown)
+}
+
+// Returns the change that this entry reports, if it reports one.
+pub fn History.change_at(self, entry: EntryId) -> ChangeId? {
+  index = @changes.partition_point(change => change.entry < entry)
+  if @changes.get(index)?.entry == entry { ChangeId.at(@changes, index) } else { none }
+}
+
+// Returns the firing behind the oldest order that the change may confirm.
+pub fn History.firing_behind(self, change: Change) -> read Firing? {
+  :rule(firing) = @orders[try change.orders.first()].sender else return none
+  @firings[firing]
+}
+
+// Returns a firing of each other rule that called for the change, and has no command of its own.
+pub fn History.also_fired(self, change: Change) -> List<FiringId> {
+  var named = Set<RuleId>(), others = List<FiringId>()
+  for order in change.orders {
+    if @orders[order].sender is :rule(firing) { named.add(@firings[firing].run.rule) }
+  }
+
+  for order in change.orders {
+    for firing in @orders[order].also_fired {
+      if named.add(@firings[firing].run.rule) { others.push(firing) }
+    }
+  }
+
+  others
 }

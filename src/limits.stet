@@ -1,5 +1,6 @@
 // How far apart two events may be, and still be taken as linked.
 
 pub data Limits {
+  sends_within: Duration = 5s,     // From a rule's firing to its command.
   reports_within: Duration = 30s,  // From an order to its report, unless the device has its own.
 }

@@ -17,6 +17,7 @@ type Length = Duration where it >= 0s, "can't be negative"
 data Options {
   rules: cli.File,                                   // the home's rules
   log: cli.FileOrDash,                               // the home's log, or - for standard input
+  sends_within: Length = defaults.sends_within,      // how late the hub may send a rule's command
   reports_within: Length = defaults.reports_within,  // how late a device may confirm an order
 }
 
@@ -36,7 +37,7 @@ fn load<T: Owned>(name: Str, path: Path?, parse: fn(Str) -> T fails Mistake) -> 
 }
 
 fn run(options: Options) {
-  limits = Limits { reports_within: options.reports_within }
+  limits = Limits { sends_within: options.sends_within, reports_within: options.reports_within }
   home = load(options.rules.text(), options.rules.path(), rules_file.parse)
   events = load(options.log.text(), options.log.path(), log.parse)
   history = replay.replay(home, events, limits)

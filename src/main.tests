@@ -10,15 +10,17 @@ const home_rules = """
 const home_log = """
   2027-01-08T07:00:00 state lamp off
   2027-01-08T07:01:00 sensor motion detected
-  2027-01-08T07:01:01 command lamp on by Anna
+  2027-01-08T07:01:01 command lamp on
   2027-01-08T07:01:03 state lamp on
   """
 
 const home_report = """
   1 change, 0 unexplained.
 
-  2027-01-08 07:01:03  lamp off -> on: Anna
-    07:01:01  Anna commanded lamp on (line 3)
+  2027-01-08 07:01:03  lamp off -> on: rule "Hall light"
+    07:01:00  motion first read detected (line 2)
+    07:01:00  rule "Hall light" fired, as it does when motion is detected
+    07:01:01  the hub commanded lamp on (line 3)
     07:01:03  lamp reported on, 2s after it was told to (line 4)
 
   """
@@ -54,6 +56,7 @@ test "each exit code" with scenarios {
 test "the limits can be changed" with scenarios {
   with_tool(() => {
     expect run_command("rules log --reports-within 1s").stdout.contains("on: unexplained")
+    expect run_command("rules log --sends-within 0s").stdout.contains("on: unexplained")
     expect run_command("rules log --reports-within=-1s").exit_code == 2
   })
 }

@@ -1,30 +1,48 @@
 // Goes through a log in order, and links each change to what caused it.
 import ./device { Device, Request }
 import ./history { Author, Change, History, Order, OrderId, Sender }
+import ./hub { Hub }
 import ./limits { Limits }
 import ./log { Entry, EntryId, Log }
 import ./rules { Home }
 
-type Replay { history: History, limits: Limits, devices: Map<Text, Device> = Map() }
+type Replay { history: History, limits: Limits, hub: Hub, devices: Map<Text, Device> = Map() }
 
 pub fn replay(take home: Home, take log: Log, limits: Limits) -> History {
-  var state = Replay { history: History { home, log }, limits }
+  hub = Hub.new(home, limits.sends_within)
+  var state = Replay { history: History { home, log }, limits, hub }
   for index in 0..state.history.log.entries.size {
     id = EntryId.at(state.history.log.entries, index)
     entry = state.history.entry(id)
-    match entry.kind {
-      :command => state.read_command(id, entry)
-      :state => state.read_report(id, entry)
-      :sensor | :switch => {}
-    }
+    state.read_entry(id, entry)
   }
 
   take state.history
 }
 
+fn Replay.read_entry(edit self, id: EntryId, entry: Entry) {
+  match entry.kind {
+    :command => return @read_command(id, entry)
+    :state => @read_report(id, entry)
+    :sensor | :switch => {}
+  }
+
+  @hub.observe(edit @history, id, entry)
+}
+
 fn Replay.read_command(edit self, id: EntryId, entry: Entry) {
-  sender: Sender = if entry.person is some(name) { :person(name) } else { :unknown }
-  @give(Order { entry: id, device: entry.name, value: entry.value, sender })
+  var order = Order { entry: id, device: entry.name, value: entry.value, sender: :unknown }
+  if entry.person is some(name) {
+    order.sender = :person(name)
+  } else {
+    firings = @hub.account_for(entry)
+    if firings.first() is some(oldest) {
+      order.sender = :rule(oldest)
+      order.also_fired = firings[1..]
+    }
+  }
+
+  @give(order)
 }
 
 fn Replay.give(edit self, take order: Order) {

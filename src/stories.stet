@@ -1,6 +1,8 @@
 // Tells how a change came about, from its first cause to the device's report.
-import ./history { Change, History, OrderId }
+import ./firing { Check, Firing, Spark }
+import ./history { Change, FiringId, History, Order, OrderId }
 import ./log { EntryId }
+import ./rules { RuleId }
 import ./stamp { Stamp }
 import ./wording
 
@@ -10,10 +12,13 @@ data Step { stamp: Stamp, text: Text }
 pub fn tell(history: History, change: Change) -> List<Text> {
   report = history.entry(change.entry)
   from = if change.before is some(before) { "{before} " } else { "" }
-  var story: List<Text> = [
-    "{report.stamp}  {report.name} {from}-> {report.value}: {blame(history, change)}",
-  ]
+  blame = if history.is_explained(change) {
+    wording.suspects(history, change).join(", or ")
+  } else {
+    "unexplained"
+  }
 
+  var story: List<Text> = ["{report.stamp}  {report.name} {from}-> {report.value}: {blame}"]
   for step in steps_to(history, change) {
     story.push("  {wording.time_beside(step.stamp, report.stamp)}  {step.text}")
   }
@@ -21,14 +26,46 @@ pub fn tell(history: History, change: Change) -> List<Text> {
   story
 }
 
-fn blame(history: History, change: Change) -> Text {
-  if not history.is_explained(change) { return "unexplained" }
-  change.orders.map(order => wording.sender(history, order)).join(", or ")
+// Each change in the chain set off the rule behind the next one. Where a change may confirm several
+// orders, the chain follows the oldest.
+fn steps_to(history: History, last: Change) -> List<Step> {
+  var chain: List<Change> = [last], rules_met = Set<RuleId>(), steps = List<Step>()
+  while history.firing_behind(chain[chain.size - 1]) is some(fired) {
+    earlier = history.change_at(fired.run.spark.entry)
+    if rules_met.add(fired.run.rule) and earlier is some(cause) {
+      chain.push(history.changes[cause])
+    } else {
+      steps.push(spark_step(history, fired.run.spark))
+      break
+    }
+  }
+
+  for change in reverse chain { steps.append(change_steps(history, change)) }
+  steps.sorted_by(step => step.stamp.at)
 }
 
-fn steps_to(history: History, change: Change) -> List<Step> {
-  steps = change.orders.map(order => order_step(history, order))
-  steps + [report_step(history, change)]
+fn change_steps(history: History, change: Change) -> List<Step> {
+  var steps = List<Step>()
+  for index, id in change.orders {
+    order = history.orders[id]
+    if order.sender is :rule(firing) {
+      if index > 0 {
+        steps.push(spark_step(history, history.firings[firing].run.spark))
+      }
+
+      steps.append(firing_steps(history, history.firings[firing]))
+    }
+
+    steps.push(order_step(history, order))
+  }
+
+  for firing in history.also_fired(change) {
+    steps.push(spark_step(history, history.firings[firing].run.spark))
+    steps.append(firing_steps(history, history.firings[firing]))
+  }
+
+  steps.push(report_step(history, change))
+  steps
 }
 
 fn logged(history: History, id: EntryId, text: Str) -> Step {
@@ -36,10 +73,26 @@ fn logged(history: History, id: EntryId, text: Str) -> Step {
   Step { stamp: entry.stamp, text: "{text} (line {entry.line})" }
 }
 
-fn order_step(history: History, id: OrderId) -> Step {
-  order = history.orders[id]
+fn spark_step(history: History, spark: Spark) -> Step {
+  logged(history, spark.entry, wording.spark(history, spark))
+}
+
+fn firing_steps(history: History, fired: Firing) -> List<Step> {
+  rule = history.home.rules[fired.run.rule]
+  reason = rule.triggers[fired.run.trigger]
+  text = "{wording.rule(history, fired.run.rule)} fired, as it does when {reason}"
+  var steps: List<Step> = [Step { stamp: fired.stamp, text }]
+  for check in fired.checks {
+    steps.push(Step { stamp: fired.stamp, text: "  if {wording.check(history, check)}" })
+  }
+
+  steps
+}
+
+fn order_step(history: History, order: Order) -> Step {
   wish = "{order.device} {order.value}"
   logged(history, order.entry, match order.sender {
+    :rule(_) => "the hub commanded {wish}"
     :person(name) => "{name} commanded {wish}"
     :unknown => "no rule or person accounts for the command {wish}"
   })

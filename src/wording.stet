@@ -1,6 +1,8 @@
 // Phrases that several parts of the report use.
 import time
-import ./history { History, OrderId }
+import ./firing { Check, Spark }
+import ./history { Change, FiringId, History, Sender }
+import ./rules { RuleId }
 import ./stamp { Stamp }
 
 // Writes 5m where the library writes 5m0s.
@@ -16,9 +18,35 @@ pub fn time_beside(stamp: Stamp, other: Stamp) -> Text {
   if stamp.date() == other.date() { "{stamp.time_of_day()}" } else { "{stamp}" }
 }
 
-pub fn sender(history: History, order: OrderId) -> Text {
-  match history.orders[order].sender {
+pub fn rule(history: History, id: RuleId) -> Text { "rule \"{history.home.rules[id].name}\"" }
+
+pub fn sender(history: History, who: Sender) -> Text {
+  match who {
+    :rule(firing) => {
+      run = history.firings[firing].run
+      if not history.is_by_hand(firing) { return rule(history, run.rule) }
+      "a resident at {history.entry(run.spark.entry).name}, through {rule(history, run.rule)}"
+    }
     :person(name) => name
     :unknown => "an unexplained command"
   }
+}
+
+// Names everything that asked for the change.
+pub fn suspects(history: History, change: Change) -> List<Text> {
+  change.orders.map(order => sender(history, history.orders[order].sender))
+    + history.also_fired(change).map(firing => sender(history, :rule(firing)))
+}
+
+pub fn spark(history: History, cause: Spark) -> Text {
+  entry = history.entry(cause.entry)
+  if entry.kind is :switch { return "a resident pressed {entry.name}: {entry.value}" }
+  before = cause.before else return "{entry.name} first read {entry.value}"
+  "{entry.name} went from {before} to {entry.value}"
+}
+
+pub fn check(history: History, judged: Check) -> Text {
+  id = judged.entry else return "{judged.condition}: the log had no reading yet"
+  entry = history.entry(id)
+  "{judged.condition}: it was {entry.value} (line {entry.line})"
 }

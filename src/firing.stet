@@ -1,0 +1,44 @@
+// Decides whether a rule fires. A rule can only be blamed through a Firing, and only `attempt`
+// makes one.
+import ./log { EntryId }
+import ./rules { Condition, Rule, RuleId }
+import ./stamp { Stamp }
+import ./value { Value }
+
+// The latest that the log has said about a sensor, a switch or a device.
+pub data Reading { entry: EntryId, value: Value }
+pub type Readings = Map<Text, Reading>
+
+// What set a rule off.
+pub data Spark { entry: EntryId, before: Value? }
+
+// A rule that has been set off, by the trigger at this position in its list.
+pub data Run { rule: RuleId, trigger: Size, spark: Spark }
+
+// A condition, and the entry that it was judged by.
+pub data Check { condition: Condition, entry: EntryId? }
+
+pub type Firing {
+  pub readonly run: Run,
+  pub readonly stamp: Stamp,
+  pub readonly checks: List<Check>,
+}
+
+pub type Attempt = fired(Firing) | blocked(Check)
+
+pub fn attempt(run: Run, rule: Rule, readings: Readings, stamp: Stamp) -> Attempt {
+  if rule.conditions.first_where(condition => not holds(condition, readings)) is some(failed) {
+    return :blocked(check_of(failed, readings))
+  }
+
+  :fired(Firing { run, stamp, checks: rule.conditions.map(each => check_of(each, readings)) })
+}
+
+// A condition on something that the log hasn't mentioned yet doesn't hold.
+fn holds(condition: Condition, readings: Readings) -> Bool {
+  readings.get(condition.name) is some(reading) and condition.test.passes(reading.value)
+}
+
+fn check_of(condition: Condition, readings: Readings) -> Check {
+  Check { condition, entry: readings.get(condition.name)?.entry }
+}

@@ -1,0 +1,69 @@
+// Runs the rules against the log, as the home's hub did, and keeps the commands that they call for
+// until the log shows them.
+import ./firing { Reading, Readings, Run, Spark }
+import ./history { FiringId, History }
+import ./log { Entry, EntryId }
+import ./rules { Home, RuleId, Trigger }
+import ./stamp { Stamp }
+import ./value { Value }
+
+// A command that a firing calls for.
+data Owed { firing: FiringId, value: Value, deadline: Moment }
+
+pub type Hub {
+  sends_within: Duration,
+  listeners: Map<Text, List<RuleId>>,  // The rules that each name can set off.
+  readings: Readings = Map(),
+  owed: Map<Text, List<Owed>> = Map(),  // By device, oldest first.
+}
+
+pub fn Hub.new(home: Home, sends_within: Duration) -> Hub {
+  var listeners = Map<Text, List<RuleId>>()
+  for id: RuleId, rule in home.rules {
+    for trigger in rule.triggers { listeners.get_or_insert(trigger.name, []).push_unique(id) }
+  }
+
+  Hub { sends_within, listeners }
+}
+
+// Takes in a sensor's reading, a switch's press or a device's report.
+pub fn Hub.observe(edit self, edit history: History, id: EntryId, entry: Entry) {
+  before = copy @readings.get(entry.name)?.value
+  @readings[entry.name] = Reading { entry: id, value: entry.value }
+  listeners = copy (@listeners.get(entry.name) else return)
+  for rule in listeners {
+    triggers = history.home.rules[rule].triggers
+    if triggers.find_where(trigger => is_set_off(trigger, before, entry)) is some(trigger) {
+      @fire(edit history, Run { rule, trigger, spark: Spark { entry: id, before } }, entry.stamp)
+    }
+  }
+}
+
+// Every press of a switch counts, but a reading has to cross over from failing the test.
+fn is_set_off(trigger: Trigger, before: Value?, entry: Entry) -> Bool {
+  if trigger.name != entry.name or entry.value is :unavailable { return false }
+  is_press = entry.kind is :switch
+  test = trigger.test else return is_press or before != entry.value
+  test.passes(entry.value) and (is_press or not (before is some(earlier) and test.passes(earlier)))
+}
+
+fn Hub.fire(edit self, edit history: History, run: Run, stamp: Stamp) {
+  :fired(fired) = firing.attempt(run, history.home.rules[run.rule], @readings, stamp) else return
+  history.firings.push(fired)
+  id = FiringId.at(history.firings, history.firings.size - 1)
+  for action in history.home.rules[run.rule].actions {
+    edit owed = @owed.get_or_insert(action.device, [])
+    owed.retain(earlier => stamp.at <= earlier.deadline)
+    owed.push(Owed { firing: id, value: action.value, deadline: stamp.at + @sends_within })
+  }
+}
+
+// Returns the firings that call for this command, oldest first. It's taken to be the oldest one's,
+// which then can't account for another.
+pub fn Hub.account_for(edit self, command: Entry) -> List<FiringId> {
+  edit owed = @owed.get(command.name) else return []
+  owed.retain(each => command.stamp.at <= each.deadline)
+  firings = owed.filter(each => each.value == command.value).map(each => each.firing)
+  if owed.find_where(each => each.value == command.value) is some(oldest) { owed.remove(oldest) }
+  firings
+}
