@@ -53,9 +53,11 @@ pub fn History.author(self, order: OrderId) -> Author {
   }
 }
 
-// A rule that answers a wall switch is only doing what the resident asked for.
+// A rule that answers a wall switch at once is only doing what the resident asked for.
 pub fn History.is_by_hand(self, firing: FiringId) -> Bool {
-  @entry(@firings[firing].run.spark.entry).kind is :switch
+  fired = @firings[firing]
+  spark = @entry(fired.run.spark.entry)
+  spark.kind is :switch and spark.stamp.at == fired.stamp.at
 }
 
 pub fn History.is_explained(self, change: Change) -> Bool {

@@ -5,6 +5,7 @@ import ./history { FiringId, History }
 import ./log { Entry, EntryId }
 import ./rules { Home, RuleId, Trigger }
 import ./stamp { Stamp }
+import ./timers { Timer, Timers }
 import ./value { Value }
 
 // A command that a firing calls for.
@@ -12,18 +13,34 @@ data Owed { firing: FiringId, value: Value, deadline: Moment }
 
 pub type Hub {
   sends_within: Duration,
-  listeners: Map<Text, List<RuleId>>,  // The rules that each name can set off.
+  listeners: Map<Text, List<RuleId>>,  // The rules that each name can set off or cancel.
   readings: Readings = Map(),
+  timers: Timers = Timers.new(),
   owed: Map<Text, List<Owed>> = Map(),  // By device, oldest first.
 }
 
 pub fn Hub.new(home: Home, sends_within: Duration) -> Hub {
   var listeners = Map<Text, List<RuleId>>()
   for id: RuleId, rule in home.rules {
-    for trigger in rule.triggers { listeners.get_or_insert(trigger.name, []).push_unique(id) }
+    for trigger in rule.triggers + rule.cancelers {
+      listeners.get_or_insert(trigger.name, []).push_unique(id)
+    }
   }
 
   Hub { sends_within, listeners }
+}
+
+// Ends the timers that are due before this entry. Where a timer and a reading share an instant, the
+// reading may have canceled it or spoiled a condition, so only a command shows that it has ended.
+pub fn Hub.advance_to(edit self, edit history: History, next: Entry) {
+  until = if next.kind is :command { next.stamp.at } else { next.stamp.at - 1us }
+  while @timers.pop_due(until) is some(timer) {
+    stamp = Stamp { at: timer.due, offset: next.stamp.offset }
+    match timer.stage {
+      :holding(_) => @wait_or_fire(edit history, timer.run, stamp)
+      :waiting => @fire(edit history, timer.run, stamp)
+    }
+  }
 }
 
 // Takes in a sensor's reading, a switch's press or a device's report.
@@ -32,11 +49,29 @@ pub fn Hub.observe(edit self, edit history: History, id: EntryId, entry: Entry) 
   @readings[entry.name] = Reading { entry: id, value: entry.value }
   listeners = copy (@listeners.get(entry.name) else return)
   for rule in listeners {
-    triggers = history.home.rules[rule].triggers
-    if triggers.find_where(trigger => is_set_off(trigger, before, entry)) is some(trigger) {
-      @fire(edit history, Run { rule, trigger, spark: Spark { entry: id, before } }, entry.stamp)
+    @tell_rule(edit history, rule, Spark { entry: id, before }, entry)
+  }
+}
+
+fn Hub.tell_rule(edit self, edit history: History, id: RuleId, spark: Spark, entry: Entry) {
+  rule = history.home.rules[id]
+  if rule.cancelers.any(canceler => is_set_off(canceler, spark.before, entry)) {
+    @timers.cancel_all(id)
+  }
+
+  var prompt_run: Run? = none
+  for index, trigger in rule.triggers {
+    if is_broken(trigger, entry) { @timers.cancel(id, :holding(index)) }
+    if not is_set_off(trigger, spark.before, entry) { continue }
+    run = Run { rule: id, trigger: index, spark }
+    if trigger.hold is some(hold) {
+      @timers.start(Timer { run, stage: :holding(index), due: entry.stamp.at + hold })
+    } else if prompt_run is none {
+      prompt_run = run
     }
   }
+
+  if prompt_run is some(run) { @wait_or_fire(edit history, run, entry.stamp) }
 }
 
 // Every press of a switch counts, but a reading has to cross over from failing the test.
@@ -45,6 +80,21 @@ fn is_set_off(trigger: Trigger, before: Value?, entry: Entry) -> Bool {
   is_press = entry.kind is :switch
   test = trigger.test else return is_press or before != entry.value
   test.passes(entry.value) and (is_press or not (before is some(earlier) and test.passes(earlier)))
+}
+
+// Whether the entry ends the spell that a trigger's `for` is timing.
+fn is_broken(trigger: Trigger, entry: Entry) -> Bool {
+  if trigger.hold is none or trigger.name != entry.name { return false }
+  test = trigger.test else return entry.value is :unavailable
+  not test.passes(entry.value)
+}
+
+fn Hub.wait_or_fire(edit self, edit history: History, run: Run, stamp: Stamp) {
+  if history.home.rules[run.rule].wait is some(wait) {
+    @timers.start(Timer { run, stage: :waiting, due: stamp.at + wait })
+  } else {
+    @fire(edit history, run, stamp)
+  }
 }
 
 fn Hub.fire(edit self, edit history: History, run: Run, stamp: Stamp) {

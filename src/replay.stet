@@ -21,6 +21,7 @@ pub fn replay(take home: Home, take log: Log, limits: Limits) -> History {
 }
 
 fn Replay.read_entry(edit self, id: EntryId, entry: Entry) {
+  @hub.advance_to(edit @history, entry)
   match entry.kind {
     :command => return @read_command(id, entry)
     :state => @read_report(id, entry)

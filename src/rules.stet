@@ -5,7 +5,8 @@ pub type RuleId = index of Home.rules
 
 pub data Trigger {
   name: Text,
-  test: Test?,  // With none, any change will do.
+  test: Test?,             // With none, any change will do.
+  hold: Duration? = none,  // How long the test has to keep passing.
 }
 
 pub data Condition { name: Text, test: Test }
@@ -14,8 +15,10 @@ pub data Action { device: Text, value: Value }
 pub data Rule {
   name: Text,
   line: Int,
-  triggers: List<Trigger> = [],      // Any one of them sets the rule off.
-  conditions: List<Condition> = [],  // All of them have to hold.
+  triggers: List<Trigger> = [],  // Any one of them sets the rule off.
+  wait: Duration? = none,
+  cancelers: List<Trigger> = [],     // Any one of them stops the rule's timers.
+  conditions: List<Condition> = [],  // All of them have to hold when it fires.
   actions: List<Action> = [],
 }
 

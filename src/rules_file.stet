@@ -32,6 +32,8 @@ pub fn parse(text: Str) -> Home {
 fn missing_part(rule: Rule) -> Str? {
   if rule.triggers.is_empty() { return "when" }
   if rule.actions.is_empty() { return "set" }
+  has_timer = rule.wait is not none or rule.triggers.any(trigger => trigger.hold is not none)
+  if not rule.cancelers.is_empty() and not has_timer { return "wait" }
   none
 }
 
@@ -60,6 +62,11 @@ fn Reader.open_rule(edit self, line: Int, name: Str) {
 fn read_rule_line(edit rule: Rule, words: [Str]) {
   match words {
     ["when", ..] => rule.triggers.push(parse_trigger(words[1..]))
+    ["wait", length] => {
+      if rule.wait is not none { fail problem("`wait` is given twice") }
+      rule.wait = parse_duration(length)
+    }
+    ["cancel", "when", ..] => rule.cancelers.push(parse_event(words[2..]))
     ["if", ..] => rule.conditions.push(parse_condition(words[1..]))
     ["set", device, "to", value] => {
       if rule.actions.any(action => action.device == device) {
@@ -68,7 +75,8 @@ fn read_rule_line(edit rule: Rule, words: [Str]) {
 
       rule.actions.push(Action { device, value: parse_value(value) })
     }
-    else => fail problem("expected `when`, `if` or `set DEVICE to VALUE`")
+    else =>
+      fail problem("expected `when`, `wait DURATION`, `cancel when`, `if` or `set DEVICE to VALUE`")
   }
 }
 
@@ -83,6 +91,11 @@ fn read_device_line(edit profile: Profile, words: [Str]) {
 }
 
 fn parse_trigger(words: [Str]) -> Trigger {
+  [.., "for", length] = words else return parse_event(words)
+  Trigger { ..parse_event(words[..words.size - 2]), hold: parse_duration(length) }
+}
+
+fn parse_event(words: [Str]) -> Trigger {
   match words {
     [name, "changes"] => Trigger { name, test: none }
     [name, "is", ..] => Trigger { name, test: parse_test(words[2..]) }

@@ -25,6 +25,10 @@ test "reads rules and devices" {
 test "a rule that's incomplete or unclear is refused" {
   expect mistake_in("rule a\nset b to on") == "1: this rule has no `when`"
   expect mistake_in("rule a\nwhen b is on") == "1: this rule has no `set`"
+  expect mistake_in("rule a\nwhen b is on\ncancel when b is off\nset c to on")
+    == "1: this rule has no `wait`"
+  expect mistake_in("rule a\nwait 1m\nwait 2m") == "3: `wait` is given twice"
+  expect mistake_in("rule a\nwhen b is on for 5").starts_with("2: 5 isn't a length of time")
   expect mistake_in("rule a\nrule a") == "2: two rules are named a"
   expect mistake_in("rule a\nset b to on\nset b to off") == "3: this rule already sets b"
   expect mistake_in("rule a\nif b is above high") == "2: high isn't a number"

@@ -78,9 +78,8 @@ fn spark_step(history: History, spark: Spark) -> Step {
 }
 
 fn firing_steps(history: History, fired: Firing) -> List<Step> {
-  rule = history.home.rules[fired.run.rule]
-  reason = rule.triggers[fired.run.trigger]
-  text = "{wording.rule(history, fired.run.rule)} fired, as it does when {reason}"
+  rule = wording.rule(history, fired.run.rule)
+  text = "{rule} fired, as it does {wording.occasion(history, fired.run)}"
   var steps: List<Step> = [Step { stamp: fired.stamp, text }]
   for check in fired.checks {
     steps.push(Step { stamp: fired.stamp, text: "  if {wording.check(history, check)}" })

@@ -1,6 +1,6 @@
 // Phrases that several parts of the report use.
 import time
-import ./firing { Check, Spark }
+import ./firing { Check, Run, Spark }
 import ./history { Change, FiringId, History, Sender }
 import ./rules { RuleId }
 import ./stamp { Stamp }
@@ -36,6 +36,15 @@ pub fn sender(history: History, who: Sender) -> Text {
 pub fn suspects(history: History, change: Change) -> List<Text> {
   change.orders.map(order => sender(history, history.orders[order].sender))
     + history.also_fired(change).map(firing => sender(history, :rule(firing)))
+}
+
+// Says when a rule fires, as in "2m after motion is clear".
+pub fn occasion(history: History, run: Run) -> Text {
+  fired = history.home.rules[run.rule]
+  trigger = fired.triggers[run.trigger]
+  start = if fired.wait is some(wait) { "{duration(wait)} after" } else { "when" }
+  end = if trigger.hold is some(hold) { " for {duration(hold)}" } else { "" }
+  "{start} {trigger}{end}"
 }
 
 pub fn spark(history: History, cause: Spark) -> Text {

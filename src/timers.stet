@@ -1,0 +1,39 @@
+// The timers that are running. Canceling one removes it, so there's nothing left of it to go off.
+import ./firing { Run }
+import ./rules { RuleId }
+
+pub type Stage =
+  | holding(trigger: Size)  // For a trigger's `for`, while its test has to keep passing.
+  | waiting                 // For the rule's `wait`.
+
+pub data Timer { run: Run, stage: Stage, due: Moment }
+
+pub fn Timer.is_for(self, rule: RuleId, stage: Stage) -> Bool {
+  @run.rule == rule and @stage == stage
+}
+
+pub type Timers {
+  pub readonly running: List<Timer> = [],  // Soonest first, and then in the order they started.
+}
+
+pub fn Timers.new() -> Timers { Timers {} }
+
+// Cancels the timer that's already running for the same rule and stage, if there is one.
+pub fn Timers.start(edit self, timer: Timer) {
+  @cancel(timer.run.rule, timer.stage)
+  at = @running.find_where(other => other.due > timer.due) else @running.size
+  @running.insert(at, timer)
+}
+
+pub fn Timers.cancel(edit self, rule: RuleId, stage: Stage) {
+  @running.retain(timer => not timer.is_for(rule, stage))
+}
+
+pub fn Timers.cancel_all(edit self, rule: RuleId) {
+  @running.retain(timer => timer.run.rule != rule)
+}
+
+// Removes and returns the next timer, if it's due by `until`.
+pub fn Timers.pop_due(edit self, until: Moment) -> Timer? {
+  if (try @running.first()).due <= until { @running.remove(0) } else { none }
+}

@@ -1,0 +1,70 @@
+import ./helpers { causes, last_story }
+
+const by_rule: List<Text> = ["off: rule \"Off\""]
+const by_nobody: List<Text> = ["off: an unexplained command"]
+
+fn lamp_goes_off(time: Str) -> Text { "\n{time} command lamp off\n{time} state lamp off" }
+
+const held = "rule Off\nwhen motion is clear for 5m\nset lamp to off"
+const delayed = "rule Off\nwhen motion is clear\nwait 5m\nset lamp to off"
+const cancelable = delayed + "\ncancel when motion is detected"
+const cleared = "07:00:00 sensor motion clear"
+
+test "a rule fires when its timer ends, and not before" {
+  rules = each(held, delayed)
+  expect causes(cleared + lamp_goes_off("07:05:00"), rules) == by_rule
+  expect causes(cleared + lamp_goes_off(each("07:00:00", "07:04:59", "07:05:06")), rules)
+    == by_nobody
+}
+
+test "a canceled timer causes nothing, even if it's canceled in its last instant" {
+  log = "{cleared}\n{each("07:00:00", "07:04:00", "07:05:00")} sensor motion detected"
+  expect causes(log + lamp_goes_off("07:05:00"), each(held, cancelable)) == by_nobody
+  expect causes(log + lamp_goes_off("07:05:00"), delayed) == by_rule
+}
+
+test "it's too late to cancel once the timer has ended" {
+  log = "{cleared}\n07:05:01 sensor motion detected"
+  expect causes(log + lamp_goes_off("07:05:02"), each(held, cancelable)) == by_rule
+}
+
+test "a sensor that drops off the network breaks a `for`, and a repeat doesn't restart it" {
+  expect causes("{cleared}\n07:01:00 sensor motion unknown" + lamp_goes_off("07:05:00"), held)
+    == by_nobody
+  expect causes("{cleared}\n07:01:00 sensor motion clear" + lamp_goes_off("07:05:00"), held)
+    == by_rule
+}
+
+test "a second trigger restarts the timer" {
+  rules = each(held, delayed, cancelable)
+  log = "{cleared}\n07:01:00 sensor motion detected\n07:02:00 sensor motion clear"
+  expect causes(log + lamp_goes_off("07:05:00"), rules) == by_nobody
+  expect causes(log + lamp_goes_off("07:07:00"), rules) == by_rule
+}
+
+test "conditions are judged when the timer ends, and not when it starts" {
+  rules = each(held, delayed) + "\nif tv is off"
+  end = lamp_goes_off("07:05:01")
+  expect causes("06:00:00 state tv on\n{cleared}\n07:04:00 state tv off{end}", rules).last()
+    == by_rule[0]
+  expect causes("06:00:00 state tv off\n{cleared}\n07:04:00 state tv on{end}", rules).last()
+    == by_nobody[0]
+  expect causes("06:00:00 state tv on\n{cleared}\n07:05:01 state tv off{end}", rules).last()
+    == by_nobody[0]
+}
+
+test "a timer that a wall switch started is automatic" {
+  expect causes("07:00:00 switch motion clear" + lamp_goes_off("07:05:00"), each(held, delayed))
+    == by_rule
+}
+
+test "a `wait` follows a `for`, and outlasts the reading" {
+  log = "{cleared}\n07:05:30 sensor motion detected" + lamp_goes_off("07:06:00")
+  expect last_story(log, held + "\nwait 1m") == """
+    2027-01-08 07:06:00  lamp -> off: rule "Off"
+      07:00:00  motion first read clear (line 1)
+      07:06:00  rule "Off" fired, as it does 1m after motion is clear for 5m
+      07:06:00  the hub commanded lamp off (line 3)
+      07:06:00  lamp reported off, 0s after it was told to (line 4)
+    """
+}
