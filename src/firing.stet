@@ -10,12 +10,16 @@ pub data Reading { entry: EntryId, value: Value }
 pub type Readings = Map<Text, Reading>
 
 // What set a rule off.
-pub data Spark { entry: EntryId, before: Value? }
+pub type Spark = logged(EntryId, before: Value?) | clock(Stamp)
+
+pub fn Spark.entry(self) -> EntryId? {
+  if self is :logged(id, _) { id } else { none }
+}
 
 // A rule that has been set off, by the trigger at this position in its list.
 pub data Run { rule: RuleId, trigger: Size, spark: Spark }
 
-// A condition, and the entry that it was judged by.
+// A condition, and the entry that it was judged by, if any.
 pub data Check { condition: Condition, entry: EntryId? }
 
 pub type Firing {
@@ -27,7 +31,7 @@ pub type Firing {
 pub type Attempt = fired(Firing) | blocked(Check)
 
 pub fn attempt(run: Run, rule: Rule, readings: Readings, stamp: Stamp) -> Attempt {
-  if rule.conditions.first_where(condition => not holds(condition, readings)) is some(failed) {
+  if rule.conditions.first_where(each => not holds(each, readings, stamp)) is some(failed) {
     return :blocked(check_of(failed, readings))
   }
 
@@ -35,10 +39,19 @@ pub fn attempt(run: Run, rule: Rule, readings: Readings, stamp: Stamp) -> Attemp
 }
 
 // A condition on something that the log hasn't mentioned yet doesn't hold.
-fn holds(condition: Condition, readings: Readings) -> Bool {
-  readings.get(condition.name) is some(reading) and condition.test.passes(reading.value)
+fn holds(condition: Condition, readings: Readings, stamp: Stamp) -> Bool {
+  match condition {
+    :reading(name, test) => readings.get(name) is some(reading) and test.passes(reading.value)
+    :hours(start, end) => {
+      now = stamp.time_of_day().ms_since_midnight()
+      (from, to) = (start.ms_since_midnight(), end.ms_since_midnight())
+      if from <= to { from <= now < to } else { from <= now or now < to }
+    }
+    :days(days) => days.has(stamp.weekday())
+  }
 }
 
 fn check_of(condition: Condition, readings: Readings) -> Check {
-  Check { condition, entry: readings.get(condition.name)?.entry }
+  :reading(name, _) = condition else return Check { condition, entry: none }
+  Check { condition, entry: readings.get(name)?.entry }
 }

@@ -1,5 +1,5 @@
 // What a replay found: the links from each change back to its cause.
-import ./firing { Firing }
+import ./firing { Firing, Spark }
 import ./log { Entry, EntryId, Log }
 import ./rules { Home, RuleId }
 import ./value { Value }
@@ -56,7 +56,7 @@ pub fn History.author(self, order: OrderId) -> Author {
 // A rule that answers a wall switch at once is only doing what the resident asked for.
 pub fn History.is_by_hand(self, firing: FiringId) -> Bool {
   fired = @firings[firing]
-  spark = @entry(fired.run.spark.entry)
+  spark = @entry(fired.run.spark.entry() else return false)
   spark.kind is :switch and spark.stamp.at == fired.stamp.at
 }
 
@@ -64,8 +64,9 @@ pub fn History.is_explained(self, change: Change) -> Bool {
   change.orders.any(order => @author(order) is not :unknown)
 }
 
-// Returns the change that this entry reports, if it reports one.
-pub fn History.change_at(self, entry: EntryId) -> ChangeId? {
+// Returns the change that set a rule off, if it was one.
+pub fn History.change_behind(self, spark: Spark) -> ChangeId? {
+  entry = try spark.entry()
   index = @changes.partition_point(change => change.entry < entry)
   if @changes.get(index)?.entry == entry { ChangeId.at(@changes, index) } else { none }
 }

@@ -1,9 +1,10 @@
 // Runs the rules against the log, as the home's hub did, and keeps the commands that they call for
 // until the log shows them.
-import ./firing { Reading, Readings, Run, Spark }
+import time { TimeOfDay }
+import ./firing { Reading, Readings, Run }
 import ./history { FiringId, History }
 import ./log { Entry, EntryId }
-import ./rules { Home, RuleId, Trigger }
+import ./rules { Event, Home, RuleId }
 import ./stamp { Stamp }
 import ./timers { Timer, Timers }
 import ./value { Value }
@@ -11,31 +12,69 @@ import ./value { Value }
 // A command that a firing calls for.
 data Owed { firing: FiringId, value: Value, deadline: Moment }
 
+// A trigger that waits for a time of day.
+data Alarm { rule: RuleId, trigger: Size, clock: TimeOfDay }
+
 pub type Hub {
   sends_within: Duration,
   listeners: Map<Text, List<RuleId>>,  // The rules that each name can set off or cancel.
+  alarms: List<Alarm>,                 // Earliest first.
+  clock_from: Moment? = none,          // The alarms before this instant have gone off.
   readings: Readings = Map(),
   timers: Timers = Timers.new(),
   owed: Map<Text, List<Owed>> = Map(),  // By device, oldest first.
 }
 
 pub fn Hub.new(home: Home, sends_within: Duration) -> Hub {
-  var listeners = Map<Text, List<RuleId>>()
+  var listeners = Map<Text, List<RuleId>>(), alarms = List<Alarm>()
   for id: RuleId, rule in home.rules {
-    for trigger in rule.triggers + rule.cancelers {
-      listeners.get_or_insert(trigger.name, []).push_unique(id)
+    for canceler in rule.cancelers { listeners.get_or_insert(canceler.name, []).push_unique(id) }
+    for index, trigger in rule.triggers {
+      match trigger {
+        :event(event) | :held(event, _) => listeners.get_or_insert(event.name, []).push_unique(id)
+        :daily(clock) => alarms.push(Alarm { rule: id, trigger: index, clock })
+      }
     }
   }
 
-  Hub { sends_within, listeners }
+  Hub {
+    sends_within,
+    listeners,
+    alarms: alarms.sorted_by(alarm => alarm.clock.ms_since_midnight()),
+  }
 }
 
-// Ends the timers that are due before this entry. Where a timer and a reading share an instant, the
-// reading may have canceled it or spoiled a condition, so only a command shows that it has ended.
+// Lets time pass up to this entry. Where a timer and a reading share an instant, the reading may
+// have canceled it or spoiled a condition, so only a command shows that it has ended.
 pub fn Hub.advance_to(edit self, edit history: History, next: Entry) {
-  until = if next.kind is :command { next.stamp.at } else { next.stamp.at - 1us }
-  while @timers.pop_due(until) is some(timer) {
-    stamp = Stamp { at: timer.due, offset: next.stamp.offset }
+  until = if next.kind is :command { next.stamp.at } else { next.stamp.at - 1ms }
+
+  // The log may begin with a command for an alarm that has only just gone off.
+  var from = Stamp { ..next.stamp, at: @clock_from else (next.stamp.at - @sends_within) }
+  while next_alarm(@alarms, from) is some(stamp) and stamp.at <= until {
+    @end_timers(edit history, stamp)
+    for alarm in @alarms.filter(each => each.clock == stamp.time_of_day()) {
+      run = Run { rule: alarm.rule, trigger: alarm.trigger, spark: :clock(stamp) }
+      @wait_or_fire(edit history, run, stamp)
+    }
+
+    from.at = stamp.at + 1ms
+  }
+
+  @end_timers(edit history, Stamp { ..next.stamp, at: until })
+  @clock_from = max(from.at, until + 1ms)
+}
+
+fn next_alarm(alarms: [Alarm], from: Stamp) -> Stamp? {
+  now = from.time_of_day().ms_since_midnight()
+  later_today = alarms.partition_point(alarm => alarm.clock.ms_since_midnight() < now)
+  alarm = try (alarms.get(later_today) else alarms.first())
+  Stamp { ..from, at: from.next(alarm.clock) }
+}
+
+fn Hub.end_timers(edit self, edit history: History, until: Stamp) {
+  while @timers.pop_due(until.at) is some(timer) {
+    stamp = Stamp { ..until, at: timer.due }
     match timer.stage {
       :holding(_) => @wait_or_fire(edit history, timer.run, stamp)
       :waiting => @fire(edit history, timer.run, stamp)
@@ -48,26 +87,31 @@ pub fn Hub.observe(edit self, edit history: History, id: EntryId, entry: Entry) 
   before = copy @readings.get(entry.name)?.value
   @readings[entry.name] = Reading { entry: id, value: entry.value }
   listeners = copy (@listeners.get(entry.name) else return)
-  for rule in listeners {
-    @tell_rule(edit history, rule, Spark { entry: id, before }, entry)
-  }
+  for rule in listeners { @tell_rule(edit history, rule, id, entry, before) }
 }
 
-fn Hub.tell_rule(edit self, edit history: History, id: RuleId, spark: Spark, entry: Entry) {
-  rule = history.home.rules[id]
-  if rule.cancelers.any(canceler => is_set_off(canceler, spark.before, entry)) {
-    @timers.cancel_all(id)
+fn Hub.tell_rule(
+  edit self,
+  edit history: History,
+  rule: RuleId,
+  id: EntryId,
+  entry: Entry,
+  before: Value?,
+) {
+  if history.home.rules[rule].cancelers.any(canceler => happens(canceler, before, entry)) {
+    @timers.cancel_all(rule)
   }
 
   var prompt_run: Run? = none
-  for index, trigger in rule.triggers {
-    if is_broken(trigger, entry) { @timers.cancel(id, :holding(index)) }
-    if not is_set_off(trigger, spark.before, entry) { continue }
-    run = Run { rule: id, trigger: index, spark }
-    if trigger.hold is some(hold) {
-      @timers.start(Timer { run, stage: :holding(index), due: entry.stamp.at + hold })
-    } else if prompt_run is none {
-      prompt_run = run
+  for index, trigger in history.home.rules[rule].triggers {
+    run = Run { rule, trigger: index, spark: :logged(id, before) }
+    match trigger {
+      :event(event) if happens(event, before, entry) => prompt_run = prompt_run else run
+      :held(event, hold) if happens(event, before, entry) => {
+        @timers.start(Timer { run, stage: :holding(index), due: entry.stamp.at + hold })
+      }
+      :held(event, _) if is_over(event, entry) => @timers.cancel(rule, :holding(index))
+      else => {}
     }
   }
 
@@ -75,17 +119,17 @@ fn Hub.tell_rule(edit self, edit history: History, id: RuleId, spark: Spark, ent
 }
 
 // Every press of a switch counts, but a reading has to cross over from failing the test.
-fn is_set_off(trigger: Trigger, before: Value?, entry: Entry) -> Bool {
-  if trigger.name != entry.name or entry.value is :unavailable { return false }
+fn happens(event: Event, before: Value?, entry: Entry) -> Bool {
+  if event.name != entry.name or entry.value is :unavailable { return false }
   is_press = entry.kind is :switch
-  test = trigger.test else return is_press or before != entry.value
+  test = event.test else return is_press or before != entry.value
   test.passes(entry.value) and (is_press or not (before is some(earlier) and test.passes(earlier)))
 }
 
 // Whether the entry ends the spell that a trigger's `for` is timing.
-fn is_broken(trigger: Trigger, entry: Entry) -> Bool {
-  if trigger.hold is none or trigger.name != entry.name { return false }
-  test = trigger.test else return entry.value is :unavailable
+fn is_over(event: Event, entry: Entry) -> Bool {
+  if event.name != entry.name { return false }
+  test = event.test else return entry.value is :unavailable
   not test.passes(entry.value)
 }
 

@@ -1,15 +1,25 @@
 // A home's rules and devices, as its rules file describes them.
+import time { TimeOfDay }
+import ./stamp { Weekday }
 import ./value { Test, Value }
 
 pub type RuleId = index of Home.rules
 
-pub data Trigger {
+pub data Event {
   name: Text,
-  test: Test?,             // With none, any change will do.
-  hold: Duration? = none,  // How long the test has to keep passing.
+  test: Test?,  // With none, any change will do.
 }
 
-pub data Condition { name: Text, test: Test }
+pub type Trigger =
+  | event(Event)
+  | held(Event, Duration)  // The event's test has to keep passing for this long.
+  | daily(TimeOfDay)
+
+pub type Condition =
+  | reading(name: Text, Test)
+  | hours(start: TimeOfDay, end: TimeOfDay)
+  | days(List<Weekday>)
+
 pub data Action { device: Text, value: Value }
 
 pub data Rule {
@@ -17,7 +27,7 @@ pub data Rule {
   line: Int,
   triggers: List<Trigger> = [],  // Any one of them sets the rule off.
   wait: Duration? = none,
-  cancelers: List<Trigger> = [],     // Any one of them stops the rule's timers.
+  cancelers: List<Event> = [],       // Any one of them stops the rule's timers.
   conditions: List<Condition> = [],  // All of them have to hold when it fires.
   actions: List<Action> = [],
 }
@@ -26,12 +36,18 @@ pub data Profile { reports_within: Duration? = none }
 
 pub data Home { rules: List<Rule> = [], profiles: Map<Text, Profile> = Map() }
 
-pub Trigger is Shown {
+pub Event is Shown {
   fn text(self) -> Text {
     if @test is some(test) { "{@name} is {test}" } else { "{@name} changes" }
   }
 }
 
 pub Condition is Shown {
-  fn text(self) -> Text { "{@name} is {@test}" }
+  fn text(self) -> Text {
+    match self {
+      :reading(name, test) => "{name} is {test}"
+      :hours(start, end) => "time is between {start} and {end}"
+      :days(days) => "day is {days.map(day => day.name).join(" or ")}"
+    }
+  }
 }

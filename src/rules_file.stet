@@ -2,7 +2,8 @@
 // the next such line belong to it.
 import time
 import ./lines { Mistake }
-import ./rules { Action, Condition, Home, Profile, Rule, Trigger }
+import ./rules { Action, Condition, Event, Home, Profile, Rule, Trigger }
+import ./stamp { Weekday }
 import ./value { Test, Value }
 
 // A mistake whose line isn't known yet.
@@ -32,7 +33,7 @@ pub fn parse(text: Str) -> Home {
 fn missing_part(rule: Rule) -> Str? {
   if rule.triggers.is_empty() { return "when" }
   if rule.actions.is_empty() { return "set" }
-  has_timer = rule.wait is not none or rule.triggers.any(trigger => trigger.hold is not none)
+  has_timer = rule.wait is not none or rule.triggers.any(trigger => trigger is :held(_, _))
   if not rule.cancelers.is_empty() and not has_timer { return "wait" }
   none
 }
@@ -91,21 +92,41 @@ fn read_device_line(edit profile: Profile, words: [Str]) {
 }
 
 fn parse_trigger(words: [Str]) -> Trigger {
-  [.., "for", length] = words else return parse_event(words)
-  Trigger { ..parse_event(words[..words.size - 2]), hold: parse_duration(length) }
+  match words {
+    ["time", "is", clock] => :daily(parse_time(clock))
+    [.., "for", length] => :held(parse_event(words[..words.size - 2]), parse_duration(length))
+    else => :event(parse_event(words))
+  }
 }
 
-fn parse_event(words: [Str]) -> Trigger {
+fn parse_event(words: [Str]) -> Event {
   match words {
-    [name, "changes"] => Trigger { name, test: none }
-    [name, "is", ..] => Trigger { name, test: parse_test(words[2..]) }
+    ["time" | "day", ..] => fail problem("only `when time is HH:MM` can wait for the clock")
+    [name, "changes"] => Event { name, test: none }
+    [name, "is", ..] => Event { name, test: parse_test(words[2..]) }
     else => fail problem("expected `NAME is …` or `NAME changes`")
   }
 }
 
 fn parse_condition(words: [Str]) -> Condition {
-  [name, "is", ..] = words else fail problem("expected `NAME is …`")
-  Condition { name, test: parse_test(words[2..]) }
+  match words {
+    ["time", "is", "between", start, "and", end] => {
+      if parse_time(start) == parse_time(end) { fail problem("the two times are the same") }
+      :hours(parse_time(start), parse_time(end))
+    }
+    ["time", ..] => fail problem("expected `time is between HH:MM and HH:MM`")
+    ["day", "is", _, ..] => :days(words[2..].join(" ").split_text(" or ").map(parse_day))
+    [name, "is", ..] => :reading(name, parse_test(words[2..]))
+    else => fail problem("expected `NAME is …`")
+  }
+}
+
+fn parse_time(text: Str) -> time.TimeOfDay {
+  time.TimeOfDay.parse(text) else fail problem("{text} isn't a time such as 07:30")
+}
+
+fn parse_day(text: Str) -> Weekday {
+  Weekday.from_name(text.lower_ascii()) else fail problem("{text} isn't a day such as monday")
 }
 
 fn parse_test(words: [Str]) -> Test {

@@ -16,7 +16,8 @@ test "reads rules and devices" {
     """)
   [rule] = home.rules else panic("there's one rule")
   expect rule.name == "Afternoon shade" and rule.line == 3
-  expect "{rule.triggers[0]}; {rule.triggers[1]}" == "lux is above 40000; wind changes"
+  [:event(first), :event(second)] = rule.triggers else panic("it has two plain triggers")
+  expect "{first}; {second}" == "lux is above 40000; wind changes"
   expect "{rule.conditions[0]}; {rule.conditions[1]}" == "door is not open; outside is below -2.5"
   expect rule.actions == [Action { device: "shutter", value: :word("closed") }]
   expect home.profiles.get("shutter")?.reports_within == 90s
@@ -36,6 +37,13 @@ test "a rule that's incomplete or unclear is refused" {
   expect mistake_in("rule a\n" + each("if b is above", "if b on", "when b", "set b on", "unless"))
     .starts_with("2: expected")
   expect mistake_in("when b is on").starts_with("1: expected `rule NAME`")
+}
+
+test "a time or a day that's unclear is refused" {
+  expect mistake_in("rule a\nwhen time is 24:30") == "2: 24:30 isn't a time such as 07:30"
+  expect mistake_in("rule a\nif day is monday or fun") == "2: fun isn't a day such as monday"
+  expect mistake_in("rule a\nif time is between 07:00 and 07:00") == "2: the two times are the same"
+  expect mistake_in("rule a\ncancel when time is 07:00").starts_with("2: only `when time")
 }
 
 test "a device that's unclear is refused" {

@@ -6,7 +6,7 @@ import time
 pub data Stamp { at: Moment, offset: Duration }
 
 // Reads a time such as 2027-01-08T07:30:00, with an optional fraction and UTC offset. Also returns
-// whether it had an offset.
+// whether it had an offset. Anything finer than a millisecond is dropped.
 pub fn parse(text: Str) -> (Stamp, Bool)? {
   (day, rest) = text.cut('T')
   clock = try rest
@@ -15,11 +15,21 @@ pub fn parse(text: Str) -> (Stamp, Bool)? {
   }
 
   (timestamp, minutes) = time.Timestamp.parse_zoned(text) catch _ { return none }
-  (Stamp { at: timestamp.moment(), offset: 1m * minutes }, true)
+  (Stamp { at: Moment.from_ms(timestamp.moment().ms()), offset: 1m * minutes }, true)
 }
 
 pub fn Stamp.date(self) -> time.Date { time.date(@at + @offset) }
 pub fn Stamp.time_of_day(self) -> time.TimeOfDay { time.time_of_day(@at + @offset) }
+
+pub type Weekday = monday | tuesday | wednesday | thursday | friday | saturday | sunday
+
+pub fn Stamp.weekday(self) -> Weekday { Weekday.all[@date().weekday() - 1] }
+
+// Returns the first instant, from this one on, at which the clocks show that time.
+pub fn Stamp.next(self, wanted: time.TimeOfDay) -> Moment {
+  ahead = wanted.ms_since_midnight() - @time_of_day().ms_since_midnight()
+  @at + Duration.from_ms(ahead.floor_mod(24h.ms()))
+}
 
 pub Stamp is Shown {
   fn text(self) -> Text { "{@date()} {@time_of_day()}" }

@@ -31,7 +31,7 @@ pub fn tell(history: History, change: Change) -> List<Text> {
 fn steps_to(history: History, last: Change) -> List<Step> {
   var chain: List<Change> = [last], rules_met = Set<RuleId>(), steps = List<Step>()
   while history.firing_behind(chain[chain.size - 1]) is some(fired) {
-    earlier = history.change_at(fired.run.spark.entry)
+    earlier = history.change_behind(fired.run.spark)
     if rules_met.add(fired.run.rule) and earlier is some(cause) {
       chain.push(history.changes[cause])
     } else {
@@ -74,7 +74,10 @@ fn logged(history: History, id: EntryId, text: Str) -> Step {
 }
 
 fn spark_step(history: History, spark: Spark) -> Step {
-  logged(history, spark.entry, wording.spark(history, spark))
+  match spark {
+    :logged(id, before) => logged(history, id, wording.news(history.entry(id), before))
+    :clock(stamp) => Step { stamp, text: "the clock reached {stamp.time_of_day()}" }
+  }
 }
 
 fn firing_steps(history: History, fired: Firing) -> List<Step> {
@@ -82,7 +85,10 @@ fn firing_steps(history: History, fired: Firing) -> List<Step> {
   text = "{rule} fired, as it does {wording.occasion(history, fired.run)}"
   var steps: List<Step> = [Step { stamp: fired.stamp, text }]
   for check in fired.checks {
-    steps.push(Step { stamp: fired.stamp, text: "  if {wording.check(history, check)}" })
+    steps.push(Step {
+      stamp: fired.stamp,
+      text: "  if {wording.check(history, check, fired.stamp)}",
+    })
   }
 
   steps

@@ -1,9 +1,11 @@
 // Phrases that several parts of the report use.
 import time
-import ./firing { Check, Run, Spark }
+import ./firing { Check, Run }
 import ./history { Change, FiringId, History, Sender }
+import ./log { Entry }
 import ./rules { RuleId }
 import ./stamp { Stamp }
+import ./value { Value }
 
 // Writes 5m where the library writes 5m0s.
 pub fn duration(length: Duration) -> Text {
@@ -24,8 +26,11 @@ pub fn sender(history: History, who: Sender) -> Text {
   match who {
     :rule(firing) => {
       run = history.firings[firing].run
-      if not history.is_by_hand(firing) { return rule(history, run.rule) }
-      "a resident at {history.entry(run.spark.entry).name}, through {rule(history, run.rule)}"
+      if history.is_by_hand(firing) and run.spark.entry() is some(press) {
+        return "a resident at {history.entry(press).name}, through {rule(history, run.rule)}"
+      }
+
+      rule(history, run.rule)
     }
     :person(name) => name
     :unknown => "an unexplained command"
@@ -41,20 +46,23 @@ pub fn suspects(history: History, change: Change) -> List<Text> {
 // Says when a rule fires, as in "2m after motion is clear".
 pub fn occasion(history: History, run: Run) -> Text {
   fired = history.home.rules[run.rule]
-  trigger = fired.triggers[run.trigger]
   start = if fired.wait is some(wait) { "{duration(wait)} after" } else { "when" }
-  end = if trigger.hold is some(hold) { " for {duration(hold)}" } else { "" }
-  "{start} {trigger}{end}"
+  match fired.triggers[run.trigger] {
+    :event(event) => "{start} {event}"
+    :held(event, hold) => "{start} {event} for {duration(hold)}"
+    :daily(clock) => "{start} time is {clock}"
+  }
 }
 
-pub fn spark(history: History, cause: Spark) -> Text {
-  entry = history.entry(cause.entry)
+pub fn news(entry: Entry, earlier: Value?) -> Text {
   if entry.kind is :switch { return "a resident pressed {entry.name}: {entry.value}" }
-  before = cause.before else return "{entry.name} first read {entry.value}"
+  before = earlier else return "{entry.name} first read {entry.value}"
   "{entry.name} went from {before} to {entry.value}"
 }
 
-pub fn check(history: History, judged: Check) -> Text {
+pub fn check(history: History, judged: Check, stamp: Stamp) -> Text {
+  if judged.condition is :hours(_, _) { return "{judged.condition}: it was {stamp.time_of_day()}" }
+  if judged.condition is :days(_) { return "{judged.condition}: it was {stamp.weekday()}" }
   id = judged.entry else return "{judged.condition}: the log had no reading yet"
   entry = history.entry(id)
   "{judged.condition}: it was {entry.value} (line {entry.line})"

@@ -1,0 +1,55 @@
+import ./helpers { causes, last_story }
+
+const by_rule: List<Text> = ["closed: rule \"Night\""]
+const by_nobody: List<Text> = ["closed: an unexplained command"]
+
+fn closes(time: Str) -> Text {
+  "\n{time} command shutter closed\n{time} state shutter closed"
+}
+
+fn night(lines: Str) -> Text { "rule Night\n{lines}\nset shutter to closed" }
+
+test "a rule fires at its time of day, on every day of the log" {
+  rules = night("when time is 22:00")
+  start = each("", "2027-01-01T12:00:00 sensor lux 5", "22:00:00 sensor lux 5")
+  expect causes(start + closes(each("22:00:00", "22:00:03")), rules) == by_rule
+  expect causes(start + closes(each("21:59:59", "22:00:06")), rules) == by_nobody
+}
+
+test "a time of day can start a delay that crosses midnight" {
+  log = "21:00:00 sensor lux 5" + closes("2027-01-09T01:00:00")
+  expect last_story(log, night("when time is 22:00\nwait 3h")) == """
+    2027-01-09 01:00:00  shutter -> closed: rule "Night"
+      2027-01-08 22:00:00  the clock reached 22:00:00
+      01:00:00  rule "Night" fired, as it does 3h after time is 22:00:00
+      01:00:00  the hub commanded shutter closed (line 2)
+      01:00:00  shutter reported closed, 0s after it was told to (line 3)
+    """
+}
+
+test "a delay that began before the log did is unknown, since it may have been canceled" {
+  expect causes(closes("23:00:00"), night("when time is 22:00\nwait 1h")) == by_nobody
+}
+
+test "when the clocks change, times of day follow them and delays don't" {
+  start = "2027-03-28T01:30:00+01:00 sensor lux 5"
+  expect causes(start + closes("2027-03-28T06:00:00+02:00"), night("when time is 06:00")) == by_rule
+  expect causes(start + closes("2027-03-28T03:30:00+02:00"), night("when lux changes\nwait 1h"))
+    == by_rule
+}
+
+fn fires_at(time: Str, condition: Str) -> Bool {
+  causes("{time} sensor lux 5" + closes(time), night("when lux changes\nif {condition}")) == by_rule
+}
+
+test "a span of hours includes its start but not its end, and may cross midnight" {
+  expect fires_at(each("10:00:00", "17:59:59"), "time is between 10:00 and 18:00")
+  expect not fires_at(each("09:59:59", "18:00:00"), "time is between 10:00 and 18:00")
+  expect fires_at(each("22:00:00", "00:00:00", "05:59:59"), "time is between 22:00 and 06:00")
+  expect not fires_at(each("21:59:59", "06:00:00"), "time is between 22:00 and 06:00")
+}
+
+test "days are those of the home's own calendar" {
+  expect fires_at("2027-01-09T00:30:00+01:00", "day is saturday or sunday")
+  expect not fires_at("2027-01-08T23:30:00-05:00", "day is saturday or sunday")
+}
