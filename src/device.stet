@@ -16,6 +16,15 @@ pub type Device {
 
 pub fn Device.new() -> Device { Device {} }
 
+// Returns the state that the device will be in once it has carried out its orders.
+pub fn Device.heading_for(self, now: Moment) -> Value? {
+  if @requests.last_where(request => now <= request.deadline) is some(latest) {
+    return latest.value
+  }
+
+  @state
+}
+
 // Returns false if the device is already in that state and has no other order to carry out. Such
 // an order changes nothing, so it mustn't be blamed for a later change.
 pub fn Device.receive(edit self, take request: Request, now: Moment) -> Bool {

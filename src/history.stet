@@ -11,6 +11,7 @@ pub type ChangeId = index of History.changes
 // There's no case for a device's own report, so a confirmation can't pass for a person's order.
 pub type Sender =
   | rule(FiringId)
+  | wall_switch   // A press of a switch that's wired to the device.
   | person(Text)  // A command that names who sent it.
   | unknown       // A command that nothing accounts for.
 
@@ -48,7 +49,7 @@ pub fn History.author(self, order: OrderId) -> Author {
   match @orders[order].sender {
     :rule(firing) if @is_by_hand(firing) => :resident
     :rule(firing) => :rule(@firings[firing].run.rule)
-    :person(_) => :resident
+    :wall_switch | :person(_) => :resident
     :unknown => :unknown
   }
 }

@@ -5,6 +5,7 @@ import ./hub { Hub }
 import ./limits { Limits }
 import ./log { Entry, EntryId, Log }
 import ./rules { Home }
+import ./value { Value }
 
 type Replay { history: History, limits: Limits, hub: Hub, devices: Map<Text, Device> = Map() }
 
@@ -25,7 +26,8 @@ fn Replay.read_entry(edit self, id: EntryId, entry: Entry) {
   match entry.kind {
     :command => return @read_command(id, entry)
     :state => @read_report(id, entry)
-    :sensor | :switch => {}
+    :switch => @read_press(id, entry)
+    :sensor => {}
   }
 
   @hub.observe(edit @history, id, entry)
@@ -44,6 +46,27 @@ fn Replay.read_command(edit self, id: EntryId, entry: Entry) {
   }
 
   @give(order)
+}
+
+fn Replay.read_press(edit self, id: EntryId, entry: Entry) {
+  wires = @history.home.wires.get(entry.name) else return
+  for wire in wires.filter(each => each.press == entry.value) {
+    value = match wire.effect {
+      :sets(value) => value
+      :toggles => @toggled(wire.device, entry.stamp.at) else continue
+    }
+
+    @give(Order { entry: id, device: wire.device, value, sender: :wall_switch })
+  }
+}
+
+// Returns none unless the device is known to be on or off.
+fn Replay.toggled(self, device: Str, now: Moment) -> Value? {
+  match try (try @devices.get(device)).heading_for(now) {
+    :word("on") => Value.word("off")
+    :word("off") => Value.word("on")
+    else => none
+  }
 }
 
 fn Replay.give(edit self, take order: Order) {

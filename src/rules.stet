@@ -34,7 +34,15 @@ pub data Rule {
 
 pub data Profile { reports_within: Duration? = none }
 
-pub data Home { rules: List<Rule> = [], profiles: Map<Text, Profile> = Map() }
+// What a wall switch does to a device without going through the hub.
+pub data Wire { press: Value, device: Text, effect: Effect }
+pub type Effect = sets(Value) | toggles
+
+pub data Home {
+  rules: List<Rule> = [],
+  profiles: Map<Text, Profile> = Map(),  // By device.
+  wires: Map<Text, List<Wire>> = Map(),  // By switch.
+}
 
 pub Event is Shown {
   fn text(self) -> Text {

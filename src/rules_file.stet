@@ -1,8 +1,8 @@
-// Reads a rules file. A line that begins with `rule` or `device` opens a block, and the lines up to
-// the next such line belong to it.
+// Reads a rules file. A line that begins with `rule`, `device` or `switch` opens a block, and the
+// lines up to the next such line belong to it.
 import time
 import ./lines { Mistake }
-import ./rules { Action, Condition, Event, Home, Profile, Rule, Trigger }
+import ./rules { Action, Condition, Event, Home, Profile, Rule, Trigger, Wire }
 import ./stamp { Weekday }
 import ./value { Test, Value }
 
@@ -11,7 +11,7 @@ data Problem { message: Text }
 
 fn problem(message: Str) -> Problem { Problem { message } }
 
-type Block = outside | rule | device(Text)
+type Block = outside | rule | device(Text) | switch(Text)
 
 type Reader { home: Home = Home {}, block: Block = :outside }
 
@@ -46,10 +46,16 @@ fn Reader.read_line(edit self, line: Int, words: [Str]) {
       @home.profiles[name] = Profile {}
       @block = :device(name)
     }
+    ["switch", name] => {
+      if @home.wires.has(name) { fail problem("{name} is described twice") }
+      @home.wires[name] = []
+      @block = :switch(name)
+    }
     else => match @block {
-      :outside => fail problem("expected `rule NAME` or `device NAME`")
+      :outside => fail problem("expected `rule NAME`, `device NAME` or `switch NAME`")
       :rule => read_rule_line(edit @home.rules[@home.rules.size - 1], words)
       :device(name) => read_device_line(edit @home.profiles.get_or_insert(name, Profile {}), words)
+      :switch(name) => read_switch_line(edit @home.wires.get_or_insert(name, []), words)
     }
   }
 }
@@ -89,6 +95,22 @@ fn read_device_line(edit profile: Profile, words: [Str]) {
     }
     else => fail problem("expected `reports within DURATION`")
   }
+}
+
+fn read_switch_line(edit wires: List<Wire>, words: [Str]) {
+  wire = match words {
+    [press, "sets", device, "to", value] => {
+      Wire { press: parse_value(press), device, effect: :sets(parse_value(value)) }
+    }
+    [press, "toggles", device] => Wire { press: parse_value(press), device, effect: :toggles }
+    else => fail problem("expected `PRESS sets DEVICE to VALUE` or `PRESS toggles DEVICE`")
+  }
+
+  if wires.any(other => other.press == wire.press and other.device == wire.device) {
+    fail problem("{wire.press} already works {wire.device}")
+  }
+
+  wires.push(wire)
 }
 
 fn parse_trigger(words: [Str]) -> Trigger {

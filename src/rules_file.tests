@@ -53,3 +53,9 @@ test "a device that's unclear is refused" {
   expect mistake_in("device a\nreports within -5s")
     == "2: -5s isn't a length of time such as 30s, 5m or 1h30m"
 }
+
+test "a switch that's unclear is refused" {
+  expect mistake_in("switch a\nswitch a") == "2: a is described twice"
+  expect mistake_in("switch a\nup toggles b\nup sets b to on") == "3: up already works b"
+  expect mistake_in("switch a\nup sets b").starts_with("2: expected `PRESS sets")
+}

@@ -98,6 +98,7 @@ fn order_step(history: History, order: Order) -> Step {
   wish = "{order.device} {order.value}"
   logged(history, order.entry, match order.sender {
     :rule(_) => "the hub commanded {wish}"
+    :wall_switch => "{wording.news(history.entry(order.entry), none)}, wired to set {wish}"
     :person(name) => "{name} commanded {wish}"
     :unknown => "no rule or person accounts for the command {wish}"
   })

@@ -1,7 +1,7 @@
 // Phrases that several parts of the report use.
 import time
 import ./firing { Check, Run }
-import ./history { Change, FiringId, History, Sender }
+import ./history { Change, FiringId, History, Order }
 import ./log { Entry }
 import ./rules { RuleId }
 import ./stamp { Stamp }
@@ -22,25 +22,28 @@ pub fn time_beside(stamp: Stamp, other: Stamp) -> Text {
 
 pub fn rule(history: History, id: RuleId) -> Text { "rule \"{history.home.rules[id].name}\"" }
 
-pub fn sender(history: History, who: Sender) -> Text {
-  match who {
-    :rule(firing) => {
-      run = history.firings[firing].run
-      if history.is_by_hand(firing) and run.spark.entry() is some(press) {
-        return "a resident at {history.entry(press).name}, through {rule(history, run.rule)}"
-      }
-
-      rule(history, run.rule)
-    }
+pub fn sender(history: History, order: Order) -> Text {
+  match order.sender {
+    :rule(firing) => fired_rule(history, firing)
+    :wall_switch => "a resident at {history.entry(order.entry).name}"
     :person(name) => name
     :unknown => "an unexplained command"
   }
 }
 
+fn fired_rule(history: History, firing: FiringId) -> Text {
+  run = history.firings[firing].run
+  if history.is_by_hand(firing) and run.spark.entry() is some(press) {
+    return "a resident at {history.entry(press).name}, through {rule(history, run.rule)}"
+  }
+
+  rule(history, run.rule)
+}
+
 // Names everything that asked for the change.
 pub fn suspects(history: History, change: Change) -> List<Text> {
-  change.orders.map(order => sender(history, history.orders[order].sender))
-    + history.also_fired(change).map(firing => sender(history, :rule(firing)))
+  change.orders.map(order => sender(history, history.orders[order]))
+    + history.also_fired(change).map(firing => fired_rule(history, firing))
 }
 
 // Says when a rule fires, as in "2m after motion is clear".

@@ -1,0 +1,55 @@
+import ./helpers { causes }
+
+const wiring = """
+  switch rocker
+    up sets shutter to open
+    down sets shutter to closed
+  switch button
+    pressed toggles lamp
+  rule Shade
+    when lux is above 100
+    set shutter to closed
+  """
+
+const shutter_is_open = "07:00:00 state shutter open\n"
+const shade_fires = "07:01:00 sensor lux 200\n07:01:00 command shutter closed\n"
+const shutter_closes = "07:01:20 state shutter closed"
+
+test "a wired switch explains only what that press does" {
+  expect causes(shutter_is_open + "07:01:00 switch rocker down\n" + shutter_closes, wiring)
+    == ["closed: a resident at rocker"]
+  other_press = each("rocker up", "button pressed", "stranger down")
+  expect causes(shutter_is_open + "07:01:00 switch {other_press}\n" + shutter_closes, wiring)
+    == ["closed: nothing"]
+}
+
+test "a slow confirmation isn't taken for the resident who pressed a switch meanwhile" {
+  log = shutter_is_open + shade_fires + "07:01:19 switch rocker up\n" + shutter_closes
+  expect causes(log + "\n07:01:40 state shutter open", wiring)
+    == ["closed: rule \"Shade\"", "open: a resident at rocker"]
+}
+
+test "a resident is never named alone for a report that could confirm a command" {
+  expect causes(
+    shutter_is_open + "07:00:59 switch rocker down\n" + shade_fires + shutter_closes,
+    wiring,
+  ) == ["closed: a resident at rocker or rule \"Shade\""]
+}
+
+test "a toggle works from the state that the device is heading for" {
+  expect causes(
+    """
+      07:00:00 state lamp off
+      07:01:00 switch button pressed
+      07:01:01 switch button pressed
+      07:01:02 state lamp on
+      07:01:03 state lamp off
+      """,
+    wiring,
+  ) == ["on: a resident at button", "off: a resident at button"]
+}
+
+test "a toggle explains nothing if the device's state is unknown" {
+  log = "07:00:00 state lamp 40\n07:01:00 switch button pressed\n07:01:02 state lamp off"
+  expect causes(log, wiring) == ["off: nothing"]
+}
