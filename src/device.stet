@@ -1,20 +1,18 @@
 // Matches one device's reports with the orders that it was given.
 import ./history { OrderId }
+import ./rules { Travel }
 import ./value { Value }
 
 // An order that the device may still confirm, up to and including its deadline.
 pub data Request { order: OrderId, value: Value, deadline: Moment }
 
-pub fn Request.is_confirmed_by(self, value: Value, now: Moment) -> Bool {
-  @value == value and now <= @deadline
-}
-
 pub type Device {
+  pub readonly travel: Travel,
   pub readonly state: Value? = none,
   pub readonly requests: List<Request> = [],  // Oldest first.
 }
 
-pub fn Device.new() -> Device { Device {} }
+pub fn Device.new(travel: Travel) -> Device { Device { travel } }
 
 // Returns the state that the device will be in once it has carried out its orders.
 pub fn Device.heading_for(self, now: Moment) -> Value? {
@@ -34,19 +32,25 @@ pub fn Device.receive(edit self, take request: Request, now: Moment) -> Bool {
   true
 }
 
-// Returns every order that this report could be confirming, oldest first.
+// Returns every order that this report could be answering, oldest first.
 pub fn Device.report(edit self, value: Value, now: Moment) -> List<OrderId> {
-  confirmed = @requests.filter(request => request.is_confirmed_by(value, now))
-  @state = value
   @requests.retain(request => now <= request.deadline)
+  answered = @requests.filter(request => @is_answered_by(request, value))
+  @settle(value)
+  @state = value
+  answered.map(request => request.order)
+}
 
-  // A device works through its orders in turn, so it's now past those that came before the
-  // confirmed one, and any that repeat it have nothing left to change.
-  if @requests.find_where(request => request.value == value) is some(first) {
-    var end = first + 1
-    while end < @requests.size and @requests[end].value == value { end += 1 }
-    @requests.remove_range(0, end)
-  }
+fn Device.is_answered_by(self, request: Request, value: Value) -> Bool {
+  request.value == value or @travel.is_on_the_way(@state, value, request.value)
+}
 
-  confirmed.map(request => request.order)
+// A device works through its orders in turn, so it's past those that came before the one that it
+// has answered. Once it arrives, any that repeat that order have nothing left to change.
+fn Device.settle(edit self, value: Value) {
+  arrived = @requests.find_where(request => request.value == value)
+  var end =
+    (arrived else @requests.find_where(request => @is_answered_by(request, value))) else return
+  while end < @requests.size and @requests[end].value == value { end += 1 }
+  @requests.remove_range(0, end)
 }

@@ -79,3 +79,41 @@ test "a slow device can be given longer" {
   expect causes(log + "07:03:00 state shutter closed", rules) == ["closed: Anna"]
   expect causes(log + "07:03:01 state shutter closed", rules) == ["closed: nothing"]
 }
+
+test "a state that a device passes through belongs to the order that it's carrying out" {
+  log = """
+    07:00:00 state shutter open
+    07:01:00 command shutter closed by Anna
+    07:01:01 state shutter closing
+    07:01:20 state shutter closed
+    07:01:25 state shutter closing
+    """
+  expect causes(log, "device shutter\npasses closing before closed")
+    == ["closing: Anna", "closed: Anna", "closing: nothing"]
+  expect causes(log) == ["closing: nothing", "closed: Anna", "closing: nothing"]
+}
+
+test "a gradual device's steps belong to an order only if they lead toward it" {
+  log = """
+    07:00:00 state blind 100
+    07:01:00 command blind 20 by Anna
+    07:01:05 state blind 60
+    07:01:10 state blind 70
+    07:01:20 state blind 20
+    """
+  expect causes(log, "device blind\nmoves gradually") == ["60: Anna", "70: nothing", "20: Anna"]
+  expect causes(log) == ["60: nothing", "70: nothing", "20: Anna"]
+}
+
+test "an order isn't left open because an earlier one passed through its value" {
+  log = """
+    07:00:00 state blind 100
+    07:01:00 command blind 0 by Anna
+    07:01:03 command blind 50 by Ben
+    07:01:05 state blind 50
+    07:01:10 state blind 70
+    07:01:15 state blind 50
+    """
+  expect causes(log, "device blind\nmoves gradually")
+    == ["50: Anna or Ben", "70: nothing", "50: nothing"]
+}

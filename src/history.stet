@@ -42,23 +42,25 @@ pub data History {
 
 pub fn History.entry(self, id: EntryId) -> read Entry { @log.entries[id] }
 
-// Who stands behind an order.
-pub type Author = rule(RuleId) | resident | unknown
+// Who stands behind an order. A resident is known by their name, or by the switch that they
+// pressed.
+pub type Author = rule(RuleId) | resident(Text) | unknown
 
 pub fn History.author(self, order: OrderId) -> Author {
   match @orders[order].sender {
-    :rule(firing) if @is_by_hand(firing) => :resident
+    :rule(firing) if @press_behind(firing) is some(press) => :resident(@entry(press).name)
     :rule(firing) => :rule(@firings[firing].run.rule)
-    :wall_switch | :person(_) => :resident
+    :wall_switch => :resident(@entry(@orders[order].entry).name)
+    :person(name) => :resident(name)
     :unknown => :unknown
   }
 }
 
 // A rule that answers a wall switch at once is only doing what the resident asked for.
-pub fn History.is_by_hand(self, firing: FiringId) -> Bool {
+pub fn History.press_behind(self, firing: FiringId) -> EntryId? {
   fired = @firings[firing]
-  spark = @entry(fired.run.spark.entry() else return false)
-  spark.kind is :switch and spark.stamp.at == fired.stamp.at
+  id = try fired.run.spark.entry()
+  if @entry(id).kind is :switch and @entry(id).stamp.at == fired.stamp.at { id } else { none }
 }
 
 pub fn History.is_explained(self, change: Change) -> Bool {

@@ -4,14 +4,15 @@ import ./history { Author, Change, History, Order, OrderId, Sender }
 import ./hub { Hub }
 import ./limits { Limits }
 import ./log { Entry, EntryId, Log }
-import ./rules { Home }
+import ./rules { Home, Travel }
 import ./value { Value }
 
-type Replay { history: History, limits: Limits, hub: Hub, devices: Map<Text, Device> = Map() }
+type Replay { history: History, limits: Limits, hub: Hub, devices: Map<Text, Device> }
 
 pub fn replay(take home: Home, take log: Log, limits: Limits) -> History {
   hub = Hub.new(home, limits.sends_within)
-  var state = Replay { history: History { home, log }, limits, hub }
+  devices = Map.of(home.profiles.entry_list(), each => (each.key, Device.new(each.value.travel)))
+  var state = Replay { history: History { home, log }, limits, hub, devices }
   for index in 0..state.history.log.entries.size {
     id = EntryId.at(state.history.log.entries, index)
     entry = state.history.entry(id)
@@ -19,6 +20,10 @@ pub fn replay(take home: Home, take log: Log, limits: Limits) -> History {
   }
 
   take state.history
+}
+
+fn Replay.device(edit self, name: Str) -> edit Device {
+  @devices.get_or_insert_by(name, () => Device.new(Travel {}))
 }
 
 fn Replay.read_entry(edit self, id: EntryId, entry: Entry) {
@@ -76,13 +81,13 @@ fn Replay.give(edit self, take order: Order) {
   reports_within =
     @history.home.profiles.get(order.device)?.reports_within else @limits.reports_within
   request = Request { order: id, value: order.value, deadline: now + reports_within }
-  _ = @devices.get_or_insert(order.device, Device.new()).receive(request, now)
+  _ = @device(order.device).receive(request, now)
 }
 
 fn Replay.read_report(edit self, id: EntryId, entry: Entry) {
   // A device that drops off the network hasn't moved.
   if entry.value is :unavailable { return }
-  edit device = @devices.get_or_insert(entry.name, Device.new())
+  edit device = @device(entry.name)
   before = copy device.state
   orders = device.report(entry.value, entry.stamp.at)
 

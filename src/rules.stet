@@ -32,7 +32,19 @@ pub data Rule {
   actions: List<Action> = [],
 }
 
-pub data Profile { reports_within: Duration? = none }
+// What a device may report while it's carrying out an order.
+pub data Travel {
+  waypoints: List<(Value, Value)> = [],  // Each passing state, with the target that it leads to.
+  is_gradual: Bool = false,  // Whether it reports the numbers between its state and its target.
+}
+
+pub fn Travel.is_on_the_way(self, from: Value?, value: Value, target: Value) -> Bool {
+  if @waypoints.has((value, target)) { return true }
+  (some(:number(start)), :number(here), :number(end)) = (from, value, target) else return false
+  @is_gradual and (start < here < end or end < here < start)
+}
+
+pub data Profile { reports_within: Duration? = none, travel: Travel = Travel {} }
 
 // What a wall switch does to a device without going through the hub.
 pub data Wire { press: Value, device: Text, effect: Effect }

@@ -93,7 +93,13 @@ fn read_device_line(edit profile: Profile, words: [Str]) {
       if profile.reports_within is not none { fail problem("`reports within` is given twice") }
       profile.reports_within = parse_duration(length)
     }
-    else => fail problem("expected `reports within DURATION`")
+    ["passes", waypoint, "before", target] => {
+      profile.travel.waypoints.push((parse_value(waypoint), parse_value(target)))
+    }
+    ["moves", "gradually"] => profile.travel.is_gradual = true
+    else => fail problem(
+      "expected `reports within DURATION`, `passes VALUE before VALUE` or `moves gradually`"
+    )
   }
 }
 

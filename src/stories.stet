@@ -107,8 +107,13 @@ fn order_step(history: History, order: Order) -> Step {
 fn report_step(history: History, change: Change) -> Step {
   report = history.entry(change.entry)
   news = "{report.name} reported {report.value}"
-  order = change.orders.first()
+  oldest = change.orders.first()
     else return logged(history, change.entry, "{news}, with no order waiting for that")
-  delay = report.stamp.at - history.entry(history.orders[order].entry).stamp.at
+  order = history.orders[oldest]
+  if order.value != report.value {
+    return logged(history, change.entry, "{news}, on its way to {order.value}")
+  }
+
+  delay = report.stamp.at - history.entry(order.entry).stamp.at
   logged(history, change.entry, "{news}, {wording.duration(delay)} after it was told to")
 }

@@ -32,12 +32,9 @@ pub fn sender(history: History, order: Order) -> Text {
 }
 
 fn fired_rule(history: History, firing: FiringId) -> Text {
-  run = history.firings[firing].run
-  if history.is_by_hand(firing) and run.spark.entry() is some(press) {
-    return "a resident at {history.entry(press).name}, through {rule(history, run.rule)}"
-  }
-
-  rule(history, run.rule)
+  name = rule(history, history.firings[firing].run.rule)
+  press = history.press_behind(firing) else return name
+  "a resident at {history.entry(press).name}, through {name}"
 }
 
 // Names everything that asked for the change.
