@@ -38,6 +38,8 @@ pub data History {
   firings: List<Firing> = [],
   orders: List<Order> = [],
   changes: List<Change> = [],
+  // The sensors' readings that probably follow from a change.
+  affected: Map<EntryId, ChangeId> = Map(),
 }
 
 pub fn History.entry(self, id: EntryId) -> read Entry { @log.entries[id] }
@@ -67,17 +69,18 @@ pub fn History.is_explained(self, change: Change) -> Bool {
   change.orders.any(order => @author(order) is not :unknown)
 }
 
-// Returns the change that set a rule off, if it was one.
+// Returns the change that set a rule off, by itself or through a sensor that it affects.
 pub fn History.change_behind(self, spark: Spark) -> ChangeId? {
   entry = try spark.entry()
+  if @affected.get(entry) is some(change) { return change }
   index = @changes.partition_point(change => change.entry < entry)
   if @changes.get(index)?.entry == entry { ChangeId.at(@changes, index) } else { none }
 }
 
 // Returns the firing behind the oldest order that the change may confirm.
-pub fn History.firing_behind(self, change: Change) -> read Firing? {
+pub fn History.firing_behind(self, change: Change) -> FiringId? {
   :rule(firing) = @orders[try change.orders.first()].sender else return none
-  @firings[firing]
+  firing
 }
 
 // Returns a firing of each other rule that called for the change, and has no command of its own.

@@ -17,6 +17,10 @@ const home_log = """
 const home_report = """
   1 change, 0 unexplained.
 
+  == Feedback loops: none
+
+  == Stories
+
   2027-01-08 07:01:03  lamp off -> on: rule "Hall light"
     07:01:00  motion first read detected (line 2)
     07:01:00  rule "Hall light" fired, as it does when motion is detected

@@ -2,6 +2,7 @@
 import ./device { Device, Request }
 import ./history { Author, Change, History, Order, OrderId, Sender }
 import ./hub { Hub }
+import ./influence
 import ./limits { Limits }
 import ./log { Entry, EntryId, Log }
 import ./rules { Home, Travel }
@@ -19,6 +20,7 @@ pub fn replay(take home: Home, take log: Log, limits: Limits) -> History {
     state.read_entry(id, entry)
   }
 
+  state.history.affected = influence.link(state.history)
   take state.history
 }
 

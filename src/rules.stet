@@ -44,7 +44,14 @@ pub fn Travel.is_on_the_way(self, from: Value?, value: Value, target: Value) -> 
   @is_gradual and (start < here < end or end < here < start)
 }
 
-pub data Profile { reports_within: Duration? = none, travel: Travel = Travel {} }
+// A sensor that notices what a device does, as a light sensor notices a lamp.
+pub data Influence { sensor: Text, delay: Duration }
+
+pub data Profile {
+  reports_within: Duration? = none,
+  travel: Travel = Travel {},
+  influences: List<Influence> = [],
+}
 
 // What a wall switch does to a device without going through the hub.
 pub data Wire { press: Value, device: Text, effect: Effect }

@@ -2,7 +2,7 @@
 // lines up to the next such line belong to it.
 import time
 import ./lines { Mistake }
-import ./rules { Action, Condition, Event, Home, Profile, Rule, Trigger, Wire }
+import ./rules { Action, Condition, Event, Home, Influence, Profile, Rule, Trigger, Wire }
 import ./stamp { Weekday }
 import ./value { Test, Value }
 
@@ -97,8 +97,12 @@ fn read_device_line(edit profile: Profile, words: [Str]) {
       profile.travel.waypoints.push((parse_value(waypoint), parse_value(target)))
     }
     ["moves", "gradually"] => profile.travel.is_gradual = true
+    ["affects", sensor, "within", length] => {
+      profile.influences.push(Influence { sensor, delay: parse_duration(length) })
+    }
     else => fail problem(
-      "expected `reports within DURATION`, `passes VALUE before VALUE` or `moves gradually`"
+      "expected `reports within DURATION`, `passes VALUE before VALUE`, `moves gradually` or "
+        + "`affects SENSOR within DURATION`"
     )
   }
 }

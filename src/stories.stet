@@ -8,8 +8,7 @@ import ./wording
 
 data Step { stamp: Stamp, text: Text }
 
-// Returns the story's lines.
-pub fn tell(history: History, change: Change) -> List<Text> {
+pub fn headline(history: History, change: Change) -> Text {
   report = history.entry(change.entry)
   from = if change.before is some(before) { "{before} " } else { "" }
   blame = if history.is_explained(change) {
@@ -18,7 +17,13 @@ pub fn tell(history: History, change: Change) -> List<Text> {
     "unexplained"
   }
 
-  var story: List<Text> = ["{report.stamp}  {report.name} {from}-> {report.value}: {blame}"]
+  "{report.stamp}  {report.name} {from}-> {report.value}: {blame}"
+}
+
+// Returns the story's lines.
+pub fn tell(history: History, change: Change) -> List<Text> {
+  report = history.entry(change.entry)
+  var story: List<Text> = [headline(history, change)]
   for step in steps_to(history, change) {
     story.push("  {wording.time_beside(step.stamp, report.stamp)}  {step.text}")
   }
@@ -29,18 +34,22 @@ pub fn tell(history: History, change: Change) -> List<Text> {
 // Each change in the chain set off the rule behind the next one. Where a change may confirm several
 // orders, the chain follows the oldest.
 fn steps_to(history: History, last: Change) -> List<Step> {
-  var chain: List<Change> = [last], rules_met = Set<RuleId>(), steps = List<Step>()
-  while history.firing_behind(chain[chain.size - 1]) is some(fired) {
-    earlier = history.change_behind(fired.run.spark)
-    if rules_met.add(fired.run.rule) and earlier is some(cause) {
-      chain.push(history.changes[cause])
-    } else {
-      steps.push(spark_step(history, fired.run.spark))
+  var change = last, rules_met = Set<RuleId>(), steps = change_steps(history, last)
+  while history.firing_behind(change) is some(firing) {
+    run = history.firings[firing].run
+
+    // A rule that comes up twice is in a loop, which may reach back for hours.
+    earlier = if rules_met.add(run.rule) { history.change_behind(run.spark) } else { none }
+    cause = earlier else {
+      steps.insert(0, spark_step(history, run.spark))
       break
     }
+
+    change = history.changes[cause]
+    if run.spark.entry() != change.entry { steps.insert(0, spark_step(history, run.spark)) }
+    steps = change_steps(history, change) + steps
   }
 
-  for change in reverse chain { steps.append(change_steps(history, change)) }
   steps.sorted_by(step => step.stamp.at)
 }
 
@@ -75,7 +84,12 @@ fn logged(history: History, id: EntryId, text: Str) -> Step {
 
 fn spark_step(history: History, spark: Spark) -> Step {
   match spark {
-    :logged(id, before) => logged(history, id, wording.news(history.entry(id), before))
+    :logged(id, before) => {
+      news = wording.news(history.entry(id), before)
+      change = history.affected.get(id) else return logged(history, id, news)
+      device = history.entry(history.changes[change].entry).name
+      logged(history, id, "{news}, probably because of {device}")
+    }
     :clock(stamp) => Step { stamp, text: "the clock reached {stamp.time_of_day()}" }
   }
 }
