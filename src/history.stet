@@ -21,6 +21,7 @@ pub data Order {
   device: Text,
   value: Value,
   sender: Sender,
+  from: Value? = none,              // The state that the device was in, or heading for.
   also_fired: List<FiringId> = [],  // Later firings that called for the same command.
 }
 

@@ -32,7 +32,7 @@ test "a repeated reading sets nothing off, but a repeated press does" {
   log = "07:00:00 sensor lux 9\n07:00:00 KIND motion detected\n07:01:00 KIND motion detected"
   expect causes(log.replace("KIND", "sensor") + lamp_comes_on, hall) == [by_nobody]
   expect causes(log.replace("KIND", "switch") + lamp_comes_on, hall)
-    == ["on: a resident at motion, through rule \"Hall\""]
+    == ["on: a resident at motion (through rule \"Hall\")"]
 }
 
 test "a limit sets a rule off when it's crossed, and `changes` at each new value" {

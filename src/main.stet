@@ -19,6 +19,8 @@ data Options {
   log: cli.FileOrDash,                               // the home's log, or - for standard input
   sends_within: Length = defaults.sends_within,      // how late the hub may send a rule's command
   reports_within: Length = defaults.reports_within,  // how late a device may confirm an order
+  undo_within: Length = defaults.undo_within,        // how soon a resident or rule undoes the other
+  fight_within: Length = defaults.fight_within,      // how soon a rule reverses another
 }
 
 Options is cli.Cli { rules as "RULES", log as "LOG" }
@@ -37,11 +39,17 @@ fn load<T: Owned>(name: Str, path: Path?, parse: fn(Str) -> T fails Mistake) -> 
 }
 
 fn run(options: Options) {
-  limits = Limits { sends_within: options.sends_within, reports_within: options.reports_within }
+  limits = Limits {
+    sends_within: options.sends_within,
+    reports_within: options.reports_within,
+    undo_within: options.undo_within,
+    fight_within: options.fight_within,
+  }
+
   home = load(options.rules.text(), options.rules.path(), rules_file.parse)
   events = load(options.log.text(), options.log.path(), log.parse)
   history = replay.replay(home, events, limits)
-  io.with_stdout(add => report.write(history, line => add("{line}\n"))) catch e {
+  io.with_stdout(add => report.write(history, limits, line => add("{line}\n"))) catch e {
     fail Failure { exit_code: 3, message: "the report is incomplete: {e.text()}" }
   }
 }

@@ -17,6 +17,12 @@ const home_log = """
 const home_report = """
   1 change, 0 unexplained.
 
+  == Residents undoing rules: none
+
+  == Rules overriding residents: none
+
+  == Rules fighting each other: none
+
   == Feedback loops: none
 
   == Stories
@@ -54,6 +60,18 @@ test "each exit code" with scenarios {
       == CommandResult { exit_code: 2, stderr: "shutters: x: no such file or folder\n" }
     expect run_command("rules").exit_code == 2
     expect run_command("--help").stdout.contains("usage")
+  })
+}
+
+test "an undo is reported with both of its orders" with scenarios {
+  log = home_log + "\n2027-01-08T07:01:30 command lamp off by Anna"
+  with_tool(() => {
+    expect run_command("rules -", input: log).stdout.contains("""
+      lamp: a resident undid rule "Hall light", 1 time
+        2027-01-08 07:01:01  rule "Hall light" set it to on (line 3)
+          29s later, Anna set it to off (line 5)
+      """)
+    expect run_command("rules - --undo-within 20s", input: log).stdout.contains("rules: none")
   })
 }
 

@@ -78,6 +78,7 @@ fn Replay.toggled(self, device: Str, now: Moment) -> Value? {
 
 fn Replay.give(edit self, take order: Order) {
   now = @history.entry(order.entry).stamp.at
+  order.from = @device(order.device).heading_for(now)
   @history.orders.push(order)
   id = OrderId.at(@history.orders, @history.orders.size - 1)
   reports_within =

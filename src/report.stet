@@ -1,20 +1,34 @@
 // Puts the report together.
 import printf
-import ./history { ChangeId, History }
+import ./history { ChangeId, History, OrderId }
+import ./limits { Limits }
 import ./loops { Loop }
+import ./reversals { Kind, Reversal }
 import ./stamp { Stamp }
 import ./stories
 import ./wording
 
+const fights_shown = 3
+
 // Passes the report to `write_line`, a line at a time.
-pub fn write<E>(history: History, write_line: fn(Str) fails E) {
+pub fn write<E>(history: History, limits: Limits, write_line: fn(Str) fails E) {
   // Names come from the files, and mustn't be able to control the terminal.
-  write_sections(history, line => write_line(printf.replace_control_chars(line)))
+  write_sections(history, limits, line => write_line(printf.replace_control_chars(line)))
 }
 
-fn write_sections<E>(history: History, print: fn(Str) fails E) {
+fn write_sections<E>(history: History, limits: Limits, print: fn(Str) fails E) {
   unexplained = history.changes.count(change => not history.is_explained(change))
   print("{history.changes.size.with_noun("change", "changes")}, {unexplained} unexplained.")
+
+  all_reversals = reversals.find(history, limits)
+  for kind in Kind.all {
+    groups =
+      all_reversals.filter(found => found.kind == kind).group_by(found => summary(history, found))
+    print_heading(kind.title, groups.size, print)
+    for title, group in groups {
+      print_block(describe_reversals(history, title, group), print)
+    }
+  }
 
   found_loops = loops.find(history)
   print_heading("Feedback loops", found_loops.size, print)
@@ -31,6 +45,38 @@ fn print_heading<E>(title: Str, count: Int, print: fn(Str) fails E) {
 fn print_block<E>(block: [Text], print: fn(Str) fails E) {
   print("")
   for line in block { print(line) }
+}
+
+fn summary(history: History, found: Reversal) -> Text {
+  earlier = wording.sender(history, history.orders[found.earlier])
+  later = wording.sender(history, history.orders[found.later])
+  device = history.orders[found.later].device
+  match found.kind {
+    :undo => "{device}: a resident undid {earlier}"
+    :override => "{device}: {later} overrode a resident"
+    :fight => "{device}: {later} reversed {earlier}"
+  }
+}
+
+fn describe_reversals(history: History, title: Str, group: [Reversal]) -> List<Text> {
+  var block: List<Text> = ["{title}, {group.size.with_noun("time", "times")}"]
+
+  // Rules in a loop can fight thousands of times, and each time is much like the last.
+  shown = if group[0].kind is :fight { group.first_items(fights_shown) } else { group }
+  for found in shown {
+    start = history.entry(history.orders[found.earlier].entry).stamp
+    gap = wording.duration(history.entry(history.orders[found.later].entry).stamp.at - start.at)
+    block.push("  {start}  {describe_order(history, found.earlier)}")
+    block.push("    {gap} later, {describe_order(history, found.later)}")
+  }
+
+  if shown.size < group.size { block.push("  and {group.size - shown.size} more") }
+  block
+}
+
+fn describe_order(history: History, id: OrderId) -> Text {
+  order = history.orders[id]
+  "{wording.sender(history, order)} set it to {order.value} (line {history.entry(order.entry).line})"
 }
 
 fn describe_loop(history: History, found: Loop) -> List<Text> {

@@ -34,7 +34,7 @@ pub fn sender(history: History, order: Order) -> Text {
 fn fired_rule(history: History, firing: FiringId) -> Text {
   name = rule(history, history.firings[firing].run.rule)
   press = history.press_behind(firing) else return name
-  "a resident at {history.entry(press).name}, through {name}"
+  "a resident at {history.entry(press).name} (through {name})"
 }
 
 // Names everything that asked for the change.

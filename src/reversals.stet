@@ -1,0 +1,99 @@
+// Finds orders that were promptly reversed. Only orders are compared, and never reports, so a
+// device's confirmation can't count as somebody's objection.
+import ./history { Author, Change, History, Order, OrderId }
+import ./limits { Limits }
+import ./log { EntryId }
+
+pub table Kind | title: Str {
+  undo         | "Residents undoing rules"
+  override     | "Rules overriding residents"
+  fight        | "Rules fighting each other"
+}
+
+pub data Reversal { kind: Kind, earlier: OrderId, later: OrderId }
+
+// The latest order that gave a device a new target. Time runs from its confirmation once there is
+// one, since nobody can object to a shutter that hasn't moved yet.
+data Standing { order: OrderId, since: Moment }
+
+pub fn find(history: History, limits: Limits) -> List<Reversal> {
+  var standing = Map<Text, Standing>(), found = List<Reversal>(), next_change = 0
+  for id: OrderId, order in history.orders {
+    while history.changes.get(next_change) is some(change) and change.entry < order.entry {
+      note_change(edit standing, history, change)
+      next_change += 1
+    }
+
+    if order.from == order.value { continue }
+    now = history.entry(order.entry).stamp.at
+    if standing.get(order.device) is some(earlier)
+        and judge(history, earlier.order, id, now - earlier.since, limits) is some(kind) {
+      found.push(Reversal { kind, earlier: earlier.order, later: id })
+    }
+
+    standing[order.device] = Standing { order: id, since: now }
+  }
+
+  found
+}
+
+fn note_change(edit standing: Map<Text, Standing>, history: History, change: Change) {
+  report = history.entry(change.entry)
+  edit latest = standing.get(report.name) else return
+  if history.orders[latest.order].value != report.value { return }
+  if change.orders.is_empty() {
+    standing.swap_remove(report.name)  // Something else has put the device in this state.
+  } else {
+    latest.since = report.stamp.at
+  }
+}
+
+fn judge(
+  history: History,
+  earlier: OrderId,
+  later: OrderId,
+  gap: Duration,
+  limits: Limits,
+) -> Kind? {
+  if not turns_back(history.orders[earlier], history.orders[later]) { return none }
+  if press_of(history, earlier) is some(press) and press_of(history, later) == press {
+    // A press that also starts a timer, as on a staircase, was meant to wear off.
+    is_fight = is_rule_by_hand(history, earlier) and is_rule_by_hand(history, later)
+    return if is_fight { :fight } else { none }
+  }
+
+  kind = try kind_between(history.author(earlier), history.author(later))
+  window = if kind is :fight { limits.fight_within } else { limits.undo_within }
+  if gap <= window { kind } else { none }
+}
+
+table kind_between(earlier: Author, later: Author) -> Kind? {
+  :rule(_)     | :resident(_) => :undo
+  :resident(_) | :rule(_)     => :override
+  :rule(_)     | :rule(_)     => :fight
+  _            | _            => none
+}
+
+// Turning a dimmer further the same way doesn't undo anything.
+fn turns_back(earlier: Order, later: Order) -> Bool {
+  if later.from != earlier.value { return false }
+  (some(:number(start)), :number(middle), :number(end)) =
+    (earlier.from, earlier.value, later.value) else return true
+  (start < middle) == (end < middle)
+}
+
+// Returns the press that led straight to the order, or started its timer.
+fn press_of(history: History, id: OrderId) -> EntryId? {
+  order = history.orders[id]
+  entry = if order.sender is :rule(firing) {
+    try history.firings[firing].run.spark.entry()
+  } else {
+    order.entry
+  }
+
+  if history.entry(entry).kind is :switch { entry } else { none }
+}
+
+fn is_rule_by_hand(history: History, id: OrderId) -> Bool {
+  history.orders[id].sender is :rule(firing) and history.press_behind(firing) is not none
+}

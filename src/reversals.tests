@@ -1,0 +1,88 @@
+import ./helpers { history_of }
+
+const rules = """
+  device lamp
+    reports within 1m
+  switch rocker
+    up sets lamp to on
+    down sets lamp to off
+  rule Welcome
+    when motion is detected
+    set lamp to on
+  rule Thrift
+    when meter is high
+    when remote is off
+    set lamp to off
+  """
+
+// Sums up each reversal, as in "undo 3 5", with the lines of its two orders.
+fn reversals_in(log: Str, more_rules: Str = "") -> List<Text> {
+  history = history_of("06:00:00 state lamp off\n{log}", "{rules}\n{more_rules}")
+  find(history, Limits {}).map(found => {
+    lines = [found.earlier, found.later].map(id => history.entry(history.orders[id].entry).line)
+    "{found.kind} {lines[0]} {lines[1]}"
+  })
+}
+
+const ordered = "07:00:00 sensor motion detected\n07:00:00 command lamp on\n"
+const confirmed = ordered + "07:00:40 state lamp on\n"
+
+test "a resident can undo a rule by a switch, an app or a rule's button" {
+  expect reversals_in(confirmed + "07:01:00 switch rocker down") == ["undo 3 5"]
+  expect reversals_in(confirmed + "07:01:00 command lamp off by Anna") == ["undo 3 5"]
+  expect reversals_in(confirmed + "07:01:00 switch remote off\n07:01:00 command lamp off")
+    == ["undo 3 6"]
+}
+
+test "the time to undo runs from the device's confirmation" {
+  expect reversals_in(confirmed + "07:02:40 switch rocker down") == ["undo 3 5"]
+  expect reversals_in(confirmed + "07:02:41 switch rocker down").is_empty()
+}
+
+test "a resident can undo a command that's still under way, but not one that was lost" {
+  expect reversals_in(ordered + "07:00:30 switch rocker down") == ["undo 3 4"]
+  expect reversals_in(ordered + "07:01:01 switch rocker down").is_empty()
+}
+
+test "a report, or a command from nobody, is never an undo" {
+  expect reversals_in(confirmed + "07:00:50 {each("state", "command")} lamp off").is_empty()
+}
+
+test "a late confirmation of the opposite order isn't an undo" {
+  log = "06:59:50 command lamp on by Anna\n06:59:51 state lamp on\n06:59:59 switch rocker down\n"
+  expect reversals_in(log + ordered + "07:00:10 state lamp off\n07:00:11 state lamp on")
+    == ["override 4 6"]
+}
+
+test "a rule that changed nothing can't be undone" {
+  expect reversals_in("06:30:00 state lamp on\n{ordered}07:00:10 switch rocker down").is_empty()
+}
+
+test "a resident who reverses an unexplained change isn't undoing the rule before it" {
+  log = confirmed + "07:00:45 state lamp off\n07:00:50 state lamp on\n07:00:55 switch rocker down"
+  expect reversals_in(log).is_empty()
+}
+
+test "rules fight if one promptly reverses the other" {
+  thrift = "sensor meter high\n07:01:40 command lamp off"
+  expect reversals_in("{confirmed}07:01:40 {thrift}") == ["fight 3 6"]
+  expect reversals_in("{confirmed}07:01:40 {thrift.replace(":40", ":41")}").is_empty()
+}
+
+test "a staircase timer doesn't override the press that started it" {
+  log = "07:00:00 switch rocker up\n07:00:01 state lamp on\n07:01:00 command lamp off"
+  expect reversals_in(log, "rule Stairs\nwhen rocker is up\nwait 1m\nset lamp to off").is_empty()
+}
+
+test "two rules can fight over one press" {
+  log = "07:00:00 switch remote off\n07:00:00 command lamp on\n07:00:00 command lamp off"
+  expect reversals_in(log, "rule Muddle\nwhen remote is off\nset lamp to on") == ["fight 3 4"]
+}
+
+test "a dimmer is undone only by turning it back" {
+  log = "06:00:00 state dimmer 10\n07:00:00 sensor door open\n07:00:00 command dimmer 50\n"
+  glow = "rule Glow\nwhen door is open\nset dimmer to 50"
+  expect reversals_in(log + "07:00:10 command dimmer {each(0, 10, 49)} by Ben", glow)
+    == ["undo 4 5"]
+  expect reversals_in(log + "07:00:10 command dimmer {each(50, 51)} by Ben", glow).is_empty()
+}
