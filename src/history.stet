@@ -1,7 +1,8 @@
 // What a replay found: the links from each change back to its cause.
-import ./firing { Firing, Spark }
+import ./firing { Check, Firing, Spark }
 import ./log { Entry, EntryId, Log }
 import ./rules { Home, RuleId }
+import ./stamp { Stamp }
 import ./value { Value }
 
 pub type FiringId = index of History.firings
@@ -31,7 +32,20 @@ pub data Change {
   before: Value?,
   // The orders that it could be confirming, oldest first, with one for each different sender.
   orders: List<OrderId>,
+  // If there are none, an order for this state that had gone unconfirmed for too long.
+  lapsed: OrderId?,
 }
+
+// The latest thing that a rule has done.
+pub type Activity =
+  | idle
+  | timing(until: Stamp)
+  | canceled(by: EntryId)
+  | blocked(Stamp, Check)
+  | fired(Stamp)
+
+// Why a rule that can give a device some state isn't blamed for it.
+pub data Alibi { rule: RuleId, activity: Activity }
 
 pub data History {
   home: Home,
@@ -41,6 +55,7 @@ pub data History {
   changes: List<Change> = [],
   // The sensors' readings that probably follow from a change.
   affected: Map<EntryId, ChangeId> = Map(),
+  alibis: Map<EntryId, List<Alibi>> = Map(),  // For each unexplained command and report.
 }
 
 pub fn History.entry(self, id: EntryId) -> read Entry { @log.entries[id] }

@@ -2,11 +2,11 @@
 // until the log shows them.
 import time { TimeOfDay }
 import ./firing { Reading, Readings, Run }
-import ./history { FiringId, History }
+import ./history { Activity, Alibi, FiringId, History }
 import ./log { Entry, EntryId }
 import ./rules { Event, Home, RuleId }
 import ./stamp { Stamp }
-import ./timers { Timer, Timers }
+import ./timers { Stage, Timer, Timers }
 import ./value { Value }
 
 // A command that a firing calls for.
@@ -17,9 +17,11 @@ data Alarm { rule: RuleId, trigger: Size, clock: TimeOfDay }
 
 pub type Hub {
   sends_within: Duration,
-  listeners: Map<Text, List<RuleId>>,  // The rules that each name can set off or cancel.
-  alarms: List<Alarm>,                 // Earliest first.
-  clock_from: Moment? = none,          // The alarms before this instant have gone off.
+  listeners: Map<Text, List<RuleId>>,         // The rules that each name can set off or cancel.
+  setters: Map<Text, List<(RuleId, Value)>>,  // The rules that can set each device.
+  activities: SideTable<RuleId, Activity>,
+  alarms: List<Alarm>,         // Earliest first.
+  clock_from: Moment? = none,  // The alarms before this instant have gone off.
   readings: Readings = Map(),
   timers: Timers = Timers.new(),
   owed: Map<Text, List<Owed>> = Map(),  // By device, oldest first.
@@ -27,7 +29,12 @@ pub type Hub {
 
 pub fn Hub.new(home: Home, sends_within: Duration) -> Hub {
   var listeners = Map<Text, List<RuleId>>(), alarms = List<Alarm>()
+  var setters = Map<Text, List<(RuleId, Value)>>()
   for id: RuleId, rule in home.rules {
+    for action in rule.actions {
+      setters.get_or_insert(action.device, []).push((id, action.value))
+    }
+
     for canceler in rule.cancelers { listeners.get_or_insert(canceler.name, []).push_unique(id) }
     for index, trigger in rule.triggers {
       match trigger {
@@ -40,6 +47,8 @@ pub fn Hub.new(home: Home, sends_within: Duration) -> Hub {
   Hub {
     sends_within,
     listeners,
+    setters,
+    activities: SideTable<RuleId, Activity>.filled(home.rules, :idle),
     alarms: alarms.sorted_by(alarm => alarm.clock.ms_since_midnight()),
   }
 }
@@ -99,7 +108,7 @@ fn Hub.tell_rule(
   before: Value?,
 ) {
   if history.home.rules[rule].cancelers.any(canceler => happens(canceler, before, entry)) {
-    @timers.cancel_all(rule)
+    if @timers.cancel_all(rule) { @activities[rule] = :canceled(id) }
   }
 
   var prompt_run: Run? = none
@@ -108,9 +117,11 @@ fn Hub.tell_rule(
     match trigger {
       :event(event) if happens(event, before, entry) => prompt_run = prompt_run else run
       :held(event, hold) if happens(event, before, entry) => {
-        @timers.start(Timer { run, stage: :holding(index), due: entry.stamp.at + hold })
+        @start_timer(run, :holding(index), entry.stamp, hold)
       }
-      :held(event, _) if is_over(event, entry) => @timers.cancel(rule, :holding(index))
+      :held(event, _) if is_over(event, entry) => {
+        if @timers.cancel(rule, :holding(index)) { @activities[rule] = :canceled(id) }
+      }
       else => {}
     }
   }
@@ -135,15 +146,28 @@ fn is_over(event: Event, entry: Entry) -> Bool {
 
 fn Hub.wait_or_fire(edit self, edit history: History, run: Run, stamp: Stamp) {
   if history.home.rules[run.rule].wait is some(wait) {
-    @timers.start(Timer { run, stage: :waiting, due: stamp.at + wait })
+    @start_timer(run, :waiting, stamp, wait)
   } else {
     @fire(edit history, run, stamp)
   }
 }
 
+fn Hub.start_timer(edit self, run: Run, stage: Stage, now: Stamp, length: Duration) {
+  due = now.at + length
+  @timers.start(Timer { run, stage, due })
+  @activities[run.rule] = :timing(Stamp { ..now, at: due })
+}
+
 fn Hub.fire(edit self, edit history: History, run: Run, stamp: Stamp) {
-  :fired(fired) = firing.attempt(run, history.home.rules[run.rule], @readings, stamp) else return
-  history.firings.push(fired)
+  match firing.attempt(run, history.home.rules[run.rule], @readings, stamp) {
+    :fired(fired) => history.firings.push(fired)
+    :blocked(check) => {
+      @activities[run.rule] = :blocked(stamp, check)
+      return
+    }
+  }
+
+  @activities[run.rule] = :fired(stamp)
   id = FiringId.at(history.firings, history.firings.size - 1)
   for action in history.home.rules[run.rule].actions {
     edit owed = @owed.get_or_insert(action.device, [])
@@ -160,4 +184,12 @@ pub fn Hub.account_for(edit self, command: Entry) -> List<FiringId> {
   firings = owed.filter(each => each.value == command.value).map(each => each.firing)
   if owed.find_where(each => each.value == command.value) is some(oldest) { owed.remove(oldest) }
   firings
+}
+
+// Returns what each rule that could have asked for this command or report was doing.
+pub fn Hub.alibis(self, entry: Entry) -> List<Alibi> {
+  setters = @setters.get(entry.name) else return []
+  setters
+    .filter(((_, value)) => value == entry.value)
+    .map(((rule, _)) => Alibi { rule, activity: @activities[rule] })
 }

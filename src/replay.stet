@@ -8,7 +8,13 @@ import ./log { Entry, EntryId, Log }
 import ./rules { Home, Travel }
 import ./value { Value }
 
-type Replay { history: History, limits: Limits, hub: Hub, devices: Map<Text, Device> }
+type Replay {
+  history: History,
+  limits: Limits,
+  hub: Hub,
+  devices: Map<Text, Device>,
+  awaited: Map<Text, OrderId> = Map(),
+}
 
 pub fn replay(take home: Home, take log: Log, limits: Limits) -> History {
   hub = Hub.new(home, limits.sends_within)
@@ -49,6 +55,8 @@ fn Replay.read_command(edit self, id: EntryId, entry: Entry) {
     if firings.first() is some(oldest) {
       order.sender = :rule(oldest)
       order.also_fired = firings[1..]
+    } else {
+      @history.alibis[id] = @hub.alibis(entry)
     }
   }
 
@@ -84,7 +92,7 @@ fn Replay.give(edit self, take order: Order) {
   reports_within =
     @history.home.profiles.get(order.device)?.reports_within else @limits.reports_within
   request = Request { order: id, value: order.value, deadline: now + reports_within }
-  _ = @device(order.device).receive(request, now)
+  if @device(order.device).receive(request, now) { @awaited[order.device] = id }
 }
 
 fn Replay.read_report(edit self, id: EntryId, entry: Entry) {
@@ -92,15 +100,24 @@ fn Replay.read_report(edit self, id: EntryId, entry: Entry) {
   if entry.value is :unavailable { return }
   edit device = @device(entry.name)
   before = copy device.state
-  orders = device.report(entry.value, entry.stamp.at)
+  orders = first_of_each_author(@history, device.report(entry.value, entry.stamp.at))
+  awaited = @stop_awaiting(entry)
 
   // A first report that nobody asked for only says how things stood.
   if before == entry.value or (before is none and orders.is_empty()) { return }
-  @history.changes.push(Change {
-    entry: id,
-    before,
-    orders: first_of_each_author(@history, orders),
-  })
+  if orders.is_empty() { @history.alibis[id] = @hub.alibis(entry) }
+  lapsed = if orders.is_empty() { awaited } else { none }
+  @history.changes.push(Change { entry: id, before, orders, lapsed })
+}
+
+// Returns the device's latest order, if this is the first report of the state that it asked for.
+fn Replay.stop_awaiting(edit self, report: Entry) -> OrderId? {
+  order = try @awaited.get(report.name)
+  if @history.orders[order].value == report.value {
+    @awaited.swap_remove(report.name)
+  } else {
+    none
+  }
 }
 
 fn first_of_each_author(history: History, orders: [OrderId]) -> List<OrderId> {

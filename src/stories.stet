@@ -1,6 +1,6 @@
 // Tells how a change came about, from its first cause to the device's report.
 import ./firing { Check, Firing, Spark }
-import ./history { Change, FiringId, History, Order, OrderId }
+import ./history { Alibi, Change, History, Order, OrderId }
 import ./log { EntryId }
 import ./rules { RuleId }
 import ./stamp { Stamp }
@@ -66,6 +66,7 @@ fn change_steps(history: History, change: Change) -> List<Step> {
     }
 
     steps.push(order_step(history, order))
+    steps.append(alibi_steps(history, order.entry))
   }
 
   for firing in history.also_fired(change) {
@@ -74,6 +75,11 @@ fn change_steps(history: History, change: Change) -> List<Step> {
   }
 
   steps.push(report_step(history, change))
+  if change.lapsed is some(order) {
+    steps.push(lapsed_step(history, change, history.orders[order]))
+  }
+
+  steps.append(alibi_steps(history, change.entry))
   steps
 }
 
@@ -130,4 +136,37 @@ fn report_step(history: History, change: Change) -> Step {
 
   delay = report.stamp.at - history.entry(order.entry).stamp.at
   logged(history, change.entry, "{news}, {wording.duration(delay)} after it was told to")
+}
+
+fn lapsed_step(history: History, change: Change, order: Order) -> Step {
+  now = history.entry(change.entry).stamp
+  given = history.entry(order.entry)
+  asked =
+    "{wording.sender(history, order)} had asked for it {wording.duration(now.at - given.stamp.at)}"
+  Step { stamp: now, text: "  {asked} earlier (line {given.line}), too long ago to count" }
+}
+
+fn alibi_steps(history: History, entry: EntryId) -> List<Step> {
+  alibis = history.alibis.get(entry) else return []
+  now = history.entry(entry).stamp
+  alibis.map(alibi => Step {
+    stamp: now,
+    text: "  no link to {wording.rule(history, alibi.rule)}: {excuse(history, alibi, now)}",
+  })
+}
+
+fn excuse(history: History, alibi: Alibi, now: Stamp) -> Text {
+  match alibi.activity {
+    :idle => "nothing had set it off"
+    :timing(until) => "its timer had until {wording.time_beside(until, now)} to run"
+    :canceled(id) => {
+      by = history.entry(id)
+      when = wording.time_beside(by.stamp, now)
+      "its timer was canceled at {when}, by {by.name} {by.value} (line {by.line})"
+    }
+    :blocked(stamp, check) => {
+      "at {wording.time_beside(stamp, now)} it could fire only if {wording.check(history, check, stamp)}"
+    }
+    :fired(stamp) => "it last fired at {wording.time_beside(stamp, now)}"
+  }
 }

@@ -53,3 +53,55 @@ test "a story follows the chain through several rules" {
       15:10:22  lamp reported 30, 0s after it was told to (line 8)
     """
 }
+
+test "an unexplained command says why each rule that could have sent it isn't blamed" {
+  rules = """
+    rule Idle
+      when door is open
+      set lamp to off
+    rule Canceled
+      when motion is clear for 5m
+      set lamp to off
+    rule Blocked
+      when motion is clear
+      if lux is above 100
+      set lamp to off
+    rule Slow
+      when motion is clear
+      wait 1h
+      set lamp to off
+    rule Early
+      when motion is detected
+      set lamp to off
+    rule Unrelated
+      when motion is detected
+      set lamp to on
+    """
+  log = """
+    07:00:00 sensor lux 20
+    07:00:00 sensor motion clear
+    07:04:00 sensor motion detected
+    07:05:00 command lamp off
+    07:05:01 state lamp off
+    """
+  expect last_story(log, rules) == """
+    2027-01-08 07:05:01  lamp -> off: unexplained
+      07:05:00  no rule or person accounts for the command lamp off (line 4)
+      07:05:00    no link to rule "Idle": nothing had set it off
+      07:05:00    no link to rule "Canceled": its timer was canceled at 07:04:00, by motion detected (line 3)
+      07:05:00    no link to rule "Blocked": at 07:00:00 it could fire only if lux is above 100: it was 20 (line 1)
+      07:05:00    no link to rule "Slow": its timer had until 08:00:00 to run
+      07:05:00    no link to rule "Early": it last fired at 07:04:00
+      07:05:01  lamp reported off, 1s after it was told to (line 5)
+    """
+}
+
+test "a report that comes too late mentions the order, without blaming it" {
+  log = "07:00:00 state lamp off\n07:01:00 command lamp on by Anna\n07:02:00 state lamp on"
+  expect last_story(log) == """
+    2027-01-08 07:02:00  lamp off -> on: unexplained
+      07:02:00  lamp reported on, with no order waiting for that (line 3)
+      07:02:00    Anna had asked for it 1m earlier (line 2), too long ago to count
+    """
+  expect not last_story(log + "\n07:03:00 state lamp off\n07:04:00 state lamp on").contains("Anna")
+}

@@ -20,17 +20,23 @@ pub fn Timers.new() -> Timers { Timers {} }
 
 // Cancels the timer that's already running for the same rule and stage, if there is one.
 pub fn Timers.start(edit self, timer: Timer) {
-  @cancel(timer.run.rule, timer.stage)
+  _ = @cancel(timer.run.rule, timer.stage)
   at = @running.find_where(other => other.due > timer.due) else @running.size
   @running.insert(at, timer)
 }
 
-pub fn Timers.cancel(edit self, rule: RuleId, stage: Stage) {
+// Returns whether there was a timer to cancel.
+pub fn Timers.cancel(edit self, rule: RuleId, stage: Stage) -> Bool {
+  count = @running.size
   @running.retain(timer => not timer.is_for(rule, stage))
+  @running.size < count
 }
 
-pub fn Timers.cancel_all(edit self, rule: RuleId) {
+// Returns whether there was a timer to cancel.
+pub fn Timers.cancel_all(edit self, rule: RuleId) -> Bool {
+  count = @running.size
   @running.retain(timer => timer.run.rule != rule)
+  @running.size < count
 }
 
 // Removes and returns the next timer, if it's due by `until`.
