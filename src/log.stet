@@ -24,6 +24,7 @@ pub type EntryId = index of Log.entries
 pub type Log {
   // In order of time. Entries of the same instant keep the file's order.
   pub readonly entries: List<Entry>,
+  pub readonly kinds: Map<Text, Kind>,  // Each name, with the kind of its first line.
   pub readonly was_out_of_order: Bool,
 }
 
@@ -52,7 +53,7 @@ pub fn parse(text: Str) -> Log {
 
   was_out_of_order = not entries.map(entry => entry.stamp.at).is_sorted()
   if was_out_of_order { entries.sort_by(entry => entry.stamp.at) }
-  Log { entries, was_out_of_order }
+  Log { entries, kinds, was_out_of_order }
 }
 
 fn parse_entry(line: Int, words: [Str]) -> (Entry, Bool) {

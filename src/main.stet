@@ -2,12 +2,14 @@
 import cli
 import io
 import system
+import time
 import ./limits { Limits }
 import ./lines { Mistake }
 import ./log
 import ./replay
 import ./report
 import ./rules_file
+import ./selection { Selection }
 
 const defaults = Limits {}
 
@@ -17,13 +19,18 @@ type Length = Duration where it >= 0s, "can't be negative"
 data Options {
   rules: cli.File,                                   // the home's rules
   log: cli.FileOrDash,                               // the home's log, or - for standard input
+  devices: List<Text>,                               // report only on this device
+  days: List<time.Date>,                             // report only on this day
+  no_stories: Bool,                                  // print only the undos, fights and loops
   sends_within: Length = defaults.sends_within,      // how late the hub may send a rule's command
   reports_within: Length = defaults.reports_within,  // how late a device may confirm an order
   undo_within: Length = defaults.undo_within,        // how soon a resident or rule undoes the other
   fight_within: Length = defaults.fight_within,      // how soon a rule reverses another
 }
 
-Options is cli.Cli { rules as "RULES", log as "LOG" }
+Options is cli.Cli {
+  rules as "RULES", log as "LOG", devices as "-d --device NAME", days as "--day DATE"
+}
 
 data Failure { exit_code: u8, message: Text }
 
@@ -48,8 +55,20 @@ fn run(options: Options) {
 
   home = load(options.rules.text(), options.rules.path(), rules_file.parse)
   events = load(options.log.text(), options.log.path(), log.parse)
+  for name in options.devices {
+    if events.kinds.get(name) is not some(:command | :state) {
+      fail Failure { exit_code: 2, message: "the log has no device named {name}" }
+    }
+  }
+
+  selection = Selection {
+    devices: options.devices,
+    days: options.days,
+    has_stories: not options.no_stories,
+  }
+
   history = replay.replay(home, events, limits)
-  io.with_stdout(add => report.write(history, limits, line => add("{line}\n"))) catch e {
+  io.with_stdout(add => report.write(history, limits, selection, line => add("{line}\n"))) catch e {
     fail Failure { exit_code: 3, message: "the report is incomplete: {e.text()}" }
   }
 }

@@ -82,3 +82,41 @@ test "the limits can be changed" with scenarios {
     expect run_command("rules log --reports-within=-1s").exit_code == 2
   })
 }
+
+test "the report can be narrowed to devices and days" with scenarios {
+  log = home_log + """
+
+    2027-01-08T07:01:30 command lamp off by Anna
+    2027-01-09T08:00:00 command fan on
+    2027-01-09T08:00:01 state fan on
+    """
+  with_tool(() => {
+    both = run_command("rules - -d fan -d lamp", input: log).stdout
+    expect both == run_command("rules -", input: log).stdout and both.starts_with("2 changes, 1 un")
+    fan = run_command("rules - --device fan", input: log).stdout
+    expect fan.starts_with("1 change, 1 unexplained") and not fan.contains("lamp")
+    expect run_command("rules - --day 2027-01-09", input: log).stdout == fan
+    brief = run_command("rules - --no-stories", input: log).stdout
+    expect both.starts_with(brief) and brief.contains("undid") and not brief.contains("Stories")
+    expect run_command("rules log -d motion")
+      == CommandResult { exit_code: 2, stderr: "shutters: the log has no device named motion\n" }
+  })
+}
+
+test "it warns of a name that the log lacks, and of lines out of order" with scenarios {
+  log = "2027-01-08T07:00:01 state lamp on\n2027-01-08T07:00:00 sensor motoin clear"
+  with_tool(() => {
+    expect run_command("rules -", input: log).stdout.starts_with("""
+      0 changes, 0 unexplained.
+      Warning: the log wasn't in order of time, so it was sorted.
+      Warning: the log never mentions motion.
+      """)
+  })
+}
+
+test "a name can't control the terminal" with scenarios {
+  log = home_log.replace("07:01:01 command lamp on", "07:01:01 command lamp on by \u{1b}[2J")
+  with_tool(() => {
+    expect run_command("rules -", input: log).stdout.contains("on: \u{fffd}[2J")
+  })
+}

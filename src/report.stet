@@ -4,38 +4,52 @@ import ./history { ChangeId, History, OrderId }
 import ./limits { Limits }
 import ./loops { Loop }
 import ./reversals { Kind, Reversal }
+import ./selection { Selection }
 import ./stamp { Stamp }
 import ./stories
+import ./warnings
 import ./wording
 
 const fights_shown = 3
 
 // Passes the report to `write_line`, a line at a time.
-pub fn write<E>(history: History, limits: Limits, write_line: fn(Str) fails E) {
+pub fn write<E>(
+  history: History,
+  limits: Limits,
+  selection: Selection,
+  write_line: fn(Str) fails E,
+) {
   // Names come from the files, and mustn't be able to control the terminal.
-  write_sections(history, limits, line => write_line(printf.replace_control_chars(line)))
+  write_sections(history, limits, selection, line => write_line(printf.replace_control_chars(line)))
 }
 
-fn write_sections<E>(history: History, limits: Limits, print: fn(Str) fails E) {
-  unexplained = history.changes.count(change => not history.is_explained(change))
-  print("{history.changes.size.with_noun("change", "changes")}, {unexplained} unexplained.")
+fn write_sections<E>(
+  history: History,
+  limits: Limits,
+  selection: Selection,
+  print: fn(Str) fails E,
+) {
+  changes = history.changes.filter(change => selection.has_change(history, change))
+  unexplained = changes.count(change => not history.is_explained(change))
+  print("{changes.size.with_noun("change", "changes")}, {unexplained} unexplained.")
+  for warning in warnings.find(history.home, history.log) { print("Warning: {warning}.") }
 
-  all_reversals = reversals.find(history, limits)
+  selected = reversals.find(history, limits).filter(found => selection.has_reversal(history, found))
   for kind in Kind.all {
-    groups =
-      all_reversals.filter(found => found.kind == kind).group_by(found => summary(history, found))
+    groups = selected.filter(found => found.kind == kind).group_by(found => summary(history, found))
     print_heading(kind.title, groups.size, print)
     for title, group in groups {
       print_block(describe_reversals(history, title, group), print)
     }
   }
 
-  found_loops = loops.find(history)
+  found_loops = loops.find(history).filter_map(found => selection.part_of_loop(history, found))
   print_heading("Feedback loops", found_loops.size, print)
   for found in found_loops { print_block(describe_loop(history, found), print) }
 
-  print_heading("Stories", history.changes.size, print)
-  for change in history.changes { print_block(stories.tell(history, change), print) }
+  if not selection.has_stories { return }
+  print_heading("Stories", changes.size, print)
+  for change in changes { print_block(stories.tell(history, change), print) }
 }
 
 fn print_heading<E>(title: Str, count: Int, print: fn(Str) fails E) {
