@@ -56,7 +56,9 @@ test "a rule that only follows a loop isn't part of it" {
 }
 
 test "a story goes around a loop only once" {
-  expect last_story(flips(50, "off", "on"), seesaw).lines().size == 11
+  story = last_story(flips(50, "off", "on"), seesaw)
+  expect story.lines().size == 11
+  expect story.lines()[1].ends_with("from off to on (line 95), as a feedback loop went on")
 }
 
 const dusk = """

@@ -67,7 +67,7 @@ test "an undo is reported with both of its orders" with scenarios {
   log = home_log + "\n2027-01-08T07:01:30 command lamp off by Anna"
   with_tool(() => {
     expect run_command("rules -", input: log).stdout.contains("""
-      lamp: a resident undid rule "Hall light", 1 time
+      lamp: a resident undid rule "Hall light", once
         2027-01-08 07:01:01  rule "Hall light" set it to on (line 3)
           29s later, Anna set it to off (line 5)
       """)

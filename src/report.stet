@@ -61,6 +61,10 @@ fn print_block<E>(block: [Text], print: fn(Str) fails E) {
   for line in block { print(line) }
 }
 
+fn times(count: Int) -> Text {
+  if count == 1 { "once" } else { "{count} times" }
+}
+
 fn summary(history: History, found: Reversal) -> Text {
   earlier = wording.sender(history, history.orders[found.earlier])
   later = wording.sender(history, history.orders[found.later])
@@ -73,7 +77,7 @@ fn summary(history: History, found: Reversal) -> Text {
 }
 
 fn describe_reversals(history: History, title: Str, group: [Reversal]) -> List<Text> {
-  var block: List<Text> = ["{title}, {group.size.with_noun("time", "times")}"]
+  var block: List<Text> = ["{title}, {times(group.size)}"]
 
   // Rules in a loop can fight thousands of times, and each time is much like the last.
   shown = if group[0].kind is :fight { group.first_items(fights_shown) } else { group }
@@ -101,11 +105,11 @@ fn describe_loop(history: History, found: Loop) -> List<Text> {
   end = stamp_of(history, last.changes[last.changes.size - 1])
   var block: List<Text> = [
     "{names.join(" -> ")} -> {names[0]}",
-    "  Went around {found.laps.size.with_noun("time", "times")} between {start} and {end}. First:",
+    "  Went around {times(found.laps.size)}, from {start} to {end}, starting with:",
   ]
 
   for id in first.changes {
-    block.push("  {stories.headline(history, history.changes[id])}")
+    block.push("    {stories.headline(history, history.changes[id])}")
   }
 
   block

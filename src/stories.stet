@@ -37,16 +37,20 @@ fn steps_to(history: History, last: Change) -> List<Step> {
   var change = last, rules_met = Set<RuleId>(), steps = change_steps(history, last)
   while history.firing_behind(change) is some(firing) {
     run = history.firings[firing].run
+    spark = spark_step(history, run.spark)
+    cause = history.change_behind(run.spark) else {
+      steps.insert(0, spark)
+      break
+    }
 
     // A rule that comes up twice is in a loop, which may reach back for hours.
-    earlier = if rules_met.add(run.rule) { history.change_behind(run.spark) } else { none }
-    cause = earlier else {
-      steps.insert(0, spark_step(history, run.spark))
+    if not rules_met.add(run.rule) {
+      steps.insert(0, Step { ..spark, text: "{spark.text}, as a feedback loop went on" })
       break
     }
 
     change = history.changes[cause]
-    if run.spark.entry() != change.entry { steps.insert(0, spark_step(history, run.spark)) }
+    if run.spark.entry() != change.entry { steps.insert(0, spark) }
     steps = change_steps(history, change) + steps
   }
 

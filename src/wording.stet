@@ -55,7 +55,7 @@ pub fn occasion(history: History, run: Run) -> Text {
 }
 
 pub fn news(entry: Entry, earlier: Value?) -> Text {
-  if entry.kind is :switch { return "a resident pressed {entry.name}: {entry.value}" }
+  if entry.kind is :switch { return "a resident used {entry.name} ({entry.value})" }
   before = earlier else return "{entry.name} first read {entry.value}"
   "{entry.name} went from {before} to {entry.value}"
 }

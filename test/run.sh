@@ -18,11 +18,16 @@ expect_text() {
   grep -qF -- "$2" "$1" || { echo "expected '$2' in $1, but got: $(cat "$1")"; exit 1; }
 }
 
-echo '2027-01-08T07:00:00 state lamp off' > log
-expect_exit 0 "$PROGRAM" /dev/null log
-expect_text out '0 changes'
+example=$(dirname "$0")/../example
+expect_exit 0 "$PROGRAM" "$example/home.rules" "$example/home.log"
+diff "$example/report.txt" out
+expect_exit 0 "$PROGRAM" "$example/home.rules" - < "$example/home.log"
+diff "$example/report.txt" out
 
-expect_exit 2 "$PROGRAM" missing log
+expect_exit 1 "$PROGRAM" "$example/home.log" "$example/home.rules"
+expect_text err 'home.log:1: expected `rule NAME`'
+
+expect_exit 2 "$PROGRAM" missing missing
 expect_text err 'no such file or folder'
 
 expect_exit 0 "$PROGRAM" --help
