@@ -31,7 +31,7 @@ fn write_sections<E>(
 ) {
   changes = history.changes.filter(change => selection.has_change(history, change))
   unexplained = changes.count(change => not history.is_explained(change))
-  print("{changes.size.with_noun("change", "changes")}, {unexplained} unexplained.")
+  print("{changes.size.with_noun("change", "changes")}, {unexplained.with_commas()} unexplained.")
   for warning in warnings.find(history.home, history.log) { print("Warning: {warning}.") }
 
   selected = reversals.find(history, limits).filter(found => selection.has_reversal(history, found))
@@ -62,7 +62,7 @@ fn print_block<E>(block: [Text], print: fn(Str) fails E) {
 }
 
 fn times(count: Int) -> Text {
-  if count == 1 { "once" } else { "{count} times" }
+  if count == 1 { "once" } else { "{count.with_commas()} times" }
 }
 
 fn summary(history: History, found: Reversal) -> Text {
@@ -88,7 +88,10 @@ fn describe_reversals(history: History, title: Str, group: [Reversal]) -> List<T
     block.push("    {gap} later, {describe_order(history, found.later)}")
   }
 
-  if shown.size < group.size { block.push("  and {group.size - shown.size} more") }
+  if shown.size < group.size {
+    block.push("  and {(group.size - shown.size).with_commas()} more")
+  }
+
   block
 }
 

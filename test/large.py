@@ -1,0 +1,101 @@
+#!/usr/bin/env python3
+"""Runs the built program on about a million lines, whose true causes are known."""
+import datetime
+import os
+import random
+import subprocess
+
+ROOMS = 100
+START = datetime.datetime(2026, 1, 1)
+
+
+def stamp(second):
+    return (START + datetime.timedelta(seconds=second)).isoformat()
+
+
+def run(rules, events):
+    with open("rules", "w") as file:
+        file.write(rules)
+    with open("log", "w") as file:
+        file.writelines(f"{stamp(second)} {text}\n" for second, text in events)
+    with open("report", "w") as file:
+        subprocess.run([os.environ["PROGRAM"], "rules", "log"], stdout=file, check=True)
+    with open("report") as file:
+        return file.read()
+
+
+def room_rules(room):
+    return f"""
+switch {room}.rocker
+  down sets {room}.light to off
+rule {room} on
+  when {room}.motion is detected
+  if {room}.lux is below 50
+  set {room}.light to on
+rule {room} off
+  when {room}.motion is clear for 5m
+  set {room}.light to off
+rule {room} curfew
+  when time is 03:{random.randrange(60):02}
+  if {room}.lux is below 0
+  set {room}.light to off
+"""
+
+
+def visit(room, start, events, headlines):
+    """Acts out one visit to a room, and returns whether a resident undid the light."""
+
+    def change(second, before, after, cause):
+        events.append((second, f"state {room}.light {after}"))
+        headlines.add(f"{stamp(second).replace('T', ' ')}  {room}.light {before} -> {after}: {cause}")
+
+    def command(second, before, after, cause):
+        events.append((second, f"command {room}.light {after}"))
+        change(second + random.randrange(31), before, after, cause)
+
+    is_dark = random.random() < 0.8
+    events.append((start, f"sensor {room}.lux {10 if is_dark else 300}"))
+    events.append((start + 1, f"sensor {room}.motion detected"))
+    command(start + 2, "off", "on", f'rule "{room} on"' if is_dark else "unexplained")
+    events.append((start + 60, f"sensor {room}.motion clear"))
+    ending = random.choice(["timer", "undo", "canceled", "glitch"])
+    if ending == "timer":
+        command(start + 360, "on", "off", f'rule "{room} off"')
+    elif ending == "undo":
+        events.append((start + 70, f"switch {room}.rocker down"))
+        change(start + 71, "on", "off", f"a resident at {room}.rocker")
+    elif ending == "canceled":
+        events.append((start + 200, f"sensor {room}.motion unavailable"))
+        command(start + 360, "on", "off", "unexplained")
+    else:
+        change(start + 100, "on", "off", "unexplained")
+    return is_dark and ending == "undo"
+
+
+def test_a_year_in_a_large_home():
+    rooms = [f"room{number}" for number in range(ROOMS)]
+    events = [(0, f"state {room}.light off") for room in rooms]
+    headlines, undos = set(), 0
+    for room in rooms:
+        for slot in range(365 * 4):
+            undos += visit(room, 1 + slot * 21600 + random.randrange(20000), events, headlines)
+    lines = run("".join(map(room_rules, rooms)), events).splitlines()
+    assert {line for line in lines if line.startswith("20")} == headlines
+    assert sum("later, a resident at" in line for line in lines) == undos
+    assert "== Feedback loops: none" in lines
+
+
+def test_a_loop_that_never_stops():
+    rules = "rule Up\nwhen lamp is off\nset lamp to on\nrule Down\nwhen lamp is on\nset lamp to off\n"
+    events = [(0, "state lamp off")]
+    for flip in range(200_001):
+        value = "off" if flip % 2 else "on"
+        events += [(flip // 10, f"command lamp {value}"), (flip // 10, f"state lamp {value}")]
+    report = run(rules, events)
+    assert report.startswith("200,001 changes, 0 unexplained.")
+    assert "Went around 100,000 times" in report
+
+
+random.seed(1)
+test_a_year_in_a_large_home()
+test_a_loop_that_never_stops()
