@@ -34,6 +34,20 @@ pub fn Device.receive(edit self, take request: Request, now: Moment) -> Bool {
 
 // Returns every order that this report could be answering, oldest first.
 pub fn Device.report(edit self, value: Value, now: Moment) -> List<OrderId> {
+  // A report is only linked to an order that's in time, and that it fulfills or is on the way to.
+  claim every order in result {
+    any request in old @requests {
+      request.order == order
+        and now <= request.deadline
+        and (request.value == value or @travel.is_on_the_way(old @state, value, request.value))
+    }
+  }
+
+  // No order that it could be confirming is left out, whoever else has given one since.
+  claim every request in old @requests {
+    if request.value == value and now <= request.deadline { result.has(request.order) }
+  }
+
   @requests.retain(request => now <= request.deadline)
   answered = @requests.filter(request => @is_answered_by(request, value))
   @settle(value)

@@ -1,5 +1,6 @@
 // Decides whether a rule fires. A rule can only be blamed through a Firing, and only `attempt`
 // makes one.
+import time { TimeOfDay }
 import ./log { EntryId }
 import ./rules { Condition, Rule, RuleId }
 import ./stamp { Stamp }
@@ -31,6 +32,19 @@ pub type Firing {
 pub type Attempt = fired(Firing) | blocked(Check)
 
 pub fn attempt(run: Run, rule: Rule, readings: Readings, stamp: Stamp) -> Attempt {
+  claim (result is :fired(_))
+    == every condition in rule.conditions { is_met(condition, readings, stamp) }
+  claim if result is :fired(firing) { identical(firing.run, run) and firing.stamp == stamp }
+
+  // No rule is blamed on the strength of a reading that the log doesn't have.
+  claim if result is :fired(_) {
+    every condition in rule.conditions {
+      if condition is :reading(name, _) {
+        readings.get(name) is some(reading) and reading.value is not :unavailable
+      }
+    }
+  }
+
   if rule.conditions.first_where(each => not holds(each, readings, stamp)) is some(failed) {
     return :blocked(check_of(failed, readings))
   }
@@ -40,6 +54,8 @@ pub fn attempt(run: Run, rule: Rule, readings: Readings, stamp: Stamp) -> Attemp
 
 // A condition on something that the log hasn't mentioned yet doesn't hold.
 fn holds(condition: Condition, readings: Readings, stamp: Stamp) -> Bool {
+  claim result == is_met(condition, readings, stamp)
+
   match condition {
     :reading(name, test) => readings.get(name) is some(reading) and test.passes(reading.value)
     :hours(start, end) => {
@@ -54,4 +70,24 @@ fn holds(condition: Condition, readings: Readings, stamp: Stamp) -> Bool {
 fn check_of(condition: Condition, readings: Readings) -> Check {
   :reading(name, _) = condition else return Check { condition, entry: none }
   Check { condition, entry: readings.get(name)?.entry }
+}
+
+// What each condition means, for the claims.
+pub spec fn is_met(condition: Condition, readings: Readings, stamp: Stamp) -> Bool {
+  match condition {
+    :reading(name, test) => match (test, readings.get(name)?.value) {
+      (_, none | some(:unavailable)) => false
+      (:equals(wanted), some(value)) => value == wanted
+      (:differs(unwanted), some(value)) => value != unwanted
+      (:above(limit), some(:number(amount))) => limit < amount
+      (:below(limit), some(:number(amount))) => amount < limit
+      (_, some(:word(_))) => false
+    }
+    :hours(start, end) => ms_until(start, stamp.time_of_day()) < ms_until(start, end)
+    :days(days) => any day in days { day == stamp.weekday() }
+  }
+}
+
+spec fn ms_until(from: TimeOfDay, to: TimeOfDay) -> Int {
+  (to.ms_since_midnight() - from.ms_since_midnight()).floor_mod(86_400_000)
 }

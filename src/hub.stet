@@ -179,6 +179,12 @@ fn Hub.fire(edit self, edit history: History, run: Run, stamp: Stamp) {
 // Returns the firings that call for this command, oldest first. It's taken to be the oldest one's,
 // which then can't account for another.
 pub fn Hub.account_for(edit self, command: Entry) -> List<FiringId> {
+  claim every id in result {
+    (old @owed).get(command.name) is some(waiting) and any each in waiting {
+      each.firing == id and each.value == command.value and command.stamp.at <= each.deadline
+    }
+  }
+
   edit owed = @owed.get(command.name) else return []
   owed.retain(each => command.stamp.at <= each.deadline)
   firings = owed.filter(each => each.value == command.value).map(each => each.firing)

@@ -121,8 +121,21 @@ fn Replay.stop_awaiting(edit self, report: Entry) -> OrderId? {
 }
 
 fn first_of_each_author(history: History, orders: [OrderId]) -> List<OrderId> {
+  // A resident isn't named alone for a report that could confirm somebody else's command.
+  claim every order in orders {
+    any kept in result { history.author(kept) == history.author(order) }
+  }
+
+  claim every kept in result { orders.has(kept) }
+
   var authors = Set<Author>(), firsts = List<OrderId>()
-  for order in orders {
+  for index, order in orders {
+    invariant every author in authors {
+      any kept in firsts { history.author(kept) == author }
+    }
+
+    invariant every done in orders[..index] { authors.has(history.author(done)) }
+
     if authors.add(history.author(order)) { firsts.push(order) }
   }
 

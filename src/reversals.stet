@@ -17,6 +17,10 @@ pub data Reversal { kind: Kind, earlier: OrderId, later: OrderId }
 data Standing { order: OrderId, since: Moment }
 
 pub fn find(history: History, limits: Limits) -> List<Reversal> {
+  claim every each in result {
+    if each.kind is :undo { is_undo(history, each.earlier, each.later) }
+  }
+
   var standing = Map<Text, Standing>(), found = List<Reversal>(), next_change = 0
   for id: OrderId, order in history.orders {
     while history.changes.get(next_change) is some(change) and change.entry < order.entry {
@@ -55,6 +59,8 @@ fn judge(
   gap: Duration,
   limits: Limits,
 ) -> Kind? {
+  claim if result is some(:undo) { is_undo(history, earlier, later) }
+
   if not turns_back(history.orders[earlier], history.orders[later]) { return none }
   if press_of(history, earlier) is some(press) and press_of(history, later) == press {
     // A press that also starts a timer, as on a staircase, was meant to wear off.
@@ -96,4 +102,23 @@ fn press_of(history: History, id: OrderId) -> EntryId? {
 
 fn is_rule_by_hand(history: History, id: OrderId) -> Bool {
   history.orders[id].sender is :rule(firing) and history.press_behind(firing) is not none
+}
+
+// A person's order, after a rule's.
+spec fn is_undo(history: History, earlier: OrderId, later: OrderId) -> Bool {
+  first = history.orders.get(Int(earlier)) else return false
+  second = history.orders.get(Int(later)) else return false
+  first.sender is :rule(_) and is_human(history, second)
+}
+
+// Whether the order was a wall switch's, a named person's, or a rule's answer to a press.
+spec fn is_human(history: History, order: Order) -> Bool {
+  match order.sender {
+    :wall_switch | :person(_) => true
+    :rule(id) => history.firings.get(Int(id)) is some(firing)
+      and firing.run.spark is :logged(spark, _)
+      and history.log.entries.get(Int(spark)) is some(entry)
+      and entry.kind is :switch
+    :unknown => false
+  }
 }

@@ -15,11 +15,20 @@ pub fn Timer.is_for(self, rule: RuleId, stage: Stage) -> Bool {
 pub type Timers {
   pub readonly running: List<Timer> = [],  // Soonest first, and then in the order they started.
 }
+  claim every i in 0..@running.size {
+    every j in 0..i { @running[j].due <= @running[i].due }
+  }
 
 pub fn Timers.new() -> Timers { Timers {} }
 
 // Cancels the timer that's already running for the same rule and stage, if there is one.
 pub fn Timers.start(edit self, timer: Timer) {
+  claim any each in @running { identical(each, timer) }
+  claim every each in @running {
+    identical(each, timer)
+      or (was_in(old @running, each) and not each.is_for(timer.run.rule, timer.stage))
+  }
+
   _ = @cancel(timer.run.rule, timer.stage)
   at = @running.find_where(other => other.due > timer.due) else @running.size
   @running.insert(at, timer)
@@ -27,6 +36,11 @@ pub fn Timers.start(edit self, timer: Timer) {
 
 // Returns whether there was a timer to cancel.
 pub fn Timers.cancel(edit self, rule: RuleId, stage: Stage) -> Bool {
+  claim identical(
+    @running,
+    (old @running).filter(timer => timer.run.rule != rule or timer.stage != stage),
+  )
+
   count = @running.size
   @running.retain(timer => not timer.is_for(rule, stage))
   @running.size < count
@@ -34,6 +48,8 @@ pub fn Timers.cancel(edit self, rule: RuleId, stage: Stage) -> Bool {
 
 // Returns whether there was a timer to cancel.
 pub fn Timers.cancel_all(edit self, rule: RuleId) -> Bool {
+  claim identical(@running, (old @running).filter(timer => timer.run.rule != rule))
+
   count = @running.size
   @running.retain(timer => timer.run.rule != rule)
   @running.size < count
@@ -41,5 +57,16 @@ pub fn Timers.cancel_all(edit self, rule: RuleId) -> Bool {
 
 // Removes and returns the next timer, if it's due by `until`.
 pub fn Timers.pop_due(edit self, until: Moment) -> Timer? {
+  // Only a timer that's still running can end. It ends once, and never early.
+  claim if result is some(timer) {
+    identical(old @running, [timer] + @running) and timer.due <= until
+  } else {
+    identical(@running, old @running) and every timer in @running { timer.due > until }
+  }
+
   if (try @running.first()).due <= until { @running.remove(0) } else { none }
+}
+
+spec fn was_in(timers: [Timer], timer: Timer) -> Bool {
+  any each in timers { identical(each, timer) }
 }
