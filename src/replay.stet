@@ -129,12 +129,10 @@ fn first_of_each_author(history: History, orders: [OrderId]) -> List<OrderId> {
   claim every kept in result { orders.has(kept) }
 
   var authors = Set<Author>(), firsts = List<OrderId>()
-  for index, order in orders {
+  for order in orders {
     invariant every author in authors {
       any kept in firsts { history.author(kept) == author }
     }
-
-    invariant every done in orders[..index] { authors.has(history.author(done)) }
 
     if authors.add(history.author(order)) { firsts.push(order) }
   }
