@@ -25,6 +25,7 @@ rule "Keep the sun out" -> rule "Let daylight in" -> rule "Keep the sun out"
     2027-01-08 13:12:41  living.shutter open -> closed: rule "Keep the sun out"
     2027-01-08 13:13:22  living.shutter closed -> open: rule "Let daylight in"
     2027-01-08 13:15:13  living.shutter open -> closing: rule "Keep the sun out"
+  The link through living.lux is inferred from an `affects` line in the rules.
 
 == Stories
 

@@ -60,3 +60,12 @@ fn lowest_first(rules: [RuleId]) -> List<RuleId> {
   start = rules.find_min_by(rule => Int(rule)) else panic("a loop has a rule")
   rules[start..] + rules[..start]
 }
+
+// Returns the sensors that the lap runs through. The log can't show that those links are real.
+pub fn sensors_in(history: History, lap: Lap) -> Set<Text> {
+  Set.of(lap.changes[1..].filter_map(id => {
+    firing = try history.firing_behind(history.changes[id])
+    entry = history.entry(try history.firings[firing].run.spark.entry())
+    if entry.kind is :sensor { copy entry.name } else { none }
+  }))
+}

@@ -80,6 +80,8 @@ test "a loop runs through a sensor only if the device is said to affect it, and 
   affects = "\ndevice lamp\naffects lux within"
   expect loops_in(log, "{dusk}{affects} 1m") == ["Dusk Dawn: 1"]
   expect loops_in(log, each("{dusk}", "{dusk}{affects} 59s")).is_empty()
+  history = history_of(log, "{dusk}{affects} 1m")
+  expect sensors_in(history, find(history)[0].laps[0]).keys() == ["lux"]
   expect last_story(log, "{dusk}{affects} 1m")
     .contains("07:02:00  lux went from 200 to 20, probably because of lamp (line 7)")
 }

@@ -97,7 +97,8 @@ fn describe_reversals(history: History, title: Str, group: [Reversal]) -> List<T
 
 fn describe_order(history: History, id: OrderId) -> Text {
   order = history.orders[id]
-  "{wording.sender(history, order)} set it to {order.value} (line {history.entry(order.entry).line})"
+  line = history.entry(order.entry).line
+  "{wording.sender(history, order)} set it to {order.value} (line {line})"
 }
 
 fn describe_loop(history: History, found: Loop) -> List<Text> {
@@ -113,6 +114,10 @@ fn describe_loop(history: History, found: Loop) -> List<Text> {
 
   for id in first.changes {
     block.push("    {stories.headline(history, history.changes[id])}")
+  }
+
+  for sensor in loops.sensors_in(history, first) {
+    block.push("  The link through {sensor} is inferred from an `affects` line in the rules.")
   }
 
   block

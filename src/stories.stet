@@ -169,7 +169,8 @@ fn excuse(history: History, alibi: Alibi, now: Stamp) -> Text {
       "its timer was canceled at {when}, by {by.name} {by.value} (line {by.line})"
     }
     :blocked(stamp, check) => {
-      "at {wording.time_beside(stamp, now)} it could fire only if {wording.check(history, check, stamp)}"
+      when = wording.time_beside(stamp, now)
+      "at {when} it could fire only if {wording.check(history, check, stamp)}"
     }
     :fired(stamp) => "it last fired at {wording.time_beside(stamp, now)}"
   }
