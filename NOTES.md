@@ -8,6 +8,8 @@
 - **What's a person?** Only a wall switch's press, or a command that names who sent it. A relay
   that echoes its own state has to be logged as a state, and not as a switch.
 - **What does a second trigger do to a running delay?** Hubs differ. Here it restarts the delay.
+- **Is a name's first reading a trigger?** We say yes, since many logs hold only changes. The rule
+  is still blamed only if its command follows.
 
 ## Rules that must always hold
 1. A rule is blamed only if its conditions held at the moment when it would have fired.
@@ -19,3 +21,31 @@
    to have undone something only if the log shows a resident acting.
 
 ## Other rules
+- A line that can't be read stops the run. So does a name that's logged as two kinds of thing.
+- Lines are sorted by time, and those of one instant keep the file's order. Times count to the
+  millisecond. The home's clocks follow the UTC offset of the next line.
+- A timer that ends in the same instant as some lines ends just before the first command among
+  them, or else after them all. So a cancel in a timer's last instant wins, unless a command came
+  first.
+- Timers that were running before the log began are unknown, and so are their commands.
+- A condition on a device goes by its last report, and not by the orders that it has been given.
+- A span of hours includes its start but not its end.
+- Values are compared without regard to ASCII case, and names exactly. In the rules, `time` and
+  `day` can't name a sensor. In both files, a word that begins with `#` starts a comment.
+- A firing accounts for one command for each device that it sets. A command that names a person is
+  never a rule's.
+- A repeated report isn't a change, and nor is a first report that nobody asked for, or dropping
+  off the network and coming back in the same state. A return can still set a rule off.
+- A command that no change follows has no story.
+- An order explains nothing if the device was already in that state with nothing else to do, or
+  once the device has answered a later order. A toggle explains nothing unless the device is known
+  to be on or off.
+- If several senders asked for a change, all are named. Its chain follows the oldest order.
+- A rule that answers a wall switch with no delay counts as the resident. With a delay it's
+  automatic, but never overrides the press that started it.
+- Undos, overrides and fights compare orders, whether or not the device obeyed the second. Time
+  runs from the first order's confirmation, or from the order if there's none yet. Moving a number
+  further the same way reverses nothing.
+- Only the first three fights of each pair of rules over a device are listed. All are counted.
+- A loop is reported only if it ran in the log and each of its rules changed something. A story
+  goes around it once.
