@@ -53,3 +53,9 @@ test "days are those of the home's own calendar" {
   expect fires_at("2027-01-09T00:30:00+01:00", "day is saturday or sunday")
   expect not fires_at("2027-01-08T23:30:00-05:00", "day is saturday or sunday")
 }
+
+test "every rule that waits for the same time of day fires" {
+  rules = night("when time is 22:00") + "\nrule Porch\nwhen time is 22:00\nset lamp to on"
+  log = closes("22:00:00") + "\n22:00:01 command lamp on\n22:00:01 state lamp on"
+  expect causes(log, rules) == by_rule + ["on: rule \"Porch\""]
+}

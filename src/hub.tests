@@ -67,3 +67,16 @@ test "two rules that call for the same thing are both named" {
   second_command = each("", "\n07:01:00 command lamp on")
   expect causes(start + second_command + lamp_comes_on, rules) == ["{by_hall} or rule \"Porch\""]
 }
+
+test "a firing is owed a command for each device that it sets" {
+  log = "07:00:00 sensor lux 9\n07:01:00 sensor motion detected\n07:01:00 command fan on"
+  expect causes(log + lamp_comes_on + "\n07:01:03 state fan on", hall + "\nset fan to on")
+    == [by_hall, by_hall]
+}
+
+test "a line that matches two of a rule's triggers fires it once" {
+  rules = "rule Hall\nwhen motion is detected\nwhen motion changes\nset lamp to on"
+  again = "\n07:01:03 state lamp off\n07:01:04 command lamp on\n07:01:04 state lamp on"
+  expect causes("07:01:00 sensor motion detected{lamp_comes_on}{again}", rules)
+    == [by_hall, "off: nothing", by_nobody]
+}

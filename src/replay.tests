@@ -53,3 +53,9 @@ test "a toggle explains nothing if the device's state is unknown" {
   log = "07:00:00 state lamp 40\n07:01:00 switch button pressed\n07:01:02 state lamp off"
   expect causes(log, wiring) == ["off: nothing"]
 }
+
+test "a press works every device that it's wired to, even if a toggle among them is unknown" {
+  rules = "switch master\ndown toggles heater\ndown sets lamp to off\ndown sets shutter to closed"
+  log = "07:01:00 switch master down\n07:01:01 state lamp off\n" + shutter_closes
+  expect causes(log, rules) == ["off: a resident at master", "closed: a resident at master"]
+}

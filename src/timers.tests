@@ -68,3 +68,23 @@ test "a `wait` follows a `for`, and outlasts the reading" {
       07:06:00  lamp reported off, 0s after it was told to (line 4)
     """
 }
+
+test "any one of a rule's `cancel when` lines cancels it, whatever name it's about" {
+  rules = each(held, delayed)
+    + "\ncancel when door is open\ncancel when tv changes"
+    + "\ncancel when door is forced"
+  end = lamp_goes_off("07:05:00")
+  expect causes("{cleared}\n07:01:00 sensor door shut{end}", rules) == by_rule
+  expect causes(
+    "{cleared}\n07:01:00 sensor {each("door open", "tv on", "door forced")}{end}",
+    rules,
+  ) == by_nobody
+}
+
+test "a `changes … for` is broken when the sensor drops off the network" {
+  rules = "rule Off\nwhen motion changes for 5m\nset lamp to off"
+  end = lamp_goes_off("07:05:00")
+  expect causes("{cleared}\n07:01:00 sensor motion clear{end}", rules) == by_rule
+  expect causes("{cleared}\n07:01:00 sensor motion {each("unavailable", "detected")}{end}", rules)
+    == by_nobody
+}
