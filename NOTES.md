@@ -10,6 +10,11 @@
 - **What does a second trigger do to a running delay?** Hubs differ. Here it restarts the delay.
 - **Is a name's first reading a trigger?** We say yes, since many logs hold only changes. The rule
   is still blamed only if its command follows.
+- **When is an unanswered order lost, and not just late?** No log can say, and if none were ever
+  given up, one lost `on` and one lost `off` would cast doubt on every later press. So age alone
+  never ends the doubt, but two things do: the device changes in a way that only a later order
+  accounts for, or it carries out a timely order and the old one's sender is mentioned in that
+  story. An answer that still comes after that is beyond rule 3.
 
 ## Rules that must always hold
 1. A rule is blamed only if its conditions held at the moment when it would have fired.
@@ -40,7 +45,10 @@
 - An order explains nothing if the device was already in that state with nothing else to do, or
   once the device has answered a later order. A toggle explains nothing unless the device is known
   to be on or off.
-- If several senders asked for a change, all are named. Its chain follows the oldest order.
+- If several senders asked for a change in time, all are named. Its chain follows the oldest order.
+- An order that's past its deadline explains nothing, but the story mentions the latest unanswered
+  one of each other sender. If a resident is named, the headline adds "or a late answer to" each.
+  A repeated report answers no such order.
 - A rule that answers a wall switch with no delay counts as the resident. With a delay it's
   automatic, but never overrides the press that started it.
 - Undos, overrides and fights compare orders, whether or not the device obeyed the second. Time

@@ -1,4 +1,5 @@
 // Matches one device's reports with the orders that it was given.
+import ./backlog { Backlog, Move }
 import ./history { OrderId }
 import ./rules { Travel }
 import ./value { Value }
@@ -9,7 +10,14 @@ pub data Request { order: OrderId, value: Value, deadline: Moment }
 pub type Device {
   pub readonly travel: Travel,
   pub readonly state: Value? = none,
-  pub readonly requests: List<Request> = [],  // Oldest first.
+  pub readonly requests: List<Request> = [],  // The open orders, oldest first.
+  pub readonly backlog: Backlog = Backlog.new(),
+}
+
+// The orders that a report could be answering, oldest first.
+pub data Answer {
+  orders: List<OrderId>,      // The open ones, which explain it.
+  unanswered: List<OrderId>,  // Those in the backlog, open or not.
 }
 
 pub fn Device.new(travel: Travel) -> Device { Device { travel } }
@@ -23,19 +31,18 @@ pub fn Device.heading_for(self, now: Moment) -> Value? {
   @state
 }
 
-// Returns false if the device is already in that state and has no other order to carry out. Such
-// an order changes nothing, so it mustn't be blamed for a later change.
-pub fn Device.receive(edit self, take request: Request, now: Moment) -> Bool {
+// An order isn't opened if the device is already in that state and has no other order to carry
+// out. It changes nothing, so it mustn't be blamed for a later change.
+pub fn Device.receive(edit self, take request: Request, now: Moment) {
+  @backlog.add(request, @state)
   @requests.retain(earlier => now <= earlier.deadline)
-  if @requests.is_empty() and @state == request.value { return false }
+  if @requests.is_empty() and @state == request.value { return }
   @requests.push(request)
-  true
 }
 
-// Returns every order that this report could be answering, oldest first.
-pub fn Device.report(edit self, value: Value, now: Moment) -> List<OrderId> {
+pub fn Device.report(edit self, value: Value, now: Moment) -> Answer {
   // A report is only linked to an order that's in time, and that it fulfills or is on the way to.
-  claim every order in result {
+  claim every order in result.orders {
     any request in old @requests {
       request.order == order
         and now <= request.deadline
@@ -45,14 +52,45 @@ pub fn Device.report(edit self, value: Value, now: Moment) -> List<OrderId> {
 
   // No order that it could be confirming is left out, whoever else has given one since.
   claim every request in old @requests {
-    if request.value == value and now <= request.deadline { result.has(request.order) }
+    if request.value == value and now <= request.deadline { result.orders.has(request.order) }
+  }
+
+  // If that explains a change, nor is any unanswered order left out, however old it is.
+  claim if old @state != value and not result.orders.is_empty() {
+    every request in (old @backlog).waiting {
+      if request.value == value or @travel.is_on_the_way(old @state, value, request.value) {
+        result.unanswered.has(request.order)
+      }
+    }
   }
 
   @requests.retain(request => now <= request.deadline)
   answered = @requests.filter(request => @is_answered_by(request, value))
   @settle(value)
+  unanswered = @search_backlog(answered, value, now)
   @state = value
-  answered.map(request => request.order)
+  Answer {
+    orders: answered.map(each => each.order),
+    unanswered: unanswered.map(each => each.order),
+  }
+}
+
+fn Device.search_backlog(
+  edit self,
+  answered: [Request],
+  value: Value,
+  now: Moment,
+) -> List<Request> {
+  // A repeated report may be routine, so it doesn't show how far a slow device has got.
+  if @state == value { return [] }
+  if answered.is_empty() {
+    return @backlog.answer_late(value).filter(each => each.deadline < now)
+  }
+
+  move = Move { travel: @travel, from: @state, to: value }
+  unanswered = @backlog.answer_in_time(move)
+  if answered.any(each => each.value == value) { @backlog.give_up(move, @requests.first()?.order) }
+  unanswered
 }
 
 fn Device.is_answered_by(self, request: Request, value: Value) -> Bool {

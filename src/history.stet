@@ -32,8 +32,8 @@ pub data Change {
   before: Value?,
   // The orders that it could be confirming, oldest first, with one for each different sender.
   orders: List<OrderId>,
-  // If there are none, an order for this state that had gone unconfirmed for too long.
-  lapsed: OrderId?,
+  // The latest order of each other sender that it could be answering late. These explain nothing.
+  lapsed: List<OrderId>,
 }
 
 // The latest thing that a rule has done.

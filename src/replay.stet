@@ -1,5 +1,5 @@
 // Goes through a log in order, and links each change to what caused it.
-import ./device { Device, Request }
+import ./device { Answer, Device, Request }
 import ./history { Author, Change, History, Order, OrderId, Sender }
 import ./hub { Hub }
 import ./influence
@@ -8,13 +8,7 @@ import ./log { Entry, EntryId, Log }
 import ./rules { Home, Travel }
 import ./value { Value }
 
-type Replay {
-  history: History,
-  limits: Limits,
-  hub: Hub,
-  devices: Map<Text, Device>,
-  awaited: Map<Text, OrderId> = Map(),
-}
+type Replay { history: History, limits: Limits, hub: Hub, devices: Map<Text, Device> }
 
 pub fn replay(take home: Home, take log: Log, limits: Limits) -> History {
   hub = Hub.new(home, limits.sends_within)
@@ -92,7 +86,7 @@ fn Replay.give(edit self, take order: Order) {
   reports_within =
     @history.home.profiles.get(order.device)?.reports_within else @limits.reports_within
   request = Request { order: id, value: order.value, deadline: now + reports_within }
-  if @device(order.device).receive(request, now) { @awaited[order.device] = id }
+  @device(order.device).receive(request, now)
 }
 
 fn Replay.read_report(edit self, id: EntryId, entry: Entry) {
@@ -100,32 +94,35 @@ fn Replay.read_report(edit self, id: EntryId, entry: Entry) {
   if entry.value is :unavailable { return }
   edit device = @device(entry.name)
   before = copy device.state
-  orders = first_of_each_author(@history, device.report(entry.value, entry.stamp.at))
-  awaited = @stop_awaiting(entry)
+  answer = device.report(entry.value, entry.stamp.at)
 
   // A first report that nobody asked for only says how things stood.
-  if before == entry.value or (before is none and orders.is_empty()) { return }
-  if orders.is_empty() { @history.alibis[id] = @hub.alibis(entry) }
-  lapsed = if orders.is_empty() { awaited } else { none }
-  @history.changes.push(Change { entry: id, before, orders, lapsed })
+  if before == entry.value or (before is none and answer.orders.is_empty()) { return }
+  if answer.orders.is_empty() { @history.alibis[id] = @hub.alibis(entry) }
+  @history.changes.push(change_of(@history, id, before, answer))
 }
 
-// Returns the device's latest order, if this is the first report of the state that it asked for.
-fn Replay.stop_awaiting(edit self, report: Entry) -> OrderId? {
-  order = try @awaited.get(report.name)
-  if @history.orders[order].value == report.value {
-    @awaited.swap_remove(report.name)
-  } else {
-    none
+fn change_of(history: History, entry: EntryId, before: Value?, answer: Answer) -> Change {
+  // A resident isn't named alone for a report that could confirm somebody else's command.
+  claim every order in answer.orders { has_author(history, result.orders, order) }
+  claim every order in answer.unanswered {
+    has_author(history, result.orders, order) or has_author(history, result.lapsed, order)
   }
+
+  claim every kept in result.orders { answer.orders.has(kept) }
+  claim every kept in result.lapsed { answer.unanswered.has(kept) }
+
+  orders = first_of_each_author(history, answer.orders)
+  others = answer.unanswered.filter(order => {
+    orders.all(kept => history.author(kept) != history.author(order))
+  })
+
+  lapsed = first_of_each_author(history, others.reversed()).reversed()
+  Change { entry, before, orders, lapsed }
 }
 
 fn first_of_each_author(history: History, orders: [OrderId]) -> List<OrderId> {
-  // A resident isn't named alone for a report that could confirm somebody else's command.
-  claim every order in orders {
-    any kept in result { history.author(kept) == history.author(order) }
-  }
-
+  claim every order in orders { has_author(history, result, order) }
   claim every kept in result { orders.has(kept) }
 
   var authors = Set<Author>(), firsts = List<OrderId>()
@@ -138,4 +135,9 @@ fn first_of_each_author(history: History, orders: [OrderId]) -> List<OrderId> {
   }
 
   firsts
+}
+
+// Whether one of the orders that were kept is by the same author as this one.
+spec fn has_author(history: History, kept: [OrderId], order: OrderId) -> Bool {
+  any each in kept { history.author(each) == history.author(order) }
 }

@@ -79,7 +79,7 @@ fn change_steps(history: History, change: Change) -> List<Step> {
   }
 
   steps.push(report_step(history, change))
-  if change.lapsed is some(order) {
+  for order in change.lapsed {
     steps.push(lapsed_step(history, change, history.orders[order]))
   }
 
@@ -143,11 +143,12 @@ fn report_step(history: History, change: Change) -> Step {
 }
 
 fn lapsed_step(history: History, change: Change, order: Order) -> Step {
-  now = history.entry(change.entry).stamp
-  given = history.entry(order.entry)
-  asked =
-    "{wording.sender(history, order)} had asked for it {wording.duration(now.at - given.stamp.at)}"
-  Step { stamp: now, text: "  {asked} earlier (line {given.line}), too long ago to count" }
+  (report, given) = (history.entry(change.entry), history.entry(order.entry))
+  wish = if order.value == report.value { "it" } else { "{order.value}" }
+  asked = "{wording.sender(history, order)} had asked for {wish}"
+  gap = wording.duration(report.stamp.at - given.stamp.at)
+  verdict = if change.orders.is_empty() { "too long ago to count" } else { "with no answer yet" }
+  Step { stamp: report.stamp, text: "  {asked} {gap} earlier (line {given.line}), {verdict}" }
 }
 
 fn alibi_steps(history: History, entry: EntryId) -> List<Step> {

@@ -37,10 +37,13 @@ fn fired_rule(history: History, firing: FiringId) -> Text {
   "a resident at {history.entry(press).name} (through {name})"
 }
 
-// Names everything that asked for the change.
+// Names everything that asked for the change in time. If that includes a resident, it also names
+// whatever the device could be answering late.
 pub fn suspects(history: History, change: Change) -> List<Text> {
-  change.orders.map(order => sender(history, history.orders[order]))
+  in_time = change.orders.map(order => sender(history, history.orders[order]))
     + history.also_fired(change).map(firing => fired_rule(history, firing))
+  if not change.orders.any(order => history.author(order) is :resident(_)) { return in_time }
+  in_time + change.lapsed.map(order => "a late answer to {sender(history, history.orders[order])}")
 }
 
 // Says when a rule fires, as in "2m after motion is clear".

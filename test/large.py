@@ -96,6 +96,20 @@ def test_a_loop_that_never_stops():
     assert "Went around 100,000 times" in report
 
 
+def test_devices_that_fall_far_behind():
+    """A lock never reports what it's told, and a lamp answers none of its orders until the end."""
+    events = [(0, "state lock locked"), (0, "state lamp off")]
+    for turn in range(150_000):
+        order, state = ("lock", "locked") if turn % 2 else ("unlock", "unlocked")
+        events += [(turn * 60, f"command lock {order}"), (turn * 60, f"state lock {state}")]
+        events.append((turn * 60, f"command lamp {'off' if turn % 2 else 'on'}"))
+        events.append(((turn + 150_000) * 60, f"state lamp {'off' if turn % 2 else 'on'}"))
+    report = run("", events)
+    assert report.startswith("300,000 changes, 300,000 unexplained.")
+    assert report.count("too long ago to count") == 150_000
+
+
 random.seed(1)
 test_a_year_in_a_large_home()
 test_a_loop_that_never_stops()
+test_devices_that_fall_far_behind()

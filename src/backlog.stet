@@ -1,0 +1,117 @@
+// The orders that a device hasn't answered, however old they are. A deadline decides whether an
+// order explains a change, but a slow device can still answer it afterward, and that mustn't pass
+// for the work of a resident who has asked for the same thing meanwhile.
+import ./device { Request }
+import ./history { OrderId }
+import ./rules { Travel }
+import ./value { Value }
+
+// A device's report of a new state.
+pub data Move { travel: Travel, from: Value?, to: Value }
+
+pub fn Move.could_answer(self, request: Request) -> Bool {
+  request.value == @to or @travel.is_on_the_way(@from, @to, request.value)
+}
+
+pub type Backlog {
+  pub readonly waiting: Deque<Request> = Deque(),  // Oldest first.
+
+  // Has the text of each value that's waited for. Without it, a device that never reports what
+  // it's told would have all its orders searched at each report.
+  wanted: Set<Text> = Set(),
+}
+
+pub fn Backlog.new() -> Backlog { Backlog {} }
+
+pub fn Backlog.add(edit self, take request: Request, state: Value?) {
+  // An order is left out only if the device is in that state and has answered everything.
+  claim if (old @waiting).is_empty() and state == request.value {
+    @waiting.is_empty()
+  } else {
+    identical(@waiting.into_list(), (old @waiting).into_list() + [request])
+  }
+
+  if @waiting.is_empty() and state == request.value { return }
+  @wanted.add("{request.value}")
+  @waiting.push_back(request)
+}
+
+// For a move that answers an order in time. Returns every order that it could be answering, oldest
+// first. The device is past those that came before them all.
+pub fn Backlog.answer_in_time(edit self, move: Move) -> List<Request> {
+  claim identical(result, (old @waiting).into_list().filter(each => move.could_answer(each)))
+
+  // The oldest of them is kept, and so is every order since.
+  claim @waiting.size <= (old @waiting).size
+  claim identical(@waiting.into_list(), (old @waiting).into_list().last_items(@waiting.size))
+  claim every i in 0..(old @waiting).size - @waiting.size {
+    not move.could_answer((old @waiting)[i])
+  }
+
+  while @waiting.first() is some(oldest) and not move.could_answer(oldest) { @waiting.pop_front() }
+  @waiting.filter(each => move.could_answer(each)).into_list()
+}
+
+// For a move that has carried out an order in time. Gives up the orders that were named beside it,
+// unless they're still open. Otherwise, after one lost `on` and one lost `off`, the device would
+// seem to be two orders behind for good.
+pub fn Backlog.give_up(edit self, move: Move, first_open: OrderId?) {
+  claim identical(
+    @waiting.into_list(),
+    (old @waiting).into_list().filter(each => {
+      (first_open is some(first) and first <= each.order) or not move.could_answer(each)
+    }),
+  )
+
+  @waiting.retain(each => {
+    (first_open is some(first) and first <= each.order) or not move.could_answer(each)
+  })
+}
+
+// For a move that answers no order in time. It's taken to answer the oldest order for that state
+// and any repeats of it. Returns those, and the device's latest order if that's for the state too.
+pub fn Backlog.answer_late(edit self, value: Value) -> List<Request> {
+  claim every request in result {
+    request.value == value and any each in old @waiting { identical(each, request) }
+  }
+
+  // An order for another state is dropped only if it came before every order for this one.
+  claim @waiting.size <= (old @waiting).size
+  claim identical(@waiting.into_list(), (old @waiting).into_list().last_items(@waiting.size))
+  claim every i in 0..(old @waiting).size - @waiting.size {
+    not result.is_empty()
+      and ((old @waiting)[i].value == value or every j in 0..i { (old @waiting)[j].value != value })
+  }
+
+  if not @is_waiting_for(value) { return [] }
+  var passed = 0
+  while @waiting[passed].value != value {
+    invariant 0 <= passed <= @waiting.size and every i in 0..passed { @waiting[i].value != value }
+
+    passed += 1
+  }
+
+  var answered = List<Request>()
+  while @waiting.get(passed + answered.size) is some(next) and next.value == value {
+    invariant every i in 0..answered.size { identical(answered[i], @waiting[passed + i]) }
+    invariant every each in answered { each.value == value }
+
+    answered.push(next)
+  }
+
+  for count in 0..passed + answered.size {
+    invariant identical(@waiting.into_list(), (old @waiting).into_list()[count..])
+
+    @waiting.pop_front()
+  }
+
+  if @waiting.last() is some(latest) and latest.value == value { answered.push(latest) }
+  answered
+}
+
+fn Backlog.is_waiting_for(edit self, value: Value) -> Bool {
+  if not @wanted.has("{value}") { return false }
+  if @waiting.any(each => each.value == value) { return true }
+  @wanted.swap_remove("{value}")
+  false
+}
