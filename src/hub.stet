@@ -179,10 +179,19 @@ fn Hub.fire(edit self, edit history: History, run: Run, stamp: Stamp) {
 // Returns the firings that call for this command, oldest first. It's taken to be the oldest one's,
 // which then can't account for another.
 pub fn Hub.account_for(edit self, command: Entry) -> List<FiringId> {
-  claim every id in result {
-    (old @owed).get(command.name) is some(waiting) and any each in waiting {
-      each.firing == id and each.value == command.value and command.stamp.at <= each.deadline
-    }
+  // It finds every firing that's still owed this command, and no other.
+  spec in_time = owed_to(old @owed, command.name).filter(each => command.stamp.at <= each.deadline)
+  claim result == in_time.filter(each => each.value == command.value).map(each => each.firing)
+
+  // The oldest of them is owed it no longer, and every other debt that's in time still stands.
+  claim if in_time.find_where(each => each.value == command.value) is some(oldest) {
+    identical(owed_to(@owed, command.name), in_time.without(oldest))
+  } else {
+    identical(owed_to(@owed, command.name), in_time)
+  }
+
+  claim every device: Text {
+    device == command.name or identical(owed_to(@owed, device), owed_to(old @owed, device))
   }
 
   edit owed = @owed.get(command.name) else return []
@@ -191,6 +200,8 @@ pub fn Hub.account_for(edit self, command: Entry) -> List<FiringId> {
   if owed.find_where(each => each.value == command.value) is some(oldest) { owed.remove(oldest) }
   firings
 }
+
+spec fn owed_to(owed: Map<Text, List<Owed>>, device: Str) -> [Owed] { owed.get(device) else [] }
 
 // Returns what each rule that could have asked for this command or report was doing.
 pub fn Hub.alibis(self, entry: Entry) -> List<Alibi> {

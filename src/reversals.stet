@@ -17,13 +17,21 @@ pub data Reversal { kind: Kind, earlier: OrderId, later: OrderId }
 data Standing { order: OrderId, since: Moment }
 
 pub fn find(history: History, limits: Limits) -> List<Reversal> {
-  claim every each in result {
-    if each.kind is :undo { is_undo(history, each.earlier, each.later) }
-  }
+  claim every each in result { is_reversal(history, limits, each) }
 
   var standing = Map<Text, Standing>(), found = List<Reversal>(), next_change = 0
   for id: OrderId, order in history.orders {
+    invariant every device, each in standing {
+      Int(each.order) < Int(id) and is_standing(history, device, each)
+    }
+
+    invariant every each in found { is_reversal(history, limits, each) }
+
     while history.changes.get(next_change) is some(change) and change.entry < order.entry {
+      invariant every device, each in standing {
+        Int(each.order) < Int(id) and is_standing(history, device, each)
+      }
+
       note_change(edit standing, history, change)
       next_change += 1
     }
@@ -59,7 +67,12 @@ fn judge(
   gap: Duration,
   limits: Limits,
 ) -> Kind? {
-  claim if result is some(:undo) { is_undo(history, earlier, later) }
+  claim if result is some(kind) { is_between(history, kind, earlier, later) }
+  claim if result is not none { history.orders[later].from == history.orders[earlier].value }
+  claim if result is some(kind) {
+    gap <= window_for(kind, limits)
+      or (is_human(history, history.orders[earlier]) and is_human(history, history.orders[later]))
+  }
 
   if not turns_back(history.orders[earlier], history.orders[later]) { return none }
   if press_of(history, earlier) is some(press) and press_of(history, later) == press {
@@ -104,14 +117,42 @@ fn is_rule_by_hand(history: History, id: OrderId) -> Bool {
   history.orders[id].sender is :rule(firing) and history.press_behind(firing) is not none
 }
 
-// A person's order, after a rule's.
-spec fn is_undo(history: History, earlier: OrderId, later: OrderId) -> Bool {
-  first = history.orders.get(Int(earlier)) else return false
-  second = history.orders.get(Int(later)) else return false
-  first.sender is :rule(_) and is_human(history, second)
+// Two orders for one device, of which the later takes it away from where the earlier was taking it.
+spec fn is_reversal(history: History, limits: Limits, found: Reversal) -> Bool {
+  first = history.orders.get(Int(found.earlier)) else return false
+  second = history.orders.get(Int(found.later)) else return false
+  found.earlier < found.later
+    and first.device == second.device
+    and first.from != first.value
+    and second.from == first.value
+    and second.value != first.value
+    and is_between(history, found.kind, found.earlier, found.later)
+    and (is_within(history, first, second, window_for(found.kind, limits))
+      or (is_human(history, first) and is_human(history, second)))  // Two rules, over one press.
 }
 
-// Whether the order was a wall switch's, a named person's, or a rule's answer to a press.
+spec fn is_between(history: History, kind: Kind, earlier: OrderId, later: OrderId) -> Bool {
+  first = history.orders.get(Int(earlier)) else return false
+  second = history.orders.get(Int(later)) else return false
+  match kind {
+    :undo => is_automatic(history, first) and is_human(history, second)
+    :override => is_human(history, first) and is_automatic(history, second)
+    :fight => first.sender is :rule(_)
+      and second.sender is :rule(_)
+      and is_human(history, first) == is_human(history, second)
+  }
+}
+
+spec fn window_for(kind: Kind, limits: Limits) -> Duration {
+  if kind is :fight { limits.fight_within } else { limits.undo_within }
+}
+
+spec fn is_automatic(history: History, order: Order) -> Bool {
+  order.sender is :rule(_) and not is_human(history, order)
+}
+
+// Whether the order was a wall switch's, a named person's, or that of a rule which answered a press
+// with no delay.
 spec fn is_human(history: History, order: Order) -> Bool {
   match order.sender {
     :wall_switch | :person(_) => true
@@ -119,6 +160,30 @@ spec fn is_human(history: History, order: Order) -> Bool {
       and firing.run.spark is :logged(spark, _)
       and history.log.entries.get(Int(spark)) is some(entry)
       and entry.kind is :switch
+      and entry.stamp.at == firing.stamp.at
     :unknown => false
   }
+}
+
+spec fn is_within(history: History, first: Order, second: Order, limit: Duration) -> Bool {
+  given = history.log.entries.get(Int(second.entry)) else return false
+  any since: Moment {
+    is_start(history, first, since) and given.stamp.at - since <= limit
+  }
+}
+
+// Whether the order was given then, or its device then changed to the state that it asked for.
+spec fn is_start(history: History, order: Order, at: Moment) -> Bool {
+  history.log.entries.get(Int(order.entry))?.stamp.at == at or any change in history.changes {
+    history.log.entries.get(Int(change.entry)) is some(report)
+      and report.stamp.at == at
+      and report.name == order.device
+      and report.value == order.value
+      and not change.orders.is_empty()
+  }
+}
+
+spec fn is_standing(history: History, device: Str, standing: Standing) -> Bool {
+  order = history.orders.get(Int(standing.order)) else return false
+  order.device == device and order.from != order.value and is_start(history, order, standing.since)
 }

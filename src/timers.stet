@@ -23,10 +23,12 @@ pub fn Timers.new() -> Timers { Timers {} }
 
 // Cancels the timer that's already running for the same rule and stage, if there is one.
 pub fn Timers.start(edit self, timer: Timer) {
-  claim any each in @running { identical(each, timer) }
-  claim every each in @running {
-    identical(each, timer)
-      or (was_in(old @running, each) and not each.is_for(timer.run.rule, timer.stage))
+  // Every other timer runs on, and the new one goes after all those that end no later than it does.
+  spec others =
+    (old @running).filter(each => each.run.rule != timer.run.rule or each.stage != timer.stage)
+  claim any at in 0..=others.size {
+    identical(@running, others[..at] + [timer] + others[at..])
+      and every i in 0..others.size { (i < at) == (others[i].due <= timer.due) }
   }
 
   _ = @cancel(timer.run.rule, timer.stage)
@@ -41,6 +43,8 @@ pub fn Timers.cancel(edit self, rule: RuleId, stage: Stage) -> Bool {
     (old @running).filter(timer => timer.run.rule != rule or timer.stage != stage),
   )
 
+  claim result == (@running.size < (old @running).size)
+
   count = @running.size
   @running.retain(timer => not timer.is_for(rule, stage))
   @running.size < count
@@ -49,6 +53,7 @@ pub fn Timers.cancel(edit self, rule: RuleId, stage: Stage) -> Bool {
 // Returns whether there was a timer to cancel.
 pub fn Timers.cancel_all(edit self, rule: RuleId) -> Bool {
   claim identical(@running, (old @running).filter(timer => timer.run.rule != rule))
+  claim result == (@running.size < (old @running).size)
 
   count = @running.size
   @running.retain(timer => timer.run.rule != rule)
@@ -65,8 +70,4 @@ pub fn Timers.pop_due(edit self, until: Moment) -> Timer? {
   }
 
   if (try @running.first()).due <= until { @running.remove(0) } else { none }
-}
-
-spec fn was_in(timers: [Timer], timer: Timer) -> Bool {
-  any each in timers { identical(each, timer) }
 }
