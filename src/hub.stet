@@ -56,7 +56,8 @@ pub fn Hub.new(home: Home, sends_within: Duration) -> Hub {
 // Lets time pass up to this entry. Where a timer and a reading share an instant, the reading may
 // have canceled it or spoiled a condition, so only a command shows that it has ended.
 pub fn Hub.advance_to(edit self, edit history: History, next: Entry) {
-  until = if next.kind is :command { next.stamp.at } else { next.stamp.at - 1ms }
+  // The log counts in milliseconds, but a delay can be finer.
+  until = if next.kind is :command { next.stamp.at } else { next.stamp.at - 1us }
 
   // The log may begin with a command for an alarm that has only just gone off.
   var from = Stamp { ..next.stamp, at: @clock_from else (next.stamp.at - @sends_within) }
@@ -71,7 +72,8 @@ pub fn Hub.advance_to(edit self, edit history: History, next: Entry) {
   }
 
   @end_timers(edit history, Stamp { ..next.stamp, at: until })
-  @clock_from = max(from.at, until + 1ms)
+  @clock_from =
+    max(from.at, if next.kind is :command { next.stamp.at + 1ms } else { next.stamp.at })
 }
 
 fn next_alarm(alarms: [Alarm], from: Stamp) -> Stamp? {

@@ -88,3 +88,9 @@ test "a `changes … for` is broken when the sensor drops off the network" {
   expect causes("{cleared}\n07:01:00 sensor motion {each("unavailable", "detected")}{end}", rules)
     == by_nobody
 }
+
+test "a timer that ends between two milliseconds doesn't see the next one's readings" {
+  rules = "rule Off\nwhen motion is clear\nwait 1.5ms\nif tv is off\nset lamp to off"
+  log = "06:00:00 sensor tv on\n{cleared}\n07:00:00.002 sensor tv off"
+  expect causes(log + lamp_goes_off("07:00:01"), rules) == by_nobody
+}
