@@ -4,7 +4,7 @@ import time { TimeOfDay }
 import ./log { EntryId }
 import ./rules { Condition, Rule, RuleId }
 import ./stamp { Stamp }
-import ./value { Value }
+import ./value { Test, Value }
 
 // The latest that the log has said about a sensor, a switch or a device.
 pub data Reading { entry: EntryId, value: Value }
@@ -26,15 +26,24 @@ pub data Check { condition: Condition, entry: EntryId? }
 pub type Firing {
   pub readonly run: Run,
   pub readonly stamp: Stamp,
+  pub readonly lines_read: Size,  // How many of the log's entries came before it.
   pub readonly checks: List<Check>,
 }
 
 pub type Attempt = fired(Firing) | blocked(Check)
 
-pub fn attempt(run: Run, rule: Rule, readings: Readings, stamp: Stamp) -> Attempt {
+pub fn attempt(
+  run: Run,
+  rule: Rule,
+  readings: Readings,
+  stamp: Stamp,
+  lines_read: Size,
+) -> Attempt {
   claim (result is :fired(_))
     == every condition in rule.conditions { is_met(condition, readings, stamp) }
-  claim if result is :fired(firing) { identical(firing.run, run) and firing.stamp == stamp }
+  claim if result is :fired(firing) {
+    identical(firing.run, run) and firing.stamp == stamp and firing.lines_read == lines_read
+  }
 
   // No rule is blamed on the strength of a reading that the log doesn't have.
   claim if result is :fired(_) {
@@ -49,7 +58,12 @@ pub fn attempt(run: Run, rule: Rule, readings: Readings, stamp: Stamp) -> Attemp
     return :blocked(check_of(failed, readings))
   }
 
-  :fired(Firing { run, stamp, checks: rule.conditions.map(each => check_of(each, readings)) })
+  :fired(Firing {
+    run,
+    stamp,
+    lines_read,
+    checks: rule.conditions.map(each => check_of(each, readings)),
+  })
 }
 
 // A condition on something that the log hasn't mentioned yet doesn't hold.
@@ -75,17 +89,25 @@ fn check_of(condition: Condition, readings: Readings) -> Check {
 // What each condition means, for the claims.
 pub spec fn is_met(condition: Condition, readings: Readings, stamp: Stamp) -> Bool {
   match condition {
-    :reading(name, test) => match (test, readings.get(name)?.value) {
-      (_, none | some(:unavailable)) => false
-      (:equals(wanted), some(value)) => value == wanted
-      (:differs(unwanted), some(value)) => value != unwanted
-      (:above(limit), some(:number(amount))) => limit < amount
-      (:below(limit), some(:number(amount))) => amount < limit
-      (_, some(:word(_))) => false
-    }
-    :hours(start, end) => ms_until(start, stamp.time_of_day()) < ms_until(start, end)
+    :reading(name, test) => passes(test, readings.get(name)?.value)
+    :hours(start, end) => is_in_hours(stamp, start, end)
     :days(days) => any day in days { day == stamp.weekday() }
   }
+}
+
+pub spec fn passes(test: Test, reading: Value?) -> Bool {
+  match (test, reading) {
+    (_, none | some(:unavailable)) => false
+    (:equals(wanted), some(value)) => value == wanted
+    (:differs(unwanted), some(value)) => value != unwanted
+    (:above(limit), some(:number(amount))) => limit < amount
+    (:below(limit), some(:number(amount))) => amount < limit
+    (_, some(:word(_))) => false
+  }
+}
+
+pub spec fn is_in_hours(stamp: Stamp, start: TimeOfDay, end: TimeOfDay) -> Bool {
+  ms_until(start, stamp.time_of_day()) < ms_until(start, end)
 }
 
 spec fn ms_until(from: TimeOfDay, to: TimeOfDay) -> Int {

@@ -1,10 +1,13 @@
 // Runs the rules against the log, as the home's hub did, and keeps the commands that they call for
 // until the log shows them.
+part proofs/hub
+
 import time { TimeOfDay }
-import ./firing { Reading, Readings, Run }
+import ./evidence
+import ./firing { Firing, Reading, Readings, Run }
 import ./history { Activity, Alibi, FiringId, History }
-import ./log { Entry, EntryId }
-import ./rules { Event, Home, RuleId }
+import ./log { Entry, EntryId, Log }
+import ./rules { Delay, Event, Home, Rule, RuleId }
 import ./stamp { Stamp }
 import ./timers { Stage, Timer, Timers }
 import ./value { Value }
@@ -22,48 +25,112 @@ pub type Hub {
   activities: SideTable<RuleId, Activity>,
   alarms: List<Alarm>,         // Earliest first.
   clock_from: Moment? = none,  // The alarms before this instant have gone off.
+  pub readonly lines_read: Size = 0,
   readings: Readings = Map(),
   timers: Timers = Timers.new(),
   owed: Map<Text, List<Owed>> = Map(),  // By device, oldest first.
 }
 
 pub fn Hub.new(home: Home, sends_within: Duration) -> Hub {
-  var listeners = Map<Text, List<RuleId>>(), alarms = List<Alarm>()
-  var setters = Map<Text, List<(RuleId, Value)>>()
+  claim every log: Log { result.is_in_step(home, log, []) }
+  claim result.lines_read == 0
+
+  var setters = Map<Text, List<(RuleId, Value)>>(), alarms = List<Alarm>()
   for id: RuleId, rule in home.rules {
+    invariant every alarm in alarms { is_set(home, alarm) }
+
     for action in rule.actions {
       setters.get_or_insert(action.device, []).push((id, action.value))
     }
 
-    for canceler in rule.cancelers { listeners.get_or_insert(canceler.name, []).push_unique(id) }
     for index, trigger in rule.triggers {
-      match trigger {
-        :event(event) | :held(event, _) => listeners.get_or_insert(event.name, []).push_unique(id)
-        :daily(clock) => alarms.push(Alarm { rule: id, trigger: index, clock })
-      }
+      if trigger is :daily(clock) { alarms.push(Alarm { rule: id, trigger: index, clock }) }
     }
   }
 
   Hub {
     sends_within,
-    listeners,
+    listeners: listeners_in(home),
     setters,
     activities: SideTable<RuleId, Activity>.filled(home.rules, :idle),
     alarms: alarms.sorted_by(alarm => alarm.clock.ms_since_midnight()),
   }
 }
 
-// Lets time pass up to this entry. Where a timer and a reading share an instant, the reading may
-// have canceled it or spoiled a condition, so only a command shows that it has ended.
+fn listeners_in(home: Home) -> Map<Text, List<RuleId>> {
+  claim every i in 0..home.rules.size { is_listed(result, home.rules[i], i) }
+
+  var listeners = Map<Text, List<RuleId>>()
+  for id: RuleId, rule in home.rules {
+    invariant every i in 0..Int(id) { is_listed(listeners, home.rules[i], i) }
+
+    listen(edit listeners, id, events_of(rule))
+  }
+
+  listeners
+}
+
+fn events_of(rule: Rule) -> List<Event> {
+  claim every canceler in rule.cancelers {
+    any each in result { each.name == canceler.name }
+  }
+
+  claim every trigger in rule.triggers {
+    if trigger is :held(event, _) {
+      any each in result { each.name == event.name }
+    }
+  }
+
+  var events = copy rule.cancelers
+  for trigger in rule.triggers {
+    if trigger is :event(event) | :held(event, _) { events.push(event) }
+  }
+
+  events
+}
+
+fn listen(edit listeners: Map<Text, List<RuleId>>, rule: RuleId, events: [Event]) {
+  claim every event in events { hears(listeners, event.name, Int(rule)) }
+  claim every name: Text {
+    every id: Int {
+      if hears(old listeners, name, id) { hears(listeners, name, id) }
+    }
+  }
+
+  for done, event in events {
+    invariant every i in 0..done { hears(listeners, events[i].name, Int(rule)) }
+    invariant every name: Text {
+      every id: Int {
+        if hears(old listeners, name, id) { hears(listeners, name, id) }
+      }
+    }
+
+    listeners.get_or_insert(event.name, []).push_unique(rule)
+  }
+}
+
+// Lets time pass up to the next entry. Where a timer and a reading share an instant, the reading
+// may have canceled it or spoiled a condition, so only a command shows that it has ended.
 pub fn Hub.advance_to(edit self, edit history: History, next: Entry) {
+  proved require @is_in_step(history.home, history.log, history.firings)
+  proved require identical(history.log.entries.get(@lines_read), some(next))
+  claim @is_in_step(history.home, history.log, history.firings) and @has_reached(next.stamp.at)
+  claim @lines_read == old @lines_read
+
   // The log counts in milliseconds, but a delay can be finer.
   until = if next.kind is :command { next.stamp.at } else { next.stamp.at - 1us }
 
   // The log may begin with a command for an alarm that has only just gone off.
   var from = Stamp { ..next.stamp, at: @clock_from else (next.stamp.at - @sends_within) }
   while next_alarm(@alarms, from) is some(stamp) and stamp.at <= until {
+    invariant @is_in_step(history.home, history.log, history.firings)
+    invariant from.offset == next.stamp.offset
+      and evidence.comes_after(from.at, history.log, @lines_read)
+
     @end_timers(edit history, stamp)
     for alarm in @alarms.filter(each => each.clock == stamp.time_of_day()) {
+      invariant @is_in_step(history.home, history.log, history.firings)
+
       run = Run { rule: alarm.rule, trigger: alarm.trigger, spark: :clock(stamp) }
       @wait_or_fire(edit history, run, stamp)
     }
@@ -77,6 +144,8 @@ pub fn Hub.advance_to(edit self, edit history: History, next: Entry) {
 }
 
 fn next_alarm(alarms: [Alarm], from: Stamp) -> Stamp? {
+  claim if result is some(stamp) { from.at <= stamp.at and stamp.offset == from.offset }
+
   now = from.time_of_day().ms_since_midnight()
   later_today = alarms.partition_point(alarm => alarm.clock.ms_since_midnight() < now)
   alarm = try (alarms.get(later_today) else alarms.first())
@@ -84,7 +153,15 @@ fn next_alarm(alarms: [Alarm], from: Stamp) -> Stamp? {
 }
 
 fn Hub.end_timers(edit self, edit history: History, until: Stamp) {
+  proved require @is_in_step(history.home, history.log, history.firings)
+  proved require evidence.comes_before(until.at, history.log, @lines_read)
+  proved require history.log.entries.get(@lines_read)?.stamp.offset == until.offset
+  claim @is_in_step(history.home, history.log, history.firings)
+  claim every timer in @timers.running { until.at < timer.due }
+
   while @timers.pop_due(until.at) is some(timer) {
+    invariant @is_in_step(history.home, history.log, history.firings)
+
     stamp = Stamp { ..until, at: timer.due }
     match timer.stage {
       :holding(_) => @wait_or_fire(edit history, timer.run, stamp)
@@ -93,42 +170,101 @@ fn Hub.end_timers(edit self, edit history: History, until: Stamp) {
   }
 }
 
-// Takes in a sensor's reading, a switch's press or a device's report.
+// Takes in the next entry. It stops timers first, so it can't cancel one that it starts.
 pub fn Hub.observe(edit self, edit history: History, id: EntryId, entry: Entry) {
+  proved require @is_in_step(history.home, history.log, history.firings)
+  proved require @has_reached(entry.stamp.at) and Int(id) == @lines_read
+  proved require identical(history.log.entries.get(Int(id)), some(entry))
+  claim @is_in_step(history.home, history.log, history.firings)
+  claim @lines_read == old @lines_read + 1
+
+  @lines_read += 1
+  if entry.kind is :command { return }
   before = copy @readings.get(entry.name)?.value
   @readings[entry.name] = Reading { entry: id, value: entry.value }
   listeners = copy (@listeners.get(entry.name) else return)
-  for rule in listeners { @tell_rule(edit history, rule, id, entry, before) }
-}
+  for done, rule in listeners {
+    invariant every timer in @timers.running {
+      any each in (old @timers).running { identical(each, timer) }
+    }
 
-fn Hub.tell_rule(
-  edit self,
-  edit history: History,
-  rule: RuleId,
-  id: EntryId,
-  entry: Entry,
-  before: Value?,
-) {
-  if history.home.rules[rule].cancelers.any(canceler => happens(canceler, before, entry)) {
-    if @timers.cancel_all(rule) { @activities[rule] = :canceled(id) }
+    invariant every timer in @timers.running {
+      every i in 0..done {
+        not is_stopped(timer, listeners[i], history.home, history.log, Int(id))
+      }
+    }
+
+    if stop_timers(edit @timers, history, rule, id, before) { @activities[rule] = :canceled(id) }
   }
 
-  var prompt_run: Run? = none
+  for rule in listeners {
+    invariant @is_in_step(history.home, history.log, history.firings)
+
+    @set_off(edit history, rule, id, before)
+  }
+}
+
+// Returns whether the entry stopped any of the rule's timers.
+fn stop_timers(
+  edit timers: Timers,
+  history: History,
+  rule: RuleId,
+  id: EntryId,
+  before: Value?,
+) -> Bool {
+  proved require is_before(history.log, id, before)
+  claim every timer in timers.running {
+    not is_stopped(timer, rule, history.home, history.log, Int(id))
+      and any each in (old timers).running { identical(each, timer) }
+  }
+
+  entry = history.entry(id)
+  if history.home.rules[rule].cancelers.any(canceler => happens(canceler, before, entry)) {
+    return timers.cancel_all(rule)
+  }
+
+  var has_stopped = false
   for index, trigger in history.home.rules[rule].triggers {
-    run = Run { rule, trigger: index, spark: :logged(id, before) }
-    match trigger {
-      :event(event) if happens(event, before, entry) => prompt_run = prompt_run else run
-      :held(event, hold) if happens(event, before, entry) => {
-        @start_timer(run, :holding(index), entry.stamp, hold)
+    invariant every timer in timers.running {
+      any each in (old timers).running { identical(each, timer) }
+    }
+
+    invariant every timer in timers.running {
+      if timer.stage is :holding(at) and at < index {
+        not is_stopped(timer, rule, history.home, history.log, Int(id))
       }
-      :held(event, _) if is_over(event, entry) => {
-        if @timers.cancel(rule, :holding(index)) { @activities[rule] = :canceled(id) }
-      }
-      else => {}
+    }
+
+    if trigger is :held(event, _) and is_over(event, entry) {
+      if timers.cancel(rule, :holding(index)) { has_stopped = true }
     }
   }
 
-  if prompt_run is some(run) { @wait_or_fire(edit history, run, entry.stamp) }
+  has_stopped
+}
+
+// Starts each `for` that the entry begins, and the rule itself at most once.
+fn Hub.set_off(edit self, edit history: History, rule: RuleId, id: EntryId, before: Value?) {
+  proved require @is_in_step(history.home, history.log, history.firings)
+  proved require is_before(history.log, id, before) and @lines_read == Int(id) + 1
+  claim @is_in_step(history.home, history.log, history.firings)
+
+  entry = history.entry(id)
+  stamp = entry.stamp
+  for index, trigger in history.home.rules[rule].triggers {
+    invariant @is_in_step(history.home, history.log, history.firings)
+
+    if trigger is :held(event, hold) and happens(event, before, entry) {
+      run = Run { rule, trigger: index, spark: :logged(id, before) }
+      @start_timer(history, run, :holding(index), stamp, hold)
+    }
+  }
+
+  index = history.home.rules[rule].triggers.find_where(trigger => {
+    trigger is :event(event) and happens(event, before, entry)
+  }) else return
+
+  @wait_or_fire(edit history, Run { rule, trigger: index, spark: :logged(id, before) }, stamp)
 }
 
 // Every press of a switch counts, but a reading has to cross over from failing the test.
@@ -147,21 +283,39 @@ fn is_over(event: Event, entry: Entry) -> Bool {
 }
 
 fn Hub.wait_or_fire(edit self, edit history: History, run: Run, stamp: Stamp) {
+  proved require @is_in_step(history.home, history.log, history.firings)
+  proved require is_ready(history.home, history.log, run, @lines_read, stamp)
+  claim @is_in_step(history.home, history.log, history.firings)
+
   if history.home.rules[run.rule].wait is some(wait) {
-    @start_timer(run, :waiting, stamp, wait)
+    @start_timer(history, run, :waiting, stamp, wait)
   } else {
     @fire(edit history, run, stamp)
   }
 }
 
-fn Hub.start_timer(edit self, run: Run, stage: Stage, now: Stamp, length: Duration) {
+fn Hub.start_timer(edit self, history: History, run: Run, stage: Stage, now: Stamp, length: Delay) {
+  proved require @is_in_step(history.home, history.log, history.firings)
+  proved require may_run(
+    history.home,
+    history.log,
+    Timer { run, stage, due: now.at + length },
+    @lines_read,
+  )
+  claim @is_in_step(history.home, history.log, history.firings)
+
   due = now.at + length
   @timers.start(Timer { run, stage, due })
   @activities[run.rule] = :timing(Stamp { ..now, at: due })
 }
 
 fn Hub.fire(edit self, edit history: History, run: Run, stamp: Stamp) {
-  match firing.attempt(run, history.home.rules[run.rule], @readings, stamp) {
+  proved require @is_in_step(history.home, history.log, history.firings)
+  proved require history.home.rules.get(Int(run.rule)) is some(rule)
+    and evidence.is_due(rule, history.log, run, @lines_read, stamp)
+  claim @is_in_step(history.home, history.log, history.firings)
+
+  match firing.attempt(run, history.home.rules[run.rule], @readings, stamp, @lines_read) {
     :fired(fired) => history.firings.push(fired)
     :blocked(check) => {
       @activities[run.rule] = :blocked(stamp, check)
@@ -211,4 +365,25 @@ pub fn Hub.alibis(self, entry: Entry) -> List<Alibi> {
   setters
     .filter(((_, value)) => value == entry.value)
     .map(((rule, _)) => Alibi { rule, activity: @activities[rule] })
+}
+
+// What the hub keeps agrees with the lines that it has read, and every firing so far is justified.
+pub spec fn Hub.is_in_step(self, home: Home, log: Log, firings: [Firing]) -> Bool {
+  (every i in 0..home.rules.size { is_listed(@listeners, home.rules[i], i) })
+    and (every alarm in @alarms { is_set(home, alarm) })
+    and (if @clock_from is some(from) {
+      evidence.comes_after(from, log, @lines_read)
+    } else {
+      @lines_read == 0
+    })
+    and (every name: Text {
+      identical(@readings.get(name)?.value, evidence.value_after(log, @lines_read, name))
+    })
+    and (every timer in @timers.running { may_run(home, log, timer, @lines_read) })
+    and (every fired in firings { evidence.is_justified(home, log, fired) })
+}
+
+// No timer or alarm is left over from before that instant.
+pub spec fn Hub.has_reached(self, at: Moment) -> Bool {
+  @clock_from is some(from) and at <= from and every timer in @timers.running { at <= timer.due }
 }

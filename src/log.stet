@@ -10,6 +10,8 @@ pub table Kind | subject: Str {
   state        | "a device"
 }
 
+const long_ago = Moment.from_seconds(-100_000_000_000)  // Before the year 0.
+
 pub data Entry {
   line: Int,
   stamp: Stamp,
@@ -18,6 +20,7 @@ pub data Entry {
   value: Value,
   person: Text?,  // Who sent a command, if the log says.
 }
+  where stamp.at > long_ago  // So there's always an instant before it.
 
 pub type EntryId = index of Log.entries
 
@@ -27,6 +30,9 @@ pub type Log {
   pub readonly kinds: Map<Text, Kind>,  // Each name, with the kind of its first line.
   pub readonly was_out_of_order: Bool,
 }
+  claim every i in 0..@entries.size {
+    every j in 0..i { @entries[j].stamp.at <= @entries[i].stamp.at }
+  }
 
 // A line that can't be read is never skipped, since it might be the one that canceled a timer.
 pub fn parse(text: Str) -> Log {

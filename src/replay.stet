@@ -1,5 +1,6 @@
 // Goes through a log in order, and links each change to what caused it.
 import ./device { Answer, Device, Request }
+import ./evidence
 import ./history { Author, Change, History, Order, OrderId, Sender }
 import ./hub { Hub }
 import ./influence
@@ -11,10 +12,16 @@ import ./value { Value }
 type Replay { history: History, limits: Limits, hub: Hub, devices: Map<Text, Device> }
 
 pub fn replay(take home: Home, take log: Log, limits: Limits) -> History {
+  claim identical(result.home, old home) and identical(result.log, old log)
+  claim every fired in result.firings { evidence.is_justified(result.home, result.log, fired) }
+
   hub = Hub.new(home, limits.sends_within)
   devices = Map.of(home.profiles.entry_list(), each => (each.key, Device.new(each.value.travel)))
   var state = Replay { history: History { home, log }, limits, hub, devices }
   for index in 0..state.history.log.entries.size {
+    invariant state.is_in_step(index)
+    invariant identical(state.history.home, old home) and identical(state.history.log, old log)
+
     id = EntryId.at(state.history.log.entries, index)
     entry = state.history.entry(id)
     state.read_entry(id, entry)
@@ -29,9 +36,12 @@ fn Replay.device(edit self, name: Str) -> edit Device {
 }
 
 fn Replay.read_entry(edit self, id: EntryId, entry: Entry) {
+  proved require @is_in_step(Int(id)) and identical(@history.log.entries.get(Int(id)), some(entry))
+  claim @is_in_step(Int(id) + 1)
+
   @hub.advance_to(edit @history, entry)
   match entry.kind {
-    :command => return @read_command(id, entry)
+    :command => @read_command(id, entry)
     :state => @read_report(id, entry)
     :switch => @read_press(id, entry)
     :sensor => {}
@@ -140,4 +150,9 @@ fn first_of_each_author(history: History, orders: [OrderId]) -> List<OrderId> {
 // Whether one of the orders that were kept is by the same author as this one.
 spec fn has_author(history: History, kept: [OrderId], order: OrderId) -> Bool {
   any each in kept { history.author(each) == history.author(order) }
+}
+
+// All is as it should be after the log's first `count` lines.
+spec fn Replay.is_in_step(self, count: Int) -> Bool {
+  @hub.lines_read == count and @hub.is_in_step(@history.home, @history.log, @history.firings)
 }

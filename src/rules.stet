@@ -5,6 +5,8 @@ import ./value { Test, Value }
 
 pub type RuleId = index of Home.rules
 
+pub type Delay = Duration where it > 0s
+
 pub data Event {
   name: Text,
   test: Test?,  // With none, any change will do.
@@ -12,7 +14,7 @@ pub data Event {
 
 pub type Trigger =
   | event(Event)
-  | held(Event, Duration)  // The event's test has to keep passing for this long.
+  | held(Event, Delay)  // The event's test has to keep passing for this long.
   | daily(TimeOfDay)
 
 pub type Condition =
@@ -26,7 +28,7 @@ pub data Rule {
   name: Text,
   line: Int,
   triggers: List<Trigger> = [],  // Any one of them sets the rule off.
-  wait: Duration? = none,
+  wait: Delay? = none,
   cancelers: List<Event> = [],       // Any one of them stops the rule's timers.
   conditions: List<Condition> = [],  // All of them have to hold when it fires.
   actions: List<Action> = [],

@@ -2,7 +2,7 @@
 // lines up to the next such line belong to it.
 import time
 import ./lines { Mistake }
-import ./rules { Action, Condition, Event, Home, Influence, Profile, Rule, Trigger, Wire }
+import ./rules { Action, Condition, Delay, Event, Home, Influence, Profile, Rule, Trigger, Wire }
 import ./stamp { Weekday }
 import ./value { Test, Value }
 
@@ -182,7 +182,7 @@ fn parse_number(text: Str) -> F64 {
   amount
 }
 
-fn parse_duration(text: Str) -> Duration {
+fn parse_duration(text: Str) -> Delay {
   if time.parse_duration(text) is some(length) and length > 0s { return length }
   fail problem("{text} isn't a length of time such as 30s, 5m or 1h30m")
 }

@@ -94,3 +94,9 @@ test "a timer that ends between two milliseconds doesn't see the next one's read
   log = "06:00:00 sensor tv on\n{cleared}\n07:00:00.002 sensor tv off"
   expect causes(log + lamp_goes_off("07:00:01"), rules) == by_nobody
 }
+
+test "a line that breaks one `for` and begins another leaves the rule timing" {
+  rules = held + "\nwhen motion is detected for 1h"
+  log = "06:59:00 sensor motion detected\n{cleared}" + lamp_goes_off("07:01:00")
+  expect last_story(log, rules).contains("its timer had until 07:05:00 to run")
+}

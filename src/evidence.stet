@@ -1,0 +1,144 @@
+// What the log has to show before a rule may be blamed. These definitions are only for the claims.
+// They read just the rules and the log, and share no code with the replay.
+import ./firing { Firing, Run, Spark }
+import ./log { Entry, Log }
+import ./rules { Condition, Event, Home, Rule }
+import ./stamp { Stamp }
+import ./value { Value }
+
+// The rule was set off, nothing canceled it, its delays ran out, and its conditions held then.
+pub spec fn is_justified(home: Home, log: Log, fired: Firing) -> Bool {
+  rule = home.rules.get(Int(fired.run.rule)) else return false
+  is_due(rule, log, fired.run, fired.lines_read, fired.stamp)
+    and every condition in rule.conditions { held(condition, log, fired.lines_read, fired.stamp) }
+}
+
+// The rule's moment to fire is `stamp`, which comes after the log's first `count` lines.
+pub spec fn is_due(rule: Rule, log: Log, run: Run, count: Int, stamp: Stamp) -> Bool {
+  is_live(rule, log, run, count)
+    and was_held(rule, log, run, count)
+    and stamp.at == ready_at(rule, log, run) + (rule.wait else 0s)
+    and if rule.wait is none {
+      is_placed(rule, log, run, count, stamp)
+    } else {
+      is_between_lines(log, count, stamp)
+    }
+}
+
+// One of its triggers happened, and none of its `cancel when` lines has since.
+pub spec fn is_live(rule: Rule, log: Log, run: Run, count: Int) -> Bool {
+  is_set_off(rule, log, run, count) and every i in 0..count {
+    if follows(log, i, run.spark) { not cancels(rule, log, i) }
+  }
+}
+
+spec fn is_set_off(rule: Rule, log: Log, run: Run, count: Int) -> Bool {
+  match (rule.triggers.get(run.trigger), run.spark) {
+    (some(:event(event) | :held(event, _)), :logged(id, _)) => {
+      Int(id) < count and is_event(event, log, Int(id))
+    }
+    (some(:daily(clock)), :clock(stamp)) => stamp.time_of_day() == clock
+    else => false
+  }
+}
+
+spec fn follows(log: Log, line: Int, spark: Spark) -> Bool {
+  match spark {
+    :logged(id, _) => Int(id) < line
+    :clock(stamp) => log.entries.get(line) is some(entry) and stamp.at < entry.stamp.at
+  }
+}
+
+pub spec fn cancels(rule: Rule, log: Log, line: Int) -> Bool {
+  any canceler in rule.cancelers { is_event(canceler, log, line) }
+}
+
+// If the trigger has a `for`, no line broke its spell before that had run out.
+pub spec fn was_held(rule: Rule, log: Log, run: Run, count: Int) -> Bool {
+  rule.triggers.get(run.trigger) is not some(:held(_, _)) or any end in 0..=count {
+    is_unbroken(rule, log, run, end) and comes_before(ready_at(rule, log, run), log, end)
+  }
+}
+
+pub spec fn is_unbroken(rule: Rule, log: Log, run: Run, count: Int) -> Bool {
+  some(:held(event, _)) = rule.triggers.get(run.trigger) else return false
+  every i in 0..count {
+    if follows(log, i, run.spark) { not breaks(event, log, i) }
+  }
+}
+
+pub spec fn breaks(event: Event, log: Log, line: Int) -> Bool {
+  entry = log.entries.get(line) else return false
+  is_about(entry, event.name) and match event.test {
+    some(test) => not firing.passes(test, entry.value)
+    none => entry.value is :unavailable
+  }
+}
+
+// When the trigger was complete, after any `for` and before any `wait`.
+pub spec fn ready_at(rule: Rule, log: Log, run: Run) -> Moment {
+  start = match run.spark {
+    :logged(id, _) => log.entries.get(Int(id))?.stamp.at else Moment.epoch()
+    :clock(stamp) => stamp.at
+  }
+
+  if rule.triggers.get(run.trigger) is some(:held(_, hold)) { start + hold } else { start }
+}
+
+// A plain trigger is complete straight after its line, and the others when time has passed.
+pub spec fn is_placed(rule: Rule, log: Log, run: Run, count: Int, stamp: Stamp) -> Bool {
+  if rule.triggers.get(run.trigger) is some(:event(_)) and run.spark is :logged(id, _) {
+    count == Int(id) + 1 and log.entries.get(Int(id))?.stamp == stamp
+  } else {
+    is_between_lines(log, count, stamp)
+  }
+}
+
+// The home's clocks follow the UTC offset of the next line.
+pub spec fn is_between_lines(log: Log, count: Int, stamp: Stamp) -> Bool {
+  comes_after(stamp.at, log, count)
+    and comes_before(stamp.at, log, count)
+    and log.entries.get(count)?.stamp.offset == stamp.offset
+}
+
+// None of the log's first `count` lines is later than that.
+pub spec fn comes_after(at: Moment, log: Log, count: Int) -> Bool {
+  count == 0 or (log.entries.get(count - 1) is some(last) and last.stamp.at <= at)
+}
+
+// Of the lines in the same instant, only a command shows that a timer has ended.
+pub spec fn comes_before(at: Moment, log: Log, line: Int) -> Bool {
+  next = log.entries.get(line) else return false
+  at < next.stamp.at or (at == next.stamp.at and next.kind is :command)
+}
+
+pub spec fn held(condition: Condition, log: Log, count: Int, stamp: Stamp) -> Bool {
+  match condition {
+    :reading(name, test) => firing.passes(test, value_after(log, count, name))
+    :hours(start, end) => firing.is_in_hours(stamp, start, end)
+    :days(days) => any day in days { day == stamp.weekday() }
+  }
+}
+
+// A press is an event every time, and a reading only if the one before it was otherwise.
+pub spec fn is_event(event: Event, log: Log, line: Int) -> Bool {
+  entry = log.entries.get(line) else return false
+  before = if entry.kind is :switch { none } else { value_after(log, line, entry.name) }
+  is_about(entry, event.name) and match event.test {
+    some(test) => firing.passes(test, entry.value) and not firing.passes(test, before)
+    none => entry.value is not :unavailable and before != entry.value
+  }
+}
+
+// The latest that the log's first `count` lines say about a name.
+pub spec fn value_after(log: Log, count: Int, name: Str) -> Value? {
+  decreases count
+
+  entry = log.entries.get(count - 1) else return none
+  if is_about(entry, name) { entry.value } else { value_after(log, count - 1, name) }
+}
+
+// A command only asks for a state.
+spec fn is_about(entry: Entry, name: Str) -> Bool {
+  entry.kind is not :command and entry.name == name
+}
