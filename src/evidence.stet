@@ -1,10 +1,65 @@
-// What the log has to show before a rule may be blamed. These definitions are only for the claims.
+// What the log has to show before anyone may be blamed. These definitions are only for the claims.
 // They read just the rules and the log, and share no code with the replay.
 import ./firing { Firing, Run, Spark }
+import ./history { FiringId, Order }
+import ./limits { Limits }
 import ./log { Entry, Log }
 import ./rules { Condition, Event, Home, Rule }
 import ./stamp { Stamp }
 import ./value { Value }
+
+// The log shows the order's sender giving it. A device's own report is never an order.
+pub spec fn is_given(
+  home: Home,
+  log: Log,
+  limits: Limits,
+  firings: [Firing],
+  order: Order,
+) -> Bool {
+  entry = log.entries.get(Int(order.entry)) else return false
+  is_command =
+    entry.kind is :command and entry.name == order.device and identical(entry.value, order.value)
+  (every id in order.also_fired {
+    order.sender is :rule(_)
+      and calls_for(home, log, limits.sends_within, firings, id, Int(order.entry))
+  })
+    and match order.sender {
+      :rule(id) => is_command
+        and entry.person is none
+        and calls_for(home, log, limits.sends_within, firings, id, Int(order.entry))
+      :wall_switch => entry.kind is :switch and is_wired(home, entry, order)
+      :person(name) => is_command and entry.person == name
+      :unknown => is_command and entry.person is none
+    }
+}
+
+// The firing came shortly before the command on that line, and its rule sets that device so.
+pub spec fn calls_for(
+  home: Home,
+  log: Log,
+  within: Duration,
+  firings: [Firing],
+  id: FiringId,
+  line: Int,
+) -> Bool {
+  fired = firings.get(Int(id)) else return false
+  rule = home.rules.get(Int(fired.run.rule)) else return false
+  command = log.entries.get(line) else return false
+  fired.lines_read <= line
+    and command.stamp.at <= fired.stamp.at + within
+    and any action in rule.actions {
+      action.device == command.name and action.value == command.value
+    }
+}
+
+spec fn is_wired(home: Home, press: Entry, order: Order) -> Bool {
+  home.wires.get(press.name) is some(wires) and any wire in wires {
+    wire.press == press.value and wire.device == order.device and match wire.effect {
+      :sets(value) => identical(order.value, value)
+      :toggles => order.value is :word("on" | "off")
+    }
+  }
+}
 
 // The rule was set off, nothing canceled it, its delays ran out, and its conditions held then.
 pub spec fn is_justified(home: Home, log: Log, fired: Firing) -> Bool {

@@ -19,7 +19,7 @@ data Owed { firing: FiringId, value: Value, deadline: Moment }
 data Alarm { rule: RuleId, trigger: Size, clock: TimeOfDay }
 
 pub type Hub {
-  sends_within: Duration,
+  pub readonly sends_within: Duration,
   listeners: Map<Text, List<RuleId>>,         // The rules that each name can set off or cancel.
   setters: Map<Text, List<(RuleId, Value)>>,  // The rules that can set each device.
   activities: SideTable<RuleId, Activity>,
@@ -33,7 +33,7 @@ pub type Hub {
 
 pub fn Hub.new(home: Home, sends_within: Duration) -> Hub {
   claim every log: Log { result.is_in_step(home, log, []) }
-  claim result.lines_read == 0
+  claim result.lines_read == 0 and result.sends_within == sends_within
 
   var setters = Map<Text, List<(RuleId, Value)>>(), alarms = List<Alarm>()
   for id: RuleId, rule in home.rules {
@@ -115,7 +115,7 @@ pub fn Hub.advance_to(edit self, edit history: History, next: Entry) {
   proved require @is_in_step(history.home, history.log, history.firings)
   proved require identical(history.log.entries.get(@lines_read), some(next))
   claim @is_in_step(history.home, history.log, history.firings) and @has_reached(next.stamp.at)
-  claim @lines_read == old @lines_read
+  claim @lines_read == old @lines_read and is_extended(old history.firings, history.firings)
 
   // The log counts in milliseconds, but a delay can be finer.
   until = if next.kind is :command { next.stamp.at } else { next.stamp.at - 1us }
@@ -124,12 +124,14 @@ pub fn Hub.advance_to(edit self, edit history: History, next: Entry) {
   var from = Stamp { ..next.stamp, at: @clock_from else (next.stamp.at - @sends_within) }
   while next_alarm(@alarms, from) is some(stamp) and stamp.at <= until {
     invariant @is_in_step(history.home, history.log, history.firings)
+    invariant is_extended(old history.firings, history.firings)
     invariant from.offset == next.stamp.offset
       and evidence.comes_after(from.at, history.log, @lines_read)
 
     @end_timers(edit history, stamp)
     for alarm in @alarms.filter(each => each.clock == stamp.time_of_day()) {
       invariant @is_in_step(history.home, history.log, history.firings)
+      invariant is_extended(old history.firings, history.firings)
 
       run = Run { rule: alarm.rule, trigger: alarm.trigger, spark: :clock(stamp) }
       @wait_or_fire(edit history, run, stamp)
@@ -157,10 +159,12 @@ fn Hub.end_timers(edit self, edit history: History, until: Stamp) {
   proved require evidence.comes_before(until.at, history.log, @lines_read)
   proved require history.log.entries.get(@lines_read)?.stamp.offset == until.offset
   claim @is_in_step(history.home, history.log, history.firings)
+  claim is_extended(old history.firings, history.firings)
   claim every timer in @timers.running { until.at < timer.due }
 
   while @timers.pop_due(until.at) is some(timer) {
     invariant @is_in_step(history.home, history.log, history.firings)
+    invariant is_extended(old history.firings, history.firings)
 
     stamp = Stamp { ..until, at: timer.due }
     match timer.stage {
@@ -176,7 +180,7 @@ pub fn Hub.observe(edit self, edit history: History, id: EntryId, entry: Entry) 
   proved require @has_reached(entry.stamp.at) and Int(id) == @lines_read
   proved require identical(history.log.entries.get(Int(id)), some(entry))
   claim @is_in_step(history.home, history.log, history.firings)
-  claim @lines_read == old @lines_read + 1
+  claim @lines_read == old @lines_read + 1 and is_extended(old history.firings, history.firings)
 
   @lines_read += 1
   if entry.kind is :command { return }
@@ -199,6 +203,7 @@ pub fn Hub.observe(edit self, edit history: History, id: EntryId, entry: Entry) 
 
   for rule in listeners {
     invariant @is_in_step(history.home, history.log, history.firings)
+    invariant is_extended(old history.firings, history.firings)
 
     @set_off(edit history, rule, id, before)
   }
@@ -248,11 +253,13 @@ fn Hub.set_off(edit self, edit history: History, rule: RuleId, id: EntryId, befo
   proved require @is_in_step(history.home, history.log, history.firings)
   proved require is_before(history.log, id, before) and @lines_read == Int(id) + 1
   claim @is_in_step(history.home, history.log, history.firings)
+  claim is_extended(old history.firings, history.firings)
 
   entry = history.entry(id)
   stamp = entry.stamp
   for index, trigger in history.home.rules[rule].triggers {
     invariant @is_in_step(history.home, history.log, history.firings)
+    invariant is_extended(old history.firings, history.firings)
 
     if trigger is :held(event, hold) and happens(event, before, entry) {
       run = Run { rule, trigger: index, spark: :logged(id, before) }
@@ -286,6 +293,7 @@ fn Hub.wait_or_fire(edit self, edit history: History, run: Run, stamp: Stamp) {
   proved require @is_in_step(history.home, history.log, history.firings)
   proved require is_ready(history.home, history.log, run, @lines_read, stamp)
   claim @is_in_step(history.home, history.log, history.firings)
+  claim is_extended(old history.firings, history.firings)
 
   if history.home.rules[run.rule].wait is some(wait) {
     @start_timer(history, run, :waiting, stamp, wait)
@@ -314,6 +322,7 @@ fn Hub.fire(edit self, edit history: History, run: Run, stamp: Stamp) {
   proved require history.home.rules.get(Int(run.rule)) is some(rule)
     and evidence.is_due(rule, history.log, run, @lines_read, stamp)
   claim @is_in_step(history.home, history.log, history.firings)
+  claim is_extended(old history.firings, history.firings)
 
   match firing.attempt(run, history.home.rules[run.rule], @readings, stamp, @lines_read) {
     :fired(fired) => history.firings.push(fired)
@@ -326,6 +335,8 @@ fn Hub.fire(edit self, edit history: History, run: Run, stamp: Stamp) {
   @activities[run.rule] = :fired(stamp)
   id = FiringId.at(history.firings, history.firings.size - 1)
   for action in history.home.rules[run.rule].actions {
+    invariant @is_in_step(history.home, history.log, history.firings)
+
     edit owed = @owed.get_or_insert(action.device, [])
     owed.retain(earlier => stamp.at <= earlier.deadline)
     owed.push(Owed { firing: id, value: action.value, deadline: stamp.at + @sends_within })
@@ -334,7 +345,14 @@ fn Hub.fire(edit self, edit history: History, run: Run, stamp: Stamp) {
 
 // Returns the firings that call for this command, oldest first. It's taken to be the oldest one's,
 // which then can't account for another.
-pub fn Hub.account_for(edit self, command: Entry) -> List<FiringId> {
+pub fn Hub.account_for(edit self, history: History, command: Entry) -> List<FiringId> {
+  proved require @is_in_step(history.home, history.log, history.firings)
+  proved require identical(history.log.entries.get(@lines_read), some(command))
+  claim @is_in_step(history.home, history.log, history.firings)
+  claim every id in result {
+    evidence.calls_for(history.home, history.log, @sends_within, history.firings, id, @lines_read)
+  }
+
   // It finds every firing that's still owed this command, and no other.
   spec in_time = owed_to(old @owed, command.name).filter(each => command.stamp.at <= each.deadline)
   claim result == in_time.filter(each => each.value == command.value).map(each => each.firing)
@@ -380,10 +398,17 @@ pub spec fn Hub.is_in_step(self, home: Home, log: Log, firings: [Firing]) -> Boo
       identical(@readings.get(name)?.value, evidence.value_after(log, @lines_read, name))
     })
     and (every timer in @timers.running { may_run(home, log, timer, @lines_read) })
+    and (every device, debts in @owed {
+      every each in debts { @is_owed(home, firings, device, each) }
+    })
     and (every fired in firings { evidence.is_justified(home, log, fired) })
 }
 
 // No timer or alarm is left over from before that instant.
 pub spec fn Hub.has_reached(self, at: Moment) -> Bool {
   @clock_from is some(from) and at <= from and every timer in @timers.running { at <= timer.due }
+}
+
+pub spec fn is_extended(before: [Firing], after: [Firing]) -> Bool {
+  before.size <= after.size and every i in 0..before.size { identical(after[i], before[i]) }
 }

@@ -14,12 +14,15 @@ type Replay { history: History, limits: Limits, hub: Hub, devices: Map<Text, Dev
 pub fn replay(take home: Home, take log: Log, limits: Limits) -> History {
   claim identical(result.home, old home) and identical(result.log, old log)
   claim every fired in result.firings { evidence.is_justified(result.home, result.log, fired) }
+  claim every order in result.orders {
+    evidence.is_given(result.home, result.log, limits, result.firings, order)
+  }
 
   hub = Hub.new(home, limits.sends_within)
   devices = Map.of(home.profiles.entry_list(), each => (each.key, Device.new(each.value.travel)))
   var state = Replay { history: History { home, log }, limits, hub, devices }
   for index in 0..state.history.log.entries.size {
-    invariant state.is_in_step(index)
+    invariant state.is_in_step(index) and state.limits == limits
     invariant identical(state.history.home, old home) and identical(state.history.log, old log)
 
     id = EntryId.at(state.history.log.entries, index)
@@ -51,11 +54,14 @@ fn Replay.read_entry(edit self, id: EntryId, entry: Entry) {
 }
 
 fn Replay.read_command(edit self, id: EntryId, entry: Entry) {
+  proved require @is_at(id, entry) and entry.kind is :command
+  claim @is_at(id, entry)
+
   var order = Order { entry: id, device: entry.name, value: entry.value, sender: :unknown }
   if entry.person is some(name) {
     order.sender = :person(name)
   } else {
-    firings = @hub.account_for(entry)
+    firings = @hub.account_for(@history, entry)
     if firings.first() is some(oldest) {
       order.sender = :rule(oldest)
       order.also_fired = firings[1..]
@@ -68,8 +74,13 @@ fn Replay.read_command(edit self, id: EntryId, entry: Entry) {
 }
 
 fn Replay.read_press(edit self, id: EntryId, entry: Entry) {
+  proved require @is_at(id, entry) and entry.kind is :switch
+  claim @is_at(id, entry)
+
   wires = @history.home.wires.get(entry.name) else return
   for wire in wires.filter(each => each.press == entry.value) {
+    invariant @is_at(id, entry)
+
     value = match wire.effect {
       :sets(value) => value
       :toggles => @toggled(wire.device, entry.stamp.at) else continue
@@ -154,5 +165,17 @@ spec fn has_author(history: History, kept: [OrderId], order: OrderId) -> Bool {
 
 // All is as it should be after the log's first `count` lines.
 spec fn Replay.is_in_step(self, count: Int) -> Bool {
-  @hub.lines_read == count and @hub.is_in_step(@history.home, @history.log, @history.firings)
+  @hub.lines_read == count
+    and @hub.sends_within == @limits.sends_within
+    and @hub.is_in_step(@history.home, @history.log, @history.firings)
+    and every order in @history.orders {
+      evidence.is_given(@history.home, @history.log, @limits, @history.firings, order)
+    }
+}
+
+// Time has passed up to the entry, which is the next to be read.
+spec fn Replay.is_at(self, id: EntryId, entry: Entry) -> Bool {
+  @is_in_step(Int(id))
+    and identical(@history.log.entries.get(Int(id)), some(entry))
+    and @hub.has_reached(entry.stamp.at)
 }

@@ -58,3 +58,14 @@ spec fn is_before(log: Log, id: EntryId, before: Value?) -> Bool {
   entry = log.entries.get(Int(id)) else return false
   entry.kind is not :command and identical(before, evidence.value_after(log, Int(id), entry.name))
 }
+
+// The debt is for one of the `set` lines of a rule that has fired.
+spec fn Hub.is_owed(self, home: Home, firings: [Firing], device: Str, owed: Owed) -> Bool {
+  fired = firings.get(Int(owed.firing)) else return false
+  rule = home.rules.get(Int(fired.run.rule)) else return false
+  fired.lines_read <= @lines_read
+    and owed.deadline == fired.stamp.at + @sends_within
+    and any action in rule.actions {
+      action.device == device and identical(action.value, owed.value)
+    }
+}
