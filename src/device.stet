@@ -34,6 +34,9 @@ pub fn Device.heading_for(self, now: Moment) -> Value? {
 // An order isn't opened if the device is already in that state and has no other order to carry
 // out. It changes nothing, so it mustn't be blamed for a later change.
 pub fn Device.receive(edit self, take request: Request, now: Moment) {
+  claim every each in @requests { identical(each, request) or (old self).remembers(each) }
+  claim every each in @backlog.waiting { identical(each, request) or (old self).remembers(each) }
+
   @backlog.add(request, @state)
   @requests.retain(earlier => now <= earlier.deadline)
   if @requests.is_empty() and @state == request.value { return }
@@ -63,6 +66,17 @@ pub fn Device.report(edit self, value: Value, now: Moment) -> Answer {
       }
     }
   }
+
+  claim every order in result.unanswered {
+    any request in (old @backlog).waiting {
+      request.order == order
+        and (request.value == value or @travel.is_on_the_way(old @state, value, request.value))
+    }
+  }
+
+  claim identical(@state, some(value))
+  claim every each in @requests { (old self).remembers(each) }
+  claim every each in @backlog.waiting { (old self).remembers(each) }
 
   @requests.retain(request => now <= request.deadline)
   answered = @requests.filter(request => @is_answered_by(request, value))
@@ -105,4 +119,9 @@ fn Device.settle(edit self, value: Value) {
     (arrived else @requests.find_where(request => @is_answered_by(request, value))) else return
   while end < @requests.size and @requests[end].value == value { end += 1 }
   @requests.remove_range(0, end)
+}
+
+pub spec fn Device.remembers(self, request: Request) -> Bool {
+  (any each in @requests { identical(each, request) })
+    or any each in @backlog.waiting { identical(each, request) }
 }

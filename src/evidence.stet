@@ -1,12 +1,77 @@
 // What the log has to show before anyone may be blamed. These definitions are only for the claims.
 // They read just the rules and the log, and share no code with the replay.
 import ./firing { Firing, Run, Spark }
-import ./history { FiringId, Order }
+import ./history { Change, FiringId, Order, OrderId }
 import ./limits { Limits }
 import ./log { Entry, Log }
 import ./rules { Condition, Event, Home, Rule }
 import ./stamp { Stamp }
 import ./value { Value }
+
+// The change is a device's report of a new state. Each order that's named for it was given to that
+// device earlier, and asked for that state or one that it leads to. Those that explain it were in
+// time.
+pub spec fn is_linked(
+  home: Home,
+  log: Log,
+  limits: Limits,
+  orders: [Order],
+  change: Change,
+) -> Bool {
+  report = log.entries.get(Int(change.entry)) else return false
+  within = home.profiles.get(report.name)?.reports_within else limits.reports_within
+  is_state_of(report, report.name)
+    and identical(change.before, state_after(log, Int(change.entry), report.name))
+    and change.before != report.value
+    and (change.before is not none or not change.orders.is_empty())
+    and (every id in change.lapsed { asks_for(home, log, orders, id, change) })
+    and every id in change.orders {
+      asks_for(home, log, orders, id, change)
+        and log.entries.get(Int(orders[Int(id)].entry)) is some(given)
+        and report.stamp.at <= given.stamp.at + within
+    }
+}
+
+spec fn asks_for(home: Home, log: Log, orders: [Order], id: OrderId, change: Change) -> Bool {
+  order = orders.get(Int(id)) else return false
+  report = log.entries.get(Int(change.entry)) else return false
+  order.entry < change.entry
+    and order.device == report.name
+    and (order.value == report.value
+      or (home.profiles.get(report.name) is some(profile)
+        and profile.travel.is_on_the_way(change.before, report.value, order.value)))
+}
+
+// Each of the log's first `count` lines that gives a device another state is among the changes,
+// once.
+pub spec fn has_every_change(log: Log, count: Int, changes: [Change]) -> Bool {
+  (every change in changes { Int(change.entry) < count })
+    and (every i in 1..changes.size { changes[i - 1].entry < changes[i].entry })
+    and every line in 0..count {
+      if is_change(log, line) {
+        any change in changes { Int(change.entry) == line }
+      }
+    }
+}
+
+spec fn is_change(log: Log, line: Int) -> Bool {
+  entry = log.entries.get(line) else return false
+  is_state_of(entry, entry.name)
+    and state_after(log, line, entry.name) is some(before)
+    and before != entry.value
+}
+
+// The latest state that a device has reported in the log's first `count` lines.
+pub spec fn state_after(log: Log, count: Int, device: Str) -> Value? {
+  decreases count
+
+  entry = log.entries.get(count - 1) else return none
+  if is_state_of(entry, device) { entry.value } else { state_after(log, count - 1, device) }
+}
+
+spec fn is_state_of(entry: Entry, device: Str) -> Bool {
+  entry.kind is :state and entry.name == device and entry.value is not :unavailable
+}
 
 // The log shows the order's sender giving it. A device's own report is never an order.
 pub spec fn is_given(

@@ -1,4 +1,6 @@
 // Goes through a log in order, and links each change to what caused it.
+part proofs/replay
+
 import ./device { Answer, Device, Request }
 import ./evidence
 import ./history { Author, Change, History, Order, OrderId, Sender }
@@ -9,20 +11,29 @@ import ./log { Entry, EntryId, Log }
 import ./rules { Home, Travel }
 import ./value { Value }
 
-type Replay { history: History, limits: Limits, hub: Hub, devices: Map<Text, Device> }
+type Replay { history: History, limits: Limits, hub: Hub, devices: Map<Text, Device> = Map() }
 
 pub fn replay(take home: Home, take log: Log, limits: Limits) -> History {
   claim identical(result.home, old home) and identical(result.log, old log)
+
+  // A change names orders, and an order names firings. The log bears out each of those links.
   claim every fired in result.firings { evidence.is_justified(result.home, result.log, fired) }
   claim every order in result.orders {
     evidence.is_given(result.home, result.log, limits, result.firings, order)
   }
 
+  claim every change in result.changes {
+    evidence.is_linked(result.home, result.log, limits, result.orders, change)
+  }
+
+  // No change is lost or repeated.
+  claim evidence.has_every_change(result.log, result.log.entries.size, result.changes)
+
   hub = Hub.new(home, limits.sends_within)
-  devices = Map.of(home.profiles.entry_list(), each => (each.key, Device.new(each.value.travel)))
-  var state = Replay { history: History { home, log }, limits, hub, devices }
+  var state = Replay { history: History { home, log }, limits, hub }
   for index in 0..state.history.log.entries.size {
-    invariant state.is_in_step(index) and state.limits == limits
+    invariant state.is_in_step(index) and state.has_only_earlier_orders(index)
+    invariant state.limits == limits
     invariant identical(state.history.home, old home) and identical(state.history.log, old log)
 
     id = EntryId.at(state.history.log.entries, index)
@@ -35,12 +46,16 @@ pub fn replay(take home: Home, take log: Log, limits: Limits) -> History {
 }
 
 fn Replay.device(edit self, name: Str) -> edit Device {
-  @devices.get_or_insert_by(name, () => Device.new(Travel {}))
+  @devices.get_or_insert_by(
+    name,
+    () => Device.new(@history.home.profiles.get(name)?.travel else Travel {}),
+  )
 }
 
 fn Replay.read_entry(edit self, id: EntryId, entry: Entry) {
   proved require @is_in_step(Int(id)) and identical(@history.log.entries.get(Int(id)), some(entry))
-  claim @is_in_step(Int(id) + 1)
+  proved require @has_only_earlier_orders(Int(id))
+  claim @is_in_step(Int(id) + 1) and @has_only_earlier_orders(Int(id) + 1)
 
   @hub.advance_to(edit @history, entry)
   match entry.kind {
@@ -54,8 +69,8 @@ fn Replay.read_entry(edit self, id: EntryId, entry: Entry) {
 }
 
 fn Replay.read_command(edit self, id: EntryId, entry: Entry) {
-  proved require @is_at(id, entry) and entry.kind is :command
-  claim @is_at(id, entry)
+  proved require @is_at(id, entry) and @has_only_earlier_orders(Int(id)) and entry.kind is :command
+  claim @is_at(id, entry) and @has_only_earlier_orders(Int(id) + 1)
 
   var order = Order { entry: id, device: entry.name, value: entry.value, sender: :unknown }
   if entry.person is some(name) {
@@ -74,12 +89,12 @@ fn Replay.read_command(edit self, id: EntryId, entry: Entry) {
 }
 
 fn Replay.read_press(edit self, id: EntryId, entry: Entry) {
-  proved require @is_at(id, entry) and entry.kind is :switch
-  claim @is_at(id, entry)
+  proved require @is_at(id, entry) and @has_only_earlier_orders(Int(id)) and entry.kind is :switch
+  claim @is_at(id, entry) and @has_only_earlier_orders(Int(id) + 1)
 
   wires = @history.home.wires.get(entry.name) else return
   for wire in wires.filter(each => each.press == entry.value) {
-    invariant @is_at(id, entry)
+    invariant @is_at(id, entry) and @has_only_earlier_orders(Int(id) + 1)
 
     value = match wire.effect {
       :sets(value) => value
@@ -100,6 +115,15 @@ fn Replay.toggled(self, device: Str, now: Moment) -> Value? {
 }
 
 fn Replay.give(edit self, take order: Order) {
+  proved require @is_sound(Int(order.entry))
+  proved require evidence.is_given(@history.home, @history.log, @limits, @history.firings, order)
+  claim @is_sound(Int(old order.entry))
+  claim every count: Int {
+    if (old self).has_only_earlier_orders(count) and Int(old order.entry) < count {
+      @has_only_earlier_orders(count)
+    }
+  }
+
   now = @history.entry(order.entry).stamp.at
   order.from = @device(order.device).heading_for(now)
   @history.orders.push(order)
@@ -111,6 +135,10 @@ fn Replay.give(edit self, take order: Order) {
 }
 
 fn Replay.read_report(edit self, id: EntryId, entry: Entry) {
+  proved require @is_sound(Int(id)) and @has_only_earlier_orders(Int(id))
+  proved require identical(@history.log.entries.get(Int(id)), some(entry)) and entry.kind is :state
+  claim @is_sound(Int(id) + 1)
+
   // A device that drops off the network hasn't moved.
   if entry.value is :unavailable { return }
   edit device = @device(entry.name)
@@ -130,6 +158,7 @@ fn change_of(history: History, entry: EntryId, before: Value?, answer: Answer) -
     has_author(history, result.orders, order) or has_author(history, result.lapsed, order)
   }
 
+  claim result.entry == entry and identical(result.before, before)
   claim every kept in result.orders { answer.orders.has(kept) }
   claim every kept in result.lapsed { answer.unanswered.has(kept) }
 
@@ -156,26 +185,4 @@ fn first_of_each_author(history: History, orders: [OrderId]) -> List<OrderId> {
   }
 
   firsts
-}
-
-// Whether one of the orders that were kept is by the same author as this one.
-spec fn has_author(history: History, kept: [OrderId], order: OrderId) -> Bool {
-  any each in kept { history.author(each) == history.author(order) }
-}
-
-// All is as it should be after the log's first `count` lines.
-spec fn Replay.is_in_step(self, count: Int) -> Bool {
-  @hub.lines_read == count
-    and @hub.sends_within == @limits.sends_within
-    and @hub.is_in_step(@history.home, @history.log, @history.firings)
-    and every order in @history.orders {
-      evidence.is_given(@history.home, @history.log, @limits, @history.firings, order)
-    }
-}
-
-// Time has passed up to the entry, which is the next to be read.
-spec fn Replay.is_at(self, id: EntryId, entry: Entry) -> Bool {
-  @is_in_step(Int(id))
-    and identical(@history.log.entries.get(Int(id)), some(entry))
-    and @hub.has_reached(entry.stamp.at)
 }
