@@ -1,0 +1,147 @@
+// A plain hub, which goes through a made-up home's log a second at a time. The proofs say that no
+// rule fires without cause, and this shows that none fails to.
+import ./homes
+import ./log { Entry }
+import ./rules { Condition, Event, Rule }
+import ./value { Test, Value }
+
+// A rule that has been set off, by a line or else by the clock.
+data Start { rule: Int, trigger: Int, line: Int? }
+data Countdown { start: Start, is_holding: Bool, ends: Moment }
+
+data PlainHub {
+  rules: List<Rule>,
+  now: Moment,
+  seen: List<Entry> = [],
+  countdowns: List<Countdown> = [],  // In the order that they began.
+  firings: List<Text> = [],
+}
+
+fn describe(start: Start, at: Moment, lines_read: Int) -> Text {
+  "R{start.rule}.{start.trigger} from line {start.line else -1}, at {at} after {lines_read} lines"
+}
+
+fn passes(test: Test, reading: Value?) -> Bool {
+  value = reading else return false
+  match (test, value) {
+    (_, :unavailable) => false
+    (:equals(wanted), _) => value == wanted
+    (:differs(unwanted), _) => value != unwanted
+    (:above(limit), :number(amount)) => amount > limit
+    (:below(limit), :number(amount)) => amount < limit
+    else => false
+  }
+}
+
+fn latest(entries: [Entry], name: Str) -> Value? {
+  entries.last_where(entry => entry.name == name and entry.kind is not :command)?.value
+}
+
+// Whether the line that has just been read is that event.
+fn PlainHub.has_seen(self, event: Event) -> Bool {
+  [.., entry] = @seen else return false
+  before = if entry.kind is :switch { none } else { latest(@seen[..@seen.size - 1], entry.name) }
+  if entry.name != event.name { return false }
+  test = event.test else return entry.value is not :unavailable and before != entry.value
+  passes(test, entry.value) and not passes(test, before)
+}
+
+fn PlainHub.holds(self, condition: Condition) -> Bool {
+  ms = @now.ms() % 86_400_000
+  match condition {
+    :reading(name, test) => passes(test, latest(@seen, name))
+    :hours(start, end) if start < end => start.ms_since_midnight() <= ms < end.ms_since_midnight()
+    :hours(start, end) => not end.ms_since_midnight() <= ms < start.ms_since_midnight()
+    :days(days) => days.has(if ms > 12h.ms() { :friday } else { :saturday })
+  }
+}
+
+fn PlainHub.fire(edit self, start: Start) {
+  if @rules[start.rule].conditions.all(condition => @holds(condition)) {
+    @firings.push(describe(start, @now, @seen.size))
+  }
+}
+
+fn PlainHub.set_off(edit self, start: Start) {
+  wait = @rules[start.rule].wait else return @fire(start)
+  @countdowns.retain(each => each.is_holding or each.start.rule != start.rule)
+  @countdowns.push(Countdown { start, is_holding: false, ends: @now + wait })
+}
+
+fn PlainHub.tick(edit self) {
+  while @countdowns.find_where(each => each.ends == @now) is some(index) {
+    ended = @countdowns.remove(index)
+    if ended.is_holding { @set_off(ended.start) } else { @fire(ended.start) }
+  }
+
+  for rule, definition in copy @rules {
+    for trigger, when in definition.triggers {
+      if when is :daily(clock) and clock.ms_since_midnight() == @now.ms() % 86_400_000 {
+        @set_off(Start { rule, trigger, line: none })
+      }
+    }
+  }
+}
+
+fn PlainHub.read(edit self, entry: Entry) {
+  line = @seen.size
+  @seen.push(entry)
+  if entry.kind is :command { return }
+  for rule, definition in copy @rules {
+    if definition.cancelers.any(event => @has_seen(event)) {
+      @countdowns.retain(each => each.start.rule != rule)
+    }
+
+    for trigger, when in definition.triggers {
+      :held(event, hold) = when else continue
+      value = latest(@seen, event.name)
+      lasts = if event.test is some(test) { passes(test, value) } else { value != :unavailable }
+      if @has_seen(event) or not lasts {
+        @countdowns.retain(each => {
+          not (each.is_holding and each.start.rule == rule and each.start.trigger == trigger)
+        })
+      }
+
+      if @has_seen(event) {
+        start = Start { rule, trigger, line }
+        @countdowns.push(Countdown { start, is_holding: true, ends: @now + hold })
+      }
+    }
+
+    trigger = definition.triggers.find_where(when => when is :event(event) and @has_seen(event))
+      else continue
+    @set_off(Start { rule, trigger, line })
+  }
+}
+
+fn expected_firings(rules: [Rule], entries: [Entry], sends_within: Duration) -> List<Text> {
+  var hub = PlainHub { rules, now: entries[0].stamp.at - sends_within }
+  loop {
+    var has_ticked = false
+    for entry in entries.filter(each => each.stamp.at == hub.now) {
+      if entry.kind is :command and not has_ticked {
+        hub.tick()
+        has_ticked = true
+      }
+
+      hub.read(entry)
+    }
+
+    if hub.seen.size == entries.size { return hub.firings }
+    if not has_ticked { hub.tick() }
+    hub.now += 1s
+  }
+}
+
+test "several rules fire exactly when a plain hub's would" (seed: Int) {
+  tried = homes.trial(seed)
+  history = tried.history
+  found = history.firings.map(fired => {
+    line = fired.run.spark.entry().map(id => Int(id))
+    start = Start { rule: Int(fired.run.rule), trigger: fired.run.trigger, line }
+    describe(start, fired.stamp.at, fired.lines_read)
+  })
+
+  expect found
+    == expected_firings(history.home.rules, history.log.entries, tried.limits.sends_within)
+}
