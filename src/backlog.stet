@@ -16,6 +16,9 @@ pub fn Move.could_answer(self, request: Request) -> Bool {
 pub type Backlog {
   pub readonly waiting: Deque<Request> = Deque(),  // Oldest first.
 
+  // The orders that were named for a timely arrival but are still waiting, and their deadlines.
+  pub readonly named: Map<OrderId, Moment> = Map(),
+
   // Has the text of each value that's waited for. Without it, a device that never reports what
   // it's told would have all its orders searched at each report.
   wanted: Set<Text> = Set(),
@@ -42,8 +45,7 @@ pub fn Backlog.answer_in_time(edit self, move: Move) -> List<Request> {
   claim identical(result, (old @waiting).into_list().filter(each => move.could_answer(each)))
 
   // The oldest of them is kept, and so is every order since.
-  claim @waiting.size <= (old @waiting).size
-  claim identical(@waiting.into_list(), (old @waiting).into_list().last_items(@waiting.size))
+  claim is_suffix(@waiting, old @waiting)
   claim every i in 0..(old @waiting).size - @waiting.size {
     not move.could_answer((old @waiting)[i])
   }
@@ -52,20 +54,40 @@ pub fn Backlog.answer_in_time(edit self, move: Move) -> List<Request> {
   @waiting.filter(each => move.could_answer(each)).into_list()
 }
 
-// For a move that has carried out an order in time. Gives up the orders that were named beside it,
-// unless they're still open. Otherwise, after one lost `on` and one lost `off`, the device would
-// seem to be two orders behind for good.
-pub fn Backlog.give_up(edit self, move: Move, first_open: OrderId?) {
-  claim identical(
-    @waiting.into_list(),
-    (old @waiting).into_list().filter(each => {
-      (first_open is some(first) and first <= each.order) or not move.could_answer(each)
-    }),
-  )
+// For a move that has carried out an order in time, after `answer_in_time`. It's taken to answer
+// the oldest order and any repeats of it, and the others have now been named.
+pub fn Backlog.arrive(edit self, move: Move) {
+  claim is_suffix(@waiting, old @waiting)
+  claim every i in 0..(old @waiting).size - @waiting.size { (old @waiting)[i].value == move.to }
+  claim every order, _ in @named {
+    (old @named).has(order)
+      or any each in @waiting { each.order == order and move.could_answer(each) }
+  }
 
-  @waiting.retain(each => {
-    (first_open is some(first) and first <= each.order) or not move.could_answer(each)
-  })
+  while @waiting.first() is some(oldest) and oldest.value == move.to { @waiting.pop_front() }
+  for request in @waiting {
+    if move.could_answer(request) { @named[request.order] = request.deadline }
+  }
+}
+
+// If no order were ever taken as lost, then after one lost `on` and one lost `off`, the device
+// would seem to be two orders behind for good.
+pub fn Backlog.is_lost(self, request: Request, now: Moment) -> Bool {
+  @named.get(request.order) is some(deadline) and deadline < now
+}
+
+pub fn Backlog.drop_lost(edit self, now: Moment) {
+  claim every request in old @waiting {
+    (old self).is_lost(request, now) or any each in @waiting { identical(each, request) }
+  }
+
+  claim every request in @waiting {
+    any each in old @waiting { identical(each, request) }
+  }
+
+  if not @named.any((_, deadline) => deadline < now) { return }
+  @waiting = @waiting.filter(request => not @is_lost(request, now))
+  @named.retain((_, deadline) => now <= deadline)
 }
 
 // For a move that answers no order in time. It's taken to answer the oldest order for that state
@@ -76,8 +98,7 @@ pub fn Backlog.answer_late(edit self, value: Value) -> List<Request> {
   }
 
   // An order for another state is dropped only if it came before every order for this one.
-  claim @waiting.size <= (old @waiting).size
-  claim identical(@waiting.into_list(), (old @waiting).into_list().last_items(@waiting.size))
+  claim is_suffix(@waiting, old @waiting)
   claim every i in 0..(old @waiting).size - @waiting.size {
     not result.is_empty()
       and ((old @waiting)[i].value == value or every j in 0..i { (old @waiting)[j].value != value })
@@ -114,4 +135,10 @@ fn Backlog.is_waiting_for(edit self, value: Value) -> Bool {
   if @waiting.any(each => each.value == value) { return true }
   @wanted.swap_remove("{value}")
   false
+}
+
+// Whether orders have only been taken from the front.
+spec fn is_suffix(after: Deque<Request>, before: Deque<Request>) -> Bool {
+  after.size <= before.size
+    and identical(after.into_list(), before.into_list().last_items(after.size))
 }

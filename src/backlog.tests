@@ -1,4 +1,6 @@
-import ./helpers { causes, last_story }
+import ./helpers { causes, history_of, last_story }
+import ./log { EntryId }
+import ./stories
 
 const home = """
   device lamp
@@ -36,7 +38,7 @@ test "a resident isn't named alone for what may be a late answer to a command" {
     2027-01-08 10:00:36  lamp off -> on: a resident at rocker, or a late answer to rule "Hall"
       10:00:35  a resident used rocker (up), wired to set lamp on (line 4)
       10:00:36  lamp reported on, 1s after it was told to (line 5)
-      10:00:36    rule "Hall" had asked for it 35s earlier (line 3), with no answer yet
+      10:00:36    rule "Hall" had asked for it 35s earlier (line 3), so this may be a late answer
     """
 }
 
@@ -67,7 +69,8 @@ test "it holds for the states that a device passes through" {
   log = hall_commands_on + "10:01:00 switch rocker up\n10:01:01 state lamp warming"
   expect causes(log + "\n10:01:09 state lamp on", home)
     == ["warming: {resident} {or_hall}", "on: {resident} {or_hall}"]
-  expect last_story(log, home).ends_with("had asked for on 1m earlier (line 3), with no answer yet")
+  expect last_story(log, home)
+    .ends_with("had asked for on 1m earlier (line 3), so this may be a late answer")
 }
 
 test "a command that only seemed to change nothing can be answered late too" {
@@ -129,4 +132,79 @@ test "a resident's lost order doesn't make a rule's change theirs" {
   log =
     "09:00:00 state lamp off\n09:00:00 switch rocker up\n{hall_commands_on}10:00:02 state lamp on"
   expect causes(log, home) == ["on: rule \"Hall\""]
+}
+
+test "an order that's still in time is never taken as lost" {
+  log = hall_commands_on + """
+    10:00:02 command lamp off
+    10:00:03 command lamp on
+    10:00:04 state lamp off
+    10:00:04 switch rocker up
+    10:00:05 state lamp on
+    10:00:06 state lamp off
+    10:00:07 switch rocker up
+    10:00:08 state lamp on
+    """
+  expect causes(log, home).last() == "on: {resident} {or_nobody}"
+}
+
+type Source = hub | rocker
+type Lateness = Int where 0 <= it <= 9
+
+// The lamp can be given an order, or can carry out its oldest. That takes up to 90s each time.
+type Event = order(Source, is_on: Bool) | carry_out(Lateness)
+
+data Wish { line: Int, at: Moment, source: Source, state: Text }
+
+// This lamp obeys every order in turn and reports each time, so what it's confirming is known.
+test "a slow lamp's answer to a command is never put down to a resident alone" (
+  events: List<Event>,
+) {
+  var log: Text = "2027-01-08T10:00:00Z state lamp off"
+  var line = 1
+  var now = Moment.from_seconds(1_800_000_000)
+  var wishes = Deque<Wish>(), confirms = Map<Int, Wish>()
+  for event in events {
+    match event {
+      :order(source, is_on) => {
+        (state, press) = if is_on { ("on", "up") } else { ("off", "down") }
+        log += if source is :hub {
+          "\n{now} command lamp {state}"
+        } else {
+          "\n{now} switch rocker {press}"
+        }
+
+        wishes.push_back(Wish { line: line + 1, at: now, source, state })
+      }
+      :carry_out(lateness) => {
+        wish = wishes.pop_front() else continue
+        now += 10s * lateness
+        log += "\n{now} state lamp {wish.state}"
+        confirms[line + 1] = wish
+      }
+    }
+
+    line += 1
+  }
+
+  history = history_of(log, home)
+  for id: EntryId, report in history.log.entries {
+    wish = confirms.get(report.line) else continue
+
+    // NOTES.md says why an overdue order is taken as lost once it has been named beside a timely
+    // one. If the lamp answers it after all, nothing more is promised.
+    was_named = history.changes.any(change => {
+      earlier = history.entry(change.entry)
+      wish.line < earlier.line < report.line
+        and earlier.value == report.value
+        and not change.orders.is_empty()
+    })
+
+    if was_named and report.stamp.at - wish.at > 30s { return }
+    change = history.changes.first_where(each => each.entry == id) else continue
+    headline = stories.headline(history, change)
+    expect wish.source is :rocker
+      or not headline.contains("a resident")
+      or headline.contains("an unexplained command")
+  }
 }

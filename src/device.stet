@@ -34,9 +34,17 @@ pub fn Device.heading_for(self, now: Moment) -> Value? {
 // An order isn't opened if the device is already in that state and has no other order to carry
 // out. It changes nothing, so it mustn't be blamed for a later change.
 pub fn Device.receive(edit self, take request: Request, now: Moment) {
+  // The order is remembered if it asks for a new state, and no unanswered one is forgotten.
+  claim @state == old request.value or any each in @backlog.waiting { identical(each, old request) }
+  claim every earlier in (old @backlog).waiting {
+    (old @backlog).is_lost(earlier, now)
+      or any each in @backlog.waiting { identical(each, earlier) }
+  }
+
   claim every each in @requests { identical(each, request) or (old self).remembers(each) }
   claim every each in @backlog.waiting { identical(each, request) or (old self).remembers(each) }
 
+  @backlog.drop_lost(now)
   @backlog.add(request, @state)
   @requests.retain(earlier => now <= earlier.deadline)
   if @requests.is_empty() and @state == request.value { return }
@@ -58,11 +66,12 @@ pub fn Device.report(edit self, value: Value, now: Moment) -> Answer {
     if request.value == value and now <= request.deadline { result.orders.has(request.order) }
   }
 
-  // If that explains a change, nor is any unanswered order left out, however old it is.
+  // If that explains a change, nor is any unanswered order left out, however old it is, unless
+  // it's both overdue and named already.
   claim if old @state != value and not result.orders.is_empty() {
     every request in (old @backlog).waiting {
       if request.value == value or @travel.is_on_the_way(old @state, value, request.value) {
-        result.unanswered.has(request.order)
+        result.unanswered.has(request.order) or (old @backlog).is_lost(request, now)
       }
     }
   }
@@ -97,13 +106,14 @@ fn Device.search_backlog(
 ) -> List<Request> {
   // A repeated report may be routine, so it doesn't show how far a slow device has got.
   if @state == value { return [] }
+  @backlog.drop_lost(now)
   if answered.is_empty() {
     return @backlog.answer_late(value).filter(each => each.deadline < now)
   }
 
   move = Move { travel: @travel, from: @state, to: value }
   unanswered = @backlog.answer_in_time(move)
-  if answered.any(each => each.value == value) { @backlog.give_up(move, @requests.first()?.order) }
+  if answered.any(each => each.value == value) { @backlog.arrive(move) }
   unanswered
 }
 

@@ -147,7 +147,12 @@ fn lapsed_step(history: History, change: Change, order: Order) -> Step {
   wish = if order.value == report.value { "it" } else { "{order.value}" }
   asked = "{wording.sender(history, order)} had asked for {wish}"
   gap = wording.duration(report.stamp.at - given.stamp.at)
-  verdict = if change.orders.is_empty() { "too long ago to count" } else { "with no answer yet" }
+  verdict = if change.orders.is_empty() {
+    "too long ago to count"
+  } else {
+    "so this may be a late answer"
+  }
+
   Step { stamp: report.stamp, text: "  {asked} {gap} earlier (line {given.line}), {verdict}" }
 }
 

@@ -1,0 +1,209 @@
+// Works out a made-up home's orders and changes from its firings, by keeping every order in one
+// list and searching that.
+import ./history { History }
+import ./homes
+import ./limits { Limits }
+import ./log { Entry }
+import ./value { Value }
+
+data Told {
+  line: Int,
+  device: Text,
+  value: Value,
+  firings: List<Int> = [],  // Those that called for it, oldest first.
+  from: Value? = none,
+  deadline: Moment = Moment.epoch(),
+  is_open: Bool = false,
+  is_unanswered: Bool = false,
+  was_named: Bool = false,
+}
+
+data Moved { line: Int, orders: List<Int>, lapsed: List<Int> }
+
+data PlainHome { history: History, limits: Limits, told: List<Told> = [], moves: List<Moved> = [] }
+
+fn PlainHome.entry(self, line: Int) -> Entry { @history.log.entries[line] }
+
+fn PlainHome.state(self, device: Str, line: Int) -> Value? {
+  @history.log.entries[..line].last_where(entry => {
+    entry.kind is :state and entry.name == device and entry.value is not :unavailable
+  })?.value
+}
+
+fn PlainHome.orders_where(self, device: Str, test: fn(Told) -> Bool) -> List<Int> {
+  List.filled_by(@told.size, id => id).filter(id => @told[id].device == device and test(@told[id]))
+}
+
+fn PlainHome.open_orders(self, device: Str, line: Int) -> List<Int> {
+  @orders_where(device, told => told.is_open and @entry(line).stamp.at <= told.deadline)
+}
+
+fn PlainHome.unanswered(self, device: Str, line: Int) -> List<Int> {
+  @orders_where(device, told => {
+    told.is_unanswered and not (told.was_named and told.deadline < @entry(line).stamp.at)
+  })
+}
+
+fn PlainHome.target(self, device: Str, line: Int) -> Value? {
+  latest = @open_orders(device, line).last() else return @state(device, line)
+  @told[latest].value
+}
+
+fn PlainHome.tell(edit self, take told: Told) {
+  within = @history.home.profiles.get(told.device)?.reports_within else @limits.reports_within
+  is_news = @state(told.device, told.line) != told.value
+  told.from = @target(told.device, told.line)
+  told.deadline = @entry(told.line).stamp.at + within
+  told.is_open = is_news or not @open_orders(told.device, told.line).is_empty()
+  told.is_unanswered = is_news or not @unanswered(told.device, told.line).is_empty()
+  @told.push(told)
+}
+
+fn PlainHome.read_command(edit self, line: Int) {
+  command = @entry(line)
+  var told = Told { line, device: command.name, value: command.value }
+  for id, fired in @history.firings {
+    actions = @history.home.rules[fired.run.rule].actions
+    if command.person is none
+        and fired.lines_read <= line
+        and command.stamp.at - fired.stamp.at <= @limits.sends_within
+        and actions.any(action => action.device == command.name and action.value == command.value)
+        and not @told.any(each => each.device == command.name and each.firings.first() == id) {
+      told.firings.push(id)
+    }
+  }
+
+  @tell(told)
+}
+
+fn PlainHome.read_press(edit self, line: Int) {
+  press = @entry(line)
+  for wire in copy (@history.home.wires.get(press.name) else return) {
+    if wire.press != press.value { continue }
+    value = match (wire.effect, @target(wire.device, line)) {
+      (:sets(value), _) => value
+      (:toggles, some(:word("on"))) => Value.word("off")
+      (:toggles, some(:word("off"))) => Value.word("on")
+      else => continue
+    }
+
+    @tell(Told { line, device: wire.device, value })
+  }
+}
+
+// Whether the report on that line is of the target, or of a state that leads to it.
+fn PlainHome.leads_to(self, line: Int, target: Value) -> Bool {
+  report = @entry(line)
+  travel = @history.home.profiles.get(report.name)?.travel else return report.value == target
+  if report.value == target or travel.waypoints.has((report.value, target)) { return true }
+  (some(:number(from)), :number(here), :number(to)) =
+    (@state(report.name, line), report.value, target) else return false
+  travel.is_gradual and min(from, to) < here < max(from, to)
+}
+
+// Those orders that come before `first`, and those from there on that all ask for the value.
+fn PlainHome.finished(self, orders: [Int], first: Int, value: Value) -> List<Int> {
+  orders.filter(id => orders.all(other => not first <= other <= id or @told[other].value == value))
+}
+
+fn PlainHome.read_report(edit self, line: Int) {
+  report = @entry(line)
+  if report.value is :unavailable { return }
+  open = @open_orders(report.name, line)
+  answered = open.filter(id => @leads_to(line, @told[id].value))
+  if (open.first_where(id => @told[id].value == report.value) else answered.first())
+      is some(first) {
+    for id in @finished(open, first, report.value) { @told[id].is_open = false }
+  }
+
+  before = @state(report.name, line)
+  if before == report.value { return }
+  lapsed = if answered.is_empty() { @answer_late(line) } else { @answer_in_time(line, answered) }
+  if before is none and answered.is_empty() { return }
+  @moves.push(Moved {
+    line,
+    orders: answered.filter(
+      id => not answered.any(other => other < id and @is_same_author(other, id))
+    ),
+    lapsed: lapsed.filter(id => {
+      not (answered + lapsed.filter(other => other > id)).any(other => @is_same_author(other, id))
+    }),
+  })
+}
+
+fn PlainHome.answer_in_time(edit self, line: Int, answered: [Int]) -> List<Int> {
+  report = @entry(line)
+  waiting = @unanswered(report.name, line)
+  named = waiting.filter(id => @leads_to(line, @told[id].value))
+  for id in waiting.filter(each => each < named[0]) { @told[id].is_unanswered = false }
+  if answered.any(id => @told[id].value == report.value) {
+    for id in @finished(waiting, named[0], report.value) { @told[id].is_unanswered = false }
+    for id in named { @told[id].was_named = true }
+  }
+
+  named
+}
+
+fn PlainHome.answer_late(edit self, line: Int) -> List<Int> {
+  report = @entry(line)
+  waiting = @unanswered(report.name, line)
+  asking = waiting.filter(id => @told[id].value == report.value)
+  finished = @finished(waiting, asking.first() else return [], report.value)
+  for id in finished { @told[id].is_unanswered = false }
+  asking.filter(id => {
+    (finished.has(id) or waiting.last() == id) and @told[id].deadline < report.stamp.at
+  })
+}
+
+fn PlainHome.is_same_author(self, a: Int, b: Int) -> Bool { @author(@told[a]) == @author(@told[b]) }
+
+fn PlainHome.author(self, told: Told) -> Text {
+  entry = @entry(told.line)
+  if entry.kind is :switch { return entry.name }
+  run = @history.firings[told.firings.first() else return entry.person else "nobody"].run
+  rule = @history.home.rules[run.rule]
+  if rule.wait is none
+      and rule.triggers[run.trigger] is :event(event)
+      and event.name is "rocker" | "remote" {
+    return event.name
+  }
+
+  rule.name
+}
+
+fn modeled(history: History, limits: Limits) -> PlainHome {
+  var home = PlainHome { history, limits }
+  for line, entry in history.log.entries {
+    match entry.kind {
+      :command => home.read_command(line)
+      :switch => home.read_press(line)
+      :state => home.read_report(line)
+      :sensor => {}
+    }
+  }
+
+  home
+}
+
+test "each command and press gives the orders that the model says" (seed: Int) {
+  tried = homes.trial(seed)
+  found = tried.history.orders.map(order => {
+    firings = if order.sender is :rule(first) { [first] + order.also_fired } else { [] }
+    (Int(order.entry), copy order.device, order.value, order.from, firings.map(id => Int(id)))
+  })
+
+  expect found == modeled(tried.history, tried.limits).told.map(told => {
+    (told.line, copy told.device, told.value, told.from, told.firings)
+  })
+}
+
+test "each change is linked to the orders that the model says" (seed: Int) {
+  tried = homes.trial(seed)
+  found = tried.history.changes.map(change => Moved {
+    line: Int(change.entry),
+    orders: change.orders.map(id => Int(id)),
+    lapsed: change.lapsed.map(id => Int(id)),
+  })
+
+  expect found == modeled(tried.history, tried.limits).moves
+}
