@@ -86,3 +86,14 @@ test "a dimmer is undone only by turning it back" {
     == ["undo 4 5"]
   expect reversals_in(log + "07:00:10 command dimmer {each(50, 51)} by Ben", glow).is_empty()
 }
+
+test "a rule that a press started with a delay is automatic, so it undoes nothing" {
+  log = confirmed + "07:00:50 switch knob off\n07:01:00 command lamp off"
+  delay = each("when knob is off\nwait 10s", "when knob is off for 10s")
+  expect reversals_in(log, "rule Later\n{delay}\nset lamp to off") == ["fight 3 6"]
+}
+
+test "a resident who works another device undoes nothing" {
+  log = "06:00:00 state fan on\n{confirmed}07:01:00 command fan off by Anna"
+  expect reversals_in(log).is_empty()
+}

@@ -1,0 +1,97 @@
+// Finds a made-up home's undos, overrides and fights by trying every pair of its orders.
+import ./history { History, Order }
+import ./homes
+import ./limits { Limits }
+import ./log { Entry }
+import ./reversals { Kind }
+
+type Party = resident | pressed_rule | automatic_rule | nobody
+
+// This goes by the rule's own delays, where the program compares times.
+fn party(history: History, order: Order) -> Party {
+  if order.sender is :unknown { return :nobody }
+  :rule(firing) = order.sender else return :resident
+  run = history.firings[firing].run
+  rule = history.home.rules[run.rule]
+  is_prompt = rule.wait is none and rule.triggers[run.trigger] is :event(_)
+  if is_prompt and origin(history, order)?.kind == :switch {
+    :pressed_rule
+  } else {
+    :automatic_rule
+  }
+}
+
+// The line that started it all, unless that was the clock.
+fn origin(history: History, order: Order) -> Entry? {
+  :rule(firing) = order.sender else return history.entry(order.entry)
+  history.entry(try history.firings[firing].run.spark.entry())
+}
+
+table kind_of(first: Party, second: Party) -> Kind? {
+  :automatic_rule            | :resident or :pressed_rule => :undo
+  :resident or :pressed_rule | :automatic_rule            => :override
+  :automatic_rule            | :automatic_rule            => :fight
+  _                          | _                          => none
+}
+
+fn is_opposite(first: Order, second: Order) -> Bool {
+  if second.from != first.value { return false }
+  match (first.from, first.value, second.value) {
+    (some(:number(a)), :number(b), :number(c)) => not (a < b < c or c < b < a)
+    else => true
+  }
+}
+
+// The second order is the next to give the device a new target.
+fn judged(history: History, limits: Limits, first: Order, second: Order) -> Kind? {
+  if not is_opposite(first, second) { return none }
+  arrivals = history.changes.filter(change => {
+    report = history.entry(change.entry)
+    first.entry < change.entry < second.entry
+      and report.name == first.device
+      and report.value == first.value
+  })
+
+  if arrivals.any(change => change.orders.is_empty()) { return none }
+  parties = (party(history, first), party(history, second))
+  if origin(history, first) is some(press)
+      and press.kind is :switch
+      and origin(history, second)?.line == press.line {
+    return if parties == (:pressed_rule, :pressed_rule) { :fight } else { none }
+  }
+
+  kind = try kind_of(parties.0, parties.1)
+  since = history.entry(arrivals.last()?.entry else first.entry).stamp.at
+  window = if kind is :fight { limits.fight_within } else { limits.undo_within }
+  if history.entry(second.entry).stamp.at <= since + window { kind } else { none }
+}
+
+fn expected_reversals(history: History, limits: Limits) -> List<(Kind, Int, Int)> {
+  var found = List<(Kind, Int, Int)>()
+  for later, second in history.orders {
+    if second.from == second.value { continue }
+    earlier = history.orders[..later].find_last_where(order => {
+      order.device == second.device and order.from != order.value
+    }) else continue
+
+    kind = judged(history, limits, history.orders[earlier], second) else continue
+    found.push((kind, earlier, later))
+  }
+
+  found
+}
+
+test "every undo, override and fight is found, and nothing else" (seed: Int) {
+  tried = homes.trial(seed)
+  found = reversals.find(tried.history, tried.limits)
+  expect found.map(each => (each.kind, Int(each.earlier), Int(each.later)))
+    == expected_reversals(tried.history, tried.limits)
+}
+
+test "the made-up homes have plenty of each" {
+  kinds = List.filled_by(100, seed => homes.trial(seed)).flat_map(tried => {
+    expected_reversals(tried.history, tried.limits).map(((kind, _, _)) => kind)
+  })
+
+  for kind in Kind.all { expect kinds.count(each => each == kind) >= 10 }
+}
