@@ -66,7 +66,39 @@ fn made_up_rules(edit rng: Rng) -> Text {
   if rng.chance(0.7) { lines.push("moves gradually") }
   if rng.chance(0.5) { lines.push("affects lux within {rng.between(1, 6)}s") }
   for number in 0..rng.between(2, 5) { lines += made_up_rule(edit rng, number) }
+  if rng.chance(0.3) { lines += made_up_ring(edit rng) }
   lines.join("\n")
+}
+
+// Rules seldom form a long loop by chance. Each line here is a rule's trigger and what it sets.
+const rings: List<Text> = [
+  """
+    lamp is on: lamp to off
+    lamp is off: lamp to on
+    """,
+  """
+    lamp is on: fan to on
+    fan is on: lamp to off
+    lamp is off: fan to off
+    fan is off: lamp to on
+    """,
+  """
+    lux changes: lamp to on
+    lamp is on: blind to 0
+    blind is 0: lamp to off
+    lamp is off: blind to 100
+    """,
+]
+
+fn made_up_ring(edit rng: Rng) -> List<Text> {
+  var steps = rings[rng.below(rings.size)].lines(), lines = List<Text>()
+  rng.shuffle(edit steps)
+  for number, step in steps {
+    lines += ["rule Ring{number}", "when {step.replace(": ", "\nset ")}"]
+    if rng.chance(0.3) { lines.push("wait 1s") }
+  }
+
+  lines
 }
 
 fn made_up_rule(edit rng: Rng, number: Int) -> List<Text> {
