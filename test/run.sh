@@ -30,5 +30,14 @@ expect_text err 'home.log:1: expected `rule NAME`'
 expect_exit 2 "$PROGRAM" missing missing
 expect_text err 'no such file or folder'
 
+printf '\377' > binary
+expect_exit 1 "$PROGRAM" "$example/home.rules" binary
+expect_text err "isn't UTF-8"
+
+if [ -w /dev/full ]; then
+  expect_exit 3 sh -c '"$@" > /dev/full' sh "$PROGRAM" "$example/home.rules" "$example/home.log"
+  expect_text err 'the report is incomplete'
+fi
+
 expect_exit 0 "$PROGRAM" --help
 expect_text out usage

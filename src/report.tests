@@ -1,0 +1,143 @@
+// The proofs end at what the replay finds. These check that the printed report says the same.
+import ./helpers { history_of }
+import ./history { Change, FiringId }
+import ./homes
+
+fn printed(history: History, limits: Limits, selection: Selection = Selection {}) -> List<Text> {
+  var lines = List<Text>()
+  write(history, limits, selection, line => lines.push(line))
+  lines
+}
+
+fn section(lines: [Text], title: Str) -> List<Text> {
+  start = lines.find_where(line => line.starts_with("== {title}")) else panic("it has each section")
+  rest = lines[start + 1..]
+  copy rest[..rest.find_where(line => line.starts_with("==")) else rest.size]
+}
+
+fn rule_name(history: History, firing: FiringId) -> Text {
+  "rule \"{history.home.rules[history.firings[firing].run.rule].name}\""
+}
+
+// What a headline has to call the sender of an order.
+fn sender_name(history: History, id: OrderId) -> Text {
+  match history.orders[id].sender {
+    :rule(firing) => rule_name(history, firing)
+    :wall_switch => "a resident at {history.entry(history.orders[id].entry).name}"
+    :person(name) => name
+    :unknown => "an unexplained command"
+  }
+}
+
+fn is_resident_named(blame: Str) -> Bool {
+  ["a resident", "Anna", "Ben"].any(who => blame.contains(who))
+}
+
+fn check_blame(history: History, change: Change, blame: Str) {
+  if change.orders.all(id => history.orders[id].sender is :unknown) {
+    expect blame == "unexplained"
+    return
+  }
+
+  var names = change.orders.map(id => sender_name(history, id))
+  expect names.all(name => blame.contains(name))
+  suspects = blame.split_text(", or ").list()
+  if suspects[..change.orders.size].any(suspect => is_resident_named(suspect)) {
+    expect change.lapsed.all(id => blame.contains(sender_name(history, id)))
+    names += change.lapsed.map(id => sender_name(history, id))
+  }
+
+  others =
+    change.orders.flat_map(id => history.orders[id].also_fired).map(id => rule_name(history, id))
+  expect others.all(name => blame.contains(name))
+  expect suspects.all(suspect => (names + others).any(name => suspect.contains(name)))
+}
+
+test "each change has one story, which names all its senders and nobody else" (seed: Int) {
+  tried = homes.trial(seed)
+  history = tried.history
+  lines = printed(history, tried.limits)
+  headlines = section(lines, "Stories").filter(line => line.starts_with("2027"))
+  expect headlines.size == history.changes.size
+  for index, change in history.changes {
+    entry = history.entry(change.entry)
+    (event, some(blame)) = headlines[index].cut_text(": ") else panic("a headline has two parts")
+    expect event.starts_with("{entry.stamp}  {entry.name} ") and event.ends_with("-> {entry.value}")
+    check_blame(history, change, blame)
+  }
+
+  expect lines[0].starts_with("{headlines.size} change")
+  expect lines[0].ends_with(
+    ", {headlines.count(line => line.ends_with(": unexplained"))} unexplained."
+  )
+}
+
+test "each reversal and each lap is counted in its own section" (seed: Int) {
+  tried = homes.trial(seed)
+  lines = printed(tried.history, tried.limits)
+  found = reversals.find(tried.history, tried.limits)
+  for kind in Kind.all {
+    part = section(lines, kind.title)
+    unlisted = part.filter_map(line => line.strip_prefix("  and ")?.trim_suffix(" more").to_int())
+    expect part.count(line => line.contains(" later, ")) + unlisted.sum()
+      == found.count(each => each.kind == kind)
+    expect kind is :fight or unlisted.is_empty()
+  }
+
+  laps = section(lines, "Feedback loops").filter_map(line => line.strip_prefix("  Went around "))
+  expect laps.map(line => line.words().first()?.to_int() else 1)
+    == loops.find(tried.history).map(each => each.laps.size)
+}
+
+test "a story shows the reading that each condition was judged by" (seed: Int) {
+  history = homes.trial(seed).history
+  for fired in history.firings {
+    expect fired.checks.map(check => check.condition)
+      == history.home.rules[fired.run.rule].conditions
+    for check in fired.checks {
+      :reading(name, _) = check.condition else continue
+      expect check.entry.map(id => Int(id))
+        == history.log.entries[..fired.lines_read].find_last_where(entry => {
+          entry.name == name and entry.kind is not :command
+        })
+    }
+  }
+}
+
+fn seesaw() -> History {
+  var log = "07:00:00 state fan off\n07:00:00 state lamp off\n"
+  for second in 1..=9 {
+    value = if second % 2 == 1 { "on" } else { "off" }
+    log += "07:00:0{second} command lamp {value}\n07:00:0{second} state lamp {value}\n"
+  }
+
+  history_of(log, """
+    rule Up
+      when lamp is off
+      if day is thursday or friday
+      set lamp to on
+    rule Down
+      when lamp is on
+      set lamp to off
+    """)
+}
+
+test "only a pair's first three fights are listed" {
+  fights = section(printed(seesaw(), Limits {}), Kind.fight.title)
+  expect fights[1] == "lamp: rule \"Down\" reversed rule \"Up\", 4 times"
+  expect fights[7..9] == ["    1s later, rule \"Down\" set it to off (line 13)", "  and 1 more"]
+}
+
+test "a loop is left out if none of its changes is selected" {
+  expect printed(seesaw(), Limits {}, Selection { devices: ["lamp"] }).has("== Feedback loops")
+  expect printed(seesaw(), Limits {}, Selection { devices: ["fan"] }).has("== Feedback loops: none")
+}
+
+test "a loop between devices rests on no inferred link" {
+  expect not printed(seesaw(), Limits {}).any(line => line.contains("inferred"))
+}
+
+test "a story says which day it was" {
+  expect printed(seesaw(), Limits {})
+    .has("  07:00:00    if day is thursday or friday: it was friday")
+}
