@@ -115,7 +115,6 @@ pub fn Backlog.answer_late(edit self, value: Value) -> List<Request> {
   var answered = List<Request>()
   while @waiting.get(passed + answered.size) is some(next) and next.value == value {
     invariant every i in 0..answered.size { identical(answered[i], @waiting[passed + i]) }
-    invariant every each in answered { each.value == value }
 
     answered.push(next)
   }

@@ -61,11 +61,7 @@ fn listeners_in(home: Home) -> Map<Text, List<RuleId>> {
   claim every i in 0..home.rules.size { is_listed(result, home.rules[i], i) }
 
   var listeners = Map<Text, List<RuleId>>()
-  for id: RuleId, rule in home.rules {
-    invariant every i in 0..Int(id) { is_listed(listeners, home.rules[i], i) }
-
-    listen(edit listeners, id, events_of(rule))
-  }
+  for id: RuleId, rule in home.rules { listen(edit listeners, id, events_of(rule)) }
 
   listeners
 }
@@ -124,15 +120,11 @@ pub fn Hub.advance_to(edit self, edit history: History, next: Entry) {
   var from = Stamp { ..next.stamp, at: @clock_from else (next.stamp.at - @sends_within) }
   while next_alarm(@alarms, from) is some(stamp) and stamp.at <= until {
     invariant @is_in_step(history.home, history.log, history.firings)
-    invariant is_extended(old history.firings, history.firings)
     invariant from.offset == next.stamp.offset
       and evidence.comes_after(from.at, history.log, @lines_read)
 
     @end_timers(edit history, stamp)
     for alarm in @alarms.filter(each => each.clock == stamp.time_of_day()) {
-      invariant @is_in_step(history.home, history.log, history.firings)
-      invariant is_extended(old history.firings, history.firings)
-
       run = Run { rule: alarm.rule, trigger: alarm.trigger, spark: :clock(stamp) }
       @wait_or_fire(edit history, run, stamp)
     }
@@ -163,9 +155,6 @@ fn Hub.end_timers(edit self, edit history: History, until: Stamp) {
   claim every timer in @timers.running { until.at < timer.due }
 
   while @timers.pop_due(until.at) is some(timer) {
-    invariant @is_in_step(history.home, history.log, history.firings)
-    invariant is_extended(old history.firings, history.firings)
-
     stamp = Stamp { ..until, at: timer.due }
     match timer.stage {
       :holding(_) => @wait_or_fire(edit history, timer.run, stamp)
@@ -231,10 +220,6 @@ fn stop_timers(
   var has_stopped = false
   for index, trigger in history.home.rules[rule].triggers {
     invariant every timer in timers.running {
-      any each in (old timers).running { identical(each, timer) }
-    }
-
-    invariant every timer in timers.running {
       if timer.stage is :holding(at) and at < index {
         not is_stopped(timer, rule, history.home, history.log, Int(id))
       }
@@ -258,9 +243,6 @@ fn Hub.set_off(edit self, edit history: History, rule: RuleId, id: EntryId, befo
   entry = history.entry(id)
   stamp = entry.stamp
   for index, trigger in history.home.rules[rule].triggers {
-    invariant @is_in_step(history.home, history.log, history.firings)
-    invariant is_extended(old history.firings, history.firings)
-
     if trigger is :held(event, hold) and happens(event, before, entry) {
       run = Run { rule, trigger: index, spark: :logged(id, before) }
       @start_timer(history, run, :holding(index), stamp, hold)

@@ -32,9 +32,8 @@ pub fn replay(take home: Home, take log: Log, limits: Limits) -> History {
   hub = Hub.new(home, limits.sends_within)
   var state = Replay { history: History { home, log }, limits, hub }
   for index in 0..state.history.log.entries.size {
+    // proofs/replay.stet says what holds between any two lines.
     invariant state.is_in_step(index) and state.has_only_earlier_orders(index)
-    invariant state.limits == limits
-    invariant identical(state.history.home, old home) and identical(state.history.log, old log)
 
     id = EntryId.at(state.history.log.entries, index)
     entry = state.history.entry(id)

@@ -21,12 +21,6 @@ pub fn find(history: History, limits: Limits) -> List<Reversal> {
 
   var standing = Map<Text, Standing>(), found = List<Reversal>(), next_change = 0
   for id: OrderId, order in history.orders {
-    invariant every device, each in standing {
-      Int(each.order) < Int(id) and is_standing(history, device, each)
-    }
-
-    invariant every each in found { is_reversal(history, limits, each) }
-
     while history.changes.get(next_change) is some(change) and change.entry < order.entry {
       invariant every device, each in standing {
         Int(each.order) < Int(id) and is_standing(history, device, each)
