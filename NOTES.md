@@ -14,7 +14,7 @@
   given up, one lost `on` and one lost `off` would cast doubt on every later press. So age alone
   never ends the doubt, but two things do: the device changes in a way that only a later order
   accounts for, or the order is past its deadline and its sender has been mentioned for a change
-  that carried out a timely order. If the device still answers it after that, rule 3 can fail.
+  beside a timely order, once that order is over. If the device still answers it after that, rule 3 can fail.
 
 ## Rules that must always hold
 1. A rule is blamed only if its conditions held at the moment when it would have fired.

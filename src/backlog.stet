@@ -16,7 +16,7 @@ pub fn Move.could_answer(self, request: Request) -> Bool {
 pub type Backlog {
   pub readonly waiting: Deque<Request> = Deque(),  // Oldest first.
 
-  // The orders that were named for a timely arrival but are still waiting, and their deadlines.
+  // The orders that were named beside a timely one, and when each will be taken as lost.
   pub readonly named: Map<OrderId, Moment> = Map(),
 
   // Has the text of each value that's waited for. Without it, a device that never reports what
@@ -70,6 +70,21 @@ pub fn Backlog.arrive(edit self, move: Move) {
   }
 }
 
+// For a move that's only on its way to a timely order's state, which has until `deadline`. The
+// overdue orders that it named are kept for as long, so that they're named for the arrival too.
+// Keeping them longer would pile them up on a dimmer that always stops just short.
+pub fn Backlog.approach(edit self, move: Move, now: Moment, deadline: Moment) {
+  claim every order, _ in @named {
+    (old @named).has(order) or any each in @waiting {
+      each.order == order and move.could_answer(each) and each.deadline < now
+    }
+  }
+
+  for request in @waiting {
+    if request.deadline < now and move.could_answer(request) { @named[request.order] = deadline }
+  }
+}
+
 // If no order were ever taken as lost, then after one lost `on` and one lost `off`, the device
 // would seem to be two orders behind for good.
 pub fn Backlog.is_lost(self, request: Request, now: Moment) -> Bool {
@@ -86,7 +101,7 @@ pub fn Backlog.drop_lost(edit self, now: Moment) {
   }
 
   if not @named.any((_, deadline) => deadline < now) { return }
-  @waiting = @waiting.filter(request => not @is_lost(request, now))
+  @waiting.retain(request => not (@named.get(request.order) is some(deadline) and deadline < now))
   @named.retain((_, deadline) => now <= deadline)
 }
 

@@ -113,7 +113,12 @@ fn Device.search_backlog(
 
   move = Move { travel: @travel, from: @state, to: value }
   unanswered = @backlog.answer_in_time(move)
-  if answered.any(each => each.value == value) { @backlog.arrive(move) }
+  if answered.any(each => each.value == value) {
+    @backlog.arrive(move)
+  } else {
+    @backlog.approach(move, now, answered[answered.size - 1].deadline)
+  }
+
   unanswered
 }
 

@@ -15,7 +15,7 @@ data Told {
   deadline: Moment = Moment.epoch(),
   is_open: Bool = false,
   is_unanswered: Bool = false,
-  was_named: Bool = false,
+  lost_after: Moment? = none,
 }
 
 data Moved { line: Int, orders: List<Int>, lapsed: List<Int> }
@@ -40,7 +40,7 @@ fn PlainHome.open_orders(self, device: Str, line: Int) -> List<Int> {
 
 fn PlainHome.unanswered(self, device: Str, line: Int) -> List<Int> {
   @orders_where(device, told => {
-    told.is_unanswered and not (told.was_named and told.deadline < @entry(line).stamp.at)
+    told.is_unanswered and not (told.lost_after is some(end) and end < @entry(line).stamp.at)
   })
 }
 
@@ -138,7 +138,11 @@ fn PlainHome.answer_in_time(edit self, line: Int, answered: [Int]) -> List<Int> 
   for id in waiting.filter(each => each < named[0]) { @told[id].is_unanswered = false }
   if answered.any(id => @told[id].value == report.value) {
     for id in @finished(waiting, named[0], report.value) { @told[id].is_unanswered = false }
-    for id in named { @told[id].was_named = true }
+    for id in named { @told[id].lost_after = @told[id].deadline }
+  } else {
+    for id in named.filter(each => @told[each].deadline < report.stamp.at) {
+      @told[id].lost_after = answered.map(each => @told[each].deadline).max()
+    }
   }
 
   named

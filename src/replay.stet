@@ -162,10 +162,8 @@ fn change_of(history: History, entry: EntryId, before: Value?, answer: Answer) -
   claim every kept in result.lapsed { answer.unanswered.has(kept) }
 
   orders = first_of_each_author(history, answer.orders)
-  others = answer.unanswered.filter(order => {
-    orders.all(kept => history.author(kept) != history.author(order))
-  })
-
+  authors = orders.map(order => history.author(order))
+  others = answer.unanswered.filter(order => not authors.has(history.author(order)))
   lapsed = first_of_each_author(history, others.reversed()).reversed()
   Change { entry, before, orders, lapsed }
 }

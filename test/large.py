@@ -19,7 +19,7 @@ def run(rules, events):
     with open("log", "w") as file:
         file.writelines(f"{stamp(second)} {text}\n" for second, text in events)
     with open("report", "w") as file:
-        subprocess.run([os.environ["PROGRAM"], "rules", "log"], stdout=file, check=True)
+        subprocess.run([os.environ["PROGRAM"], "rules", "log"], stdout=file, check=True, timeout=60)
     with open("report") as file:
         return file.read()
 
@@ -109,7 +109,17 @@ def test_devices_that_fall_far_behind():
     assert report.count("too long ago to count") == 150_000
 
 
+def test_a_dimmer_that_always_stops_short():
+    events = [(0, "state dimmer 0")]
+    for start in range(600, 60_000_001, 600):
+        events += [(start, "command dimmer 100 by Anna"), (start + 1, "state dimmer 99")]
+        events.append((start + 100, "state dimmer 0"))
+    report = run("device dimmer\nmoves gradually", events)
+    assert report.startswith("200,000 changes, 100,000 unexplained.")
+
+
 random.seed(1)
 test_a_year_in_a_large_home()
 test_a_loop_that_never_stops()
 test_devices_that_fall_far_behind()
+test_a_dimmer_that_always_stops_short()
