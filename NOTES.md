@@ -12,9 +12,9 @@
   is still blamed only if its command follows.
 - **When is an unanswered order lost, and not just late?** No log can say, and if none were ever
   given up, one lost `on` and one lost `off` would cast doubt on every later press. So age alone
-  never ends the doubt, but two things do: the device changes in a way that only a later order
-  accounts for, or the order is past its deadline and its sender has been mentioned for a change
-  beside a timely order, once that order is over. If the device still answers it after that, rule 3 can fail.
+  never ends the doubt, but two things do. One is a change that only a later order accounts for.
+  The other is that its sender has been mentioned beside a timely order, and it's past its deadline.
+  If the device still answers it after either, rule 3 can fail.
 
 ## Rules that must always hold
 1. A rule is blamed only if its conditions held at the moment when it would have fired.
@@ -32,6 +32,7 @@
 - A timer that ends in the same instant as some lines ends just before the first command among
   them, or else after them all. So a cancel in a timer's last instant wins, unless a command came
   first.
+- A line that both cancels a rule and sets it off stops the old timers and starts a new one.
 - Timers that were running before the log began are unknown, and so are their commands.
 - A condition on a device goes by its last report, and not by the orders that it has been given.
 - A span of hours includes its start but not its end.
@@ -39,8 +40,8 @@
   `day` can't name a sensor. In both files, a word that begins with `#` starts a comment.
 - A firing accounts for one command for each device that it sets. A command that names a person is
   never a rule's.
-- A repeated report isn't a change, and nor is a first report that nobody asked for, or dropping
-  off the network and coming back in the same state. A return can still set a rule off.
+- A repeated report isn't a change, and nor is a first report that nobody asked for in time, or
+  dropping off the network and coming back in the same state. A return can still set a rule off.
 - A command that no change follows has no story.
 - An order explains nothing if the device was already in that state with nothing else to do, or
   once the device has answered a later order. A toggle explains nothing unless the device is known
@@ -53,7 +54,8 @@
   automatic, but never overrides the press that started it.
 - Undos, overrides and fights compare orders, whether or not the device obeyed the second. Time
   runs from the first order's confirmation, or from the order if there's none yet. Moving a number
-  further the same way reverses nothing.
+  further the same way reverses nothing. An order can't be reversed once its state has been reached
+  unexplained, even by a confirmation that came too late.
 - Only the first three fights of each pair of rules over a device are listed. All are counted.
 - A loop is reported only if it ran in the log and each of its rules changed something. A story
   goes around it once.

@@ -23,6 +23,11 @@ The first report is in [example/report.txt](example/report.txt). Here are two of
       22:47:30    no link to rule "Hall light off": its timer was canceled at 22:44:54, by hall.motion detected (line 29)
       22:47:31  hall.light reported off, 1s after it was told to (line 35)
 
+A report that comes after its deadline is unexplained. If a resident has just asked for the same
+thing, the unanswered command is named beside them:
+
+    2027-01-08 10:00:36  lamp off -> on: a resident at rocker, or a late answer to rule "Hall"
+
 | Option | Default | |
 |-|-|-|
 | `--device NAME`, `--day DATE` | all | What to report on. Each can be repeated. |
@@ -79,21 +84,48 @@ offset, as in `2027-03-28T03:00:00+02:00`. A value is a number or a word, and `u
 | `pressed toggles DEVICE` | The press `pressed` turns it on or off. |
 
 ## What's proved, and what's tested
-Proved, for every input:
-- A rule that's due fires if and only if all its conditions hold on the readings that it's given,
-  and a missing or unavailable reading never satisfies one. That it's given the readings and the
-  local time of the right moment is only tested.
-- Canceling a timer removes it and no other, and restarting one removes the old one. Only a timer
-  that's still running can end, once and never early. Which log lines cancel a timer is only tested.
-- A command is matched only with firings that are waiting for that device and value, before their
-  deadline. A device's report is matched only with open orders that are in time and that it
-  fulfills or is on the way to, and with all of those that it fulfills. No sender of those orders
-  is dropped, so a resident isn't picked over the hub. Which firings and orders are still open,
-  their deadlines, and what counts as on the way are only tested.
-- What's found as an undo is always a rule's command and an order from a wall switch, a named
-  person, or a rule that a press set off. That it was prompt and opposite is only tested.
+The proofs start from the rules and the log as they've been read, and end at what the replay finds.
+Reading the files and printing the report are only tested.
 
-Everything else is only tested, including reading the files, loops, fights, overrides and the
-report's wording. The tests compare firings with a slow model on generated logs, check that every
-change is told once and that nobody is blamed in an empty home, and run a simulated year in a
-hundred rooms whose true causes are known.
+**Proved of the whole replay,** for every home and log, in the terms of
+[src/evidence.stet](src/evidence.stet):
+- A rule is linked to a change only if one of its triggers happened, none of its `cancel when` lines
+  has happened since, nothing broke its `for`, and its delays ran out. Every one of its conditions
+  held at that moment, by the log's latest readings. A missing or unavailable reading satisfies
+  none. Three things here are only tested: working out the local time and day, that a second trigger
+  restarts a delay, and the order of events in an instant that has a command or a rule's time of
+  day.
+- A command is put down to a rule only if it names no person, and that rule sets that device to that
+  value and had fired within `--sends-within`.
+- Any other order that's put down to someone is a press of a switch that's wired to the device, or a
+  command that names them. A device's report is never an order.
+- A change is linked only to earlier orders for that device, which asked for that state or for one
+  that it's on the way to. Those that explain it were within the device's deadline. What counts as
+  on the way is only tested.
+- Each report that takes a device from one state to another is found as a change, exactly once.
+
+A replay that blamed nobody would meet all of those. That it does find each cause is proved only of
+its parts, and how they fit together is tested.
+
+**Proved of its parts:**
+- A rule that's due fires if its conditions hold.
+- Canceling a timer removes it and no other. Starting one replaces the old one and keeps every
+  other. A timer ends once and never early, and none that's due is left behind.
+- A command finds every firing that's still owed it. The oldest is then owed it no longer, and every
+  other debt that's in time still stands.
+- A report is matched with every open order for that state. If it's a change that has such an order,
+  it's also matched with every unanswered one, however old, that hasn't been taken as lost. No
+  sender of any of them is dropped. Who counts as the same sender, and which orders are still open
+  or unanswered by then, are only tested. [NOTES.md](NOTES.md) says when an order is taken as lost.
+- An undo, an override or a fight is two orders for one device, and the later takes it away from
+  where the earlier was taking it. An undo is a resident's order after an automatic rule's, an
+  override is the reverse, and a fight is between two rules' commands. A rule counts as a resident
+  only if it fired in the instant of the press that set it off. The later order came within the
+  limit of the earlier one, or of a change to the state that it asked for, unless both are rules
+  that count as a resident. That none is missed, and which way a dimmer was turned, are only tested.
+
+**Only tested:** everything else, including loops, the links through sensors, which way a toggle
+goes, why a rule isn't blamed, and `--device` and `--day`. The tests make up homes with rules of
+every kind, and compare their firings, orders, changes, undos, overrides, fights and loops with slow
+models, and the printed report with what was found. They also try a slow lamp, and a simulated year
+in a hundred rooms, whose true causes are known.
