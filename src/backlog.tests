@@ -89,6 +89,18 @@ test "nor does one that changed nothing" {
   expect causes(log + presses("10:05", "on"), home).last() == "on: {resident}"
 }
 
+test "unless the lamp had already left that state, and was still to say so" {
+  log = """
+    10:00:00 state lamp on
+    10:00:05 sensor motion detected
+    10:00:05 command lamp on
+    10:00:20 state lamp off
+
+    """
+  expect causes(log + presses(each("10:01", "15:00"), "on"), home)
+    == ["off: nothing", "on: {resident} {or_hall}"]
+}
+
 test "commands that were lost are doubted once, and not for good" {
   var log: Text = hall_commands_on
   for minute in 1..=5 {
