@@ -1,4 +1,5 @@
 import ./helpers { causes, history_of, last_story }
+import ./history { History }
 import ./log { EntryId }
 import ./stories
 
@@ -160,48 +161,56 @@ test "an order that's still in time is never taken as lost" {
   expect causes(log, home).last() == "on: {resident} {or_nobody}"
 }
 
-type Source = hub | rocker
+type Source = hub | rocker | itself
 type Lateness = Int where 0 <= it <= 9
 
-// The lamp can be given an order, or can carry out its oldest. That takes up to 90s each time.
+// The lamp can be given an order or change by itself, and it reports the oldest of those when it
+// carries that out. That takes up to 90s each time.
 type Event = order(Source, is_on: Bool) | carry_out(Lateness)
 
 data Wish { line: Int, at: Moment, source: Source, state: Text }
 
+// `confirms` has what each report is really for, by its line.
+data SlowLamp { history: History, confirms: Map<Int, Wish> }
+
 // This lamp obeys every order in turn and reports each time, so what it's confirming is known.
-test "a slow lamp's answer to a command is never put down to a resident alone" (
-  events: List<Event>,
-) {
-  var log: Text = "2027-01-08T10:00:00Z state lamp off"
-  var line = 1
+fn slow_lamp(events: [Event]) -> SlowLamp {
+  var lines: List<Text> = ["2027-01-08T10:00:00Z state lamp off"]
   var now = Moment.from_seconds(1_800_000_000)
   var wishes = Deque<Wish>(), confirms = Map<Int, Wish>()
   for event in events {
     match event {
       :order(source, is_on) => {
         (state, press) = if is_on { ("on", "up") } else { ("off", "down") }
-        log += if source is :hub {
-          "\n{now} command lamp {state}"
-        } else {
-          "\n{now} switch rocker {press}"
-        }
-
-        wishes.push_back(Wish { line: line + 1, at: now, source, state })
+        if source is :hub { lines.push("{now} command lamp {state}") }
+        if source is :rocker { lines.push("{now} switch rocker {press}") }
+        wishes.push_back(Wish { line: lines.size, at: now, source, state })
       }
       :carry_out(lateness) => {
         wish = wishes.pop_front() else continue
         now += 10s * lateness
-        log += "\n{now} state lamp {wish.state}"
-        confirms[line + 1] = wish
+        lines.push("{now} state lamp {wish.state}")
+        confirms[lines.size] = wish
       }
     }
-
-    line += 1
   }
 
-  history = history_of(log, home)
+  SlowLamp { history: history_of(lines.join("\n"), home), confirms }
+}
+
+// Every run of that many orders.
+fn bursts(size: Int) -> List<List<Event>> {
+  if size == 0 { return [[]] }
+  bursts(size - 1).flat_map(rest => Source.all.flat_map(source => {
+    [true, false].map(is_on => [Event.order(source, is_on)] + rest)
+  }))
+}
+
+fn check_residents(lamp: SlowLamp) {
+  history = lamp.history
   for id: EntryId, report in history.log.entries {
-    wish = confirms.get(report.line) else continue
+    wish = lamp.confirms.get(report.line) else continue
+    is_overdue = report.stamp.at - wish.at > 30s
 
     // NOTES.md says why an overdue order is taken as lost once it has been named beside a timely
     // one. If the lamp answers it after all, nothing more is promised.
@@ -212,11 +221,32 @@ test "a slow lamp's answer to a command is never put down to a resident alone" (
         and not change.orders.is_empty()
     })
 
-    if was_named and report.stamp.at - wish.at > 30s { return }
+    if was_named and is_overdue { return }
     change = history.changes.first_where(each => each.entry == id) else continue
+    if wish.source is :itself {
+      // No log could tell this from an answer, or from a change that came after the orders since.
+      if is_overdue or not (change.orders + change.lapsed).is_empty() { return }
+    }
+
     headline = stories.headline(history, change)
     expect wish.source is :rocker
       or not headline.contains("a resident")
       or headline.contains("an unexplained command")
+  }
+}
+
+test "a slow lamp's answer to a command is never put down to a resident alone" (
+  events: List<Event>,
+) {
+  check_residents(slow_lamp(events))
+  check_residents(slow_lamp(events.filter(event => event is not :order(:itself, _))))
+}
+
+test "nor is it when a press comes between any two of its reports" {
+  press: List<Event> = [:order(:rocker, each(true, false))]
+  reports = List.filled(4, Event.carry_out(1))
+  reported = each(0..3)
+  for burst in bursts(3) {
+    check_residents(slow_lamp(burst + reports[..reported] + press + reports[reported..]))
   }
 }
