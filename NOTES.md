@@ -47,6 +47,8 @@
   once the device has answered a later order. A toggle explains nothing unless the device is known
   to be on or off.
 - If several senders asked for a change in time, all are named. Its chain follows the oldest order.
+- An order that seemed to change nothing counts as unanswered after all, if the device's next change
+  is one that nobody asked for, and comes within that order's deadline.
 - An order that's past its deadline explains nothing, but the story mentions the latest unanswered
   one of each other sender. If a resident is named, the headline adds "or a late answer to" each.
   A repeated report answers no such order.

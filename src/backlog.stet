@@ -16,6 +16,9 @@ pub fn Move.could_answer(self, request: Request) -> Bool {
 pub type Backlog {
   pub readonly waiting: Deque<Request> = Deque(),  // Oldest first.
 
+  // The orders that seemed to have nothing to change, oldest first. They came before all of those.
+  pub readonly needless: List<Request> = [],
+
   // The orders that were named beside a timely one, and when each will be taken as lost.
   pub readonly named: Map<OrderId, Moment> = Map(),
 
@@ -26,17 +29,43 @@ pub type Backlog {
 
 pub fn Backlog.new() -> Backlog { Backlog {} }
 
-pub fn Backlog.add(edit self, take request: Request, state: Value?) {
-  // An order is left out only if the device is in that state and has answered everything.
+pub fn Backlog.add(edit self, take request: Request, state: Value?, now: Moment) {
+  // An order is needless only if the device is in that state and has answered everything.
   claim if (old @waiting).is_empty() and state == request.value {
-    @waiting.is_empty()
+    @waiting.is_empty() and identical(@needless.last(), some(request))
   } else {
     identical(@waiting.into_list(), (old @waiting).into_list() + [request])
   }
 
-  if @waiting.is_empty() and state == request.value { return }
+  if @waiting.is_empty() and state == request.value {
+    @needless.retain(earlier => now <= earlier.deadline)
+    @needless.push(request)
+    return
+  }
+
   @wanted.add("{request.value}")
   @waiting.push_back(request)
+}
+
+// For a move that answers no order at all. Its report may be late, so the device may have left its
+// old state before the needless orders came, and can still answer them.
+pub fn Backlog.reconsider(edit self, now: Moment) {
+  claim identical(
+    @waiting.into_list(),
+    (old @needless).filter(each => now <= each.deadline) + (old @waiting).into_list(),
+  )
+
+  claim @needless.is_empty()
+
+  recent = @needless.filter(each => now <= each.deadline)
+  for at, request in reverse recent {
+    invariant identical(@waiting.into_list(), recent[at..] + (old @waiting).into_list())
+
+    @wanted.add("{request.value}")
+    @waiting.push_front(request)
+  }
+
+  @needless.clear()
 }
 
 // For a move that answers an order in time. Returns every order that it could be answering, oldest
@@ -50,13 +79,15 @@ pub fn Backlog.answer_in_time(edit self, move: Move) -> List<Request> {
     not move.could_answer((old @waiting)[i])
   }
 
+  @needless.clear()
   while @waiting.first() is some(oldest) and not move.could_answer(oldest) { @waiting.pop_front() }
   @waiting.filter(each => move.could_answer(each)).into_list()
 }
 
 // For a move that has carried out an order in time, after `answer_in_time`. It's taken to answer
-// the oldest order and any repeats of it, and the others have now been named.
+// the oldest order, which makes any repeats of that needless. The others have now been named.
 pub fn Backlog.arrive(edit self, move: Move) {
+  claim every request in @needless { (old self).holds(request) }
   claim is_suffix(@waiting, old @waiting)
   claim every i in 0..(old @waiting).size - @waiting.size { (old @waiting)[i].value == move.to }
   claim every order, _ in @named {
@@ -64,7 +95,12 @@ pub fn Backlog.arrive(edit self, move: Move) {
       or any each in @waiting { each.order == order and move.could_answer(each) }
   }
 
-  while @waiting.first() is some(oldest) and oldest.value == move.to { @waiting.pop_front() }
+  if @waiting.first()?.value == move.to { @waiting.pop_front() }
+  while @waiting.first() is some(repeat) and repeat.value == move.to {
+    @needless.push(repeat)
+    @waiting.pop_front()
+  }
+
   for request in @waiting {
     if move.could_answer(request) { @named[request.order] = request.deadline }
   }
@@ -105,9 +141,11 @@ pub fn Backlog.drop_lost(edit self, now: Moment) {
   @named.retain((_, deadline) => now <= deadline)
 }
 
-// For a move that answers no order in time. It's taken to answer the oldest order for that state
-// and any repeats of it. Returns those, and the device's latest order if that's for the state too.
+// For a move that answers no order in time. It's taken to answer the oldest order for that state,
+// which makes any repeats of that needless. Returns those, and the device's latest order if that's
+// for the state too.
 pub fn Backlog.answer_late(edit self, value: Value) -> List<Request> {
+  claim every request in @needless { (old self).holds(request) }
   claim every request in result {
     request.value == value and any each in old @waiting { identical(each, request) }
   }
@@ -140,6 +178,7 @@ pub fn Backlog.answer_late(edit self, value: Value) -> List<Request> {
     @waiting.pop_front()
   }
 
+  @needless = answered[1..]
   if @waiting.last() is some(latest) and latest.value == value { answered.push(latest) }
   answered
 }
@@ -149,6 +188,11 @@ fn Backlog.is_waiting_for(edit self, value: Value) -> Bool {
   if @waiting.any(each => each.value == value) { return true }
   @wanted.swap_remove("{value}")
   false
+}
+
+pub spec fn Backlog.holds(self, request: Request) -> Bool {
+  (any each in @waiting { identical(each, request) })
+    or any each in @needless { identical(each, request) }
 }
 
 // Whether orders have only been taken from the front.

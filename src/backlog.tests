@@ -102,6 +102,12 @@ test "unless the lamp had already left that state, and was still to say so" {
     == ["off: nothing", "on: {resident} {or_hall}"]
 }
 
+test "or it left that state between a command and its repeat" {
+  log = hall_commands_on + "10:00:03 command lamp on\n10:00:10 state lamp on\n"
+  expect causes(log + "10:00:20 state lamp off\n" + presses("10:01", "on"), home).last()
+    == "on: {resident} {or_nobody}"
+}
+
 test "commands that were lost are doubted once, and not for good" {
   var log: Text = hall_commands_on
   for minute in 1..=5 {
@@ -225,7 +231,12 @@ fn check_residents(lamp: SlowLamp) {
     change = history.changes.first_where(each => each.entry == id) else continue
     if wish.source is :itself {
       // No log could tell this from an answer, or from a change that came after the orders since.
-      if is_overdue or not (change.orders + change.lapsed).is_empty() { return }
+      is_asked_for = history.orders.any(order => {
+        age = report.stamp.at - history.entry(order.entry).stamp.at
+        order.entry < id and order.value == report.value and age <= 30s
+      })
+
+      if is_overdue or is_asked_for or not change.lapsed.is_empty() { return }
     }
 
     headline = stories.headline(history, change)

@@ -34,7 +34,8 @@ pub fn Device.heading_for(self, now: Moment) -> Value? {
 // An order isn't opened if the device is already in that state and has no other order to carry
 // out. It changes nothing, so it mustn't be blamed for a later change.
 pub fn Device.receive(edit self, take request: Request, now: Moment) {
-  // The order is remembered if it asks for a new state, and no unanswered one is forgotten.
+  // The order is remembered, and no unanswered one is forgotten.
+  claim @backlog.holds(old request)
   claim @state == old request.value or any each in @backlog.waiting { identical(each, old request) }
   claim every earlier in (old @backlog).waiting {
     (old @backlog).is_lost(earlier, now)
@@ -43,9 +44,10 @@ pub fn Device.receive(edit self, take request: Request, now: Moment) {
 
   claim every each in @requests { identical(each, request) or (old self).remembers(each) }
   claim every each in @backlog.waiting { identical(each, request) or (old self).remembers(each) }
+  claim every each in @backlog.needless { identical(each, request) or (old self).remembers(each) }
 
   @backlog.drop_lost(now)
-  @backlog.add(request, @state)
+  @backlog.add(request, @state, now)
   @requests.retain(earlier => now <= earlier.deadline)
   if @requests.is_empty() and @state == request.value { return }
   @requests.push(request)
@@ -86,6 +88,7 @@ pub fn Device.report(edit self, value: Value, now: Moment) -> Answer {
   claim identical(@state, some(value))
   claim every each in @requests { (old self).remembers(each) }
   claim every each in @backlog.waiting { (old self).remembers(each) }
+  claim every each in @backlog.needless { (old self).remembers(each) }
 
   @requests.retain(request => now <= request.deadline)
   answered = @requests.filter(request => @is_answered_by(request, value))
@@ -108,7 +111,9 @@ fn Device.search_backlog(
   if @state == value { return [] }
   @backlog.drop_lost(now)
   if answered.is_empty() {
-    return @backlog.answer_late(value).filter(each => each.deadline < now)
+    late = @backlog.answer_late(value)
+    if late.is_empty() { @backlog.reconsider(now) }
+    return late.filter(each => each.deadline < now)
   }
 
   move = Move { travel: @travel, from: @state, to: value }
@@ -137,6 +142,5 @@ fn Device.settle(edit self, value: Value) {
 }
 
 pub spec fn Device.remembers(self, request: Request) -> Bool {
-  (any each in @requests { identical(each, request) })
-    or any each in @backlog.waiting { identical(each, request) }
+  (any each in @requests { identical(each, request) }) or @backlog.holds(request)
 }

@@ -15,6 +15,7 @@ data Told {
   deadline: Moment = Moment.epoch(),
   is_open: Bool = false,
   is_unanswered: Bool = false,
+  seems_needless: Bool = false,
   lost_after: Moment? = none,
 }
 
@@ -56,6 +57,7 @@ fn PlainHome.tell(edit self, take told: Told) {
   told.deadline = @entry(told.line).stamp.at + within
   told.is_open = is_news or not @open_orders(told.device, told.line).is_empty()
   told.is_unanswered = is_news or not @unanswered(told.device, told.line).is_empty()
+  told.seems_needless = not told.is_unanswered
   @told.push(told)
 }
 
@@ -118,7 +120,16 @@ fn PlainHome.read_report(edit self, line: Int) {
 
   before = @state(report.name, line)
   if before == report.value { return }
+  needless = @orders_where(report.name, told => told.seems_needless)
+  is_unasked = answered.is_empty()
+    and @unanswered(report.name, line).all(id => @told[id].value != report.value)
   lapsed = if answered.is_empty() { @answer_late(line) } else { @answer_in_time(line, answered) }
+  for id in needless {
+    @told[id].seems_needless = false
+    @told[id].lost_after = none
+    @told[id].is_unanswered = is_unasked and report.stamp.at <= @told[id].deadline
+  }
+
   if before is none and answered.is_empty() { return }
   @moves.push(Moved {
     line,
@@ -137,7 +148,11 @@ fn PlainHome.answer_in_time(edit self, line: Int, answered: [Int]) -> List<Int> 
   named = waiting.filter(id => @leads_to(line, @told[id].value))
   for id in waiting.filter(each => each < named[0]) { @told[id].is_unanswered = false }
   if answered.any(id => @told[id].value == report.value) {
-    for id in @finished(waiting, named[0], report.value) { @told[id].is_unanswered = false }
+    for id in @finished(waiting, named[0], report.value) {
+      @told[id].is_unanswered = false
+      @told[id].seems_needless = id > named[0]
+    }
+
     for id in named { @told[id].lost_after = @told[id].deadline }
   } else {
     for id in named.filter(each => @told[each].deadline < report.stamp.at) {
@@ -153,7 +168,11 @@ fn PlainHome.answer_late(edit self, line: Int) -> List<Int> {
   waiting = @unanswered(report.name, line)
   asking = waiting.filter(id => @told[id].value == report.value)
   finished = @finished(waiting, asking.first() else return [], report.value)
-  for id in finished { @told[id].is_unanswered = false }
+  for id in finished {
+    @told[id].is_unanswered = false
+    @told[id].seems_needless = id > asking[0]
+  }
+
   asking.filter(id => {
     (finished.has(id) or waiting.last() == id) and @told[id].deadline < report.stamp.at
   })

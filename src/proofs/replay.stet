@@ -54,6 +54,7 @@ spec fn is_kept(
     device.travel.waypoints.is_empty() and not device.travel.is_gradual
   })
     and (every request in device.requests { is_for(log, orders, name, within, request) })
+    and (every request in device.backlog.needless { is_for(log, orders, name, within, request) })
     and every request in device.backlog.waiting { is_for(log, orders, name, within, request) }
 }
 
