@@ -41,6 +41,17 @@ test "a command that changed nothing isn't blamed for a later change" {
     == ["off: nothing", "on: nothing"]
 }
 
+test "a command that undoes an overdue one explains its own prompt report" {
+  expect causes("""
+    07:00:00 state lamp off
+    07:01:00 command lamp on by Anna
+    07:01:35 command lamp off by Ben
+    07:01:40 state lamp on
+    07:01:41 state lamp off
+    """)
+    == ["on: nothing", "off: Ben"]
+}
+
 test "a command that a later one overtook explains nothing" {
   expect causes("""
     07:00:00 state shutter open
