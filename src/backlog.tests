@@ -171,19 +171,19 @@ type Source = hub | rocker | itself
 type Lateness = Int where 0 <= it <= 9
 
 // The lamp can be given an order or change by itself, and it reports the oldest of those when it
-// carries that out. That takes up to 90s each time.
-type Event = order(Source, is_on: Bool) | carry_out(Lateness)
+// carries that out. That takes up to 90s each time, and it may dawdle too.
+type Event = order(Source, is_on: Bool) | carry_out(Lateness) | dawdle(Lateness)
 
 data Wish { line: Int, at: Moment, source: Source, state: Text }
 
 // `confirms` has what each report is really for, by its line.
 data SlowLamp { history: History, confirms: Map<Int, Wish> }
 
-// This lamp obeys every order in turn and reports each time, so what it's confirming is known.
-fn slow_lamp(events: [Event]) -> SlowLamp {
+// This lamp obeys every order in turn, so what it's confirming is known.
+fn slow_lamp(events: [Event], reports_repeats: Bool = true) -> SlowLamp {
   var lines: List<Text> = ["2027-01-08T10:00:00Z state lamp off"]
   var now = Moment.from_seconds(1_800_000_000)
-  var wishes = Deque<Wish>(), confirms = Map<Int, Wish>()
+  var wishes = Deque<Wish>(), confirms = Map<Int, Wish>(), reported: Text = "off"
   for event in events {
     match event {
       :order(source, is_on) => {
@@ -192,9 +192,12 @@ fn slow_lamp(events: [Event]) -> SlowLamp {
         if source is :rocker { lines.push("{now} switch rocker {press}") }
         wishes.push_back(Wish { line: lines.size, at: now, source, state })
       }
+      :dawdle(lateness) => now += 10s * lateness
       :carry_out(lateness) => {
         wish = wishes.pop_front() else continue
         now += 10s * lateness
+        if wish.state == reported and not reports_repeats { continue }
+        reported = wish.state
         lines.push("{now} state lamp {wish.state}")
         confirms[lines.size] = wish
       }
@@ -259,5 +262,22 @@ test "nor is it when a press comes between any two of its reports" {
   reported = each(0..3)
   for burst in bursts(3) {
     check_residents(slow_lamp(burst + reports[..reported] + press + reports[reported..]))
+  }
+}
+
+test "a slow lamp's timely answer is put down to whoever gave the order" (events: List<Event>) {
+  orders = events.filter(event => event is not :order(:itself, _))
+  lamp = slow_lamp(orders, reports_repeats: false)
+  history = lamp.history
+  for change in history.changes {
+    report = history.entry(change.entry)
+    wish = lamp.confirms.get(report.line) else panic("each change is an answer")
+    if report.stamp.at - wish.at <= 30s {
+      expect change.orders.any(id => {
+        (history.orders[id].sender is :wall_switch) == (wish.source is :rocker)
+      })
+    } else if not change.orders.is_empty() {
+      return  // A late answer has passed for a later order's, so the lamp seems to be past both.
+    }
   }
 }
