@@ -43,9 +43,9 @@
 - A repeated report isn't a change, and nor is a first report that nobody asked for in time, or
   dropping off the network and coming back in the same state. A return can still set a rule off.
 - A command that no change follows has no story.
-- An order explains nothing if the device was already in that state with nothing else to do, or
-  once the device has answered a later order. A toggle explains nothing unless the device is known
-  to be on or off.
+- An order explains nothing if the device was already in that state with no order unanswered, or
+  once the device has answered a later order.
+- A toggle explains nothing unless the device is known to be on or off.
 - If several senders asked for a change in time, all are named. Its chain follows the oldest order.
 - An order that seemed to change nothing counts as unanswered after all, if the device's next change
   is one that nobody asked for, and comes within that order's deadline.

@@ -1,6 +1,6 @@
 import ./helpers { causes, history_of, last_story }
 import ./history { History }
-import ./log { EntryId }
+import ./log { Entry, EntryId }
 import ./stories
 
 const home = """
@@ -215,22 +215,23 @@ fn bursts(size: Int) -> List<List<Event>> {
   }))
 }
 
+// NOTES.md says why an overdue order is taken as lost once it has been named beside a timely one.
+// If the lamp answers it after all, nothing more is promised.
+fn was_named(history: History, wish: Wish, report: Entry) -> Bool {
+  history.changes.any(change => {
+    earlier = history.entry(change.entry)
+    wish.line < earlier.line < report.line
+      and earlier.value == report.value
+      and not change.orders.is_empty()
+  })
+}
+
 fn check_residents(lamp: SlowLamp) {
   history = lamp.history
   for id: EntryId, report in history.log.entries {
     wish = lamp.confirms.get(report.line) else continue
     is_overdue = report.stamp.at - wish.at > 30s
-
-    // NOTES.md says why an overdue order is taken as lost once it has been named beside a timely
-    // one. If the lamp answers it after all, nothing more is promised.
-    was_named = history.changes.any(change => {
-      earlier = history.entry(change.entry)
-      wish.line < earlier.line < report.line
-        and earlier.value == report.value
-        and not change.orders.is_empty()
-    })
-
-    if was_named and is_overdue { return }
+    if is_overdue and was_named(history, wish, report) { return }
     change = history.changes.first_where(each => each.entry == id) else continue
     if wish.source is :itself {
       // No log could tell this from an answer, or from a change that came after the orders since.
@@ -276,8 +277,8 @@ test "a slow lamp's timely answer is put down to whoever gave the order" (events
       expect change.orders.any(id => {
         (history.orders[id].sender is :wall_switch) == (wish.source is :rocker)
       })
-    } else if not change.orders.is_empty() {
-      return  // A late answer has passed for a later order's, so the lamp seems to be past both.
+    } else if not change.orders.is_empty() or was_named(history, wish, report) {
+      return  // The lamp seems to be past a later order, or this one had been taken as lost.
     }
   }
 }

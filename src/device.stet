@@ -32,7 +32,7 @@ pub fn Device.heading_for(self, now: Moment) -> Value? {
 }
 
 // An order isn't opened if the device is already in that state and has no other order to carry
-// out. It changes nothing, so it mustn't be blamed for a later change.
+// out, not even an overdue one. It changes nothing, so it mustn't be blamed for a later change.
 pub fn Device.receive(edit self, take request: Request, now: Moment) {
   // The order is remembered, and no unanswered one is forgotten.
   claim @backlog.holds(old request)
@@ -49,7 +49,7 @@ pub fn Device.receive(edit self, take request: Request, now: Moment) {
   @backlog.drop_lost(now)
   @backlog.add(request, @state, now)
   @requests.retain(earlier => now <= earlier.deadline)
-  if @requests.is_empty() and @state == request.value { return }
+  if @requests.is_empty() and @backlog.waiting.is_empty() { return }
   @requests.push(request)
 }
 

@@ -55,8 +55,8 @@ fn PlainHome.tell(edit self, take told: Told) {
   is_news = @state(told.device, told.line) != told.value
   told.from = @target(told.device, told.line)
   told.deadline = @entry(told.line).stamp.at + within
-  told.is_open = is_news or not @open_orders(told.device, told.line).is_empty()
   told.is_unanswered = is_news or not @unanswered(told.device, told.line).is_empty()
+  told.is_open = told.is_unanswered or not @open_orders(told.device, told.line).is_empty()
   told.seems_needless = not told.is_unanswered
   @told.push(told)
 }
