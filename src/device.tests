@@ -84,6 +84,17 @@ test "a first report, a repeat and a spell off the network aren't changes" {
     == ["off: nothing"]
 }
 
+test "a command to a device that's off the network may change it, whatever it last reported" {
+  expect causes("""
+    07:00:00 state lamp on
+    07:01:00 state lamp unavailable
+    08:00:00 command lamp on by Anna
+    08:00:01 state lamp off
+    08:00:02 state lamp on
+    """)
+    == ["off: nothing", "on: Anna"]
+}
+
 test "a slow device can be given longer" {
   log = "07:01:00 command shutter closed by Anna\n07:01:00 state shutter open\n"
   rules = "device shutter\n  reports within 2m"

@@ -54,6 +54,11 @@ test "a toggle explains nothing if the device's state is unknown" {
   expect causes(log, wiring) == ["off: nothing"]
 }
 
+test "nor is a toggle guessed while the device is off the network" {
+  log = "07:00:00 state lamp on\n07:01:00 state lamp unavailable\n08:00:00 switch button pressed\n"
+  expect causes(log + "08:00:02 state lamp off", wiring) == ["off: nothing"]
+}
+
 test "a press works every device that it's wired to, even if a toggle among them is unknown" {
   rules = "switch master\ndown toggles heater\ndown sets lamp to off\ndown sets shutter to closed"
   log = "07:01:00 switch master down\n07:01:01 state lamp off\n" + shutter_closes
