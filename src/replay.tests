@@ -1,4 +1,4 @@
-import ./helpers { causes }
+import ./helpers { causes, history_of }
 
 const wiring = """
   switch rocker
@@ -63,4 +63,36 @@ test "a press works every device that it's wired to, even if a toggle among them
   rules = "switch master\ndown toggles heater\ndown sets lamp to off\ndown sets shutter to closed"
   log = "07:01:00 switch master down\n07:01:01 state lamp off\n" + shutter_closes
   expect causes(log, rules) == ["off: a resident at master", "closed: a resident at master"]
+}
+
+table Ask | line: Str {
+  toggle  | "switch button pressed"
+  on      | "command lamp on by Anna"
+  off     | "command lamp off by Ben"
+}
+
+type Pause = Int where 0 <= it <= 40
+data Asked { pause: Pause, ask: Ask }
+
+// Returns the orders to a lamp that's off the network, and those behind its change once it's back.
+fn orders_in_outage(before: Str, asks: [Asked], is_back_on: Bool) -> (List<Value>, List<Int>) {
+  var now = Moment.from_seconds(1_800_000_000)
+  var log = "{now} state lamp {before}\n{now} state lamp unavailable\n"
+  for each in asks {
+    now += 1s * each.pause
+    log += "{now} {each.ask.line}\n"
+  }
+
+  (back, then) = if is_back_on { ("on", "off") } else { ("off", "on") }
+  history = history_of(log + "{now} state lamp {back}\n{now} state lamp {then}", wiring)
+  last = history.changes.last() else panic("the lamp changed")
+  (history.orders.map(order => order.value), last.orders.map(id => Int(id)))
+}
+
+test "what a device read before it dropped off the network has no bearing on its orders" (
+  asks: List<Asked>,
+  is_back_on: Bool,
+) {
+  expect orders_in_outage(each("on", "off"), asks, is_back_on)
+    == orders_in_outage("unknown", asks, is_back_on)
 }
