@@ -45,7 +45,8 @@
 - A command that no change follows has no story.
 - An order explains nothing if the device was already in that state with no order unanswered, or
   once the device has answered a later order.
-- A toggle explains nothing unless the device is known to be on or off.
+- A toggle explains nothing unless the device is known to be on or off. One that's unavailable isn't
+  known to be in any state.
 - If several senders asked for a change in time, all are named. Its chain follows the oldest order.
 - An order that seemed to change nothing counts as unanswered after all, if the device's next change
   is one that nobody asked for, and comes within that order's deadline.

@@ -9,7 +9,8 @@ pub data Request { order: OrderId, value: Value, deadline: Moment }
 
 pub type Device {
   pub readonly travel: Travel,
-  pub readonly state: Value? = none,
+  pub readonly state: Value? = none,          // The latest that it has reported.
+  is_unavailable: Bool = false,               // If so, it may have left that state.
   pub readonly requests: List<Request> = [],  // The open orders, oldest first.
   pub readonly backlog: Backlog = Backlog.new(),
 }
@@ -23,13 +24,26 @@ pub data Answer {
 pub fn Device.new(travel: Travel) -> Device { Device { travel } }
 
 // Returns the state that the device will be in once it has carried out its orders.
-pub fn Device.heading_for(self, now: Moment) -> Value? {
-  if @requests.last_where(request => now <= request.deadline) is some(latest) {
-    return latest.value
-  }
+pub fn Device.heading_for(self, now: Moment) -> Value? { @latest_target(now) else @state }
 
-  @state
+// Returns none unless the device is known to be on or off, or heading there.
+pub fn Device.toggled(self, now: Moment) -> Value? {
+  match try (@latest_target(now) else @known_state()) {
+    :word("on") => Value.word("off")
+    :word("off") => Value.word("on")
+    else => none
+  }
 }
+
+fn Device.latest_target(self, now: Moment) -> Value? {
+  @requests.last_where(request => now <= request.deadline)?.value
+}
+
+fn Device.known_state(self) -> Value? {
+  if @is_unavailable { none } else { @state }
+}
+
+pub fn Device.drop_off(edit self) { @is_unavailable = true }
 
 // An order isn't opened if the device is already in that state and has no other order to carry
 // out, not even an overdue one. It changes nothing, so it mustn't be blamed for a later change.
@@ -47,7 +61,7 @@ pub fn Device.receive(edit self, take request: Request, now: Moment) {
   claim every each in @backlog.needless { identical(each, request) or (old self).remembers(each) }
 
   @backlog.drop_lost(now)
-  @backlog.add(request, @state, now)
+  @backlog.add(request, @known_state(), now)
   @requests.retain(earlier => now <= earlier.deadline)
   if @requests.is_empty() and @backlog.waiting.is_empty() { return }
   @requests.push(request)
@@ -95,6 +109,7 @@ pub fn Device.report(edit self, value: Value, now: Moment) -> Answer {
   @settle(value)
   unanswered = @search_backlog(answered, value, now)
   @state = value
+  @is_unavailable = false
   Answer {
     orders: answered.map(each => each.order),
     unanswered: unanswered.map(each => each.order),

@@ -31,6 +31,12 @@ fn PlainHome.state(self, device: Str, line: Int) -> Value? {
   })?.value
 }
 
+fn PlainHome.is_away(self, device: Str, line: Int) -> Bool {
+  @history.log.entries[..line].last_where(
+    entry => entry.kind is :state and entry.name == device
+  )?.value == :unavailable
+}
+
 fn PlainHome.orders_where(self, device: Str, test: fn(Told) -> Bool) -> List<Int> {
   List.filled_by(@told.size, id => id).filter(id => @told[id].device == device and test(@told[id]))
 }
@@ -52,7 +58,7 @@ fn PlainHome.target(self, device: Str, line: Int) -> Value? {
 
 fn PlainHome.tell(edit self, take told: Told) {
   within = @history.home.profiles.get(told.device)?.reports_within else @limits.reports_within
-  is_news = @state(told.device, told.line) != told.value
+  is_news = @state(told.device, told.line) != told.value or @is_away(told.device, told.line)
   told.from = @target(told.device, told.line)
   told.deadline = @entry(told.line).stamp.at + within
   told.is_unanswered = is_news or not @unanswered(told.device, told.line).is_empty()
@@ -82,8 +88,10 @@ fn PlainHome.read_press(edit self, line: Int) {
   press = @entry(line)
   for wire in copy (@history.home.wires.get(press.name) else return) {
     if wire.press != press.value { continue }
+    is_unknown = @is_away(wire.device, line) and @open_orders(wire.device, line).is_empty()
     value = match (wire.effect, @target(wire.device, line)) {
       (:sets(value), _) => value
+      (:toggles, _) if is_unknown => continue
       (:toggles, some(:word("on"))) => Value.word("off")
       (:toggles, some(:word("off"))) => Value.word("on")
       else => continue

@@ -97,19 +97,10 @@ fn Replay.read_press(edit self, id: EntryId, entry: Entry) {
 
     value = match wire.effect {
       :sets(value) => value
-      :toggles => @toggled(wire.device, entry.stamp.at) else continue
+      :toggles => @devices.get(wire.device)?.toggled(entry.stamp.at) else continue
     }
 
     @give(Order { entry: id, device: wire.device, value, sender: :wall_switch })
-  }
-}
-
-// Returns none unless the device is known to be on or off.
-fn Replay.toggled(self, device: Str, now: Moment) -> Value? {
-  match try (try @devices.get(device)).heading_for(now) {
-    :word("on") => Value.word("off")
-    :word("off") => Value.word("on")
-    else => none
   }
 }
 
@@ -138,9 +129,12 @@ fn Replay.read_report(edit self, id: EntryId, entry: Entry) {
   proved require identical(@history.log.entries.get(Int(id)), some(entry)) and entry.kind is :state
   claim @is_sound(Int(id) + 1)
 
-  // A device that drops off the network hasn't moved.
-  if entry.value is :unavailable { return }
   edit device = @device(entry.name)
+  if entry.value is :unavailable {
+    device.drop_off()  // That isn't a change.
+    return
+  }
+
   before = copy device.state
   answer = device.report(entry.value, entry.stamp.at)
 
