@@ -36,6 +36,20 @@ test "a resident is never named alone for a report that could confirm a command"
   ) == ["closed: a resident at rocker or rule \"Shade\""]
 }
 
+test "nor for a command that either their press or an automatic rule called for" {
+  rules = "{wiring}\nrule Echo\nwhen rocker is down\nset shutter to closed"
+  log = shutter_is_open + "07:00:59 switch rocker down\n" + shade_fires
+  expect causes(log + shutter_closes, rules)[0].ends_with("or rule \"Shade\"")
+  expect causes(log + "07:02:00 switch rocker down\n07:02:01 state shutter closed", rules)[0]
+    .ends_with("or a late answer to rule \"Shade\"")
+}
+
+test "nor if one rule was set off both by their press and by a sensor" {
+  log = shutter_is_open + "07:00:59 switch remote down\n" + shade_fires + shutter_closes
+  expect causes(log, wiring + "\nwhen remote is down")
+    == ["closed: a resident at remote (through rule \"Shade\") or rule \"Shade\""]
+}
+
 test "a toggle works from the state that the device is heading for" {
   expect causes(
     """
