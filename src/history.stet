@@ -66,12 +66,23 @@ pub type Author = rule(RuleId) | resident(Text) | unknown
 
 pub fn History.author(self, order: OrderId) -> Author {
   match @orders[order].sender {
-    :rule(firing) if @press_behind(firing) is some(press) => :resident(@entry(press).name)
-    :rule(firing) => :rule(@firings[firing].run.rule)
+    :rule(firing) => @firing_author(firing)
     :wall_switch => :resident(@entry(@orders[order].entry).name)
     :person(name) => :resident(name)
     :unknown => :unknown
   }
+}
+
+pub fn History.firing_author(self, firing: FiringId) -> Author {
+  press = @press_behind(firing) else return :rule(@firings[firing].run.rule)
+  :resident(@entry(press).name)
+}
+
+// Returns the order's author, and those of the later firings that called for the same command.
+pub fn History.authors(self, order: OrderId) -> List<Author> {
+  var authors: List<Author> = [@author(order)]
+  for firing in @orders[order].also_fired { authors.push_unique(@firing_author(firing)) }
+  authors
 }
 
 // A rule that answers a wall switch at once is only doing what the resident asked for.

@@ -151,6 +151,12 @@ fn change_of(history: History, entry: EntryId, before: Value?, answer: Answer) -
     has_author(history, result.orders, order) or has_author(history, result.lapsed, order)
   }
 
+  // Nor is a rule left out that also called for one of those commands.
+  claim every order in answer.orders { has_callers(history, result.orders, order) }
+  claim every order in answer.unanswered {
+    has_callers(history, result.orders, order) or has_callers(history, result.lapsed, order)
+  }
+
   claim result.entry == entry and identical(result.before, before)
   claim every kept in result.orders { answer.orders.has(kept) }
   claim every kept in result.lapsed { answer.unanswered.has(kept) }

@@ -141,3 +141,23 @@ test "a story says which day it was" {
   expect printed(seesaw(), Limits {})
     .has("  07:00:00    if day is thursday or friday: it was friday")
 }
+
+test "a headline names each rule that called for its command, by a press or by itself" {
+  for seed in 0..300 {
+    history = homes.trial(seed).history
+    for change in history.changes.filter(each => history.is_explained(each)) {
+      suspects = stories.headline(history, change).cut_text(": ").1?.split_text(", or ").list()
+      for firing in change.orders.flat_map(id => history.orders[id].also_fired) {
+        name = rule_name(history, firing)
+        press = history.press_behind(firing).map(id => copy history.entry(id).name)
+        expected = if press is some(switch) {
+          "a resident at {switch} (through {name})"
+        } else {
+          name
+        }
+
+        expect suspects?.has(expected) == true
+      }
+    }
+  }
+}
