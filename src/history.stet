@@ -30,7 +30,7 @@ pub data Order {
 pub data Change {
   entry: EntryId,
   before: Value?,
-  // The orders that it could be confirming, oldest first, with one for each different sender.
+  // The orders that it could be confirming, oldest first, with one for each list of authors.
   orders: List<OrderId>,
   // The latest order of each other sender that it could be answering late. These explain nothing.
   lapsed: List<OrderId>,
@@ -73,7 +73,7 @@ pub fn History.author(self, order: OrderId) -> Author {
   }
 }
 
-pub fn History.firing_author(self, firing: FiringId) -> Author {
+fn History.firing_author(self, firing: FiringId) -> Author {
   press = @press_behind(firing) else return :rule(@firings[firing].run.rule)
   :resident(@entry(press).name)
 }
@@ -110,18 +110,23 @@ pub fn History.firing_behind(self, change: Change) -> FiringId? {
   firing
 }
 
-// Returns a firing of each other rule that called for the change, and has no command of its own.
+// Returns a firing of each other rule that called for the change, and has no command of its own. A
+// rule that answers a resident isn't the same suspect as that rule acting by itself.
 pub fn History.also_fired(self, change: Change) -> List<FiringId> {
-  var named = Set<RuleId>(), others = List<FiringId>()
+  var named = Set<(RuleId, Author)>(), others = List<FiringId>()
   for order in change.orders {
-    if @orders[order].sender is :rule(firing) { named.add(@firings[firing].run.rule) }
+    if @orders[order].sender is :rule(firing) { named.add(@suspect(firing)) }
   }
 
   for order in change.orders {
     for firing in @orders[order].also_fired {
-      if named.add(@firings[firing].run.rule) { others.push(firing) }
+      if named.add(@suspect(firing)) { others.push(firing) }
     }
   }
 
   others
+}
+
+fn History.suspect(self, firing: FiringId) -> (RuleId, Author) {
+  (@firings[firing].run.rule, @firing_author(firing))
 }

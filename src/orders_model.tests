@@ -186,12 +186,19 @@ fn PlainHome.answer_late(edit self, line: Int) -> List<Int> {
   })
 }
 
-fn PlainHome.is_same_author(self, a: Int, b: Int) -> Bool { @author(@told[a]) == @author(@told[b]) }
+fn PlainHome.is_same_author(self, a: Int, b: Int) -> Bool {
+  @authors(@told[a]) == @authors(@told[b])
+}
 
-fn PlainHome.author(self, told: Told) -> Text {
+fn PlainHome.authors(self, told: Told) -> List<Text> {
   entry = @entry(told.line)
-  if entry.kind is :switch { return entry.name }
-  run = @history.firings[told.firings.first() else return entry.person else "nobody"].run
+  if entry.kind is :switch { return [entry.name] }
+  if told.firings.is_empty() { return [entry.person else "nobody"] }
+  Set.of(told.firings.map(firing => @author(firing))).keys()
+}
+
+fn PlainHome.author(self, firing: Int) -> Text {
+  run = @history.firings[firing].run
   rule = @history.home.rules[run.rule]
   if rule.wait is none
       and rule.triggers[run.trigger] is :event(event)

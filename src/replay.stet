@@ -146,39 +146,33 @@ fn Replay.read_report(edit self, id: EntryId, entry: Entry) {
 
 fn change_of(history: History, entry: EntryId, before: Value?, answer: Answer) -> Change {
   // A resident isn't named alone for a report that could confirm somebody else's command.
-  claim every order in answer.orders { has_author(history, result.orders, order) }
+  claim every order in answer.orders { has_authors(history, result.orders, order) }
   claim every order in answer.unanswered {
-    has_author(history, result.orders, order) or has_author(history, result.lapsed, order)
-  }
-
-  // Nor is a rule left out that also called for one of those commands.
-  claim every order in answer.orders { has_callers(history, result.orders, order) }
-  claim every order in answer.unanswered {
-    has_callers(history, result.orders, order) or has_callers(history, result.lapsed, order)
+    has_authors(history, result.orders, order) or has_authors(history, result.lapsed, order)
   }
 
   claim result.entry == entry and identical(result.before, before)
   claim every kept in result.orders { answer.orders.has(kept) }
   claim every kept in result.lapsed { answer.unanswered.has(kept) }
 
-  orders = first_of_each_author(history, answer.orders)
-  authors = orders.map(order => history.author(order))
-  others = answer.unanswered.filter(order => not authors.has(history.author(order)))
-  lapsed = first_of_each_author(history, others.reversed()).reversed()
+  orders = first_by_same_authors(history, answer.orders)
+  named = orders.map(order => history.authors(order))
+  others = answer.unanswered.filter(order => not named.has(history.authors(order)))
+  lapsed = first_by_same_authors(history, others.reversed()).reversed()
   Change { entry, before, orders, lapsed }
 }
 
-fn first_of_each_author(history: History, orders: [OrderId]) -> List<OrderId> {
-  claim every order in orders { has_author(history, result, order) }
+fn first_by_same_authors(history: History, orders: [OrderId]) -> List<OrderId> {
+  claim every order in orders { has_authors(history, result, order) }
   claim every kept in result { orders.has(kept) }
 
-  var authors = Set<Author>(), firsts = List<OrderId>()
+  var seen = Set<List<Author>>(), firsts = List<OrderId>()
   for order in orders {
-    invariant every author in authors {
-      any kept in firsts { history.author(kept) == author }
+    invariant every authors in seen {
+      any kept in firsts { history.authors(kept) == authors }
     }
 
-    if authors.add(history.author(order)) { firsts.push(order) }
+    if seen.add(history.authors(order)) { firsts.push(order) }
   }
 
   firsts

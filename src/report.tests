@@ -29,6 +29,10 @@ fn sender_name(history: History, id: OrderId) -> Text {
   }
 }
 
+fn sender_names(history: History, id: OrderId) -> List<Text> {
+  [sender_name(history, id)] + history.orders[id].also_fired.map(each => rule_name(history, each))
+}
+
 fn is_resident_named(blame: Str) -> Bool {
   ["a resident", "Anna", "Ben"].any(who => blame.contains(who))
 }
@@ -39,18 +43,16 @@ fn check_blame(history: History, change: Change, blame: Str) {
     return
   }
 
-  var names = change.orders.map(id => sender_name(history, id))
+  var names = change.orders.flat_map(id => sender_names(history, id))
   expect names.all(name => blame.contains(name))
   suspects = blame.split_text(", or ").list()
-  if suspects[..change.orders.size].any(suspect => is_resident_named(suspect)) {
-    expect change.lapsed.all(id => blame.contains(sender_name(history, id)))
-    names += change.lapsed.map(id => sender_name(history, id))
+  if suspects.any(suspect => is_resident_named(suspect) and not suspect.starts_with("a late")) {
+    names += change.lapsed.flat_map(id => sender_names(history, id))
+    expect names.all(name => blame.contains(name))
   }
 
-  others =
-    change.orders.flat_map(id => history.orders[id].also_fired).map(id => rule_name(history, id))
-  expect others.all(name => blame.contains(name))
-  expect suspects.all(suspect => (names + others).any(name => suspect.contains(name)))
+  expect suspects.all(suspect => names.any(name => suspect.contains(name)))
+  expect Set.of(suspects).size == suspects.size
 }
 
 test "each change has one story, which names all its senders and nobody else" (seed: Int) {

@@ -145,7 +145,7 @@ fn report_step(history: History, change: Change) -> Step {
 fn lapsed_step(history: History, change: Change, order: Order) -> Step {
   (report, given) = (history.entry(change.entry), history.entry(order.entry))
   wish = if order.value == report.value { "it" } else { "{order.value}" }
-  asked = "{wording.sender(history, order)} had asked for {wish}"
+  asked = "{wording.senders(history, order).join(" or ")} had asked for {wish}"
   gap = wording.duration(report.stamp.at - given.stamp.at)
   verdict = if change.orders.is_empty() {
     "too long ago to count"

@@ -1,7 +1,7 @@
 // Phrases that several parts of the report use.
 import time
 import ./firing { Check, Run }
-import ./history { Change, FiringId, History, Order }
+import ./history { Change, FiringId, History, Order, OrderId }
 import ./log { Entry }
 import ./rules { RuleId }
 import ./stamp { Stamp }
@@ -37,13 +37,25 @@ fn fired_rule(history: History, firing: FiringId) -> Text {
   "a resident at {history.entry(press).name} (through {name})"
 }
 
+// Names everything that may have given the order.
+pub fn senders(history: History, order: Order) -> List<Text> {
+  var names: List<Text> = [sender(history, order)]
+  for firing in order.also_fired { names.push_unique(fired_rule(history, firing)) }
+  names
+}
+
 // Names everything that asked for the change in time. If that includes a resident, it also names
-// whatever the device could be answering late.
+// whatever else the device could be answering late.
 pub fn suspects(history: History, change: Change) -> List<Text> {
-  in_time = change.orders.map(order => sender(history, history.orders[order]))
-    + history.also_fired(change).map(firing => fired_rule(history, firing))
-  if not change.orders.any(order => history.author(order) is :resident(_)) { return in_time }
-  in_time + change.lapsed.map(order => "a late answer to {sender(history, history.orders[order])}")
+  in_time = names_behind(history, change.orders)
+  authors = change.orders.flat_map(order => history.authors(order))
+  if not authors.any(author => author is :resident(_)) { return in_time }
+  late = names_behind(history, change.lapsed).filter(name => not in_time.has(name))
+  in_time + late.map(name => "a late answer to {name}")
+}
+
+fn names_behind(history: History, orders: [OrderId]) -> List<Text> {
+  Set.of(orders.flat_map(order => senders(history, history.orders[order]))).keys()
 }
 
 // Says when a rule fires, as in "2m after motion is clear".

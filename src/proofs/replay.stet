@@ -66,14 +66,7 @@ spec fn is_for(log: Log, orders: [Order], device: Str, within: Duration, request
     and request.deadline == given.stamp.at + within
 }
 
-// Whether one of the orders that were kept is by the same author as this one.
-spec fn has_author(history: History, kept: [OrderId], order: OrderId) -> Bool {
-  any each in kept { history.author(each) == history.author(order) }
-}
-
-// Whether each later firing that called for the order has its author behind one that was kept.
-spec fn has_callers(history: History, kept: [OrderId], order: OrderId) -> Bool {
-  every firing in history.orders[order].also_fired {
-    any each in kept { history.authors(each).has(history.firing_author(firing)) }
-  }
+// Whether one of the orders that were kept is by all the same authors as this one.
+spec fn has_authors(history: History, kept: [OrderId], order: OrderId) -> Bool {
+  any each in kept { history.authors(each) == history.authors(order) }
 }
