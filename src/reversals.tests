@@ -63,6 +63,13 @@ test "a resident who reverses an unexplained change isn't undoing the rule befor
   expect reversals_in(log).is_empty()
 }
 
+test "what's undone is the order that the change is put down to, and not a lost one before it" {
+  ending = "07:00:50 command lamp on\n07:01:05 state lamp on\n07:01:10 switch rocker down"
+  porch = "rule Porch\nwhen gate is open\nset lamp to on"
+  expect reversals_in("{ordered}07:00:50 sensor gate open\n{ending}", porch) == ["undo 5 7"]
+  expect reversals_in(ordered + ending).is_empty()
+}
+
 test "rules fight if one promptly reverses the other" {
   thrift = "sensor meter high\n07:01:40 command lamp off"
   expect reversals_in("{confirmed}07:01:40 {thrift}") == ["fight 3 6"]
