@@ -1,5 +1,5 @@
 // Finds a made-up home's undos, overrides and fights by trying every pair of its orders.
-import ./history { History, Order }
+import ./history { Change, History, Order }
 import ./homes
 import ./limits { Limits }
 import ./log { Entry }
@@ -94,4 +94,48 @@ test "the made-up homes have plenty of each" {
   })
 
   for kind in Kind.all { expect kinds.count(each => each == kind) >= 10 }
+}
+
+// The device's changes between two of its orders.
+fn changes_between(history: History, first: Order, second: Order) -> List<Change> {
+  history.changes.filter(change => {
+    first.entry < change.entry < second.entry and history.entry(change.entry).name == first.device
+  })
+}
+
+test "an order that was reversed is one that its device's story names" {
+  for seed in 0..500 {
+    tried = homes.trial(seed)
+    history = tried.history
+    for found in reversals.find(history, tried.limits) {
+      (first, second) = (history.orders[found.earlier], history.orders[found.later])
+      arrival = changes_between(history, first, second)
+          .last_where(change => history.entry(change.entry).value == first.value)
+        else continue
+      expect arrival.orders.any(id => history.author(id) == history.author(found.earlier))
+    }
+  }
+}
+
+test "a resident who promptly reverses what a story puts down to a rule has undone it" {
+  for seed in 0..500 {
+    tried = homes.trial(seed)
+    history = tried.history
+    undos = reversals.find(history, tried.limits).filter(each => each.kind is :undo)
+    for later, second in history.orders {
+      first = history.orders[..later].last_where(each => each.device == second.device) else continue
+      change = changes_between(history, first, second).last() else continue
+      state = history.entry(change.entry).value
+      gap = history.entry(second.entry).stamp.at - history.entry(first.entry).stamp.at
+      if change.orders.map(id => history.orders[id].entry) == [first.entry]
+          and party(history, first) is :automatic_rule
+          and party(history, second) is :resident
+          and state == first.value
+          and second.value == change.before
+          and second.value != first.value
+          and gap <= tried.limits.undo_within {
+        expect undos.any(each => Int(each.later) == later)
+      }
+    }
+  }
 }
