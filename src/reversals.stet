@@ -3,6 +3,7 @@
 import ./history { Author, Change, History, Order, OrderId }
 import ./limits { Limits }
 import ./log { EntryId }
+import ./value { Value }
 
 pub table Kind | title: Str {
   undo         | "Residents undoing rules"
@@ -12,9 +13,9 @@ pub table Kind | title: Str {
 
 pub data Reversal { kind: Kind, earlier: OrderId, later: OrderId }
 
-// The latest order that gave a device a new target. Time runs from its confirmation once there is
-// one, since nobody can object to a shutter that hasn't moved yet.
-data Standing { order: OrderId, since: Moment }
+// The latest order that gave a device a new target, or that a change was put down to. Time runs
+// from its confirmation once there is one, since nobody can object to a shutter that hasn't moved.
+data Standing { order: OrderId, start: Value?, since: Moment }
 
 pub fn find(history: History, limits: Limits) -> List<Reversal> {
   claim every each in result { is_reversal(history, limits, each) }
@@ -26,6 +27,7 @@ pub fn find(history: History, limits: Limits) -> List<Reversal> {
         Int(each.order) < Int(id) and is_standing(history, device, each)
       }
 
+      note_cause(edit standing, history, change, id)
       note_change(edit standing, history, change)
       next_change += 1
     }
@@ -33,14 +35,26 @@ pub fn find(history: History, limits: Limits) -> List<Reversal> {
     if order.from == order.value { continue }
     now = history.entry(order.entry).stamp.at
     if standing.get(order.device) is some(earlier)
+        and turns_back(history, earlier, order)
         and judge(history, earlier.order, id, now - earlier.since, limits) is some(kind) {
       found.push(Reversal { kind, earlier: earlier.order, later: id })
     }
 
-    standing[order.device] = Standing { order: id, since: now }
+    standing[order.device] = Standing { order: id, start: order.from, since: now }
   }
 
   found
+}
+
+// An order that seemed to be a mere repeat can turn out to be the one that moved the device.
+fn note_cause(edit standing: Map<Text, Standing>, history: History, change: Change, next: OrderId) {
+  require change.orders.all(order => order < next)
+
+  cause = change.orders.first() else return
+  order = history.orders[cause]
+  if standing.get(order.device) is some(latest) and cause <= latest.order { return }
+  since = history.entry(order.entry).stamp.at
+  standing[order.device] = Standing { order: cause, start: change.before, since }
 }
 
 fn note_change(edit standing: Map<Text, Standing>, history: History, change: Change) {
@@ -62,13 +76,11 @@ fn judge(
   limits: Limits,
 ) -> Kind? {
   claim if result is some(kind) { is_between(history, kind, earlier, later) }
-  claim if result is not none { history.orders[later].from == history.orders[earlier].value }
   claim if result is some(kind) {
     gap <= window_for(kind, limits)
       or (is_human(history, history.orders[earlier]) and is_human(history, history.orders[later]))
   }
 
-  if not turns_back(history.orders[earlier], history.orders[later]) { return none }
   if press_of(history, earlier) is some(press) and press_of(history, later) == press {
     // A press that also starts a timer, as on a staircase, was meant to wear off.
     is_fight = is_rule_by_hand(history, earlier) and is_rule_by_hand(history, later)
@@ -88,10 +100,11 @@ table kind_between(earlier: Author, later: Author) -> Kind? {
 }
 
 // Turning a dimmer further the same way doesn't undo anything.
-fn turns_back(earlier: Order, later: Order) -> Bool {
-  if later.from != earlier.value { return false }
+fn turns_back(history: History, earlier: Standing, later: Order) -> Bool {
+  target = history.orders[earlier.order].value
+  if later.from != target { return false }
   (some(:number(start)), :number(middle), :number(end)) =
-    (earlier.from, earlier.value, later.value) else return true
+    (earlier.start, target, later.value) else return true
   (start < middle) == (end < middle)
 }
 
@@ -117,12 +130,18 @@ spec fn is_reversal(history: History, limits: Limits, found: Reversal) -> Bool {
   second = history.orders.get(Int(found.later)) else return false
   found.earlier < found.later
     and first.device == second.device
-    and first.from != first.value
+    and has_effect(history, found.earlier)
     and second.from == first.value
     and second.value != first.value
     and is_between(history, found.kind, found.earlier, found.later)
     and (is_within(history, first, second, window_for(found.kind, limits))
       or (is_human(history, first) and is_human(history, second)))  // Two rules, over one press.
+}
+
+// Whether the order gave its device a new target, or a change was put down to it.
+spec fn has_effect(history: History, id: OrderId) -> Bool {
+  order = history.orders.get(Int(id)) else return false
+  order.from != order.value or any change in history.changes { change.orders.first() == id }
 }
 
 spec fn is_between(history: History, kind: Kind, earlier: OrderId, later: OrderId) -> Bool {
@@ -179,5 +198,7 @@ spec fn is_start(history: History, order: Order, at: Moment) -> Bool {
 
 spec fn is_standing(history: History, device: Str, standing: Standing) -> Bool {
   order = history.orders.get(Int(standing.order)) else return false
-  order.device == device and order.from != order.value and is_start(history, order, standing.since)
+  order.device == device
+    and has_effect(history, standing.order)
+    and is_start(history, order, standing.since)
 }

@@ -34,9 +34,17 @@ table kind_of(first: Party, second: Party) -> Kind? {
   _                          | _                          => none
 }
 
-fn is_opposite(first: Order, second: Order) -> Bool {
+// The first change that's put down to the order.
+fn effect_of(history: History, order: Order) -> Change? {
+  history.changes.first_where(
+    change => change.orders.first().map(id => copy history.orders[id]) == order
+  )
+}
+
+fn is_opposite(history: History, first: Order, second: Order) -> Bool {
   if second.from != first.value { return false }
-  match (first.from, first.value, second.value) {
+  start = if first.from == first.value { effect_of(history, first)?.before } else { first.from }
+  match (start, first.value, second.value) {
     (some(:number(a)), :number(b), :number(c)) => not (a < b < c or c < b < a)
     else => true
   }
@@ -44,7 +52,7 @@ fn is_opposite(first: Order, second: Order) -> Bool {
 
 // The second order is the next to give the device a new target.
 fn judged(history: History, limits: Limits, first: Order, second: Order) -> Kind? {
-  if not is_opposite(first, second) { return none }
+  if not is_opposite(history, first, second) { return none }
   arrivals = history.changes.filter(change => {
     report = history.entry(change.entry)
     first.entry < change.entry < second.entry
@@ -71,7 +79,9 @@ fn expected_reversals(history: History, limits: Limits) -> List<(Kind, Int, Int)
   for later, second in history.orders {
     if second.from == second.value { continue }
     earlier = history.orders[..later].find_last_where(order => {
-      order.device == second.device and order.from != order.value
+      order.device == second.device
+        and (order.from != order.value
+          or (effect_of(history, order) is some(change) and change.entry < second.entry))
     }) else continue
 
     kind = judged(history, limits, history.orders[earlier], second) else continue
