@@ -17,7 +17,11 @@ const rules = """
 
 // Sums up each reversal, as in "undo 3 5", with the lines of its two orders.
 fn reversals_in(log: Str, more_rules: Str = "") -> List<Text> {
-  history = history_of("06:00:00 state lamp off\n{log}", "{rules}\n{more_rules}")
+  reversals_under("{rules}\n{more_rules}", log)
+}
+
+fn reversals_under(home: Str, log: Str) -> List<Text> {
+  history = history_of("06:00:00 state lamp off\n{log}", home)
   find(history, Limits {}).map(found => {
     lines = [found.earlier, found.later].map(id => history.entry(history.orders[id].entry).line)
     "{found.kind} {lines[0]} {lines[1]}"
@@ -42,6 +46,21 @@ test "the time to undo runs from the device's confirmation" {
 test "a resident can undo a command that's still under way, but not one that was lost" {
   expect reversals_in(ordered + "07:00:30 switch rocker down") == ["undo 3 4"]
   expect reversals_in(ordered + "07:01:01 switch rocker down").is_empty()
+}
+
+test "an order that the device got partway through wasn't lost, and can still be undone" {
+  log = ordered + "07:00:05 state lamp warming\n07:01:10 switch rocker "
+  home = rules.replace("reports within 1m", "reports within 1m\npasses warming before on")
+  expect reversals_under(home, log + "down") == ["undo 3 5"]
+  expect reversals_under(home, log + "up").is_empty()
+}
+
+test "so can one that a dimmer stopped just short of" {
+  log = "06:00:00 state dimmer 0\n07:00:00 sensor door open\n07:00:00 command dimmer 100\n"
+    + "07:00:02 state dimmer 97\n07:00:40 command dimmer"
+  glow = "device dimmer\nmoves gradually\nrule Glow\nwhen door is open\nset dimmer to 100"
+  expect reversals_in("{log} {each(0, 96)} by Ben", glow) == ["undo 4 6"]
+  expect reversals_in("{log} {each(97, 98, 100)} by Ben", glow).is_empty()
 }
 
 test "a report, or a command from nobody, is never an undo" {
