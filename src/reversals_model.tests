@@ -128,19 +128,17 @@ test "an order that was reversed is one that its device's story names" {
 }
 
 test "a resident who promptly reverses what a story puts down to a rule has undone it" {
-  for seed in 0..500 {
+  for seed in 0..3000 {
     tried = homes.trial(seed)
     history = tried.history
     undos = reversals.find(history, tried.limits).filter(each => each.kind is :undo)
     for later, second in history.orders {
       first = history.orders[..later].last_where(each => each.device == second.device) else continue
       change = changes_between(history, first, second).last() else continue
-      state = history.entry(change.entry).value
       gap = history.entry(second.entry).stamp.at - history.entry(first.entry).stamp.at
       if change.orders.map(id => history.orders[id].entry) == [first.entry]
           and party(history, first) is :automatic_rule
           and party(history, second) is :resident
-          and state == first.value
           and second.value == change.before
           and second.value != first.value
           and gap <= tried.limits.undo_within {
