@@ -15,7 +15,12 @@ pub data Reversal { kind: Kind, earlier: OrderId, later: OrderId }
 
 // The latest order that gave a device a new target, or that a change was put down to. Time runs
 // from its confirmation once there is one, since nobody can object to a shutter that hasn't moved.
-data Standing { order: OrderId, start: Value?, since: Moment }
+data Standing {
+  order: OrderId,
+  start: Value?,
+  since: Moment,
+  reached: Value? = none,  // The device's state, if it got there on this order or one like it.
+}
 
 pub fn find(history: History, limits: Limits) -> List<Reversal> {
   claim every each in result { is_reversal(history, limits, each) }
@@ -60,7 +65,10 @@ fn note_cause(edit standing: Map<Text, Standing>, history: History, change: Chan
 fn note_change(edit standing: Map<Text, Standing>, history: History, change: Change) {
   report = history.entry(change.entry)
   edit latest = standing.get(report.name) else return
-  if history.orders[latest.order].value != report.value { return }
+  target = history.orders[latest.order].value
+  is_for_target = change.orders.any(order => history.orders[order].value == target)
+  latest.reached = if is_for_target { report.value } else { none }
+  if target != report.value { return }
   if change.orders.is_empty() {
     standing.swap_remove(report.name)  // Something else has put the device in this state.
   } else {
@@ -99,13 +107,20 @@ table kind_between(earlier: Author, later: Author) -> Kind? {
   _            | _            => none
 }
 
-// Turning a dimmer further the same way doesn't undo anything.
+// A device that's overdue may have got only partway, and can be turned back from there too.
 fn turns_back(history: History, earlier: Standing, later: Order) -> Bool {
   target = history.orders[earlier.order].value
-  if later.from != target { return false }
-  (some(:number(start)), :number(middle), :number(end)) =
-    (earlier.start, target, later.value) else return true
-  (start < middle) == (end < middle)
+  from = later.from else return false
+  (from == target or earlier.reached == from)
+    and later.value != target
+    and not goes_on(earlier.start, target, later.value)
+    and not goes_on(earlier.start, from, later.value)
+}
+
+// Turning a dimmer further the same way doesn't undo anything.
+fn goes_on(start: Value?, middle: Value, end: Value) -> Bool {
+  (some(:number(a)), :number(b), :number(c)) = (start, middle, end) else return false
+  (a < b) != (c < b)
 }
 
 // Returns the press that led straight to the order, or started its timer.
@@ -131,7 +146,8 @@ spec fn is_reversal(history: History, limits: Limits, found: Reversal) -> Bool {
   found.earlier < found.later
     and first.device == second.device
     and has_effect(history, found.earlier)
-    and second.from == first.value
+    and (second.from == first.value
+      or (second.from is some(state) and was_reached(history, first, state)))
     and second.value != first.value
     and is_between(history, found.kind, found.earlier, found.later)
     and (is_within(history, first, second, window_for(found.kind, limits))
@@ -142,6 +158,16 @@ spec fn is_reversal(history: History, limits: Limits, found: Reversal) -> Bool {
 spec fn has_effect(history: History, id: OrderId) -> Bool {
   order = history.orders.get(Int(id)) else return false
   order.from != order.value or any change in history.changes { change.orders.first() == id }
+}
+
+// Whether the order's device changed to that state on an order for the same target.
+spec fn was_reached(history: History, order: Order, state: Value) -> Bool {
+  any change in history.changes {
+    history.log.entries.get(Int(change.entry)) is some(report)
+      and report.name == order.device
+      and (report.value == state or identical(report.value, state))  // A Value could be NaN.
+      and any id in change.orders { history.orders.get(Int(id))?.value == order.value }
+  }
 }
 
 spec fn is_between(history: History, kind: Kind, earlier: OrderId, later: OrderId) -> Bool {
@@ -201,4 +227,5 @@ spec fn is_standing(history: History, device: Str, standing: Standing) -> Bool {
   order.device == device
     and has_effect(history, standing.order)
     and is_start(history, order, standing.since)
+    and if standing.reached is some(state) { was_reached(history, order, state) }
 }

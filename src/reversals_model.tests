@@ -42,12 +42,15 @@ fn effect_of(history: History, order: Order) -> Change? {
 }
 
 fn is_opposite(history: History, first: Order, second: Order) -> Bool {
-  if second.from != first.value { return false }
+  is_partway = changes_between(history, first, second).last() is some(change)
+    and second.from == history.entry(change.entry).value
+    and change.orders.any(id => history.orders[id].value == first.value)
+  if second.value == first.value or not (second.from == first.value or is_partway) { return false }
   start = if first.from == first.value { effect_of(history, first)?.before } else { first.from }
-  match (start, first.value, second.value) {
-    (some(:number(a)), :number(b), :number(c)) => not (a < b < c or c < b < a)
+  [some(first.value), second.from].all(middle => match (start, middle, second.value) {
+    (some(:number(a)), some(:number(b)), :number(c)) => not (a < b < c or c < b < a)
     else => true
-  }
+  })
 }
 
 // The second order is the next to give the device a new target.
