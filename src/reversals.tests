@@ -113,6 +113,12 @@ test "a dimmer is undone only by turning it back" {
   expect reversals_in(log + "07:00:10 command dimmer {each(50, 51)} by Ben", glow).is_empty()
 }
 
+test "a resident who brightens a dimmer that a rule turned on hasn't undone it" {
+  log = "06:00:00 state dimmer off\n07:00:00 sensor door open\n07:00:00 command dimmer 50\n"
+  glow = "rule Glow\nwhen door is open\nset dimmer to 50"
+  expect reversals_in(log + "07:00:10 command dimmer 80 by Ben", glow).is_empty()
+}
+
 test "a rule that a press started with a delay is automatic, so it undoes nothing" {
   log = confirmed + "07:00:50 switch knob off\n07:01:00 command lamp off"
   delay = each("when knob is off\nwait 10s", "when knob is off for 10s")
