@@ -119,6 +119,19 @@ test "a resident who brightens a dimmer that a rule turned on hasn't undone it" 
   expect reversals_in(log + "07:00:10 command dimmer 80 by Ben", glow).is_empty()
 }
 
+fn reversals_of_dimmer(levels: [Int], lowest: Str) -> List<Text> {
+  [start, ruled, chosen] = levels.map(level => if level == 0 { copy lowest } else { "{level}" })
+    else panic("it has three levels")
+  log = "06:00:00 state dimmer {start}\n07:00:00 sensor door open\n"
+    + "07:00:00 command dimmer {ruled}\n07:00:10 command dimmer {chosen} by Ben"
+  reversals_in(log, "rule Glow\nwhen door is open\nset dimmer to {ruled}")
+}
+
+test "it makes no difference whether a dimmer's lowest level is called off or 0" {
+  levels = [each(0..3), each(0..3), each(0..3)]
+  expect reversals_of_dimmer(levels, "off") == reversals_of_dimmer(levels, "0")
+}
+
 test "a rule that a press started with a delay is automatic, so it undoes nothing" {
   log = confirmed + "07:00:50 switch knob off\n07:01:00 command lamp off"
   delay = each("when knob is off\nwait 10s", "when knob is off for 10s")
