@@ -57,7 +57,7 @@
   automatic, but never overrides the press that started it.
 - Undos, overrides and fights compare orders, whether or not the device obeyed the second. Time
   runs from the first order's confirmation, or from the order if there's none yet. Moving a number
-  further the same way reverses nothing. An overdue order can still be reversed from the state that
+  further the same way reverses nothing, and `off` counts as 0. An overdue order can still be reversed from the state that
   it got the device to. An order can't be reversed once its state has been reached
   unexplained, even by a confirmation that came too late. If several asked for a state, the one
   that's reversed is the first that the change is put down to.

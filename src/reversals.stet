@@ -119,8 +119,15 @@ fn turns_back(history: History, earlier: Standing, later: Order) -> Bool {
 
 // Turning a dimmer further the same way doesn't undo anything.
 fn goes_on(start: Value?, middle: Value, end: Value) -> Bool {
-  (some(:number(a)), :number(b), :number(c)) = (start, middle, end) else return false
+  first = start else return false
+  (some(a), some(b), some(c)) = (level_of(first), level_of(middle), level_of(end)) else return false
   (a < b) != (c < b)
+}
+
+table level_of(value: Value) -> F64? {
+  :number(amount) => amount
+  :word("off")    => 0.0
+  else            => none
 }
 
 // Returns the press that led straight to the order, or started its timer.
