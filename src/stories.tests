@@ -96,6 +96,19 @@ test "an unexplained command says why each rule that could have sent it isn't bl
     """
 }
 
+test "a rule's timer isn't called canceled while it still has one running" {
+  log = """
+    07:00:00 sensor motion clear
+    07:02:00 sensor motion detected
+    07:02:10 sensor motion clear
+    07:02:20 sensor motion detected
+    07:03:00 command lamp off
+    07:03:01 state lamp off
+    """
+  expect last_story(log, "rule Slow\nwhen motion is clear for 1m\nwait 5m\nset lamp to off")
+    .contains("no link to rule \"Slow\": its timer had until 07:06:00 to run")
+}
+
 test "a report that comes too late mentions the order, without blaming it" {
   log = "07:00:00 state lamp off\n07:01:00 command lamp on by Anna\n07:02:00 state lamp on"
   expect last_story(log) == """
