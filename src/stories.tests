@@ -1,4 +1,5 @@
 import ./helpers { last_story }
+import ./homes
 
 test "a command that nothing accounts for leaves its change unexplained" {
   expect last_story("""
@@ -117,4 +118,19 @@ test "a report that comes too late mentions the order, without blaming it" {
       07:02:00    Anna had asked for it 1m earlier (line 2), too long ago to count
     """
   expect not last_story(log + "\n07:03:00 state lamp off\n07:04:00 state lamp on").contains("Anna")
+}
+
+test "a rule that's said to be canceled doesn't fire until it's set off again" {
+  for seed in 0..500 {
+    history = homes.trial(seed).history
+    for told, alibis in history.alibis {
+      for alibi in alibis.filter(each => each.activity is :canceled(_)) {
+        expect not history.firings.any(fired => {
+          fired.run.rule == alibi.rule
+            and fired.run.spark.entry() is some(spark)
+            and Int(spark) < Int(told) < fired.lines_read
+        })
+      }
+    }
+  }
 }
