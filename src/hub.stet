@@ -364,7 +364,17 @@ pub fn Hub.alibis(self, entry: Entry) -> List<Alibi> {
   setters = @setters.get(entry.name) else return []
   setters
     .filter(((_, value)) => value == entry.value)
-    .map(((rule, _)) => Alibi { rule, activity: @activities[rule] })
+    .map(((rule, _)) => Alibi { rule, activity: @activity(rule, entry.stamp) })
+}
+
+// A line that breaks one `for` leaves the rule's other timers running.
+fn Hub.activity(self, rule: RuleId, now: Stamp) -> Activity {
+  if @activities[rule] is :canceled(_)
+      and @timers.running.first_where(timer => timer.run.rule == rule) is some(timer) {
+    return :timing(Stamp { ..now, at: timer.due })
+  }
+
+  @activities[rule]
 }
 
 // What the hub keeps agrees with the lines that it has read, and every firing so far is justified.
