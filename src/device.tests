@@ -84,6 +84,10 @@ test "a first report, a repeat and a spell off the network aren't changes" {
     == ["off: nothing"]
 }
 
+test "a change between two colors isn't lost because they look like numbers" {
+  expect causes("07:00:00 state lamp 000000\n07:01:00 state lamp 00E100") == ["00e100: nothing"]
+}
+
 test "a command to a device that's off the network may change it, whatever it last reported" {
   expect causes("""
     07:00:00 state lamp on

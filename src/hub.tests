@@ -42,6 +42,11 @@ test "a limit sets a rule off when it's crossed, and `changes` at each new value
   expect causes(log, "rule Hall\nwhen lux changes\nset lamp to on") == [by_hall]
 }
 
+test "a rule that waits for one tag isn't blamed for another that's nearly the same" {
+  log = "07:01:00 sensor tag 36028797018963969{lamp_comes_on}"
+  expect causes(log, "rule Hall\nwhen tag is 36028797018963968\nset lamp to on") == [by_nobody]
+}
+
 test "a firing accounts for one prompt command, unless that names a person" {
   start = "07:00:00 state lamp off\n07:00:00 sensor lux 9\n07:01:00 sensor motion detected\n"
   expect causes(start + "07:01:05 command lamp on\n07:01:07 state lamp on", hall) == [by_hall]
