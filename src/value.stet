@@ -53,3 +53,13 @@ expect Value.parse("21.0") == Value.parse("21")
 expect Value.parse("ON") == :word("on")
 expect Value.parse("NaN") == :word("nan")
 expect Value.parse("Unknown") == :unavailable
+
+test "different ids are different values" (id: u64) {
+  expect Value.parse("{id}") != Value.parse("{id ^ 1}")
+  expect Value.parse("-{id / 2}") != Value.parse("-{(id / 2) ^ 1}")
+}
+
+test "so are different codes in hex" {
+  codes = List.filled_by(0x10000, code => Value.parse(code.hex(4)))
+  expect Set.of(codes.map(code => "{code}")).size == codes.size
+}
