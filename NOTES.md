@@ -38,6 +38,8 @@
 - A span of hours includes its start but not its end.
 - Values are compared without regard to ASCII case, and names exactly. In the rules, `time` and
   `day` can't name a sensor. In both files, a word that begins with `#` starts a comment.
+- A code that only looks like a number is a word. That's one with an `e` but no point or signed
+  exponent, such as `00e100`, or a whole number too long to hold exactly (2^53 or more).
 - A firing accounts for one command for each device that it sets. A command that names a person is
   never a rule's.
 - A repeated report isn't a change, and nor is a first report that nobody asked for in time, or

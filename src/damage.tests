@@ -37,9 +37,9 @@ test "a damaged file is reported on or refused" (position: u16, new_byte: u8?) {
 
 test "the ends of the calendar and the longest delays don't overflow" {
   rules = "device a\nreports within 290y\naffects b within 290y\n"
-    + "rule Slow\nwhen b changes for 290y\nwait 290y\nif day is monday\nset a to 1e308"
+    + "rule Slow\nwhen b changes for 290y\nwait 290y\nif day is monday\nset a to 1e+308"
   log_text = "0000-01-01T00:00:00-23:59 sensor b 1\n9999-12-31T23:59:59+23:59 sensor b 2\n"
-    + "9999-12-31T23:59:59+23:59 command a 1e308\n9999-12-31T23:59:59+23:59 state a 1e308"
+    + "9999-12-31T23:59:59+23:59 command a 1e+308\n9999-12-31T23:59:59+23:59 state a 1e+308"
   text = report_on(rules.replace("290y", each("290y", "30000y", "1us")), log_text)
   expect text is some(printed) and printed.starts_with("1 change, 1 unexplained.")
 }

@@ -4,9 +4,21 @@ pub type Value = number(F64) | word(Text) | unavailable
 
 // Numbers are compared by amount, so 21.0 is 21, and words whatever their case.
 pub fn Value.parse(text: Str) -> Value {
-  if text.to_float() is some(amount) and amount.is_finite() { return :number(amount) }
+  if text.to_float() is some(amount) and amount.is_finite() and not is_code(text, amount) {
+    return :number(amount)
+  }
+
   word = text.lower_ascii()
   if word == "unavailable" or word == "unknown" { :unavailable } else { :word(word) }
+}
+
+const first_inexact = 9_007_199_254_740_992.0  // From here on, an F64 skips whole numbers.
+
+// A color such as 00e100, or a long id, would be equal to others if it were taken as a number.
+fn is_code(text: Str, amount: F64) -> Bool {
+  bytes = text.trim_prefix("-").bytes
+  bytes.all(byte => byte.is_digit() or byte.is_letter())
+    and (bytes.any(byte => byte.is_letter()) or amount.abs() >= first_inexact)
 }
 
 pub Value is Shown {
@@ -50,6 +62,8 @@ test "a limit is neither above nor below itself, and a word is neither" {
 
 expect not Test.differs(:word("open")).passes(:unavailable)
 expect Value.parse("21.0") == Value.parse("21")
+expect Value.parse(each("1000", "1e+3", "1.0E3", "10000e-1")) == :number(1000.0)
+expect Value.parse("21.299999999999997") is :number(_)
 expect Value.parse("ON") == :word("on")
 expect Value.parse("NaN") == :word("nan")
 expect Value.parse("Unknown") == :unavailable
