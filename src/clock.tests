@@ -1,4 +1,4 @@
-import ./helpers { causes, last_story }
+import ./helpers { causes, history_of, last_story }
 
 const by_rule: List<Text> = ["closed: rule \"Night\""]
 const by_nobody: List<Text> = ["closed: an unexplained command"]
@@ -58,4 +58,11 @@ test "every rule that waits for the same time of day fires" {
   rules = night("when time is 22:00") + "\nrule Porch\nwhen time is 22:00\nset lamp to on"
   log = closes("22:00:00") + "\n22:00:01 command lamp on\n22:00:01 state lamp on"
   expect causes(log, rules) == by_rule + ["on: rule \"Porch\""]
+}
+
+test "a line from a device whose clock was never set doesn't replay two thousand years" {
+  log = "0001-01-01T00:00:00 sensor lux 5" + closes("22:00:00")
+  rules = night("when time is 22:00")
+  expect causes(log, rules) == by_rule
+  expect history_of(log, rules).firings.size < 10
 }
