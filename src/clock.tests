@@ -66,3 +66,24 @@ test "a line from a device whose clock was never set doesn't replay two thousand
   expect causes(log, rules) == by_rule
   expect history_of(log, rules).firings.size < 10
 }
+
+type Hours = Int where 1 <= it <= 60
+type Days = Int where 0 <= it <= 40
+
+data Silence { days: Days, hour: Hours, wait: Hours?, hold: Hours }
+
+test "a silence in the log changes no story, and costs the same however long it is" (
+  silence: Silence,
+) {
+  wait = if silence.wait is some(hours) { "\nwait {hours}h" } else { "" }
+  rules = night("when time is 22:00\nwhen lux changes for {silence.hold}h{wait}")
+  start = Moment.from_seconds(1_800_000_000)  // It's 08:00.
+  length = 24 * silence.days + silence.hour
+  filler = List.filled_by(length, hour => "\n{start + 1h * hour} sensor other 1").join("")
+  (first, last) = ("{start} sensor lux 5", closes("{start + 1h * length}"))
+
+  // Blank lines keep the line numbers the same.
+  silent = first + "\n".repeat(length) + last
+  expect last_story(silent, rules) == last_story(first + filler + last, rules)
+  expect history_of(silent, rules).firings.size <= 5
+}
