@@ -24,6 +24,7 @@ pub type Hub {
   setters: Map<Text, List<(RuleId, Value)>>,  // The rules that can set each device.
   activities: SideTable<RuleId, Activity>,
   alarms: List<Alarm>,         // Earliest first.
+  look_back: Duration,         // No alarm that's any older can bear on a line.
   clock_from: Moment? = none,  // The alarms before this instant have gone off.
   pub readonly lines_read: Size = 0,
   readings: Readings = Map(),
@@ -48,12 +49,14 @@ pub fn Hub.new(home: Home, sends_within: Duration) -> Hub {
     }
   }
 
+  longest_wait = home.rules.filter_map(rule => rule.wait).max() else 0s
   Hub {
     sends_within,
     listeners: listeners_in(home),
     setters,
     activities: SideTable<RuleId, Activity>.filled(home.rules, :idle),
     alarms: alarms.sorted_by(alarm => alarm.clock.ms_since_midnight()),
+    look_back: longest_wait + sends_within + 24h,
   }
 }
 
@@ -118,6 +121,9 @@ pub fn Hub.advance_to(edit self, edit history: History, next: Entry) {
 
   // The log may begin with a command for an alarm that has only just gone off.
   var from = Stamp { ..next.stamp, at: @clock_from else (next.stamp.at - @sends_within) }
+
+  // A wrong date can leave centuries between two lines, so only the end of a silence is replayed.
+  from.at = max(from.at, next.stamp.at - @look_back)
   while next_alarm(@alarms, from) is some(stamp) and stamp.at <= until {
     invariant @is_in_step(history.home, history.log, history.firings)
     invariant from.offset == next.stamp.offset
