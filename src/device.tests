@@ -41,6 +41,16 @@ test "a command that changed nothing isn't blamed for a later change" {
     == ["off: nothing", "on: nothing"]
 }
 
+test "nor is one that only repeats an unanswered order for the state that the device is in" {
+  start = each(
+    "07:01:00 state lamp unavailable\n07:02:00 command lamp on\n07:03:00 state lamp on",
+    "07:01:00 command lamp {each("off", "40")}\n07:02:00 command lamp on",
+  )
+
+  ending = "09:00:00 command lamp on by Anna\n09:00:05 state lamp off\n09:00:10 state lamp on"
+  expect causes("07:00:00 state lamp on\n{start}\n{ending}") == ["off: nothing", "on: nothing"]
+}
+
 test "a command that undoes an overdue one explains its own prompt report" {
   expect causes("""
     07:00:00 state lamp off
