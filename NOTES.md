@@ -45,8 +45,9 @@
 - A repeated report isn't a change, and nor is a first report that nobody asked for in time, or
   dropping off the network and coming back in the same state. A return can still set a rule off.
 - A command that no change follows has no story.
-- An order explains nothing if the device was already in that state with no order unanswered, or
-  once the device has answered a later order.
+- An order explains nothing if the device was already in that state, unless another order is in
+  time or the latest unanswered one asked for something else. Nor does it once the device has
+  answered a later order.
 - A toggle explains nothing unless the device is known to be on or off. One that's unavailable isn't
   known to be in any state.
 - If several senders asked for a change in time, all are named. Its chain follows the oldest order.

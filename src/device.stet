@@ -45,8 +45,8 @@ fn Device.known_state(self) -> Value? {
 
 pub fn Device.drop_off(edit self) { @is_unavailable = true }
 
-// An order isn't opened if the device is already in that state and has no other order to carry
-// out, not even an overdue one. It changes nothing, so it mustn't be blamed for a later change.
+// An order isn't opened if the device is already in that state, and its other orders are overdue
+// and would leave it there. It changes nothing, so it mustn't be blamed for a later change.
 pub fn Device.receive(edit self, take request: Request, now: Moment) {
   // The order is remembered, and no unanswered one is forgotten.
   claim @backlog.holds(old request)
@@ -61,10 +61,13 @@ pub fn Device.receive(edit self, take request: Request, now: Moment) {
   claim every each in @backlog.needless { identical(each, request) or (old self).remembers(each) }
 
   @backlog.drop_lost(now)
-  @backlog.add(request, @known_state(), now)
   @requests.retain(earlier => now <= earlier.deadline)
-  if @requests.is_empty() and @backlog.waiting.is_empty() { return }
-  @requests.push(request)
+  may_leave = @backlog.waiting.last() is some(latest) and latest.value != request.value
+  if @known_state() != request.value or may_leave or not @requests.is_empty() {
+    @requests.push(request)
+  }
+
+  @backlog.add(request, @known_state(), now)
 }
 
 pub fn Device.report(edit self, value: Value, now: Moment) -> Answer {

@@ -62,7 +62,9 @@ fn PlainHome.tell(edit self, take told: Told) {
   told.from = @target(told.device, told.line)
   told.deadline = @entry(told.line).stamp.at + within
   told.is_unanswered = is_news or not @unanswered(told.device, told.line).is_empty()
-  told.is_open = told.is_unanswered or not @open_orders(told.device, told.line).is_empty()
+  may_leave =
+    @unanswered(told.device, told.line).last() is some(id) and @told[id].value != told.value
+  told.is_open = is_news or may_leave or not @open_orders(told.device, told.line).is_empty()
   told.seems_needless = not told.is_unanswered
   @told.push(told)
 }
