@@ -16,7 +16,7 @@ pub fn Move.could_answer(self, request: Request) -> Bool {
 pub type Backlog {
   pub readonly waiting: Deque<Request> = Deque(),  // Oldest first.
 
-  // The orders that seemed to have nothing to change, oldest first. They came before all of those.
+  // The orders that seemed to have nothing to change, oldest first. All are older than those above.
   pub readonly needless: List<Request> = [],
 
   // The orders that were named beside a timely one, and when each will be taken as lost.

@@ -1,5 +1,6 @@
 // What the log has to show before anyone may be blamed. These definitions are only for the claims.
-// They read just the rules and the log, and share no code with the replay.
+// They read just the rules and the log. All that they share with the replay is how the local time
+// is worked out, and what counts as on the way to a state.
 import ./firing { Firing, Run, Spark }
 import ./history { Change, FiringId, Order, OrderId }
 import ./limits { Limits }

@@ -53,7 +53,7 @@ pub fn find(history: History, limits: Limits) -> List<Reversal> {
 
 // An order that seemed to be a mere repeat can turn out to be the one that moved the device.
 fn note_cause(edit standing: Map<Text, Standing>, history: History, change: Change, next: OrderId) {
-  require change.orders.all(order => order < next)
+  require change.orders.is_empty() or change.orders[0] < next
 
   cause = change.orders.first() else return
   order = history.orders[cause]
