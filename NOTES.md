@@ -14,7 +14,22 @@
   given up, one lost `on` and one lost `off` would cast doubt on every later press. So age alone
   never ends the doubt, but two things do. One is a change that only a later order accounts for.
   The other is that its sender has been mentioned beside a timely order, and it's past its deadline.
-  If the device still answers it after either, rule 3 can fail.
+  If the device still answers it after either, rule 3 can fail. It can also fail if the device
+  changes by itself, and either that passes for the answer to an order, or it's reported too late to
+  show that a command was needed. The alternative is to name a rule beside many true presses.
+- **Should a confirmation that's too late still count toward an undo?** Now it doesn't: the change
+  is unexplained, so a resident who reverses it isn't listed. Giving the device a longer
+  `reports within` mends both. Counting it would blame a rule that the story doesn't.
+- **Does a cancel in a timer's last instant always win?** Now it loses if any command is logged
+  before it in that instant, even another device's, and the rule is then blamed if its command
+  follows. A log with milliseconds makes such ties rare. If the cancel always won, a timer that did
+  end first would leave its change unexplained.
+- **Which way was a dimmer turned, if it started from a word or from no known state?** Only `off`
+  has a level. So after a rule takes a blind from `closed` to 50, a resident's 80 is listed as an
+  undo. The alternative is to list none of those, and miss the real ones.
+- **When did the clocks change?** The log shows only the lines on either side. If a rule's time of
+  day falls between those two, it's placed by the later offset, so a `wait` that it starts can end
+  an hour off. Mending that needs the home's time zone.
 
 ## Rules that must always hold
 1. A rule is blamed only if its conditions held at the moment when it would have fired.
@@ -55,15 +70,15 @@
   is one that nobody asked for, and comes within that order's deadline.
 - An order that's past its deadline explains nothing, but the story mentions the latest unanswered
   one of each other sender. If a resident is named, the headline adds "or a late answer to" each.
-  A repeated report answers no such order.
+  A repeated report answers no such order, and nor does an unexplained state on the way to it.
 - A rule that answers a wall switch with no delay counts as the resident. With a delay it's
   automatic, but never overrides the press that started it.
 - Undos, overrides and fights compare orders, whether or not the device obeyed the second. Time
   runs from the first order's confirmation, or from the order if there's none yet. Moving a number
-  further the same way reverses nothing, and `off` counts as 0. An overdue order can still be reversed from the state that
-  it got the device to. An order can't be reversed once its state has been reached
-  unexplained, even by a confirmation that came too late. If several asked for a state, the one
-  that's reversed is the first that the change is put down to.
+  further the same way reverses nothing, and `off` counts as 0.
+- If several asked for a state, the order that's reversed is the first that the change is put down
+  to. An overdue order can still be reversed from the state that it got the device to. None can be
+  once its state has been reached unexplained, even by a confirmation that came too late.
 - Only the first three fights of each pair of rules over a device are listed. All are counted.
 - A loop is reported only if it ran in the log and each of its rules changed something. A story
   goes around it once.

@@ -115,14 +115,17 @@ its parts, and how they fit together is tested.
   other debt that's in time still stands.
 - A report is matched with every open order for that state. If it's a change that has such an order,
   it's also matched with every unanswered one, however old, that hasn't been taken as lost. No
-  sender of any of them is dropped. Who counts as the same sender, and which orders are still open
-  or unanswered by then, are only tested. [NOTES.md](NOTES.md) says when an order is taken as lost.
-- An undo, an override or a fight is two orders for one device, and the later takes it away from
-  where the earlier was taking it. An undo is a resident's order after an automatic rule's, an
-  override is the reverse, and a fight is between two rules' commands. A rule counts as a resident
-  only if it fired in the instant of the press that set it off. The later order came within the
-  limit of the earlier one, or of a change to the state that it asked for, unless both are rules
-  that count as a resident. That none is missed, and which way a dimmer was turned, are only tested.
+  sender of any of them is dropped, nor any other rule that called for the same command. Who counts
+  as the same sender, and which orders are still open or unanswered by then, are only tested. So
+  it isn't proved that a confirmation is never put down to a resident, and [NOTES.md](NOTES.md) says
+  when one still can be.
+- An undo, an override or a fight is two orders that give one device different targets. An undo is
+  a resident's order after an automatic rule's, an override is the reverse, and a fight is between
+  two rules' commands. A rule counts as a resident only if it fired in the instant of the press that
+  set it off. The later order came within the limit of the earlier one, or of a change to the state
+  that it asked for, unless both are rules that count as a resident. Four things here are only
+  tested: that none is missed, that the earlier order is the one that the story names, that the
+  device was still where that order had got it, and which way a dimmer was turned.
 
 **Only tested:** everything else, including loops, the links through sensors, which way a toggle
 goes, why a rule isn't blamed, and `--device` and `--day`. The tests make up homes with rules of
