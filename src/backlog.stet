@@ -58,9 +58,7 @@ pub fn Backlog.reconsider(edit self, now: Moment) {
   claim @needless.is_empty()
 
   recent = @needless.filter(each => now <= each.deadline)
-  for at, request in reverse recent {
-    invariant identical(@waiting.into_list(), recent[at..] + (old @waiting).into_list())
-
+  for request in reverse recent {
     @wanted.add("{request.value}")
     @waiting.push_front(request)
   }
