@@ -108,6 +108,23 @@ test "or it left that state between a command and its repeat" {
     == "on: {resident} {or_nobody}"
 }
 
+test "even if that repeat had been named for an earlier change" {
+  log = """
+    10:00:00 state lamp off
+    10:00:01 command lamp on
+    10:00:02 command lamp off
+    10:00:03 command lamp on
+    10:00:04 sensor motion detected
+    10:00:04 command lamp on
+    10:00:05 state lamp on
+    10:00:06 state lamp off
+    10:00:07 state lamp on
+    10:00:08 state lamp off
+
+    """
+  expect causes(log + presses("10:05", "on"), home).last() == "on: {resident} {or_hall}"
+}
+
 test "commands that were lost are doubted once, and not for good" {
   var log: Text = hall_commands_on
   for minute in 1..=5 {
