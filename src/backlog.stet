@@ -60,6 +60,7 @@ pub fn Backlog.reconsider(edit self, now: Moment) {
   recent = @needless.filter(each => now <= each.deadline)
   for request in reverse recent {
     @wanted.add("{request.value}")
+    @named.swap_remove(request.order)
     @waiting.push_front(request)
   }
 
