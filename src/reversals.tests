@@ -142,3 +142,61 @@ test "a resident who works another device undoes nothing" {
   log = "06:00:00 state fan on\n{confirmed}07:01:00 command fan off by Anna"
   expect reversals_in(log).is_empty()
 }
+
+const blind_opens_halfway = """
+  06:00:00 state blind closed
+  07:00:00 command blind 50
+  07:00:10 state blind 50
+  """
+
+const morning = "rule Morning\nwhen time is 07:00\nset blind to 50"
+
+test "a resident who opens a blind further than a rule did hasn't undone it" {
+  log = "{blind_opens_halfway}\n07:00:30 command blind 80 by Anna\n07:00:40 state blind 80"
+  expect reversals_under(morning, log).is_empty()
+}
+
+test "a rule that closes a blind further overrides nobody, and 0 doesn't undo off" {
+  log = """
+    06:00:00 state blind open
+    06:00:00 state dimmer 50
+    07:00:00 command blind 40 by Anna
+    07:00:10 state blind 40
+    07:00:30 sensor lux 200
+    07:00:30 command blind closed
+    07:00:30 command dimmer off
+    07:00:31 state dimmer off
+    07:00:40 state blind closed
+    07:00:50 command dimmer 0 by Anna
+    """
+  sun = "rule Sun\nwhen lux is above 100\nset blind to closed\nset dimmer to off"
+  expect reversals_under(sun, log).is_empty()
+}
+
+test "turning back is an undo, and so is leaving a level that the rule only renamed" {
+  log = """
+    06:00:00 state blind closed
+    06:00:00 state shutter 100
+    07:00:00 command blind 50
+    07:00:00 command shutter open
+    07:00:01 state shutter open
+    07:00:10 state blind 50
+    07:00:30 command blind 20 by Anna
+    07:00:35 command shutter 60 by Anna
+    """
+  expect reversals_under("{morning}\nset shutter to open", log) == ["undo 4 8", "undo 5 9"]
+}
+
+test "partway through an order, the way that it was going decides what turns it back" {
+  // Anna's order is still under way when the rule's comes, and the blind stops at or before hers.
+  log = """
+    06:00:00 state blind 0
+    06:59:59 command blind 30 by Anna
+    07:00:00 command blind 50
+    07:00:05 state blind {each(20, 30)}
+    07:00:40 command blind
+    """
+  home = "device blind\nmoves gradually\n{morning}"
+  expect reversals_under(home, "{log} 40 by Ben").is_empty()
+  expect reversals_under(home, "{log} 10 by Ben") == ["undo 4 6"]
+}
