@@ -245,6 +245,38 @@ fn reports(edit rng: Rng, start: Int, name: Str, value: Str) -> List<Line> {
   lines
 }
 
+const positions: List<Text> = ["closed", "off", "0", "20", "50", "80", "100", "open", "on"]
+const passing_states: List<Text> = ["moving", "20", "50", "80"]
+
+// A home with only a blind. Its orders overlap and repeat, and it may stall or wander on its way.
+pub fn blind_trial(seed: Int) -> Trial {
+  var rng = random.new(seed), rules_text = "device blind\nmoves gradually\npasses 50 before on\n"
+  for position in positions { rules_text += "passes moving before {position}\n" }
+
+  for position in positions {
+    rules_text += "rule To {position}\nwhen wish is {position}\nset blind to {position}\n"
+  }
+
+  var log_text = "", second = 30, target = pick(edit rng, positions)
+  for _ in 0..30 {
+    second += rng.below(3)
+    if rng.chance(0.25) { target = pick(edit rng, positions) }
+    lines: List<Text> = match rng.below(8) {
+      0 | 1 => ["sensor wish none", "sensor wish {target}", "command blind {target}"]
+      2 => ["command blind {target} by Anna"]
+      3 | 4 => ["state blind {target}"]
+      5 | 6 => ["state blind {pick(edit rng, passing_states)}"]
+      else => ["state blind {pick(edit rng, positions)}"]
+    }
+
+    for line in lines { log_text += "2027-01-09T{clock(second)} {line}\n" }
+  }
+
+  limits = Limits { reports_within: 3s, undo_within: 8s, fight_within: 6s }
+  history = replay.replay(rules_file.parse(rules_text), log.parse(log_text), limits)
+  Trial { files: "{rules_text}{log_text}", limits, history }
+}
+
 test "every line of a made-up rules file is read" (seed: Int) {
   var rng = random.new(seed)
   text = made_up_rules(edit rng)

@@ -152,19 +152,47 @@ spec fn is_reversal(history: History, limits: Limits, found: Reversal) -> Bool {
   second = history.orders.get(Int(found.later)) else return false
   found.earlier < found.later
     and first.device == second.device
-    and has_effect(history, found.earlier)
     and (second.from == first.value
       or (second.from is some(state) and was_reached(history, first, state)))
     and second.value != first.value
+    and (any start: Value? {
+      began_at(history, found.earlier, start) and not agrees(start, first, second)
+    })
     and is_between(history, found.kind, found.earlier, found.later)
     and (is_within(history, first, second, window_for(found.kind, limits))
       or (is_human(history, first) and is_human(history, second)))  // Two rules, over one press.
 }
 
-// Whether the order gave its device a new target, or a change was put down to it.
-spec fn has_effect(history: History, id: OrderId) -> Bool {
+// Whether the order gave its device a new target in place of that state, or a change from that
+// state was put down to it.
+spec fn began_at(history: History, id: OrderId, start: Value?) -> Bool {
   order = history.orders.get(Int(id)) else return false
-  order.from != order.value or any change in history.changes { change.orders.first() == id }
+  (order.from != order.value and identical(order.from, start)) or any change in history.changes {
+    change.orders.first() == id and identical(change.before, start)
+  }
+}
+
+// Whether the second order asks for the first one's level, or for one that's further the same way
+// than either that or the state that the device had got to.
+spec fn agrees(start: Value?, first: Order, second: Order) -> Bool {
+  (target, here) = (level(first.value), level(second.from))
+  next = level(second.value) else return false
+  target == next
+    or (level(start) is some(origin) and match (target, here) {
+      (some(goal), some(at)) => (origin < goal and (goal < next or at < next))
+        or (origin > goal and (goal > next or at > next))
+      (some(at), none) | (none, some(at)) => origin < at < next or origin > at > next
+      (none, none) => false
+    })
+}
+
+spec fn level(state: Value?) -> F64? {
+  match try state {
+    :number(amount) => amount
+    :word("closed" | "off") => 0.0
+    :word("open") => 100.0
+    else => none
+  }
 }
 
 // Whether the order's device changed to that state on an order for the same target.
@@ -232,7 +260,7 @@ spec fn is_start(history: History, order: Order, at: Moment) -> Bool {
 spec fn is_standing(history: History, device: Str, standing: Standing) -> Bool {
   order = history.orders.get(Int(standing.order)) else return false
   order.device == device
-    and has_effect(history, standing.order)
+    and began_at(history, standing.order, standing.start)
     and is_start(history, order, standing.since)
     and if standing.reached is some(state) { was_reached(history, order, state) }
 }

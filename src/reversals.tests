@@ -132,6 +132,34 @@ test "it makes no difference whether a dimmer's lowest level is called off or 0"
   expect reversals_of_dimmer(levels, "off") == reversals_of_dimmer(levels, "0")
 }
 
+table Position | word: Str | level: Int {
+  closed       | "closed"  | 0
+  off          | "off"     | 0
+  zero         | "0"       | 0
+  low          | "30"      | 30
+  high         | "70"      | 70
+  hundred      | "100"     | 100
+  open         | "open"    | 100
+}
+
+fn order_for(position: Position, sender: Str, time: Str) -> Text {
+  command = "{time} command blind {position.word}"
+  if sender == "Anna" { "{command} by Anna\n" } else { "{time} sensor {sender} on\n{command}\n" }
+}
+
+test "only an order that turns a blind back reverses another, whatever its levels are called" {
+  (start, first, second) = (each(Position.all), each(Position.all), each(Position.all))
+  (one, other) = each(("sun", "Anna"), ("Anna", "wind"), ("sun", "wind"))
+  home = "rule Sun\nwhen sun is on\nset blind to {first.word}\n"
+    + "rule Wind\nwhen wind is on\nset blind to {second.word}"
+  log = "06:00:00 state blind {start.word}\n"
+    + order_for(first, one, "07:00:00")
+    + order_for(second, other, "07:00:10")
+  (way, next_way) = ((first.level - start.level).sign(), (second.level - first.level).sign())
+  expect reversals_under(home, log).is_empty()
+    == (first == start or next_way is 0 or next_way == way)
+}
+
 test "a rule that a press started with a delay is automatic, so it undoes nothing" {
   log = confirmed + "07:00:50 switch knob off\n07:01:00 command lamp off"
   delay = each("when knob is off\nwait 10s", "when knob is off for 10s")

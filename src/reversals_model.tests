@@ -4,6 +4,7 @@ import ./homes
 import ./limits { Limits }
 import ./log { Entry }
 import ./reversals { Kind }
+import ./value { Value }
 
 type Party = resident | pressed_rule | automatic_rule | nobody
 
@@ -47,10 +48,16 @@ fn is_opposite(history: History, first: Order, second: Order) -> Bool {
     and change.orders.any(id => history.orders[id].value == first.value)
   if second.value == first.value or not (second.from == first.value or is_partway) { return false }
   start = if first.from == first.value { effect_of(history, first)?.before } else { first.from }
-  [some(first.value), second.from].all(middle => match (start, middle, second.value) {
-    (some(:number(a)), some(:number(b)), :number(c)) => not (a < b < c or c < b < a)
-    else => true
-  })
+  next = level(second.value) else return true
+  if level(first.value) == next { return false }
+  began = level(start) else return true
+  stops = [level(first.value), level(second.from)].filter_map(stop => stop)
+  way = (stops.first() else began) - began
+  way == 0.0 or stops.all(stop => (next - stop) * way < 0.0)
+}
+
+fn level(value: Value?) -> F64? {
+  "{try value}".replace("closed", "0").replace("off", "0").replace("open", "100").to_float()
 }
 
 // The second order is the next to give the device a new target.
@@ -94,10 +101,19 @@ fn expected_reversals(history: History, limits: Limits) -> List<(Kind, Int, Int)
   found
 }
 
+fn found_reversals(history: History, limits: Limits) -> List<(Kind, Int, Int)> {
+  reversals.find(history, limits).map(each => (each.kind, Int(each.earlier), Int(each.later)))
+}
+
 test "every undo, override and fight is found, and nothing else" (seed: Int) {
   tried = homes.trial(seed)
-  found = reversals.find(tried.history, tried.limits)
-  expect found.map(each => (each.kind, Int(each.earlier), Int(each.later)))
+  expect found_reversals(tried.history, tried.limits)
+    == expected_reversals(tried.history, tried.limits)
+}
+
+test "so is every one of a blind that's slow, wayward, and logged in both words and numbers" {
+  tried = homes.blind_trial(each(0..2000))
+  expect found_reversals(tried.history, tried.limits)
     == expected_reversals(tried.history, tried.limits)
 }
 
