@@ -24,9 +24,6 @@
   before it in that instant, even another device's, and the rule is then blamed if its command
   follows. A log with milliseconds makes such ties rare. If the cancel always won, a timer that did
   end first would leave its change unexplained.
-- **Which way was a dimmer turned, if it started from a word or from no known state?** Only `off`
-  has a level. So after a rule takes a blind from `closed` to 50, a resident's 80 is listed as an
-  undo. The alternative is to list none of those, and miss the real ones.
 - **When did the clocks change?** The log shows only the lines on either side. If a rule's time of
   day falls between those two, it's placed by the later offset, so a `wait` that it starts can end
   an hour off. Mending that needs the home's time zone.
@@ -39,6 +36,8 @@
 5. Every change of a device is in the report, once.
 6. A loop is reported only if a rule's own action led to its acting again, and a resident is said
    to have undone something only if the log shows a resident acting.
+7. Nobody is said to reverse an order by going further the same way, or by asking for the same
+   level.
 
 ## Other rules
 - A line that can't be read stops the run. So does a name that's logged as two kinds of thing.
@@ -74,8 +73,13 @@
 - A rule that answers a wall switch with no delay counts as the resident. With a delay it's
   automatic, but never overrides the press that started it.
 - Undos, overrides and fights compare orders, whether or not the device obeyed the second. Time
-  runs from the first order's confirmation, or from the order if there's none yet. Moving a number
-  further the same way reverses nothing, and `off` counts as 0.
+  runs from the first order's confirmation, or from the order if there's none yet.
+- For undos, overrides and fights alone, a number is a level, `off` and `closed` have the level 0,
+  and `open` has 100. No other word has one.
+- An order's way runs from where the device started to its target, even once the device is partway.
+  If the device started with no level, or at the target's, any other target reverses the order.
+- A device starts from the target of an order that's still under way, or else from its state. If an
+  order seemed to be a repeat but moved the device, it started from the state before that change.
 - If several asked for a state, the order that's reversed is the first that the change is put down
   to. An overdue order can still be reversed from the state that it got the device to. None can be
   once its state has been reached unexplained, even by a confirmation that came too late.

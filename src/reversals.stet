@@ -113,20 +113,26 @@ fn turns_back(history: History, earlier: Standing, later: Order) -> Bool {
   from = later.from else return false
   (from == target or earlier.reached == from)
     and later.value != target
-    and not goes_on(earlier.start, target, later.value)
-    and not goes_on(earlier.start, from, later.value)
+    and not goes_along(earlier.start, target, from, later.value)
 }
 
-// Turning a dimmer further the same way doesn't undo anything.
-fn goes_on(start: Value?, middle: Value, end: Value) -> Bool {
-  first = start else return false
-  (some(a), some(b), some(c)) = (level_of(first), level_of(middle), level_of(end)) else return false
-  (a < b) != (c < b)
+// Asking for the same level again doesn't undo anything, and nor does going further the same way,
+// even from partway.
+fn goes_along(start: Value?, target: Value, from: Value, next: Value) -> Bool {
+  end = level_of(next) else return false
+  if level_of(target) == end { return true }
+  origin = level_of(start else return false) else return false
+  goal = (level_of(target) else level_of(from)) else return false
+  here = level_of(from) else goal
+  (origin < goal and (here <= end or goal <= end))
+    or (goal < origin and (end <= here or end <= goal))
 }
 
 table level_of(value: Value) -> F64? {
   :number(amount) => amount
   :word("off")    => 0.0
+  :word("closed") => 0.0
+  :word("open")   => 100.0
   else            => none
 }
 
