@@ -228,3 +228,19 @@ test "partway through an order, the way that it was going decides what turns it 
   expect reversals_under(home, "{log} 40 by Ben").is_empty()
   expect reversals_under(home, "{log} 10 by Ben") == ["undo 4 6"]
 }
+
+test "a dimmer's way is judged from where it really started, if a repeat is what moved it" {
+  log = """
+    17:00:00 state dimmer 0
+    18:00:00 sensor motion detected
+    18:00:00 command dimmer 50
+    18:00:10 sensor motion clear
+    18:00:25 sensor motion detected
+    18:00:25 command dimmer 50
+    18:00:32 state dimmer 50
+    18:00:50 command dimmer
+    """
+  hall = "rule Hall\nwhen motion is detected\nset dimmer to 50"
+  expect reversals_under(hall, "{log} 80 by Anna").is_empty()
+  expect reversals_under(hall, "{log} 20 by Anna") == ["undo 7 9"]
+}
