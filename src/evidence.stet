@@ -2,7 +2,7 @@
 // They read just the rules and the log. All that they share with the replay is how the local time
 // is worked out, and what counts as on the way to a state.
 import ./firing { Firing, Run, Spark }
-import ./history { Change, FiringId, Order, OrderId }
+import ./history { Change, FiringId, History, Order, OrderId }
 import ./limits { Limits }
 import ./log { Entry, Log }
 import ./rules { Condition, Event, Home, Rule }
@@ -47,10 +47,29 @@ spec fn asks_for(home: Home, log: Log, orders: [Order], id: OrderId, change: Cha
 // once.
 pub spec fn has_every_change(log: Log, count: Int, changes: [Change]) -> Bool {
   (every change in changes { Int(change.entry) < count })
-    and (every i in 1..changes.size { changes[i - 1].entry < changes[i].entry })
+    and (every i in 0..changes.size {
+      every j in 0..i { changes[j].entry < changes[i].entry }
+    })
     and every line in 0..count {
       if is_change(log, line) {
         any change in changes { Int(change.entry) == line }
+      }
+    }
+}
+
+// The orders and the changes are in the log's order, and a change comes after those that explain
+// it.
+pub spec fn is_in_order(history: History) -> Bool {
+  (orders, changes) = (history.orders, history.changes)
+  (every i in 0..orders.size {
+    every j in 0..i { orders[j].entry <= orders[i].entry }
+  })
+    and (every i in 0..changes.size {
+      every j in 0..i { changes[j].entry < changes[i].entry }
+    })
+    and every change in changes {
+      every id in change.orders {
+        orders.get(Int(id)) is some(order) and order.entry < change.entry
       }
     }
 }

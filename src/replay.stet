@@ -28,6 +28,7 @@ pub fn replay(take home: Home, take log: Log, limits: Limits) -> History {
 
   // No change is lost or repeated.
   claim evidence.has_every_change(result.log, result.log.entries.size, result.changes)
+  claim evidence.is_in_order(result)
 
   hub = Hub.new(home, limits.sends_within)
   var state = Replay { history: History { home, log }, limits, hub }
@@ -105,7 +106,7 @@ fn Replay.read_press(edit self, id: EntryId, entry: Entry) {
 }
 
 fn Replay.give(edit self, take order: Order) {
-  proved require @is_sound(Int(order.entry))
+  proved require @is_sound(Int(order.entry)) and @has_only_earlier_orders(Int(order.entry) + 1)
   proved require evidence.is_given(@history.home, @history.log, @limits, @history.firings, order)
   claim @is_sound(Int(old order.entry))
   claim every count: Int {

@@ -1,5 +1,6 @@
 // Puts the report together.
 import printf
+import ./evidence
 import ./history { ChangeId, History, OrderId }
 import ./limits { Limits }
 import ./loops { Loop }
@@ -19,6 +20,8 @@ pub fn write<E>(
   selection: Selection,
   write_line: fn(Str) fails E,
 ) {
+  proved require evidence.is_in_order(history)
+
   // Names come from the files, and mustn't be able to control the terminal.
   write_sections(history, limits, selection, line => write_line(printf.replace_control_chars(line)))
 }
@@ -29,6 +32,8 @@ fn write_sections<E>(
   selection: Selection,
   print: fn(Str) fails E,
 ) {
+  proved require evidence.is_in_order(history)
+
   changes = history.changes.filter(change => selection.has_change(history, change))
   unexplained = changes.count(change => not history.is_explained(change))
   print("{changes.size.with_noun("change", "changes")}, {unexplained.with_commas()} unexplained.")

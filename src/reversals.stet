@@ -1,5 +1,6 @@
 // Finds orders that were promptly reversed. Only orders are compared, and never reports, so a
 // device's confirmation can't count as somebody's objection.
+import ./evidence
 import ./history { Author, Change, History, Order, OrderId }
 import ./limits { Limits }
 import ./log { EntryId }
@@ -23,13 +24,16 @@ data Standing {
 }
 
 pub fn find(history: History, limits: Limits) -> List<Reversal> {
+  proved require evidence.is_in_order(history)
   claim every each in result { is_reversal(history, limits, each) }
 
   var standing = Map<Text, Standing>(), found = List<Reversal>(), next_change = 0
   for id: OrderId, order in history.orders {
     while history.changes.get(next_change) is some(change) and change.entry < order.entry {
+      invariant 0 <= next_change <= history.changes.size
+      invariant every i in 0..next_change { history.changes[i].entry < order.entry }
       invariant every device, each in standing {
-        Int(each.order) < Int(id) and is_standing(history, device, each)
+        Int(each.order) < Int(id) and is_standing(history, device, each, next_change)
       }
 
       note_cause(edit standing, history, change, id)
@@ -159,7 +163,7 @@ spec fn is_reversal(history: History, limits: Limits, found: Reversal) -> Bool {
   found.earlier < found.later
     and first.device == second.device
     and (second.from == first.value
-      or (second.from is some(state) and was_reached(history, first, state)))
+      or (second.from is some(state) and is_still_at(history, first, state, second)))
     and second.value != first.value
     and (any start: Value? {
       began_at(history, found.earlier, start) and not agrees(start, first, second)
@@ -201,14 +205,29 @@ spec fn level(state: Value?) -> F64? {
   }
 }
 
-// Whether the order's device changed to that state on an order for the same target.
-spec fn was_reached(history: History, order: Order, state: Value) -> Bool {
+// Whether the device changed to that state between the two orders, and hasn't changed since.
+spec fn is_still_at(history: History, first: Order, state: Value, second: Order) -> Bool {
   any change in history.changes {
-    history.log.entries.get(Int(change.entry)) is some(report)
-      and report.name == order.device
-      and (report.value == state or identical(report.value, state))  // A Value could be NaN.
-      and any id in change.orders { history.orders.get(Int(id))?.value == order.value }
+    brings_to(history, first, change, state)
+      and change.entry < second.entry
+      and every other in history.changes {
+        not (change.entry < other.entry < second.entry and is_of(history, other, first.device))
+      }
   }
+}
+
+// Whether the change follows the order, and takes its device to that state on an order for the same
+// target.
+spec fn brings_to(history: History, order: Order, change: Change, state: Value) -> Bool {
+  report = history.log.entries.get(Int(change.entry)) else return false
+  order.entry <= change.entry
+    and report.name == order.device
+    and (report.value == state or identical(report.value, state))  // A Value could be NaN.
+    and any id in change.orders { history.orders.get(Int(id))?.value == order.value }
+}
+
+spec fn is_of(history: History, change: Change, device: Str) -> Bool {
+  history.log.entries.get(Int(change.entry))?.name == device
 }
 
 spec fn is_between(history: History, kind: Kind, earlier: OrderId, later: OrderId) -> Bool {
@@ -263,10 +282,19 @@ spec fn is_start(history: History, order: Order, at: Moment) -> Bool {
   }
 }
 
-spec fn is_standing(history: History, device: Str, standing: Standing) -> Bool {
+// What's kept for a device agrees with the first `count` changes.
+spec fn is_standing(history: History, device: Str, standing: Standing, count: Int) -> Bool {
   order = history.orders.get(Int(standing.order)) else return false
-  order.device == device
+  changes = history.changes
+  0 <= count <= changes.size
+    and order.device == device
     and began_at(history, standing.order, standing.start)
     and is_start(history, order, standing.since)
-    and if standing.reached is some(state) { was_reached(history, order, state) }
+    and (every i in count..changes.size { order.entry <= changes[i].entry })
+    and if standing.reached is some(state) {
+      any last in 0..count {
+        brings_to(history, order, changes[last], state)
+          and every i in last + 1..count { not is_of(history, changes[i], device) }
+      }
+    }
 }

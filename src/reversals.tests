@@ -244,3 +244,14 @@ test "a dimmer's way is judged from where it really started, if a repeat is what
   expect reversals_under(hall, "{log} 80 by Anna").is_empty()
   expect reversals_under(hall, "{log} 20 by Anna") == ["undo 7 9"]
 }
+
+test "an order can be reversed from partway only while the device is still where it got it" {
+  home = "device shutter\npasses closing before closed\n"
+    + "rule Dusk\nwhen time is 18:00\nset shutter to closed"
+  log = "17:00:00 state shutter open\n18:00:00 command shutter closed\n"
+    + "18:00:02 state shutter closing\n"
+  detour = "18:00:35 state shutter open\n18:01:00 state shutter closing\n"
+  reopened = "18:01:10 command shutter open by Anna"
+  expect reversals_under(home, log + reopened) == ["undo 3 5"]
+  expect reversals_under(home, log + detour + reopened).is_empty()
+}

@@ -22,6 +22,9 @@ spec fn Replay.is_sound(self, count: Int) -> Bool {
   (every order in @history.orders {
     evidence.is_given(home, log, @limits, @history.firings, order)
   })
+    and (every i in 0..@history.orders.size {
+      every j in 0..i { @history.orders[j].entry <= @history.orders[i].entry }
+    })
     and (every change in @history.changes {
       evidence.is_linked(home, log, @limits, @history.orders, change)
     })
