@@ -60,6 +60,26 @@ test "every rule that waits for the same time of day fires" {
   expect causes(log, rules) == by_rule + ["on: rule \"Porch\""]
 }
 
+test "another device's command doesn't make a daily rule miss a reading in its instant" {
+  log = """
+    10:00:00 state blind open
+    10:00:00 sensor lux 60
+    18:00:00 command fan on
+    18:00:00 sensor lux 40
+    18:00:00 command blind closed
+    18:00:20 state blind closed
+    """
+  rules = "rule Dusk\nwhen time is 18:00\nif lux is below 50\nset blind to closed"
+  expect last_story(log, rules) == """
+    2027-01-08 18:00:20  blind open -> closed: rule "Dusk"
+      18:00:00  the clock reached 18:00:00
+      18:00:00  rule "Dusk" fired, as it does when time is 18:00:00
+      18:00:00    if lux is below 50: it was 40 (line 4)
+      18:00:00  the hub commanded blind closed (line 5)
+      18:00:20  blind reported closed, 20s after it was told to (line 6)
+    """
+}
+
 test "a line from a device whose clock was never set doesn't replay two thousand years" {
   log = "0001-01-01T00:00:00 sensor lux 5" + closes("22:00:00")
   rules = night("when time is 22:00")

@@ -100,3 +100,31 @@ test "a line that breaks one `for` and begins another leaves the rule timing" {
   log = "06:59:00 sensor motion detected\n{cleared}" + lamp_goes_off("07:01:00")
   expect last_story(log, rules).contains("its timer had until 07:05:00 to run")
 }
+
+const canceled_after_fan = """
+  10:00:00 state lamp on
+  10:00:00 sensor motion clear
+  10:05:00 command fan on
+  10:05:00 sensor motion detected
+  10:05:00 command lamp off
+  10:05:01 state lamp off
+  """
+
+test "a cancel in a timer's last instant wins, even after another device's command" {
+  expect last_story(canceled_after_fan, each(cancelable, held)) == """
+    2027-01-08 10:05:01  lamp on -> off: unexplained
+      10:05:00  no rule or person accounts for the command lamp off (line 5)
+      10:05:00    no link to rule "Off": its timer was canceled at 10:05:00, by motion detected (line 4)
+      10:05:01  lamp reported off, 1s after it was told to (line 6)
+    """
+}
+
+test "it comes too late after a command for any device that the rule sets" {
+  expect last_story(canceled_after_fan, cancelable + "\nset fan to {each("on", "off")}") == """
+    2027-01-08 10:05:01  lamp on -> off: rule "Off"
+      10:00:00  motion first read clear (line 2)
+      10:05:00  rule "Off" fired, as it does 5m after motion is clear
+      10:05:00  the hub commanded lamp off (line 5)
+      10:05:01  lamp reported off, 1s after it was told to (line 6)
+    """
+}
