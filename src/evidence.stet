@@ -161,7 +161,7 @@ pub spec fn is_due(rule: Rule, log: Log, run: Run, count: Int, stamp: Stamp) -> 
     and if rule.wait is none {
       is_placed(rule, log, run, count, stamp)
     } else {
-      is_between_lines(log, count, stamp)
+      is_between_lines(rule, log, count, stamp)
     }
 }
 
@@ -196,7 +196,7 @@ pub spec fn cancels(rule: Rule, log: Log, line: Int) -> Bool {
 // If the trigger has a `for`, no line broke its spell before that had run out.
 pub spec fn was_held(rule: Rule, log: Log, run: Run, count: Int) -> Bool {
   rule.triggers.get(run.trigger) is not some(:held(_, _)) or any end in 0..=count {
-    is_unbroken(rule, log, run, end) and comes_before(ready_at(rule, log, run), log, end)
+    is_unbroken(rule, log, run, end) and comes_before(rule, ready_at(rule, log, run), log, end)
   }
 }
 
@@ -230,14 +230,14 @@ pub spec fn is_placed(rule: Rule, log: Log, run: Run, count: Int, stamp: Stamp) 
   if rule.triggers.get(run.trigger) is some(:event(_)) and run.spark is :logged(id, _) {
     count == Int(id) + 1 and log.entries.get(Int(id))?.stamp == stamp
   } else {
-    is_between_lines(log, count, stamp)
+    is_between_lines(rule, log, count, stamp)
   }
 }
 
 // The home's clocks follow the UTC offset of the next line.
-pub spec fn is_between_lines(log: Log, count: Int, stamp: Stamp) -> Bool {
+pub spec fn is_between_lines(rule: Rule, log: Log, count: Int, stamp: Stamp) -> Bool {
   comes_after(stamp.at, log, count)
-    and comes_before(stamp.at, log, count)
+    and comes_before(rule, stamp.at, log, count)
     and log.entries.get(count)?.stamp.offset == stamp.offset
 }
 
@@ -246,10 +246,14 @@ pub spec fn comes_after(at: Moment, log: Log, count: Int) -> Bool {
   count == 0 or (log.entries.get(count - 1) is some(last) and last.stamp.at <= at)
 }
 
-// Of the lines in the same instant, only a command shows that a timer has ended.
-pub spec fn comes_before(at: Moment, log: Log, line: Int) -> Bool {
+// Of the lines in the same instant, only a command for a device that the rule sets shows that its
+// timer has ended.
+pub spec fn comes_before(rule: Rule, at: Moment, log: Log, line: Int) -> Bool {
   next = log.entries.get(line) else return false
-  at < next.stamp.at or (at == next.stamp.at and next.kind is :command)
+  at < next.stamp.at
+    or (at == next.stamp.at
+      and next.kind is :command
+      and any action in rule.actions { action.device == next.name })
 }
 
 pub spec fn held(condition: Condition, log: Log, count: Int, stamp: Stamp) -> Bool {

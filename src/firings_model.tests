@@ -1,7 +1,9 @@
 // A plain hub, which goes through a made-up home's log a second at a time. The proofs say that no
 // rule fires without cause, and this shows that none fails to.
+import ./history { History }
 import ./homes
 import ./log { Entry }
+import ./replay
 import ./rules { Condition, Event, Rule }
 import ./value { Test, Value }
 
@@ -12,6 +14,7 @@ data Countdown { start: Start, is_holding: Bool, ends: Moment }
 data PlainHub {
   rules: List<Rule>,
   now: Moment,
+  ticked: List<Int> = [],  // The rules for which this second has taken effect.
   seen: List<Entry> = [],
   countdowns: List<Countdown> = [],  // In the order that they began.
   firings: List<Text> = [],
@@ -68,14 +71,20 @@ fn PlainHub.set_off(edit self, start: Start) {
   @countdowns.push(Countdown { start, is_holding: false, ends: @now + wait })
 }
 
-fn PlainHub.tick(edit self) {
-  while @countdowns.find_where(each => each.ends == @now) is some(index) {
+// Lets the present second take effect for those of the rules that it hasn't yet.
+fn PlainHub.tick(edit self, is_chosen: fn(Rule) -> Bool) {
+  chosen = List
+    .filled_by(@rules.size, rule => rule)
+    .filter(rule => is_chosen(@rules[rule]) and not @ticked.has(rule))
+  @ticked += chosen
+  while @countdowns.find_where(each => each.ends == @now and chosen.has(each.start.rule))
+      is some(index) {
     ended = @countdowns.remove(index)
     if ended.is_holding { @set_off(ended.start) } else { @fire(ended.start) }
   }
 
-  for rule, definition in copy @rules {
-    for trigger, when in definition.triggers {
+  for rule in chosen {
+    for trigger, when in copy @rules[rule].triggers {
       if when is :daily(clock) and clock.ms_since_midnight() == @now.ms() % 86_400_000 {
         @set_off(Start { rule, trigger, line: none })
       }
@@ -117,18 +126,17 @@ fn PlainHub.read(edit self, entry: Entry) {
 fn expected_firings(rules: [Rule], entries: [Entry], sends_within: Duration) -> List<Text> {
   var hub = PlainHub { rules, now: entries[0].stamp.at - sends_within }
   loop {
-    var has_ticked = false
     for entry in entries.filter(each => each.stamp.at == hub.now) {
-      if entry.kind is :command and not has_ticked {
-        hub.tick()
-        has_ticked = true
+      if entry.kind is :command {
+        hub.tick(rule => rule.actions.any(action => action.device == entry.name))
       }
 
       hub.read(entry)
     }
 
     if hub.seen.size == entries.size { return hub.firings }
-    if not has_ticked { hub.tick() }
+    hub.tick(_ => true)
+    hub.ticked.clear()
     hub.now += 1s
   }
 }
@@ -144,4 +152,25 @@ test "several rules fire exactly when a plain hub's would" (seed: Int) {
 
   expect found
     == expected_firings(history.home.rules, history.log.entries, tried.limits.sends_within)
+}
+
+fn firings_of(history: History, rule: Int) -> List<(Moment, Int)> {
+  history.firings
+    .filter(fired => Int(fired.run.rule) == rule)
+    .map(fired => (fired.stamp.at, Int(fired.lines_read)))
+}
+
+test "a rule fires just the same without the commands for devices that it doesn't set" {
+  tried = homes.trial(each(0..300))
+  home = tried.history.home
+  for id, rule in home.rules {
+    lines = tried.history.log.entries.map(entry => {
+      is_other = entry.kind is :command and rule.actions.all(action => action.device != entry.name)
+      event = if is_other { "sensor idle 0" } else { "{entry.kind} {entry.name} {entry.value}" }
+      "{entry.stamp.at} {event}"
+    })
+
+    without = replay.replay(home, log.parse(lines.join("\n")), tried.limits)
+    expect firings_of(tried.history, id) == firings_of(without, id)
+  }
 }

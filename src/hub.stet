@@ -154,7 +154,10 @@ fn next_alarm(alarms: [Alarm], from: Stamp) -> Stamp? {
 
 fn Hub.end_timers(edit self, edit history: History, until: Stamp) {
   proved require @is_in_step(history.home, history.log, history.firings)
-  proved require evidence.comes_before(until.at, history.log, @lines_read)
+  proved require every rule in history.home.rules {
+    evidence.comes_before(rule, until.at, history.log, @lines_read)
+  }
+
   proved require history.log.entries.get(@lines_read)?.stamp.offset == until.offset
   claim @is_in_step(history.home, history.log, history.firings)
   claim is_extended(old history.firings, history.firings)
