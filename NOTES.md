@@ -20,10 +20,6 @@
 - **Should a confirmation that's too late still count toward an undo?** Now it doesn't: the change
   is unexplained, so a resident who reverses it isn't listed. Giving the device a longer
   `reports within` mends both. Counting it would blame a rule that the story doesn't.
-- **Does a cancel in a timer's last instant always win?** Now it loses if any command is logged
-  before it in that instant, even another device's, and the rule is then blamed if its command
-  follows. A log with milliseconds makes such ties rare. If the cancel always won, a timer that did
-  end first would leave its change unexplained.
 - **When did the clocks change?** The log shows only the lines on either side. If a rule's time of
   day falls between those two, it's placed by the later offset, so a `wait` that it starts can end
   an hour off. Mending that needs the home's time zone.
@@ -38,14 +34,17 @@
    to have undone something only if the log shows a resident acting.
 7. Nobody is said to reverse an order by going further the same way, or by asking for the same
    level.
+8. Within an instant, a command for a device that a rule doesn't set has no bearing on whether that
+   rule fires.
 
 ## Other rules
 - A line that can't be read stops the run. So does a name that's logged as two kinds of thing.
 - Lines are sorted by time, and those of one instant keep the file's order. Times count to the
   millisecond. The home's clocks follow the UTC offset of the next line.
-- A timer that ends in the same instant as some lines ends just before the first command among
-  them, or else after them all. So a cancel in a timer's last instant wins, unless a command came
-  first.
+- When a rule's timer or time of day falls in the same instant as some lines, it ends just before
+  the first command among them for a device that the rule sets, or else after them all. So a cancel
+  in a timer's last instant wins, unless such a command came first, whatever it asks for and whoever
+  sent it.
 - A line that both cancels a rule and sets it off stops the old timers and starts a new one.
 - Timers that were running before the log began are unknown, and so are their commands.
 - A condition on a device goes by its last report, and not by the orders that it has been given.

@@ -80,6 +80,11 @@ test "another device's command doesn't make a daily rule miss a reading in its i
     """
 }
 
+test "a daily rule fires once, however many of its commands share its instant" {
+  log = "22:00:00 command lamp on" + closes("22:00:00") + closes("22:00:00") + closes("22:00:01")
+  expect history_of(log, night("when time is 22:00\nset lamp to on")).firings.size == 1
+}
+
 test "a line from a device whose clock was never set doesn't replay two thousand years" {
   log = "0001-01-01T00:00:00 sensor lux 5" + closes("22:00:00")
   rules = night("when time is 22:00")

@@ -18,12 +18,17 @@ data Owed { firing: FiringId, value: Value, deadline: Moment }
 // A trigger that waits for a time of day.
 data Alarm { rule: RuleId, trigger: Size, clock: TimeOfDay }
 
+// For each device and time of day, the alarms of the rules that set that device.
+type AlarmsByDevice = Map<(Text, TimeOfDay), List<Alarm>>
+
 pub type Hub {
   pub readonly sends_within: Duration,
   listeners: Map<Text, List<RuleId>>,         // The rules that each name can set off or cancel.
   setters: Map<Text, List<(RuleId, Value)>>,  // The rules that can set each device.
   activities: SideTable<RuleId, Activity>,
-  alarms: List<Alarm>,         // Earliest first.
+  alarms: List<Alarm>,  // Earliest first.
+  device_alarms: AlarmsByDevice,
+  last_rung: Map<Alarm, Moment> = Map(),
   look_back: Duration,         // No alarm that's any older can bear on a line.
   clock_from: Moment? = none,  // The alarms before this instant have gone off.
   pub readonly lines_read: Size = 0,
@@ -56,8 +61,25 @@ pub fn Hub.new(home: Home, sends_within: Duration) -> Hub {
     setters,
     activities: SideTable<RuleId, Activity>.filled(home.rules, :idle),
     alarms: alarms.sorted_by(alarm => alarm.clock.ms_since_midnight()),
+    device_alarms: alarms_by_device(home, alarms),
     look_back: longest_wait + sends_within + 24h,
   }
+}
+
+fn alarms_by_device(home: Home, alarms: [Alarm]) -> AlarmsByDevice {
+  proved require every alarm in alarms { is_set(home, alarm) }
+  claim is_filed(home, result)
+
+  var by_device: AlarmsByDevice = Map()
+  for alarm in alarms {
+    for action in home.rules[alarm.rule].actions {
+      invariant is_filed(home, by_device)
+
+      by_device.get_or_insert((action.device, alarm.clock), []).push(alarm)
+    }
+  }
+
+  by_device
 }
 
 fn listeners_in(home: Home) -> Map<Text, List<RuleId>> {
@@ -109,7 +131,8 @@ fn listen(edit listeners: Map<Text, List<RuleId>>, rule: RuleId, events: [Event]
 }
 
 // Lets time pass up to the next entry. Where a timer and a reading share an instant, the reading
-// may have canceled it or spoiled a condition, so only a command shows that it has ended.
+// may have canceled it or spoiled a condition, so only its rule's own command shows that it has
+// ended.
 pub fn Hub.advance_to(edit self, edit history: History, next: Entry) {
   proved require @is_in_step(history.home, history.log, history.firings)
   proved require identical(history.log.entries.get(@lines_read), some(next))
@@ -117,7 +140,7 @@ pub fn Hub.advance_to(edit self, edit history: History, next: Entry) {
   claim @lines_read == old @lines_read and is_extended(old history.firings, history.firings)
 
   // The log counts in milliseconds, but a delay can be finer.
-  until = if next.kind is :command { next.stamp.at } else { next.stamp.at - 1us }
+  until = next.stamp.at - 1us
 
   // The log may begin with a command for an alarm that has only just gone off.
   var from = Stamp { ..next.stamp, at: @clock_from else (next.stamp.at - @sends_within) }
@@ -131,16 +154,50 @@ pub fn Hub.advance_to(edit self, edit history: History, next: Entry) {
 
     @end_timers(edit history, stamp)
     for alarm in @alarms.filter(each => each.clock == stamp.time_of_day()) {
-      run = Run { rule: alarm.rule, trigger: alarm.trigger, spark: :clock(stamp) }
-      @wait_or_fire(edit history, run, stamp)
+      @ring(edit history, alarm, stamp)
     }
 
     from.at = stamp.at + 1ms
   }
 
   @end_timers(edit history, Stamp { ..next.stamp, at: until })
-  @clock_from =
-    max(from.at, if next.kind is :command { next.stamp.at + 1ms } else { next.stamp.at })
+  @clock_from = next.stamp.at
+  if next.kind is :command and @setters.has(next.name) { @end_before(edit history, next) }
+}
+
+// Ends the timers and rings the alarms in a command's own instant, of the rules that set its
+// device.
+fn Hub.end_before(edit self, edit history: History, command: Entry) {
+  proved require @is_in_step(history.home, history.log, history.firings)
+  proved require identical(history.log.entries.get(@lines_read), some(command))
+  proved require command.kind is :command and @has_reached(command.stamp.at)
+  claim @is_in_step(history.home, history.log, history.firings) and @has_reached(command.stamp.at)
+  claim is_extended(old history.firings, history.firings)
+
+  now = command.stamp
+  while @timers.pop_due_of(now.at, rule => history.home.rules[rule].sets(command.name))
+      is some(timer) {
+    @end_timer(edit history, timer, now)
+  }
+
+  alarms = copy (@device_alarms.get((command.name, now.time_of_day())) else return)
+  for alarm in alarms { @ring(edit history, alarm, now) }
+}
+
+// An alarm comes up again at each of its rule's commands in that instant, and after the instant.
+fn Hub.ring(edit self, edit history: History, alarm: Alarm, stamp: Stamp) {
+  proved require @is_in_step(history.home, history.log, history.firings)
+  proved require is_set(history.home, alarm) and alarm.clock == stamp.time_of_day()
+  proved require history.home.rules.get(Int(alarm.rule)) is some(rule)
+    and evidence.is_between_lines(rule, history.log, @lines_read, stamp)
+  claim @is_in_step(history.home, history.log, history.firings)
+  claim is_extended(old history.firings, history.firings)
+  claim if (old self).has_reached(stamp.at) { @has_reached(stamp.at) }
+
+  if @last_rung.get(alarm) == stamp.at { return }
+  @last_rung[alarm] = stamp.at
+  run = Run { rule: alarm.rule, trigger: alarm.trigger, spark: :clock(stamp) }
+  @wait_or_fire(edit history, run, stamp)
 }
 
 fn next_alarm(alarms: [Alarm], from: Stamp) -> Stamp? {
@@ -164,11 +221,22 @@ fn Hub.end_timers(edit self, edit history: History, until: Stamp) {
   claim every timer in @timers.running { until.at < timer.due }
 
   while @timers.pop_due(until.at) is some(timer) {
-    stamp = Stamp { ..until, at: timer.due }
-    match timer.stage {
-      :holding(_) => @wait_or_fire(edit history, timer.run, stamp)
-      :waiting => @fire(edit history, timer.run, stamp)
-    }
+    @end_timer(edit history, timer, Stamp { ..until, at: timer.due })
+  }
+}
+
+fn Hub.end_timer(edit self, edit history: History, timer: Timer, stamp: Stamp) {
+  proved require @is_in_step(history.home, history.log, history.firings)
+  proved require may_run(history.home, history.log, timer, @lines_read) and stamp.at == timer.due
+  proved require history.home.rules.get(Int(timer.run.rule)) is some(rule)
+    and evidence.is_between_lines(rule, history.log, @lines_read, stamp)
+  claim @is_in_step(history.home, history.log, history.firings)
+  claim is_extended(old history.firings, history.firings)
+  claim if (old self).has_reached(stamp.at) { @has_reached(stamp.at) }
+
+  match timer.stage {
+    :holding(_) => @wait_or_fire(edit history, timer.run, stamp)
+    :waiting => @fire(edit history, timer.run, stamp)
   }
 }
 
@@ -285,6 +353,7 @@ fn Hub.wait_or_fire(edit self, edit history: History, run: Run, stamp: Stamp) {
   proved require is_ready(history.home, history.log, run, @lines_read, stamp)
   claim @is_in_step(history.home, history.log, history.firings)
   claim is_extended(old history.firings, history.firings)
+  claim if (old self).has_reached(stamp.at) { @has_reached(stamp.at) }
 
   if history.home.rules[run.rule].wait is some(wait) {
     @start_timer(history, run, :waiting, stamp, wait)
@@ -390,6 +459,7 @@ fn Hub.activity(self, rule: RuleId, now: Stamp) -> Activity {
 pub spec fn Hub.is_in_step(self, home: Home, log: Log, firings: [Firing]) -> Bool {
   (every i in 0..home.rules.size { is_listed(@listeners, home.rules[i], i) })
     and (every alarm in @alarms { is_set(home, alarm) })
+    and is_filed(home, @device_alarms)
     and (if @clock_from is some(from) {
       evidence.comes_after(from, log, @lines_read)
     } else {

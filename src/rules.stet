@@ -34,6 +34,8 @@ pub data Rule {
   actions: List<Action> = [],
 }
 
+pub fn Rule.sets(self, device: Str) -> Bool { @actions.any(action => action.device == device) }
+
 // What a device may report while it's carrying out an order.
 pub data Travel {
   waypoints: List<(Value, Value)> = [],  // Each passing state, with the target that it leads to.

@@ -76,9 +76,7 @@ fn read_rule_line(edit rule: Rule, words: [Str]) {
     ["cancel", "when", ..] => rule.cancelers.push(parse_event(words[2..]))
     ["if", ..] => rule.conditions.push(parse_condition(words[1..]))
     ["set", device, "to", value] => {
-      if rule.actions.any(action => action.device == device) {
-        fail problem("this rule already sets {device}")
-      }
+      if rule.sets(device) { fail problem("this rule already sets {device}") }
 
       rule.actions.push(Action { device, value: parse_value(value) })
     }

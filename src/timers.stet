@@ -71,3 +71,18 @@ pub fn Timers.pop_due(edit self, until: Moment) -> Timer? {
 
   if (try @running.first()).due <= until { @running.remove(0) } else { none }
 }
+
+// The same, among the timers of the chosen rules.
+pub fn Timers.pop_due_of(edit self, until: Moment, is_chosen: fn(RuleId) -> Bool) -> Timer? {
+  claim if result is some(timer) {
+    timer.due <= until and is_chosen(timer.run.rule) and any at in 0..(old @running).size {
+      identical((old @running)[at], timer) and identical(@running, (old @running).without(at))
+    }
+  } else {
+    identical(@running, old @running)
+      and every timer in @running { timer.due > until or not is_chosen(timer.run.rule) }
+  }
+
+  at = try @running.find_where(timer => timer.due > until or is_chosen(timer.run.rule))
+  if @running[at].due <= until { @running.remove(at) } else { none }
+}

@@ -18,6 +18,17 @@ spec fn is_set(home: Home, alarm: Alarm) -> Bool {
   rule.triggers.get(alarm.trigger) is some(:daily(clock)) and clock == alarm.clock
 }
 
+// Each alarm is listed only under its own time of day, and devices that its rule sets.
+spec fn is_filed(home: Home, by_device: AlarmsByDevice) -> Bool {
+  every key, alarms in by_device {
+    every alarm in alarms {
+      is_set(home, alarm)
+        and any action in home.rules[Int(alarm.rule)].actions { action.device == key.0 }
+        and alarm.clock == key.1
+    }
+  }
+}
+
 // After the log's first `count` lines, nothing has stopped the timer and it ends when it should.
 spec fn may_run(home: Home, log: Log, timer: Timer, count: Int) -> Bool {
   rule = home.rules.get(Int(timer.run.rule)) else return false
