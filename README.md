@@ -83,6 +83,21 @@ offset, as in `2027-03-28T03:00:00+02:00`. A value is a number or a word, and `u
 | `up sets DEVICE to VALUE` | What the press `up` does. |
 | `pressed toggles DEVICE` | The press `pressed` turns it on or off. |
 
+## Undos, overrides and fights
+An order reverses nothing if it goes further the same way as the earlier order, or asks for the same
+level. A number is a level, and for this purpose alone `off` and `closed` are 0 and `open` is 100.
+So after a rule takes a blind from `closed` to 50, setting it to 20 is an undo, and 80 isn't.
+
+## What no log can settle
+- A resident can still be named alone for a change that wasn't theirs. That can happen if a device
+  answers an order that was taken as lost, or changes by itself while orders are in flight.
+- If a device confirms a rule's order too late, the change is unexplained, and a resident who
+  reverses it isn't listed as undoing the rule. A longer `reports within` mends that.
+- If a daily rule's `wait` runs across a clock change, it can be an hour off, or be missed.
+- A device that starts with no level, because its state is unknown or is another word such as `on`,
+  can give a false undo. Any other target then counts as reversing the order.
+- A device whose 100 means closed has to be logged in numbers alone, without `open` and `closed`.
+
 ## What's proved, and what's tested
 The proofs start from the rules and the log as they've been read, and end at what the replay finds.
 Reading the files and printing the report are only tested.
@@ -92,9 +107,10 @@ Reading the files and printing the report are only tested.
 - A rule is linked to a change only if one of its triggers happened, none of its `cancel when` lines
   has happened since, nothing broke its `for`, and its delays ran out. Every one of its conditions
   held at that moment, by the log's latest readings. A missing or unavailable reading satisfies
-  none. Three things here are only tested: working out the local time and day, that a second trigger
-  restarts a delay, and the order of events in an instant that has a command or a rule's time of
-  day.
+  none. A timer or a time of day ends ahead of a line in its own instant only if that line is a
+  command for a device that the rule sets. Four things here are only tested: that it ends at the
+  first such command, working out the local time and day, that a second trigger restarts a delay,
+  and that a cancel stops a `wait` which a time of day started in the same instant.
 - A command is put down to a rule only if it names no person, and that rule sets that device to that
   value and had fired within `--sends-within`.
 - Any other order that's put down to someone is a press of a switch that's wired to the device, or a
@@ -117,18 +133,24 @@ its parts, and how they fit together is tested.
   it's also matched with every unanswered one, however old, that hasn't been taken as lost. No
   sender of any of them is dropped, nor any other rule that called for the same command. Who counts
   as the same sender, and which orders are still open or unanswered by then, are only tested. So
-  it isn't proved that a confirmation is never put down to a resident, and [NOTES.md](NOTES.md) says
-  when one still can be.
+  it isn't proved that a confirmation is never put down to a resident, and
+  [the limits above](#what-no-log-can-settle) say when one still can be.
 - An undo, an override or a fight is two orders that give one device different targets. An undo is
   a resident's order after an automatic rule's, an override is the reverse, and a fight is between
   two rules' commands. A rule counts as a resident only if it fired in the instant of the press that
   set it off. The later order came within the limit of the earlier one, or of a change to the state
-  that it asked for, unless both are rules that count as a resident. Four things here are only
-  tested: that none is missed, that the earlier order is the one that the story names, that the
-  device was still where that order had got it, and which way a dimmer was turned.
+  that it asked for, unless both are rules that count as a resident.
+- The later of those orders starts from the earlier one's target, or else from a state that the
+  device reported between the two, on an order for that target, and hasn't left. It doesn't ask for
+  the earlier one's level, or go further the same way. The way is judged from the state that the
+  earlier order found the device in or heading for, or from the state before a change that's put
+  down to that order. Four things about these two orders are only tested: that no such pair is
+  missed, that the earlier is the one that the story names, what state an order finds a device in or
+  heading for, and which start is used if there's more than one.
 
 **Only tested:** everything else, including loops, the links through sensors, which way a toggle
 goes, why a rule isn't blamed, and `--device` and `--day`. The tests make up homes with rules of
 every kind, and compare their firings, orders, changes, undos, overrides, fights and loops with slow
-models, and the printed report with what was found. They also try a slow lamp, and a simulated year
-in a hundred rooms, whose true causes are known.
+models, and the printed report with what was found. They check that each rule fires just the same
+without the commands for other devices. They also try a wayward blind against the model, and a slow
+lamp and a simulated year in a hundred rooms, whose true causes are known.

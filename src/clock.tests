@@ -38,6 +38,13 @@ test "when the clocks change, times of day follow them and delays don't" {
     == by_rule
 }
 
+test "a time of day just before a clock change is placed by the later offset" {
+  rules = night("when time is 22:00\nwait 7h")
+  end = closes("2027-03-28T05:00:00+02:00")
+  expect causes("2027-03-27T20:00:00+01:00 sensor lux 5{end}", rules) == by_rule
+  expect causes("2027-03-27T21:30:00+01:00 sensor lux 5{end}", rules) == by_nobody
+}
+
 fn fires_at(time: Str, condition: Str) -> Bool {
   causes("{time} sensor lux 5" + closes(time), night("when lux changes\nif {condition}")) == by_rule
 }

@@ -43,6 +43,12 @@ test "the time to undo runs from the device's confirmation" {
   expect reversals_in(confirmed + "07:02:41 switch rocker down").is_empty()
 }
 
+test "a confirmation that's too late gives no undo, until the device is allowed longer" {
+  log = ordered + "07:01:01 state lamp on\n07:01:10 switch rocker down"
+  expect reversals_in(log).is_empty()
+  expect reversals_under(rules.replace("within 1m", "within 2m"), log) == ["undo 3 5"]
+}
+
 test "a resident can undo a command that's still under way, but not one that was lost" {
   expect reversals_in(ordered + "07:00:30 switch rocker down") == ["undo 3 4"]
   expect reversals_in(ordered + "07:01:01 switch rocker down").is_empty()
