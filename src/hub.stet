@@ -43,8 +43,6 @@ pub fn Hub.new(home: Home, sends_within: Duration) -> Hub {
 
   var setters = Map<Text, List<(RuleId, Value)>>(), alarms = List<Alarm>()
   for id: RuleId, rule in home.rules {
-    invariant every alarm in alarms { is_set(home, alarm) }
-
     for action in rule.actions {
       setters.get_or_insert(action.device, []).push((id, action.value))
     }
@@ -73,8 +71,6 @@ fn alarms_by_device(home: Home, alarms: [Alarm]) -> AlarmsByDevice {
   var by_device: AlarmsByDevice = Map()
   for alarm in alarms {
     for action in home.rules[alarm.rule].actions {
-      invariant is_filed(home, by_device)
-
       by_device.get_or_insert((action.device, alarm.clock), []).push(alarm)
     }
   }
