@@ -1,12 +1,21 @@
 # Notes
 
+## Open questions
+- A blind at 29 is told 30, which needs no answer. Much later a resident asks for 30, and it goes
+  there. Is that the resident's alone? For now the headline adds "or a late answer to" the command,
+  because of rule 3 below.
+- A report fulfills both an order that a device is settling on and a later order. Whose is it? For
+  now it names both senders, answers the later order, and ends the earlier.
+- Can a rule still be undone if its lamp went, unexplained, from one state that fulfills `on` to
+  another? For now it can, since the lamp never left its target.
+
 ## Rules that must always hold
 1. A rule is blamed only if its conditions held at the moment when it would have fired.
 2. A canceled timer causes nothing.
 3. A device confirming a command is never mistaken for a person, however late it reports, unless
    it's answering an order that was taken as lost, or it changed by itself while orders were in
    flight. Such a change can pass for the answer to an order, or be reported too late to show that a
-   command was needed.
+   command was needed. Any report that fulfills a command confirms it, as an echo would.
 4. A change that nothing in the log accounts for stays unexplained.
 5. Every change of a device is in the report, once.
 6. A loop is reported only if a rule's own action led to its acting again, and a resident is said
@@ -15,6 +24,9 @@
    level.
 8. Within an instant, a command for a device that a rule doesn't set has no bearing on whether that
    rule fires.
+9. A change is put down to an order only if it fulfills that order or is on the way to it.
+10. Only `confirms` and `stops within` let a state other than an order's own value fulfill it, so
+    they have no bearing on a home that uses neither.
 
 ## Other rules
 - The rules and the log are in the program's own two formats. A hub's export has to be converted.
@@ -42,19 +54,30 @@
   `day` can't name a sensor. In both files, a word that begins with `#` starts a comment.
 - A code that only looks like a number is a word. That's one with an `e` but no point or signed
   exponent, such as `00e100`, or a whole number too long to hold exactly (2^53 or more).
-- A firing accounts for one command for each device that it sets. A command that names a person is
-  never a rule's.
+- `stops within` goes by a number's decimals as the report prints them, which is as they were written
+  up to 15 digits.
+- A firing accounts for one command for each device that it sets, which has to have the rule's own
+  value. A command that names a person is never a rule's.
 - A repeated report isn't a change, and nor is a first report that nobody asked for in time, or
   dropping off the network and coming back in the same state. A return can still set a rule off.
 - A command that no change follows has no story.
 - An order explains nothing if the device was already in that state, unless another order is in
   time or the latest unanswered one asked for something else. Nor does it once the device has
   answered a later order.
-- A toggle explains nothing unless the device is known to be on or off. One that's unavailable isn't
-  known to be in any state.
+- An order that the device already fulfills, though not exactly, needs no answer, unless an order
+  that does is in time, or the latest unanswered one asked for something else. It explains only a
+  change that fulfills it exactly, or is on the way to its own value.
+- A toggle explains nothing unless the device is known to be on or off, or its state or target
+  fulfills just one of those. One that's unavailable isn't known to be in any state.
 - If several senders asked for a change in time, all are named. Its chain follows the oldest order.
+  A report answers the oldest unanswered order that it fulfills, and those straight after that have
+  the same value.
+- A device that `moves gradually` settles on an order from the first report that fulfills it. That
+  ends at the deadline, an exact report, a state that doesn't fulfill it, or an answer to a later
+  order, which may be a state that's on the way to that order alone. Until then, its changes mention
+  the same overdue orders as the first, if they fulfill those too.
 - An order that seemed to change nothing counts as unanswered after all, if the device's next change
-  is one that nobody asked for, and comes within that order's deadline.
+  to a state that doesn't fulfill it is one that nobody asked for, and comes within its deadline.
 - Age alone never makes an unanswered order lost. It's taken as lost after a change that only a
   later order accounts for, or once its sender has been mentioned beside a timely order and it's
   past its deadline.
@@ -64,14 +87,17 @@
 - A rule that answers a wall switch with no delay counts as the resident. With a delay it's
   automatic, but never overrides the press that started it.
 - Undos, overrides and fights compare orders, whether or not the device obeyed the second. Time
-  runs from the first order's confirmation, or from the order if there's none yet.
+  runs from the latest change that's put down to the first order and fulfills it, or from the order
+  if there's none yet.
+- A device that fulfills an order is at its target. So an order gives no new target, and reverses
+  nothing, if it's fulfilled by the state that the device is in or heading for.
 - An order's way runs from where the device started to its target, even once the device is partway.
   If the device started with no level, or at the target's, any other target reverses the order.
 - A device starts from the target of an order that's still under way, or else from its state. If an
   order seemed to be a repeat but moved the device, it started from the state before that change.
 - If several asked for a state, the order that's reversed is the first that the change is put down
   to. An overdue order can still be reversed from the state that it got the device to, until the
-  device leaves that. None can be once its state has been reached unexplained.
+  device leaves that. None can be once the device has come to fulfill it unexplained.
 - A confirmation that comes too late leaves its change unexplained, so reversing that isn't an undo.
 - Only the first three fights of each pair of rules over a device are listed. All are counted.
 - A loop is reported only if it ran in the log and each of its rules changed something. A story
