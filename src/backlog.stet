@@ -3,14 +3,14 @@
 // for the work of a resident who has asked for the same thing meanwhile.
 import ./device { Request }
 import ./history { OrderId }
-import ./rules { Travel }
+import ./manner { Manner }
 import ./value { Value }
 
 // A device's report of a new state.
-pub data Move { travel: Travel, from: Value?, to: Value }
+pub data Move { manner: Manner, from: Value?, to: Value }
 
 pub fn Move.could_answer(self, request: Request) -> Bool {
-  request.value == @to or @travel.is_on_the_way(@from, @to, request.value)
+  request.value == @to or @manner.is_on_the_way(@from, @to, request.value)
 }
 
 pub type Backlog {

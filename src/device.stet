@@ -1,14 +1,14 @@
 // Matches one device's reports with the orders that it was given.
 import ./backlog { Backlog, Move }
 import ./history { OrderId }
-import ./rules { Travel }
+import ./manner { Manner }
 import ./value { Value }
 
 // An order that the device may still confirm, up to and including its deadline.
 pub data Request { order: OrderId, value: Value, deadline: Moment }
 
 pub type Device {
-  pub readonly travel: Travel,
+  pub readonly manner: Manner,
   pub readonly state: Value? = none,          // The latest that it has reported.
   is_unavailable: Bool = false,               // If so, it may have left that state.
   pub readonly requests: List<Request> = [],  // The open orders, oldest first.
@@ -21,7 +21,7 @@ pub data Answer {
   unanswered: List<OrderId>,  // Those in the backlog, open or not.
 }
 
-pub fn Device.new(travel: Travel) -> Device { Device { travel } }
+pub fn Device.new(manner: Manner) -> Device { Device { manner } }
 
 // Returns the state that the device will be in once it has carried out its orders.
 pub fn Device.heading_for(self, now: Moment) -> Value? { @latest_target(now) else @state }
@@ -76,7 +76,7 @@ pub fn Device.report(edit self, value: Value, now: Moment) -> Answer {
     any request in old @requests {
       request.order == order
         and now <= request.deadline
-        and (request.value == value or @travel.is_on_the_way(old @state, value, request.value))
+        and (request.value == value or @manner.is_on_the_way(old @state, value, request.value))
     }
   }
 
@@ -89,7 +89,7 @@ pub fn Device.report(edit self, value: Value, now: Moment) -> Answer {
   // it's both overdue and named already.
   claim if old @state != value and not result.orders.is_empty() {
     every request in (old @backlog).waiting {
-      if request.value == value or @travel.is_on_the_way(old @state, value, request.value) {
+      if request.value == value or @manner.is_on_the_way(old @state, value, request.value) {
         result.unanswered.has(request.order) or (old @backlog).is_lost(request, now)
       }
     }
@@ -98,7 +98,7 @@ pub fn Device.report(edit self, value: Value, now: Moment) -> Answer {
   claim every order in result.unanswered {
     any request in (old @backlog).waiting {
       request.order == order
-        and (request.value == value or @travel.is_on_the_way(old @state, value, request.value))
+        and (request.value == value or @manner.is_on_the_way(old @state, value, request.value))
     }
   }
 
@@ -134,7 +134,7 @@ fn Device.search_backlog(
     return late.filter(each => each.deadline < now)
   }
 
-  move = Move { travel: @travel, from: @state, to: value }
+  move = Move { manner: @manner, from: @state, to: value }
   unanswered = @backlog.answer_in_time(move)
   if answered.any(each => each.value == value) {
     @backlog.arrive(move)
@@ -146,7 +146,7 @@ fn Device.search_backlog(
 }
 
 fn Device.is_answered_by(self, request: Request, value: Value) -> Bool {
-  request.value == value or @travel.is_on_the_way(@state, value, request.value)
+  request.value == value or @manner.is_on_the_way(@state, value, request.value)
 }
 
 // A device works through its orders in turn, so it's past those that came before the one that it

@@ -40,7 +40,7 @@ spec fn asks_for(home: Home, log: Log, orders: [Order], id: OrderId, change: Cha
     and order.device == report.name
     and (order.value == report.value
       or (home.profiles.get(report.name) is some(profile)
-        and profile.travel.is_on_the_way(change.before, report.value, order.value)))
+        and profile.manner.is_on_the_way(change.before, report.value, order.value)))
 }
 
 // Each of the log's first `count` lines that gives a device another state is among the changes,

@@ -106,11 +106,11 @@ fn PlainHome.read_press(edit self, line: Int) {
 // Whether the report on that line is of the target, or of a state that leads to it.
 fn PlainHome.leads_to(self, line: Int, target: Value) -> Bool {
   report = @entry(line)
-  travel = @history.home.profiles.get(report.name)?.travel else return report.value == target
-  if report.value == target or travel.waypoints.has((report.value, target)) { return true }
+  manner = @history.home.profiles.get(report.name)?.manner else return report.value == target
+  if report.value == target or manner.waypoints.has((report.value, target)) { return true }
   (some(:number(from)), :number(here), :number(to)) =
     (@state(report.name, line), report.value, target) else return false
-  travel.is_gradual and min(from, to) < here < max(from, to)
+  manner.is_gradual and min(from, to) < here < max(from, to)
 }
 
 // Those orders that come before `first`, and those from there on that all ask for the value.

@@ -8,7 +8,8 @@ import ./hub { Hub }
 import ./influence
 import ./limits { Limits }
 import ./log { Entry, EntryId, Log }
-import ./rules { Home, Travel }
+import ./manner { Manner }
+import ./rules { Home }
 import ./value { Value }
 
 type Replay { history: History, limits: Limits, hub: Hub, devices: Map<Text, Device> = Map() }
@@ -48,7 +49,7 @@ pub fn replay(take home: Home, take log: Log, limits: Limits) -> History {
 fn Replay.device(edit self, name: Str) -> edit Device {
   @devices.get_or_insert_by(
     name,
-    () => Device.new(@history.home.profiles.get(name)?.travel else Travel {}),
+    () => Device.new(@history.home.profiles.get(name)?.manner else Manner {}),
   )
 }
 

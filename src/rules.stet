@@ -1,5 +1,6 @@
 // A home's rules and devices, as its rules file describes them.
 import time { TimeOfDay }
+import ./manner { Manner }
 import ./stamp { Weekday }
 import ./value { Test, Value }
 
@@ -36,24 +37,12 @@ pub data Rule {
 
 pub fn Rule.sets(self, device: Str) -> Bool { @actions.any(action => action.device == device) }
 
-// What a device may report while it's carrying out an order.
-pub data Travel {
-  waypoints: List<(Value, Value)> = [],  // Each passing state, with the target that it leads to.
-  is_gradual: Bool = false,  // Whether it reports the numbers between its state and its target.
-}
-
-pub fn Travel.is_on_the_way(self, from: Value?, value: Value, target: Value) -> Bool {
-  if @waypoints.has((value, target)) { return true }
-  (some(:number(start)), :number(here), :number(end)) = (from, value, target) else return false
-  @is_gradual and (start < here < end or end < here < start)
-}
-
 // A sensor that notices what a device does, as a light sensor notices a lamp.
 pub data Influence { sensor: Text, delay: Duration }
 
 pub data Profile {
   reports_within: Duration? = none,
-  travel: Travel = Travel {},
+  manner: Manner = Manner {},
   influences: List<Influence> = [],
 }
 

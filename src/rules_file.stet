@@ -92,9 +92,9 @@ fn read_device_line(edit profile: Profile, words: [Str]) {
       profile.reports_within = parse_duration(length)
     }
     ["passes", waypoint, "before", target] => {
-      profile.travel.waypoints.push((parse_value(waypoint), parse_value(target)))
+      profile.manner.waypoints.push((parse_value(waypoint), parse_value(target)))
     }
-    ["moves", "gradually"] => profile.travel.is_gradual = true
+    ["moves", "gradually"] => profile.manner.is_gradual = true
     ["affects", sensor, "within", length] => {
       profile.influences.push(Influence { sensor, delay: parse_duration(length) })
     }

@@ -52,9 +52,9 @@ spec fn is_kept(
 ) -> Bool {
   within = home.profiles.get(name)?.reports_within else limits.reports_within
   (if home.profiles.get(name) is some(profile) {
-    identical(device.travel, profile.travel)
+    identical(device.manner, profile.manner)
   } else {
-    device.travel.waypoints.is_empty() and not device.travel.is_gradual
+    device.manner.waypoints.is_empty() and not device.manner.is_gradual
   })
     and (every request in device.requests { is_for(log, orders, name, within, request) })
     and (every request in device.backlog.needless { is_for(log, orders, name, within, request) })
