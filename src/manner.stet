@@ -1,9 +1,32 @@
 // What a device reports as it carries out an order.
-import ./value { Value }
+import ./distance
+import ./value { Test, Value }
 
 pub data Manner {
   waypoints: List<(Value, Value)> = [],  // Each passing state, with the target that it leads to.
   is_gradual: Bool = false,  // Whether it reports the numbers between its state and its target.
+  confirmations: List<(Value, Test)> = [],  // Orders' values, each with a test that confirms it.
+  tolerance: F64? = none,  // How far from a number it may stop.
+}
+
+pub fn Manner.test_for(self, target: Value) -> Test? {
+  @confirmations.first_where(((value, _)) => value == target)?.1
+}
+
+// Whether that state shows that the device has carried out an order for the target.
+pub fn Manner.fulfills(self, state: Value, target: Value) -> Bool {
+  if state == target or @is_near(state, target) { return true }
+  test = @test_for(target) else return false
+  test.passes(state) or (test is :equals(exact) and @is_near(state, exact))
+}
+
+pub fn Manner.fulfills_exactly(self, state: Value, target: Value) -> Bool {
+  state == target or (@test_for(target) is some(:equals(exact)) and state == exact)
+}
+
+fn Manner.is_near(self, state: Value, exact: Value) -> Bool {
+  (some(limit), :number(here), :number(there)) = (@tolerance, state, exact) else return false
+  distance.is_within(here, there, limit)
 }
 
 pub fn Manner.is_on_the_way(self, from: Value?, value: Value, target: Value) -> Bool {

@@ -95,12 +95,24 @@ fn read_device_line(edit profile: Profile, words: [Str]) {
       profile.manner.waypoints.push((parse_value(waypoint), parse_value(target)))
     }
     ["moves", "gradually"] => profile.manner.is_gradual = true
+    ["confirms", order, "as", ..] => {
+      value = parse_value(order)
+      if profile.manner.test_for(value) is not none {
+        fail problem("`confirms {value}` is given twice")
+      }
+
+      profile.manner.confirmations.push((value, parse_test(words[3..])))
+    }
+    ["stops", "within", distance] => {
+      if profile.manner.tolerance is not none { fail problem("`stops within` is given twice") }
+      profile.manner.tolerance = parse_distance(distance)
+    }
     ["affects", sensor, "within", length] => {
       profile.influences.push(Influence { sensor, delay: parse_duration(length) })
     }
     else => fail problem(
-      "expected `reports within DURATION`, `passes VALUE before VALUE`, `moves gradually` or "
-        + "`affects SENSOR within DURATION`"
+      "expected `reports within DURATION`, `passes VALUE before VALUE`, `moves gradually`, "
+        + "`confirms VALUE as TEST`, `stops within NUMBER` or `affects SENSOR within DURATION`"
     )
   }
 }
@@ -178,6 +190,11 @@ fn parse_value(text: Str) -> Value {
 fn parse_number(text: Str) -> F64 {
   :number(amount) = Value.parse(text) else fail problem("{text} isn't a number")
   amount
+}
+
+fn parse_distance(text: Str) -> F64 {
+  if Value.parse(text) is :number(amount) and amount > 0.0 { return amount }
+  fail problem("{text} isn't a number above 0")
 }
 
 fn parse_duration(text: Str) -> Delay {

@@ -54,6 +54,26 @@ test "a device that's unclear is refused" {
     == "2: -5s isn't a length of time such as 30s, 5m or 1h30m"
 }
 
+test "a device confirms each value in one way" {
+  expect mistake_in("device lamp\n  confirms on as above 0\n  confirms ON as 100")
+    == "3: `confirms on` is given twice"
+  expect mistake_in("device a\nconfirms 30 as 77\nconfirms 30.0 as 77")
+    == "3: `confirms 30` is given twice"
+  expect mistake_in("device a\nconfirms on as 1\nconfirms up as 1\ndevice b\nconfirms on as 1")
+    == "no mistake"
+  expect mistake_in("device a\nconfirms on" + each("", " as", " as above", " as 1 2", " by 1"))
+    .starts_with("2: expected")
+  expect mistake_in("device a\nconfirms " + each("on as unknown", "unknown as on"))
+    == "2: unknown means that there's no value"
+}
+
+test "a device stops within one distance, which is above 0" {
+  expect mistake_in("device a\nstops within 1\nstops within 1")
+    == "3: `stops within` is given twice"
+  distance = each("0", "-0", "-2", "1e-400", "1e+400", "nan", "near", "2s")
+  expect mistake_in("device a\nstops within {distance}") == "2: {distance} isn't a number above 0"
+}
+
 test "a switch that's unclear is refused" {
   expect mistake_in("switch a\nswitch a") == "2: a is described twice"
   expect mistake_in("switch a\nup toggles b\nup sets b to on") == "3: up already works b"

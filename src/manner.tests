@@ -1,0 +1,42 @@
+import ./rules_file
+
+fn manner_of(lines: Str) -> Manner {
+  home = rules_file.parse("device it\n{lines}")
+  home.profiles.get("it")?.manner else panic("it has that device")
+}
+
+const states = "-1 0 2 2.5 27.9 28 30 32 77 79 80 on off closed locked unavailable"
+
+// Returns the states that fulfill the order, with a ! after those that do so exactly.
+fn fulfilling(lines: Str, order: Str) -> Text {
+  (manner, target) = (manner_of(lines), Value.parse(order))
+  states.words()
+    .filter(state => manner.fulfills(Value.parse(state), target))
+    .map(
+      state => state + if manner.fulfills_exactly(Value.parse(state), target) { "!" } else { "" }
+    )
+    .join(" ")
+}
+
+test "with neither line, only an order's own value fulfills it" {
+  order = each("0", "30", "on", "closed")
+  expect fulfilling(each("", "moves gradually\npasses 2 before on"), order) == "{order}!"
+}
+
+test "a state that passes an order's test fulfills it, and exactly if the test is just that" {
+  expect fulfilling("confirms closed as 0", "closed") == "0! closed!"
+  expect fulfilling("confirms closed as 0", "0") == "0!"
+  expect fulfilling("confirms lock as LOCKED", "lock") == "locked!"
+  expect fulfilling("confirms on as above 77", "on") == "79 80 on!"
+  expect fulfilling("confirms off as below 2", "off") == "-1 0 off!"
+  expect fulfilling("confirms on as not off", "on").ends_with("80 on! closed locked")
+}
+
+test "a device may stop near any number that would be exact, but not near a limit" {
+  expect fulfilling("stops within 2", "30") == "28 30! 32"
+  expect fulfilling("stops within 2", "closed") == "closed!"
+  expect fulfilling("stops within 2\nconfirms closed as 0", "closed") == "-1 0! 2 closed!"
+  expect fulfilling("stops within 2\nconfirms 30 as 77", "30") == "28 30! 32 77! 79"
+  expect fulfilling("stops within 2\nconfirms on as above 77", "on") == "79 80 on!"
+  expect fulfilling("stops within 0.1", "27.8") == "27.9"
+}
