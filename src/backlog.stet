@@ -5,12 +5,15 @@ import ./device { Request }
 import ./history { OrderId }
 import ./manner { Manner }
 import ./value { Value }
+import ./wanted { Wanted }
 
 // A device's report of a new state.
 pub data Move { manner: Manner, from: Value?, to: Value }
 
+pub fn Move.fulfills(self, request: Request) -> Bool { @manner.fulfills(@to, request.value) }
+
 pub fn Move.could_answer(self, request: Request) -> Bool {
-  request.value == @to or @manner.is_on_the_way(@from, @to, request.value)
+  @fulfills(request) or @manner.is_on_the_way(@from, @to, request.value)
 }
 
 pub type Backlog {
@@ -22,9 +25,9 @@ pub type Backlog {
   // The orders that were named beside a timely one, and when each will be taken as lost.
   pub readonly named: Map<OrderId, Moment> = Map(),
 
-  // Has the text of each value that's waited for. Without it, a device that never reports what
-  // it's told would have all its orders searched at each report.
-  wanted: Set<Text> = Set(),
+  // Has each value that's waited for. Without it, a device that never reports what it's told would
+  // have all its orders searched at each report.
+  wanted: Wanted = Wanted.new(),
 }
 
 pub fn Backlog.new() -> Backlog { Backlog {} }
@@ -43,28 +46,29 @@ pub fn Backlog.add(edit self, take request: Request, state: Value?, now: Moment)
     return
   }
 
-  @wanted.add("{request.value}")
+  @wanted.add(request.value)
   @waiting.push_back(request)
 }
 
 // For a move that answers no order at all. Its report may be late, so the device may have left its
 // old state before the needless orders came, and can still answer them.
-pub fn Backlog.reconsider(edit self, now: Moment) {
-  claim identical(
-    @waiting.into_list(),
-    (old @needless).filter(each => now <= each.deadline) + (old @waiting).into_list(),
-  )
+// A move that still fulfills them all shows nothing of the kind.
+pub fn Backlog.reconsider(edit self, move: Move, now: Moment) {
+  spec in_time = (old @needless).filter(each => now <= each.deadline)
+  claim if every each in in_time { move.fulfills(each) } {
+    identical(@needless, in_time) and identical(@waiting, old @waiting)
+  } else {
+    @needless.is_empty() and identical(@waiting.into_list(), in_time + (old @waiting).into_list())
+  }
 
-  claim @needless.is_empty()
-
-  recent = @needless.filter(each => now <= each.deadline)
+  @needless.retain(each => now <= each.deadline)
+  if @needless.all(each => move.fulfills(each)) { return }
+  recent = @needless.split_off(0)
   for request in reverse recent {
-    @wanted.add("{request.value}")
+    @wanted.add(request.value)
     @named.swap_remove(request.order)
     @waiting.push_front(request)
   }
-
-  @needless.clear()
 }
 
 // For a move that answers an order in time. Returns every order that it could be answering, oldest
@@ -88,16 +92,22 @@ pub fn Backlog.answer_in_time(edit self, move: Move) -> List<Request> {
 pub fn Backlog.arrive(edit self, move: Move) {
   claim every request in @needless { (old self).holds(request) }
   claim is_suffix(@waiting, old @waiting)
-  claim every i in 0..(old @waiting).size - @waiting.size { (old @waiting)[i].value == move.to }
+  claim every i in 0..(old @waiting).size - @waiting.size {
+    move.fulfills((old @waiting)[0])
+      and (i == 0 or (old @waiting)[i].value == (old @waiting)[0].value)
+  }
+
   claim every order, _ in @named {
     (old @named).has(order)
       or any each in @waiting { each.order == order and move.could_answer(each) }
   }
 
-  if @waiting.first()?.value == move.to { @waiting.pop_front() }
-  while @waiting.first() is some(repeat) and repeat.value == move.to {
-    @needless.push(repeat)
-    @waiting.pop_front()
+  if @waiting.first() is some(first) and move.fulfills(first) {
+    oldest = @waiting.remove(0)
+    while @waiting.first() is some(repeat) and repeat.value == oldest.value {
+      @needless.push(repeat)
+      @waiting.pop_front()
+    }
   }
 
   for request in @waiting {
@@ -140,53 +150,62 @@ pub fn Backlog.drop_lost(edit self, now: Moment) {
   @named.retain((_, deadline) => now <= deadline)
 }
 
-// For a move that answers no order in time. It's taken to answer the oldest order for that state,
-// which makes any repeats of that needless. Returns those, and the device's latest order if that's
-// for the state too.
-pub fn Backlog.answer_late(edit self, value: Value) -> List<Request> {
+// For a move that answers no order in time. It's taken to answer the oldest order that it fulfills,
+// which makes any repeats of that needless. Returns that order and those straight after it that it
+// fulfills, and the device's latest order if it fulfills that too.
+pub fn Backlog.answer_late(edit self, move: Move) -> List<Request> {
   claim every request in @needless { (old self).holds(request) }
   claim every request in result {
-    request.value == value and any each in old @waiting { identical(each, request) }
+    move.fulfills(request) and any each in old @waiting { identical(each, request) }
   }
 
-  // An order for another state is dropped only if it came before every order for this one.
+  // An order that it doesn't fulfill is dropped only if it came before every one that it does.
   claim is_suffix(@waiting, old @waiting)
   claim every i in 0..(old @waiting).size - @waiting.size {
     not result.is_empty()
-      and ((old @waiting)[i].value == value or every j in 0..i { (old @waiting)[j].value != value })
+      and (move.fulfills((old @waiting)[i])
+        or every j in 0..i { not move.fulfills((old @waiting)[j]) })
   }
 
-  if not @is_waiting_for(value) { return [] }
+  if not @is_waiting_for(move) { return [] }
   var passed = 0
-  while @waiting[passed].value != value {
-    invariant 0 <= passed <= @waiting.size and every i in 0..passed { @waiting[i].value != value }
+  while not move.fulfills(@waiting[passed]) {
+    invariant 0 <= passed <= @waiting.size
+      and every i in 0..passed { not move.fulfills(@waiting[i]) }
 
     passed += 1
   }
 
-  var answered = List<Request>()
-  while @waiting.get(passed + answered.size) is some(next) and next.value == value {
-    invariant every i in 0..answered.size { identical(answered[i], @waiting[passed + i]) }
+  var fulfilled = List<Request>()
+  while @waiting.get(passed + fulfilled.size) is some(next) and move.fulfills(next) {
+    invariant every i in 0..fulfilled.size { identical(fulfilled[i], @waiting[passed + i]) }
 
-    answered.push(next)
+    fulfilled.push(next)
   }
 
-  for count in 0..passed + answered.size {
+  answered = count_alike(fulfilled)
+  for count in 0..passed + answered {
     invariant identical(@waiting.into_list(), (old @waiting).into_list()[count..])
 
     @waiting.pop_front()
   }
 
-  @needless = answered[1..]
-  if @waiting.last() is some(latest) and latest.value == value { answered.push(latest) }
-  answered
+  @needless = fulfilled[1..answered]
+  if @waiting.last() is some(latest) and move.fulfills(latest) { fulfilled.push(latest) }
+  fulfilled
 }
 
-fn Backlog.is_waiting_for(edit self, value: Value) -> Bool {
-  if not @wanted.has("{value}") { return false }
-  if @waiting.any(each => each.value == value) { return true }
-  @wanted.swap_remove("{value}")
+fn Backlog.is_waiting_for(edit self, move: Move) -> Bool {
+  values = @wanted.fulfilled_by(move.manner, move.to)
+  if values.is_empty() { return false }
+  if @waiting.any(each => move.fulfills(each)) { return true }
+  for value in values { @wanted.remove(value) }
   false
+}
+
+// Counts the first order and its repeats, which are those straight after it with the same value.
+pub fn count_alike(requests: [Request]) -> Int {
+  requests.find_where(each => each.value != requests[0].value) else requests.size
 }
 
 pub spec fn Backlog.holds(self, request: Request) -> Bool {

@@ -76,20 +76,22 @@ pub fn Device.report(edit self, value: Value, now: Moment) -> Answer {
     any request in old @requests {
       request.order == order
         and now <= request.deadline
-        and (request.value == value or @manner.is_on_the_way(old @state, value, request.value))
+        and (old self).move_to(value).could_answer(request)
     }
   }
 
   // No order that it could be confirming is left out, whoever else has given one since.
   claim every request in old @requests {
-    if request.value == value and now <= request.deadline { result.orders.has(request.order) }
+    if @manner.fulfills(value, request.value) and now <= request.deadline {
+      result.orders.has(request.order)
+    }
   }
 
   // If that explains a change, nor is any unanswered order left out, however old it is, unless
   // it's both overdue and named already.
   claim if old @state != value and not result.orders.is_empty() {
     every request in (old @backlog).waiting {
-      if request.value == value or @manner.is_on_the_way(old @state, value, request.value) {
+      if (old self).move_to(value).could_answer(request) {
         result.unanswered.has(request.order) or (old @backlog).is_lost(request, now)
       }
     }
@@ -97,8 +99,7 @@ pub fn Device.report(edit self, value: Value, now: Moment) -> Answer {
 
   claim every order in result.unanswered {
     any request in (old @backlog).waiting {
-      request.order == order
-        and (request.value == value or @manner.is_on_the_way(old @state, value, request.value))
+      request.order == order and (old self).move_to(value).could_answer(request)
     }
   }
 
@@ -108,9 +109,10 @@ pub fn Device.report(edit self, value: Value, now: Moment) -> Answer {
   claim every each in @backlog.needless { (old self).remembers(each) }
 
   @requests.retain(request => now <= request.deadline)
-  answered = @requests.filter(request => @is_answered_by(request, value))
-  @settle(value)
-  unanswered = @search_backlog(answered, value, now)
+  move = @move_to(value)
+  answered = @requests.filter(request => move.could_answer(request))
+  @settle(move)
+  unanswered = @search_backlog(answered, move, now)
   @state = value
   @is_unavailable = false
   Answer {
@@ -119,24 +121,20 @@ pub fn Device.report(edit self, value: Value, now: Moment) -> Answer {
   }
 }
 
-fn Device.search_backlog(
-  edit self,
-  answered: [Request],
-  value: Value,
-  now: Moment,
-) -> List<Request> {
+fn Device.move_to(self, value: Value) -> Move { Move { manner: @manner, from: @state, to: value } }
+
+fn Device.search_backlog(edit self, answered: [Request], move: Move, now: Moment) -> List<Request> {
   // A repeated report may be routine, so it doesn't show how far a slow device has got.
-  if @state == value { return [] }
+  if move.from == move.to { return [] }
   @backlog.drop_lost(now)
   if answered.is_empty() {
-    late = @backlog.answer_late(value)
-    if late.is_empty() { @backlog.reconsider(now) }
+    late = @backlog.answer_late(move)
+    if late.is_empty() { @backlog.reconsider(move, now) }
     return late.filter(each => each.deadline < now)
   }
 
-  move = Move { manner: @manner, from: @state, to: value }
   unanswered = @backlog.answer_in_time(move)
-  if answered.any(each => each.value == value) {
+  if answered.any(each => move.fulfills(each)) {
     @backlog.arrive(move)
   } else {
     @backlog.approach(move, now, answered[answered.size - 1].deadline)
@@ -145,18 +143,13 @@ fn Device.search_backlog(
   unanswered
 }
 
-fn Device.is_answered_by(self, request: Request, value: Value) -> Bool {
-  request.value == value or @manner.is_on_the_way(@state, value, request.value)
-}
-
 // A device works through its orders in turn, so it's past those that came before the one that it
 // has answered. Once it arrives, any that repeat that order have nothing left to change.
-fn Device.settle(edit self, value: Value) {
-  arrived = @requests.find_where(request => request.value == value)
-  var end =
-    (arrived else @requests.find_where(request => @is_answered_by(request, value))) else return
-  while end < @requests.size and @requests[end].value == value { end += 1 }
-  @requests.remove_range(0, end)
+fn Device.settle(edit self, move: Move) {
+  arrived = @requests.find_where(request => move.fulfills(request))
+  first = (arrived else @requests.find_where(request => move.could_answer(request))) else return
+  @requests.remove_range(0, first)
+  if arrived is not none { @requests.remove_range(0, backlog.count_alike(@requests)) }
 }
 
 pub spec fn Device.remembers(self, request: Request) -> Bool {

@@ -153,3 +153,36 @@ test "an order isn't left open because an earlier one passed through its value" 
   expect causes(log, "device blind\nmoves gradually")
     == ["50: Anna or Ben", "70: nothing", "50: nothing"]
 }
+
+const own_terms = """
+  device lamp
+    confirms on as above 0
+    confirms off as 0
+  device blind
+    stops within 2
+  """
+
+test "a state that fulfills an order answers it, once" {
+  log = """
+    07:00:00 state blind 100
+    07:01:00 command blind 30 by Anna
+    07:01:05 state blind 33
+    07:01:10 state blind 32
+    07:01:15 state blind 30
+    """
+  expect causes(log, own_terms) == ["33: nothing", "32: Anna", "30: nothing"]
+  expect causes(log) == ["33: nothing", "32: nothing", "30: Anna"]
+}
+
+test "a report that fulfills several orders names them all, and answers the oldest and its repeats" {
+  log = """
+    07:00:00 state blind 100
+    07:01:00 command blind 30 by Anna
+    07:01:01 command blind 30 by Ben
+    07:01:02 command blind 32 by Cleo
+    07:01:10 state blind 32
+    07:01:11 state blind 31
+    07:01:12 state blind 30
+    """
+  expect causes(log, own_terms) == ["32: Anna or Ben or Cleo", "31: Cleo", "30: nothing"]
+}

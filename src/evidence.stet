@@ -1,16 +1,18 @@
 // What the log has to show before anyone may be blamed. These definitions are only for the claims.
 // They read just the rules and the log. All that they share with the replay is how the local time
-// is worked out, and what counts as on the way to a state.
+// is worked out, how far apart two numbers are, and what counts as on the way to a state.
+import ./distance
 import ./firing { Firing, Run, Spark }
 import ./history { Change, FiringId, History, Order, OrderId }
 import ./limits { Limits }
 import ./log { Entry, Log }
+import ./manner { Manner }
 import ./rules { Condition, Event, Home, Rule }
 import ./stamp { Stamp }
-import ./value { Value }
+import ./value { Test, Value }
 
 // The change is a device's report of a new state. Each order that's named for it was given to that
-// device earlier, and asked for that state or one that it leads to. Those that explain it were in
+// device earlier, and that state fulfills it or is on the way to it. Those that explain it were in
 // time.
 pub spec fn is_linked(
   home: Home,
@@ -36,11 +38,27 @@ pub spec fn is_linked(
 spec fn asks_for(home: Home, log: Log, orders: [Order], id: OrderId, change: Change) -> Bool {
   order = orders.get(Int(id)) else return false
   report = log.entries.get(Int(change.entry)) else return false
+  manner = home.manner_of(report.name)
   order.entry < change.entry
     and order.device == report.name
-    and (order.value == report.value
-      or (home.profiles.get(report.name) is some(profile)
-        and profile.manner.is_on_the_way(change.before, report.value, order.value)))
+    and (fulfills(manner, report.value, order.value)
+      or manner.is_on_the_way(change.before, report.value, order.value))
+}
+
+// The state is the order's value, passes that value's test, or is near a number that's exact.
+pub spec fn fulfills(manner: Manner, state: Value, order: Value) -> Bool {
+  test = test_of(manner, order)
+  state == order
+    or (test is some(given) and firing.passes(given, state))
+    or (manner.tolerance is some(limit)
+      and state is :number(here)
+      and ((order is :number(exact) and distance.is_within(here, exact, limit))
+        or (test is some(:equals(:number(only))) and distance.is_within(here, only, limit))))
+}
+
+// The test in the device's `confirms` line for that value.
+pub spec fn test_of(manner: Manner, order: Value) -> Test? {
+  manner.confirmations.first_where(line => line.0 == order)?.1
 }
 
 // Each of the log's first `count` lines that gives a device another state is among the changes,

@@ -277,6 +277,77 @@ pub fn blind_trial(seed: Int) -> Trial {
   Trial { files: "{rules_text}{log_text}", limits, history }
 }
 
+const wishes: List<Text> = ["on", "off", "closed", "0", "30", "32", "34", "100"]
+const stops: List<Text> = ["0", "1", "2", "28", "30", "31", "32", "33", "34", "60", "99", "100"]
+
+// The tests that each value may be confirmed by.
+const confirmations: List<(Text, List<Text>)> = [
+  ("on", ["above 0", "above 31", "not 0", "100", "lit"]),
+  ("off", ["0", "below 2", "below 33"]),
+  ("closed", ["0", "100", "above 60", "lit"]),
+  ("30", ["60", "above 28"]),
+]
+
+// A home with only a blind, which confirms its orders in its own terms, and seldom exactly.
+pub fn inexact_trial(seed: Int) -> Trial {
+  var rng = random.new(seed), rules_text = "device blind\npasses moving before on\n"
+  if rng.chance(0.6) { rules_text += "moves gradually\n" }
+  if rng.chance(0.8) { rules_text += "stops within {rng.between(1, 3)}\n" }
+  for (value, tests) in confirmations {
+    if rng.chance(0.7) {
+      rules_text += "confirms {value} as {pick(edit rng, tests)}\n"
+    }
+  }
+
+  rules_text += "switch rocker\npressed toggles blind\n"
+  for wish in wishes {
+    rules_text += "rule To {wish}\nwhen wish is {wish}\nset blind to {wish}\n"
+  }
+
+  var log_text = "", second = 30, target = pick(edit rng, wishes)
+  for _ in 0..40 {
+    second += pick(edit rng, [0, 0, 1, 1, 2, 4])
+    if rng.chance(0.3) { target = pick(edit rng, wishes) }
+    near = if target.to_int() is some(n) { "{n + rng.below(5) - 2}" } else { pick(edit rng, stops) }
+    lines: List<Text> = match rng.below(12) {
+      0 | 1 => ["sensor wish none", "sensor wish {target}", "command blind {target}"]
+      2 | 3 => ["command blind {target} by {pick(edit rng, ["Anna", "Ben"])}"]
+      4 => ["switch rocker pressed"]
+      5 => ["state blind {target}"]
+      6 | 7 | 8 => ["state blind {near}"]
+      9 | 10 => ["state blind {pick(edit rng, stops)}"]
+      else => ["state blind {pick(edit rng, ["moving", "lit", "unavailable"])}"]
+    }
+
+    for line in lines { log_text += "2027-01-09T{clock(second)} {line}\n" }
+  }
+
+  limits = Limits { reports_within: 1s * rng.between(2, 7), undo_within: 8s, fight_within: 6s }
+  history = replay.replay(rules_file.parse(rules_text), log.parse(log_text), limits)
+  Trial { files: "{rules_text}{log_text}", limits, history }
+}
+
+// The ticket's words for a state that fulfills an order. The made-up numbers are all whole.
+pub fn fulfills(home: Home, device: Str, state: Value?, order: Value) -> Bool {
+  value = state else return false
+  manner = home.manner_of(device)
+  value == order
+    or manner.confirmations.any(((key, test)) => key == order and test.passes(value))
+    or exact_states(home, device, order).any(exact => {
+      (value, exact, manner.tolerance) is (:number(a), :number(b), some(most))
+        and (a - b).abs() <= most
+    })
+}
+
+pub fn exact_states(home: Home, device: Str, order: Value) -> List<Value> {
+  var states: List<Value> = [order]
+  for (key, test) in home.manner_of(device).confirmations {
+    if key == order and test is :equals(state) { states.push(state) }
+  }
+
+  states
+}
+
 test "every line of a made-up rules file is read" (seed: Int) {
   var rng = random.new(seed)
   text = made_up_rules(edit rng)

@@ -433,11 +433,15 @@ pub fn Hub.account_for(edit self, history: History, command: Entry) -> List<Firi
 
 spec fn owed_to(owed: Map<Text, List<Owed>>, device: Str) -> [Owed] { owed.get(device) else [] }
 
-// Returns what each rule that could have asked for this command or report was doing.
-pub fn Hub.alibis(self, entry: Entry) -> List<Alibi> {
+// Returns what each rule that could have asked for this command or report was doing. Only a report
+// can be in the device's own terms.
+pub fn Hub.alibis(self, home: Home, entry: Entry) -> List<Alibi> {
   setters = @setters.get(entry.name) else return []
+  manner = home.manner_of(entry.name)
   setters
-    .filter(((_, value)) => value == entry.value)
+    .filter(((_, value)) => {
+      if entry.kind is :state { manner.fulfills(entry.value, value) } else { value == entry.value }
+    })
     .map(((rule, _)) => Alibi { rule, activity: @activity(rule, entry.stamp) })
 }
 

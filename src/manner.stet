@@ -1,5 +1,6 @@
 // What a device reports as it carries out an order.
 import ./distance
+import ./evidence
 import ./value { Test, Value }
 
 pub data Manner {
@@ -15,6 +16,11 @@ pub fn Manner.test_for(self, target: Value) -> Test? {
 
 // Whether that state shows that the device has carried out an order for the target.
 pub fn Manner.fulfills(self, state: Value, target: Value) -> Bool {
+  claim result == evidence.fulfills(self, state, target)
+
+  // A device with neither line has to echo its orders.
+  claim if @confirmations.is_empty() and @tolerance is none { result == (state == target) }
+
   if state == target or @is_near(state, target) { return true }
   test = @test_for(target) else return false
   test.passes(state) or (test is :equals(exact) and @is_near(state, exact))

@@ -1,7 +1,7 @@
 // Works out a made-up home's orders and changes from its firings, by keeping every order in one
 // list and searching that.
 import ./history { History }
-import ./homes
+import ./homes { Trial }
 import ./limits { Limits }
 import ./log { Entry }
 import ./value { Value }
@@ -103,41 +103,52 @@ fn PlainHome.read_press(edit self, line: Int) {
   }
 }
 
-// Whether the report on that line is of the target, or of a state that leads to it.
-fn PlainHome.leads_to(self, line: Int, target: Value) -> Bool {
-  report = @entry(line)
-  manner = @history.home.profiles.get(report.name)?.manner else return report.value == target
-  if report.value == target or manner.waypoints.has((report.value, target)) { return true }
+// Whether the report on that line fulfills the order.
+fn PlainHome.fulfills(self, line: Int, id: Int) -> Bool {
+  homes.fulfills(@history.home, @told[id].device, @entry(line).value, @told[id].value)
+}
+
+// Whether the report on that line fulfills the order, or is of a state that leads to it.
+fn PlainHome.leads_to(self, line: Int, id: Int) -> Bool {
+  (report, target) = (@entry(line), @told[id].value)
+  manner = @history.home.manner_of(report.name)
+  if @fulfills(line, id) or manner.waypoints.has((report.value, target)) { return true }
   (some(:number(from)), :number(here), :number(to)) =
     (@state(report.name, line), report.value, target) else return false
   manner.is_gradual and min(from, to) < here < max(from, to)
 }
 
-// Those orders that come before `first`, and those from there on that all ask for the value.
-fn PlainHome.finished(self, orders: [Int], first: Int, value: Value) -> List<Int> {
-  orders.filter(id => orders.all(other => not first <= other <= id or @told[other].value == value))
+// Those orders that come before `first`, and if the report fulfills that, it and its repeats.
+fn PlainHome.finished(self, orders: [Int], first: Int, line: Int) -> List<Int> {
+  orders.filter(id => {
+    id < first
+      or (@fulfills(line, first) and orders.all(other => {
+        not first <= other <= id or @told[other].value == @told[first].value
+      }))
+  })
 }
 
 fn PlainHome.read_report(edit self, line: Int) {
   report = @entry(line)
   if report.value is :unavailable { return }
   open = @open_orders(report.name, line)
-  answered = open.filter(id => @leads_to(line, @told[id].value))
-  if (open.first_where(id => @told[id].value == report.value) else answered.first())
-      is some(first) {
-    for id in @finished(open, first, report.value) { @told[id].is_open = false }
+  answered = open.filter(id => @leads_to(line, id))
+  if (open.first_where(id => @fulfills(line, id)) else answered.first()) is some(first) {
+    for id in @finished(open, first, line) { @told[id].is_open = false }
   }
 
   before = @state(report.name, line)
   if before == report.value { return }
   needless = @orders_where(report.name, told => told.seems_needless)
-  is_unasked = answered.is_empty()
-    and @unanswered(report.name, line).all(id => @told[id].value != report.value)
+  is_unasked =
+    answered.is_empty() and @unanswered(report.name, line).all(id => not @fulfills(line, id))
   lapsed = if answered.is_empty() { @answer_late(line) } else { @answer_in_time(line, answered) }
+  recent = needless.filter(id => is_unasked and report.stamp.at <= @told[id].deadline)
+  has_left = recent.any(id => not @fulfills(line, id))
   for id in needless {
-    @told[id].seems_needless = false
+    @told[id].seems_needless = recent.has(id) and not has_left
     @told[id].lost_after = none
-    @told[id].is_unanswered = is_unasked and report.stamp.at <= @told[id].deadline
+    @told[id].is_unanswered = recent.has(id) and has_left
   }
 
   if before is none and answered.is_empty() { return }
@@ -155,10 +166,10 @@ fn PlainHome.read_report(edit self, line: Int) {
 fn PlainHome.answer_in_time(edit self, line: Int, answered: [Int]) -> List<Int> {
   report = @entry(line)
   waiting = @unanswered(report.name, line)
-  named = waiting.filter(id => @leads_to(line, @told[id].value))
+  named = waiting.filter(id => @leads_to(line, id))
   for id in waiting.filter(each => each < named[0]) { @told[id].is_unanswered = false }
-  if answered.any(id => @told[id].value == report.value) {
-    for id in @finished(waiting, named[0], report.value) {
+  if answered.any(id => @fulfills(line, id)) {
+    for id in @finished(waiting, named[0], line) {
       @told[id].is_unanswered = false
       @told[id].seems_needless = id > named[0]
     }
@@ -176,15 +187,16 @@ fn PlainHome.answer_in_time(edit self, line: Int, answered: [Int]) -> List<Int> 
 fn PlainHome.answer_late(edit self, line: Int) -> List<Int> {
   report = @entry(line)
   waiting = @unanswered(report.name, line)
-  asking = waiting.filter(id => @told[id].value == report.value)
-  finished = @finished(waiting, asking.first() else return [], report.value)
+  asking = waiting.filter(id => @fulfills(line, id))
+  finished = @finished(waiting, asking.first() else return [], line)
   for id in finished {
     @told[id].is_unanswered = false
     @told[id].seems_needless = id > asking[0]
   }
 
   asking.filter(id => {
-    (finished.has(id) or waiting.last() == id) and @told[id].deadline < report.stamp.at
+    is_in_run = waiting.all(other => not asking[0] <= other <= id or asking.has(other))
+    (is_in_run or waiting.last() == id) and @told[id].deadline < report.stamp.at
   })
 }
 
@@ -225,8 +237,7 @@ fn modeled(history: History, limits: Limits) -> PlainHome {
   home
 }
 
-test "each command and press gives the orders that the model says" (seed: Int) {
-  tried = homes.trial(seed)
+fn check_orders(tried: Trial) {
   found = tried.history.orders.map(order => {
     firings = if order.sender is :rule(first) { [first] + order.also_fired } else { [] }
     (Int(order.entry), copy order.device, order.value, order.from, firings.map(id => Int(id)))
@@ -237,8 +248,7 @@ test "each command and press gives the orders that the model says" (seed: Int) {
   })
 }
 
-test "each change is linked to the orders that the model says" (seed: Int) {
-  tried = homes.trial(seed)
+fn check_changes(tried: Trial) {
   found = tried.history.changes.map(change => Moved {
     line: Int(change.entry),
     orders: change.orders.map(id => Int(id)),
@@ -246,4 +256,18 @@ test "each change is linked to the orders that the model says" (seed: Int) {
   })
 
   expect found == modeled(tried.history, tried.limits).moves
+}
+
+test "each command and press gives the orders that the model says" (seed: Int) {
+  check_orders(homes.trial(seed))
+}
+
+test "each change is linked to the orders that the model says" (seed: Int) {
+  check_changes(homes.trial(seed))
+}
+
+test "so it is for a blind that confirms its orders in its own terms" {
+  tried = homes.inexact_trial(each(0..3000))
+  check_orders(tried)
+  check_changes(tried)
 }

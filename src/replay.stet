@@ -8,7 +8,6 @@ import ./hub { Hub }
 import ./influence
 import ./limits { Limits }
 import ./log { Entry, EntryId, Log }
-import ./manner { Manner }
 import ./rules { Home }
 import ./value { Value }
 
@@ -47,10 +46,7 @@ pub fn replay(take home: Home, take log: Log, limits: Limits) -> History {
 }
 
 fn Replay.device(edit self, name: Str) -> edit Device {
-  @devices.get_or_insert_by(
-    name,
-    () => Device.new(@history.home.profiles.get(name)?.manner else Manner {}),
-  )
+  @devices.get_or_insert_by(name, () => Device.new(@history.home.manner_of(name)))
 }
 
 fn Replay.read_entry(edit self, id: EntryId, entry: Entry) {
@@ -82,7 +78,7 @@ fn Replay.read_command(edit self, id: EntryId, entry: Entry) {
       order.sender = :rule(oldest)
       order.also_fired = firings[1..]
     } else {
-      @history.alibis[id] = @hub.alibis(entry)
+      @history.alibis[id] = @hub.alibis(@history.home, entry)
     }
   }
 
@@ -142,7 +138,7 @@ fn Replay.read_report(edit self, id: EntryId, entry: Entry) {
 
   // A first report that nobody asked for only says how things stood.
   if before == entry.value or (before is none and answer.orders.is_empty()) { return }
-  if answer.orders.is_empty() { @history.alibis[id] = @hub.alibis(entry) }
+  if answer.orders.is_empty() { @history.alibis[id] = @hub.alibis(@history.home, entry) }
   @history.changes.push(change_of(@history, id, before, answer))
 }
 

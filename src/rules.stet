@@ -56,6 +56,15 @@ pub data Home {
   wires: Map<Text, List<Wire>> = Map(),  // By switch.
 }
 
+const echoing = Manner {}
+
+pub fn Home.manner_of(self, device: Str) -> read Manner {
+  from self
+
+  profile = @profiles.get(device) else return echoing
+  profile.manner
+}
+
 pub Event is Shown {
   fn text(self) -> Text {
     if @test is some(test) { "{@name} is {test}" } else { "{@name} changes" }

@@ -134,12 +134,13 @@ fn report_step(history: History, change: Change) -> Step {
   oldest = change.orders.first()
     else return logged(history, change.entry, "{news}, with no order waiting for that")
   order = history.orders[oldest]
-  if order.value != report.value {
+  if not history.home.manner_of(report.name).fulfills(report.value, order.value) {
     return logged(history, change.entry, "{news}, on its way to {order.value}")
   }
 
+  taken = if order.value == report.value { "" } else { ", taken as {order.value}" }
   delay = report.stamp.at - history.entry(order.entry).stamp.at
-  logged(history, change.entry, "{news}, {wording.duration(delay)} after it was told to")
+  logged(history, change.entry, "{news}{taken}, {wording.duration(delay)} after it was told to")
 }
 
 fn lapsed_step(history: History, change: Change, order: Order) -> Step {

@@ -134,3 +134,33 @@ test "a rule that's said to be canceled doesn't fire until it's set off again" {
     }
   }
 }
+
+const shade = "device blind\nstops within 2\nrule Shade\nwhen lux is above 100\nset blind to 30"
+
+test "a story gives both values if the report differs from the order" {
+  log = "07:00:00 state blind 100\n07:01:00 command blind 30 by Anna\n"
+  expect last_story(log + "07:01:12 state blind 29", shade) == """
+    2027-01-08 07:01:12  blind 100 -> 29: Anna
+      07:01:00  Anna commanded blind 30 (line 2)
+      07:01:12  blind reported 29, taken as 30, 12s after it was told to (line 3)
+    """
+  expect last_story(
+    log + "07:01:01 command blind 28 by Ben\n07:01:02 command blind 0\n07:02:00 state blind 29",
+    shade,
+  ) == """
+    2027-01-08 07:02:00  blind 100 -> 29: unexplained
+      07:02:00  blind reported 29, with no order waiting for that (line 5)
+      07:02:00    Anna had asked for 30 1m earlier (line 2), too long ago to count
+      07:02:00    Ben had asked for 28 59s earlier (line 3), too long ago to count
+      07:02:00    no link to rule "Shade": nothing had set it off
+    """
+}
+
+test "a command has to have a rule's own value, even to be told apart from that rule's" {
+  log = "07:01:00 sensor lux 200\n07:01:00 command blind 31\n07:01:10 state blind 31"
+  expect last_story(log, shade) == """
+    2027-01-08 07:01:10  blind -> 31: unexplained
+      07:01:00  no rule or person accounts for the command blind 31 (line 2)
+      07:01:10  blind reported 31, 10s after it was told to (line 3)
+    """
+}

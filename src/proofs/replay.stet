@@ -51,11 +51,7 @@ spec fn is_kept(
   device: Device,
 ) -> Bool {
   within = home.profiles.get(name)?.reports_within else limits.reports_within
-  (if home.profiles.get(name) is some(profile) {
-    identical(device.manner, profile.manner)
-  } else {
-    device.manner.waypoints.is_empty() and not device.manner.is_gradual
-  })
+  identical(device.manner, home.manner_of(name))
     and (every request in device.requests { is_for(log, orders, name, within, request) })
     and (every request in device.backlog.needless { is_for(log, orders, name, within, request) })
     and every request in device.backlog.waiting { is_for(log, orders, name, within, request) }
