@@ -16,6 +16,19 @@ pub fn Move.could_answer(self, request: Request) -> Bool {
   @fulfills(request) or @manner.is_on_the_way(@from, @to, request.value)
 }
 
+// Whether it's put down to that open order.
+pub fn Move.answers(self, request: Request) -> Bool {
+  @completes(request) or @manner.is_on_the_way(@from, @to, request.value)
+}
+
+// Whether it carries that open order out.
+pub fn Move.completes(self, request: Request) -> Bool {
+  match request.stage {
+    :awaited => @fulfills(request)
+    :optional => @manner.fulfills_exactly(@to, request.value)
+  }
+}
+
 pub type Backlog {
   pub readonly waiting: Deque<Request> = Deque(),  // Oldest first.
 
@@ -32,16 +45,16 @@ pub type Backlog {
 
 pub fn Backlog.new() -> Backlog { Backlog {} }
 
-pub fn Backlog.add(edit self, take request: Request, state: Value?, now: Moment) {
-  // An order is needless only if the device is in that state and has answered everything.
-  claim if (old @waiting).is_empty() and state == request.value {
+// `is_met` says whether the device already fulfills the order.
+pub fn Backlog.add(edit self, take request: Request, is_met: Bool) {
+  // An order is needless only if the device fulfills it and has answered everything.
+  claim if (old @waiting).is_empty() and is_met {
     @waiting.is_empty() and identical(@needless.last(), some(request))
   } else {
     identical(@waiting.into_list(), (old @waiting).into_list() + [request])
   }
 
-  if @waiting.is_empty() and state == request.value {
-    @needless.retain(earlier => now <= earlier.deadline)
+  if @waiting.is_empty() and is_met {
     @needless.push(request)
     return
   }
@@ -62,18 +75,41 @@ pub fn Backlog.reconsider(edit self, move: Move, now: Moment) {
   }
 
   @needless.retain(each => now <= each.deadline)
-  if @needless.all(each => move.fulfills(each)) { return }
-  recent = @needless.split_off(0)
-  for request in reverse recent {
+  if not @needless.all(each => move.fulfills(each)) { @reopen(0) }
+}
+
+// For a move that answers orders in time, of which `timely` is the oldest. The device is past the
+// needless orders before that one, unless it could be answering one of them after all: an order
+// that needs no answer can still get one, however late.
+pub fn Backlog.recall(edit self, move: Move, timely: OrderId) {
+  claim @needless.is_empty() and is_suffix(old @waiting, @waiting)
+  claim every request in @waiting { (old self).holds(request) }
+
+  first = @needless.find_where(each => {
+    timely <= each.order or (each.stage is :optional and move.answers(each))
+  })
+
+  @reopen(first else @needless.size)
+  @needless.clear()
+}
+
+// Counts the needless orders from that position on as unanswered.
+fn Backlog.reopen(edit self, start: Int) {
+  require 0 <= start <= @needless.size
+  claim identical(@needless, (old @needless)[..start])
+  claim identical(@waiting.into_list(), (old @needless)[start..] + (old @waiting).into_list())
+
+  reopened = @needless.split_off(start)
+  for request in reverse reopened {
     @wanted.add(request.value)
     @named.swap_remove(request.order)
     @waiting.push_front(request)
   }
 }
 
-// For a move that answers an order in time. Returns every order that it could be answering, oldest
-// first. The device is past those that came before them all.
-pub fn Backlog.answer_in_time(edit self, move: Move) -> List<Request> {
+// For the same move, after `recall`. Returns every order that it could be answering, oldest first.
+// The device is past those that came before them all.
+pub fn Backlog.answer_in_time(edit self, move: Move, timely: OrderId) -> List<Request> {
   claim identical(result, (old @waiting).into_list().filter(each => move.could_answer(each)))
 
   // The oldest of them is kept, and so is every order since.
@@ -82,8 +118,12 @@ pub fn Backlog.answer_in_time(edit self, move: Move) -> List<Request> {
     not move.could_answer((old @waiting)[i])
   }
 
-  @needless.clear()
-  while @waiting.first() is some(oldest) and not move.could_answer(oldest) { @waiting.pop_front() }
+  while @waiting.first() is some(oldest)
+      and oldest.order < timely
+      and not move.could_answer(oldest) {
+    @waiting.pop_front()
+  }
+
   @waiting.filter(each => move.could_answer(each)).into_list()
 }
 

@@ -5,7 +5,11 @@ import ./manner { Manner }
 import ./value { Value }
 
 // An order that the device may still confirm, up to and including its deadline.
-pub data Request { order: OrderId, value: Value, deadline: Moment }
+pub data Request { order: OrderId, value: Value, deadline: Moment, stage: Stage = :awaited }
+
+pub type Stage =
+  | awaited
+  | optional  // The device already fulfilled it, though not exactly, so it needs no answer.
 
 pub type Device {
   pub readonly manner: Manner,
@@ -36,7 +40,7 @@ pub fn Device.toggled(self, now: Moment) -> Value? {
 }
 
 fn Device.latest_target(self, now: Moment) -> Value? {
-  @requests.last_where(request => now <= request.deadline)?.value
+  @requests.last_where(request => request.stage is :awaited and now <= request.deadline)?.value
 }
 
 fn Device.known_state(self) -> Value? {
@@ -45,29 +49,34 @@ fn Device.known_state(self) -> Value? {
 
 pub fn Device.drop_off(edit self) { @is_unavailable = true }
 
-// An order isn't opened if the device is already in that state, and its other orders are overdue
-// and would leave it there. It changes nothing, so it mustn't be blamed for a later change.
 pub fn Device.receive(edit self, take request: Request, now: Moment) {
   // The order is remembered, and no unanswered one is forgotten.
-  claim @backlog.holds(old request)
-  claim @state == old request.value or any each in @backlog.waiting { identical(each, old request) }
+  claim any each in @backlog.waiting { is_same(each, old request) }
+    or (@state is some(state)
+      and @manner.fulfills(state, old request.value)
+      and any each in @backlog.needless { is_same(each, old request) })
   claim every earlier in (old @backlog).waiting {
     (old @backlog).is_lost(earlier, now)
       or any each in @backlog.waiting { identical(each, earlier) }
   }
 
-  claim every each in @requests { identical(each, request) or (old self).remembers(each) }
-  claim every each in @backlog.waiting { identical(each, request) or (old self).remembers(each) }
-  claim every each in @backlog.needless { identical(each, request) or (old self).remembers(each) }
+  claim every each in @requests { is_same(each, old request) or (old self).remembers(each) }
+  claim every each in @backlog.waiting { is_same(each, old request) or (old self).remembers(each) }
+  claim every each in @backlog.needless { is_same(each, old request) or (old self).remembers(each) }
 
   @backlog.drop_lost(now)
   @requests.retain(earlier => now <= earlier.deadline)
   may_leave = @backlog.waiting.last() is some(latest) and latest.value != request.value
-  if @known_state() != request.value or may_leave or not @requests.is_empty() {
-    @requests.push(request)
-  }
+  is_busy = may_leave or @requests.any(earlier => earlier.stage is :awaited)
+  known = @known_state()
+  is_met = known is some(state) and @manner.fulfills(state, request.value)
+  is_exact = known is some(state) and @manner.fulfills_exactly(state, request.value)
+  if is_met and not is_exact and not is_busy { request.stage = :optional }
 
-  @backlog.add(request, @known_state(), now)
+  // An order isn't opened if the device is already in that state, and its other orders are overdue
+  // and would leave it there. It changes nothing, so it mustn't be blamed for a later change.
+  if not is_exact or may_leave or not @requests.is_empty() { @requests.push(request) }
+  @backlog.add(request, is_met)
 }
 
 pub fn Device.report(edit self, value: Value, now: Moment) -> Answer {
@@ -82,7 +91,7 @@ pub fn Device.report(edit self, value: Value, now: Moment) -> Answer {
 
   // No order that it could be confirming is left out, whoever else has given one since.
   claim every request in old @requests {
-    if @manner.fulfills(value, request.value) and now <= request.deadline {
+    if (old self).move_to(value).completes(request) and now <= request.deadline {
       result.orders.has(request.order)
     }
   }
@@ -98,8 +107,10 @@ pub fn Device.report(edit self, value: Value, now: Moment) -> Answer {
   }
 
   claim every order in result.unanswered {
-    any request in (old @backlog).waiting {
-      request.order == order and (old self).move_to(value).could_answer(request)
+    any request: Request {
+      (old @backlog).holds(request)
+        and request.order == order
+        and (old self).move_to(value).could_answer(request)
     }
   }
 
@@ -110,7 +121,7 @@ pub fn Device.report(edit self, value: Value, now: Moment) -> Answer {
 
   @requests.retain(request => now <= request.deadline)
   move = @move_to(value)
-  answered = @requests.filter(request => move.could_answer(request))
+  answered = @requests.filter(request => move.answers(request))
   @settle(move)
   unanswered = @search_backlog(answered, move, now)
   @state = value
@@ -133,7 +144,8 @@ fn Device.search_backlog(edit self, answered: [Request], move: Move, now: Moment
     return late.filter(each => each.deadline < now)
   }
 
-  unanswered = @backlog.answer_in_time(move)
+  @backlog.recall(move, answered[0].order)
+  unanswered = @backlog.answer_in_time(move, answered[0].order)
   if answered.any(each => move.fulfills(each)) {
     @backlog.arrive(move)
   } else {
@@ -146,10 +158,15 @@ fn Device.search_backlog(edit self, answered: [Request], move: Move, now: Moment
 // A device works through its orders in turn, so it's past those that came before the one that it
 // has answered. Once it arrives, any that repeat that order have nothing left to change.
 fn Device.settle(edit self, move: Move) {
-  arrived = @requests.find_where(request => move.fulfills(request))
-  first = (arrived else @requests.find_where(request => move.could_answer(request))) else return
+  arrived = @requests.find_where(request => move.completes(request))
+  first = (arrived else @requests.find_where(request => move.answers(request))) else return
   @requests.remove_range(0, first)
   if arrived is not none { @requests.remove_range(0, backlog.count_alike(@requests)) }
+}
+
+// Whether they're the same but for their stage.
+spec fn is_same(a: Request, b: Request) -> Bool {
+  a.order == b.order and identical(a.value, b.value) and a.deadline == b.deadline
 }
 
 pub spec fn Device.remembers(self, request: Request) -> Bool {

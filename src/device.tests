@@ -1,4 +1,4 @@
-import ./helpers { causes }
+import ./helpers { causes, last_story }
 
 test "a late report confirms its command, up to the deadline" {
   start = "07:00:00 state lamp off\n07:01:00 command lamp on by Anna\n"
@@ -185,4 +185,43 @@ test "a report that fulfills several orders names them all, and answers the olde
     07:01:12 state blind 30
     """
   expect causes(log, own_terms) == ["32: Anna or Ben or Cleo", "31: Cleo", "30: nothing"]
+}
+
+const nearly_there = "07:00:00 state blind 28\n07:01:00 command blind 30 by Anna\n"
+
+test "an order that's already fulfilled explains only a change that fulfills it exactly" {
+  expect causes(nearly_there + "07:01:02 state blind 30", own_terms) == ["30: Anna"]
+  log = nearly_there + "07:01:01 state blind 28\n07:01:02 state blind 29\n07:01:03 state blind 31"
+  expect causes(log + "\n07:01:04 state blind 30", own_terms)
+    == ["29: nothing", "31: nothing", "30: Anna"]
+
+  // A gradual blind's 29 is on the way to 30.
+  expect causes(log, own_terms + "\nmoves gradually") == ["29: Anna", "31: nothing"]
+}
+
+test "it needs no answer, so it isn't outstanding, overdue or a doubt on the next order" {
+  log = "07:00:00 state lamp 80\n07:01:00 command lamp on\n07:01:05 command lamp on by Ben\n"
+    + "07:01:10 state lamp 60\n"
+  minute = each("07:01", "09:00")
+  expect causes(log + "{minute}:20 command lamp 40 by Anna\n{minute}:21 state lamp 40", own_terms)
+    == ["60: nothing", "40: Anna"]
+  expect not last_story(log + "09:00:00 state lamp 70", own_terms).contains("had asked")
+}
+
+test "it does need one while another order is outstanding" {
+  minute = each("07:01", "09:00")
+  log = "07:00:00 state lamp 80\n07:01:00 command lamp off\n{minute}:05 command lamp on by Anna\n"
+  expect causes(log + "{minute}:10 state lamp 60", own_terms) == ["60: Anna"]
+}
+
+test "a resident isn't named alone for what may be its late, exact answer" {
+  log = nearly_there + "09:00:00 command blind 30 by Ben\n09:00:02 state blind 30"
+  expect causes(log, own_terms) == ["30: Ben or a late answer to Anna"]
+}
+
+test "nor if the device turns out to have left that state" {
+  log = "07:00:00 state lamp 80\n07:01:00 command lamp on by Anna\n07:01:01 state lamp 70\n"
+    + "07:01:02 state lamp {each("0", "warming")}\n09:00:00 command lamp on by Ben\n09:00:02 state lamp 80"
+  expect causes(log, "device lamp\nconfirms on as above 0\npasses warming before on").last()
+    == "80: Ben or a late answer to Anna"
 }

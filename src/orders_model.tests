@@ -14,6 +14,7 @@ data Told {
   from: Value? = none,
   deadline: Moment = Moment.epoch(),
   is_open: Bool = false,
+  is_optional: Bool = false,  // It needs no answer.
   is_unanswered: Bool = false,
   seems_needless: Bool = false,
   lost_after: Moment? = none,
@@ -45,6 +46,10 @@ fn PlainHome.open_orders(self, device: Str, line: Int) -> List<Int> {
   @orders_where(device, told => told.is_open and @entry(line).stamp.at <= told.deadline)
 }
 
+fn PlainHome.under_way(self, device: Str, line: Int) -> List<Int> {
+  @open_orders(device, line).filter(id => not @told[id].is_optional)
+}
+
 fn PlainHome.unanswered(self, device: Str, line: Int) -> List<Int> {
   @orders_where(device, told => {
     told.is_unanswered and not (told.lost_after is some(end) and end < @entry(line).stamp.at)
@@ -52,19 +57,23 @@ fn PlainHome.unanswered(self, device: Str, line: Int) -> List<Int> {
 }
 
 fn PlainHome.target(self, device: Str, line: Int) -> Value? {
-  latest = @open_orders(device, line).last() else return @state(device, line)
+  latest = @under_way(device, line).last() else return @state(device, line)
   @told[latest].value
 }
 
 fn PlainHome.tell(edit self, take told: Told) {
   within = @history.home.profiles.get(told.device)?.reports_within else @limits.reports_within
-  is_news = @state(told.device, told.line) != told.value or @is_away(told.device, told.line)
+  state = if @is_away(told.device, told.line) { none } else { @state(told.device, told.line) }
+  is_news = not homes.fulfills(@history.home, told.device, state, told.value)
+  is_exact = homes.exact_states(@history.home, told.device, told.value).any(each => each == state)
   told.from = @target(told.device, told.line)
   told.deadline = @entry(told.line).stamp.at + within
   told.is_unanswered = is_news or not @unanswered(told.device, told.line).is_empty()
   may_leave =
     @unanswered(told.device, told.line).last() is some(id) and @told[id].value != told.value
-  told.is_open = is_news or may_leave or not @open_orders(told.device, told.line).is_empty()
+  told.is_open = not is_exact or may_leave or not @open_orders(told.device, told.line).is_empty()
+  told.is_optional =
+    not (is_news or is_exact or may_leave) and @under_way(told.device, told.line).is_empty()
   told.seems_needless = not told.is_unanswered
   @told.push(told)
 }
@@ -90,7 +99,7 @@ fn PlainHome.read_press(edit self, line: Int) {
   press = @entry(line)
   for wire in copy (@history.home.wires.get(press.name) else return) {
     if wire.press != press.value { continue }
-    is_unknown = @is_away(wire.device, line) and @open_orders(wire.device, line).is_empty()
+    is_unknown = @is_away(wire.device, line) and @under_way(wire.device, line).is_empty()
     value = match (wire.effect, @target(wire.device, line)) {
       (:sets(value), _) => value
       (:toggles, _) if is_unknown => continue
@@ -108,21 +117,33 @@ fn PlainHome.fulfills(self, line: Int, id: Int) -> Bool {
   homes.fulfills(@history.home, @told[id].device, @entry(line).value, @told[id].value)
 }
 
-// Whether the report on that line fulfills the order, or is of a state that leads to it.
+fn PlainHome.is_exact(self, line: Int, id: Int) -> Bool {
+  homes.exact_states(@history.home, @told[id].device, @told[id].value).has(@entry(line).value)
+}
+
+fn PlainHome.carries_out(self, line: Int, id: Int) -> Bool {
+  if @told[id].is_optional { @is_exact(line, id) } else { @fulfills(line, id) }
+}
+
+fn PlainHome.is_put_down_to(self, line: Int, id: Int) -> Bool {
+  @carries_out(line, id) or @leads_to(line, id)
+}
+
+// Whether the report on that line is of a state that leads to the order's value.
 fn PlainHome.leads_to(self, line: Int, id: Int) -> Bool {
   (report, target) = (@entry(line), @told[id].value)
   manner = @history.home.manner_of(report.name)
-  if @fulfills(line, id) or manner.waypoints.has((report.value, target)) { return true }
+  if manner.waypoints.has((report.value, target)) { return true }
   (some(:number(from)), :number(here), :number(to)) =
     (@state(report.name, line), report.value, target) else return false
   manner.is_gradual and min(from, to) < here < max(from, to)
 }
 
-// Those orders that come before `first`, and if the report fulfills that, it and its repeats.
-fn PlainHome.finished(self, orders: [Int], first: Int, line: Int) -> List<Int> {
+// Those orders that come before `first`, and if that's done, it and its repeats.
+fn PlainHome.finished(self, orders: [Int], first: Int, is_done: Bool) -> List<Int> {
   orders.filter(id => {
     id < first
-      or (@fulfills(line, first) and orders.all(other => {
+      or (is_done and orders.all(other => {
         not first <= other <= id or @told[other].value == @told[first].value
       }))
   })
@@ -132,13 +153,14 @@ fn PlainHome.read_report(edit self, line: Int) {
   report = @entry(line)
   if report.value is :unavailable { return }
   open = @open_orders(report.name, line)
-  answered = open.filter(id => @leads_to(line, id))
-  if (open.first_where(id => @fulfills(line, id)) else answered.first()) is some(first) {
-    for id in @finished(open, first, line) { @told[id].is_open = false }
+  answered = open.filter(id => @is_put_down_to(line, id))
+  if (open.first_where(id => @carries_out(line, id)) else answered.first()) is some(first) {
+    for id in @finished(open, first, @carries_out(line, first)) { @told[id].is_open = false }
   }
 
   before = @state(report.name, line)
   if before == report.value { return }
+  if answered.first() is some(timely) { @recall(line, timely) }
   needless = @orders_where(report.name, told => told.seems_needless)
   is_unasked =
     answered.is_empty() and @unanswered(report.name, line).all(id => not @fulfills(line, id))
@@ -163,15 +185,28 @@ fn PlainHome.read_report(edit self, line: Int) {
   })
 }
 
+// An order that seemed needless is unanswered if the device may only now have got to it.
+fn PlainHome.recall(edit self, line: Int, timely: Int) {
+  needless = @orders_where(@entry(line).name, told => told.seems_needless)
+  reached = needless.filter(id => @told[id].is_optional and @is_put_down_to(line, id)) + [timely]
+  for id in needless.filter(each => reached.any(other => other <= each)) {
+    @told[id].seems_needless = false
+    @told[id].lost_after = none
+    @told[id].is_unanswered = true
+  }
+}
+
 fn PlainHome.answer_in_time(edit self, line: Int, answered: [Int]) -> List<Int> {
   report = @entry(line)
   waiting = @unanswered(report.name, line)
-  named = waiting.filter(id => @leads_to(line, id))
-  for id in waiting.filter(each => each < named[0]) { @told[id].is_unanswered = false }
+  named = waiting.filter(id => @fulfills(line, id) or @leads_to(line, id))
+  ahead = waiting.filter(id => id >= answered[0] or named.any(other => other <= id))
+  for id in waiting { @told[id].is_unanswered = ahead.has(id) }
   if answered.any(id => @fulfills(line, id)) {
-    for id in @finished(waiting, named[0], line) {
+    first = ahead.first() else return []
+    for id in @finished(ahead, first, @fulfills(line, first)) {
       @told[id].is_unanswered = false
-      @told[id].seems_needless = id > named[0]
+      @told[id].seems_needless = id > first
     }
 
     for id in named { @told[id].lost_after = @told[id].deadline }
@@ -188,7 +223,7 @@ fn PlainHome.answer_late(edit self, line: Int) -> List<Int> {
   report = @entry(line)
   waiting = @unanswered(report.name, line)
   asking = waiting.filter(id => @fulfills(line, id))
-  finished = @finished(waiting, asking.first() else return [], line)
+  finished = @finished(waiting, asking.first() else return [], true)
   for id in finished {
     @told[id].is_unanswered = false
     @told[id].seems_needless = id > asking[0]
