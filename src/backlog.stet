@@ -18,7 +18,10 @@ pub fn Move.could_answer(self, request: Request) -> Bool {
 
 // Whether it's put down to that open order.
 pub fn Move.answers(self, request: Request) -> Bool {
-  @completes(request) or @manner.is_on_the_way(@from, @to, request.value)
+  match request.stage {
+    :awaited => @could_answer(request)
+    :optional => @completes(request) or @manner.leads_to_value(@from, @to, request.value)
+  }
 }
 
 // Whether it carries that open order out.

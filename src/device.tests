@@ -225,3 +225,26 @@ test "nor if the device turns out to have left that state" {
   expect causes(log, "device lamp\nconfirms on as above 0\npasses warming before on").last()
     == "80: Ben or a late answer to Anna"
 }
+
+const gradual = "device blind\nmoves gradually\nstops within 2\n"
+
+// Sums up a blind's reports, which come a second apart after Anna's order.
+fn causes_after(start: Int, order: Str, reports: [Int], line: Str = "") -> List<Text> {
+  var log = "07:00:00 state blind {start}\n07:01:00 command blind {order} by Anna\n"
+  for second, state in reports { log += "07:01:0{second} state blind {state}\n" }
+  causes(log, gradual + line)
+}
+
+test "a number is on the way if it leads toward any number that would fulfill the order" {
+  expect causes_after(100, "down", [60, 70, 20], "confirms down as " + each("0", "below 5"))
+    == ["60: Anna", "70: nothing", "20: Anna"]
+  expect causes_after(20, "up", [10, 40], "confirms up as " + each("100", "above 50"))
+    == ["10: nothing", "40: Anna"]
+  expect causes_after(100, "half", [40, 45], "confirms half as 50") == ["40: nothing", "45: Anna"]
+}
+
+test "but not if the last state already did" {
+  log =
+    "07:00:00 state blind 30\n07:01:00 command blind 0 by Ben\n07:01:00 command blind 30 by Anna\n"
+  expect causes(log + "07:01:01 state blind 50", gradual + "confirms 30 as 77") == ["50: nothing"]
+}

@@ -35,8 +35,23 @@ fn Manner.is_near(self, state: Value, exact: Value) -> Bool {
   distance.is_within(here, there, limit)
 }
 
+// Whether the device would pass through that state on its way to one that fulfills the order.
 pub fn Manner.is_on_the_way(self, from: Value?, value: Value, target: Value) -> Bool {
+  if @leads_to_value(from, value, target) { return true }
+  (some(:number(start)), :number(here)) = (from, value) else return false
+  @is_gradual and not @fulfills(:number(start), target) and match @test_for(target) {
+    some(:equals(:number(end))) => is_between(start, here, end)
+    some(:above(_)) => start < here
+    some(:below(_)) => here < start
+    else => false
+  }
+}
+
+// Whether it would on its way to the order's own value.
+pub fn Manner.leads_to_value(self, from: Value?, value: Value, target: Value) -> Bool {
   if @waypoints.has((value, target)) { return true }
   (some(:number(start)), :number(here), :number(end)) = (from, value, target) else return false
-  @is_gradual and (start < here < end or end < here < start)
+  @is_gradual and is_between(start, here, end)
 }
+
+fn is_between(start: F64, here: F64, end: F64) -> Bool { start < here < end or end < here < start }

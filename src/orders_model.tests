@@ -126,17 +126,25 @@ fn PlainHome.carries_out(self, line: Int, id: Int) -> Bool {
 }
 
 fn PlainHome.is_put_down_to(self, line: Int, id: Int) -> Bool {
-  @carries_out(line, id) or @leads_to(line, id)
+  @carries_out(line, id) or @leads_to(line, id, @told[id].is_optional)
 }
 
-// Whether the report on that line is of a state that leads to the order's value.
-fn PlainHome.leads_to(self, line: Int, id: Int) -> Bool {
+// Whether the report on that line is of a state that leads to the order's value, or, unless
+// `value_only`, to any number that would fulfill it.
+fn PlainHome.leads_to(self, line: Int, id: Int, value_only: Bool = false) -> Bool {
   (report, target) = (@entry(line), @told[id].value)
   manner = @history.home.manner_of(report.name)
   if manner.waypoints.has((report.value, target)) { return true }
-  (some(:number(from)), :number(here), :number(to)) =
-    (@state(report.name, line), report.value, target) else return false
-  manner.is_gradual and min(from, to) < here < max(from, to)
+  state = @state(report.name, line)
+  (some(:number(from)), :number(here)) = (state, report.value) else return false
+  var ends: List<Value> = [target]
+  if not value_only and not homes.fulfills(@history.home, report.name, state, target) {
+    ends += List
+      .filled_by(120, n => Value.number(F64(n - 10)))
+      .filter(end => homes.fulfills(@history.home, report.name, end, target))
+  }
+
+  manner.is_gradual and ends.any(end => end is :number(to) and min(from, to) < here < max(from, to))
 }
 
 // Those orders that come before `first`, and if that's done, it and its repeats.
