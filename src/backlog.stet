@@ -18,18 +18,22 @@ pub fn Move.could_answer(self, request: Request) -> Bool {
 
 // Whether it's put down to that open order.
 pub fn Move.answers(self, request: Request) -> Bool {
-  match request.stage {
-    :awaited => @could_answer(request)
-    :optional => @completes(request) or @manner.leads_to_value(@from, @to, request.value)
-  }
+  if request.stage is :settling { return @fulfills(request) }
+  @completes(request) or @is_step_toward(request)
 }
 
-// Whether it carries that open order out.
+// Whether it's the arrival that an open order is waiting for.
 pub fn Move.completes(self, request: Request) -> Bool {
   match request.stage {
     :awaited => @fulfills(request)
     :optional => @manner.fulfills_exactly(@to, request.value)
+    :settling => false
   }
+}
+
+pub fn Move.is_step_toward(self, request: Request) -> Bool {
+  if request.stage is :optional { return @manner.leads_to_value(@from, @to, request.value) }
+  @manner.is_on_the_way(@from, @to, request.value)
 }
 
 pub type Backlog {
@@ -66,8 +70,8 @@ pub fn Backlog.add(edit self, take request: Request, is_met: Bool) {
   @waiting.push_back(request)
 }
 
-// For a move that answers no order at all. Its report may be late, so the device may have left its
-// old state before the needless orders came, and can still answer them.
+// For a move that's no new answer to any order. Its report may be late, so the device may have left
+// its old state before the needless orders came, and can still answer them.
 // A move that still fulfills them all shows nothing of the kind.
 pub fn Backlog.reconsider(edit self, move: Move, now: Moment) {
   spec in_time = (old @needless).filter(each => now <= each.deadline)
@@ -127,6 +131,10 @@ pub fn Backlog.answer_in_time(edit self, move: Move, timely: OrderId) -> List<Re
     @waiting.pop_front()
   }
 
+  @answerable_by(move)
+}
+
+pub fn Backlog.answerable_by(self, move: Move) -> List<Request> {
   @waiting.filter(each => move.could_answer(each)).into_list()
 }
 

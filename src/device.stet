@@ -10,6 +10,7 @@ pub data Request { order: OrderId, value: Value, deadline: Moment, stage: Stage 
 pub type Stage =
   | awaited
   | optional  // The device already fulfilled it, though not exactly, so it needs no answer.
+  | settling  // A gradual device has fulfilled it, though not exactly, and may do so again.
 
 pub type Device {
   pub readonly manner: Manner,
@@ -17,6 +18,10 @@ pub type Device {
   is_unavailable: Bool = false,               // If so, it may have left that state.
   pub readonly requests: List<Request> = [],  // The open orders, oldest first.
   pub readonly backlog: Backlog = Backlog.new(),
+
+  // The unanswered orders that its latest arrival could have been answering. If it's settling, that
+  // could be on any of them.
+  pub readonly doubts: List<Request> = [],
 }
 
 // The orders that a report could be answering, oldest first.
@@ -108,7 +113,7 @@ pub fn Device.report(edit self, value: Value, now: Moment) -> Answer {
 
   claim every order in result.unanswered {
     any request: Request {
-      (old @backlog).holds(request)
+      (old self).remembers(request)
         and request.order == order
         and (old self).move_to(value).could_answer(request)
     }
@@ -118,18 +123,26 @@ pub fn Device.report(edit self, value: Value, now: Moment) -> Answer {
   claim every each in @requests { (old self).remembers(each) }
   claim every each in @backlog.waiting { (old self).remembers(each) }
   claim every each in @backlog.needless { (old self).remembers(each) }
+  claim every each in @doubts { (old self).remembers(each) }
 
-  @requests.retain(request => now <= request.deadline)
   move = @move_to(value)
+  @requests.retain(request => {
+    now <= request.deadline and (request.stage is not :settling or move.fulfills(request))
+  })
+
   answered = @requests.filter(request => move.answers(request))
   @settle(move)
-  unanswered = @search_backlog(answered, move, now)
+  found = @search_backlog(answered, move, now)
+  var unanswered = found.map(each => each.order)
+  if answered.any(each => each.stage is :settling) {
+    unanswered += @doubts.filter(each => move.fulfills(each)).map(each => each.order)
+    unanswered.sort()
+  }
+
+  if answered.any(each => each.stage is :awaited and move.fulfills(each)) { @doubts = found }
   @state = value
   @is_unavailable = false
-  Answer {
-    orders: answered.map(each => each.order),
-    unanswered: unanswered.map(each => each.order),
-  }
+  Answer { orders: answered.map(each => each.order), unanswered }
 }
 
 fn Device.move_to(self, value: Value) -> Move { Move { manner: @manner, from: @state, to: value } }
@@ -144,9 +157,15 @@ fn Device.search_backlog(edit self, answered: [Request], move: Move, now: Moment
     return late.filter(each => each.deadline < now)
   }
 
-  @backlog.recall(move, answered[0].order)
-  unanswered = @backlog.answer_in_time(move, answered[0].order)
-  if answered.any(each => move.fulfills(each)) {
+  // A device that's only settling has got no further through its orders.
+  timely = answered.first_where(each => each.stage is not :settling) else {
+    @backlog.reconsider(move, now)
+    return @backlog.answerable_by(move)
+  }
+
+  @backlog.recall(move, timely.order)
+  unanswered = @backlog.answer_in_time(move, timely.order)
+  if answered.any(each => each.stage is not :settling and move.fulfills(each)) {
     @backlog.arrive(move)
   } else {
     @backlog.approach(move, now, answered[answered.size - 1].deadline)
@@ -156,12 +175,19 @@ fn Device.search_backlog(edit self, answered: [Request], move: Move, now: Moment
 }
 
 // A device works through its orders in turn, so it's past those that came before the one that it
-// has answered. Once it arrives, any that repeat that order have nothing left to change.
+// has answered. Once it arrives, that order and its repeats are over, unless it may still settle.
 fn Device.settle(edit self, move: Move) {
   arrived = @requests.find_where(request => move.completes(request))
-  first = (arrived else @requests.find_where(request => move.answers(request))) else return
-  @requests.remove_range(0, first)
-  if arrived is not none { @requests.remove_range(0, backlog.count_alike(@requests)) }
+  first = arrived else @requests.find_where(request => move.is_step_toward(request))
+  @requests.remove_range(0, first else 0)
+  if arrived is not none {
+    for i in 0..backlog.count_alike(@requests) { @requests[i].stage = :settling }
+  }
+
+  @requests.retain(request => {
+    request.stage is not :settling
+      or (move.manner.is_gradual and not move.manner.fulfills_exactly(move.to, request.value))
+  })
 }
 
 // Whether they're the same but for their stage.
@@ -170,5 +196,7 @@ spec fn is_same(a: Request, b: Request) -> Bool {
 }
 
 pub spec fn Device.remembers(self, request: Request) -> Bool {
-  (any each in @requests { identical(each, request) }) or @backlog.holds(request)
+  (any each in @requests { is_same(each, request) })
+    or (any each in @doubts { identical(each, request) })
+    or @backlog.holds(request)
 }

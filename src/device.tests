@@ -248,3 +248,42 @@ test "but not if the last state already did" {
     "07:00:00 state blind 30\n07:01:00 command blind 0 by Ben\n07:01:00 command blind 30 by Anna\n"
   expect causes(log + "07:01:01 state blind 50", gradual + "confirms 30 as 77") == ["50: nothing"]
 }
+
+test "a gradual device settles until an exact report, or one that doesn't fulfill its order" {
+  expect causes_after(100, "30", [32, 28, 31, 30, 29])
+    == ["32: Anna", "28: Anna", "31: Anna", "30: Anna", "29: nothing"]
+  expect causes_after(100, "30", [32, 32, 28, 40, 35, 30])
+    == ["32: Anna", "28: Anna", "40: nothing", "35: nothing", "30: nothing"]
+}
+
+const settling =
+  "07:00:00 state blind 100\n07:01:00 command blind 30 by Anna\n07:01:10 state blind 32\n"
+
+test "or until its deadline" {
+  log = settling + "07:01:30 state blind 31\n07:01:30.001 state blind 30"
+  expect causes(log, gradual) == ["32: Anna", "31: Anna", "30: nothing"]
+  expect not last_story(log, gradual).contains("had asked")
+}
+
+test "or an answer to a later order, which names both if it fulfills both" {
+  log = "07:00:00 state lamp 0\n07:01:00 command lamp on by Anna\n07:01:01 state lamp 50\n"
+    + "07:01:02 command lamp 40 by Ben\n07:01:03 state lamp 80\n07:01:04 state lamp "
+  dimmer = "device lamp\nmoves gradually\nconfirms on as above 0"
+  expect causes(log + "40\n07:01:05 state lamp 45", dimmer)
+    == ["50: Anna", "80: Anna", "40: Anna or Ben", "45: nothing"]
+  expect causes(log + "60\n07:01:05 state lamp 40", dimmer)[2..] == ["60: Anna or Ben", "40: Ben"]
+}
+
+test "a step toward its own value doesn't end that, nor does a repeat of its order" {
+  ending = "07:01:12 state blind 31\n07:01:13 state blind 29"
+  expect causes("{settling}07:01:11 command blind 0 by Ben\n{ending}", gradual)[1..]
+    == ["31: Anna or Ben", "29: Anna or Ben"]
+  expect causes("{settling}07:01:11 command blind 30 by Ben\n{ending}", gradual)[1..]
+    == ["31: Anna or Ben", "29: Anna"]
+}
+
+test "a resident isn't named alone while a device settles on what may be a late answer" {
+  log =
+    "06:00:00 command blind 30 by Ben\n{settling}07:01:11 state blind 31\n07:01:12 state blind 30"
+  expect causes(log, gradual) == [32, 31, 30].map(n => "{n}: Anna or a late answer to Ben")
+}

@@ -15,6 +15,8 @@ data Told {
   deadline: Moment = Moment.epoch(),
   is_open: Bool = false,
   is_optional: Bool = false,  // It needs no answer.
+  is_settling: Bool = false,
+  doubts: List<Int> = [],  // The unanswered orders that were named when it began to settle.
   is_unanswered: Bool = false,
   seems_needless: Bool = false,
   lost_after: Moment? = none,
@@ -47,7 +49,7 @@ fn PlainHome.open_orders(self, device: Str, line: Int) -> List<Int> {
 }
 
 fn PlainHome.under_way(self, device: Str, line: Int) -> List<Int> {
-  @open_orders(device, line).filter(id => not @told[id].is_optional)
+  @open_orders(device, line).filter(id => not @told[id].is_optional and not @told[id].is_settling)
 }
 
 fn PlainHome.unanswered(self, device: Str, line: Int) -> List<Int> {
@@ -160,19 +162,37 @@ fn PlainHome.finished(self, orders: [Int], first: Int, is_done: Bool) -> List<In
 fn PlainHome.read_report(edit self, line: Int) {
   report = @entry(line)
   if report.value is :unavailable { return }
+  for id in @open_orders(report.name, line) {
+    if @told[id].is_settling and not @fulfills(line, id) { @told[id].is_open = false }
+  }
+
   open = @open_orders(report.name, line)
   answered = open.filter(id => @is_put_down_to(line, id))
-  if (open.first_where(id => @carries_out(line, id)) else answered.first()) is some(first) {
-    for id in @finished(open, first, @carries_out(line, first)) { @told[id].is_open = false }
+  fresh = answered.filter(id => not @told[id].is_settling)
+  doubts = answered.flat_map(id => copy @told[id].doubts).filter(id => @fulfills(line, id))
+  arrived = fresh.first_where(id => @carries_out(line, id)).map(id => id)
+  passing = answered.first_where(id => @leads_to(line, id)).map(id => id)
+  if (arrived else passing) is some(first) {
+    for id in @finished(open, first, arrived is not none) {
+      @told[id].is_open = id >= first and @history.home.manner_of(report.name).is_gradual
+      @told[id].is_settling = true
+    }
+  }
+
+  for id in open {
+    if @told[id].is_settling and @is_exact(line, id) { @told[id].is_open = false }
   }
 
   before = @state(report.name, line)
   if before == report.value { return }
-  if answered.first() is some(timely) { @recall(line, timely) }
+  if fresh.first() is some(timely) { @recall(line, timely) }
   needless = @orders_where(report.name, told => told.seems_needless)
-  is_unasked =
-    answered.is_empty() and @unanswered(report.name, line).all(id => not @fulfills(line, id))
-  lapsed = if answered.is_empty() { @answer_late(line) } else { @answer_in_time(line, answered) }
+  is_late = answered.is_empty() and @unanswered(report.name, line).any(id => @fulfills(line, id))
+  is_unasked = fresh.is_empty() and not is_late
+  var lapsed = List<Int>()
+  if is_late { lapsed = @answer_late(line) }
+  if not fresh.is_empty() { lapsed = @answer_in_time(line, fresh) }
+  for id in fresh.filter(each => @told[each].is_settling) { @told[id].doubts = lapsed }
   recent = needless.filter(id => is_unasked and report.stamp.at <= @told[id].deadline)
   has_left = recent.any(id => not @fulfills(line, id))
   for id in needless {
@@ -181,6 +201,11 @@ fn PlainHome.read_report(edit self, line: Int) {
     @told[id].is_unanswered = recent.has(id) and has_left
   }
 
+  if fresh.is_empty() and not answered.is_empty() {
+    lapsed = @unanswered(report.name, line).filter(id => @fulfills(line, id) or @leads_to(line, id))
+  }
+
+  lapsed = Set.of(lapsed + doubts).keys().sorted()
   if before is none and answered.is_empty() { return }
   @moves.push(Moved {
     line,

@@ -53,6 +53,7 @@ spec fn is_kept(
   within = home.profiles.get(name)?.reports_within else limits.reports_within
   identical(device.manner, home.manner_of(name))
     and (every request in device.requests { is_for(log, orders, name, within, request) })
+    and (every request in device.doubts { is_for(log, orders, name, within, request) })
     and (every request in device.backlog.needless { is_for(log, orders, name, within, request) })
     and every request in device.backlog.waiting { is_for(log, orders, name, within, request) }
 }
