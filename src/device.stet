@@ -37,9 +37,13 @@ pub fn Device.heading_for(self, now: Moment) -> Value? { @latest_target(now) els
 
 // Returns none unless the device is known to be on or off, or heading there.
 pub fn Device.toggled(self, now: Moment) -> Value? {
-  match try (@latest_target(now) else @known_state()) {
-    :word("on") => Value.word("off")
-    :word("off") => Value.word("on")
+  state = try (@latest_target(now) else @known_state())
+  (on, off) = (Value.word("on"), Value.word("off"))
+  if state == on { return off }
+  if state == off { return on }
+  match (@manner.fulfills(state, on), @manner.fulfills(state, off)) {
+    (true, false) => off
+    (false, true) => on
     else => none
   }
 }

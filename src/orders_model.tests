@@ -102,7 +102,11 @@ fn PlainHome.read_press(edit self, line: Int) {
   for wire in copy (@history.home.wires.get(press.name) else return) {
     if wire.press != press.value { continue }
     is_unknown = @is_away(wire.device, line) and @under_way(wire.device, line).is_empty()
-    value = match (wire.effect, @target(wire.device, line)) {
+    var target = @target(wire.device, line)
+    sides = [Value.word("on"), Value.word("off")]
+    taken = sides.filter(side => homes.fulfills(@history.home, wire.device, target, side))
+    if taken.size == 1 { target = taken[0] }
+    value = match (wire.effect, target) {
       (:sets(value), _) => value
       (:toggles, _) if is_unknown => continue
       (:toggles, some(:word("on"))) => Value.word("off")

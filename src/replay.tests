@@ -110,3 +110,22 @@ test "what a device read before it dropped off the network has no bearing on its
   expect orders_in_outage(each("on", "off"), asks, is_back_on)
     == orders_in_outage("unknown", asks, is_back_on)
 }
+
+// Returns what a toggle asks of the lamp, if anything.
+fn toggled_after(line: Str, confirms: Str) -> Text {
+  log = "07:00:00 {line}\n07:00:01 switch button pressed"
+  history = history_of(log, "{wiring}\ndevice lamp\n{confirms}")
+  history.orders
+    .filter(order => order.sender is :wall_switch)
+    .map(order => "{order.value}")
+    .join(" ")
+}
+
+test "a toggle takes a state or a target that fulfills just one of on and off as that one" {
+  (kind, both) = (each("state", "command"), "confirms on as above 0\nconfirms off as below 5")
+  expect toggled_after("{kind} lamp 80", both) == "off"
+  expect toggled_after("{kind} lamp 0", both) == "on"
+  expect toggled_after("{kind} lamp 3", both) == ""
+  expect toggled_after("{kind} lamp 0", "confirms on as above 0") == ""
+  expect toggled_after("{kind} lamp off", "confirms on as not 0") == "on"
+}
