@@ -97,7 +97,8 @@
   order seemed to be a repeat but moved the device, it started from the state before that change.
 - If several asked for a state, the order that's reversed is the first that the change is put down
   to. An overdue order can still be reversed from the state that it got the device to, until the
-  device leaves that. None can be once the device has come to fulfill it unexplained.
+  device leaves that. None can be once the device has come to fulfill it unexplained, unless a later
+  change is put down to it.
 - A confirmation that comes too late leaves its change unexplained, so reversing that isn't an undo.
 - Only the first three fights of each pair of rules over a device are listed. All are counted.
 - A loop is reported only if it ran in the log and each of its rules changed something. A story

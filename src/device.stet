@@ -12,6 +12,8 @@ pub type Stage =
   | optional  // The device already fulfilled it, though not exactly, so it needs no answer.
   | settling  // A gradual device has fulfilled it, though not exactly, and may do so again.
 
+fn Request.is_under_way(self, now: Moment) -> Bool { @stage is :awaited and now <= @deadline }
+
 pub type Device {
   pub readonly manner: Manner,
   pub readonly state: Value? = none,          // The latest that it has reported.
@@ -32,8 +34,17 @@ pub data Answer {
 
 pub fn Device.new(manner: Manner) -> Device { Device { manner } }
 
-// Returns the state that the device will be in once it has carried out its orders.
-pub fn Device.heading_for(self, now: Moment) -> Value? { @latest_target(now) else @state }
+// Returns the state that the device will be in once it has carried out its orders. One that it will
+// fulfill already takes it no further.
+pub fn Device.heading_for(self, now: Moment) -> Value? {
+  var target = @state
+  for request in @requests {
+    is_met = target is some(state) and @manner.fulfills(state, request.value)
+    if request.is_under_way(now) and not is_met { target = request.value }
+  }
+
+  target
+}
 
 // Returns none unless the device is known to be on or off, or heading there.
 pub fn Device.toggled(self, now: Moment) -> Value? {
@@ -49,7 +60,7 @@ pub fn Device.toggled(self, now: Moment) -> Value? {
 }
 
 fn Device.latest_target(self, now: Moment) -> Value? {
-  @requests.last_where(request => request.stage is :awaited and now <= request.deadline)?.value
+  @requests.last_where(request => request.is_under_way(now))?.value
 }
 
 fn Device.known_state(self) -> Value? {

@@ -68,7 +68,12 @@ fn PlainHome.tell(edit self, take told: Told) {
   state = if @is_away(told.device, told.line) { none } else { @state(told.device, told.line) }
   is_news = not homes.fulfills(@history.home, told.device, state, told.value)
   is_exact = homes.exact_states(@history.home, told.device, told.value).any(each => each == state)
-  told.from = @target(told.device, told.line)
+  told.from = @state(told.device, told.line)
+  for id in @under_way(told.device, told.line) {
+    next = @told[id].value
+    if not homes.fulfills(@history.home, told.device, told.from, next) { told.from = next }
+  }
+
   told.deadline = @entry(told.line).stamp.at + within
   told.is_unanswered = is_news or not @unanswered(told.device, told.line).is_empty()
   may_leave =

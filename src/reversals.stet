@@ -4,6 +4,7 @@ import ./evidence
 import ./history { Author, Change, History, Order, OrderId }
 import ./limits { Limits }
 import ./log { EntryId }
+import ./manner { Manner }
 import ./value { Value }
 
 pub table Kind | title: Str {
@@ -41,7 +42,7 @@ pub fn find(history: History, limits: Limits) -> List<Reversal> {
       next_change += 1
     }
 
-    if order.from == order.value { continue }
+    if is_at_target(history, order.from, order) { continue }
     now = history.entry(order.entry).stamp.at
     if standing.get(order.device) is some(earlier)
         and turns_back(history, earlier, order)
@@ -53,6 +54,10 @@ pub fn find(history: History, limits: Limits) -> List<Reversal> {
   }
 
   found
+}
+
+fn is_at_target(history: History, state: Value?, order: Order) -> Bool {
+  state is some(known) and history.home.manner_of(order.device).fulfills(known, order.value)
 }
 
 // An order that seemed to be a mere repeat can turn out to be the one that moved the device.
@@ -69,14 +74,14 @@ fn note_cause(edit standing: Map<Text, Standing>, history: History, change: Chan
 fn note_change(edit standing: Map<Text, Standing>, history: History, change: Change) {
   report = history.entry(change.entry)
   edit latest = standing.get(report.name) else return
-  target = history.orders[latest.order].value
-  is_for_target = change.orders.any(order => history.orders[order].value == target)
+  given = history.orders[latest.order]
+  is_for_target = change.orders.any(order => history.orders[order].value == given.value)
   latest.reached = if is_for_target { report.value } else { none }
-  if target != report.value { return }
-  if change.orders.is_empty() {
-    standing.swap_remove(report.name)  // Something else has put the device in this state.
-  } else {
+  if not is_at_target(history, report.value, given) { return }
+  if not change.orders.is_empty() {
     latest.since = report.stamp.at
+  } else if not is_at_target(history, change.before, given) {
+    standing.swap_remove(report.name)  // Something else has put the device in this state.
   }
 }
 
@@ -113,26 +118,36 @@ table kind_between(earlier: Author, later: Author) -> Kind? {
 
 // A device that's overdue may have got only partway, and can be turned back from there too.
 fn turns_back(history: History, earlier: Standing, later: Order) -> Bool {
+  manner = history.home.manner_of(later.device)
   target = history.orders[earlier.order].value
   from = later.from else return false
-  (from == target or earlier.reached == from)
-    and later.value != target
-    and not goes_along(earlier.start, target, from, later.value)
+  (manner.fulfills(from, target) or earlier.reached == from)
+    and not manner.fulfills(later.value, target)
+    and not manner.fulfills(target, later.value)
+    and not goes_along(manner, earlier.start, target, from, later.value)
 }
 
 // Asking for the same level again doesn't undo anything, and nor does going further the same way,
 // even from partway.
-fn goes_along(start: Value?, target: Value, from: Value, next: Value) -> Bool {
-  end = level_of(next) else return false
-  if level_of(target) == end { return true }
-  origin = level_of(start else return false) else return false
-  goal = (level_of(target) else level_of(from)) else return false
-  here = level_of(from) else goal
+fn goes_along(manner: Manner, start: Value?, target: Value, from: Value, next: Value) -> Bool {
+  end = level_of(manner, next) else return false
+  if level_of(manner, target) == end { return true }
+  origin = level_of(manner, start else return false) else return false
+  goal = (level_of(manner, target) else level_of(manner, from)) else return false
+  here = level_of(manner, from) else goal
   (origin < goal and (here <= end or goal <= end))
     or (goal < origin and (end <= here or end <= goal))
 }
 
-table level_of(value: Value) -> F64? {
+fn level_of(manner: Manner, value: Value) -> F64? {
+  if value is :word(_) and manner.test_for(value) is some(:equals(:number(amount))) {
+    return amount
+  }
+
+  usual_level(value)
+}
+
+table usual_level(value: Value) -> F64? {
   :number(amount) => amount
   :word("off")    => 0.0
   :word("closed") => 0.0
@@ -160,13 +175,17 @@ fn is_rule_by_hand(history: History, id: OrderId) -> Bool {
 spec fn is_reversal(history: History, limits: Limits, found: Reversal) -> Bool {
   first = history.orders.get(Int(found.earlier)) else return false
   second = history.orders.get(Int(found.later)) else return false
+  manner = history.home.manner_of(first.device)
   found.earlier < found.later
     and first.device == second.device
-    and (second.from == first.value
-      or (second.from is some(state) and is_still_at(history, first, state, second)))
-    and second.value != first.value
+    and (second.from is some(state)
+      and (evidence.fulfills(manner, state, first.value)
+        or is_still_at(history, first, state, second))
+      and not evidence.fulfills(manner, state, second.value))
+    and not evidence.fulfills(manner, second.value, first.value)
+    and not evidence.fulfills(manner, first.value, second.value)
     and (any start: Value? {
-      began_at(history, found.earlier, start) and not agrees(start, first, second)
+      began_at(history, found.earlier, start) and not agrees(manner, start, first, second)
     })
     and is_between(history, found.kind, found.earlier, found.later)
     and (is_within(history, first, second, window_for(found.kind, limits))
@@ -184,11 +203,11 @@ spec fn began_at(history: History, id: OrderId, start: Value?) -> Bool {
 
 // Whether the second order asks for the first one's level, or for one that's further the same way
 // than either that or the state that the device had got to.
-spec fn agrees(start: Value?, first: Order, second: Order) -> Bool {
-  (target, here) = (level(first.value), level(second.from))
-  next = level(second.value) else return false
+spec fn agrees(manner: Manner, start: Value?, first: Order, second: Order) -> Bool {
+  (target, here) = (level(manner, first.value), level(manner, second.from))
+  next = level(manner, second.value) else return false
   target == next
-    or (level(start) is some(origin) and match (target, here) {
+    or (level(manner, start) is some(origin) and match (target, here) {
       (some(goal), some(at)) => (origin < goal and (goal < next or at < next))
         or (origin > goal and (goal > next or at > next))
       (some(at), none) | (none, some(at)) => origin < at < next or origin > at > next
@@ -196,11 +215,12 @@ spec fn agrees(start: Value?, first: Order, second: Order) -> Bool {
     })
 }
 
-spec fn level(state: Value?) -> F64? {
-  match try state {
-    :number(amount) => amount
-    :word("closed" | "off") => 0.0
-    :word("open") => 100.0
+spec fn level(manner: Manner, state: Value?) -> F64? {
+  value = try state
+  match (value, evidence.test_of(manner, value)) {
+    (:number(amount), _) | (:word(_), some(:equals(:number(amount)))) => amount
+    (:word("closed" | "off"), _) => 0.0
+    (:word("open"), _) => 100.0
     else => none
   }
 }
@@ -271,13 +291,13 @@ spec fn is_within(history: History, first: Order, second: Order, limit: Duration
   }
 }
 
-// Whether the order was given then, or its device then changed to the state that it asked for.
+// Whether the order was given then, or its device then changed to a state that fulfills it.
 spec fn is_start(history: History, order: Order, at: Moment) -> Bool {
   history.log.entries.get(Int(order.entry))?.stamp.at == at or any change in history.changes {
     history.log.entries.get(Int(change.entry)) is some(report)
       and report.stamp.at == at
       and report.name == order.device
-      and report.value == order.value
+      and evidence.fulfills(history.home.manner_of(order.device), report.value, order.value)
       and not change.orders.is_empty()
   }
 }

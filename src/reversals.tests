@@ -261,3 +261,48 @@ test "an order can be reversed from partway only while the device is still where
   expect reversals_under(home, log + reopened) == ["undo 3 5"]
   expect reversals_under(home, log + detour + reopened).is_empty()
 }
+
+const dimmable =
+  "device bulb\nconfirms on as above 0\nrule Glow\nwhen time is 07:00\nset bulb to on"
+
+const glows = "06:00:00 state bulb 0\n07:00:00 command bulb on\n07:00:10 state bulb 80\n"
+
+test "a device that fulfills an order is at its target, and dimming a lamp doesn't undo `on`" {
+  log = glows + "07:01:00 command bulb"
+  expect reversals_under(dimmable, "{log} {each("off", "0")} by Anna") == ["undo 3 5"]
+  expect reversals_under(dimmable, "{log} {each("on", "40", "100")} by Anna").is_empty()
+}
+
+test "a rule's `on` doesn't override a resident's level" {
+  log = "06:00:00 state bulb 0\n06:59:50 command bulb 40 by Anna\n06:59:51 state bulb 40\n"
+  expect reversals_under(dimmable, log + "07:00:00 command bulb on").is_empty()
+}
+
+test "the time to undo runs from the last change that's put down to the order and fulfills it" {
+  (home, log) =
+    (dimmable.replace("bulb\n", "bulb\nmoves gradually\n"), glows + "07:00:20 state bulb 90\n")
+  drift = each("", "07:01:00 state bulb 70\n")
+  expect reversals_under(home, "{log}{drift}07:02:20 command bulb off by Anna").size == 1
+  expect reversals_under(home, "{log}{drift}07:02:21 command bulb off by Anna").is_empty()
+}
+
+test "an order can't be undone once something else has brought the device to fulfill it" {
+  log = glows + "07:00:40 state bulb 0\n07:00:50 state bulb 60\n07:01:00 command bulb off by Anna"
+  expect reversals_under(dimmable, log).is_empty()
+}
+
+test "an order that adds nothing doesn't hide the one before it" {
+  log = "06:00:00 state bulb 0\n07:00:00 command bulb 40\n07:00:00 command bulb on\n"
+    + each("", "07:00:01 state bulb 40\n")
+  home = "{dimmable}\nrule Level\nwhen time is 07:00\nset bulb to 40"
+  [found] =
+    reversals_under(home, log + "07:00:10 command bulb off by Anna") else panic("it has one")
+  expect found.starts_with("undo 3 ")
+}
+
+test "a word that's confirmed as one number has that level, on that device alone" {
+  log = "06:00:00 state blind 10\n07:00:00 command blind 50\n07:00:30 command blind closed by Anna"
+  expect reversals_under("{morning}\ndevice blind\nconfirms closed as 100", log).is_empty()
+  other = each("blind\nconfirms closed as above 99", "awning\nconfirms closed as 100")
+  expect reversals_under("{morning}\ndevice {other}", log) == ["undo 3 4"]
+}

@@ -35,42 +35,72 @@ table kind_of(first: Party, second: Party) -> Kind? {
   _                          | _                          => none
 }
 
-// The first change that's put down to the order.
-fn effect_of(history: History, order: Order) -> Change? {
-  history.changes.first_where(
-    change => change.orders.first().map(id => copy history.orders[id]) == order
-  )
+// The first of those changes that's put down to the order.
+fn effect_of(history: History, changes: [Change], order: Order) -> Change? {
+  changes.first_where(change => change.orders.first().map(id => copy history.orders[id]) == order)
 }
 
-fn is_opposite(history: History, first: Order, second: Order) -> Bool {
+fn fulfills(history: History, state: Value?, order: Order) -> Bool {
+  homes.fulfills(history.home, order.device, state, order.value)
+}
+
+fn is_new_target(history: History, order: Order) -> Bool {
+  not fulfills(history, order.from, order)
+}
+
+fn is_opposite(history: History, start: Value?, first: Order, second: Order) -> Bool {
   is_partway = changes_between(history, first, second).last() is some(change)
     and second.from == history.entry(change.entry).value
     and change.orders.any(id => history.orders[id].value == first.value)
-  if second.value == first.value or not (second.from == first.value or is_partway) { return false }
-  start = if first.from == first.value { effect_of(history, first)?.before } else { first.from }
-  next = level(second.value) else return true
-  if level(first.value) == next { return false }
-  began = level(start) else return true
-  stops = [level(first.value), level(second.from)].filter_map(stop => stop)
-  way = (stops.first() else began) - began
+  if fulfills(history, second.value, first) or fulfills(history, first.value, second) {
+    return false
+  }
+
+  if not (fulfills(history, second.from, first) or is_partway) { return false }
+  [began, target, here, wish] = [start, first.value, second.from, second.value].map(
+    value => level(history, first.device, value)
+  ) else panic("it has four values")
+  next = wish else return true
+  if target == next { return false }
+  origin = began else return true
+  stops = [target, here].filter_map(stop => stop)
+  way = (stops.first() else origin) - origin
   way == 0.0 or stops.all(stop => (next - stop) * way < 0.0)
 }
 
-fn level(value: Value?) -> F64? {
+fn level(history: History, device: Str, value: Value?) -> F64? {
+  for state in homes.exact_states(history.home, device, try value) {
+    if state is :number(amount) { return amount }
+  }
+
   "{try value}".replace("closed", "0").replace("off", "0").replace("open", "100").to_float()
 }
 
 // The second order is the next to give the device a new target.
 fn judged(history: History, limits: Limits, first: Order, second: Order) -> Kind? {
-  if not is_opposite(history, first, second) { return none }
-  arrivals = history.changes.filter(change => {
-    report = history.entry(change.entry)
-    first.entry < change.entry < second.entry
-      and report.name == first.device
-      and report.value == first.value
+  // What brings the device there unexplained ends the order, until a change is put down to it
+  // again.
+  changes = changes_between(history, first, second)
+  taken_over = changes.find_last_where(change => {
+    change.orders.is_empty()
+      and fulfills(history, history.entry(change.entry).value, first)
+      and not fulfills(history, change.before, first)
   })
 
-  if arrivals.any(change => change.orders.is_empty()) { return none }
+  (start, begun) = if taken_over is none and is_new_target(history, first) {
+    (first.from, first.entry)
+  } else {
+    effect = try effect_of(history, changes[(taken_over else 0)..], first)
+    (effect.before, effect.entry)
+  }
+
+  if not is_opposite(history, start, first, second) { return none }
+  arrivals = changes.filter(change => {
+    begun <= change.entry
+      and not change.orders.is_empty()
+      and fulfills(history, history.entry(change.entry).value, first)
+  })
+
   parties = (party(history, first), party(history, second))
   if origin(history, first) is some(press)
       and press.kind is :switch
@@ -87,11 +117,12 @@ fn judged(history: History, limits: Limits, first: Order, second: Order) -> Kind
 fn expected_reversals(history: History, limits: Limits) -> List<(Kind, Int, Int)> {
   var found = List<(Kind, Int, Int)>()
   for later, second in history.orders {
-    if second.from == second.value { continue }
+    if not is_new_target(history, second) { continue }
     earlier = history.orders[..later].find_last_where(order => {
       order.device == second.device
-        and (order.from != order.value
-          or (effect_of(history, order) is some(change) and change.entry < second.entry))
+        and (is_new_target(history, order)
+          or (effect_of(history, history.changes, order) is some(change)
+            and change.entry < second.entry))
     }) else continue
 
     kind = judged(history, limits, history.orders[earlier], second) else continue
@@ -113,6 +144,14 @@ test "every undo, override and fight is found, and nothing else" (seed: Int) {
 
 test "so is every one of a blind that's slow, wayward, and logged in both words and numbers" {
   tried = homes.blind_trial(each(0..2000))
+  expect found_reversals(tried.history, tried.limits)
+    == expected_reversals(tried.history, tried.limits)
+}
+
+test "and every one of a blind that confirms its orders in its own terms" {
+  // In these rare ones, an order that needed no answer takes effect after other changes.
+  rare: List<Int> = [21443, 34187, 35487, 41884, 42713, 64434, 70630, 140547]
+  tried = homes.inexact_trial(each(List.filled_by(3000, seed => seed) + rare))
   expect found_reversals(tried.history, tried.limits)
     == expected_reversals(tried.history, tried.limits)
 }
