@@ -5,7 +5,7 @@
   there. Is that the resident's alone? For now the headline adds "or a late answer to" the command,
   because of rule 3 below.
 - A report fulfills both an order that a device is settling on and a later order. Whose is it? For
-  now it names both senders, answers the later order, and ends the earlier.
+  now it names both senders, and answers the later order only if it sets that one apart (see below).
 - Can a rule still be undone if its lamp went, unexplained, from one state that fulfills `on` to
   another? For now it can, since the lamp never left its target.
 
@@ -74,8 +74,9 @@
   the same value.
 - A device that `moves gradually` settles on an order from the first report that fulfills it. That
   ends at the deadline, an exact report, a state that doesn't fulfill it, or an answer to a later
-  order, which may be a state that's on the way to that order alone. Until then, its changes mention
-  the same overdue orders as the first, if they fulfill those too.
+  order. Until then, its changes mention the same overdue orders as the first, if they fulfill those.
+- While a device settles, a report answers a later order only if it fulfills that one and the last
+  state didn't, or if it's exact for that one alone. A step on the way to it doesn't.
 - An order that seemed to change nothing counts as unanswered after all, if the device's next change
   to a state that doesn't fulfill it is one that nobody asked for, and comes within its deadline.
 - Age alone never makes an unanswered order lost. It's taken as lost after a change that only a
@@ -84,6 +85,7 @@
 - An order that's past its deadline explains nothing, but the story mentions the latest unanswered
   one of each other sender. If a resident is named, the headline adds "or a late answer to" each.
   A repeated report answers no such order, and nor does an unexplained state on the way to it.
+  Nor does an inexact report if the last state fulfilled it too, and an older order is unanswered.
 - A rule that answers a wall switch with no delay counts as the resident. With a delay it's
   automatic, but never overrides the press that started it.
 - Undos, overrides and fights compare orders, whether or not the device obeyed the second. Time

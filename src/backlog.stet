@@ -16,24 +16,30 @@ pub fn Move.could_answer(self, request: Request) -> Bool {
   @fulfills(request) or @manner.is_on_the_way(@from, @to, request.value)
 }
 
+pub fn Move.is_exact_for(self, request: Request) -> Bool {
+  @manner.fulfills_exactly(@to, request.value)
+}
+
+pub fn Move.was_fulfilled(self, request: Request) -> Bool {
+  @from is some(before) and @manner.fulfills(before, request.value)
+}
+
 // Whether it's put down to that open order.
 pub fn Move.answers(self, request: Request) -> Bool {
-  if request.stage is :settling { return @fulfills(request) }
-  @completes(request) or @is_step_toward(request)
+  match request.stage {
+    :awaited => @could_answer(request)
+    :optional => @is_exact_for(request) or @manner.leads_to_value(@from, @to, request.value)
+    :settling => @fulfills(request)
+  }
 }
 
 // Whether it's the arrival that an open order is waiting for.
 pub fn Move.completes(self, request: Request) -> Bool {
   match request.stage {
     :awaited => @fulfills(request)
-    :optional => @manner.fulfills_exactly(@to, request.value)
+    :optional => @is_exact_for(request)
     :settling => false
   }
-}
-
-pub fn Move.is_step_toward(self, request: Request) -> Bool {
-  if request.stage is :optional { return @manner.leads_to_value(@from, @to, request.value) }
-  @manner.is_on_the_way(@from, @to, request.value)
 }
 
 pub type Backlog {
@@ -234,14 +240,19 @@ pub fn Backlog.answer_late(edit self, move: Move) -> List<Request> {
     fulfilled.push(next)
   }
 
-  answered = count_alike(fulfilled)
-  for count in 0..passed + answered {
-    invariant identical(@waiting.into_list(), (old @waiting).into_list()[count..])
+  // A device that only drifts or settles within an order's test hasn't skipped any others for it.
+  is_drift = move.was_fulfilled(fulfilled[0]) and not move.is_exact_for(fulfilled[0])
+  if passed == 0 or not is_drift {
+    answered = count_alike(fulfilled)
+    for count in 0..passed + answered {
+      invariant identical(@waiting.into_list(), (old @waiting).into_list()[count..])
 
-    @waiting.pop_front()
+      @waiting.pop_front()
+    }
+
+    @needless = fulfilled[1..answered]
   }
 
-  @needless = fulfilled[1..answered]
   if @waiting.last() is some(latest) and move.fulfills(latest) { fulfilled.push(latest) }
   fulfilled
 }

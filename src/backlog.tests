@@ -2,6 +2,8 @@ import ./helpers { causes, history_of, last_story }
 import ./history { History }
 import ./log { Entry, EntryId }
 import ./stories
+import ./value { Value }
+import ./wording
 
 const home = """
   device lamp
@@ -196,9 +198,19 @@ data Wish { line: Int, at: Moment, source: Source, state: Text }
 // `confirms` has what each report is really for, by its line.
 data SlowLamp { history: History, confirms: Map<Int, Wish> }
 
+// What the lamp reports as it comes on, what it reports when it's off, and what the rules say of
+// it.
+table Make | on: Str    | off: Str | terms: Str {
+  echoing  | "on"       | "off"    | ""
+  dimmable | "80"       | "0"      | "confirms on as above 0\nconfirms off as 0"
+  fading   | "20 50 80" | "0"      | "confirms on as above 0\nconfirms off as 0\nmoves gradually"
+}
+
+fn is_off(state: Value) -> Bool { "{state}" is "off" | "0" }
+
 // This lamp obeys every order in turn, so what it's confirming is known.
-fn slow_lamp(events: [Event], reports_repeats: Bool = true) -> SlowLamp {
-  var lines: List<Text> = ["2027-01-08T10:00:00Z state lamp off"]
+fn slow_lamp(events: [Event], reports_repeats: Bool = true, make: Make = :echoing) -> SlowLamp {
+  var lines: List<Text> = ["2027-01-08T10:00:00Z state lamp {make.off}"]
   var now = Moment.from_seconds(1_800_000_000)
   var wishes = Deque<Wish>(), confirms = Map<Int, Wish>(), reported: Text = "off"
   for event in events {
@@ -214,14 +226,19 @@ fn slow_lamp(events: [Event], reports_repeats: Bool = true) -> SlowLamp {
         wish = wishes.pop_front() else continue
         now += 10s * lateness
         if wish.state == reported and not reports_repeats { continue }
+        states = (if wish.state == "on" { make.on } else { make.off }).words().list()
+        for state in if wish.state == reported { states.last_items(1) } else { states } {
+          lines.push("{now} state lamp {state}")
+          confirms[lines.size] = wish
+        }
+
         reported = wish.state
-        lines.push("{now} state lamp {wish.state}")
-        confirms[lines.size] = wish
       }
     }
   }
 
-  SlowLamp { history: history_of(lines.join("\n"), home), confirms }
+  rules = home.replace("device lamp", "device lamp\n{make.terms}")
+  SlowLamp { history: history_of(lines.join("\n"), rules), confirms }
 }
 
 // Every run of that many orders.
@@ -238,7 +255,7 @@ fn was_named(history: History, wish: Wish, report: Entry) -> Bool {
   history.changes.any(change => {
     earlier = history.entry(change.entry)
     wish.line < earlier.line < report.line
-      and earlier.value == report.value
+      and is_off(earlier.value) == is_off(report.value)
       and not change.orders.is_empty()
   })
 }
@@ -254,7 +271,7 @@ fn check_residents(lamp: SlowLamp) {
       // No log could tell this from an answer, or from a change that came after the orders since.
       is_asked_for = history.orders.any(order => {
         age = report.stamp.at - history.entry(order.entry).stamp.at
-        order.entry < id and order.value == report.value and age <= 30s
+        order.entry < id and is_off(order.value) == is_off(report.value) and age <= 30s
       })
 
       if is_overdue or is_asked_for or not change.lapsed.is_empty() { return }
@@ -270,16 +287,20 @@ fn check_residents(lamp: SlowLamp) {
 test "a slow lamp's answer to a command is never put down to a resident alone" (
   events: List<Event>,
 ) {
-  check_residents(slow_lamp(events))
-  check_residents(slow_lamp(events.filter(event => event is not :order(:itself, _))))
+  for make in Make.all {
+    check_residents(slow_lamp(events, make: make))
+    check_residents(slow_lamp(events.filter(event => event is not :order(:itself, _)), make: make))
+  }
 }
 
 test "nor is it when a press comes between any two of its reports" {
   press: List<Event> = [:order(:rocker, each(true, false))]
   reports = List.filled(4, Event.carry_out(1))
-  reported = each(0..3)
+  (reported, make) = (each(0..3), each(Make.all))
   for burst in bursts(3) {
-    check_residents(slow_lamp(burst + reports[..reported] + press + reports[reported..]))
+    check_residents(
+      slow_lamp(burst + reports[..reported] + press + reports[reported..], make: make)
+    )
   }
 }
 
@@ -298,4 +319,47 @@ test "a slow lamp's timely answer is put down to whoever gave the order" (events
       return  // The lamp seems to be past a later order, or this one had been taken as lost.
     }
   }
+}
+
+// Returns who each change is put down to, as often as that make of lamp would report it.
+fn suspects_of(lamp: SlowLamp, times_if_on: Int) -> List<List<Text>> {
+  lamp.history.changes.flat_map(change => {
+    times = if is_off(lamp.history.entry(change.entry).value) { 1 } else { times_if_on }
+    List.filled(times, wording.suspects(lamp.history, change))
+  })
+}
+
+test "a slow lamp that reports levels is put down to the same senders as one that echoes" (
+  events: List<Event>,
+) {
+  // A repeated echo can close a later order, where a lamp that's settling stays with the oldest.
+  (make, repeats) = each((Make.dimmable, true), (Make.dimmable, false), (Make.fading, false))
+
+  // An `on` that needs no answer is still in time for the next order, where an echo's isn't. So the
+  // lamps are only compared on the other events.
+  var kept = List<Event>()
+  for event in events.first_items(40) {
+    orders = slow_lamp(kept + [event], repeats).history.orders
+    if not orders.any(order => order.from == order.value and not is_off(order.value)) {
+      kept.push(event)
+    }
+  }
+
+  expect suspects_of(slow_lamp(kept, repeats, make), 1)
+    == suspects_of(slow_lamp(kept, repeats), make.on.words().count())
+}
+
+test "a late lamp that's still brightening hasn't answered the orders that came since" {
+  log = """
+    10:00:00 state lamp 0
+    10:00:01 command lamp on by Anna
+    10:00:02 command lamp 0 by Ben
+    10:00:03 command lamp on by Cleo
+    10:01:00 state lamp 20
+    10:01:01 state lamp 80
+    10:02:00 command lamp 0 by Dora
+    10:02:01 state lamp 0
+    """
+  expect causes(log, "device lamp\nconfirms on as above 0").last()
+    == "0: Dora or a late answer to Ben"
 }

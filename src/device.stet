@@ -146,15 +146,16 @@ pub fn Device.report(edit self, value: Value, now: Moment) -> Answer {
   })
 
   answered = @requests.filter(request => move.answers(request))
-  @settle(move)
-  found = @search_backlog(answered, move, now)
+  was_settling = answered.any(each => each.stage is :settling)
+  has_arrived = @settle(move)
+  found = @search_backlog(answered, was_settling and not has_arrived, move, now)
   var unanswered = found.map(each => each.order)
-  if answered.any(each => each.stage is :settling) {
+  if was_settling {
     unanswered += @doubts.filter(each => move.fulfills(each)).map(each => each.order)
     unanswered.sort()
   }
 
-  if answered.any(each => each.stage is :awaited and move.fulfills(each)) { @doubts = found }
+  if has_arrived { @doubts = found }
   @state = value
   @is_unavailable = false
   Answer { orders: answered.map(each => each.order), unanswered }
@@ -162,7 +163,13 @@ pub fn Device.report(edit self, value: Value, now: Moment) -> Answer {
 
 fn Device.move_to(self, value: Value) -> Move { Move { manner: @manner, from: @state, to: value } }
 
-fn Device.search_backlog(edit self, answered: [Request], move: Move, now: Moment) -> List<Request> {
+fn Device.search_backlog(
+  edit self,
+  answered: [Request],
+  is_only_settling: Bool,
+  move: Move,
+  now: Moment,
+) -> List<Request> {
   // A repeated report may be routine, so it doesn't show how far a slow device has got.
   if move.from == move.to { return [] }
   @backlog.drop_lost(now)
@@ -173,11 +180,12 @@ fn Device.search_backlog(edit self, answered: [Request], move: Move, now: Moment
   }
 
   // A device that's only settling has got no further through its orders.
-  timely = answered.first_where(each => each.stage is not :settling) else {
+  if is_only_settling {
     @backlog.reconsider(move, now)
     return @backlog.answerable_by(move)
   }
 
+  timely = answered.first_where(each => each.stage is not :settling) else panic("it answers one")
   @backlog.recall(move, timely.order)
   unanswered = @backlog.answer_in_time(move, timely.order)
   if answered.any(each => each.stage is not :settling and move.fulfills(each)) {
@@ -191,18 +199,32 @@ fn Device.search_backlog(edit self, answered: [Request], move: Move, now: Moment
 
 // A device works through its orders in turn, so it's past those that came before the one that it
 // has answered. Once it arrives, that order and its repeats are over, unless it may still settle.
-fn Device.settle(edit self, move: Move) {
-  arrived = @requests.find_where(request => move.completes(request))
-  first = arrived else @requests.find_where(request => move.is_step_toward(request))
-  @requests.remove_range(0, first else 0)
-  if arrived is not none {
-    for i in 0..backlog.count_alike(@requests) { @requests[i].stage = :settling }
+// Returns whether the move is such an arrival.
+fn Device.settle(edit self, move: Move) -> Bool {
+  arrived =
+    @requests.find_where(request => move.completes(request) and @is_past_settling(move, request))
+  first = (arrived else @requests.find_where(request => move.answers(request))) else return false
+  @requests.remove_range(0, first)
+  if arrived is none and @requests[0].stage is not :settling { return false }
+  count = backlog.count_alike(@requests)
+  if move.manner.is_gradual and not move.is_exact_for(@requests[0]) {
+    if arrived is not none {
+      for i in 0..count { @requests[i].stage = :settling }
+    }
+  } else {
+    @requests.remove_range(0, count)
   }
 
-  @requests.retain(request => {
-    request.stage is not :settling
-      or (move.manner.is_gradual and not move.manner.fulfills_exactly(move.to, request.value))
-  })
+  arrived is not none
+}
+
+// A device that's settling has moved on to a later order only if the move sets that one apart.
+// Otherwise a lamp told on, off and on would seem to finish all three as it first brightened.
+fn Device.is_past_settling(self, move: Move, later: Request) -> Bool {
+  oldest = @requests[0]
+  oldest.stage is not :settling
+    or not move.was_fulfilled(later)
+    or (move.is_exact_for(later) and not move.is_exact_for(oldest))
 }
 
 // Whether they're the same but for their stage.

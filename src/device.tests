@@ -271,10 +271,28 @@ test "or an answer to a later order, which names both if it fulfills both" {
   dimmer = "device lamp\nmoves gradually\nconfirms on as above 0"
   expect causes(log + "40\n07:01:05 state lamp 45", dimmer)
     == ["50: Anna", "80: Anna", "40: Anna or Ben", "45: nothing"]
-  expect causes(log + "60\n07:01:05 state lamp 40", dimmer)[2..] == ["60: Anna or Ben", "40: Ben"]
+  wider = "{settling}07:01:11 state blind 29\n07:01:12 command blind 33 by Ben\n"
+  expect causes(wider + "07:01:13 state blind 32\n07:01:14 state blind 30", gradual)[2..]
+    == ["32: Anna or Ben", "30: nothing"]
 }
 
-test "a step toward its own value doesn't end that, nor does a repeat of its order" {
+test "a lamp that's still brightening hasn't got to the orders that came since" {
+  log = """
+    07:00:00 state lamp 0
+    07:01:00 command lamp on by Anna
+    07:01:01 command lamp 0 by Ben
+    07:01:02 command lamp {each("on", "100")} by Cleo
+    07:01:03 state lamp 20
+    07:01:04 state lamp 50
+    07:01:05 state lamp 80
+    07:01:06 state lamp 0
+    07:01:07 state lamp 100
+    """
+  expect causes(log, "device lamp\nmoves gradually\nconfirms on as above 0")
+    == ["20: Anna or Cleo", "50: Anna or Cleo", "80: Anna or Cleo", "0: Ben", "100: Cleo"]
+}
+
+test "a step toward a later order doesn't end that, nor does a repeat of its order" {
   ending = "07:01:12 state blind 31\n07:01:13 state blind 29"
   expect causes("{settling}07:01:11 command blind 0 by Ben\n{ending}", gradual)[1..]
     == ["31: Anna or Ben", "29: Anna or Ben"]

@@ -177,34 +177,40 @@ fn PlainHome.read_report(edit self, line: Int) {
 
   open = @open_orders(report.name, line)
   answered = open.filter(id => @is_put_down_to(line, id))
-  fresh = answered.filter(id => not @told[id].is_settling)
-  doubts = answered.flat_map(id => copy @told[id].doubts).filter(id => @fulfills(line, id))
-  arrived = fresh.first_where(id => @carries_out(line, id)).map(id => id)
-  passing = answered.first_where(id => @leads_to(line, id)).map(id => id)
-  if (arrived else passing) is some(first) {
-    for id in @finished(open, first, arrived is not none) {
-      @told[id].is_open = id >= first and @history.home.manner_of(report.name).is_gradual
+  before = @state(report.name, line)
+  settling = answered.filter(id => @told[id].is_settling)
+  doubts = settling.flat_map(id => copy @told[id].doubts).filter(id => @fulfills(line, id))
+  arrivals = answered.filter(id => {
+    is_new = not homes.fulfills(@history.home, report.name, before, @told[id].value)
+    not settling.has(id)
+      and @carries_out(line, id)
+      and settling.all(other => is_new or (@is_exact(line, id) and not @is_exact(line, other)))
+  })
+
+  fresh =
+    answered.filter(id => not settling.has(id) and (settling.is_empty() or not arrivals.is_empty()))
+  if (arrivals.first() else answered.first()) is some(first) {
+    goes_on = @history.home.manner_of(report.name).is_gradual and not @is_exact(line, first)
+    for id in @finished(open, first, arrivals.has(first) or (settling.has(first) and not goes_on)) {
+      @told[id].is_open = id >= first and goes_on
       @told[id].is_settling = true
     }
   }
 
-  for id in open {
-    if @told[id].is_settling and @is_exact(line, id) { @told[id].is_open = false }
-  }
-
-  before = @state(report.name, line)
   if before == report.value { return }
   if fresh.first() is some(timely) { @recall(line, timely) }
   needless = @orders_where(report.name, told => told.seems_needless)
   is_late = answered.is_empty() and @unanswered(report.name, line).any(id => @fulfills(line, id))
   is_unasked = fresh.is_empty() and not is_late
   var lapsed = List<Int>()
+  waiting = @unanswered(report.name, line)
   if is_late { lapsed = @answer_late(line) }
+  is_unmoved = is_late and waiting == @unanswered(report.name, line)
   if not fresh.is_empty() { lapsed = @answer_in_time(line, fresh) }
   for id in fresh.filter(each => @told[each].is_settling) { @told[id].doubts = lapsed }
   recent = needless.filter(id => is_unasked and report.stamp.at <= @told[id].deadline)
   has_left = recent.any(id => not @fulfills(line, id))
-  for id in needless {
+  for id in needless.filter(_ => not is_unmoved) {
     @told[id].seems_needless = recent.has(id) and not has_left
     @told[id].lost_after = none
     @told[id].is_unanswered = recent.has(id) and has_left
@@ -265,7 +271,15 @@ fn PlainHome.answer_late(edit self, line: Int) -> List<Int> {
   report = @entry(line)
   waiting = @unanswered(report.name, line)
   asking = waiting.filter(id => @fulfills(line, id))
-  finished = @finished(waiting, asking.first() else return [], true)
+  is_drift = asking[0] != waiting[0]
+    and homes.fulfills(
+      @history.home,
+      report.name,
+      @state(report.name, line),
+      @told[asking[0]].value,
+    )
+    and not @is_exact(line, asking[0])
+  finished: List<Int> = if is_drift { [] } else { @finished(waiting, asking[0], true) }
   for id in finished {
     @told[id].is_unanswered = false
     @told[id].seems_needless = id > asking[0]
