@@ -1,5 +1,5 @@
 // These tests run the real main on a simulated machine.
-import server/scenarios { CommandResult, run_command }
+import server/scenarios { CommandResult, run_command, write_file }
 
 const home_rules = """
   rule Hall light
@@ -118,5 +118,374 @@ test "a name can't control the terminal" with scenarios {
   log = home_log.replace("07:01:01 command lamp on", "07:01:01 command lamp on by \u{1b}[2J")
   with_tool(() => {
     expect run_command("rules -", input: log).stdout.contains("on: \u{fffd}[2J")
+  })
+}
+
+fn check_report(rules: Str, log: Str, report: Str, options: Str = "") {
+  scenarios.run(main, autostart: false, files: [("rules", rules), ("log", log)], () => {
+    expect run_command("rules log {options}") == CommandResult { stdout: "{report}\n" }
+  })
+}
+
+test "a shutter that stops short can be undone, and one that stops too far off is unexplained"
+    with scenarios {
+  rules = """
+    device shutter
+      stops within 2
+      confirms open as 100
+    switch rocker
+      up sets shutter to open
+    rule Shade
+      when lux is above 20000
+      set shutter to 30
+    """
+  log = """
+    2027-01-08T12:00:00 state shutter 100
+    2027-01-08T12:10:00 sensor lux 30000
+    2027-01-08T12:10:00 command shutter 30
+    2027-01-08T12:10:25 state shutter 32
+    2027-01-08T12:12:20 switch rocker up
+    2027-01-08T12:12:40 state shutter 99
+    2027-01-08T13:00:00 sensor lux 100
+    2027-01-08T13:10:00 sensor lux 30000
+    2027-01-08T13:10:00 command shutter 30
+    2027-01-08T13:10:20 state shutter 27
+    """
+  report = """
+    3 changes, 1 unexplained.
+
+    == Residents undoing rules
+
+    shutter: a resident undid rule "Shade", once
+      2027-01-08 12:10:00  rule "Shade" set it to 30 (line 3)
+        2m20s later, a resident at rocker set it to open (line 5)
+
+    == Rules overriding residents: none
+
+    == Rules fighting each other: none
+
+    == Feedback loops: none
+
+    == Stories
+
+    2027-01-08 12:10:25  shutter 100 -> 32: rule "Shade"
+      12:10:00  lux first read 30000 (line 2)
+      12:10:00  rule "Shade" fired, as it does when lux is above 20000
+      12:10:00  the hub commanded shutter 30 (line 3)
+      12:10:25  shutter reported 32, taken as 30, 25s after it was told to (line 4)
+
+    2027-01-08 12:12:40  shutter 32 -> 99: a resident at rocker
+      12:12:20  a resident used rocker (up), wired to set shutter open (line 5)
+      12:12:40  shutter reported 99, taken as open, 20s after it was told to (line 6)
+
+    2027-01-08 13:10:20  shutter 99 -> 27: unexplained
+      13:10:20  shutter reported 27, with no order waiting for that (line 10)
+    """
+  check_report(rules, log, report)
+}
+
+test "a lamp and a lock confirm in their own terms, and the lamp can be toggled" with scenarios {
+  rules = """
+    device lamp
+      confirms on as above 0
+      confirms off as 0
+    device door
+      confirms lock as locked
+    switch button
+      pressed toggles lamp
+    rule Hall
+      when motion is detected
+      set lamp to on
+      set door to lock
+    """
+  log = """
+    2027-01-08T09:00:00 state lamp 0
+    2027-01-08T09:00:00 state door unlocked
+    2027-01-08T10:00:00 sensor motion detected
+    2027-01-08T10:00:00 command lamp on
+    2027-01-08T10:00:00 command door lock
+    2027-01-08T10:00:01 state lamp 80
+    2027-01-08T10:00:02 state door locked
+    2027-01-08T10:00:40 switch button pressed
+    2027-01-08T10:00:41 state lamp 0
+    """
+  report = """
+    3 changes, 0 unexplained.
+
+    == Residents undoing rules
+
+    lamp: a resident undid rule "Hall", once
+      2027-01-08 10:00:00  rule "Hall" set it to on (line 4)
+        40s later, a resident at button set it to off (line 8)
+
+    == Rules overriding residents: none
+
+    == Rules fighting each other: none
+
+    == Feedback loops: none
+
+    == Stories
+
+    2027-01-08 10:00:01  lamp 0 -> 80: rule "Hall"
+      10:00:00  motion first read detected (line 3)
+      10:00:00  rule "Hall" fired, as it does when motion is detected
+      10:00:00  the hub commanded lamp on (line 4)
+      10:00:01  lamp reported 80, taken as on, 1s after it was told to (line 6)
+
+    2027-01-08 10:00:02  door unlocked -> locked: rule "Hall"
+      10:00:00  motion first read detected (line 3)
+      10:00:00  rule "Hall" fired, as it does when motion is detected
+      10:00:00  the hub commanded door lock (line 5)
+      10:00:02  door reported locked, taken as lock, 2s after it was told to (line 7)
+
+    2027-01-08 10:00:41  lamp 80 -> 0: a resident at button
+      10:00:40  a resident used button (pressed), wired to set lamp off (line 8)
+      10:00:41  lamp reported 0, taken as off, 1s after it was told to (line 9)
+    """
+  check_report(rules, log, report)
+}
+
+test "a gradual blind settles until it's exact" with scenarios {
+  rules = """
+    device blind
+      moves gradually
+      stops within 2
+      confirms closed as 0
+    """
+  log = """
+    2027-01-08T09:00:00 state blind 100
+    2027-01-08T10:00:00 command blind closed by Anna
+    2027-01-08T10:00:08 state blind 60
+    2027-01-08T10:00:19 state blind 2
+    2027-01-08T10:00:20 state blind 0
+    2027-01-08T10:00:25 state blind 1
+    """
+  report = """
+    4 changes, 1 unexplained.
+
+    == Residents undoing rules: none
+
+    == Rules overriding residents: none
+
+    == Rules fighting each other: none
+
+    == Feedback loops: none
+
+    == Stories
+
+    2027-01-08 10:00:08  blind 100 -> 60: Anna
+      10:00:00  Anna commanded blind closed (line 2)
+      10:00:08  blind reported 60, on its way to closed (line 3)
+
+    2027-01-08 10:00:19  blind 60 -> 2: Anna
+      10:00:00  Anna commanded blind closed (line 2)
+      10:00:19  blind reported 2, taken as closed, 19s after it was told to (line 4)
+
+    2027-01-08 10:00:20  blind 2 -> 0: Anna
+      10:00:00  Anna commanded blind closed (line 2)
+      10:00:20  blind reported 0, taken as closed, 20s after it was told to (line 5)
+
+    2027-01-08 10:00:25  blind 0 -> 1: unexplained
+      10:00:25  blind reported 1, with no order waiting for that (line 6)
+    """
+  check_report(rules, log, report)
+}
+
+test "a level can be a late answer to `on`" with scenarios {
+  rules = """
+    device lamp
+      confirms on as above 0
+    switch rocker
+      up sets lamp to on
+    rule Hall
+      when motion is detected
+      set lamp to on
+    """
+  log = """
+    2027-01-08T09:00:00 state lamp 0
+    2027-01-08T10:00:00 sensor motion detected
+    2027-01-08T10:00:00 command lamp on
+    2027-01-08T10:00:35 switch rocker up
+    2027-01-08T10:00:36 state lamp 80
+    """
+  report = """
+    1 change, 0 unexplained.
+
+    == Residents undoing rules: none
+
+    == Rules overriding residents: none
+
+    == Rules fighting each other: none
+
+    == Feedback loops: none
+
+    == Stories
+
+    2027-01-08 10:00:36  lamp 0 -> 80: a resident at rocker, or a late answer to rule "Hall"
+      10:00:35  a resident used rocker (up), wired to set lamp on (line 4)
+      10:00:36  lamp reported 80, taken as on, 1s after it was told to (line 5)
+      10:00:36    rule "Hall" had asked for on 36s earlier (line 3), so this may be a late answer
+    """
+  check_report(rules, log, report)
+}
+
+test "an order that's already fulfilled explains only an exact report" with scenarios {
+  rules = """
+    device lamp
+      confirms on as above 0
+    device blind
+      stops within 2
+    rule Hall
+      when motion is detected
+      set lamp to on
+      set blind to 30
+    """
+  log = """
+    2027-01-08T09:00:00 state lamp 80
+    2027-01-08T09:00:00 state blind 29
+    2027-01-08T10:00:00 sensor motion detected
+    2027-01-08T10:00:00 command lamp on
+    2027-01-08T10:00:00 command blind 30
+    2027-01-08T10:00:02 state blind 30
+    2027-01-08T10:00:05 command lamp 40 by Anna
+    2027-01-08T10:00:06 state lamp 40
+    2027-01-08T10:10:00 sensor motion clear
+    2027-01-08T11:00:00 sensor motion detected
+    2027-01-08T11:00:00 command lamp on
+    2027-01-08T11:00:10 state lamp 60
+    """
+  report = """
+    3 changes, 1 unexplained.
+
+    == Residents undoing rules: none
+
+    == Rules overriding residents: none
+
+    == Rules fighting each other: none
+
+    == Feedback loops: none
+
+    == Stories
+
+    2027-01-08 10:00:02  blind 29 -> 30: rule "Hall"
+      10:00:00  motion first read detected (line 3)
+      10:00:00  rule "Hall" fired, as it does when motion is detected
+      10:00:00  the hub commanded blind 30 (line 5)
+      10:00:02  blind reported 30, 2s after it was told to (line 6)
+
+    2027-01-08 10:00:06  lamp 80 -> 40: Anna
+      10:00:05  Anna commanded lamp 40 (line 7)
+      10:00:06  lamp reported 40, 1s after it was told to (line 8)
+
+    2027-01-08 11:00:10  lamp 40 -> 60: unexplained
+      11:00:10  lamp reported 60, with no order waiting for that (line 12)
+      11:00:10    no link to rule "Hall": it last fired at 11:00:00
+    """
+  check_report(rules, log, report)
+}
+
+test "levels and reversals go by each device's own terms" with scenarios {
+  rules = """
+    device blind
+      confirms closed as 100
+      confirms open as 0
+    device awning
+      confirms closed as 100
+      confirms open as 0
+    device heater
+      stops within 0.1
+    device lamp
+      confirms on as above 0
+    rule Morning
+      when time is 07:00
+      set blind to 50
+      set awning to 50
+      set heater to 20
+      set lamp to on
+    """
+  log = """
+    2027-01-08T06:00:00 state blind 0
+    2027-01-08T06:00:00 state awning 0
+    2027-01-08T06:00:00 state heater 18
+    2027-01-08T06:00:00 state lamp 0
+    2027-01-08T07:00:00 command blind 50
+    2027-01-08T07:00:00 command awning 50
+    2027-01-08T07:00:00 command heater 20
+    2027-01-08T07:00:00 command lamp on
+    2027-01-08T07:00:01 state lamp 80
+    2027-01-08T07:00:02 state heater 20.1
+    2027-01-08T07:00:10 state blind 50
+    2027-01-08T07:00:10 state awning 50
+    2027-01-08T07:00:40 command blind closed by Anna
+    2027-01-08T07:00:45 command awning open by Anna
+    2027-01-08T07:00:50 command lamp 40 by Anna
+    """
+  report = """
+    4 changes, 0 unexplained.
+
+    == Residents undoing rules
+
+    awning: a resident undid rule "Morning", once
+      2027-01-08 07:00:00  rule "Morning" set it to 50 (line 6)
+        45s later, Anna set it to open (line 14)
+
+    == Rules overriding residents: none
+
+    == Rules fighting each other: none
+
+    == Feedback loops: none
+    """
+  check_report(rules, log, report, "--no-stories")
+}
+
+test "a report that fulfills two orders names both, and answers the older" with scenarios {
+  rules = """
+    device shutter
+      stops within 2
+    rule Shade
+      when lux is above 20000
+      set shutter to 30
+    """
+  log = """
+    2027-01-08T11:00:00 state shutter 100
+    2027-01-08T12:00:00 sensor lux 30000
+    2027-01-08T12:00:00 command shutter 30
+    2027-01-08T12:00:05 command shutter 32 by Anna
+    2027-01-08T12:00:10 state shutter 31
+    2027-01-08T12:00:12 state shutter 33
+    """
+  report = """
+    2 changes, 0 unexplained.
+
+    == Residents undoing rules: none
+
+    == Rules overriding residents: none
+
+    == Rules fighting each other: none
+
+    == Feedback loops: none
+
+    == Stories
+
+    2027-01-08 12:00:10  shutter 100 -> 31: rule "Shade", or Anna
+      12:00:00  lux first read 30000 (line 2)
+      12:00:00  rule "Shade" fired, as it does when lux is above 20000
+      12:00:00  the hub commanded shutter 30 (line 3)
+      12:00:05  Anna commanded shutter 32 (line 4)
+      12:00:10  shutter reported 31, taken as 30, 10s after it was told to (line 5)
+
+    2027-01-08 12:00:12  shutter 31 -> 33: Anna
+      12:00:05  Anna commanded shutter 32 (line 4)
+      12:00:12  shutter reported 33, taken as 32, 7s after it was told to (line 6)
+    """
+  check_report(rules, log, report)
+}
+
+test "a second `confirms` for one value is a mistake in the file" with scenarios {
+  rules = "device lamp\n  confirms on as above 0\n  confirms ON as 100\n"
+  with_tool(() => {
+    write_file("twice", rules)
+    expect run_command("twice log")
+      == CommandResult { exit_code: 1, stderr: "shutters: twice:3: `confirms on` is given twice\n" }
   })
 }
