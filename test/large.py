@@ -118,8 +118,36 @@ def test_a_dimmer_that_always_stops_short():
     assert report.startswith("200,000 changes, 100,000 unexplained.")
 
 
+def test_a_blind_that_settles_near_its_target():
+    rules = "device blind\nmoves gradually\nstops within 0.1\nconfirms open as 100\n"
+    rules += "rule Shade\nwhen lux is above 100\nset blind to 20\n"
+    events = [(0, "state blind 100")]
+    for start in range(600, 60_000_001, 600):
+        events += [(start, "sensor lux 200"), (start, "command blind 20")]
+        events += [(start + 5, f"state blind {state}") for state in (60, 20.1, 19.9)]
+        events += [(start + 60, "sensor lux 0"), (start + 60, "command blind open by Anna")]
+        events += [(start + 65, f"state blind {state}") for state in (70, 99.9)]
+        events.append((start + 200, "state blind 100"))
+    report = run(rules, events)
+    assert report.startswith("600,000 changes, 100,000 unexplained.")
+    assert 'a resident undid rule "Shade", 100,000 times' in report
+
+
+def test_orders_that_are_never_answered():
+    """A valve stays far from its many targets, and a lamp already fulfills all of its orders."""
+    events = [(0, "state valve 0"), (0, "state lamp 80")]
+    for turn in range(1, 200_001):
+        events += [(turn * 60, f"command valve {turn * 10}"), (turn * 60, f"state valve {turn * 10 - 5}")]
+        events.append((turn * 60, "command lamp on by Anna"))
+    report = run("device valve\nstops within 2\ndevice lamp\nconfirms on as above 0", events)
+    assert report.startswith("200,000 changes, 200,000 unexplained.")
+    assert "had asked" not in report
+
+
 random.seed(1)
 test_a_year_in_a_large_home()
 test_a_loop_that_never_stops()
 test_devices_that_fall_far_behind()
 test_a_dimmer_that_always_stops_short()
+test_a_blind_that_settles_near_its_target()
+test_orders_that_are_never_answered()
