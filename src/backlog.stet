@@ -26,6 +26,8 @@ pub fn Move.was_fulfilled(self, request: Request) -> Bool {
 
 // Whether it's put down to that open order.
 pub fn Move.answers(self, request: Request) -> Bool {
+  claim if result { @could_answer(request) }
+
   match request.stage {
     :awaited => @could_answer(request)
     :optional => @is_exact_for(request) or @manner.leads_to_value(@from, @to, request.value)
@@ -77,8 +79,8 @@ pub fn Backlog.add(edit self, take request: Request, is_met: Bool) {
 }
 
 // For a move that's no new answer to any order. Its report may be late, so the device may have left
-// its old state before the needless orders came, and can still answer them.
-// A move that still fulfills them all shows nothing of the kind.
+// its old state before the needless orders came, and can still answer them. That doesn't follow if
+// it still fulfills them all.
 pub fn Backlog.reconsider(edit self, move: Move, now: Moment) {
   spec in_time = (old @needless).filter(each => now <= each.deadline)
   claim if every each in in_time { move.fulfills(each) } {
@@ -113,7 +115,9 @@ fn Backlog.reopen(edit self, start: Int) {
   claim identical(@waiting.into_list(), (old @needless)[start..] + (old @waiting).into_list())
 
   reopened = @needless.split_off(start)
-  for request in reverse reopened {
+  for at, request in reverse reopened {
+    invariant identical(@waiting.into_list(), reopened[at..] + (old @waiting).into_list())
+
     @wanted.add(request.value)
     @named.swap_remove(request.order)
     @waiting.push_front(request)
@@ -141,7 +145,9 @@ pub fn Backlog.answer_in_time(edit self, move: Move, timely: OrderId) -> List<Re
 }
 
 pub fn Backlog.answerable_by(self, move: Move) -> List<Request> {
-  @waiting.filter(each => move.could_answer(each)).into_list()
+  claim identical(result, @waiting.into_list().filter(each => move.could_answer(each)))
+
+  @waiting.into_list().filter(each => move.could_answer(each))
 }
 
 // For a move that has carried out an order in time, after `answer_in_time`. It's taken to answer

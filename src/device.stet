@@ -1,5 +1,6 @@
 // Matches one device's reports with the orders that it was given.
 import ./backlog { Backlog, Move }
+import ./evidence
 import ./history { OrderId }
 import ./manner { Manner }
 import ./value { Value }
@@ -111,7 +112,7 @@ pub fn Device.report(edit self, value: Value, now: Moment) -> Answer {
 
   // No order that it could be confirming is left out, whoever else has given one since.
   claim every request in old @requests {
-    if (old self).move_to(value).completes(request) and now <= request.deadline {
+    if (old self).is_confirmed_by(request, value) and now <= request.deadline {
       result.orders.has(request.order)
     }
   }
@@ -146,19 +147,43 @@ pub fn Device.report(edit self, value: Value, now: Moment) -> Answer {
   })
 
   answered = @requests.filter(request => move.answers(request))
+  prove identical(move, (old self).move_to(value))
+  prove every each in answered {
+    now <= each.deadline
+      and move.could_answer(each)
+      and any request in old @requests { identical(request, each) }
+  }
+
+  prove every request in old @requests {
+    if (old self).is_confirmed_by(request, value) and now <= request.deadline {
+      any each in answered { identical(each, request) }
+    }
+  }
+
   was_settling = answered.any(each => each.stage is :settling)
   has_arrived = @settle(move)
   found = @search_backlog(answered, was_settling and not has_arrived, move, now)
-  var unanswered = found.map(each => each.order)
-  if was_settling {
-    unanswered += @doubts.filter(each => move.fulfills(each)).map(each => each.order)
-    unanswered.sort()
+  unanswered = if was_settling {
+    with_doubts(found, @doubts, move)
+  } else {
+    found.map(each => each.order)
   }
 
   if has_arrived { @doubts = found }
   @state = value
   @is_unavailable = false
   Answer { orders: answered.map(each => each.order), unanswered }
+}
+
+// Returns the orders that were found and the doubts that the move fulfills, oldest first.
+fn with_doubts(found: [Request], doubts: [Request], move: Move) -> List<OrderId> {
+  claim every each in found { result.has(each.order) }
+  claim every order in result {
+    (any each in found { each.order == order })
+      or any each in doubts { each.order == order and move.could_answer(each) }
+  }
+
+  (found + doubts.filter(each => move.fulfills(each))).map(each => each.order).sorted()
 }
 
 fn Device.move_to(self, value: Value) -> Move { Move { manner: @manner, from: @state, to: value } }
@@ -170,6 +195,18 @@ fn Device.search_backlog(
   move: Move,
   now: Moment,
 ) -> List<Request> {
+  claim every each in result { (old @backlog).holds(each) and move.could_answer(each) }
+  claim if move.from != move.to and not answered.is_empty() {
+    every request in (old @backlog).waiting {
+      if move.could_answer(request) {
+        (old @backlog).is_lost(request, now) or any each in result { identical(each, request) }
+      }
+    }
+  }
+
+  claim every each in @backlog.waiting { (old @backlog).holds(each) }
+  claim every each in @backlog.needless { (old @backlog).holds(each) }
+
   // A repeated report may be routine, so it doesn't show how far a slow device has got.
   if move.from == move.to { return [] }
   @backlog.drop_lost(now)
@@ -201,6 +238,10 @@ fn Device.search_backlog(
 // has answered. Once it arrives, that order and its repeats are over, unless it may still settle.
 // Returns whether the move is such an arrival.
 fn Device.settle(edit self, move: Move) -> Bool {
+  claim every each in @requests {
+    any earlier in old @requests { is_same(earlier, each) }
+  }
+
   arrived =
     @requests.find_where(request => move.completes(request) and @is_past_settling(move, request))
   first = (arrived else @requests.find_where(request => move.answers(request))) else return false
@@ -225,6 +266,12 @@ fn Device.is_past_settling(self, move: Move, later: Request) -> Bool {
   oldest.stage is not :settling
     or not move.was_fulfilled(later)
     or (move.is_exact_for(later) and not move.is_exact_for(oldest))
+}
+
+// The state fulfills the order, and does so exactly if the order needs no answer.
+spec fn Device.is_confirmed_by(self, request: Request, state: Value) -> Bool {
+  evidence.fulfills(@manner, state, request.value)
+    and (request.stage is not :optional or @manner.fulfills_exactly(state, request.value))
 }
 
 // Whether they're the same but for their stage.

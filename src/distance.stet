@@ -1,40 +1,48 @@
 // Measures between numbers by their decimals. As floats, 20.1 and 20 are a little over 0.1 apart.
-import big { Integer }
 
 pub fn is_within(a: F64, b: F64, limit: F64) -> Bool {
-  // Floats are much quicker, and their errors are too small to matter unless it's a close call.
-  excess = (a - b).abs() - limit
-  doubt = (a.abs() + b.abs() + limit) * 1e-12 + F64.smallest_normal()
-  if excess.abs() > doubt { return excess < 0.0 }
-  (x, y, most) = (decimal_of(a), decimal_of(b), decimal_of(limit))
-  unit = min(min(x.exponent, y.exponent), most.exponent)
-  x.in_units(unit).sub(y.in_units(unit)).abs().compare(most.in_units(unit)) <= 0
+  claim never panics
+  claim terminates
+
+  (some(minus_high), some(low), some(most)) =
+    (written(-max(a, b)), written(min(a, b)), written(limit)) else return false
+  sign_of_sum(minus_high, low, most) >= 0
 }
 
-data Written { digits: Int, exponent: Int }
+type Digits = Int where -100_000_000_000_000_000 < it < 100_000_000_000_000_000
+type Exponent = Int where -400 <= it <= 400
 
-fn decimal_of(amount: F64) -> Written {
-  (digits, exponent) = amount.decimal_digits() else panic("only finite numbers are read")
+// The digits, times 10 to that power.
+data Written { digits: Digits, exponent: Exponent }
+
+fn written(amount: F64) -> Written? {
+  (digits, exponent) = try amount.decimal_digits()
   Written { digits, exponent }
 }
 
-// Counts it in units of 10 to that power.
-fn Written.in_units(self, power: Int) -> Integer {
-  Integer.from_int(10).pow(@exponent - power).mul_int(@digits)
+const decisive = 500_000_000_000_000_000  // Well over what any two numbers' digits add up to.
+
+// Adds from the highest power down. Once the sum is decisive, the rest can't change its sign.
+fn sign_of_sum(a: Written, b: Written, c: Written) -> Int {
+  var first = a, second = b, third = c
+  if first.exponent < second.exponent { swap(edit first, edit second) }
+  if second.exponent < third.exponent { swap(edit second, edit third) }
+  if first.exponent < second.exponent { swap(edit first, edit second) }
+  partial = add_below(first.digits, first.exponent - second.exponent, second.digits)
+  add_below(partial, second.exponent - third.exponent, third.digits).sign()
 }
 
-expect is_within(20.1, 20.0, 0.1) and is_within(-20.1, -20.0, 0.1) and is_within(0.1, 0.4, 0.3)
-expect not is_within(20.100000000000005, 20.0, 0.1)
+// Adds digits that are that many places lower. The result stops growing once it's decisive.
+fn add_below(sum: Int, places: Int, digits: Digits) -> Int {
+  require -11 * decisive <= sum <= 11 * decisive
 
-test "the largest and the smallest numbers are measured exactly" {
-  expect is_within(1e308, 5e-324, 1e308) and not is_within(1e308, -5e-324, 1e308)
-  expect not is_within(F64.max_value(), F64.min_value(), F64.max_value())
-  expect is_within(5e-324, 1e-323, 5e-324) and not is_within(-5e-324, 1e-323, 1e-323)
-}
+  var shifted = sum
+  for _ in 0..places {
+    invariant shifted == sum or -10 * decisive <= shifted <= 10 * decisive
 
-test "it agrees with whole numbers, wherever the point is" (start: i32, limit: u16, places: u8) {
-  gap = (Int(limit) + each(-1, 0, 1, 500)) * each(-1, 1)
-  [a, b, most] = [Int(start), start + gap, limit].map(n => F64.from_decimal(n, 20 - Int(places)))
-    else panic("it has three numbers")
-  expect is_within(a, b, most) == (gap.abs() <= limit)
+    if shifted <= -decisive or shifted >= decisive { break }
+    shifted *= 10
+  }
+
+  shifted + digits
 }

@@ -27,7 +27,7 @@ pub fn Manner.fulfills(self, state: Value, target: Value) -> Bool {
 }
 
 pub fn Manner.fulfills_exactly(self, state: Value, target: Value) -> Bool {
-  state == target or (@test_for(target) is some(:equals(exact)) and state == exact)
+  state == target or (@test_for(target) is some(test) and test is :equals(_) and test.passes(state))
 }
 
 fn Manner.is_near(self, state: Value, exact: Value) -> Bool {

@@ -196,7 +196,9 @@ spec fn is_reversal(history: History, limits: Limits, found: Reversal) -> Bool {
 // state was put down to it.
 spec fn began_at(history: History, id: OrderId, start: Value?) -> Bool {
   order = history.orders.get(Int(id)) else return false
-  (order.from != order.value and identical(order.from, start)) or any change in history.changes {
+  manner = history.home.manner_of(order.device)
+  is_new = not (order.from is some(state) and evidence.fulfills(manner, state, order.value))
+  (is_new and identical(order.from, start)) or any change in history.changes {
     change.orders.first() == id and identical(change.before, start)
   }
 }
