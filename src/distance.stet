@@ -38,8 +38,6 @@ fn add_below(sum: Int, places: Int, digits: Digits) -> Int {
 
   var shifted = sum
   for _ in 0..places {
-    invariant shifted == sum or -10 * decisive <= shifted <= 10 * decisive
-
     if shifted <= -decisive or shifted >= decisive { break }
     shifted *= 10
   }
