@@ -15,7 +15,8 @@
 3. A device confirming a command is never mistaken for a person, however late it reports, unless
    it's answering an order that was taken as lost, or it changed by itself while orders were in
    flight. Such a change can pass for the answer to an order, or be reported too late to show that a
-   command was needed. Any report that fulfills a command confirms it, as an echo would.
+   command was needed. A report that fulfills a command is no more mistaken for a person than an
+   echo would be.
 4. A change that nothing in the log accounts for stays unexplained.
 5. Every change of a device is in the report, once.
 6. A loop is reported only if a rule's own action led to its acting again, and a resident is said
@@ -54,8 +55,8 @@
   `day` can't name a sensor. In both files, a word that begins with `#` starts a comment.
 - A code that only looks like a number is a word. That's one with an `e` but no point or signed
   exponent, such as `00e100`, or a whole number too long to hold exactly (2^53 or more).
-- `stops within` goes by a number's decimals as the report prints them, which is as they were written
-  up to 15 digits.
+- `stops within` goes by a number's decimals as the report prints them, which is as they were
+  written up to 15 digits.
 - A firing accounts for one command for each device that it sets, which has to have the rule's own
   value. A command that names a person is never a rule's.
 - A repeated report isn't a change, and nor is a first report that nobody asked for in time, or
@@ -74,7 +75,8 @@
   the same value.
 - A device that `moves gradually` settles on an order from the first report that fulfills it. That
   ends at the deadline, an exact report, a state that doesn't fulfill it, or an answer to a later
-  order. Until then, its changes mention the same overdue orders as the first, if they fulfill those.
+  order. Until then, each change mentions the overdue orders that the first did, if it fulfills
+  them.
 - While a device settles, a report answers a later order only if it fulfills that one and the last
   state didn't, or if it's exact for that one alone. A step on the way to it doesn't.
 - An order that seemed to change nothing counts as unanswered after all, if the device's next change

@@ -76,6 +76,8 @@ offset, as in `2027-03-28T03:00:00+02:00`. A value is a number or a word, and `u
 | `reports within 90s` | How late it may confirm an order. |
 | `passes closing before closed` | A state that it reports on its way to another. |
 | `moves gradually` | It reports numbers between its state and its target. |
+| `confirms VALUE as TEST` | What it reports when it's told that value, as in `confirms on as above 0`. |
+| `stops within NUMBER` | How far from a number it may stop. |
 | `affects SENSOR within 1m` | The sensor notices its changes, so a loop can run through that. |
 
 | In a switch that's wired straight to a device | |
@@ -83,20 +85,56 @@ offset, as in `2027-03-28T03:00:00+02:00`. A value is a number or a word, and `u
 | `up sets DEVICE to VALUE` | What the press `up` does. |
 | `pressed toggles DEVICE` | The press `pressed` turns it on or off. |
 
+## Devices that don't echo their orders
+A shutter that's told 30 may stop at 29, and a lamp that's told `on` may report 80:
+
+    device shutter
+      stops within 2
+      confirms closed as 0
+    device lamp
+      confirms on as above 0
+      confirms off as 0
+
+A state *fulfills* an order if it's the order's value, or passes that value's test. It does so
+*exactly* if it's the order's value, or the test is just that state. With `stops within`, a number
+also fulfills it if it's at most that far from an exact one, going by the decimals as written. So
+20.1 is within 0.1 of 20. A device can have one `confirms` for each value, and one `stops within`,
+whose distance is above 0.
+
+- A state that fulfills an order counts as the one that it asked for. The headline shows what was
+  reported, and the story gives both: `reported 29, taken as 30, 12s after it was told to`.
+- A report that fulfills several orders names all their senders, and answers the oldest.
+- If the device already fulfills an order inexactly, and has no other outstanding, the order needs
+  no answer. It explains only a change that fulfills it exactly, or is on the way to its own value.
+- For a device that `moves gradually`, a number is on the way if it leads toward any that would
+  fulfill the order. Such a device may fulfill an order several times as it settles. For any other,
+  the first report ends the order.
+- A toggle takes a state that fulfills just one of `on` and `off` as that one.
+- What counts as a change, and the tests in rules, go by the reported values. A command is a rule's
+  only if it has that rule's own value.
+
 ## Undos, overrides and fights
 An order reverses nothing if it goes further the same way as the earlier order, or asks for the same
 level. A number is a level, and for this purpose alone `off` and `closed` are 0 and `open` is 100.
-So after a rule takes a blind from `closed` to 50, setting it to 20 is an undo, and 80 isn't.
+So after a rule takes a blind from `closed` to 50, setting it to 20 is an undo, and 80 isn't. A word
+that's confirmed as one plain number has that level on that device, as with
+`confirms closed as 100`.
+
+A device that fulfills an order is at its target, and an order doesn't reverse another if the value
+of either would fulfill the other. So dimming that lamp after a rule turned it `on` isn't an undo.
 
 ## What no log can settle
 - A resident can still be named alone for a change that wasn't theirs. That can happen if a device
   answers an order that was taken as lost, or changes by itself while orders are in flight.
+- The wider a `confirms` test or a `stops within`, the likelier that a change made by an unlogged
+  hand passes for an order's answer.
 - If a device confirms a rule's order too late, the change is unexplained, and a resident who
   reverses it isn't listed as undoing the rule. A longer `reports within` mends that.
 - If a daily rule's `wait` runs across a clock change, it can be an hour off, or be missed.
 - A device that starts with no level, because its state is unknown or is another word such as `on`,
   can give a false undo. Any other target then counts as reversing the order.
-- A device whose 100 means closed has to be logged in numbers alone, without `open` and `closed`.
+- A device whose 100 means closed needs `confirms closed as 100` and `confirms open as 0`, or has to
+  be logged in numbers alone.
 
 ## What's proved, and what's tested
 The proofs start from the rules and the log as they've been read, and end at what the replay finds.
@@ -115,9 +153,10 @@ Reading the files and printing the report are only tested.
   value and had fired within `--sends-within`.
 - Any other order that's put down to someone is a press of a switch that's wired to the device, or a
   command that names them. A device's report is never an order.
-- A change is linked only to earlier orders for that device, which asked for that state or for one
-  that it's on the way to. Those that explain it were within the device's deadline. What counts as
-  on the way is only tested.
+- A change is linked only to earlier orders for that device, which that state fulfills or is on the
+  way to. Those that explain it were within the device's deadline. On a device with neither
+  `confirms` nor `stops within`, only an order's own value fulfills it. What counts as on the way,
+  and how far apart two numbers are, are only tested.
 - Each report that takes a device from one state to another is found as a change, exactly once.
 
 A replay that blamed nobody would meet all of those. That it does find each cause is proved only of
@@ -129,28 +168,30 @@ its parts, and how they fit together is tested.
   other. A timer ends once and never early, and none that's due is left behind.
 - A command finds every firing that's still owed it. The oldest is then owed it no longer, and every
   other debt that's in time still stands.
-- A report is matched with every open order for that state. If it's a change that has such an order,
-  it's also matched with every unanswered one, however old, that hasn't been taken as lost. No
-  sender of any of them is dropped, nor any other rule that called for the same command. Who counts
-  as the same sender, and which orders are still open or unanswered by then, are only tested. So
-  it isn't proved that a confirmation is never put down to a resident, and
+- A report is matched with every open order that it fulfills, which has to be exactly if the order
+  needs no answer. If it's a change that has such an order, it's also matched with every unanswered
+  one that it fulfills, however old, that hasn't been taken as lost. No sender of any of them is
+  dropped, nor any other rule that called for the same command. Who counts as the same sender,
+  what's exact, and which orders are still open, unanswered or in need of an answer by then, are
+  only tested. So it isn't proved that a confirmation is never put down to a resident, and
   [the limits above](#what-no-log-can-settle) say when one still can be.
-- An undo, an override or a fight is two orders that give one device different targets. An undo is
-  a resident's order after an automatic rule's, an override is the reverse, and a fight is between
-  two rules' commands. A rule counts as a resident only if it fired in the instant of the press that
-  set it off. The later order came within the limit of the earlier one, or of a change to the state
-  that it asked for, unless both are rules that count as a resident.
-- The later of those orders starts from the earlier one's target, or else from a state that the
-  device reported between the two, on an order for that target, and hasn't left. It doesn't ask for
-  the earlier one's level, or go further the same way. The way is judged from the state that the
-  earlier order found the device in or heading for, or from the state before a change that's put
-  down to that order. Four things about these two orders are only tested: that no such pair is
-  missed, that the earlier is the one that the story names, what state an order finds a device in or
-  heading for, and which start is used if there's more than one.
+- An undo, an override or a fight is two orders for one device, neither of whose values would
+  fulfill the other. An undo is a resident's order after an automatic rule's, an override is the
+  reverse, and a fight is between two rules' commands. A rule counts as a resident only if it fired
+  in the instant of the press that set it off. The later order came within the limit of the earlier
+  one, or of a change to a state that fulfills it, unless both are rules that count as a resident.
+- The later of those orders starts from a state or a target that fulfills the earlier, or else from
+  a state that the device reported between the two, on an order for the same value, and hasn't left.
+  It doesn't ask for the earlier one's level, or go further the same way. The way is judged from the
+  state that the earlier order found the device in or heading for, or from the state before a change
+  that's put down to that order. Four things about these two orders are only tested: that no such
+  pair is missed, that the earlier is the one that the story names, what state an order finds a
+  device in or heading for, and which start is used if there's more than one.
 
 **Only tested:** everything else, including loops, the links through sensors, which way a toggle
-goes, why a rule isn't blamed, and `--device` and `--day`. The tests make up homes with rules of
-every kind, and compare their firings, orders, changes, undos, overrides, fights and loops with slow
-models, and the printed report with what was found. They check that each rule fires just the same
-without the commands for other devices. They also try a wayward blind against the model, and a slow
-lamp and a simulated year in a hundred rooms, whose true causes are known.
+goes, how long a device settles, why a rule isn't blamed, and `--device` and `--day`. The tests make
+up homes with rules of every kind, and compare their firings, orders, changes, undos, overrides,
+fights and loops with slow models, and the printed report with what was found. They check that each
+rule fires just the same without the commands for other devices. They also try a wayward blind, and
+one that confirms in its own terms, against the models, and a slow lamp and a simulated year in a
+hundred rooms, whose true causes are known. The lamp may echo, report a level, or fade up.
