@@ -1,13 +1,13 @@
 # Notes
 
 ## Open questions
-- A blind at 29 is told 30, which needs no answer. Much later a resident asks for 30, and it goes
-  there. Is that the resident's alone? For now the headline adds "or a late answer to" the command,
-  because of rule 3 below.
-- A report fulfills both an order that a device is settling on and a later order. Whose is it? For
-  now it names both senders, and answers the later order only if it sets that one apart (see below).
-- Can a rule still be undone if its lamp went, unexplained, from one state that fulfills `on` to
-  another? For now it can, since the lamp never left its target.
+- With `--join-within`, should a run of changes get one story even if their causes differ? The
+  ticket says so, but its headline would then put an unexplained change, or a rule's, down to
+  whoever came last, against rules 3, 4 and 9. For now the run is cut at just those places (see the
+  last rules below).
+- Should it also be cut where an unexplained change follows explained ones? That blames nobody
+  wrongly, so for now it's one story, as the ticket says. But the story is `unexplained`, and doesn't
+  say who caused the earlier changes.
 
 ## Rules that must always hold
 1. A rule is blamed only if its conditions held at the moment when it would have fired.
@@ -18,7 +18,8 @@
    command was needed. A report that fulfills a command is no more mistaken for a person than an
    echo would be.
 4. A change that nothing in the log accounts for stays unexplained.
-5. Every change of a device is in the report, once.
+5. Every change of a device is in the report, once: as a story, or with `--join-within` as a line
+   that its device `passed`.
 6. A loop is reported only if a rule's own action led to its acting again, and a resident is said
    to have undone something only if the log shows a resident acting.
 7. Nobody is said to reverse an order by going further the same way, or by asking for the same
@@ -28,6 +29,7 @@
 9. A change is put down to an order only if it fulfills that order or is on the way to it.
 10. Only `confirms` and `stops within` let a state other than an order's own value fulfill it, so
     they have no bearing on a home that uses neither.
+11. Without `--join-within`, each change has its own story. With it, only the stories differ.
 
 ## Other rules
 - The rules and the log are in the program's own two formats. A hub's export has to be converted.
@@ -67,7 +69,8 @@
   answered a later order.
 - An order that the device already fulfills, though not exactly, needs no answer, unless an order
   that does is in time, or the latest unanswered one asked for something else. It explains only a
-  change that fulfills it exactly, or is on the way to its own value.
+  change that fulfills it exactly, or is on the way to its own value. If such a change comes after
+  its deadline, when a resident has asked for the same, the headline adds "or a late answer to" it.
 - A toggle explains nothing unless the device is known to be on or off, or its state or target
   fulfills just one of those. One that's unavailable isn't known to be in any state.
 - If several senders asked for a change in time, all are named. Its chain follows the oldest order.
@@ -77,8 +80,9 @@
   ends at the deadline, an exact report, a state that doesn't fulfill it, or an answer to a later
   order. Until then, each change mentions the overdue orders that the first did, if it fulfills
   them.
-- While a device settles, a report answers a later order only if it fulfills that one and the last
-  state didn't, or if it's exact for that one alone. A step on the way to it doesn't.
+- While a device settles, a report that also fulfills a later order names both senders. It answers
+  the later order only if the last state didn't fulfill that one, or if it's exact for that one
+  alone. A step on the way to it doesn't.
 - An order that seemed to change nothing counts as unanswered after all, if the device's next change
   to a state that doesn't fulfill it is one that nobody asked for, and comes within its deadline.
 - Age alone never makes an unanswered order lost. It's taken as lost after a change that only a
@@ -103,7 +107,18 @@
   to. An overdue order can still be reversed from the state that it got the device to, until the
   device leaves that. None can be once the device has come to fulfill it unexplained, unless a later
   change is put down to it.
+- An order can still be reversed after its device has gone, unexplained, from one state that
+  fulfills it to another, since the device never left its target.
 - A confirmation that comes too late leaves its change unexplained, so reversing that isn't an undo.
 - Only the first three fights of each pair of rules over a device are listed. All are counted.
 - A loop is reported only if it ran in the log and each of its rules changed something. A story
   goes around it once.
+- With `--join-within`, a story that names anyone takes in an earlier change only if it names a
+  sender who asked for that change in time. If it names a resident, it also has to name everyone
+  else whom that change could be answering, even late. Working back from the last change, the first
+  that fails this ends a movement of its own.
+- That goes by senders and not by orders, so one sender's orders in quick succession make one
+  movement, even if it turns back. Its story shows only the orders behind its last change.
+- A movement carries on across a spell of being unavailable, since that isn't a change.
+- If an earlier change of a movement is also in the chain behind its last, the chain keeps its
+  `reported` line, and it has a `passed` line too.
