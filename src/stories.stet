@@ -8,9 +8,10 @@ import ./wording
 
 data Step { stamp: Stamp, text: Text }
 
-pub fn headline(history: History, change: Change) -> Text {
+pub fn headline(history: History, change: Change, passed: [Change] = []) -> Text {
   report = history.entry(change.entry)
-  from = if change.before is some(before) { "{before} " } else { "" }
+  first = passed.first() else change
+  from = if first.before is some(before) { "{before} " } else { "" }
   blame = if history.is_explained(change) {
     wording.suspects(history, change).join(", or ")
   } else {
@@ -20,11 +21,12 @@ pub fn headline(history: History, change: Change) -> Text {
   "{report.stamp}  {report.name} {from}-> {report.value}: {blame}"
 }
 
-// Returns the story's lines.
-pub fn tell(history: History, change: Change) -> List<Text> {
+// Returns the story's lines. If the change ends a movement, `passed` has that movement's earlier
+// changes, oldest first.
+pub fn tell(history: History, change: Change, passed: [Change] = []) -> List<Text> {
   report = history.entry(change.entry)
-  var story: List<Text> = [headline(history, change)]
-  for step in steps_to(history, change) {
+  var story: List<Text> = [headline(history, change, passed)]
+  for step in steps_to(history, change, passed) {
     story.push("  {wording.time_beside(step.stamp, report.stamp)}  {step.text}")
   }
 
@@ -33,8 +35,8 @@ pub fn tell(history: History, change: Change) -> List<Text> {
 
 // Each change in the chain set off the rule behind the next one. Where a change may confirm several
 // orders, the chain follows the oldest.
-fn steps_to(history: History, last: Change) -> List<Step> {
-  var change = last, rules_met = Set<RuleId>(), steps = change_steps(history, last)
+fn steps_to(history: History, last: Change, passed: [Change]) -> List<Step> {
+  var change = last, rules_met = Set<RuleId>(), steps = change_steps(history, last, passed)
   while history.firing_behind(change) is some(firing) {
     run = history.firings[firing].run
     spark = spark_step(history, run.spark)
@@ -57,7 +59,7 @@ fn steps_to(history: History, last: Change) -> List<Step> {
   steps.sorted_by(step => step.stamp.at)
 }
 
-fn change_steps(history: History, change: Change) -> List<Step> {
+fn change_steps(history: History, change: Change, passed: [Change] = []) -> List<Step> {
   var steps = List<Step>()
   for index, id in change.orders {
     order = history.orders[id]
@@ -77,6 +79,9 @@ fn change_steps(history: History, change: Change) -> List<Step> {
     steps.push(spark_step(history, history.firings[firing].run.spark))
     steps.append(firing_steps(history, history.firings[firing]))
   }
+
+  // Sorting by time is stable, so in their instants these stay between the orders and the report.
+  for earlier in passed { steps.push(passed_step(history, earlier)) }
 
   steps.push(report_step(history, change))
   for order in change.lapsed {
@@ -126,6 +131,11 @@ fn order_step(history: History, order: Order) -> Step {
     :person(name) => "{name} commanded {wish}"
     :unknown => "no rule or person accounts for the command {wish}"
   })
+}
+
+fn passed_step(history: History, change: Change) -> Step {
+  report = history.entry(change.entry)
+  logged(history, change.entry, "{report.name} passed {report.value}")
 }
 
 fn report_step(history: History, change: Change) -> Step {

@@ -1,4 +1,4 @@
-import ./helpers { last_story }
+import ./helpers { history_of, last_story }
 import ./homes
 
 test "a command that nothing accounts for leaves its change unexplained" {
@@ -162,5 +162,79 @@ test "a command has to have a rule's own value, even to be told apart from that 
     2027-01-08 07:01:10  blind -> 31: unexplained
       07:01:00  no rule or person accounts for the command blind 31 (line 2)
       07:01:10  blind reported 31, 10s after it was told to (line 3)
+    """
+}
+
+// Tells all of the log's changes as one movement.
+fn joined_story(log: Str, rules: Str = "device blind\nmoves gradually") -> Text {
+  history = history_of(log, rules)
+  last = history.changes.size - 1
+  tell(history, history.changes[last], history.changes[..last]).join("\n")
+}
+
+test "a state that's passed comes after every order of its instant, and before the last report" {
+  log = """
+    07:00:00 state blind 100
+    07:01:00 command blind 30 by Anna
+    07:01:02 state blind 90
+    07:01:04 state blind 80
+    07:01:04 command blind 30 by Ben
+    07:01:06 state blind 50
+    07:01:06 state blind 30
+    """
+  expect joined_story(log) == """
+    2027-01-08 07:01:06  blind 100 -> 30: Anna, or Ben
+      07:01:00  Anna commanded blind 30 (line 2)
+      07:01:02  blind passed 90 (line 3)
+      07:01:04  Ben commanded blind 30 (line 5)
+      07:01:04  blind passed 80 (line 4)
+      07:01:06  blind passed 50 (line 6)
+      07:01:06  blind reported 30, 6s after it was told to (line 7)
+    """
+}
+
+test "it doesn't come between a line and the remarks below it" {
+  log = """
+    07:00:00 command blind 30
+    07:00:00 state blind 30
+    07:00:00 command blind 0
+    07:00:00 state blind 0
+    """
+  expect joined_story(log, "rule Dusk\nwhen lux is below 50\nset blind to 0") == """
+    2027-01-08 07:00:00  blind -> 0: unexplained
+      07:00:00  no rule or person accounts for the command blind 0 (line 3)
+      07:00:00    no link to rule "Dusk": nothing had set it off
+      07:00:00  blind passed 30 (line 2)
+      07:00:00  blind reported 0, 0s after it was told to (line 4)
+    """
+}
+
+test "the chain keeps a change that the movement also passed" {
+  rules = """
+    device blind
+      moves gradually
+    rule Follow
+      when lux is below 50
+      when blind is 60
+      set blind to 0
+    """
+  log = """
+    07:00:00 state blind 100
+    07:01:00 sensor lux 10
+    07:01:00 command blind 0
+    07:01:29 state blind 60
+    07:01:29 command blind 0
+    07:01:32 state blind 0
+    """
+  expect joined_story(log, rules) == """
+    2027-01-08 07:01:32  blind 100 -> 0: rule "Follow"
+      07:01:00  lux first read 10 (line 2)
+      07:01:00  rule "Follow" fired, as it does when lux is below 50
+      07:01:00  the hub commanded blind 0 (line 3)
+      07:01:29  blind reported 60, on its way to 0 (line 4)
+      07:01:29  rule "Follow" fired, as it does when blind is 60
+      07:01:29  the hub commanded blind 0 (line 5)
+      07:01:29  blind passed 60 (line 4)
+      07:01:32  blind reported 0, 3s after it was told to (line 6)
     """
 }
