@@ -22,6 +22,7 @@ data Options {
   devices: List<Text>,                               // report only on this device
   days: List<time.Date>,                             // report only on this day
   no_stories: Bool,                                  // print only the undos, fights and loops
+  join_within: Length?,                              // tell changes this close as one story
   sends_within: Length = defaults.sends_within,      // how late the hub may send a rule's command
   reports_within: Length = defaults.reports_within,  // how late a device may confirm an order
   undo_within: Length = defaults.undo_within,        // how soon a resident or rule undoes the other
@@ -65,6 +66,7 @@ fn run(options: Options) {
     devices: options.devices,
     days: options.days,
     has_stories: not options.no_stories,
+    join_within: options.join_within,
   }
 
   history = replay.replay(home, events, limits)

@@ -4,6 +4,7 @@ import ./evidence
 import ./history { ChangeId, History, OrderId }
 import ./limits { Limits }
 import ./loops { Loop }
+import ./movements
 import ./reversals { Kind, Reversal }
 import ./selection { Selection }
 import ./stamp { Stamp }
@@ -54,7 +55,13 @@ fn write_sections<E>(
 
   if not selection.has_stories { return }
   print_heading("Stories", changes.size, print)
-  for change in changes { print_block(stories.tell(history, change), print) }
+  if selection.join_within is some(within) {
+    for movement in movements.find(history, changes, within) {
+      print_block(stories.tell(history, movement.last, movement.passed), print)
+    }
+  } else {
+    for change in changes { print_block(stories.tell(history, change), print) }
+  }
 }
 
 fn print_heading<E>(title: Str, count: Int, print: fn(Str) fails E) {

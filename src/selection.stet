@@ -9,6 +9,7 @@ pub data Selection {
   devices: List<Text> = [],    // If it's empty, all of them.
   days: List<time.Date> = [],  // Likewise.
   has_stories: Bool = true,
+  join_within: Duration? = none,  // If it's none, each change has its own story.
 }
 
 fn Selection.has(self, device: Str, stamp: Stamp) -> Bool {
