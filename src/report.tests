@@ -163,3 +163,76 @@ test "a headline names each rule that called for its command, by a press or by i
     }
   }
 }
+
+// Returns each story's lines.
+fn stories_in(lines: [Text]) -> List<List<Text>> {
+  var told = List<List<Text>>()
+  for line in section(lines, "Stories").filter(each => not each.is_empty()) {
+    if not line.starts_with(" ") { told.push([]) }
+    told[told.size - 1].push(line)
+  }
+
+  told
+}
+
+fn blame_in(story: [Text]) -> Text { story[0].cut_text(": ").1 else panic("it has two parts") }
+
+// The story of a movement mustn't say anything of a change that the change's own story denies.
+fn check_joined_blame(own: Str, joined: Str) {
+  if joined == "unexplained" { return }
+  expect own != "unexplained"
+  suspects = own.split_text(", or ").map(suspect => copy suspect.cut_text(" (through").0)
+  expect suspects.any(suspect => joined.contains(suspect))
+  if is_resident_named(joined) {
+    expect suspects.all(suspect => joined.contains(suspect.trim_prefix("a late answer to ")))
+  }
+}
+
+type Gap = Int where 0 <= it <= 10
+
+test "joining tells each selected change once, and changes nothing else" (seed: Int, gap: Gap) {
+  tried = if seed % 2 == 0 { homes.trial(seed) } else { homes.inexact_trial(seed) }
+  history = tried.history
+  selection = match seed.floor_mod(3) {
+    0 => Selection {}
+    1 => Selection { devices: ["blind"] }
+    else => Selection { days: [history.log.entries[0].stamp.date()] }
+  }
+
+  plain = printed(history, tried.limits, selection)
+  joined = printed(history, tried.limits, Selection { ..selection, join_within: 1s * gap })
+  heading = plain.find_where(line => line.starts_with("== Stories")) else panic("it has one")
+  expect joined[..heading + 1] == plain[..heading + 1]
+
+  // Each story takes the changes that it tells off this list, with their own stories.
+  changes = history.changes.filter(change => selection.has_change(history, change))
+  own_stories = stories_in(plain)
+  var untold = List.filled_by(changes.size, i => (changes[i], own_stories[i]))
+  for story in stories_in(joined) {
+    var told = List<Change>()
+    for line in story.filter(each => each.contains(" passed ")) {
+      (change, own) = untold.remove(
+        untold.find_where(((each, _)) => {
+          entry = history.entry(each.entry)
+          line.ends_with(
+            "{entry.stamp.time_of_day()}  {entry.name} passed {entry.value} (line {entry.line})"
+          )
+        }) else panic("it's told twice, or isn't a change")
+      )
+      check_joined_blame(blame_in(own), blame_in(story))
+      told.push(change)
+    }
+
+    // Devices' reports come in order, so the last change is its device's oldest that's untold.
+    device = story[0].words().get(2) else panic("a headline names its device")
+    (last, own) = untold.remove(
+      untold.find_where(((each, _)) => { history.entry(each.entry).name == device })
+        else panic("it has a last change")
+    )
+    expect story[1..].filter(line => not line.contains(" passed ")) == own[1..]
+    before = (told.first() else last).before
+    expect story[0] == stories.headline(history, Change { ..last, before })
+  }
+
+  expect untold.is_empty()
+}

@@ -13,13 +13,14 @@ def stamp(second):
     return (START + datetime.timedelta(seconds=second)).isoformat()
 
 
-def run(rules, events):
+def run(rules, events, *options):
     with open("rules", "w") as file:
         file.write(rules)
     with open("log", "w") as file:
         file.writelines(f"{stamp(second)} {text}\n" for second, text in events)
     with open("report", "w") as file:
-        subprocess.run([os.environ["PROGRAM"], "rules", "log"], stdout=file, check=True, timeout=60)
+        command = [os.environ["PROGRAM"], "rules", "log", *options]
+        subprocess.run(command, stdout=file, check=True, timeout=60)
     with open("report") as file:
         return file.read()
 
@@ -131,6 +132,19 @@ def test_a_blind_that_settles_near_its_target():
     report = run(rules, events)
     assert report.startswith("600,000 changes, 100,000 unexplained.")
     assert 'a resident undid rule "Shade", 100,000 times' in report
+    joined = run(rules, events, "--join-within", "5s")
+    assert joined.partition("== Stories")[0] == report.partition("== Stories")[0]
+    for story in ('100 -> 19.9: rule "Shade"', "19.9 -> 99.9: Anna", "99.9 -> 100: unexplained"):
+        assert joined.count(f"  blind {story}\n") == 100_000
+    assert joined.count("  blind passed ") == 300_000
+
+
+def test_a_movement_that_never_ends():
+    events = [(0, "state valve 0"), (0, "command valve 1000000 by Anna")]
+    events += [(level, f"state valve {level}") for level in range(1, 1_000_001)]
+    report = run("device valve\nmoves gradually\nreports within 300h", events, "--join-within", "1s")
+    assert report.count(" -> ") == 1 and "  valve 0 -> 1000000: Anna\n" in report
+    assert report.count("  valve passed ") == 999_999
 
 
 def test_orders_that_are_never_answered():
@@ -150,4 +164,5 @@ test_a_loop_that_never_stops()
 test_devices_that_fall_far_behind()
 test_a_dimmer_that_always_stops_short()
 test_a_blind_that_settles_near_its_target()
+test_a_movement_that_never_ends()
 test_orders_that_are_never_answered()
