@@ -32,6 +32,7 @@ thing, the unanswered command is named beside them:
 |-|-|-|
 | `--device NAME`, `--day DATE` | all | What to report on. Each can be repeated. |
 | `--no-stories` | | Prints only the undos, overrides, fights and loops. |
+| `--join-within TIME` | | Tells [each movement as one story](#one-story-for-each-movement). |
 | `--sends-within` | 5s | How long after a rule fires the hub may send its command. |
 | `--reports-within` | 30s | How late a device may confirm an order, unless the rules file says. |
 | `--undo-within` | 2m | How soon a resident and a rule have to reverse each other to be reported. |
@@ -39,7 +40,31 @@ thing, the unanswered command is named beside them:
 
 It exits with 0 after a report, 1 for a mistake in a file, 2 for a wrong option or a file that
 can't be read, and 3 if the report couldn't be written. A million lines of log take about two
-seconds and 350 MB.
+seconds and 350 MB, or about 600 MB if they're all joined into one story.
+
+## One story for each movement
+A shutter that reports its position as it goes gets a story for each report. `--join-within TIME`
+joins them. A *movement* is a run of one device's changes, each at most that long after the one
+before. Lines about other things don't break it, and a repeated report doesn't prolong it. `0s`
+joins the changes of one instant.
+
+    tmp/shutters example/home.rules example/home.log --join-within 20s
+
+A movement gets its last change's story. The headline starts from the state before the first change,
+and each earlier change adds a line:
+
+    2027-01-08 13:15:39  living.shutter closing -> open: a resident at living.rocker
+      13:15:24  a resident used living.rocker (up), wired to set living.shutter open (line 17)
+      13:15:26  living.shutter passed opening (line 18)
+      13:15:39  living.shutter reported open, 15s after it was told to (line 19)
+
+- A run is cut where that headline would blame someone for a change that's unexplained or somebody
+  else's, or name a resident without the others whom a change could be answering. So the shutter's
+  `closing` at 13:15:13, which was a rule's doing, keeps its own story.
+- If the last change is unexplained, so is the story, whoever caused the earlier ones. To see their
+  causes, leave the option out. If the device was only slow, give it a longer `reports within`.
+- `--device` and `--day` pick the changes first, and only those are joined.
+- The first line still counts changes, and undos, overrides, fights and loops are printed as ever.
 
 ## The log
 Each line is `TIME KIND NAME VALUE`. To read the log from standard input, name it `-`.
@@ -187,11 +212,17 @@ its parts, and how they fit together is tested.
   that's put down to that order. Four things about these two orders are only tested: that no such
   pair is missed, that the earlier is the one that the story names, what state an order finds a
   device in or heading for, and which start is used if there's more than one.
+- `--join-within` puts each change that it's given in exactly one movement, with only changes of the
+  same device. If a movement's last change is explained, each earlier one shares a known sender with
+  it. If a resident is behind the last, it also has every sender that an earlier one could be
+  answering, even late. Joining nothing would meet all that. Which changes are joined, their order,
+  and who counts as the same sender are only tested.
 
 **Only tested:** everything else, including loops, the links through sensors, which way a toggle
 goes, how long a device settles, why a rule isn't blamed, and `--device` and `--day`. The tests make
 up homes with rules of every kind, and compare their firings, orders, changes, undos, overrides,
-fights and loops with slow models, and the printed report with what was found. They check that each
-rule fires just the same without the commands for other devices. They also try a wayward blind, and
-one that confirms in its own terms, against the models, and a slow lamp and a simulated year in a
-hundred rooms, whose true causes are known. The lamp may echo, report a level, or fade up.
+fights, loops and movements with slow models, the printed report with what was found, and a joined
+report with the plain one. They check that each rule fires just the same without the commands for
+other devices. They also try a wayward blind, and one that confirms in its own terms, against the
+models, and a slow lamp and a simulated year in a hundred rooms, whose true causes are known. The
+lamp may echo, report a level, or fade up.
