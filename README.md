@@ -163,60 +163,76 @@ of either would fulfill the other. So dimming that lamp after a rule turned it `
 
 ## What's proved, and what's tested
 The proofs start from the rules and the log as they've been read, and end at what the replay finds.
-Reading the files and printing the report are only tested.
+An *order* is a command, or a press of a switch that's wired to a device. These jobs lie under
+several of the rules below, and are only tested:
+- reading the files and printing the report
+- working out the local time and day
+- what counts as on the way to a state, as exact, or as near enough to a number
+- which senders stand behind an order, which of them are the same, and whether a story calls them a
+  resident or calls its change unexplained
 
 **Proved of the whole replay,** for every home and log, in the terms of
 [src/evidence.stet](src/evidence.stet):
 - A rule is linked to a change only if one of its triggers happened, none of its `cancel when` lines
-  has happened since, nothing broke its `for`, and its delays ran out. Every one of its conditions
-  held at that moment, by the log's latest readings. A missing or unavailable reading satisfies
-  none. A timer or a time of day ends ahead of a line in its own instant only if that line is a
-  command for a device that the rule sets. Four things here are only tested: that it ends at the
-  first such command, working out the local time and day, that a second trigger restarts a delay,
-  and that a cancel stops a `wait` which a time of day started in the same instant.
+  has happened since, nothing broke its `for`, and its delays ran out. It's only tested that a
+  second trigger restarts a delay, and that a cancel stops a `wait` which a time of day started in
+  the same instant.
+- Every one of that rule's conditions held when it fired, by the log's latest readings. A missing or
+  unavailable reading satisfies none.
+- If a timer or a time of day shares its instant with a line, it goes first only if that line is a
+  command for a device that the rule sets. That it goes ahead of the first such command is only
+  tested.
 - A command is put down to a rule only if it names no person, and that rule sets that device to that
   value and had fired within `--sends-within`.
 - Any other order that's put down to someone is a press of a switch that's wired to the device, or a
   command that names them. A device's report is never an order.
 - A change is linked only to earlier orders for that device, which that state fulfills or is on the
   way to. Those that explain it were within the device's deadline. On a device with neither
-  `confirms` nor `stops within`, only an order's own value fulfills it. What counts as on the way,
-  and how far apart two numbers are, are only tested.
+  `confirms` nor `stops within`, only an order's own value fulfills it.
 - Each report that takes a device from one state to another is found as a change, exactly once.
 
 A replay that blamed nobody would meet all of those. That it does find each cause is proved only of
 its parts, and how they fit together is tested.
 
 **Proved of its parts:**
-- A rule that's due fires if its conditions hold.
+- A rule's conditions never stop it from firing if they all hold.
 - Canceling a timer removes it and no other. Starting one replaces the old one and keeps every
   other. A timer ends once and never early, and none that's due is left behind.
-- A command finds every firing that's still owed it. The oldest is then owed it no longer, and every
-  other debt that's in time still stands.
-- A report is matched with every open order that it fulfills, which has to be exactly if the order
-  needs no answer. If it's a change that has such an order, it's also matched with every unanswered
-  one that it fulfills, however old, that hasn't been taken as lost. No sender of any of them is
-  dropped, nor any other rule that called for the same command. Who counts as the same sender,
-  what's exact, and which orders are still open, unanswered or in need of an answer by then, are
-  only tested. So it isn't proved that a confirmation is never put down to a resident, and
+- A command that names nobody is matched with every firing that's still waiting for it, and uses up
+  only the oldest. Which firings are waiting, and that the others are then named too, are only
+  tested.
+- A report is matched with every open order that it fulfills. If an order needs no answer, the
+  report has to fulfill it exactly. A change that has such a match is also matched with every
+  unanswered order that it fulfills, however old, unless that was taken as lost. The change keeps
+  the sender of each.
+- Which orders are open, unanswered or in need of an answer is only tested. So it isn't proved that
+  a confirmation is never put down to a resident, and
   [the limits above](#what-no-log-can-settle) say when one still can be.
-- An undo, an override or a fight is two orders for one device, neither of whose values would
-  fulfill the other. An undo is a resident's order after an automatic rule's, an override is the
-  reverse, and a fight is between two rules' commands. A rule counts as a resident only if it fired
-  in the instant of the press that set it off. The later order came within the limit of the earlier
-  one, or of a change to a state that fulfills it, unless both are rules that count as a resident.
-- The later of those orders starts from a state or a target that fulfills the earlier, or else from
-  a state that the device reported between the two, on an order for the same value, and hasn't left.
-  It doesn't ask for the earlier one's level, or go further the same way. The way is judged from the
-  state that the earlier order found the device in or heading for, or from the state before a change
-  that's put down to that order. Four things about these two orders are only tested: that no such
-  pair is missed, that the earlier is the one that the story names, what state an order finds a
-  device in or heading for, and which start is used if there's more than one.
-- `--join-within` puts each change that it's given in exactly one movement, with only changes of the
-  same device. If a movement's last change is explained, each earlier one shares a known sender with
-  it. If a resident is behind the last, it also has every sender that an earlier one could be
-  answering, even late. Joining nothing would meet all that. Which changes are joined, their order,
-  and who counts as the same sender are only tested.
+
+**Proved of each undo, override and fight that's reported:**
+- It's two orders for one device, and neither's value would fulfill the other.
+- An undo is a resident's order after an automatic rule's, an override is the reverse, and a fight
+  is between two rules' commands. Here a rule counts as a resident only if it fired in the instant
+  of the press that set it off.
+- When the later order came, the device was at the earlier one's target or heading there. Or it had
+  moved since, on an order for the same value, and hadn't left the state that it got to.
+- The later order doesn't ask for the earlier one's level. If the device started from a known level,
+  it doesn't go further the same way either.
+- The later order came no later than `--undo-within` or `--fight-within` allows, counting from the
+  earlier order or from some change that fulfills it. That leaves out a fight between two rules that
+  both count as a resident.
+
+It isn't proved that the reversal was prompt, since counting from the right change is only tested.
+So are where the device started, and where it was or was heading at each order. It's also only
+tested that no pair is missed, and that the earlier order is the one that the story names.
+
+**Proved of `--join-within`:**
+- Each change that it's given is in exactly one movement, with only changes of the same device.
+- If a movement's last change is explained, each earlier one shares a known sender with it.
+- If a resident is behind the last change, that change also has every sender that an earlier one
+  could be answering, even late.
+
+Joining nothing would meet all that. Which changes are joined, and their order, are only tested.
 
 **Only tested:** everything else, including loops, the links through sensors, which way a toggle
 goes, how long a device settles, why a rule isn't blamed, and `--device` and `--day`. The tests make
