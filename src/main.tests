@@ -718,3 +718,82 @@ test "`--join-within` takes 0s, but no time that's negative or can't be read" wi
     }
   })
 }
+
+test "a staircase timer overrides neither of two presses, but does override an app" with scenarios {
+  rules = """
+    switch button
+      pressed sets light to on
+    rule Stairs off
+      when button is pressed
+      wait 1m
+      set light to off
+    """
+  log = """
+    2027-01-08T10:00:00 state light off
+    2027-01-08T10:00:10 switch button pressed
+    2027-01-08T10:00:11 state light on
+    2027-01-08T10:00:12 switch button pressed
+    2027-01-08T10:01:12 command light off
+    2027-01-08T10:01:13 state light off
+    2027-01-08T11:00:00 switch button pressed
+    2027-01-08T11:00:01 state light on
+    2027-01-08T11:00:20 command light off by Anna
+    2027-01-08T11:00:21 state light off
+    2027-01-08T11:00:30 command light on by Anna
+    2027-01-08T11:00:31 state light on
+    2027-01-08T11:01:00 command light off
+    2027-01-08T11:01:01 state light off
+    """
+  report = """
+    6 changes, 0 unexplained.
+
+    == Residents undoing rules: none
+
+    == Rules overriding residents
+
+    light: rule "Stairs off" overrode a resident, once
+      2027-01-08 11:00:30  Anna set it to on (line 11)
+        30s later, rule "Stairs off" set it to off (line 13)
+
+    == Rules fighting each other: none
+
+    == Feedback loops: none
+    """
+  check_report(rules, log, report, "--no-stories")
+}
+
+test "nor does it override presses that work through a rule" with scenarios {
+  rules = """
+    rule Stairs on
+      when bottom is pressed
+      when top is pressed
+      set light to on
+    rule Stairs off
+      when bottom is pressed
+      when top is pressed
+      wait 1m
+      set light to off
+    """
+  log = """
+    2027-01-08T10:00:00 state light off
+    2027-01-08T10:00:10 switch bottom pressed
+    2027-01-08T10:00:10 command light on
+    2027-01-08T10:00:11 state light on
+    2027-01-08T10:00:25 switch top pressed
+    2027-01-08T10:00:25 command light on
+    2027-01-08T10:01:25 command light off
+    2027-01-08T10:01:26 state light off
+    """
+  report = """
+    2 changes, 0 unexplained.
+
+    == Residents undoing rules: none
+
+    == Rules overriding residents: none
+
+    == Rules fighting each other: none
+
+    == Feedback loops: none
+    """
+  check_report(rules, log, report, "--no-stories")
+}
