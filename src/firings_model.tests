@@ -1,14 +1,24 @@
 // A plain hub, which goes through a made-up home's log a second at a time. The proofs say that no
 // rule fires without cause, and this shows that none fails to.
 import ./history { History }
-import ./homes
+import ./homes { Trial }
 import ./log { Entry }
 import ./replay
 import ./rules { Condition, Event, Rule }
 import ./value { Test, Value }
 
 // A rule that has been set off, by a line or else by the clock.
-data Start { rule: Int, trigger: Int, line: Int? }
+data Start {
+  rule: Int,
+  trigger: Int,
+  line: Int?,
+  restarted: List<Start> = [],  // The earlier ones whose countdowns it took over.
+}
+
+fn Start.lines(self) -> List<Int> {
+  @restarted.flat_map(earlier => earlier.lines()) + [@line].filter_map(line => line)
+}
+
 data Countdown { start: Start, is_holding: Bool, ends: Moment }
 
 data PlainHub {
@@ -18,6 +28,7 @@ data PlainHub {
   seen: List<Entry> = [],
   countdowns: List<Countdown> = [],  // In the order that they began.
   firings: List<Text> = [],
+  starts: List<Start> = [],  // One for each firing.
 }
 
 fn describe(start: Start, at: Moment, lines_read: Int) -> Text {
@@ -62,13 +73,21 @@ fn PlainHub.holds(self, condition: Condition) -> Bool {
 fn PlainHub.fire(edit self, start: Start) {
   if @rules[start.rule].conditions.all(condition => @holds(condition)) {
     @firings.push(describe(start, @now, @seen.size))
+    @starts.push(start)
   }
 }
 
 fn PlainHub.set_off(edit self, start: Start) {
   wait = @rules[start.rule].wait else return @fire(start)
-  @countdowns.retain(each => each.is_holding or each.start.rule != start.rule)
-  @countdowns.push(Countdown { start, is_holding: false, ends: @now + wait })
+  running = @stop(each => not each.is_holding and each.start.rule == start.rule)
+  restart = Start { ..start, restarted: start.restarted + running }
+  @countdowns.push(Countdown { start: restart, is_holding: false, ends: @now + wait })
+}
+
+fn PlainHub.stop(edit self, is_chosen: fn(Countdown) -> Bool) -> List<Start> {
+  stopped = @countdowns.filter(each => is_chosen(each)).map(each => copy each.start)
+  @countdowns.retain(each => not is_chosen(each))
+  stopped
 }
 
 // Lets the present second take effect for those of the rules that it hasn't yet.
@@ -105,14 +124,11 @@ fn PlainHub.read(edit self, entry: Entry) {
       :held(event, hold) = when else continue
       value = latest(@seen, event.name)
       lasts = if event.test is some(test) { passes(test, value) } else { value != :unavailable }
-      if @has_seen(event) or not lasts {
-        @countdowns.retain(each => {
-          not (each.is_holding and each.start.rule == rule and each.start.trigger == trigger)
-        })
-      }
-
+      if lasts and not @has_seen(event) { continue }
+      restarted =
+        @stop(each => each.is_holding and each.start.rule == rule and each.start.trigger == trigger)
       if @has_seen(event) {
-        start = Start { rule, trigger, line }
+        start = Start { rule, trigger, line, restarted }
         @countdowns.push(Countdown { start, is_holding: true, ends: @now + hold })
       }
     }
@@ -123,8 +139,9 @@ fn PlainHub.read(edit self, entry: Entry) {
   }
 }
 
-fn expected_firings(rules: [Rule], entries: [Entry], sends_within: Duration) -> List<Text> {
-  var hub = PlainHub { rules, now: entries[0].stamp.at - sends_within }
+fn modeled(tried: Trial) -> PlainHub {
+  (rules, entries) = (tried.history.home.rules, tried.history.log.entries)
+  var hub = PlainHub { rules, now: entries[0].stamp.at - tried.limits.sends_within }
   loop {
     for entry in entries.filter(each => each.stamp.at == hub.now) {
       if entry.kind is :command {
@@ -134,11 +151,16 @@ fn expected_firings(rules: [Rule], entries: [Entry], sends_within: Duration) -> 
       hub.read(entry)
     }
 
-    if hub.seen.size == entries.size { return hub.firings }
+    if hub.seen.size == entries.size { return hub }
     hub.tick(_ => true)
     hub.ticked.clear()
     hub.now += 1s
   }
+}
+
+// For each firing, the lines that set its rule off, and started or restarted its timers.
+pub fn starting_lines(tried: Trial) -> List<List<Int>> {
+  modeled(tried).starts.map(start => start.lines())
 }
 
 test "several rules fire exactly when a plain hub's would" (seed: Int) {
@@ -150,8 +172,7 @@ test "several rules fire exactly when a plain hub's would" (seed: Int) {
     describe(start, fired.stamp.at, fired.lines_read)
   })
 
-  expect found
-    == expected_firings(history.home.rules, history.log.entries, tried.limits.sends_within)
+  expect found == modeled(tried).firings
 }
 
 fn firings_of(history: History, rule: Int) -> List<(Moment, Int)> {

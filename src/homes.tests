@@ -23,7 +23,7 @@ pub fn trial(seed: Int) -> Trial {
 
   rules_text = made_up_rules(edit rng)
   home = rules_file.parse(rules_text)
-  log_text = made_up_log(edit rng, home)
+  log_text = made_up_log(edit rng, home, Thing.all)
   history = replay.replay(home, log.parse(log_text), limits)
   Trial { files: "{rules_text}\n{log_text}", limits, history }
 }
@@ -148,8 +148,8 @@ data Line { second: Int, kind: Text, name: Text, value: Text, ending: Text = "" 
 
 // Random lines, with roughly what would follow from each. The hub here ignores cancels and
 // conditions, so the log also has the commands that a wrong replay would account for.
-fn made_up_log(edit rng: Rng, home: Home) -> Text {
-  var agenda = List.filled_by(rng.between(4, 24), _ => stray_line(edit rng)), text = ""
+fn made_up_log(edit rng: Rng, home: Home, things: [Thing]) -> Text {
+  var agenda = List.filled_by(rng.between(4, 24), _ => stray_line(edit rng, things)), text = ""
   for rule in home.rules {
     for trigger in rule.triggers {
       :daily(time) = trigger else continue
@@ -167,7 +167,7 @@ fn made_up_log(edit rng: Rng, home: Home) -> Text {
   text
 }
 
-fn stray_line(edit rng: Rng) -> Line {
+fn stray_line(edit rng: Rng, things: [Thing]) -> Line {
   second = rng.below(50)
   if rng.chance(0.25) {
     device = pick(edit rng, devices)
@@ -181,7 +181,7 @@ fn stray_line(edit rng: Rng) -> Line {
     }
   }
 
-  thing = pick(edit rng, Thing.all)
+  thing = pick(edit rng, things)
   value = if rng.chance(0.15) { "unavailable" } else { thing.some_value(edit rng) }
   Line { second, kind: thing.kind, name: thing.name, value }
 }
@@ -243,6 +243,36 @@ fn reports(edit rng: Rng, start: Int, name: Str, value: Str) -> List<Line> {
 
   if rng.chance(0.85) { lines.push(Line { second, kind: "state", name, value }) }
   lines
+}
+
+const stair_triggers: List<Text> = [
+  "rocker is on",
+  "rocker is on for 2s",
+  "rocker changes",
+  "remote is on",
+  "remote changes for 1s",
+  "motion is on",
+]
+
+// A staircase, where presses and a sensor keep restarting the timers of its lamp's rules.
+pub fn stairs_trial(seed: Int) -> Trial {
+  var rng = random.new(seed)
+  var rules_text =
+    "switch rocker\non sets lamp to on\n" + "rule Up\nwhen remote is on\nset lamp to on\n"
+  for number, value in ["off", pick(edit rng, ["on", "off"])] {
+    rules_text += "rule Timer{number}\nset lamp to {value}\n"
+    for _ in 0..rng.between(1, 3) { rules_text += "when {pick(edit rng, stair_triggers)}\n" }
+    rules_text += "wait {rng.between(1, 7)}s\n"
+    if rng.chance(0.3) {
+      rules_text += "cancel when {pick(edit rng, ["motion is off", "rocker changes"])}\n"
+    }
+  }
+
+  home = rules_file.parse(rules_text)
+  log_text = made_up_log(edit rng, home, [:rocker, :rocker, :remote, :motion])
+  limits = Limits { sends_within: 2s, reports_within: 4s, undo_within: 20s, fight_within: 4s }
+  history = replay.replay(home, log.parse(log_text), limits)
+  Trial { files: "{rules_text}{log_text}", limits, history }
 }
 
 const positions: List<Text> = ["closed", "off", "0", "20", "50", "80", "100", "open", "on"]

@@ -1,7 +1,7 @@
 // Finds a made-up home's undos, overrides and fights by trying every pair of its orders.
+import ./firings_model
 import ./history { Change, History, Order }
-import ./homes
-import ./limits { Limits }
+import ./homes { Trial }
 import ./log { Entry }
 import ./reversals { Kind }
 import ./value { Value }
@@ -76,8 +76,17 @@ fn level(history: History, device: Str, value: Value?) -> F64? {
   "{try value}".replace("closed", "0").replace("off", "0").replace("open", "100").to_float()
 }
 
+// Whether the first order came from a press that started or restarted the timer behind the second.
+fn wears_off(tried: Trial, first: Order, second: Order) -> Bool {
+  (some(press), :rule(firing)) = (origin(tried.history, first), second.sender) else return false
+  press.kind is :switch and firings_model.starting_lines(tried)[Int(firing)]
+    .any(line => { tried.history.log.entries[line].line == press.line })
+}
+
 // The second order is the next to give the device a new target.
-fn judged(history: History, limits: Limits, first: Order, second: Order) -> Kind? {
+fn judged(tried: Trial, first: Order, second: Order) -> Kind? {
+  (history, limits) = (tried.history, tried.limits)
+
   // What brings the device there unexplained ends the order, until a change is put down to it
   // again.
   changes = changes_between(history, first, second)
@@ -109,12 +118,14 @@ fn judged(history: History, limits: Limits, first: Order, second: Order) -> Kind
   }
 
   kind = try kind_of(parties.0, parties.1)
+  if kind is :override and wears_off(tried, first, second) { return none }
   since = history.entry(arrivals.last()?.entry else first.entry).stamp.at
   window = if kind is :fight { limits.fight_within } else { limits.undo_within }
   if history.entry(second.entry).stamp.at <= since + window { kind } else { none }
 }
 
-fn expected_reversals(history: History, limits: Limits) -> List<(Kind, Int, Int)> {
+fn expected_reversals(tried: Trial) -> List<(Kind, Int, Int)> {
+  history = tried.history
   var found = List<(Kind, Int, Int)>()
   for later, second in history.orders {
     if not is_new_target(history, second) { continue }
@@ -125,41 +136,44 @@ fn expected_reversals(history: History, limits: Limits) -> List<(Kind, Int, Int)
             and change.entry < second.entry))
     }) else continue
 
-    kind = judged(history, limits, history.orders[earlier], second) else continue
+    kind = judged(tried, history.orders[earlier], second) else continue
     found.push((kind, earlier, later))
   }
 
   found
 }
 
-fn found_reversals(history: History, limits: Limits) -> List<(Kind, Int, Int)> {
-  reversals.find(history, limits).map(each => (each.kind, Int(each.earlier), Int(each.later)))
+fn found_reversals(tried: Trial) -> List<(Kind, Int, Int)> {
+  reversals.find(tried.history, tried.limits)
+    .map(each => (each.kind, Int(each.earlier), Int(each.later)))
 }
 
 test "every undo, override and fight is found, and nothing else" (seed: Int) {
   tried = homes.trial(seed)
-  expect found_reversals(tried.history, tried.limits)
-    == expected_reversals(tried.history, tried.limits)
+  expect found_reversals(tried) == expected_reversals(tried)
 }
 
 test "so is every one of a blind that's slow, wayward, and logged in both words and numbers" {
   tried = homes.blind_trial(each(0..2000))
-  expect found_reversals(tried.history, tried.limits)
-    == expected_reversals(tried.history, tried.limits)
+  expect found_reversals(tried) == expected_reversals(tried)
 }
 
 test "and every one of a blind that confirms its orders in its own terms" {
   // In these rare ones, an order that needed no answer takes effect after other changes.
   rare: List<Int> = [21443, 34187, 35487, 41884, 42713, 64434, 70630, 140547]
   tried = homes.inexact_trial(each(List.filled_by(3000, seed => seed) + rare))
-  expect found_reversals(tried.history, tried.limits)
-    == expected_reversals(tried.history, tried.limits)
+  expect found_reversals(tried) == expected_reversals(tried)
+}
+
+test "and every one on a staircase, whose timers are restarted and canceled" {
+  tried = homes.stairs_trial(each(0..2000))
+  expect found_reversals(tried) == expected_reversals(tried)
 }
 
 test "the made-up homes have plenty of each" {
-  kinds = List.filled_by(100, seed => homes.trial(seed)).flat_map(tried => {
-    expected_reversals(tried.history, tried.limits).map(((kind, _, _)) => kind)
-  })
+  kinds = List
+    .filled_by(100, seed => homes.trial(seed))
+    .flat_map(tried => { expected_reversals(tried).map(((kind, _, _)) => kind) })
 
   for kind in Kind.all { expect kinds.count(each => each == kind) >= 10 }
 }
