@@ -30,6 +30,7 @@
 10. Only `confirms` and `stops within` let a state other than an order's own value fulfill it, so
     they have no bearing on a home that uses neither.
 11. Without `--join-within`, each change has its own story. With it, only the stories differ.
+12. A timer never overrides a press that started or restarted it, whatever has restarted it since.
 
 ## Other rules
 - The rules and the log are in the program's own two formats. A hub's export has to be converted.
@@ -93,7 +94,9 @@
   A repeated report answers no such order, and nor does an unexplained state on the way to it.
   Nor does an inexact report if the last state fulfilled it too, and an older order is unanswered.
 - A rule that answers a wall switch with no delay counts as the resident. With a delay it's
-  automatic, but never overrides the press that started it.
+  automatic. A press that starts a `for` also counts as starting the `wait` that follows.
+- A timer that was canceled or has ended takes its presses with it, so the rule's next timer can
+  override them. That goes for a line that both cancels a rule and sets it off, too.
 - Undos, overrides and fights compare orders, whether or not the device obeyed the second. Time
   runs from the latest change that's put down to the first order and fulfills it, or from the order
   if there's none yet.

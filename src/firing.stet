@@ -18,7 +18,12 @@ pub fn Spark.entry(self) -> EntryId? {
 }
 
 // A rule that has been set off, by the trigger at this position in its list.
-pub data Run { rule: RuleId, trigger: Size, spark: Spark }
+pub data Run {
+  rule: RuleId,
+  trigger: Size,
+  spark: Spark,
+  presses: List<EntryId> = [],  // Those that set it off, or that started or restarted its timers.
+}
 
 // A condition, and the entry that it was judged by, if any.
 pub data Check { condition: Condition, entry: EntryId? }

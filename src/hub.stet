@@ -315,9 +315,10 @@ fn Hub.set_off(edit self, edit history: History, rule: RuleId, id: EntryId, befo
 
   entry = history.entry(id)
   stamp = entry.stamp
+  presses: List<EntryId> = if entry.kind is :switch { [id] } else { [] }
   for index, trigger in history.home.rules[rule].triggers {
     if trigger is :held(event, hold) and happens(event, before, entry) {
-      run = Run { rule, trigger: index, spark: :logged(id, before) }
+      run = Run { rule, trigger: index, spark: :logged(id, before), presses: copy presses }
       @start_timer(history, run, :holding(index), stamp, hold)
     }
   }
@@ -326,7 +327,8 @@ fn Hub.set_off(edit self, edit history: History, rule: RuleId, id: EntryId, befo
     trigger is :event(event) and happens(event, before, entry)
   }) else return
 
-  @wait_or_fire(edit history, Run { rule, trigger: index, spark: :logged(id, before) }, stamp)
+  run = Run { rule, trigger: index, spark: :logged(id, before), presses }
+  @wait_or_fire(edit history, run, stamp)
 }
 
 // Every press of a switch counts, but a reading has to cross over from failing the test.

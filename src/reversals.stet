@@ -99,12 +99,12 @@ fn judge(
   }
 
   if press_of(history, earlier) is some(press) and press_of(history, later) == press {
-    // A press that also starts a timer, as on a staircase, was meant to wear off.
     is_fight = is_rule_by_hand(history, earlier) and is_rule_by_hand(history, later)
     return if is_fight { :fight } else { none }
   }
 
   kind = try kind_between(history.author(earlier), history.author(later))
+  if kind is :override and wears_off(history, earlier, later) { return none }
   window = if kind is :fight { limits.fight_within } else { limits.undo_within }
   if gap <= window { kind } else { none }
 }
@@ -165,6 +165,13 @@ fn press_of(history: History, id: OrderId) -> EntryId? {
   }
 
   if history.entry(entry).kind is :switch { entry } else { none }
+}
+
+// A press that also starts or restarts a timer, as on a staircase, was meant to wear off.
+fn wears_off(history: History, earlier: OrderId, later: OrderId) -> Bool {
+  (some(press), :rule(firing)) =
+    (press_of(history, earlier), history.orders[later].sender) else return false
+  history.firings[firing].run.presses.has(press)
 }
 
 fn is_rule_by_hand(history: History, id: OrderId) -> Bool {
@@ -257,10 +264,23 @@ spec fn is_between(history: History, kind: Kind, earlier: OrderId, later: OrderI
   second = history.orders.get(Int(later)) else return false
   match kind {
     :undo => is_automatic(history, first) and is_human(history, second)
-    :override => is_human(history, first) and is_automatic(history, second)
+    :override => is_human(history, first)
+      and is_automatic(history, second)
+      and not has_started(history, first, second)
     :fight => first.sender is :rule(_)
       and second.sender is :rule(_)
       and is_human(history, first) == is_human(history, second)
+  }
+}
+
+// Whether the resident's order came from one of the presses behind the timer that sent the other.
+spec fn has_started(history: History, by_hand: Order, timed: Order) -> Bool {
+  :rule(id) = timed.sender else return false
+  history.firings.get(Int(id)) is some(timer) and any press in timer.run.presses {
+    match by_hand.sender {
+      :rule(relay) => history.firings.get(Int(relay))?.run.spark.entry() == press
+      else => by_hand.entry == press
+    } and history.log.entries.get(Int(press))?.kind == :switch
   }
 }
 

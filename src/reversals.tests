@@ -106,6 +106,15 @@ test "a staircase timer doesn't override the press that started it" {
   expect reversals_in(log, "rule Stairs\nwhen rocker is up\nwait 1m\nset lamp to off").is_empty()
 }
 
+test "whatever has restarted it since, though a timer that starts afresh does" {
+  stairs = "rule Stairs\nwhen rocker is up\nwhen gate is open\nwait 1m\ncancel when gate is shut\n"
+    + "set lamp to off"
+  start = "07:00:00 switch rocker up\n07:00:01 state lamp on\n"
+  ending = "07:00:20 sensor gate open\n07:01:20 command lamp off"
+  expect reversals_in(start + ending, stairs).is_empty()
+  expect reversals_in("{start}07:00:10 sensor gate shut\n{ending}", stairs) == ["override 2 6"]
+}
+
 test "two rules can fight over one press" {
   log = "07:00:00 switch remote off\n07:00:00 command lamp on\n07:00:00 command lamp off"
   expect reversals_in(log, "rule Muddle\nwhen remote is off\nset lamp to on") == ["fight 3 4"]

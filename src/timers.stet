@@ -1,5 +1,6 @@
 // The timers that are running. Canceling one removes it, so there's nothing left of it to go off.
 import ./firing { Run }
+import ./log { EntryId }
 import ./rules { RuleId }
 
 pub type Stage =
@@ -21,19 +22,34 @@ pub type Timers {
 
 pub fn Timers.new() -> Timers { Timers {} }
 
-// Cancels the timer that's already running for the same rule and stage, if there is one.
-pub fn Timers.start(edit self, timer: Timer) {
+// Restarts the timer that's already running for the same rule and stage, if there is one.
+pub fn Timers.start(edit self, take timer: Timer) {
+  // No press that started or restarted the old timer is forgotten.
+  spec given = old timer
+  spec earlier = (old self).presses_of(given.run.rule, given.stage)
+  spec started = Timer { ..given, run: Run { ..given.run, presses: earlier + given.run.presses } }
+
   // Every other timer runs on, and the new one goes after all those that end no later than it does.
   spec others =
-    (old @running).filter(each => each.run.rule != timer.run.rule or each.stage != timer.stage)
+    (old @running).filter(each => each.run.rule != given.run.rule or each.stage != given.stage)
   claim any at in 0..=others.size {
-    identical(@running, others[..at] + [timer] + others[at..])
-      and every i in 0..others.size { (i < at) == (others[i].due <= timer.due) }
+    identical(@running, others[..at] + [started] + others[at..])
+      and every i in 0..others.size { (i < at) == (others[i].due <= given.due) }
+  }
+
+  if edit @running.first_where(each => each.is_for(timer.run.rule, timer.stage)) is some(running) {
+    // A button may restart a timer for weeks on end, so the list is moved and not copied.
+    running.run.presses.extend(timer.run.presses)
+    swap(edit running.run.presses, edit timer.run.presses)
   }
 
   _ = @cancel(timer.run.rule, timer.stage)
   at = @running.find_where(other => other.due > timer.due) else @running.size
   @running.insert(at, timer)
+}
+
+spec fn Timers.presses_of(self, rule: RuleId, stage: Stage) -> [EntryId] {
+  @running.first_where(each => each.is_for(rule, stage))?.run.presses else []
 }
 
 // Returns whether there was a timer to cancel.

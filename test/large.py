@@ -97,6 +97,16 @@ def test_a_loop_that_never_stops():
     assert "Went around 100,000 times" in report
 
 
+def test_a_timer_that_is_always_restarted():
+    rules = "switch button\npressed sets light to on\n"
+    rules += "rule Off\nwhen button is pressed\nwait 1m\nset light to off\n"
+    events = [(0, "state light off"), (0, "switch button pressed"), (0, "state light on")]
+    events += [(second, "switch button pressed") for second in range(1_000_000)]
+    events += [(1_000_059, "command light off"), (1_000_059, "state light off")]
+    report = run(rules, events, "--undo-within", "300h")
+    assert 'on -> off: rule "Off"' in report and "overriding residents: none" in report
+
+
 def test_devices_that_fall_far_behind():
     """A lock never reports what it's told, and a lamp answers none of its orders until the end."""
     events = [(0, "state lock locked"), (0, "state lamp off")]
@@ -161,6 +171,7 @@ def test_orders_that_are_never_answered():
 random.seed(1)
 test_a_year_in_a_large_home()
 test_a_loop_that_never_stops()
+test_a_timer_that_is_always_restarted()
 test_devices_that_fall_far_behind()
 test_a_dimmer_that_always_stops_short()
 test_a_blind_that_settles_near_its_target()
