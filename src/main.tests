@@ -797,3 +797,79 @@ test "nor does it override presses that work through a rule" with scenarios {
     """
   check_report(rules, log, report, "--no-stories")
 }
+
+test "a blind that's stopped short is told with the order that stopped it" with scenarios {
+  rules = """
+    device blind
+      moves gradually
+    """
+  log = """
+    2027-01-08T10:00:00 state blind 100
+    2027-01-08T10:00:10 command blind 0 by Anna
+    2027-01-08T10:00:12 state blind 90
+    2027-01-08T10:00:13 command blind 70 by Anna
+    2027-01-08T10:00:16 state blind 70
+    """
+  report = """
+    2 changes, 0 unexplained.
+
+    {nothing_but_stories}
+
+    2027-01-08 10:00:16  blind 100 -> 70: Anna
+      10:00:10  Anna commanded blind 0 (line 2)
+      10:00:12  blind passed 90 (line 3)
+      10:00:13  Anna commanded blind 70 (line 4)
+      10:00:16  blind reported 70, 3s after it was told to (line 5)
+    """
+  check_report(rules, log, report, "--join-within 5s")
+}
+
+test "so it is if a rule had started it, and it stops only near that order" with scenarios {
+  rules = """
+    device blind
+      moves gradually
+      stops within 2
+    rule Shade
+      when lux is above 20000
+      set blind to 30
+    """
+  log = """
+    2027-01-08T10:00:00 state blind 100
+    2027-01-08T10:00:10 sensor lux 30000
+    2027-01-08T10:00:10 command blind 30
+    2027-01-08T10:00:12 state blind 90
+    2027-01-08T10:00:13 command blind 70 by Anna
+    2027-01-08T10:00:16 state blind 71
+    """
+  report = """
+    2 changes, 0 unexplained.
+
+    == Residents undoing rules
+
+    blind: a resident undid rule "Shade", once
+      2027-01-08 10:00:10  rule "Shade" set it to 30 (line 3)
+        3s later, Anna set it to 70 (line 5)
+
+    == Rules overriding residents: none
+
+    == Rules fighting each other: none
+
+    == Feedback loops: none
+
+    == Stories
+
+    2027-01-08 10:00:12  blind 100 -> 90: rule "Shade"
+      10:00:10  lux first read 30000 (line 2)
+      10:00:10  rule "Shade" fired, as it does when lux is above 20000
+      10:00:10  the hub commanded blind 30 (line 3)
+      10:00:12  blind reported 90, on its way to 30 (line 4)
+
+    2027-01-08 10:00:16  blind 90 -> 71: rule "Shade", or Anna
+      10:00:10  lux first read 30000 (line 2)
+      10:00:10  rule "Shade" fired, as it does when lux is above 20000
+      10:00:10  the hub commanded blind 30 (line 3)
+      10:00:13  Anna commanded blind 70 (line 5)
+      10:00:16  blind reported 71, taken as 70, 3s after it was told to (line 6)
+    """
+  check_report(rules, log, report)
+}
