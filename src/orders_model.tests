@@ -4,6 +4,7 @@ import ./history { History }
 import ./homes { Trial }
 import ./limits { Limits }
 import ./log { Entry }
+import ./stories
 import ./value { Value }
 
 data Told {
@@ -24,7 +25,13 @@ data Told {
 
 data Moved { line: Int, orders: List<Int>, lapsed: List<Int> }
 
-data PlainHome { history: History, limits: Limits, told: List<Told> = [], moves: List<Moved> = [] }
+data PlainHome {
+  history: History,
+  limits: Limits,
+  told: List<Told> = [],
+  moves: List<Moved> = [],
+  answered: Map<Int, List<Int>> = Map(),  // All the orders that explain the change on each line.
+}
 
 fn PlainHome.entry(self, line: Int) -> Entry { @history.log.entries[line] }
 
@@ -222,6 +229,7 @@ fn PlainHome.read_report(edit self, line: Int) {
 
   lapsed = Set.of(lapsed + doubts).keys().sorted()
   if before is none and answered.is_empty() { return }
+  @answered[line] = answered
   @moves.push(Moved {
     line,
     orders: answered.filter(
@@ -347,6 +355,35 @@ fn check_changes(tried: Trial) {
   })
 
   expect found == modeled(tried.history, tried.limits).moves
+}
+
+// A report is said to be on its way only if it fulfills none of the orders that explain it.
+fn check_stories(tried: Trial) {
+  home = modeled(tried.history, tried.limits)
+  for change in tried.history.changes {
+    line = Int(change.entry)
+    answered = home.answered.get(line) else panic("the model has each change")
+    fulfilled = answered.first_where(id => home.fulfills(line, id))
+    told = home.told[(fulfilled else answered.first()) else continue]
+    (given, report) = (home.entry(told.line), home.entry(line))
+    taken = if told.value == report.value { "" } else { "taken as {told.value}, " }
+    remark = if fulfilled is none {
+      "on its way to {told.value}"
+    } else {
+      "{taken}{(report.stamp.at - given.stamp.at).seconds()}s after it was told to"
+    }
+
+    story = stories.tell(tried.history, change)
+    expect story.any(step => step.ends_with("{told.device} {told.value} (line {given.line})"))
+    expect story.any(step => step.ends_with("{report.value}, {remark} (line {report.line})"))
+  }
+}
+
+test "a story shows the oldest order that its report fulfills, and speaks of that one" {
+  seed = each(0..500)
+  for tried in [homes.trial(seed), homes.blind_trial(seed), homes.inexact_trial(seed)] {
+    check_stories(tried)
+  }
 }
 
 test "each command and press gives the orders that the model says" (seed: Int) {
