@@ -77,6 +77,8 @@
 - If several senders asked for a change in time, all are named. Its chain follows the oldest order.
   A report answers the oldest unanswered order that it fulfills, and those straight after that have
   the same value.
+- If a report fulfills any of the orders that explain it, its story shows the oldest such order, and
+  the report's line speaks of that one. It's only "on its way" if it fulfills none.
 - A device that `moves gradually` settles on an order from the first report that fulfills it. That
   ends at the deadline, an exact report, a state that doesn't fulfill it, or an answer to a later
   order. Until then, each change mentions the overdue orders that the first did, if it fulfills

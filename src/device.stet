@@ -30,6 +30,7 @@ pub type Device {
 // The orders that a report could be answering, oldest first.
 pub data Answer {
   orders: List<OrderId>,      // The open ones, which explain it.
+  fulfilled: OrderId?,        // The oldest of those that it isn't just on the way to.
   unanswered: List<OrderId>,  // Those in the backlog, open or not.
 }
 
@@ -110,6 +111,8 @@ pub fn Device.report(edit self, value: Value, now: Moment) -> Answer {
     }
   }
 
+  claim if result.fulfilled is some(order) { result.orders.has(order) }
+
   // No order that it could be confirming is left out, whoever else has given one since.
   claim every request in old @requests {
     if (old self).is_confirmed_by(request, value) and now <= request.deadline {
@@ -172,7 +175,8 @@ pub fn Device.report(edit self, value: Value, now: Moment) -> Answer {
   if has_arrived { @doubts = found }
   @state = value
   @is_unavailable = false
-  Answer { orders: answered.map(each => each.order), unanswered }
+  fulfilled = answered.first_where(each => move.fulfills(each))?.order
+  Answer { orders: answered.map(each => each.order), fulfilled, unanswered }
 }
 
 // Returns the orders that were found and the doubts that the move fulfills, oldest first.

@@ -28,10 +28,12 @@ pub spec fn is_linked(
     and change.before != report.value
     and (change.before is not none or not change.orders.is_empty())
     and (every id in change.lapsed { asks_for(home, log, orders, id, change) })
-    and every id in change.orders {
-      asks_for(home, log, orders, id, change)
-        and log.entries.get(Int(orders[Int(id)].entry)) is some(given)
-        and report.stamp.at <= given.stamp.at + within
+    and every id: OrderId {
+      if change.orders.has(id) or change.fulfilled == id {
+        asks_for(home, log, orders, id, change)
+          and log.entries.get(Int(orders[Int(id)].entry)) is some(given)
+          and report.stamp.at <= given.stamp.at + within
+      }
     }
 }
 

@@ -32,6 +32,8 @@ pub data Change {
   before: Value?,
   // The orders that it could be confirming, oldest first, with one for each list of authors.
   orders: List<OrderId>,
+  // The oldest of those orders that it fulfills, even if the list has an older one by its authors.
+  fulfilled: OrderId?,
   // The latest order of each other sender that it could be answering late. These explain nothing.
   lapsed: List<OrderId>,
 }

@@ -150,6 +150,7 @@ fn change_of(history: History, entry: EntryId, before: Value?, answer: Answer) -
   }
 
   claim result.entry == entry and identical(result.before, before)
+  claim result.fulfilled == answer.fulfilled
   claim every kept in result.orders { answer.orders.has(kept) }
   claim every kept in result.lapsed { answer.unanswered.has(kept) }
 
@@ -157,7 +158,7 @@ fn change_of(history: History, entry: EntryId, before: Value?, answer: Answer) -
   named = orders.map(order => history.authors(order))
   others = answer.unanswered.filter(order => not named.has(history.authors(order)))
   lapsed = first_by_same_authors(history, others.reversed()).reversed()
-  Change { entry, before, orders, lapsed }
+  Change { entry, before, orders, fulfilled: answer.fulfilled, lapsed }
 }
 
 fn first_by_same_authors(history: History, orders: [OrderId]) -> List<OrderId> {

@@ -60,8 +60,9 @@ fn steps_to(history: History, last: Change, passed: [Change]) -> List<Step> {
 }
 
 fn change_steps(history: History, change: Change, passed: [Change] = []) -> List<Step> {
-  var steps = List<Step>()
-  for index, id in change.orders {
+  var steps = List<Step>(), shown = copy change.orders
+  if change.fulfilled is some(id) { shown.push_unique(id) }
+  for index, id in shown.sorted() {
     order = history.orders[id]
     if order.sender is :rule(firing) {
       if index > 0 {
@@ -143,8 +144,8 @@ fn report_step(history: History, change: Change) -> Step {
   news = "{report.name} reported {report.value}"
   oldest = change.orders.first()
     else return logged(history, change.entry, "{news}, with no order waiting for that")
-  order = history.orders[oldest]
-  if not history.home.manner_of(report.name).fulfills(report.value, order.value) {
+  order = history.orders[change.fulfilled else oldest]
+  if change.fulfilled is none {
     return logged(history, change.entry, "{news}, on its way to {order.value}")
   }
 
