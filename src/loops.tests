@@ -61,6 +61,31 @@ test "a story goes around a loop only once" {
   expect story.lines()[1].ends_with("from off to on (line 95), as a feedback loop went on")
 }
 
+test "a story that reaches back to what started a loop tells its cause" {
+  (order, cause) = each(
+    ("command lamp on by Anna", "Anna commanded lamp on (line 2)"),
+    ("sensor gate open\n07:00:00 command lamp on", "gate first read open (line 2)"),
+    ("switch button up\n07:00:00 command lamp on", "a resident used button (up) (line 2)"),
+  )
+
+  rules = """
+    rule Up
+      when lamp is off
+      when button is up
+      set lamp to on
+    rule Down
+      when lamp is on
+      set lamp to off
+    rule Porch
+      when gate is open
+      set lamp to on
+    """
+  start = "06:00:00 state lamp off\n07:00:00 {order}\n07:00:00 state lamp on\n"
+  log = start + ["off", "on", "off"].map(value => turns(0, "lamp", value)).join("")
+  expect last_story(log, rules).lines()[1] == "  07:00:00  {cause}"
+  expect last_story(log + turns(0, "lamp", "on"), rules).lines()[1].ends_with("loop went on")
+}
+
 const dusk = """
   rule Dusk
     when lux is below 50
