@@ -2,6 +2,7 @@
 import ./history { History }
 import ./homes
 import ./loops
+import ./stories
 
 // A change, and the firing that made it.
 data Deed { change: Int, firing: Int, rule: Int }
@@ -90,6 +91,47 @@ test "in every lap, what a rule did led to its acting again" (seed: Int) {
       else panic("a lap has two changes by rules")
     expect first.rule == last.rule and first.firing < last.firing
     expect ancestry(history, last).has(first)
+  }
+}
+
+// Whether the first deed is by one of the rules from the second round to that one's acting again.
+fn is_by_loop(history: History, chain: [Deed]) -> Bool {
+  [deed, next, ..] = chain else return false
+  again = chain.find_last_where(each => each.rule == next.rule) else return false
+  history.author(history.changes[deed.change].orders[0]) is :rule(_)
+    and again > 1
+    and chain[1..again].any(each => each.rule == deed.rule)
+}
+
+// The numbers of the log's lines that a story cites.
+fn lines_in(story: [Text]) -> List<Int> {
+  story.filter_map(step => step.cut_text("(line ").1?.cut(')').0.to_int())
+}
+
+fn check_story(history: History, last: Deed) {
+  chain = ancestry(history, last)
+  story = stories.tell(history, history.changes[last.change])
+  if lines_in(story.filter(step => step.ends_with("as a feedback loop went on"))) is [line] {
+    blamed = change_at(history, line - 1)
+    expect chain.find_where(deed => deed.change == blamed) is some(at)
+      and is_by_loop(history, chain[at..])
+    return
+  }
+
+  spark = history.firings[chain[0].firing].run.spark.entry() else return
+  causes = if change_at(history, Int(spark)) is some(first) {
+    lines_in(stories.tell(history, history.changes[first]))
+  } else {
+    [history.entry(spark).line]
+  }
+
+  expect Set.of(lines_in(story)).has_all(Set.of(causes))
+}
+
+test "a story goes back to its first cause, or to a change by one of a loop's own rules" {
+  history = homes.trial(each(0..3000)).history
+  for change in 0..history.changes.size {
+    check_story(history, deed_of(history, change) else continue)
   }
 }
 
