@@ -31,6 +31,7 @@
     they have no bearing on a home that uses neither.
 11. Without `--join-within`, each change has its own story. With it, only the stories differ.
 12. A timer never overrides a press that started or restarted it, whatever has restarted it since.
+13. A loop is blamed only for its own rules' changes.
 
 ## Other rules
 - The rules and the log are in the program's own two formats. A hub's export has to be converted.
@@ -117,7 +118,9 @@
 - A confirmation that comes too late leaves its change unexplained, so reversing that isn't an undo.
 - Only the first three fights of each pair of rules over a device are listed. All are counted.
 - A loop is reported only if it ran in the log and each of its rules changed something. A story
-  goes around it once.
+  goes around it once. It then stops with "as a feedback loop went on" if the change before is by
+  one of the rules since the repeated one first came up, and otherwise goes on back. That goes by the
+  change's oldest order, and a rule that counts as the resident isn't one of them.
 - With `--join-within`, a story that names anyone takes in an earlier change only if it names a
   sender who asked for that change in time. If it names a resident, it also has to name everyone
   else whom that change could be answering, even late. Working back from the last change, the first

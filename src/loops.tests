@@ -61,6 +61,23 @@ test "a story goes around a loop only once" {
   expect story.lines()[1].ends_with("from off to on (line 95), as a feedback loop went on")
 }
 
+test "nor does it go back for good through two loops that share a rule" {
+  rules = """
+    rule Stop
+      when fan is not off
+      set fan to off
+    rule Low
+      when fan is off
+      set fan to low
+    rule High
+      when fan is off
+      set fan to high
+    """
+  lap = ["low", "off", "high", "off"].map(value => turns(0, "fan", value)).join("")
+  story = last_story("07:00:00 state fan off\n" + lap.repeat(20), rules)
+  expect story.count(" fired, ") == 5 and story.lines()[1].ends_with("loop went on")
+}
+
 test "a story that reaches back to what started a loop tells its cause" {
   (order, cause) = each(
     ("command lamp on by Anna", "Anna commanded lamp on (line 2)"),

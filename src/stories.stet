@@ -36,7 +36,7 @@ pub fn tell(history: History, change: Change, passed: [Change] = []) -> List<Tex
 // Each change in the chain set off the rule behind the next one. Where a change may confirm several
 // orders, the chain follows the oldest.
 fn steps_to(history: History, last: Change, passed: [Change]) -> List<Step> {
-  var change = last, rules_met = Set<RuleId>(), steps = change_steps(history, last, passed)
+  var change = last, rules_met = List<RuleId>(), steps = change_steps(history, last, passed)
   while history.firing_behind(change) is some(firing) {
     run = history.firings[firing].run
     spark = spark_step(history, run.spark)
@@ -45,18 +45,24 @@ fn steps_to(history: History, last: Change, passed: [Change]) -> List<Step> {
       break
     }
 
-    // A rule that comes up twice is in a loop, which may reach back for hours.
-    if not rules_met.add(run.rule) {
+    // A rule that comes up again is in a loop with all those since, which may reach back for hours.
+    change = history.changes[cause]
+    if rules_met.find(run.rule) is some(start)
+        and is_by_one_of(history, change, rules_met[start..]) {
       steps.insert(0, Step { ..spark, text: "{spark.text}, as a feedback loop went on" })
       break
     }
 
-    change = history.changes[cause]
+    rules_met.push(run.rule)
     if run.spark.entry() != change.entry { steps.insert(0, spark) }
     steps = change_steps(history, change) + steps
   }
 
   steps.sorted_by(step => step.stamp.at)
+}
+
+fn is_by_one_of(history: History, change: Change, rules: [RuleId]) -> Bool {
+  change.orders.first() is some(order) and history.author(order) is :rule(rule) and rules.has(rule)
 }
 
 fn change_steps(history: History, change: Change, passed: [Change] = []) -> List<Step> {
