@@ -974,3 +974,40 @@ test "the change that starts a loop isn't put down to the loop" with scenarios {
     """
   check_report(rules, log, report)
 }
+
+test "two timers that one press started can fight" with scenarios {
+  rules = """
+    rule Night light
+      when bed is pressed
+      wait 10s
+      set hall to on
+    rule All off
+      when bed is pressed
+      wait 15s
+      set hall to off
+    """
+  log = """
+    2027-01-08T22:00:00 state hall off
+    2027-01-08T22:00:10 switch bed pressed
+    2027-01-08T22:00:20 command hall on
+    2027-01-08T22:00:21 state hall on
+    2027-01-08T22:00:25 command hall off
+    2027-01-08T22:00:26 state hall off
+    """
+  report = """
+    2 changes, 0 unexplained.
+
+    == Residents undoing rules: none
+
+    == Rules overriding residents: none
+
+    == Rules fighting each other
+
+    hall: rule "All off" reversed rule "Night light", once
+      2027-01-08 22:00:20  rule "Night light" set it to on (line 3)
+        5s later, rule "All off" set it to off (line 5)
+
+    == Feedback loops: none
+    """
+  check_report(rules, log, report, "--no-stories")
+}
