@@ -120,6 +120,21 @@ test "two rules can fight over one press" {
   expect reversals_in(log, "rule Muddle\nwhen remote is off\nset lamp to on") == ["fight 3 4"]
 }
 
+fn delayed_rule(value: Str, trigger: Str, seconds: Int) -> Text {
+  delay = each("\nwait {seconds}s", " for {seconds}s")
+  "rule To {value}\nwhen {trigger} is up{delay}\nset lamp to {value}\n"
+}
+
+test "two delayed rules fight just as soon, whatever set them off" {
+  (kind, other, gap) = (each("switch", "sensor"), each("bed", "door"), each(1, 59, 60, 61))
+  home = "device lamp\nreports within 2m\n"
+    + delayed_rule("on", "bed", 10)
+    + delayed_rule("off", other, 10 + gap)
+  log = "07:00:00 {kind} bed up\n07:00:00 {kind} door up\n07:00:10 command lamp on\n"
+    + "07:0{(10 + gap) / 60}:{((10 + gap) % 60).zero_pad(2)} command lamp off"
+  expect reversals_under(home, log).join("") == if gap <= 60 { "fight 4 5" } else { "" }
+}
+
 test "a dimmer is undone only by turning it back" {
   log = "06:00:00 state dimmer 10\n07:00:00 sensor door open\n07:00:00 command dimmer 50\n"
   glow = "rule Glow\nwhen door is open\nset dimmer to 50"

@@ -111,7 +111,8 @@ fn judged(tried: Trial, first: Order, second: Order) -> Kind? {
   })
 
   parties = (party(history, first), party(history, second))
-  if origin(history, first) is some(press)
+  if parties != (:automatic_rule, :automatic_rule)
+      and origin(history, first) is some(press)
       and press.kind is :switch
       and origin(history, second)?.line == press.line {
     return if parties == (:pressed_rule, :pressed_rule) { :fight } else { none }
