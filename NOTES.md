@@ -98,6 +98,8 @@
   Nor does an inexact report if the last state fulfilled it too, and an older order is unanswered.
 - A rule that answers a wall switch with no delay counts as the resident. With a delay it's
   automatic. A press that starts a `for` also counts as starting the `wait` that follows.
+- Two delayed rules fight within `--fight-within` even if one press started both. A press never
+  undoes a rule that it started.
 - A timer that was canceled or has ended takes its presses with it, so the rule's next timer can
   override them. That goes for a line that both cancels a rule and sets it off, too.
 - Undos, overrides and fights compare orders, whether or not the device obeyed the second. Time

@@ -98,12 +98,13 @@ fn judge(
       or (is_human(history, history.orders[earlier]) and is_human(history, history.orders[later]))
   }
 
-  if press_of(history, earlier) is some(press) and press_of(history, later) == press {
-    is_fight = is_rule_by_hand(history, earlier) and is_rule_by_hand(history, later)
-    return if is_fight { :fight } else { none }
+  is_one_press = press_of(history, earlier) is some(press) and press_of(history, later) == press
+  if is_one_press and is_rule_by_hand(history, earlier) and is_rule_by_hand(history, later) {
+    return :fight
   }
 
   kind = try kind_between(history.author(earlier), history.author(later))
+  if kind is :undo and is_one_press { return none }  // The hub only sent its commands out of turn.
   if kind is :override and wears_off(history, earlier, later) { return none }
   window = if kind is :fight { limits.fight_within } else { limits.undo_within }
   if gap <= window { kind } else { none }
