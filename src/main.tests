@@ -1011,3 +1011,40 @@ test "two timers that one press started can fight" with scenarios {
     """
   check_report(rules, log, report, "--no-stories")
 }
+
+test "turning off a lamp that confirms `on` as `not 0` is an undo" with scenarios {
+  rules = """
+    device lamp
+      confirms on as not 0
+      confirms off as 0
+    switch b
+      pressed toggles lamp
+    rule Hall
+      when motion is detected
+      set lamp to on
+    """
+  log = """
+    2027-01-08T10:00:00 state lamp 0
+    2027-01-08T10:00:10 sensor motion detected
+    2027-01-08T10:00:10 command lamp on
+    2027-01-08T10:00:11 state lamp 80
+    2027-01-08T10:00:20 switch b pressed
+    2027-01-08T10:00:21 state lamp 0
+    """
+  report = """
+    2 changes, 0 unexplained.
+
+    == Residents undoing rules
+
+    lamp: a resident undid rule "Hall", once
+      2027-01-08 10:00:10  rule "Hall" set it to on (line 3)
+        10s later, a resident at b set it to off (line 5)
+
+    == Rules overriding residents: none
+
+    == Rules fighting each other: none
+
+    == Feedback loops: none
+    """
+  check_report(rules, log, report, "--no-stories")
+}
