@@ -330,3 +330,47 @@ test "a word that's confirmed as one number has that level, on that device alone
   other = each("blind\nconfirms closed as above 99", "awning\nconfirms closed as 100")
   expect reversals_under("{morning}\ndevice {other}", log) == ["undo 3 4"]
 }
+
+table Act  | lines: Str {
+  rule_on  | "sensor wish none; sensor wish on; command bulb on"
+  rule_off | "sensor wish none; sensor wish off; command bulb off"
+  app_on   | "command bulb on by Anna"
+  app_off  | "command bulb off by Anna"
+  app_rest | "command bulb rest by Anna"
+  toggle   | "switch button pressed"
+  lit      | "state bulb 80"
+  dark     | "state bulb DARK"
+}
+
+// The bulb only ever reports 80 or `dark`. Returns its orders and its reversals.
+fn acted_out(acts: [Act], dark: Str, on_test: Str) -> List<Text> {
+  home = """
+    device bulb
+      confirms on as {on_test}
+      confirms off as {dark}
+      confirms rest as {dark}
+    switch button
+      pressed toggles bulb
+    rule On
+      when wish is on
+      set bulb to on
+    rule Off
+      when wish is off
+      set bulb to off
+    """
+  var log = ""
+  for turn, act in acts.first_items(60) {
+    for line in act.lines.replace("DARK", dark).split_text("; ") {
+      log += "07:0{turn / 6}:{turn % 6}0 {line}\n"
+    }
+  }
+
+  history_of(log, home).orders.map(order => "{order.value}") + reversals_under(home, log)
+}
+
+test "`not X` does just what another test would, if it takes in the same reports" (
+  acts: List<Act>,
+) {
+  dark = each("0", "5", "standby")
+  expect acted_out(acts, dark, "not {dark}") == acted_out(acts, dark, "above 5")
+}
