@@ -107,6 +107,9 @@
   if there's none yet.
 - A device that fulfills an order is at its target. So an order gives no new target, and reverses
   nothing, if it's fulfilled by the state that the device is in or heading for.
+- An order that's confirmed as X never counts as fulfilling one that's confirmed as `not X`, also
+  as the target that a toggle or a later order starts from. A report of that order's own value still
+  goes by the test alone, so a reported `off` passes `not 0`.
 - An order's way runs from where the device started to its target, even once the device is partway.
   If the device started with no level, or at the target's, any other target reverses the order.
 - A device starts from the target of an order that's still under way, or else from its state. If an

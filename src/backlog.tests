@@ -340,7 +340,7 @@ test "a slow lamp that reports levels is put down to the same senders as one tha
   var kept = List<Event>()
   for event in events.first_items(40) {
     orders = slow_lamp(kept + [event], repeats).history.orders
-    if not orders.any(order => order.from == order.value and not is_off(order.value)) {
+    if not orders.any(order => order.from?.value == order.value and not is_off(order.value)) {
       kept.push(event)
     }
   }

@@ -2,7 +2,7 @@
 import ./backlog { Backlog, Move }
 import ./evidence
 import ./history { OrderId }
-import ./manner { Manner }
+import ./manner { Manner, Position }
 import ./value { Value }
 
 // An order that the device may still confirm, up to and including its deadline.
@@ -38,11 +38,12 @@ pub fn Device.new(manner: Manner) -> Device { Device { manner } }
 
 // Returns the state that the device will be in once it has carried out its orders. One that it will
 // fulfill already takes it no further.
-pub fn Device.heading_for(self, now: Moment) -> Value? {
-  var target = @state
+pub fn Device.heading_for(self, now: Moment) -> Position? {
+  var target = @state.map(value => Position { value, is_reported: true })
   for request in @requests {
-    is_met = target is some(state) and @manner.fulfills(state, request.value)
-    if request.is_under_way(now) and not is_met { target = request.value }
+    if request.is_under_way(now) and not @manner.is_at(target, request.value) {
+      target = Position { value: request.value, is_reported: false }
+    }
   }
 
   target
@@ -50,11 +51,12 @@ pub fn Device.heading_for(self, now: Moment) -> Value? {
 
 // Returns none unless the device is known to be on or off, or heading there.
 pub fn Device.toggled(self, now: Moment) -> Value? {
-  state = try (@latest_target(now) else @known_state())
+  target = @latest_target(now)
+  here = Position { value: try (target else @known_state()), is_reported: target is none }
   (on, off) = (Value.word("on"), Value.word("off"))
-  if state == on { return off }
-  if state == off { return on }
-  match (@manner.fulfills(state, on), @manner.fulfills(state, off)) {
+  if here.value == on { return off }
+  if here.value == off { return on }
+  match (@manner.is_at(here, on), @manner.is_at(here, off)) {
     (true, false) => off
     (false, true) => on
     else => none

@@ -6,7 +6,7 @@ import ./firing { Firing, Run, Spark }
 import ./history { Change, FiringId, History, Order, OrderId }
 import ./limits { Limits }
 import ./log { Entry, Log }
-import ./manner { Manner }
+import ./manner { Manner, Position }
 import ./rules { Condition, Event, Home, Rule }
 import ./stamp { Stamp }
 import ./value { Test, Value }
@@ -56,6 +56,21 @@ pub spec fn fulfills(manner: Manner, state: Value, order: Value) -> Bool {
       and state is :number(here)
       and ((order is :number(exact) and distance.is_within(here, exact, limit))
         or (test is some(:equals(:number(only))) and distance.is_within(here, only, limit))))
+}
+
+// So it is for an order's value, except that one confirmed as X never fulfills one confirmed as
+// `not X`.
+pub spec fn order_fulfills(manner: Manner, order: Value, other: Value) -> Bool {
+  fulfills(manner, order, other) and match test_of(manner, other) {
+    some(:differs(unwanted)) => test_of(manner, order) != Test.equals(unwanted)
+    else => true
+  }
+}
+
+pub spec fn is_at(manner: Manner, position: Position?, order: Value) -> Bool {
+  position is some(here)
+    and fulfills(manner, here.value, order)
+    and (here.is_reported or order_fulfills(manner, here.value, order))
 }
 
 // The test in the device's `confirms` line for that value.

@@ -1,6 +1,7 @@
 // What a replay found: the links from each change back to its cause.
 import ./firing { Check, Firing, Spark }
 import ./log { Entry, EntryId, Log }
+import ./manner { Position }
 import ./rules { Home, RuleId }
 import ./stamp { Stamp }
 import ./value { Value }
@@ -22,7 +23,7 @@ pub data Order {
   device: Text,
   value: Value,
   sender: Sender,
-  from: Value? = none,              // The state that the device was in, or heading for.
+  from: Position? = none,           // Where the device was, or was heading.
   also_fired: List<FiringId> = [],  // Later firings that called for the same command.
 }
 

@@ -4,6 +4,7 @@ import random { Rng }
 import ./history { History }
 import ./limits { Limits }
 import ./log
+import ./manner { Position }
 import ./replay
 import ./rules { Home, Rule }
 import ./rules_file
@@ -368,6 +369,23 @@ pub fn fulfills(home: Home, device: Str, state: Value?, order: Value) -> Bool {
         and (a - b).abs() <= most
     })
 }
+
+// An order that's confirmed as X never counts as fulfilling one that's confirmed as `not X`.
+pub fn is_at(home: Home, device: Str, position: Position?, order: Value) -> Bool {
+  here = position else return false
+  lines = home.manner_of(device).confirmations
+  is_opposite = lines.any(((key, test)) => {
+    key == here.value and test is :equals(state) and lines.has((order, :differs(state)))
+  })
+
+  fulfills(home, device, here.value, order) and (here.is_reported or not is_opposite)
+}
+
+pub fn reported(state: Value?) -> Position? {
+  state.map(value => Position { value, is_reported: true })
+}
+
+pub fn ordered(value: Value) -> Position { Position { value, is_reported: false } }
 
 pub fn exact_states(home: Home, device: Str, order: Value) -> List<Value> {
   var states: List<Value> = [order]

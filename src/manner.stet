@@ -10,6 +10,9 @@ pub data Manner {
   tolerance: F64? = none,  // How far from a number it may stop.
 }
 
+// A state that a device has reported, or the value of an order that it's carrying out.
+pub data Position { value: Value, is_reported: Bool }
+
 pub fn Manner.test_for(self, target: Value) -> Test? {
   @confirmations.first_where(((value, _)) => value == target)?.1
 }
@@ -24,6 +27,24 @@ pub fn Manner.fulfills(self, state: Value, target: Value) -> Bool {
   if state == target or @is_near(state, target) { return true }
   test = @test_for(target) else return false
   test.passes(state) or (test is :equals(exact) and @is_near(state, exact))
+}
+
+// Whether an order for that value counts as fulfilling one for the target. The word `off` isn't 0,
+// but a device that confirms it as 0 won't pass `not 0` once it has obeyed.
+pub fn Manner.order_fulfills(self, order: Value, target: Value) -> Bool {
+  claim result == evidence.order_fulfills(self, order, target)
+
+  is_ruled_out = (@test_for(order), @test_for(target))
+      is (some(:equals(state)), some(:differs(other)))
+    and state == other
+  not is_ruled_out and @fulfills(order, target)
+}
+
+pub fn Manner.is_at(self, position: Position?, target: Value) -> Bool {
+  claim result == evidence.is_at(self, position, target)
+
+  Position { value, is_reported } = position else return false
+  if is_reported { @fulfills(value, target) } else { @order_fulfills(value, target) }
 }
 
 pub fn Manner.fulfills_exactly(self, state: Value, target: Value) -> Bool {

@@ -4,6 +4,7 @@ import ./history { History }
 import ./homes { Trial }
 import ./limits { Limits }
 import ./log { Entry }
+import ./manner { Position }
 import ./stories
 import ./value { Value }
 
@@ -12,7 +13,7 @@ data Told {
   device: Text,
   value: Value,
   firings: List<Int> = [],  // Those that called for it, oldest first.
-  from: Value? = none,
+  from: Position? = none,
   deadline: Moment = Moment.epoch(),
   is_open: Bool = false,
   is_optional: Bool = false,  // It needs no answer.
@@ -65,9 +66,9 @@ fn PlainHome.unanswered(self, device: Str, line: Int) -> List<Int> {
   })
 }
 
-fn PlainHome.target(self, device: Str, line: Int) -> Value? {
-  latest = @under_way(device, line).last() else return @state(device, line)
-  @told[latest].value
+fn PlainHome.target(self, device: Str, line: Int) -> Position? {
+  latest = @under_way(device, line).last() else return homes.reported(@state(device, line))
+  homes.ordered(@told[latest].value)
 }
 
 fn PlainHome.tell(edit self, take told: Told) {
@@ -75,10 +76,12 @@ fn PlainHome.tell(edit self, take told: Told) {
   state = if @is_away(told.device, told.line) { none } else { @state(told.device, told.line) }
   is_news = not homes.fulfills(@history.home, told.device, state, told.value)
   is_exact = homes.exact_states(@history.home, told.device, told.value).any(each => each == state)
-  told.from = @state(told.device, told.line)
+  told.from = homes.reported(@state(told.device, told.line))
   for id in @under_way(told.device, told.line) {
     next = @told[id].value
-    if not homes.fulfills(@history.home, told.device, told.from, next) { told.from = next }
+    if not homes.is_at(@history.home, told.device, told.from, next) {
+      told.from = homes.ordered(next)
+    }
   }
 
   told.deadline = @entry(told.line).stamp.at + within
@@ -114,10 +117,10 @@ fn PlainHome.read_press(edit self, line: Int) {
   for wire in copy (@history.home.wires.get(press.name) else return) {
     if wire.press != press.value { continue }
     is_unknown = @is_away(wire.device, line) and @under_way(wire.device, line).is_empty()
-    var target = @target(wire.device, line)
+    here = @target(wire.device, line)
     sides = [Value.word("on"), Value.word("off")]
-    taken = sides.filter(side => homes.fulfills(@history.home, wire.device, target, side))
-    if taken.size == 1 { target = taken[0] }
+    taken = sides.filter(side => homes.is_at(@history.home, wire.device, here, side))
+    target: Value? = if taken.size == 1 { taken[0] } else { here?.value }
     value = match (wire.effect, target) {
       (:sets(value), _) => value
       (:toggles, _) if is_unknown => continue

@@ -42,7 +42,7 @@ pub fn find(history: History, limits: Limits) -> List<Reversal> {
       next_change += 1
     }
 
-    if is_at_target(history, order.from, order) { continue }
+    if history.home.manner_of(order.device).is_at(order.from, order.value) { continue }
     now = history.entry(order.entry).stamp.at
     if standing.get(order.device) is some(earlier)
         and turns_back(history, earlier, order)
@@ -50,7 +50,7 @@ pub fn find(history: History, limits: Limits) -> List<Reversal> {
       found.push(Reversal { kind, earlier: earlier.order, later: id })
     }
 
-    standing[order.device] = Standing { order: id, start: order.from, since: now }
+    standing[order.device] = Standing { order: id, start: order.from?.value, since: now }
   }
 
   found
@@ -121,10 +121,10 @@ table kind_between(earlier: Author, later: Author) -> Kind? {
 fn turns_back(history: History, earlier: Standing, later: Order) -> Bool {
   manner = history.home.manner_of(later.device)
   target = history.orders[earlier.order].value
-  from = later.from else return false
-  (manner.fulfills(from, target) or earlier.reached == from)
-    and not manner.fulfills(later.value, target)
-    and not manner.fulfills(target, later.value)
+  from = later.from?.value else return false
+  (manner.is_at(later.from, target) or earlier.reached == from)
+    and not manner.order_fulfills(later.value, target)
+    and not manner.order_fulfills(target, later.value)
     and not goes_along(manner, earlier.start, target, from, later.value)
 }
 
@@ -186,12 +186,12 @@ spec fn is_reversal(history: History, limits: Limits, found: Reversal) -> Bool {
   manner = history.home.manner_of(first.device)
   found.earlier < found.later
     and first.device == second.device
-    and (second.from is some(state)
-      and (evidence.fulfills(manner, state, first.value)
-        or is_still_at(history, first, state, second))
-      and not evidence.fulfills(manner, state, second.value))
-    and not evidence.fulfills(manner, second.value, first.value)
-    and not evidence.fulfills(manner, first.value, second.value)
+    and (second.from is some(here)
+      and (evidence.is_at(manner, here, first.value)
+        or is_still_at(history, first, here.value, second))
+      and not evidence.is_at(manner, here, second.value))
+    and not evidence.order_fulfills(manner, second.value, first.value)
+    and not evidence.order_fulfills(manner, first.value, second.value)
     and (any start: Value? {
       began_at(history, found.earlier, start) and not agrees(manner, start, first, second)
     })
@@ -205,8 +205,8 @@ spec fn is_reversal(history: History, limits: Limits, found: Reversal) -> Bool {
 spec fn began_at(history: History, id: OrderId, start: Value?) -> Bool {
   order = history.orders.get(Int(id)) else return false
   manner = history.home.manner_of(order.device)
-  is_new = not (order.from is some(state) and evidence.fulfills(manner, state, order.value))
-  (is_new and identical(order.from, start)) or any change in history.changes {
+  is_new = not evidence.is_at(manner, order.from, order.value)
+  (is_new and identical(order.from?.value, start)) or any change in history.changes {
     change.orders.first() == id and identical(change.before, start)
   }
 }
@@ -214,7 +214,7 @@ spec fn began_at(history: History, id: OrderId, start: Value?) -> Bool {
 // Whether the second order asks for the first one's level, or for one that's further the same way
 // than either that or the state that the device had got to.
 spec fn agrees(manner: Manner, start: Value?, first: Order, second: Order) -> Bool {
-  (target, here) = (level(manner, first.value), level(manner, second.from))
+  (target, here) = (level(manner, first.value), level(manner, second.from?.value))
   next = level(manner, second.value) else return false
   target == next
     or (level(manner, start) is some(origin) and match (target, here) {

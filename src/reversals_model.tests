@@ -3,6 +3,7 @@ import ./firings_model
 import ./history { Change, History, Order }
 import ./homes { Trial }
 import ./log { Entry }
+import ./manner { Position }
 import ./reversals { Kind }
 import ./value { Value }
 
@@ -44,20 +45,23 @@ fn fulfills(history: History, state: Value?, order: Order) -> Bool {
   homes.fulfills(history.home, order.device, state, order.value)
 }
 
-fn is_new_target(history: History, order: Order) -> Bool {
-  not fulfills(history, order.from, order)
+fn is_at(history: History, position: Position?, order: Order) -> Bool {
+  homes.is_at(history.home, order.device, position, order.value)
 }
+
+fn is_new_target(history: History, order: Order) -> Bool { not is_at(history, order.from, order) }
 
 fn is_opposite(history: History, start: Value?, first: Order, second: Order) -> Bool {
   is_partway = changes_between(history, first, second).last() is some(change)
-    and second.from == history.entry(change.entry).value
+    and second.from?.value == history.entry(change.entry).value
     and change.orders.any(id => history.orders[id].value == first.value)
-  if fulfills(history, second.value, first) or fulfills(history, first.value, second) {
+  if is_at(history, homes.ordered(second.value), first)
+      or is_at(history, homes.ordered(first.value), second) {
     return false
   }
 
-  if not (fulfills(history, second.from, first) or is_partway) { return false }
-  [began, target, here, wish] = [start, first.value, second.from, second.value].map(
+  if not (is_at(history, second.from, first) or is_partway) { return false }
+  [began, target, here, wish] = [start, first.value, second.from?.value, second.value].map(
     value => level(history, first.device, value)
   ) else panic("it has four values")
   next = wish else return true
@@ -97,7 +101,7 @@ fn judged(tried: Trial, first: Order, second: Order) -> Kind? {
   })
 
   (start, begun) = if taken_over is none and is_new_target(history, first) {
-    (first.from, first.entry)
+    (first.from?.value, first.entry)
   } else {
     effect = try effect_of(history, changes[(taken_over else 0)..], first)
     (effect.before, effect.entry)
