@@ -1,13 +1,7 @@
 # Notes
 
 ## Open questions
-- With `--join-within`, should a run of changes get one story even if their causes differ? The
-  ticket says so, but its headline would then put an unexplained change, or a rule's, down to
-  whoever came last, against rules 3, 4 and 9. For now the run is cut at just those places (see the
-  last rules below).
-- Should it also be cut where an unexplained change follows explained ones? That blames nobody
-  wrongly, so for now it's one story, as the ticket says. But the story is `unexplained`, and doesn't
-  say who caused the earlier changes.
+None.
 
 ## Rules that must always hold
 1. A rule is blamed only if its conditions held at the moment when it would have fired.
@@ -32,6 +26,7 @@
 11. Without `--join-within`, each change has its own story. With it, only the stories differ.
 12. A timer never overrides a press that started or restarted it, whatever has restarted it since.
 13. A loop is blamed only for its own rules' changes.
+14. Joining never makes an explained change unexplained.
 
 ## Other rules
 - The rules and the log are in the program's own two formats. A hub's export has to be converted.
@@ -128,8 +123,9 @@
   change's oldest order, and a rule that counts as the resident isn't one of them.
 - With `--join-within`, a story that names anyone takes in an earlier change only if it names a
   sender who asked for that change in time. If it names a resident, it also has to name everyone
-  else whom that change could be answering, even late. Working back from the last change, the first
-  that fails this ends a movement of its own.
+  else whom that change could be answering, even late. An unexplained story takes in only
+  unexplained changes. Working back from the last change, the first that fails this ends a movement
+  of its own.
 - That goes by senders and not by orders, so one sender's orders in quick succession make one
   movement, even if it turns back. Its story shows only the orders behind its last change.
 - A movement carries on across a spell of being unavailable, since that isn't a change.
