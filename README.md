@@ -61,8 +61,8 @@ and each earlier change adds a line:
 - A run is cut where that headline would blame someone for a change that's unexplained or somebody
   else's, or name a resident without the others whom a change could be answering. So the shutter's
   `closing` at 13:15:13, which was a rule's doing, keeps its own story.
-- If the last change is unexplained, so is the story, whoever caused the earlier ones. To see their
-  causes, leave the option out. If the device was only slow, give it a longer `reports within`.
+- It's also cut where an unexplained change follows an explained one, so an unexplained story has
+  only unexplained changes. If the device was only slow, give it a longer `reports within`.
 - `--device` and `--day` pick the changes first, and only those are joined.
 - The first line still counts changes, and undos, overrides, fights and loops are printed as ever.
 
@@ -228,7 +228,8 @@ tested that no pair is missed, and that the earlier order is the one that the st
 
 **Proved of `--join-within`:**
 - Each change that it's given is in exactly one movement, with only changes of the same device.
-- If a movement's last change is explained, each earlier one shares a known sender with it.
+- If a movement's last change is explained, each earlier one shares a known sender with it. If it's
+  unexplained, so are they all.
 - If a resident is behind the last change, that change also has every sender that an earlier one
   could be answering, even late.
 

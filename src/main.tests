@@ -707,10 +707,12 @@ test "a movement can cross midnight, and `--day` picks its changes first" with s
 }
 
 test "`--join-within` takes 0s, but no time that's negative or can't be read" with scenarios {
-  log = home_log + "\n2027-01-08T07:01:03 state lamp 80\n2027-01-08T07:01:03.001 state lamp 90"
+  log = home_log
+    + "\n2027-01-08T07:01:03 state lamp 70"
+    + "\n2027-01-08T07:01:03 state lamp 80\n2027-01-08T07:01:03.001 state lamp 90"
   with_tool(() => {
     joined = run_command("rules - --join-within 0s", input: log).stdout
-    expect joined.contains("lamp off -> 80: ") and joined.contains("lamp 80 -> 90: ")
+    expect joined.contains("lamp on -> 80: ") and joined.contains("lamp 80 -> 90: ")
     for wrong in ["=-5s", " -5s", " soon", " 5", "=", ""] {
       refused = run_command("rules log --join-within{wrong}")
       expect refused.exit_code == 2 and refused.stdout == ""
@@ -1047,4 +1049,42 @@ test "turning off a lamp that confirms `on` as `not 0` is an undo" with scenario
     == Feedback loops: none
     """
   check_report(rules, log, report, "--no-stories")
+}
+
+test "an unexplained slip at the end doesn't take over a rule's movement" with scenarios {
+  rules = """
+    device blind
+      moves gradually
+      stops within 2
+    rule Shade
+      when lux is above 20000
+      set blind to 30
+    """
+  log = """
+    2027-01-08T10:00:00 state blind 100
+    2027-01-08T10:00:10 sensor lux 30000
+    2027-01-08T10:00:10 command blind 30
+    2027-01-08T10:00:12 state blind 80
+    2027-01-08T10:00:14 state blind 30
+    2027-01-08T10:00:16 state blind 29
+    2027-01-08T10:00:18 state blind 28
+    """
+  report = """
+    4 changes, 2 unexplained.
+
+    {nothing_but_stories}
+
+    2027-01-08 10:00:14  blind 100 -> 30: rule "Shade"
+      10:00:10  lux first read 30000 (line 2)
+      10:00:10  rule "Shade" fired, as it does when lux is above 20000
+      10:00:10  the hub commanded blind 30 (line 3)
+      10:00:12  blind passed 80 (line 4)
+      10:00:14  blind reported 30, 4s after it was told to (line 5)
+
+    2027-01-08 10:00:18  blind 30 -> 28: unexplained
+      10:00:16  blind passed 29 (line 6)
+      10:00:18  blind reported 28, with no order waiting for that (line 7)
+      10:00:18    no link to rule "Shade": it last fired at 10:00:10
+    """
+  check_report(rules, log, report, "--join-within 5s")
 }

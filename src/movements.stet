@@ -51,11 +51,11 @@ fn Movement.can_take(self, history: History, change: Change, within: Duration) -
 }
 
 // A movement's headline names only those behind its last change, and mustn't pin an earlier change
-// on them if it's unexplained or somebody else's.
+// on them if it's unexplained or somebody else's. If it names nobody, it mustn't hide a cause.
 fn can_speak_for(history: History, last: Change, earlier: Change) -> Bool {
   claim result == is_fair_blame(history, last, earlier)
 
-  if not history.is_explained(last) { return true }
+  if not history.is_explained(last) { return not history.is_explained(earlier) }
   (named, senders) = (authors_of(history, last.orders), authors_of(history, earlier.orders))
   if not senders.any(author => author is not :unknown and named.has(author)) { return false }
   if not named.any(author => author is :resident(_)) { return true }
@@ -85,7 +85,7 @@ spec fn Movement.is_fair(self, history: History) -> Bool {
 }
 
 spec fn is_fair_blame(history: History, last: Change, earlier: Change) -> Bool {
-  if not history.is_explained(last) { return true }
+  if not history.is_explained(last) { return not history.is_explained(earlier) }
   (any author: Author {
     author is not :unknown
       and is_behind(history, last.orders, author)

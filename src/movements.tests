@@ -109,9 +109,11 @@ test "one sender's orders make one movement, even if it turns back" {
   expect movements_in(log) == ["on off"]
 }
 
-test "an unexplained story blames nobody, so it takes in any change" {
+test "an unexplained story takes in only unexplained changes" {
   log = "07:00:01 state blind 60\n07:00:02 state blind 30\n07:00:03 state blind 29"
-  expect movements_in(shade + log) == ["60 30 29"]
+  expect movements_in(shade + log) == ["60 30", "29"]
+  expect movements_in(shade + log + "\n07:00:04 command blind 0\n07:00:05 state blind 0")
+    == ["60 30", "29 0"]
 }
 
 // The rest is a slow model, which goes by the names that a change's own headline would have.
@@ -125,7 +127,10 @@ fn names(history: History, orders: [OrderId]) -> List<Text> {
 
 fn is_misleading(history: History, last: Change, earlier: Change) -> Bool {
   blamed = names(history, last.orders).filter(name => name != "an unexplained command")
-  if blamed.is_empty() { return false }
+  if blamed.is_empty() {
+    return names(history, earlier.orders).any(name => name != "an unexplained command")
+  }
+
   shown = names(history, last.orders + last.lapsed)
   is_hiding = names(history, earlier.orders + earlier.lapsed).any(name => not shown.has(name))
   not names(history, earlier.orders).any(name => blamed.has(name))

@@ -179,8 +179,7 @@ fn blame_in(story: [Text]) -> Text { story[0].cut_text(": ").1 else panic("it ha
 
 // The story of a movement mustn't say anything of a change that the change's own story denies.
 fn check_joined_blame(own: Str, joined: Str) {
-  if joined == "unexplained" { return }
-  expect own != "unexplained"
+  expect (joined == "unexplained") == (own == "unexplained")
   suspects = own.split_text(", or ").map(suspect => copy suspect.cut_text(" (through").0)
   expect suspects.any(suspect => joined.contains(suspect))
   if is_resident_named(joined) {
