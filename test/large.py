@@ -168,6 +168,23 @@ def test_orders_that_are_never_answered():
     assert "had asked" not in report
 
 
+def test_a_charger_that_never_reaches_its_setting():
+    events = []
+    for turn in range(14 * 8640):
+        events.append((turn * 10, "command charger 16 by Solar"))
+        events.append((turn * 10 + 5, f"state charger {15.8 if turn % 2 else 15.6}"))
+    report = run("device charger\nmoves gradually", events, "--no-stories")
+    assert report.startswith("120,959 changes, 60,479 unexplained.")
+
+
+def test_a_fan_that_missed_one_order():
+    events = [(0, "state fan 40"), (10, "command fan off by Anna")]
+    for turn in range(1, 365 * 288):
+        events += [(turn * 300, "command fan on"), (turn * 300 + 100, f"state fan {41 + turn % 2}")]
+    report = run("device fan\nconfirms on as above 0", events, "--no-stories")
+    assert report.startswith("105,119 changes, 105,119 unexplained.")
+
+
 random.seed(1)
 test_a_year_in_a_large_home()
 test_a_loop_that_never_stops()
@@ -177,3 +194,5 @@ test_a_dimmer_that_always_stops_short()
 test_a_blind_that_settles_near_its_target()
 test_a_movement_that_never_ends()
 test_orders_that_are_never_answered()
+test_a_charger_that_never_reaches_its_setting()
+test_a_fan_that_missed_one_order()
