@@ -4,9 +4,17 @@ pub fn is_within(a: F64, b: F64, limit: F64) -> Bool {
   claim never panics
   claim terminates
 
+  (lowest, highest) = surroundings(a, limit)
+  if not (lowest <= b <= highest) { return false }
   (some(minus_high), some(low), some(most)) =
     (written(-max(a, b)), written(min(a, b)), written(limit)) else return false
   sign_of_sum(minus_high, low, most) >= 0
+}
+
+// A range that has every number within the limit of `amount`, and a little over for rounding.
+pub fn surroundings(amount: F64, limit: F64) -> (F64, F64) {
+  reach = limit + (amount.abs() + limit) * 1e-15 + 1e-300
+  (amount - reach, amount + reach)
 }
 
 type Digits = Int where -100_000_000_000_000_000 < it < 100_000_000_000_000_000

@@ -23,3 +23,14 @@ test "it agrees with exact arithmetic on numbers of any size" (digits: [i32; 3],
     else panic("it has three")
   expect is_within(a, b, limit) == (x.sub(y).abs().compare(most) <= 0)
 }
+
+test "rounding never puts a number that's just within the limit outside it" (
+  start: Int,
+  limit: u32,
+) {
+  (amount, power) = (start % 100_000_000_000_000, each(-320, -17, -9, -1, 0, 7, 290))
+  [a, b, most] = [amount, amount + each(-1, 1) * Int(limit), Int(limit)].map(
+    n => F64.from_decimal(n, power)
+  ) else panic("it has three numbers")
+  expect is_within(a, b, most)
+}

@@ -1,6 +1,7 @@
 // What a device reports as it carries out an order.
 import ./distance
 import ./evidence
+import ./span { Span }
 import ./value { Test, Value }
 
 pub data Manner {
@@ -70,9 +71,42 @@ pub fn Manner.is_on_the_way(self, from: Value?, value: Value, target: Value) -> 
 
 // Whether it would on its way to the order's own value.
 pub fn Manner.leads_to_value(self, from: Value?, value: Value, target: Value) -> Bool {
-  if @waypoints.has((value, target)) { return true }
+  @waypoints.has((value, target)) or @is_before(from, value, target)
+}
+
+fn Manner.is_before(self, from: Value?, value: Value, target: Value) -> Bool {
   (some(:number(start)), :number(here), :number(end)) = (from, value, target) else return false
   @is_gradual and is_between(start, here, end)
+}
+
+// Returns false only if that state neither fulfills nor is on the way to any value in the span.
+pub fn Manner.may_answer(self, from: Value?, state: Value, targets: Span) -> Bool {
+  claim result or every target: Value {
+    if targets.has(target) {
+      not @fulfills(state, target) and not @is_on_the_way(from, state, target)
+    }
+  }
+
+  if targets.has(state)
+      or @waypoints.any(((passed, target)) => passed == state and targets.has(target))
+      or @confirmations.any(((target, _)) => targets.has(target)) {
+    return true
+  }
+
+  :number(here) = state else return false
+  (low, high) = distance.surroundings(here, @tolerance else 0.0)
+  (low <= targets.high and targets.low <= high)
+    or (@is_gradual
+      and from is some(:number(start))
+      and (start < here < targets.high or targets.low < here < start))
+}
+
+// Returns true only if every value in the span is a number that the state is near, or on the way to
+// from that state. Such numbers form one range, so it's enough to try the span's ends.
+pub fn Manner.answers_all(self, from: Value?, state: Value, targets: Span) -> Bool {
+  targets.has_only_numbers() and [targets.low, targets.high].all(end => {
+    @is_near(state, :number(end)) or @is_before(from, state, :number(end))
+  })
 }
 
 fn is_between(start: F64, here: F64, end: F64) -> Bool { start < here < end or end < here < start }

@@ -40,3 +40,26 @@ test "a device may stop near any number that would be exact, but not near a limi
   expect fulfilling("stops within 2\nconfirms on as above 77", "on") == "79 80 on!"
   expect fulfilling("stops within 0.1", "27.8") == "27.9"
 }
+
+const terms: List<Text> = [
+  "moves gradually",
+  "stops within 0.1\nconfirms 30 as 77\nconfirms on as above 0",
+  "moves gradually\nstops within 2\npasses 2 before closed\npasses locked before 79",
+]
+
+test "what's said of a span of values is true of each" {
+  values = states.words().map(word => Value.parse(word))
+  (manner, from) = (manner_of(each(terms)), Value.parse(each("-1", "30", "80", "off")))
+  state = each(values)
+  for one in values {
+    for other in values {
+      span = Span.of(one).joined(Span.of(other))
+      answered = values.filter(target => span.has(target)).map(target => {
+        manner.fulfills(state, target) or manner.is_on_the_way(from, state, target)
+      })
+
+      expect manner.may_answer(from, state, span) or not answered.has(true)
+      expect not manner.answers_all(from, state, span) or not answered.has(false)
+    }
+  }
+}
