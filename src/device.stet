@@ -6,7 +6,18 @@ import ./manner { Manner, Position }
 import ./value { Value }
 
 // An order that the device may still confirm, up to and including its deadline.
-pub data Request { order: OrderId, value: Value, deadline: Moment, stage: Stage = :awaited }
+pub data Request {
+  order: OrderId,
+  sender: Int,  // Orders have the same number if they have the same authors.
+  value: Value,
+  deadline: Moment,
+  stage: Stage = :awaited,
+}
+
+// A story mentions only the latest unanswered order of each sender.
+pub spec fn Request.stands_for(self, other: Request) -> Bool {
+  @sender == other.sender and other.order <= @order
+}
 
 pub type Stage =
   | awaited

@@ -11,7 +11,13 @@ import ./log { Entry, EntryId, Log }
 import ./rules { Home }
 import ./value { Value }
 
-type Replay { history: History, limits: Limits, hub: Hub, devices: Map<Text, Device> = Map() }
+type Replay {
+  history: History,
+  limits: Limits,
+  hub: Hub,
+  devices: Map<Text, Device> = Map(),
+  senders: Map<List<Author>, Int> = Map(),  // Numbers each list of an order's authors.
+}
 
 pub fn replay(take home: Home, take log: Log, limits: Limits) -> History {
   claim identical(result.home, old home) and identical(result.log, old log)
@@ -118,7 +124,9 @@ fn Replay.give(edit self, take order: Order) {
   id = OrderId.at(@history.orders, @history.orders.size - 1)
   reports_within =
     @history.home.profiles.get(order.device)?.reports_within else @limits.reports_within
-  request = Request { order: id, value: order.value, deadline: now + reports_within }
+  next = @senders.size
+  sender = copy @senders.get_or_insert(@history.authors(id), next)
+  request = Request { order: id, sender, value: order.value, deadline: now + reports_within }
   @device(order.device).receive(request, now)
 }
 

@@ -38,8 +38,8 @@ pub fn Span.joined(self, other: Span) -> Span {
 }
 
 // Values that are close in this order have a narrow span.
-pub fn sort_key(value: Value) -> (u64, F64) {
-  if value is :number(amount) { (0, amount) } else { (hash_of(value), 0.0) }
+pub fn sort_key(value: Value) -> (u64, u64) {
+  if value is :number(amount) { (0, amount.ordered_bits()) } else { (hash_of(value), 0) }
 }
 
 fn hash_of(value: Value) -> u64 {

@@ -12,6 +12,14 @@ pub fn Value.parse(text: Str) -> Value {
   if word == "unavailable" or word == "unknown" { :unavailable } else { :word(word) }
 }
 
+// Unlike `==`, this tells 0 from -0.
+pub fn Value.is_identical(self, other: Value) -> Bool {
+  claim if result { identical(self, other) }
+
+  (:number(a), :number(b)) = (self, other) else return self == other
+  a.bits() == b.bits()
+}
+
 const first_inexact = 9_007_199_254_740_992.0  // From here on, an F64 skips whole numbers.
 
 // A color such as 00e100, or a long id, would be equal to others if it were taken as a number.

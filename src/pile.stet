@@ -1,0 +1,204 @@
+// A set of orders that can be searched without going through them all, since a device may leave
+// weeks of them unanswered. It's a treap, sorted by sender, value and age. Each node describes the
+// orders under it, and searches rely on nothing else, so the sorting and balance are only for
+// speed.
+import splitmix
+import ./device { Request }
+import ./search { Group, Search }
+import ./span { Span }
+
+pub type Pile = empty | node(Node)
+
+pub type Node { request: Request, left: Pile, right: Pile, group: Group }
+  claim every each: Request {
+    if identical(each, @request) or @left.holds(each) or @right.holds(each) {
+      @group.admits(@request, each)
+    }
+  }
+
+pub spec fn Pile.holds(self, request: Request) -> Bool {
+  self is :node(node)
+    and (identical(node.request, request) or node.left.holds(request) or node.right.holds(request))
+}
+
+pub fn Pile.add(edit self, take request: Request) {
+  claim every each: Request {
+    @holds(each) == ((old self).holds(each) or identical(each, old request))
+  }
+
+  :node(node) = replace(edit self, :empty) else {
+    self = node_of(:empty, request, :empty)
+    return
+  }
+
+  var left = take node.left, right = take node.right
+  if key_of(request) < key_of(node.request) { left.add(request) } else { right.add(request) }
+  self = if max(left.rank(), right.rank()) <= rank_of(node.request) {
+    node_of(left, take node.request, right)
+  } else {
+    merged(merged(left, node_of(:empty, take node.request, :empty)), right)
+  }
+}
+
+// Removes the orders that the search finds.
+pub fn Pile.remove(edit self, search: Search) {
+  claim every each: Request {
+    if @holds(each) {
+      (old self).holds(each) and not (search.is_proved() and search.finds(each))
+    } else {
+      search.finds(each) or not (old self).holds(each)
+    }
+  }
+
+  if not @may_have(search) { return }
+  :node(node) = replace(edit self, :empty) else return
+  var left = take node.left, right = take node.right
+  left.remove(search)
+  right.remove(search)
+  self = if search.finds(node.request) {
+    merged(left, right)
+  } else {
+    node_of(left, take node.request, right)
+  }
+}
+
+pub fn Pile.oldest(self, search: Search) -> read Request? {
+  from self
+  claim if result is some(found) { @holds(found) and search.finds(found) }
+  claim if search.is_proved() {
+    every each: Request {
+      if @holds(each) and search.finds(each) { result is some(found) and found.order <= each.order }
+    }
+  }
+
+  :node(node) = self else return none
+  if not search.may_find(node.group, node.request) { return none }
+  is_left_first = (node.left.group()?.oldest else 0) < (node.right.group()?.oldest else 0)
+  var best: read Request? = if search.finds(node.request) { node.request } else { none }
+  best =
+    (if is_left_first { node.left } else { node.right }).oldest(search.older_than(best)) else best
+  (if is_left_first { node.right } else { node.left }).oldest(search.older_than(best)) else best
+}
+
+pub fn Pile.newest(self, search: Search) -> read Request? {
+  from self
+  claim if result is some(found) { @holds(found) and search.finds(found) }
+  claim if search.is_proved() {
+    every each: Request {
+      if @holds(each) and search.finds(each) { result is some(found) and each.order <= found.order }
+    }
+  }
+
+  :node(node) = self else return none
+  if not search.may_find(node.group, node.request) { return none }
+  is_left_first = (node.left.group()?.newest else 0) > (node.right.group()?.newest else 0)
+  var best: read Request? = if search.finds(node.request) { node.request } else { none }
+  best =
+    (if is_left_first { node.left } else { node.right }).newest(search.newer_than(best)) else best
+  (if is_left_first { node.right } else { node.left }).newest(search.newer_than(best)) else best
+}
+
+// Returns the orders that the search finds, in no particular order.
+pub fn Pile.all(self, search: Search) -> List<Request> {
+  claim every each in result { @holds(each) and search.finds(each) }
+  claim if search.is_proved() {
+    every each: Request {
+      if @holds(each) and search.finds(each) {
+        any found in result { identical(found, each) }
+      }
+    }
+  }
+
+  :node(node) = self else return []
+  if not search.may_find(node.group, node.request) { return [] }
+  var found = node.left.all(search)
+  if search.finds(node.request) { found.push(node.request) }
+  found + node.right.all(search)
+}
+
+// Returns a few of them, which include each sender's newest.
+pub fn Pile.newest_of_each(self, search: Search) -> List<Request> {
+  claim every each in result { @holds(each) and search.finds(each) }
+  claim if search.is_proved() {
+    every each: Request {
+      if @holds(each) and search.finds(each) {
+        any found in result { found.stands_for(each) }
+      }
+    }
+  }
+
+  :node(node) = self else return []
+  if not search.may_find(node.group, node.request) { return [] }
+  if node.group.has_one_sender { return [copy (@newest(search) else return [])] }
+  var found = node.left.newest_of_each(search)
+  if search.finds(node.request) { found.push(node.request) }
+  found + node.right.newest_of_each(search)
+}
+
+fn Pile.may_have(self, search: Search) -> Bool {
+  self is :node(node) and search.may_find(node.group, node.request)
+}
+
+fn Pile.group(self) -> Group? {
+  if self is :node(node) { node.group } else { none }
+}
+
+fn key_of(request: Request) -> (Int, (u64, u64), Int) {
+  (request.sender, span.sort_key(request.value), Int(request.order))
+}
+
+// No order is below one of a lower rank. Ranks are as good as random, which keeps the tree shallow.
+fn rank_of(request: Request) -> u64 { splitmix.mix(u64(Int(request.order) + 1)) }
+
+fn Pile.rank(self) -> u64 {
+  if self is :node(node) { rank_of(node.request) } else { 0 }
+}
+
+// All of the left pile sorts before the right one.
+fn merged(take left: Pile, take right: Pile) -> Pile {
+  claim every each: Request {
+    result.holds(each) == ((old left).holds(each) or (old right).holds(each))
+  }
+
+  if left.rank() >= right.rank() {
+    :node(top) = take left else return right
+    return node_of(take top.left, take top.request, merged(take top.right, right))
+  }
+
+  :node(top) = take right else return left
+  node_of(merged(left, take top.left), take top.request, take top.right)
+}
+
+fn node_of(take left: Pile, take request: Request, take right: Pile) -> Pile {
+  claim every each: Request {
+    result.holds(each)
+      == ((old left).holds(each) or identical(each, old request) or (old right).holds(each))
+  }
+
+  id = Int(request.order)
+  alone = Group {
+    oldest: id,
+    newest: id,
+    span: Span.of(request.value),
+    has_one_value: true,
+    has_one_sender: true,
+  }
+
+  group = widened(widened(alone, request, left), request, right)
+  :node(Node { request, left, right, group })
+}
+
+fn widened(group: Group, sample: Request, pile: Pile) -> Group {
+  :node(node) = pile else return group
+  Group {
+    oldest: min(group.oldest, node.group.oldest),
+    newest: max(group.newest, node.group.newest),
+    span: group.span.joined(node.group.span),
+    has_one_value: group.has_one_value
+      and node.group.has_one_value
+      and node.request.value.is_identical(sample.value),
+    has_one_sender: group.has_one_sender
+      and node.group.has_one_sender
+      and node.request.sender == sample.sender,
+  }
+}

@@ -1,0 +1,105 @@
+// Says which of a device's remembered orders are wanted, and when a whole group can be passed over.
+import ./backlog { Move }
+import ./device { Request }
+import ./span { Span }
+import ./value { Value }
+
+pub data Search {
+  filter: Filter = :any,
+  from: Int = 0,  // The range of the orders' ids.
+  before: Int? = none,
+  overdue_at: Moment? = none,
+}
+
+pub type Filter =
+  | any
+  | same_as(read Value)
+  | other_than(read Value)
+  | answered_by(read Move)
+  | fulfilled_by(read Move)
+  | unfulfilled_by(read Move)
+  | lost([Mention], now: Moment)
+
+// A report that was on its way to a timely order, and named the overdue ones that it could be
+// answering. They're taken as lost after `until`, unless a later report has named them again.
+pub data Mention { move: Move, at: Moment, until: Moment }
+
+pub fn Mention.names(self, request: Request) -> Bool {
+  request.deadline < @at and @move.could_answer(request)
+}
+
+pub fn is_lost(mentions: [Mention], request: Request, now: Moment) -> Bool {
+  mentions.last_where(each => each.names(request)) is some(latest) and latest.until < now
+}
+
+pub fn Search.finds(self, request: Request) -> Bool {
+  @from <= Int(request.order)
+    and (@before is not some(end) or Int(request.order) < end)
+    and (@overdue_at is not some(now) or request.deadline < now)
+    and @filter.passes(request)
+}
+
+pub fn Search.older_than(self, request: Request?) -> Search {
+  Search { ..self, before: Int((request else return self).order) }
+}
+
+pub fn Search.newer_than(self, request: Request?) -> Search {
+  Search { ..self, from: Int((request else return self).order) + 1 }
+}
+
+fn Filter.passes(self, request: Request) -> Bool {
+  match self {
+    :any => true
+    :same_as(value) => request.value == value
+    :other_than(value) => request.value != value
+    :answered_by(move) => move.could_answer(request)
+    :fulfilled_by(move) => move.fulfills(request)
+    :unfulfilled_by(move) => not move.fulfills(request)
+    :lost(mentions, now) => is_lost(mentions, request, now)
+  }
+}
+
+// What's known of some orders without going through them. One of them serves as a sample.
+pub data Group { oldest: Int, newest: Int, span: Span, has_one_value: Bool, has_one_sender: Bool }
+
+pub fn Search.may_find(self, group: Group, sample: Request) -> Bool {
+  claim result or not @is_proved() or every request: Request {
+    if group.admits(sample, request) { not @finds(request) }
+  }
+
+  if group.newest < @from or (@before is some(end) and end <= group.oldest) { return false }
+  match @filter {
+    :lost(mentions, now) => may_be_lost(mentions, group, sample, now)
+    _ if group.has_one_value => @filter.passes(sample)
+    :any | :other_than(_) => true
+    :same_as(value) => group.span.has(value)
+    :answered_by(move) => move.manner.may_answer(move.from, move.to, group.span)
+    :fulfilled_by(move) => move.manner.may_answer(none, move.to, group.span)
+    :unfulfilled_by(move) => not move.manner.answers_all(none, move.to, group.span)
+  }
+}
+
+fn may_be_lost(mentions: [Mention], group: Group, sample: Request, now: Moment) -> Bool {
+  latest = mentions.last_where(mention => {
+    move = mention.move
+    if group.has_one_value { return move.could_answer(sample) }
+    if mention.until < now {
+      return move.manner.may_answer(move.from, move.to, group.span)
+    }
+
+    move.manner.answers_all(move.from, move.to, group.span)
+  })
+
+  latest is some(mention) and mention.until < now
+}
+
+// That the other two miss nothing rests on how near numbers are measured, and is only tested.
+pub spec fn Search.is_proved(self) -> Bool { @filter is not :unfulfilled_by(_) | :lost(_, _) }
+
+// Whether the order could be in the group.
+pub spec fn Group.admits(self, sample: Request, request: Request) -> Bool {
+  @oldest <= Int(request.order) <= @newest
+    and @span.has(request.value)
+    and (not @has_one_value or identical(request.value, sample.value))
+    and (not @has_one_sender or request.sender == sample.sender)
+}
