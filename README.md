@@ -40,7 +40,12 @@ thing, the unanswered command is named beside them:
 
 It exits with 0 after a report, 1 for a mistake in a file, 2 for a wrong option or a file that
 can't be read, and 3 if the report couldn't be written. A million lines of log take about two
-seconds and 350 MB, or about 600 MB if they're all joined into one story.
+seconds and 400 MB. That can reach four seconds and 550 MB if the orders are never answered, or
+600 MB if the changes are all joined into one story. Two things make each line cost more:
+- Many orders to one device within its `reports within`. An order every 10s, with a deadline of an
+  hour, takes 10 to 15 seconds for a million lines.
+- A device that has missed an order, and drifts inside another's `confirms` or `stops within`, while
+  thousands of *different* values that it was told stay unanswered.
 
 ## One story for each movement
 A shutter that reports its position as it goes gets a story for each report. `--join-within TIME`

@@ -4,8 +4,9 @@
 import ./device { Request }
 import ./history { OrderId }
 import ./manner { Manner }
+import ./pile { Pile }
+import ./search { Mention, Search }
 import ./value { Value }
-import ./wanted { Wanted }
 
 // A device's report of a new state.
 pub data Move { manner: Manner, from: Value?, to: Value }
@@ -44,245 +45,326 @@ pub fn Move.completes(self, request: Request) -> Bool {
   }
 }
 
+// Orders can go unanswered for weeks. So a report mustn't list or mark them one by one, unless
+// they're in time or about to be dropped.
 pub type Backlog {
-  pub readonly waiting: Deque<Request> = Deque(),  // Oldest first.
+  orders: Pile = :empty,
 
-  // The orders that seemed to have nothing to change, oldest first. All are older than those above.
-  pub readonly needless: List<Request> = [],
+  // The orders from this id on are waiting. The older ones are needless: they seemed to have
+  // nothing to change.
+  pub readonly first_waiting: Int = 0,
 
-  // The orders that were named beside a timely one, and when each will be taken as lost.
-  pub readonly named: Map<OrderId, Moment> = Map(),
+  // The orders that were named for an arrival. Each is taken as lost after its own deadline.
+  pub readonly named: Map<OrderId, Request> = Map(),
 
-  // Has each value that's waited for. Without it, a device that never reports what it's told would
-  // have all its orders searched at each report.
-  wanted: Wanted = Wanted.new(),
+  mentions: List<Mention> = [],         // Oldest first.
+  mentions_hold_until: Moment? = none,  // When the first of them runs out.
 }
 
 pub fn Backlog.new() -> Backlog { Backlog {} }
 
+pub fn Backlog.latest_waiting(self) -> read Request? {
+  claim if result is some(latest) { @is_waiting(latest) } else { @has_none_waiting() }
+
+  @orders.newest(Search { from: @first_waiting })
+}
+
 // `is_met` says whether the device already fulfills the order.
 pub fn Backlog.add(edit self, take request: Request, is_met: Bool) {
+  require @first_waiting <= Int(request.order)
+
   // An order is needless only if the device fulfills it and has answered everything.
-  claim if (old @waiting).is_empty() and is_met {
-    @waiting.is_empty() and identical(@needless.last(), some(request))
-  } else {
-    identical(@waiting.into_list(), (old @waiting).into_list() + [request])
+  spec given = old request
+  claim @holds(given) and @is_waiting(given) == not (is_met and (old self).has_none_waiting())
+  claim every each: Request {
+    identical(each, given)
+      or (@holds(each) == (old self).holds(each)
+        and @is_waiting(each) == (old self).is_waiting(each))
   }
 
-  if @waiting.is_empty() and is_met {
-    @needless.push(request)
-    return
-  }
-
-  @wanted.add(request.value)
-  @waiting.push_back(request)
+  if is_met and @latest_waiting() is none { @first_waiting = Int(request.order) + 1 }
+  @orders.add(request)
 }
 
 // For a move that's no new answer to any order. Its report may be late, so the device may have left
 // its old state before the needless orders came, and can still answer them. That doesn't follow if
 // it still fulfills them all.
 pub fn Backlog.reconsider(edit self, move: Move, now: Moment) {
-  spec in_time = (old @needless).filter(each => now <= each.deadline)
-  claim if every each in in_time { move.fulfills(each) } {
-    identical(@needless, in_time) and identical(@waiting, old @waiting)
-  } else {
-    @needless.is_empty() and identical(@waiting.into_list(), in_time + (old @waiting).into_list())
+  spec has_left = any each: Request {
+    (old self).is_needless(each) and now <= each.deadline and not move.fulfills(each)
   }
 
-  @needless.retain(each => now <= each.deadline)
-  if not @needless.all(each => move.fulfills(each)) { @reopen(0) }
+  claim every each: Request {
+    @holds(each)
+        == ((old self).is_waiting(each) or ((old self).holds(each) and now <= each.deadline))
+      and @is_waiting(each) == ((old self).is_waiting(each) or (has_left and @holds(each)))
+  }
+
+  @orders.remove(Search { before: @first_waiting, overdue_at: now })
+  needless = @orders.all(Search { before: @first_waiting })
+  if not needless.all(each => move.fulfills(each)) { @reopen() }
 }
 
 // For a move that answers orders in time, of which `timely` is the oldest. The device is past the
 // needless orders before that one, unless it could be answering one of them after all: an order
 // that needs no answer can still get one, however late.
 pub fn Backlog.recall(edit self, move: Move, timely: OrderId) {
-  claim @needless.is_empty() and is_suffix(old @waiting, @waiting)
-  claim every request in @waiting { (old self).holds(request) }
-
-  first = @needless.find_where(each => {
-    timely <= each.order or (each.stage is :optional and move.answers(each))
-  })
-
-  @reopen(first else @needless.size)
-  @needless.clear()
-}
-
-// Counts the needless orders from that position on as unanswered.
-fn Backlog.reopen(edit self, start: Int) {
-  require 0 <= start <= @needless.size
-  claim identical(@needless, (old @needless)[..start])
-  claim identical(@waiting.into_list(), (old @needless)[start..] + (old @waiting).into_list())
-
-  reopened = @needless.split_off(start)
-  for at, request in reverse reopened {
-    invariant identical(@waiting.into_list(), reopened[at..] + (old @waiting).into_list())
-
-    @wanted.add(request.value)
-    @named.swap_remove(request.order)
-    @waiting.push_front(request)
+  claim every each: Request {
+    (if @holds(each) { @is_waiting(each) and (old self).holds(each) })
+      and if (old self).is_waiting(each) { @is_waiting(each) }
   }
+
+  var end = min(Int(timely), @first_waiting), next = 0
+  while @orders.oldest(Search { filter: :answered_by(move), from: next, before: end })
+      is some(each) {
+    if each.stage is :optional and move.answers(each) { end = Int(each.order) }
+    next = Int(each.order) + 1
+  }
+
+  @orders.remove(Search { before: end })
+  @reopen()
 }
 
-// For the same move, after `recall`. Returns every order that it could be answering, oldest first.
-// The device is past those that came before them all.
-pub fn Backlog.answer_in_time(edit self, move: Move, timely: OrderId) -> List<Request> {
-  claim identical(result, (old @waiting).into_list().filter(each => move.could_answer(each)))
+// Counts the needless orders as unanswered.
+fn Backlog.reopen(edit self) {
+  claim identical(@orders, old @orders) and every each: Request { not @is_needless(each) }
+
+  first = @first_waiting
+  @named.retain((order, _) => first <= Int(order))
+  @first_waiting = 0
+}
+
+// For the same move, after `recall`. The device is past the orders that came before all those that
+// it could be answering.
+pub fn Backlog.skip_to(edit self, move: Move, timely: OrderId) {
+  claim @is_within(old self) and @first_waiting == old @first_waiting
 
   // The oldest of them is kept, and so is every order since.
-  claim is_suffix(@waiting, old @waiting)
-  claim every i in 0..(old @waiting).size - @waiting.size {
-    not move.could_answer((old @waiting)[i])
-  }
-
-  while @waiting.first() is some(oldest)
-      and oldest.order < timely
-      and not move.could_answer(oldest) {
-    @waiting.pop_front()
-  }
-
-  @answerable_by(move)
-}
-
-pub fn Backlog.answerable_by(self, move: Move) -> List<Request> {
-  claim identical(result, @waiting.into_list().filter(each => move.could_answer(each)))
-
-  @waiting.into_list().filter(each => move.could_answer(each))
-}
-
-// For a move that has carried out an order in time, after `answer_in_time`. It's taken to answer
-// the oldest order, which makes any repeats of that needless. The others have now been named.
-pub fn Backlog.arrive(edit self, move: Move) {
-  claim every request in @needless { (old self).holds(request) }
-  claim is_suffix(@waiting, old @waiting)
-  claim every i in 0..(old @waiting).size - @waiting.size {
-    move.fulfills((old @waiting)[0])
-      and (i == 0 or (old @waiting)[i].value == (old @waiting)[0].value)
-  }
-
-  claim every order, _ in @named {
-    (old @named).has(order)
-      or any each in @waiting { each.order == order and move.could_answer(each) }
-  }
-
-  if @waiting.first() is some(first) and move.fulfills(first) {
-    oldest = @waiting.remove(0)
-    while @waiting.first() is some(repeat) and repeat.value == oldest.value {
-      @needless.push(repeat)
-      @waiting.pop_front()
+  claim every each: Request {
+    if (old self).holds(each) and not @holds(each) {
+      not move.could_answer(each) and @has_only_later_than(each)
     }
   }
 
-  for request in @waiting {
-    if move.could_answer(request) { @named[request.order] = request.deadline }
+  oldest = @orders.oldest(Search { filter: :answered_by(move), before: Int(timely) })?.order
+  @orders.remove(Search { before: Int(oldest else timely) })
+}
+
+// Returns waiting orders that the move could be answering, with the latest of each sender.
+pub fn Backlog.answerable_by(self, move: Move) -> List<Request> {
+  claim @accounts_for(move, result)
+
+  @orders.newest_of_each(Search { filter: :answered_by(move), from: @first_waiting })
+}
+
+// For a move that has carried out an order in time, after `skip_to`. It's taken to answer the
+// oldest order, which makes any repeats of that needless. The others have now been named. Returns
+// the orders that it could be answering, with each sender's latest for each value.
+pub fn Backlog.arrive(edit self, move: Move) -> List<Request> {
+  claim (old self).accounts_for(move, result)
+  claim @is_within(old self) and @is_suffix_of(old self)
+  claim @waits_as(old self) or any first: Request {
+    (old self).is_first(first, Search {})
+      and move.fulfills(first)
+      and @is_only_past(old self, first)
   }
+
+  claim every order, request in @named {
+    (old @named).has(order)
+      or (request.order == order and @is_waiting(request) and move.could_answer(request))
+  }
+
+  var answerable = List<Request>()
+  if @orders.oldest(Search { from: @first_waiting }) is some(oldest) and move.fulfills(oldest) {
+    first = copy oldest
+    answerable = @orders.newest_of_each(Search {
+      filter: :answered_by(move),
+      from: @first_waiting,
+      before: @end_of_repeats(first),
+    })
+
+    @answer(first)
+  }
+
+  others = @orders.all(Search { filter: :answered_by(move), from: @first_waiting })
+  for request in others { @named[request.order] = request }
+  answerable + others
+}
+
+// Takes the device to be past that order. Its repeats are all that's then needless.
+fn Backlog.answer(edit self, request: Request) {
+  proved require @is_waiting(request)
+  claim @is_within(old self) and @is_suffix_of(old self) and @is_only_past(old self, request)
+
+  @first_waiting = @end_of_repeats(request)
+  @orders.remove(Search { before: Int(request.order) + 1 })
+}
+
+// An order's repeats are those straight after it with the same value. Returns the next id after
+// them.
+fn Backlog.end_of_repeats(self, request: Request) -> Int {
+  claim Int(request.order) < result or not @holds(request)
+  claim every each: Request {
+    if @holds(each) and Int(request.order) < Int(each.order) < result {
+      each.value == request.value
+    }
+  }
+
+  other =
+    @orders.oldest(Search { filter: :other_than(request.value), from: Int(request.order) + 1 })
+  if other is some(next) { return Int(next.order) }
+  Int(@orders.newest(Search {})?.order else request.order) + 1
 }
 
 // For a move that's only on its way to a timely order's state, which has until `deadline`. The
 // overdue orders that it named are kept for as long, so that they're named for the arrival too.
 // Keeping them longer would pile them up on a dimmer that always stops just short.
 pub fn Backlog.approach(edit self, move: Move, now: Moment, deadline: Moment) {
-  claim every order, _ in @named {
-    (old @named).has(order) or any each in @waiting {
-      each.order == order and move.could_answer(each) and each.deadline < now
-    }
+  claim identical(@orders, old @orders) and @first_waiting == old @first_waiting
+  claim every each: Request {
+    (move.could_answer(each) and each.deadline < now)
+      or every later: Moment { @is_lost(each, later) == (old self).is_lost(each, later) }
   }
 
-  for request in @waiting {
-    if request.deadline < now and move.could_answer(request) { @named[request.order] = deadline }
-  }
+  oldest = @orders.oldest(Search { filter: :answered_by(move), from: @first_waiting }) else return
+  if now <= oldest.deadline { return }
+  @mentions.push(Mention { move, at: now, until: deadline })
+  @mentions_hold_until = min(@mentions_hold_until else deadline, deadline)
 }
 
 // If no order were ever taken as lost, then after one lost `on` and one lost `off`, the device
 // would seem to be two orders behind for good.
-pub fn Backlog.is_lost(self, request: Request, now: Moment) -> Bool {
-  @named.get(request.order) is some(deadline) and deadline < now
+pub spec fn Backlog.is_lost(self, request: Request, now: Moment) -> Bool {
+  (@named.get(request.order) is some(named) and named.deadline < now)
+    or search.is_lost(@mentions, request, now)
 }
 
 pub fn Backlog.drop_lost(edit self, now: Moment) {
-  claim every request in old @waiting {
-    (old self).is_lost(request, now) or any each in @waiting { identical(each, request) }
+  claim @is_within(old self) and @first_waiting == old @first_waiting
+  claim every each: Request {
+    if (old self).holds(each) { (old self).is_lost(each, now) or @holds(each) }
   }
 
-  claim every request in @waiting {
-    any each in old @waiting { identical(each, request) }
+  for order, request in @named {
+    if request.deadline < now and @first_waiting <= Int(order) {
+      @orders.remove(Search {
+        filter: :same_as(request.value),
+        from: Int(order),
+        before: Int(order) + 1,
+      })
+    }
   }
 
-  if not @named.any((_, deadline) => deadline < now) { return }
-  @waiting.retain(request => not (@named.get(request.order) is some(deadline) and deadline < now))
-  @named.retain((_, deadline) => now <= deadline)
+  @named.retain((_, request) => now <= request.deadline)
+  if @mentions_hold_until is some(end) and end < now {
+    @orders.remove(Search { filter: :lost(@mentions, now), from: @first_waiting })
+    @mentions.retain(mention => now <= mention.until)
+    @mentions_hold_until = @mentions.map(mention => mention.until).min()
+  }
 }
 
 // For a move that answers no order in time. It's taken to answer the oldest order that it fulfills,
-// which makes any repeats of that needless. Returns that order and those straight after it that it
-// fulfills, and the device's latest order if it fulfills that too.
-pub fn Backlog.answer_late(edit self, move: Move) -> List<Request> {
-  claim every request in @needless { (old self).holds(request) }
-  claim every request in result {
-    move.fulfills(request) and any each in old @waiting { identical(each, request) }
-  }
+// which makes any repeats of that needless. Returns that order, each sender's latest overdue one
+// among those straight after it that it fulfills, and the device's latest order if it fulfills that
+// too.
+pub fn Backlog.answer_late(edit self, move: Move, now: Moment) -> List<Request> {
+  claim @is_within(old self) and @is_suffix_of(old self)
+  claim every request in result { move.fulfills(request) and (old self).is_waiting(request) }
 
   // An order that it doesn't fulfill is dropped only if it came before every one that it does.
-  claim is_suffix(@waiting, old @waiting)
-  claim every i in 0..(old @waiting).size - @waiting.size {
-    not result.is_empty()
-      and (move.fulfills((old @waiting)[i])
-        or every j in 0..i { not move.fulfills((old @waiting)[j]) })
+  claim @waits_as(old self) or any first in result {
+    (old self).is_first(first, Search { filter: :fulfilled_by(move) })
+      and @is_only_past(old self, first)
   }
 
-  if not @is_waiting_for(move) { return [] }
-  var passed = 0
-  while not move.fulfills(@waiting[passed]) {
-    invariant 0 <= passed <= @waiting.size
-      and every i in 0..passed { not move.fulfills(@waiting[i]) }
-
-    passed += 1
-  }
-
-  var fulfilled = List<Request>()
-  while @waiting.get(passed + fulfilled.size) is some(next) and move.fulfills(next) {
-    invariant every i in 0..fulfilled.size { identical(fulfilled[i], @waiting[passed + i]) }
-
-    fulfilled.push(next)
-  }
+  first = copy (@orders.oldest(Search { filter: :fulfilled_by(move), from: @first_waiting })
+    else return [])
+  start = Int(first.order)
 
   // A device that only drifts or settles within an order's test hasn't skipped any others for it.
-  is_drift = move.was_fulfilled(fulfilled[0]) and not move.is_exact_for(fulfilled[0])
-  if passed == 0 or not is_drift {
-    answered = count_alike(fulfilled)
-    for count in 0..passed + answered {
-      invariant identical(@waiting.into_list(), (old @waiting).into_list()[count..])
+  is_drift = move.was_fulfilled(first)
+    and not move.is_exact_for(first)
+    and @orders.oldest(Search { from: @first_waiting, before: start }) is not none
+  if not is_drift { @orders.remove(Search { before: start }) }
+  end = @orders.oldest(Search { filter: :unfulfilled_by(move), from: start })
+    .map(each => Int(each.order))
+  var fulfilled = @orders.newest_of_each(Search {
+    filter: :fulfilled_by(move),
+    from: start,
+    before: end,
+    overdue_at: now,
+  })
 
-      @waiting.pop_front()
-    }
+  if @latest_waiting() is some(latest) and move.fulfills(latest) { fulfilled.push(latest) }
+  if not is_drift { @answer(first) }
+  fulfilled + [first]
+}
 
-    @needless = fulfilled[1..answered]
+pub spec fn Backlog.holds(self, request: Request) -> Bool { @orders.holds(request) }
+
+pub spec fn Backlog.is_waiting(self, request: Request) -> Bool {
+  @holds(request) and @first_waiting <= Int(request.order)
+}
+
+spec fn Backlog.is_needless(self, request: Request) -> Bool {
+  @holds(request) and not @is_waiting(request)
+}
+
+spec fn Backlog.has_none_waiting(self) -> Bool {
+  every each: Request { not @is_waiting(each) }
+}
+
+spec fn Backlog.has_only_later_than(self, request: Request) -> Bool {
+  every each: Request {
+    if @holds(each) { request.order < each.order }
   }
-
-  if @waiting.last() is some(latest) and move.fulfills(latest) { fulfilled.push(latest) }
-  fulfilled
 }
 
-fn Backlog.is_waiting_for(edit self, move: Move) -> Bool {
-  values = @wanted.fulfilled_by(move.manner, move.to)
-  if values.is_empty() { return false }
-  if @waiting.any(each => move.fulfills(each)) { return true }
-  for value in values { @wanted.remove(value) }
-  false
+// Whether it has no order that the other hasn't.
+pub spec fn Backlog.is_within(self, other: Backlog) -> Bool {
+  every each: Request {
+    if @holds(each) { other.holds(each) }
+  }
 }
 
-// Counts the first order and its repeats, which are those straight after it with the same value.
-pub fn count_alike(requests: [Request]) -> Int {
-  requests.find_where(each => each.value != requests[0].value) else requests.size
+spec fn Backlog.waits_as(self, before: Backlog) -> Bool {
+  every each: Request { @is_waiting(each) == before.is_waiting(each) }
 }
 
-pub spec fn Backlog.holds(self, request: Request) -> Bool {
-  (any each in @waiting { identical(each, request) })
-    or any each in @needless { identical(each, request) }
+// Whether waiting orders have only been taken from the front.
+spec fn Backlog.is_suffix_of(self, before: Backlog) -> Bool {
+  every kept: Request {
+    if @is_waiting(kept) {
+      before.is_waiting(kept) and every later: Request {
+        if before.is_waiting(later) and kept.order <= later.order { @is_waiting(later) }
+      }
+    }
+  }
 }
 
-// Whether orders have only been taken from the front.
-spec fn is_suffix(after: Deque<Request>, before: Deque<Request>) -> Bool {
-  after.size <= before.size
-    and identical(after.into_list(), before.into_list().last_items(after.size))
+// Whether it's the oldest waiting order that the search finds.
+spec fn Backlog.is_first(self, request: Request, among: Search) -> Bool {
+  @is_waiting(request) and among.finds(request) and every each: Request {
+    if @is_waiting(each) and among.finds(each) { request.order <= each.order }
+  }
+}
+
+// Whether every order after that one is still waiting, unless it has the same value.
+spec fn Backlog.is_only_past(self, before: Backlog, answered: Request) -> Bool {
+  every each: Request {
+    if before.is_waiting(each) and answered.order < each.order {
+      @is_waiting(each) or each.value == answered.value
+    }
+  }
+}
+
+// Whether those are waiting orders that the move could be answering, and have the latest such order
+// of every sender.
+spec fn Backlog.accounts_for(self, move: Move, found: [Request]) -> Bool {
+  (every each in found { @is_waiting(each) and move.could_answer(each) })
+    and every request: Request {
+      if @is_waiting(request) and move.could_answer(request) {
+        any each in found { each.stands_for(request) }
+      }
+    }
 }

@@ -42,7 +42,7 @@ pub type Device {
 pub data Answer {
   orders: List<OrderId>,      // The open ones, which explain it.
   fulfilled: OrderId?,        // The oldest of those that it isn't just on the way to.
-  unanswered: List<OrderId>,  // Those in the backlog, open or not.
+  unanswered: List<OrderId>,  // Those in the backlog, with at least each sender's latest.
 }
 
 pub fn Device.new(manner: Manner) -> Device { Device { manner } }
@@ -86,22 +86,27 @@ pub fn Device.drop_off(edit self) { @is_unavailable = true }
 
 pub fn Device.receive(edit self, take request: Request, now: Moment) {
   // The order is remembered, and no unanswered one is forgotten.
-  claim any each in @backlog.waiting { is_same(each, old request) }
-    or (@state is some(state)
-      and @manner.fulfills(state, old request.value)
-      and any each in @backlog.needless { is_same(each, old request) })
-  claim every earlier in (old @backlog).waiting {
-    (old @backlog).is_lost(earlier, now)
-      or any each in @backlog.waiting { identical(each, earlier) }
+  claim any each: Request {
+    is_same(each, old request)
+      and @backlog.holds(each)
+      and (@backlog.is_waiting(each)
+        or (@state is some(state) and @manner.fulfills(state, each.value)))
+  }
+
+  claim every earlier: Request {
+    if (old @backlog).is_waiting(earlier) {
+      (old @backlog).is_lost(earlier, now) or @backlog.is_waiting(earlier)
+    }
   }
 
   claim every each in @requests { is_same(each, old request) or (old self).remembers(each) }
-  claim every each in @backlog.waiting { is_same(each, old request) or (old self).remembers(each) }
-  claim every each in @backlog.needless { is_same(each, old request) or (old self).remembers(each) }
+  claim every each: Request {
+    if @backlog.holds(each) { is_same(each, old request) or (old @backlog).holds(each) }
+  }
 
   @backlog.drop_lost(now)
   @requests.retain(earlier => now <= earlier.deadline)
-  may_leave = @backlog.waiting.last() is some(latest) and latest.value != request.value
+  may_leave = @backlog.latest_waiting() is some(latest) and latest.value != request.value
   is_busy = may_leave or @requests.any(earlier => earlier.stage is :awaited)
   known = @known_state()
   is_met = known is some(state) and @manner.fulfills(state, request.value)
@@ -133,12 +138,16 @@ pub fn Device.report(edit self, value: Value, now: Moment) -> Answer {
     }
   }
 
-  // If that explains a change, nor is any unanswered order left out, however old it is, unless
-  // it's both overdue and named already.
+  // If that explains a change, nor is the sender of any unanswered order left out, however old it
+  // is, unless it's both overdue and named already.
   claim if old @state != value and not result.orders.is_empty() {
-    every request in (old @backlog).waiting {
-      if (old self).move_to(value).could_answer(request) {
-        result.unanswered.has(request.order) or (old @backlog).is_lost(request, now)
+    every request: Request {
+      if (old @backlog).is_waiting(request) and (old self).move_to(value).could_answer(request) {
+        (old @backlog).is_lost(request, now) or any each: Request {
+          (old @backlog).holds(each)
+            and each.stands_for(request)
+            and result.unanswered.has(each.order)
+        }
       }
     }
   }
@@ -153,8 +162,7 @@ pub fn Device.report(edit self, value: Value, now: Moment) -> Answer {
 
   claim identical(@state, some(value))
   claim every each in @requests { (old self).remembers(each) }
-  claim every each in @backlog.waiting { (old self).remembers(each) }
-  claim every each in @backlog.needless { (old self).remembers(each) }
+  claim @backlog.is_within(old @backlog)
   claim every each in @doubts { (old self).remembers(each) }
 
   move = @move_to(value)
@@ -182,7 +190,7 @@ pub fn Device.report(edit self, value: Value, now: Moment) -> Answer {
   unanswered = if was_settling {
     with_doubts(found, @doubts, move)
   } else {
-    found.map(each => each.order)
+    found.map(each => each.order).sorted()
   }
 
   if has_arrived { @doubts = found }
@@ -214,21 +222,20 @@ fn Device.search_backlog(
 ) -> List<Request> {
   claim every each in result { (old @backlog).holds(each) and move.could_answer(each) }
   claim if move.from != move.to and not answered.is_empty() {
-    every request in (old @backlog).waiting {
-      if move.could_answer(request) {
-        (old @backlog).is_lost(request, now) or any each in result { identical(each, request) }
+    every request: Request {
+      if (old @backlog).is_waiting(request) and move.could_answer(request) {
+        (old @backlog).is_lost(request, now) or any each in result { each.stands_for(request) }
       }
     }
   }
 
-  claim every each in @backlog.waiting { (old @backlog).holds(each) }
-  claim every each in @backlog.needless { (old @backlog).holds(each) }
+  claim @backlog.is_within(old @backlog)
 
   // A repeated report may be routine, so it doesn't show how far a slow device has got.
   if move.from == move.to { return [] }
   @backlog.drop_lost(now)
   if answered.is_empty() {
-    late = @backlog.answer_late(move)
+    late = @backlog.answer_late(move, now)
     if late.is_empty() { @backlog.reconsider(move, now) }
     return late.filter(each => each.deadline < now)
   }
@@ -241,14 +248,13 @@ fn Device.search_backlog(
 
   timely = answered.first_where(each => each.stage is not :settling) else panic("it answers one")
   @backlog.recall(move, timely.order)
-  unanswered = @backlog.answer_in_time(move, timely.order)
+  @backlog.skip_to(move, timely.order)
   if answered.any(each => each.stage is not :settling and move.fulfills(each)) {
-    @backlog.arrive(move)
-  } else {
-    @backlog.approach(move, now, answered[answered.size - 1].deadline)
+    return @backlog.arrive(move)
   }
 
-  unanswered
+  @backlog.approach(move, now, answered[answered.size - 1].deadline)
+  @backlog.answerable_by(move)
 }
 
 // A device works through its orders in turn, so it's past those that came before the one that it
@@ -264,7 +270,7 @@ fn Device.settle(edit self, move: Move) -> Bool {
   first = (arrived else @requests.find_where(request => move.answers(request))) else return false
   @requests.remove_range(0, first)
   if arrived is none and @requests[0].stage is not :settling { return false }
-  count = backlog.count_alike(@requests)
+  count = count_alike(@requests)
   if move.manner.is_gradual and not move.is_exact_for(@requests[0]) {
     if arrived is not none {
       for i in 0..count { @requests[i].stage = :settling }
@@ -274,6 +280,11 @@ fn Device.settle(edit self, move: Move) -> Bool {
   }
 
   arrived is not none
+}
+
+// Counts the first order and its repeats, which are those straight after it with the same value.
+fn count_alike(requests: [Request]) -> Int {
+  requests.find_where(each => each.value != requests[0].value) else requests.size
 }
 
 // A device that's settling has moved on to a later order only if the move sets that one apart.
@@ -293,7 +304,10 @@ spec fn Device.is_confirmed_by(self, request: Request, state: Value) -> Bool {
 
 // Whether they're the same but for their stage.
 spec fn is_same(a: Request, b: Request) -> Bool {
-  a.order == b.order and identical(a.value, b.value) and a.deadline == b.deadline
+  a.order == b.order
+    and a.sender == b.sender
+    and identical(a.value, b.value)
+    and a.deadline == b.deadline
 }
 
 pub spec fn Device.remembers(self, request: Request) -> Bool {

@@ -5,7 +5,7 @@
 import splitmix
 import ./device { Request }
 import ./search { Group, Search }
-import ./span { Span }
+import ./span
 
 pub type Pile = empty | node(Node)
 
@@ -26,17 +26,21 @@ pub fn Pile.add(edit self, take request: Request) {
     @holds(each) == ((old self).holds(each) or identical(each, old request))
   }
 
-  :node(node) = replace(edit self, :empty) else {
+  :node(node) = edit self else {
     self = node_of(:empty, request, :empty)
     return
   }
 
-  var left = take node.left, right = take node.right
-  if key_of(request) < key_of(node.request) { left.add(request) } else { right.add(request) }
-  self = if max(left.rank(), right.rank()) <= rank_of(node.request) {
-    node_of(left, take node.request, right)
+  node.group = node.group.with_others(node.request, Group.of(request), request)
+  if key_of(request) < key_of(node.request) {
+    node.left.add(request)
   } else {
-    merged(merged(left, node_of(:empty, take node.request, :empty)), right)
+    node.right.add(request)
+  }
+
+  if max(node.left.rank(), node.right.rank()) > rank_of(node.request) {
+    :node(top) = replace(edit self, :empty) else panic("it has a node")
+    self = merged(merged(take top.left, node_of(:empty, take top.request, :empty)), take top.right)
   }
 }
 
@@ -175,30 +179,8 @@ fn node_of(take left: Pile, take request: Request, take right: Pile) -> Pile {
       == ((old left).holds(each) or identical(each, old request) or (old right).holds(each))
   }
 
-  id = Int(request.order)
-  alone = Group {
-    oldest: id,
-    newest: id,
-    span: Span.of(request.value),
-    has_one_value: true,
-    has_one_sender: true,
-  }
-
-  group = widened(widened(alone, request, left), request, right)
+  var group = Group.of(request)
+  if left is :node(node) { group = group.with_others(request, node.group, node.request) }
+  if right is :node(node) { group = group.with_others(request, node.group, node.request) }
   :node(Node { request, left, right, group })
-}
-
-fn widened(group: Group, sample: Request, pile: Pile) -> Group {
-  :node(node) = pile else return group
-  Group {
-    oldest: min(group.oldest, node.group.oldest),
-    newest: max(group.newest, node.group.newest),
-    span: group.span.joined(node.group.span),
-    has_one_value: group.has_one_value
-      and node.group.has_one_value
-      and node.request.value.is_identical(sample.value),
-    has_one_sender: group.has_one_sender
-      and node.group.has_one_sender
-      and node.request.sender == sample.sender,
-  }
 }

@@ -62,6 +62,28 @@ fn Filter.passes(self, request: Request) -> Bool {
 // What's known of some orders without going through them. One of them serves as a sample.
 pub data Group { oldest: Int, newest: Int, span: Span, has_one_value: Bool, has_one_sender: Bool }
 
+pub fn Group.of(request: Request) -> Group {
+  Group {
+    oldest: Int(request.order),
+    newest: Int(request.order),
+    span: Span.of(request.value),
+    has_one_value: true,
+    has_one_sender: true,
+  }
+}
+
+pub fn Group.with_others(self, sample: Request, others: Group, other: Request) -> Group {
+  Group {
+    oldest: min(@oldest, others.oldest),
+    newest: max(@newest, others.newest),
+    span: @span.joined(others.span),
+    has_one_value: @has_one_value
+      and others.has_one_value
+      and sample.value.is_identical(other.value),
+    has_one_sender: @has_one_sender and others.has_one_sender and sample.sender == other.sender,
+  }
+}
+
 pub fn Search.may_find(self, group: Group, sample: Request) -> Bool {
   claim result or not @is_proved() or every request: Request {
     if group.admits(sample, request) { not @finds(request) }

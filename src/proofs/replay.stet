@@ -54,8 +54,9 @@ spec fn is_kept(
   identical(device.manner, home.manner_of(name))
     and (every request in device.requests { is_for(log, orders, name, within, request) })
     and (every request in device.doubts { is_for(log, orders, name, within, request) })
-    and (every request in device.backlog.needless { is_for(log, orders, name, within, request) })
-    and every request in device.backlog.waiting { is_for(log, orders, name, within, request) }
+    and every request: Request {
+      if device.backlog.holds(request) { is_for(log, orders, name, within, request) }
+    }
 }
 
 spec fn is_for(log: Log, orders: [Order], device: Str, within: Duration, request: Request) -> Bool {
