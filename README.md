@@ -133,7 +133,8 @@ whose distance is above 0.
 
 - A state that fulfills an order counts as the one that it asked for. The headline shows what was
   reported, and the story gives both: `reported 29, taken as 30, 12s after it was told to`.
-- A report that fulfills several orders names all their senders, and answers the oldest.
+- A report that fulfills several orders names all their senders, and answers the oldest. Its story
+  speaks of that one, even if the device was also on its way to an older order's target.
 - If the device already fulfills an order inexactly, and has no other outstanding, the order needs
   no answer. It explains only a change that fulfills it exactly, or is on the way to its own value.
 - For a device that `moves gradually`, a number is on the way if it leads toward any that would
@@ -152,6 +153,11 @@ that's confirmed as one plain number has that level on that device, as with
 
 A device that fulfills an order is at its target, and an order doesn't reverse another if the value
 of either would fulfill the other. So dimming that lamp after a rule turned it `on` isn't an undo.
+But an order that's confirmed as X never counts as fulfilling one that's confirmed as `not X`, so
+with `confirms on as not 0` and `confirms off as 0`, turning the lamp off is one.
+
+A delayed rule never overrides a press that started or restarted its timer, as on a staircase. Two
+delayed rules can fight, even if one press started both.
 
 ## What no log can settle
 - A resident can still be named alone for a change that wasn't theirs. That can happen if a device
@@ -201,15 +207,16 @@ its parts, and how they fit together is tested.
 
 **Proved of its parts:**
 - A rule's conditions never stop it from firing if they all hold.
-- Canceling a timer removes it and no other. Starting one replaces the old one and keeps every
-  other. A timer ends once and never early, and none that's due is left behind.
+- Canceling a timer removes it and no other. Starting one replaces the old one, keeps that one's
+  presses, and keeps every other timer. A timer ends once and never early, and none that's due is
+  left behind.
 - A command that names nobody is matched with every firing that's still waiting for it, and uses up
   only the oldest. Which firings are waiting, and that the others are then named too, are only
   tested.
 - A report is matched with every open order that it fulfills. If an order needs no answer, the
   report has to fulfill it exactly. A change that has such a match is also matched with every
-  unanswered order that it fulfills, however old, unless that was taken as lost. The change keeps
-  the sender of each.
+  sender of an unanswered order that it fulfills, however old, unless that was taken as lost. The
+  change keeps each of those senders.
 - Which orders are open, unanswered or in need of an answer is only tested. So it isn't proved that
   a confirmation is never put down to a resident, and
   [the limits above](#what-no-log-can-settle) say when one still can be.
@@ -219,6 +226,8 @@ its parts, and how they fit together is tested.
 - An undo is a resident's order after an automatic rule's, an override is the reverse, and a fight
   is between two rules' commands. Here a rule counts as a resident only if it fired in the instant
   of the press that set it off.
+- An override isn't of a press that the rule's timer has on record. It's only tested that the record
+  has each press that started or restarted the timer.
 - When the later order came, the device was at the earlier one's target or heading there. Or it had
   moved since, on an order for the same value, and hadn't left the state that it got to.
 - The later order doesn't ask for the earlier one's level. If the device started from a known level,
@@ -241,10 +250,11 @@ tested that no pair is missed, and that the earlier order is the one that the st
 Joining nothing would meet all that. Which changes are joined, and their order, are only tested.
 
 **Only tested:** everything else, including loops, the links through sensors, which way a toggle
-goes, how long a device settles, why a rule isn't blamed, and `--device` and `--day`. The tests make
-up homes with rules of every kind, and compare their firings, orders, changes, undos, overrides,
-fights, loops and movements with slow models, the printed report with what was found, and a joined
-report with the plain one. They check that each rule fires just the same without the commands for
-other devices. They also try a wayward blind, and one that confirms in its own terms, against the
-models, and a slow lamp and a simulated year in a hundred rooms, whose true causes are known. The
-lamp may echo, report a level, or fade up.
+goes, how long a device settles, why a rule isn't blamed, which order a story speaks of, where it
+stops in a loop, `--device` and `--day`, and speed. The tests make up homes with rules of every
+kind, and compare their firings, orders, changes, undos, overrides, fights, loops and movements with
+slow models, the printed report with what was found, and a joined report with the plain one. They
+time made-up logs of lost and repeated orders at two lengths. They check that each rule fires just
+the same without the commands for other devices. They also try a wayward blind, and one that
+confirms in its own terms, against the models, and a slow lamp and a simulated year in a hundred
+rooms, whose true causes are known. The lamp may echo, report a level, or fade up.
