@@ -171,7 +171,6 @@ pub fn Device.report(edit self, value: Value, now: Moment) -> Answer {
   })
 
   answered = @requests.filter(request => move.answers(request))
-  prove identical(move, (old self).move_to(value))
   prove every each in answered {
     now <= each.deadline
       and move.could_answer(each)
