@@ -128,8 +128,8 @@
 - Only the first three fights of each pair of rules over a device are listed. All are counted.
 - A loop is reported only if it ran in the log and each of its rules changed something. A story
   goes around it once. It then stops with "as a feedback loop went on" if the change before is by
-  one of the rules since the repeated one first came up, and otherwise goes on back. That goes by the
-  change's oldest order, and a rule that counts as the resident isn't one of them.
+  one of the rules since the repeated one first came up, and otherwise goes on back. That goes by
+  the change's oldest order, and a rule that counts as the resident isn't one of them.
 - With `--join-within`, a story that names anyone takes in an earlier change only if it names a
   sender who asked for that change in time. If it names a resident, it also has to name everyone
   else whom that change could be answering, even late. An unexplained story takes in only

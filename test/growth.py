@@ -1,5 +1,5 @@
 #!/usr/bin/env python3
-"""Checks that a log four times as long takes about four times as long, whatever becomes of its orders.
+"""Checks that four times the log takes about four times as long, whatever becomes of its orders.
 
 Each log is a few drawn lines, and then a drawn cycle that repeats. Nothing ties a cycle's reports
 to its orders, so those get lost, repeated, answered late and never quite carried out."""
@@ -19,7 +19,7 @@ TERMS = [
     "passes warming before on",
 ]
 
-# Orders, with states that are near them or on the way. A ~ stands for digits that are new each time.
+# Orders, with states that are near them or on the way. A ~ stands for new digits each time.
 KINDS = [
     (["16", "16.~", "50", "50.~", "0"], ["15.6", "15.8", "15.~", "16.~"]),
     (["on", "off", "0", "scene~"], ["0", "30", "80", "30.~", "warming"]),
@@ -53,7 +53,10 @@ def drawn_case():
     return (
         [term for term in TERMS if random.random() < 0.6],
         drawn_lines(random.sample(orders, 2), random.sample(states, 1)),
-        drawn_lines(random.choices(orders, k=random.randint(1, 4)), random.sample(states, random.randint(2, 3))),
+        drawn_lines(
+            random.choices(orders, k=random.randint(1, 4)),
+            random.sample(states, random.randint(2, 3)),
+        ),
     )
 
 
@@ -68,7 +71,7 @@ def log_of(opening, cycle):
 
 
 def seconds_for(lines):
-    """Counts the program's own time on the processor, which other work on the machine barely changes."""
+    """Counts the program's time on the processor, which other work changes far less."""
     with open("log", "w") as file:
         file.writelines(lines)
     before = os.times()
