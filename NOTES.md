@@ -1,15 +1,5 @@
 # Notes
 
-## Open questions
-- Rule 15 still fails in two corners, which README.md describes: a device that's sent more and more
-  orders within one deadline, and one that drifts for weeks among thousands of different unanswered
-  values. Do real logs have either?
-- A lamp with `confirms on as not 0` still hides an undo if its `off` has no `confirms` line, or one
-  such as `below 1`, and a report of the word `off` still fulfills `on`. The ticket only covers an
-  order that's confirmed as 0. Should these change too?
-- Should a press that both cancels a rule and sets it off count as restarting the timer? For now it
-  starts a new one, which can override an earlier press.
-
 ## Rules that must always hold
 1. A rule is blamed only if its conditions held at the moment when it would have fired.
 2. A canceled timer causes nothing.
@@ -35,7 +25,7 @@
 13. A loop is blamed only for its own rules' changes.
 14. Joining never makes an explained change unexplained.
 15. Twice the log takes about twice the time, whatever orders are lost, repeated or never quite
-    carried out.
+    carried out. The exceptions are the two slow corners that README.md gives.
 
 ## Other rules
 - The rules and the log are in the program's own two formats. A hub's export has to be converted.

@@ -171,6 +171,9 @@ delayed rules can fight, even if one press started both.
   can give a false undo. Any other target then counts as reversing the order.
 - A device whose 100 means closed needs `confirms closed as 100` and `confirms open as 0`, or has to
   be logged in numbers alone.
+- `confirms on as not 0` can hide an undo unless `off` is confirmed as plain 0. Write `above 0`.
+- A press that both cancels a rule and sets it off starts a new timer, which can override an earlier
+  press. Leave that `cancel when` out, since a trigger restarts the wait anyway.
 
 ## What's proved, and what's tested
 The proofs start from the rules and the log as they've been read, and end at what the replay finds.
