@@ -1,49 +1,11 @@
 // The orders that a device hasn't answered, however old they are. A deadline decides whether an
 // order explains a change, but a slow device can still answer it afterward, and that mustn't pass
 // for the work of a resident who has asked for the same thing meanwhile.
-import ./device { Request }
 import ./history { OrderId }
-import ./manner { Manner }
+import ./move { Move }
 import ./pile { Pile }
+import ./request { Request }
 import ./search { Mention, Search }
-import ./value { Value }
-
-// A device's report of a new state.
-pub data Move { manner: Manner, from: Value?, to: Value }
-
-pub fn Move.fulfills(self, request: Request) -> Bool { @manner.fulfills(@to, request.value) }
-
-pub fn Move.could_answer(self, request: Request) -> Bool {
-  @fulfills(request) or @manner.is_on_the_way(@from, @to, request.value)
-}
-
-pub fn Move.is_exact_for(self, request: Request) -> Bool {
-  @manner.fulfills_exactly(@to, request.value)
-}
-
-pub fn Move.was_fulfilled(self, request: Request) -> Bool {
-  @from is some(before) and @manner.fulfills(before, request.value)
-}
-
-// Whether it's put down to that open order.
-pub fn Move.answers(self, request: Request) -> Bool {
-  claim if result { @could_answer(request) }
-
-  match request.stage {
-    :awaited => @could_answer(request)
-    :optional => @is_exact_for(request) or @manner.leads_to_value(@from, @to, request.value)
-    :settling => @fulfills(request)
-  }
-}
-
-// Whether it's the arrival that an open order is waiting for.
-pub fn Move.completes(self, request: Request) -> Bool {
-  match request.stage {
-    :awaited => @fulfills(request)
-    :optional => @is_exact_for(request)
-    :settling => false
-  }
-}
 
 // Orders can go unanswered for weeks. So a report mustn't list or mark them one by one, unless
 // they're in time or about to be dropped.

@@ -3,7 +3,7 @@
 // orders under it, and searches rely on nothing else, so the sorting and balance are only for
 // speed.
 import splitmix
-import ./device { Request }
+import ./request { Request }
 import ./search { Group, Search }
 import ./span
 

@@ -1,8 +1,8 @@
 import random
-import ./backlog { Move }
 import ./helpers { history_of }
 import ./history { OrderId }
 import ./manner { Manner }
+import ./move { Move }
 import ./search { Filter, Mention }
 import ./value { Value }
 

@@ -1,13 +1,14 @@
 // Goes through a log in order, and links each change to what caused it.
 part proofs/replay
 
-import ./device { Answer, Device, Request }
+import ./device { Answer, Device }
 import ./evidence
 import ./history { Author, Change, History, Order, OrderId, Sender }
 import ./hub { Hub }
 import ./influence
 import ./limits { Limits }
 import ./log { Entry, EntryId, Log }
+import ./request { Request }
 import ./rules { Home }
 import ./value { Value }
 

@@ -1,6 +1,6 @@
 // Says which of a device's remembered orders are wanted, and when a whole group can be passed over.
-import ./backlog { Move }
-import ./device { Request }
+import ./move { Move }
+import ./request { Request }
 import ./span { Span }
 import ./value { Value }
 
