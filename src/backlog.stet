@@ -23,6 +23,14 @@ pub type Backlog {
   mentions_hold_until: Moment? = none,  // When the first of them runs out.
 }
 
+// What a move shows of the device's way through its open orders. `timely` is the oldest of them
+// that it answers, apart from any that the device is settling on.
+pub type Progress =
+  | unasked                                   // It answers none of them.
+  | settling                                  // The device is settling, and has got no further.
+  | approach(timely: OrderId, until: Moment)  // It's on the way to orders that are open until then.
+  | arrival(timely: OrderId)                  // It fulfills one of them.
+
 pub fn Backlog.new() -> Backlog { Backlog {} }
 
 pub fn Backlog.latest_waiting(self) -> read Request? {
@@ -48,10 +56,91 @@ pub fn Backlog.add(edit self, take request: Request, is_met: Bool) {
   @orders.add(request)
 }
 
+// Brings the backlog up to date with a report. Returns the waiting orders that its story should
+// mention.
+pub fn Backlog.take_report(
+  edit self,
+  move: Move,
+  progress: Progress,
+  now: Moment,
+) -> List<Request> {
+  claim every each in result { (old self).holds(each) and move.could_answer(each) }
+  claim if move.from != move.to and progress is not :unasked {
+    every request: Request {
+      if (old self).is_waiting(request) and move.could_answer(request) {
+        (old self).is_lost(request, now) or any each in result { each.stands_for(request) }
+      }
+    }
+  }
+
+  claim @is_within(old self)
+
+  // A repeated report may be routine, so it doesn't show how far a slow device has got.
+  if move.from == move.to { return [] }
+  @drop_lost(now)
+  match progress {
+    :unasked => {
+      late = @answer_late(move, now)
+      if late.is_empty() { @reconsider(move, now) }
+      late.filter(each => each.deadline < now)
+    }
+    :settling => {
+      @reconsider(move, now)
+      @answerable_by(move)
+    }
+    :approach(timely, until) => {
+      @catch_up(move, timely)
+      @approach(move, now, until)
+      @answerable_by(move)
+    }
+    :arrival(timely) => {
+      @catch_up(move, timely)
+      @arrive(move)
+    }
+  }
+}
+
+// For a move that answers no order in time. It's taken to answer the oldest order that it fulfills,
+// which makes any repeats of that needless. Returns that order, each sender's latest overdue one
+// among those straight after it that it fulfills, and the device's latest order if it fulfills that
+// too.
+fn Backlog.answer_late(edit self, move: Move, now: Moment) -> List<Request> {
+  claim @is_within(old self) and @is_suffix_of(old self)
+  claim every request in result { move.fulfills(request) and (old self).is_waiting(request) }
+
+  // An order that it doesn't fulfill is dropped only if it came before every one that it does.
+  claim @waits_as(old self) or any first in result {
+    (old self).is_first(first, Search { filter: :fulfilled_by(move) })
+      and @is_only_past(old self, first)
+  }
+
+  first = copy (@orders.oldest(Search { filter: :fulfilled_by(move), from: @first_waiting })
+    else return [])
+  start = Int(first.order)
+
+  // A device that only drifts or settles within an order's test hasn't skipped any others for it.
+  is_drift = move.was_fulfilled(first)
+    and not move.is_exact_for(first)
+    and @orders.oldest(Search { from: @first_waiting, before: start }) is not none
+  if not is_drift { @orders.remove(Search { before: start }) }
+  end = @orders.oldest(Search { filter: :unfulfilled_by(move), from: start })
+    .map(each => Int(each.order))
+  var fulfilled = @orders.newest_of_each(Search {
+    filter: :fulfilled_by(move),
+    from: start,
+    before: end,
+    overdue_at: now,
+  })
+
+  if @latest_waiting() is some(latest) and move.fulfills(latest) { fulfilled.push(latest) }
+  if not is_drift { @answer(first) }
+  fulfilled + [first]
+}
+
 // For a move that's no new answer to any order. Its report may be late, so the device may have left
 // its old state before the needless orders came, and can still answer them. That doesn't follow if
 // it still fulfills them all.
-pub fn Backlog.reconsider(edit self, move: Move, now: Moment) {
+fn Backlog.reconsider(edit self, move: Move, now: Moment) {
   spec has_left = any each: Request {
     (old self).is_needless(each) and now <= each.deadline and not move.fulfills(each)
   }
@@ -67,10 +156,25 @@ pub fn Backlog.reconsider(edit self, move: Move, now: Moment) {
   if not needless.all(each => move.fulfills(each)) { @reopen() }
 }
 
-// For a move that answers orders in time, of which `timely` is the oldest. The device is past the
-// needless orders before that one, unless it could be answering one of them after all: an order
-// that needs no answer can still get one, however late.
-pub fn Backlog.recall(edit self, move: Move, timely: OrderId) {
+// Counts the needless orders as unanswered.
+fn Backlog.reopen(edit self) {
+  claim identical(@orders, old @orders) and @has_none_needless()
+
+  first = @first_waiting
+  @named.retain((order, _) => first <= Int(order))
+  @first_waiting = 0
+}
+
+// Drops the orders that the device must be past, now that it has answered `timely`. All that are
+// left are waiting.
+fn Backlog.catch_up(edit self, move: Move, timely: OrderId) {
+  @recall(move, timely)
+  @skip_to(move, timely)
+}
+
+// The device is past the needless orders before `timely`, unless it could be answering one of them
+// after all: an order that needs no answer can still get one, however late.
+fn Backlog.recall(edit self, move: Move, timely: OrderId) {
   claim every each: Request {
     (if @holds(each) { @is_waiting(each) and (old self).holds(each) })
       and if (old self).is_waiting(each) { @is_waiting(each) }
@@ -87,18 +191,9 @@ pub fn Backlog.recall(edit self, move: Move, timely: OrderId) {
   @reopen()
 }
 
-// Counts the needless orders as unanswered.
-fn Backlog.reopen(edit self) {
-  claim identical(@orders, old @orders) and every each: Request { not @is_needless(each) }
-
-  first = @first_waiting
-  @named.retain((order, _) => first <= Int(order))
-  @first_waiting = 0
-}
-
-// For the same move, after `recall`. The device is past the orders that came before all those that
-// it could be answering.
-pub fn Backlog.skip_to(edit self, move: Move, timely: OrderId) {
+// The device is past the orders that came before all those that it could be answering.
+fn Backlog.skip_to(edit self, move: Move, timely: OrderId) {
+  proved require @has_none_needless()
   claim @is_within(old self) and @first_waiting == old @first_waiting
 
   // The oldest of them is kept, and so is every order since.
@@ -113,16 +208,17 @@ pub fn Backlog.skip_to(edit self, move: Move, timely: OrderId) {
 }
 
 // Returns waiting orders that the move could be answering, with the latest of each sender.
-pub fn Backlog.answerable_by(self, move: Move) -> List<Request> {
+fn Backlog.answerable_by(self, move: Move) -> List<Request> {
   claim @accounts_for(move, result)
 
   @orders.newest_of_each(Search { filter: :answered_by(move), from: @first_waiting })
 }
 
-// For a move that has carried out an order in time, after `skip_to`. It's taken to answer the
-// oldest order, which makes any repeats of that needless. The others have now been named. Returns
-// the orders that it could be answering, with each sender's latest for each value.
-pub fn Backlog.arrive(edit self, move: Move) -> List<Request> {
+// For a move that has carried out an order in time. It's taken to answer the oldest order, which
+// makes any repeats of that needless. The others have now been named. Returns the orders that it
+// could be answering, with each sender's latest for each value.
+fn Backlog.arrive(edit self, move: Move) -> List<Request> {
+  proved require @has_none_needless()
   claim (old self).accounts_for(move, result)
   claim @is_within(old self) and @is_suffix_of(old self)
   claim @waits_as(old self) or any first: Request {
@@ -181,7 +277,8 @@ fn Backlog.end_of_repeats(self, request: Request) -> Int {
 // For a move that's only on its way to a timely order's state, which has until `deadline`. The
 // overdue orders that it named are kept for as long, so that they're named for the arrival too.
 // Keeping them longer would pile them up on a dimmer that always stops just short.
-pub fn Backlog.approach(edit self, move: Move, now: Moment, deadline: Moment) {
+fn Backlog.approach(edit self, move: Move, now: Moment, deadline: Moment) {
+  proved require @has_none_needless()
   claim identical(@orders, old @orders) and @first_waiting == old @first_waiting
   claim every each: Request {
     (move.could_answer(each) and each.deadline < now)
@@ -225,43 +322,6 @@ pub fn Backlog.drop_lost(edit self, now: Moment) {
   }
 }
 
-// For a move that answers no order in time. It's taken to answer the oldest order that it fulfills,
-// which makes any repeats of that needless. Returns that order, each sender's latest overdue one
-// among those straight after it that it fulfills, and the device's latest order if it fulfills that
-// too.
-pub fn Backlog.answer_late(edit self, move: Move, now: Moment) -> List<Request> {
-  claim @is_within(old self) and @is_suffix_of(old self)
-  claim every request in result { move.fulfills(request) and (old self).is_waiting(request) }
-
-  // An order that it doesn't fulfill is dropped only if it came before every one that it does.
-  claim @waits_as(old self) or any first in result {
-    (old self).is_first(first, Search { filter: :fulfilled_by(move) })
-      and @is_only_past(old self, first)
-  }
-
-  first = copy (@orders.oldest(Search { filter: :fulfilled_by(move), from: @first_waiting })
-    else return [])
-  start = Int(first.order)
-
-  // A device that only drifts or settles within an order's test hasn't skipped any others for it.
-  is_drift = move.was_fulfilled(first)
-    and not move.is_exact_for(first)
-    and @orders.oldest(Search { from: @first_waiting, before: start }) is not none
-  if not is_drift { @orders.remove(Search { before: start }) }
-  end = @orders.oldest(Search { filter: :unfulfilled_by(move), from: start })
-    .map(each => Int(each.order))
-  var fulfilled = @orders.newest_of_each(Search {
-    filter: :fulfilled_by(move),
-    from: start,
-    before: end,
-    overdue_at: now,
-  })
-
-  if @latest_waiting() is some(latest) and move.fulfills(latest) { fulfilled.push(latest) }
-  if not is_drift { @answer(first) }
-  fulfilled + [first]
-}
-
 pub spec fn Backlog.holds(self, request: Request) -> Bool { @orders.holds(request) }
 
 pub spec fn Backlog.is_waiting(self, request: Request) -> Bool {
@@ -270,6 +330,10 @@ pub spec fn Backlog.is_waiting(self, request: Request) -> Bool {
 
 spec fn Backlog.is_needless(self, request: Request) -> Bool {
   @holds(request) and not @is_waiting(request)
+}
+
+spec fn Backlog.has_none_needless(self) -> Bool {
+  every each: Request { not @is_needless(each) }
 }
 
 spec fn Backlog.has_none_waiting(self) -> Bool {

@@ -1,5 +1,5 @@
 // Matches one device's reports with the orders that it was given.
-import ./backlog { Backlog }
+import ./backlog { Backlog, Progress }
 import ./evidence
 import ./history { OrderId }
 import ./manner { Manner, Position }
@@ -164,10 +164,9 @@ pub fn Device.report(edit self, value: Value, now: Moment) -> Answer {
     }
   }
 
-  was_settling = answered.any(each => each.stage is :settling)
   has_arrived = @settle(move)
-  found = @search_backlog(answered, was_settling and not has_arrived, move, now)
-  unanswered = if was_settling {
+  found = @backlog.take_report(move, progress_of(move, answered, has_arrived), now)
+  unanswered = if answered.any(each => each.stage is :settling) {
     with_doubts(found, @doubts, move)
   } else {
     found.map(each => each.order).sorted()
@@ -193,48 +192,18 @@ fn with_doubts(found: [Request], doubts: [Request], move: Move) -> List<OrderId>
 
 fn Device.move_to(self, value: Value) -> Move { Move { manner: @manner, from: @state, to: value } }
 
-fn Device.search_backlog(
-  edit self,
-  answered: [Request],
-  is_only_settling: Bool,
-  move: Move,
-  now: Moment,
-) -> List<Request> {
-  claim every each in result { (old @backlog).holds(each) and move.could_answer(each) }
-  claim if move.from != move.to and not answered.is_empty() {
-    every request: Request {
-      if (old @backlog).is_waiting(request) and move.could_answer(request) {
-        (old @backlog).is_lost(request, now) or any each in result { each.stands_for(request) }
-      }
-    }
-  }
+// `answered` has the open orders that the move is put down to, oldest first.
+fn progress_of(move: Move, answered: [Request], has_arrived: Bool) -> Progress {
+  claim (result is :unasked) == answered.is_empty()
 
-  claim @backlog.is_within(old @backlog)
-
-  // A repeated report may be routine, so it doesn't show how far a slow device has got.
-  if move.from == move.to { return [] }
-  @backlog.drop_lost(now)
-  if answered.is_empty() {
-    late = @backlog.answer_late(move, now)
-    if late.is_empty() { @backlog.reconsider(move, now) }
-    return late.filter(each => each.deadline < now)
-  }
-
-  // A device that's only settling has got no further through its orders.
-  if is_only_settling {
-    @backlog.reconsider(move, now)
-    return @backlog.answerable_by(move)
-  }
-
+  newest = answered.last() else return :unasked
+  if not has_arrived and answered.any(each => each.stage is :settling) { return :settling }
   timely = answered.first_where(each => each.stage is not :settling) else panic("it answers one")
-  @backlog.recall(move, timely.order)
-  @backlog.skip_to(move, timely.order)
   if answered.any(each => each.stage is not :settling and move.fulfills(each)) {
-    return @backlog.arrive(move)
+    return :arrival(timely.order)
   }
 
-  @backlog.approach(move, now, answered[answered.size - 1].deadline)
-  @backlog.answerable_by(move)
+  :approach(timely.order, until: newest.deadline)
 }
 
 // A device works through its orders in turn, so it's past those that came before the one that it
