@@ -258,8 +258,7 @@ fn Backlog.answer(edit self, request: Request) {
   @orders.remove(Search { before: Int(request.order) + 1 })
 }
 
-// An order's repeats are those straight after it with the same value. Returns the next id after
-// them.
+// Returns the next id after the order and its repeats.
 fn Backlog.end_of_repeats(self, request: Request) -> Int {
   claim Int(request.order) < result or not @holds(request)
   claim every each: Request {
@@ -268,9 +267,7 @@ fn Backlog.end_of_repeats(self, request: Request) -> Int {
     }
   }
 
-  other =
-    @orders.oldest(Search { filter: :other_than(request.value), from: Int(request.order) + 1 })
-  if other is some(next) { return Int(next.order) }
+  if @orders.oldest(Search.past_repeats_of(request)) is some(next) { return Int(next.order) }
   Int(@orders.newest(Search {})?.order else request.order) + 1
 }
 

@@ -5,13 +5,14 @@ import ./history { OrderId }
 import ./manner { Manner, Position }
 import ./move { Move }
 import ./request { Request }
+import ./search { Search }
 import ./value { Value }
 
 pub type Device {
   pub readonly manner: Manner,
-  pub readonly state: Value? = none,          // The latest that it has reported.
-  is_unavailable: Bool = false,               // If so, it may have left that state.
-  pub readonly requests: List<Request> = [],  // The open orders, oldest first.
+  pub readonly state: Value? = none,      // The latest that it has reported.
+  is_unavailable: Bool = false,           // If so, it may have left that state.
+  pub readonly open: List<Request> = [],  // Oldest first.
   pub readonly backlog: Backlog = Backlog.new(),
 
   // The unanswered orders that its latest arrival could have been answering. If it's settling, that
@@ -32,7 +33,7 @@ pub fn Device.new(manner: Manner) -> Device { Device { manner } }
 // fulfill already takes it no further.
 pub fn Device.heading_for(self, now: Moment) -> Position? {
   var target = @state.map(value => Position { value, is_reported: true })
-  for request in @requests {
+  for request in @open {
     if request.is_under_way(now) and not @manner.is_at(target, request.value) {
       target = Position { value: request.value, is_reported: false }
     }
@@ -56,7 +57,7 @@ pub fn Device.toggled(self, now: Moment) -> Value? {
 }
 
 fn Device.latest_target(self, now: Moment) -> Value? {
-  @requests.last_where(request => request.is_under_way(now))?.value
+  @open.last_where(request => request.is_under_way(now))?.value
 }
 
 fn Device.known_state(self) -> Value? {
@@ -80,15 +81,15 @@ pub fn Device.receive(edit self, take request: Request, now: Moment) {
     }
   }
 
-  claim every each in @requests { is_same(each, old request) or (old self).remembers(each) }
+  claim every each in @open { is_same(each, old request) or (old self).remembers(each) }
   claim every each: Request {
     if @backlog.holds(each) { is_same(each, old request) or (old @backlog).holds(each) }
   }
 
   @backlog.drop_lost(now)
-  @requests.retain(earlier => now <= earlier.deadline)
+  @open.retain(earlier => now <= earlier.deadline)
   may_leave = @backlog.latest_waiting() is some(latest) and latest.value != request.value
-  is_busy = may_leave or @requests.any(earlier => earlier.stage is :awaited)
+  is_busy = may_leave or @open.any(earlier => earlier.stage is :awaited)
   known = @known_state()
   is_met = known is some(state) and @manner.fulfills(state, request.value)
   is_exact = known is some(state) and @manner.fulfills_exactly(state, request.value)
@@ -96,14 +97,14 @@ pub fn Device.receive(edit self, take request: Request, now: Moment) {
 
   // An order isn't opened if the device is already in that state, and its other orders are overdue
   // and would leave it there. It changes nothing, so it mustn't be blamed for a later change.
-  if not is_exact or may_leave or not @requests.is_empty() { @requests.push(request) }
+  if not is_exact or may_leave or not @open.is_empty() { @open.push(request) }
   @backlog.add(request, is_met)
 }
 
 pub fn Device.report(edit self, value: Value, now: Moment) -> Answer {
   // A report is only linked to an order that's in time, and that it fulfills or is on the way to.
   claim every order in result.orders {
-    any request in old @requests {
+    any request in old @open {
       request.order == order
         and now <= request.deadline
         and (old self).move_to(value).could_answer(request)
@@ -113,7 +114,7 @@ pub fn Device.report(edit self, value: Value, now: Moment) -> Answer {
   claim if result.fulfilled is some(order) { result.orders.has(order) }
 
   // No order that it could be confirming is left out, whoever else has given one since.
-  claim every request in old @requests {
+  claim every request in old @open {
     if (old self).is_confirmed_by(request, value) and now <= request.deadline {
       result.orders.has(request.order)
     }
@@ -142,29 +143,29 @@ pub fn Device.report(edit self, value: Value, now: Moment) -> Answer {
   }
 
   claim identical(@state, some(value))
-  claim every each in @requests { (old self).remembers(each) }
+  claim every each in @open { (old self).remembers(each) }
   claim @backlog.is_within(old @backlog)
   claim every each in @doubts { (old self).remembers(each) }
 
   move = @move_to(value)
-  @requests.retain(request => {
+  @open.retain(request => {
     now <= request.deadline and (request.stage is not :settling or move.fulfills(request))
   })
 
-  answered = @requests.filter(request => move.answers(request))
+  answered = @open.filter(request => move.answers(request))
   prove every each in answered {
     now <= each.deadline
       and move.could_answer(each)
-      and any request in old @requests { identical(request, each) }
+      and any request in old @open { identical(request, each) }
   }
 
-  prove every request in old @requests {
+  prove every request in old @open {
     if (old self).is_confirmed_by(request, value) and now <= request.deadline {
       any each in answered { identical(each, request) }
     }
   }
 
-  has_arrived = @settle(move)
+  has_arrived = @advance(move)
   found = @backlog.take_report(move, progress_of(move, answered, has_arrived), now)
   unanswered = if answered.any(each => each.stage is :settling) {
     with_doubts(found, @doubts, move)
@@ -206,40 +207,43 @@ fn progress_of(move: Move, answered: [Request], has_arrived: Bool) -> Progress {
   :approach(timely.order, until: newest.deadline)
 }
 
-// A device works through its orders in turn, so it's past those that came before the one that it
-// has answered. Once it arrives, that order and its repeats are over, unless it may still settle.
-// Returns whether the move is such an arrival.
-fn Device.settle(edit self, move: Move) -> Bool {
-  claim every each in @requests {
-    any earlier in old @requests { is_same(earlier, each) }
+// A device works through its orders in turn, so it's past those that came before the one that the
+// move answers. Returns whether the move is its arrival at that one.
+fn Device.advance(edit self, move: Move) -> Bool {
+  claim every each in @open {
+    any earlier in old @open { is_same(earlier, each) }
   }
 
-  arrived =
-    @requests.find_where(request => move.completes(request) and @is_past_settling(move, request))
-  first = (arrived else @requests.find_where(request => move.answers(request))) else return false
-  @requests.remove_range(0, first)
-  if arrived is none and @requests[0].stage is not :settling { return false }
-  count = count_alike(@requests)
-  if move.manner.is_gradual and not move.is_exact_for(@requests[0]) {
-    if arrived is not none {
-      for i in 0..count { @requests[i].stage = :settling }
-    }
-  } else {
-    @requests.remove_range(0, count)
+  arrival =
+    @open.find_where(request => move.completes(request) and @is_past_settling(move, request))
+  current = (arrival else @open.find_where(request => move.answers(request))) else return false
+  @open.remove_range(0, current)
+  has_arrived = arrival is not none
+  if move.may_settle_on(@open[0]) {
+    if has_arrived { @settle_on_oldest() }
+  } else if has_arrived or @open[0].stage is :settling {
+    @close_oldest()
   }
 
-  arrived is not none
+  has_arrived
 }
 
-// Counts the first order and its repeats, which are those straight after it with the same value.
-fn count_alike(requests: [Request]) -> Int {
-  requests.find_where(each => each.value != requests[0].value) else requests.size
+fn Device.settle_on_oldest(edit self) {
+  for i in 0..@end_of_repeats() { @open[i].stage = :settling }
+}
+
+fn Device.close_oldest(edit self) { @open.remove_range(0, @end_of_repeats()) }
+
+// The oldest open order's repeats settle and close along with it.
+fn Device.end_of_repeats(self) -> Int {
+  others = Search.past_repeats_of(@open[0])
+  @open.find_where(each => others.finds(each)) else @open.size
 }
 
 // A device that's settling has moved on to a later order only if the move sets that one apart.
 // Otherwise a lamp told on, off and on would seem to finish all three as it first brightened.
 fn Device.is_past_settling(self, move: Move, later: Request) -> Bool {
-  oldest = @requests[0]
+  oldest = @open[0]
   oldest.stage is not :settling
     or not move.was_fulfilled(later)
     or (move.is_exact_for(later) and not move.is_exact_for(oldest))
@@ -260,7 +264,7 @@ spec fn is_same(a: Request, b: Request) -> Bool {
 }
 
 pub spec fn Device.remembers(self, request: Request) -> Bool {
-  (any each in @requests { is_same(each, request) })
+  (any each in @open { is_same(each, request) })
     or (any each in @doubts { identical(each, request) })
     or @backlog.holds(request)
 }

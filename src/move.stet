@@ -20,6 +20,11 @@ pub fn Move.was_fulfilled(self, request: Request) -> Bool {
   @from is some(before) and @manner.fulfills(before, request.value)
 }
 
+// Whether the device could go on to fulfill the order again, even if this move fulfills it.
+pub fn Move.may_settle_on(self, request: Request) -> Bool {
+  @manner.is_gradual and not @is_exact_for(request)
+}
+
 // Whether it's put down to that open order.
 pub fn Move.answers(self, request: Request) -> Bool {
   claim if result { @could_answer(request) }

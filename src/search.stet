@@ -32,6 +32,12 @@ pub fn is_lost(mentions: [Mention], request: Request, now: Moment) -> Bool {
   mentions.last_where(each => each.names(request)) is some(latest) and latest.until < now
 }
 
+// An order's *repeats* are those straight after it with the same value. They end at the oldest
+// order that this search finds.
+pub fn Search.past_repeats_of(request: Request) -> Search {
+  Search { filter: :other_than(request.value), from: Int(request.order) + 1 }
+}
+
 pub fn Search.finds(self, request: Request) -> Bool {
   @from <= Int(request.order)
     and (@before is not some(end) or Int(request.order) < end)

@@ -52,7 +52,7 @@ spec fn is_kept(
 ) -> Bool {
   within = home.profiles.get(name)?.reports_within else limits.reports_within
   identical(device.manner, home.manner_of(name))
-    and (every request in device.requests { is_for(log, orders, name, within, request) })
+    and (every request in device.open { is_for(log, orders, name, within, request) })
     and (every request in device.doubts { is_for(log, orders, name, within, request) })
     and every request: Request {
       if device.backlog.holds(request) { is_for(log, orders, name, within, request) }
