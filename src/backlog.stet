@@ -2,10 +2,11 @@
 // order explains a change, but a slow device can still answer it afterward, and that mustn't pass
 // for the work of a resident who has asked for the same thing meanwhile.
 import ./history { OrderId }
+import ./losses { Losses }
 import ./move { Move }
 import ./pile { Pile }
 import ./request { Request }
-import ./search { Mention, Search }
+import ./search { Search }
 
 // Orders can go unanswered for weeks. So a report mustn't list or mark them one by one, unless
 // they're in time or about to be dropped.
@@ -16,11 +17,7 @@ pub type Backlog {
   // nothing to change.
   pub readonly first_waiting: Int = 0,
 
-  // The orders that were named for an arrival. Each is taken as lost after its own deadline.
-  pub readonly named: Map<OrderId, Request> = Map(),
-
-  mentions: List<Mention> = [],         // Oldest first.
-  mentions_hold_until: Moment? = none,  // When the first of them runs out.
+  losses: Losses = Losses.new(),
 }
 
 // What a move shows of the device's way through its open orders. `timely` is the oldest of them
@@ -160,8 +157,7 @@ fn Backlog.reconsider(edit self, move: Move, now: Moment) {
 fn Backlog.reopen(edit self) {
   claim identical(@orders, old @orders) and @has_none_needless()
 
-  first = @first_waiting
-  @named.retain((order, _) => first <= Int(order))
+  @losses.forget_before(@first_waiting)
   @first_waiting = 0
 }
 
@@ -227,9 +223,17 @@ fn Backlog.arrive(edit self, move: Move) -> List<Request> {
       and @is_only_past(old self, first)
   }
 
-  claim every order, request in @named {
-    (old @named).has(order)
-      or (request.order == order and @is_waiting(request) and move.could_answer(request))
+  claim every request: Request {
+    every later: Moment {
+      if @is_lost(request, later) and not (old self).is_lost(request, later) {
+        any each: Request {
+          each.order == request.order
+            and @is_waiting(each)
+            and move.could_answer(each)
+            and each.deadline < later
+        }
+      }
+    }
   }
 
   var answerable = List<Request>()
@@ -245,7 +249,7 @@ fn Backlog.arrive(edit self, move: Move) -> List<Request> {
   }
 
   others = @orders.all(Search { filter: :answered_by(move), from: @first_waiting })
-  for request in others { @named[request.order] = request }
+  @losses.note_arrival(others)
   answerable + others
 }
 
@@ -271,9 +275,7 @@ fn Backlog.end_of_repeats(self, request: Request) -> Int {
   Int(@orders.newest(Search {})?.order else request.order) + 1
 }
 
-// For a move that's only on its way to a timely order's state, which has until `deadline`. The
-// overdue orders that it named are kept for as long, so that they're named for the arrival too.
-// Keeping them longer would pile them up on a dimmer that always stops just short.
+// For a move that's only on its way to a timely order's state, which has until `deadline`.
 fn Backlog.approach(edit self, move: Move, now: Moment, deadline: Moment) {
   proved require @has_none_needless()
   claim identical(@orders, old @orders) and @first_waiting == old @first_waiting
@@ -283,16 +285,7 @@ fn Backlog.approach(edit self, move: Move, now: Moment, deadline: Moment) {
   }
 
   oldest = @orders.oldest(Search { filter: :answered_by(move), from: @first_waiting }) else return
-  if now <= oldest.deadline { return }
-  @mentions.push(Mention { move, at: now, until: deadline })
-  @mentions_hold_until = min(@mentions_hold_until else deadline, deadline)
-}
-
-// If no order were ever taken as lost, then after one lost `on` and one lost `off`, the device
-// would seem to be two orders behind for good.
-pub spec fn Backlog.is_lost(self, request: Request, now: Moment) -> Bool {
-  (@named.get(request.order) is some(named) and named.deadline < now)
-    or search.is_lost(@mentions, request, now)
+  if oldest.deadline < now { @losses.note_approach(move, now, deadline) }
 }
 
 pub fn Backlog.drop_lost(edit self, now: Moment) {
@@ -301,22 +294,11 @@ pub fn Backlog.drop_lost(edit self, now: Moment) {
     if (old self).holds(each) { (old self).is_lost(each, now) or @holds(each) }
   }
 
-  for order, request in @named {
-    if request.deadline < now and @first_waiting <= Int(order) {
-      @orders.remove(Search {
-        filter: :same_as(request.value),
-        from: Int(order),
-        before: Int(order) + 1,
-      })
-    }
-  }
+  @losses.drop_from(edit @orders, @first_waiting, now)
+}
 
-  @named.retain((_, request) => now <= request.deadline)
-  if @mentions_hold_until is some(end) and end < now {
-    @orders.remove(Search { filter: :lost(@mentions, now), from: @first_waiting })
-    @mentions.retain(mention => now <= mention.until)
-    @mentions_hold_until = @mentions.map(mention => mention.until).min()
-  }
+pub spec fn Backlog.is_lost(self, request: Request, now: Moment) -> Bool {
+  @losses.has(request, now)
 }
 
 pub spec fn Backlog.holds(self, request: Request) -> Bool { @orders.holds(request) }

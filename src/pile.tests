@@ -1,9 +1,10 @@
 import random
+import ./approach { Approach }
 import ./helpers { history_of }
 import ./history { OrderId }
 import ./manner { Manner }
 import ./move { Move }
-import ./search { Filter, Mention }
+import ./search { Filter }
 import ./value { Value }
 
 const values = "on off closed unavailable 0 -0 19.9 20 20.1 20.100000000000005 21 30 50 77 100"
@@ -54,8 +55,8 @@ test "each search and removal does just what it would in a plain list" {
     pile.add(request)
     plain.push(request)
     (value, move) = (some_value(edit rng), some_move(edit rng))
-    mentions = [20, 10, 0].map(age => {
-      Mention {
+    approaches = [20, 10, 0].map(age => {
+      Approach {
         move: some_move(edit rng),
         at: second(now - age),
         until: second(now - rng.below(2)),
@@ -69,7 +70,7 @@ test "each search and removal does just what it would in a plain list" {
       :answered_by(move),
       :fulfilled_by(move),
       :unfulfilled_by(move),
-      :lost(mentions, now: second(now)),
+      :given_up(approaches, now: second(now)),
     ]
 
     var search = Search { filter: filters[rng.below(filters.size)] }

@@ -1,4 +1,5 @@
 // Says which of a device's remembered orders are wanted, and when a whole group can be passed over.
+import ./approach { Approach }
 import ./move { Move }
 import ./request { Request }
 import ./span { Span }
@@ -18,19 +19,7 @@ pub type Filter =
   | answered_by(read Move)
   | fulfilled_by(read Move)
   | unfulfilled_by(read Move)
-  | lost([Mention], now: Moment)
-
-// A report that was on its way to a timely order, and named the overdue ones that it could be
-// answering. They're taken as lost after `until`, unless a later report has named them again.
-pub data Mention { move: Move, at: Moment, until: Moment }
-
-pub fn Mention.names(self, request: Request) -> Bool {
-  request.deadline < @at and @move.could_answer(request)
-}
-
-pub fn is_lost(mentions: [Mention], request: Request, now: Moment) -> Bool {
-  mentions.last_where(each => each.names(request)) is some(latest) and latest.until < now
-}
+  | given_up([Approach], now: Moment)
 
 // An order's *repeats* are those straight after it with the same value. They end at the oldest
 // order that this search finds.
@@ -61,7 +50,7 @@ fn Filter.passes(self, request: Request) -> Bool {
     :answered_by(move) => move.could_answer(request)
     :fulfilled_by(move) => move.fulfills(request)
     :unfulfilled_by(move) => not move.fulfills(request)
-    :lost(mentions, now) => is_lost(mentions, request, now)
+    :given_up(approaches, now) => approach.is_given_up(approaches, request, now)
   }
 }
 
@@ -97,7 +86,7 @@ pub fn Search.may_find(self, group: Group, sample: Request) -> Bool {
 
   if group.newest < @from or (@before is some(end) and end <= group.oldest) { return false }
   match @filter {
-    :lost(mentions, now) => may_be_lost(mentions, group, sample, now)
+    :given_up(approaches, now) => may_be_given_up(approaches, group, sample, now)
     _ if group.has_one_value => @filter.passes(sample)
     :any | :other_than(_) => true
     :same_as(value) => group.span.has(value)
@@ -107,22 +96,22 @@ pub fn Search.may_find(self, group: Group, sample: Request) -> Bool {
   }
 }
 
-fn may_be_lost(mentions: [Mention], group: Group, sample: Request, now: Moment) -> Bool {
-  latest = mentions.last_where(mention => {
-    move = mention.move
+fn may_be_given_up(approaches: [Approach], group: Group, sample: Request, now: Moment) -> Bool {
+  latest = approaches.last_where(each => {
+    move = each.move
     if group.has_one_value { return move.could_answer(sample) }
-    if mention.until < now {
+    if each.until < now {
       return move.manner.may_answer(move.from, move.to, group.span)
     }
 
     move.manner.answers_all(move.from, move.to, group.span)
   })
 
-  latest is some(mention) and mention.until < now
+  latest is some(each) and each.until < now
 }
 
 // That the other two miss nothing rests on how near numbers are measured, and is only tested.
-pub spec fn Search.is_proved(self) -> Bool { @filter is not :unfulfilled_by(_) | :lost(_, _) }
+pub spec fn Search.is_proved(self) -> Bool { @filter is not :unfulfilled_by(_) | :given_up(_, _) }
 
 // Whether the order could be in the group.
 pub spec fn Group.admits(self, sample: Request, request: Request) -> Bool {
