@@ -1,6 +1,9 @@
 // The orders that a device hasn't answered, however old they are. A deadline decides whether an
 // order explains a change, but a slow device can still answer it afterward, and that mustn't pass
-// for the work of a resident who has asked for the same thing meanwhile.
+// for the work of a resident who has asked for the same thing meanwhile. request.stet says how this
+// fits into an order's life.
+part proofs/backlog
+
 import ./history { OrderId }
 import ./losses { Losses }
 import ./move { Move }
@@ -70,7 +73,7 @@ pub fn Backlog.take_report(
     }
   }
 
-  claim @is_within(old self)
+  claim @is_subset_of(old self)
 
   // A repeated report may be routine, so it doesn't show how far a slow device has got.
   if move.from == move.to { return [] }
@@ -102,7 +105,7 @@ pub fn Backlog.take_report(
 // among those straight after it that it fulfills, and the device's latest order if it fulfills that
 // too.
 fn Backlog.answer_late(edit self, move: Move, now: Moment) -> List<Request> {
-  claim @is_within(old self) and @is_suffix_of(old self)
+  claim @is_subset_of(old self) and @is_suffix_of(old self)
   claim every request in result { move.fulfills(request) and (old self).is_waiting(request) }
 
   // An order that it doesn't fulfill is dropped only if it came before every one that it does.
@@ -150,11 +153,11 @@ fn Backlog.reconsider(edit self, move: Move, now: Moment) {
 
   @orders.remove(Search { before: @first_waiting, overdue_at: now })
   needless = @orders.all(Search { before: @first_waiting })
-  if not needless.all(each => move.fulfills(each)) { @reopen() }
+  if not needless.all(each => move.fulfills(each)) { @revive_needless() }
 }
 
-// Counts the needless orders as unanswered.
-fn Backlog.reopen(edit self) {
+// Counts the needless orders as waiting.
+fn Backlog.revive_needless(edit self) {
   claim identical(@orders, old @orders) and @has_none_needless()
 
   @losses.forget_before(@first_waiting)
@@ -184,13 +187,13 @@ fn Backlog.recall(edit self, move: Move, timely: OrderId) {
   }
 
   @orders.remove(Search { before: end })
-  @reopen()
+  @revive_needless()
 }
 
 // The device is past the orders that came before all those that it could be answering.
 fn Backlog.skip_to(edit self, move: Move, timely: OrderId) {
   proved require @has_none_needless()
-  claim @is_within(old self) and @first_waiting == old @first_waiting
+  claim @is_subset_of(old self) and @first_waiting == old @first_waiting
 
   // The oldest of them is kept, and so is every order since.
   claim every each: Request {
@@ -216,7 +219,7 @@ fn Backlog.answerable_by(self, move: Move) -> List<Request> {
 fn Backlog.arrive(edit self, move: Move) -> List<Request> {
   proved require @has_none_needless()
   claim (old self).accounts_for(move, result)
-  claim @is_within(old self) and @is_suffix_of(old self)
+  claim @is_subset_of(old self) and @is_suffix_of(old self)
   claim @waits_as(old self) or any first: Request {
     (old self).is_first(first, Search {})
       and move.fulfills(first)
@@ -256,7 +259,7 @@ fn Backlog.arrive(edit self, move: Move) -> List<Request> {
 // Takes the device to be past that order. Its repeats are all that's then needless.
 fn Backlog.answer(edit self, request: Request) {
   proved require @is_waiting(request)
-  claim @is_within(old self) and @is_suffix_of(old self) and @is_only_past(old self, request)
+  claim @is_subset_of(old self) and @is_suffix_of(old self) and @is_only_past(old self, request)
 
   @first_waiting = @end_of_repeats(request)
   @orders.remove(Search { before: Int(request.order) + 1 })
@@ -289,87 +292,10 @@ fn Backlog.approach(edit self, move: Move, now: Moment, deadline: Moment) {
 }
 
 pub fn Backlog.drop_lost(edit self, now: Moment) {
-  claim @is_within(old self) and @first_waiting == old @first_waiting
+  claim @is_subset_of(old self) and @first_waiting == old @first_waiting
   claim every each: Request {
     if (old self).holds(each) { (old self).is_lost(each, now) or @holds(each) }
   }
 
   @losses.drop_from(edit @orders, @first_waiting, now)
-}
-
-pub spec fn Backlog.is_lost(self, request: Request, now: Moment) -> Bool {
-  @losses.has(request, now)
-}
-
-pub spec fn Backlog.holds(self, request: Request) -> Bool { @orders.holds(request) }
-
-pub spec fn Backlog.is_waiting(self, request: Request) -> Bool {
-  @holds(request) and @first_waiting <= Int(request.order)
-}
-
-spec fn Backlog.is_needless(self, request: Request) -> Bool {
-  @holds(request) and not @is_waiting(request)
-}
-
-spec fn Backlog.has_none_needless(self) -> Bool {
-  every each: Request { not @is_needless(each) }
-}
-
-spec fn Backlog.has_none_waiting(self) -> Bool {
-  every each: Request { not @is_waiting(each) }
-}
-
-spec fn Backlog.has_only_later_than(self, request: Request) -> Bool {
-  every each: Request {
-    if @holds(each) { request.order < each.order }
-  }
-}
-
-// Whether it has no order that the other hasn't.
-pub spec fn Backlog.is_within(self, other: Backlog) -> Bool {
-  every each: Request {
-    if @holds(each) { other.holds(each) }
-  }
-}
-
-spec fn Backlog.waits_as(self, before: Backlog) -> Bool {
-  every each: Request { @is_waiting(each) == before.is_waiting(each) }
-}
-
-// Whether waiting orders have only been taken from the front.
-spec fn Backlog.is_suffix_of(self, before: Backlog) -> Bool {
-  every kept: Request {
-    if @is_waiting(kept) {
-      before.is_waiting(kept) and every later: Request {
-        if before.is_waiting(later) and kept.order <= later.order { @is_waiting(later) }
-      }
-    }
-  }
-}
-
-// Whether it's the oldest waiting order that the search finds.
-spec fn Backlog.is_first(self, request: Request, among: Search) -> Bool {
-  @is_waiting(request) and among.finds(request) and every each: Request {
-    if @is_waiting(each) and among.finds(each) { request.order <= each.order }
-  }
-}
-
-// Whether every order after that one is still waiting, unless it has the same value.
-spec fn Backlog.is_only_past(self, before: Backlog, answered: Request) -> Bool {
-  every each: Request {
-    if before.is_waiting(each) and answered.order < each.order {
-      @is_waiting(each) or each.value == answered.value
-    }
-  }
-}
-
-// Whether those are waiting orders that the move could be answering, and have the latest such order
-// of every sender.
-spec fn Backlog.accounts_for(self, move: Move, found: [Request]) -> Bool {
-  (every each in found { @is_waiting(each) and move.could_answer(each) })
-    and every request: Request {
-      if @is_waiting(request) and move.could_answer(request) {
-        any each in found { each.stands_for(request) }
-      }
-    }
 }

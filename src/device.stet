@@ -1,4 +1,5 @@
-// Matches one device's reports with the orders that it was given.
+// Matches one device's reports with the orders that it was given. Read request.stet first, which
+// tells an order's life and defines the terms.
 import ./backlog { Backlog, Progress }
 import ./evidence
 import ./history { OrderId }
@@ -15,7 +16,7 @@ pub type Device {
   pub readonly open: List<Request> = [],  // Oldest first.
   pub readonly backlog: Backlog = Backlog.new(),
 
-  // The unanswered orders that its latest arrival could have been answering. If it's settling, that
+  // The waiting orders that its latest arrival could have been answering. If it's settling, that
   // could be on any of them.
   pub readonly doubts: List<Request> = [],
 }
@@ -144,7 +145,7 @@ pub fn Device.report(edit self, value: Value, now: Moment) -> Answer {
 
   claim identical(@state, some(value))
   claim every each in @open { (old self).remembers(each) }
-  claim @backlog.is_within(old @backlog)
+  claim @backlog.is_subset_of(old @backlog)
   claim every each in @doubts { (old self).remembers(each) }
 
   move = @move_to(value)
