@@ -4,7 +4,7 @@
 // speed.
 import splitmix
 import ./request { Request }
-import ./search { Group, Search }
+import ./search { End, Group, Search }
 import ./span
 
 pub type Pile = empty | node(Node)
@@ -54,7 +54,7 @@ pub fn Pile.remove(edit self, search: Search) {
     }
   }
 
-  if not @may_have(search) { return }
+  if @top_for(search) is none { return }
   :node(node) = replace(edit self, :empty) else return
   var left = take node.left, right = take node.right
   left.remove(search)
@@ -68,38 +68,46 @@ pub fn Pile.remove(edit self, search: Search) {
 
 pub fn Pile.oldest(self, search: Search) -> read Request? {
   from self
-  claim if result is some(found) { @holds(found) and search.finds(found) }
-  claim if search.is_proved() {
-    every each: Request {
-      if @holds(each) and search.finds(each) { result is some(found) and found.order <= each.order }
-    }
-  }
 
-  :node(node) = self else return none
-  if not search.may_find(node.group, node.request) { return none }
-  is_left_first = (node.left.group()?.oldest else 0) < (node.right.group()?.oldest else 0)
-  var best: read Request? = if search.finds(node.request) { node.request } else { none }
-  best =
-    (if is_left_first { node.left } else { node.right }).oldest(search.older_than(best)) else best
-  (if is_left_first { node.right } else { node.left }).oldest(search.older_than(best)) else best
+  @nearest(:oldest, search)
 }
 
 pub fn Pile.newest(self, search: Search) -> read Request? {
   from self
+
+  @nearest(:newest, search)
+}
+
+// Returns the order that's nearest that end, of those that the search finds.
+fn Pile.nearest(self, end: End, search: Search) -> read Request? {
+  from self
   claim if result is some(found) { @holds(found) and search.finds(found) }
   claim if search.is_proved() {
     every each: Request {
-      if @holds(each) and search.finds(each) { result is some(found) and each.order <= found.order }
+      if @holds(each) and search.finds(each) {
+        result is some(found) and match end {
+          :oldest => found.order <= each.order
+          :newest => each.order <= found.order
+        }
+      }
     }
   }
 
-  :node(node) = self else return none
-  if not search.may_find(node.group, node.request) { return none }
-  is_left_first = (node.left.group()?.newest else 0) > (node.right.group()?.newest else 0)
+  node = try @top_for(search)
   var best: read Request? = if search.finds(node.request) { node.request } else { none }
-  best =
-    (if is_left_first { node.left } else { node.right }).newest(search.newer_than(best)) else best
-  (if is_left_first { node.right } else { node.left }).newest(search.newer_than(best)) else best
+
+  // What's found on the likelier side narrows the search of the other.
+  is_left_first = node.left.gap_to(end) < node.right.gap_to(end)
+  first = if is_left_first { node.left } else { node.right }
+  second = if is_left_first { node.right } else { node.left }
+  best = first.nearest(end, search.nearer_than(best, end)) else best
+  second.nearest(end, search.nearer_than(best, end)) else best
+}
+
+// The lower this is, the nearer the pile's orders come to that end.
+fn Pile.gap_to(self, end: End) -> Int {
+  :node(node) = self else return 0
+  if end is :oldest { node.group.oldest } else { -node.group.newest }
 }
 
 // Returns the orders that the search finds, in no particular order.
@@ -113,8 +121,7 @@ pub fn Pile.all(self, search: Search) -> List<Request> {
     }
   }
 
-  :node(node) = self else return []
-  if not search.may_find(node.group, node.request) { return [] }
+  node = @top_for(search) else return []
   var found = node.left.all(search)
   if search.finds(node.request) { found.push(node.request) }
   found + node.right.all(search)
@@ -131,20 +138,19 @@ pub fn Pile.newest_of_each(self, search: Search) -> List<Request> {
     }
   }
 
-  :node(node) = self else return []
-  if not search.may_find(node.group, node.request) { return [] }
+  node = @top_for(search) else return []
   if node.group.has_one_sender { return [copy (@newest(search) else return [])] }
   var found = node.left.newest_of_each(search)
   if search.finds(node.request) { found.push(node.request) }
   found + node.right.newest_of_each(search)
 }
 
-fn Pile.may_have(self, search: Search) -> Bool {
-  self is :node(node) and search.may_find(node.group, node.request)
-}
+// Returns the top node, or none if the search can pass over the whole pile.
+fn Pile.top_for(self, search: Search) -> read Node? {
+  from self
 
-fn Pile.group(self) -> Group? {
-  if self is :node(node) { node.group } else { none }
+  :node(node) = self else return none
+  if search.may_find(node.group, node.request) { node } else { none }
 }
 
 fn key_of(request: Request) -> (Int, (u64, u64), Int) {

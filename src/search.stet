@@ -34,12 +34,12 @@ pub fn Search.finds(self, request: Request) -> Bool {
     and @filter.passes(request)
 }
 
-pub fn Search.older_than(self, request: Request?) -> Search {
-  Search { ..self, before: Int((request else return self).order) }
-}
+pub type End = oldest | newest
 
-pub fn Search.newer_than(self, request: Request?) -> Search {
-  Search { ..self, from: Int((request else return self).order) + 1 }
+// Narrows the search to the orders that are nearer that end than the best so far.
+pub fn Search.nearer_than(self, best: Request?, end: End) -> Search {
+  id = Int((best else return self).order)
+  if end is :oldest { Search { ..self, before: id } } else { Search { ..self, from: id + 1 } }
 }
 
 fn Filter.passes(self, request: Request) -> Bool {
