@@ -3,22 +3,26 @@
 // orders under it, and searches rely on nothing else, so the sorting and balance are only for
 // speed.
 import splitmix
+import ./group { Group }
 import ./request { Request }
-import ./search { End, Group, Search }
+import ./search { End, Search }
 import ./span
 
 pub type Pile = empty | node(Node)
 
-pub type Node { request: Request, left: Pile, right: Pile, group: Group }
+// A node's own order is its group's sample. The group also covers the orders on both sides.
+pub type Node { group: Group, left: Pile, right: Pile }
   claim every each: Request {
-    if identical(each, @request) or @left.holds(each) or @right.holds(each) {
-      @group.admits(@request, each)
+    if identical(each, @group.sample) or @left.holds(each) or @right.holds(each) {
+      @group.admits(each)
     }
   }
 
 pub spec fn Pile.holds(self, request: Request) -> Bool {
   self is :node(node)
-    and (identical(node.request, request) or node.left.holds(request) or node.right.holds(request))
+    and (identical(node.group.sample, request)
+      or node.left.holds(request)
+      or node.right.holds(request))
 }
 
 pub fn Pile.add(edit self, take request: Request) {
@@ -26,21 +30,32 @@ pub fn Pile.add(edit self, take request: Request) {
     @holds(each) == ((old self).holds(each) or identical(each, old request))
   }
 
+  @add_sample(Group.of(request))
+}
+
+// Takes the order as a group of one, since each node on its way down has to cover that.
+fn Pile.add_sample(edit self, take single: Group) {
+  proved require single.admits(single.sample)
+  claim every each: Request {
+    @holds(each) == ((old self).holds(each) or identical(each, (old single).sample))
+  }
+
   :node(node) = edit self else {
-    self = node_of(:empty, request, :empty)
+    self = :node(Node { group: single, left: :empty, right: :empty })
     return
   }
 
-  node.group = node.group.with_others(node.request, Group.of(request), request)
-  if key_of(request) < key_of(node.request) {
-    node.left.add(request)
+  node.group.cover(single)
+  if key_of(single.sample) < key_of(node.group.sample) {
+    node.left.add_sample(single)
   } else {
-    node.right.add(request)
+    node.right.add_sample(single)
   }
 
-  if max(node.left.rank(), node.right.rank()) > rank_of(node.request) {
+  if max(node.left.rank(), node.right.rank()) > rank_of(node.group.sample) {
     :node(top) = replace(edit self, :empty) else panic("it has a node")
-    self = merged(merged(take top.left, node_of(:empty, take top.request, :empty)), take top.right)
+    alone = node_of(:empty, take top.group.sample, :empty)
+    self = merged(merged(take top.left, alone), take top.right)
   }
 }
 
@@ -59,10 +74,10 @@ pub fn Pile.remove(edit self, search: Search) {
   var left = take node.left, right = take node.right
   left.remove(search)
   right.remove(search)
-  self = if search.finds(node.request) {
+  self = if search.finds(node.group.sample) {
     merged(left, right)
   } else {
-    node_of(left, take node.request, right)
+    node_of(left, take node.group.sample, right)
   }
 }
 
@@ -94,7 +109,7 @@ fn Pile.nearest(self, end: End, search: Search) -> read Request? {
   }
 
   node = try @top_for(search)
-  var best: read Request? = if search.finds(node.request) { node.request } else { none }
+  var best: read Request? = if search.finds(node.group.sample) { node.group.sample } else { none }
 
   // What's found on the likelier side narrows the search of the other.
   is_left_first = node.left.gap_to(end) < node.right.gap_to(end)
@@ -123,7 +138,7 @@ pub fn Pile.all(self, search: Search) -> List<Request> {
 
   node = @top_for(search) else return []
   var found = node.left.all(search)
-  if search.finds(node.request) { found.push(node.request) }
+  if search.finds(node.group.sample) { found.push(node.group.sample) }
   found + node.right.all(search)
 }
 
@@ -141,7 +156,7 @@ pub fn Pile.newest_of_each(self, search: Search) -> List<Request> {
   node = @top_for(search) else return []
   if node.group.has_one_sender { return [copy (@newest(search) else return [])] }
   var found = node.left.newest_of_each(search)
-  if search.finds(node.request) { found.push(node.request) }
+  if search.finds(node.group.sample) { found.push(node.group.sample) }
   found + node.right.newest_of_each(search)
 }
 
@@ -150,7 +165,7 @@ fn Pile.top_for(self, search: Search) -> read Node? {
   from self
 
   :node(node) = self else return none
-  if search.may_find(node.group, node.request) { node } else { none }
+  if search.may_find(node.group) { node } else { none }
 }
 
 fn key_of(request: Request) -> (Int, (u64, u64), Int) {
@@ -161,7 +176,7 @@ fn key_of(request: Request) -> (Int, (u64, u64), Int) {
 fn rank_of(request: Request) -> u64 { splitmix.mix(u64(Int(request.order) + 1)) }
 
 fn Pile.rank(self) -> u64 {
-  if self is :node(node) { rank_of(node.request) } else { 0 }
+  if self is :node(node) { rank_of(node.group.sample) } else { 0 }
 }
 
 // All of the left pile sorts before the right one.
@@ -172,11 +187,11 @@ fn merged(take left: Pile, take right: Pile) -> Pile {
 
   if left.rank() >= right.rank() {
     :node(top) = take left else return right
-    return node_of(take top.left, take top.request, merged(take top.right, right))
+    return node_of(take top.left, take top.group.sample, merged(take top.right, right))
   }
 
   :node(top) = take right else return left
-  node_of(merged(left, take top.left), take top.request, take top.right)
+  node_of(merged(left, take top.left), take top.group.sample, take top.right)
 }
 
 fn node_of(take left: Pile, take request: Request, take right: Pile) -> Pile {
@@ -186,7 +201,7 @@ fn node_of(take left: Pile, take request: Request, take right: Pile) -> Pile {
   }
 
   var group = Group.of(request)
-  if left is :node(node) { group = group.with_others(request, node.group, node.request) }
-  if right is :node(node) { group = group.with_others(request, node.group, node.request) }
-  :node(Node { request, left, right, group })
+  if left is :node(node) { group.cover(node.group) }
+  if right is :node(node) { group.cover(node.group) }
+  :node(Node { group, left, right })
 }

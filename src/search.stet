@@ -1,8 +1,8 @@
 // Says which of a device's remembered orders are wanted, and when a whole group can be passed over.
 import ./approach { Approach }
+import ./group { Group }
 import ./move { Move }
 import ./request { Request }
-import ./span { Span }
 import ./value { Value }
 
 pub data Search {
@@ -54,40 +54,15 @@ fn Filter.passes(self, request: Request) -> Bool {
   }
 }
 
-// What's known of some orders without going through them. One of them serves as a sample.
-pub data Group { oldest: Int, newest: Int, span: Span, has_one_value: Bool, has_one_sender: Bool }
-
-pub fn Group.of(request: Request) -> Group {
-  Group {
-    oldest: Int(request.order),
-    newest: Int(request.order),
-    span: Span.of(request.value),
-    has_one_value: true,
-    has_one_sender: true,
-  }
-}
-
-pub fn Group.with_others(self, sample: Request, others: Group, other: Request) -> Group {
-  Group {
-    oldest: min(@oldest, others.oldest),
-    newest: max(@newest, others.newest),
-    span: @span.joined(others.span),
-    has_one_value: @has_one_value
-      and others.has_one_value
-      and sample.value.is_identical(other.value),
-    has_one_sender: @has_one_sender and others.has_one_sender and sample.sender == other.sender,
-  }
-}
-
-pub fn Search.may_find(self, group: Group, sample: Request) -> Bool {
+pub fn Search.may_find(self, group: Group) -> Bool {
   claim result or not @is_proved() or every request: Request {
-    if group.admits(sample, request) { not @finds(request) }
+    if group.admits(request) { not @finds(request) }
   }
 
   if group.newest < @from or (@before is some(end) and end <= group.oldest) { return false }
   match @filter {
-    :given_up(approaches, now) => may_be_given_up(approaches, group, sample, now)
-    _ if group.has_one_value => @filter.passes(sample)
+    :given_up(approaches, now) => may_be_given_up(approaches, group, now)
+    _ if group.has_one_value => @filter.passes(group.sample)
     :any | :other_than(_) => true
     :same_as(value) => group.span.has(value)
     :answered_by(move) => move.manner.may_answer(move.from, move.to, group.span)
@@ -96,10 +71,10 @@ pub fn Search.may_find(self, group: Group, sample: Request) -> Bool {
   }
 }
 
-fn may_be_given_up(approaches: [Approach], group: Group, sample: Request, now: Moment) -> Bool {
+fn may_be_given_up(approaches: [Approach], group: Group, now: Moment) -> Bool {
   latest = approaches.last_where(each => {
     move = each.move
-    if group.has_one_value { return move.could_answer(sample) }
+    if group.has_one_value { return move.could_answer(group.sample) }
     if each.until < now {
       return move.manner.may_answer(move.from, move.to, group.span)
     }
@@ -112,11 +87,3 @@ fn may_be_given_up(approaches: [Approach], group: Group, sample: Request, now: M
 
 // That the other two miss nothing rests on how near numbers are measured, and is only tested.
 pub spec fn Search.is_proved(self) -> Bool { @filter is not :unfulfilled_by(_) | :given_up(_, _) }
-
-// Whether the order could be in the group.
-pub spec fn Group.admits(self, sample: Request, request: Request) -> Bool {
-  @oldest <= Int(request.order) <= @newest
-    and @span.has(request.value)
-    and (not @has_one_value or identical(request.value, sample.value))
-    and (not @has_one_sender or request.sender == sample.sender)
-}
