@@ -79,30 +79,43 @@ fn Manner.is_before(self, from: Value?, value: Value, target: Value) -> Bool {
   @is_gradual and is_between(start, here, end)
 }
 
+// Returns false only if that state fulfills no value in the span.
+pub fn Manner.may_fulfill_any(self, state: Value, targets: Span) -> Bool {
+  claim result or every target: Value {
+    if targets.has(target) { not @fulfills(state, target) }
+  }
+
+  if targets.has(state) or @confirmations.any(((target, _)) => targets.has(target)) { return true }
+  :number(here) = state else return false
+  (low, high) = distance.surroundings(here, @tolerance else 0.0)
+  low <= targets.high and targets.low <= high
+}
+
 // Returns false only if that state neither fulfills nor is on the way to any value in the span.
-pub fn Manner.may_answer(self, from: Value?, state: Value, targets: Span) -> Bool {
+pub fn Manner.may_answer_any(self, from: Value?, state: Value, targets: Span) -> Bool {
   claim result or every target: Value {
     if targets.has(target) {
       not @fulfills(state, target) and not @is_on_the_way(from, state, target)
     }
   }
 
-  if targets.has(state)
-      or @waypoints.any(((passed, target)) => passed == state and targets.has(target))
-      or @confirmations.any(((target, _)) => targets.has(target)) {
+  if @may_fulfill_any(state, targets)
+      or @waypoints.any(((passed, target)) => passed == state and targets.has(target)) {
     return true
   }
 
-  :number(here) = state else return false
-  (low, high) = distance.surroundings(here, @tolerance else 0.0)
-  (low <= targets.high and targets.low <= high)
-    or (@is_gradual
-      and from is some(:number(start))
-      and (start < here < targets.high or targets.low < here < start))
+  (some(:number(start)), :number(here)) = (from, state) else return false
+  @is_gradual and (start < here < targets.high or targets.low < here < start)
 }
 
-// Returns true only if every value in the span is a number that the state is near, or on the way to
-// from that state. Such numbers form one range, so it's enough to try the span's ends.
+// Returns true only if every value in the span is a number that the state is near. Such numbers
+// form one range, so it's enough to try the span's ends.
+pub fn Manner.fulfills_all(self, state: Value, targets: Span) -> Bool {
+  targets.has_only_numbers()
+    and [targets.low, targets.high].all(end => @is_near(state, :number(end)))
+}
+
+// The same, but the state can also be on the way to them. Together they still form one range.
 pub fn Manner.answers_all(self, from: Value?, state: Value, targets: Span) -> Bool {
   targets.has_only_numbers() and [targets.low, targets.high].all(end => {
     @is_near(state, :number(end)) or @is_before(from, state, :number(end))

@@ -54,11 +54,16 @@ test "what's said of a span of values is true of each" {
   for one in values {
     for other in values {
       span = Span.of(one).joined(Span.of(other))
-      answered = values.filter(target => span.has(target)).map(target => {
+      targets = values.filter(target => span.has(target))
+      fulfilled = targets.map(target => manner.fulfills(state, target))
+      expect manner.may_fulfill_any(state, span) or not fulfilled.has(true)
+      expect not manner.fulfills_all(state, span) or not fulfilled.has(false)
+
+      answered = targets.map(target => {
         manner.fulfills(state, target) or manner.is_on_the_way(from, state, target)
       })
 
-      expect manner.may_answer(from, state, span) or not answered.has(true)
+      expect manner.may_answer_any(from, state, span) or not answered.has(true)
       expect not manner.answers_all(from, state, span) or not answered.has(false)
     }
   }

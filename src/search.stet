@@ -54,6 +54,7 @@ fn Filter.passes(self, request: Request) -> Bool {
   }
 }
 
+// Returns false only if the search finds none of the group's orders.
 pub fn Search.may_find(self, group: Group) -> Bool {
   claim result or not @is_proved() or every request: Request {
     if group.admits(request) { not @finds(request) }
@@ -61,29 +62,17 @@ pub fn Search.may_find(self, group: Group) -> Bool {
 
   if group.newest < @from or (@before is some(end) and end <= group.oldest) { return false }
   match @filter {
-    :given_up(approaches, now) => may_be_given_up(approaches, group, now)
+    :given_up(approaches, now) => approach.may_have_given_up(approaches, group, now)
     _ if group.has_one_value => @filter.passes(group.sample)
     :any | :other_than(_) => true
     :same_as(value) => group.span.has(value)
-    :answered_by(move) => move.manner.may_answer(move.from, move.to, group.span)
-    :fulfilled_by(move) => move.manner.may_answer(none, move.to, group.span)
-    :unfulfilled_by(move) => not move.manner.answers_all(none, move.to, group.span)
+    :answered_by(move) => move.manner.may_answer_any(move.from, move.to, group.span)
+    :fulfilled_by(move) => move.manner.may_fulfill_any(move.to, group.span)
+    :unfulfilled_by(move) => not move.manner.fulfills_all(move.to, group.span)
   }
 }
 
-fn may_be_given_up(approaches: [Approach], group: Group, now: Moment) -> Bool {
-  latest = approaches.last_where(each => {
-    move = each.move
-    if group.has_one_value { return move.could_answer(group.sample) }
-    if each.until < now {
-      return move.manner.may_answer(move.from, move.to, group.span)
-    }
-
-    move.manner.answers_all(move.from, move.to, group.span)
-  })
-
-  latest is some(each) and each.until < now
-}
-
-// That the other two miss nothing rests on how near numbers are measured, and is only tested.
+// Whether it's proved that `may_find` never passes over an order that this search wants. For the
+// filters `unfulfilled_by` and `given_up` that's only tested, since it rests on `fulfills_all` and
+// `answers_all` in manner.stet, and so on how the distance between numbers is measured.
 pub spec fn Search.is_proved(self) -> Bool { @filter is not :unfulfilled_by(_) | :given_up(_, _) }
