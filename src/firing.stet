@@ -21,8 +21,10 @@ pub fn Spark.entry(self) -> EntryId? {
 pub data Run {
   rule: RuleId,
   trigger: Size,
-  spark: Spark,
-  presses: List<EntryId> = [],  // Those that set it off, or that started or restarted its timers.
+  spark: Spark,  // If its timer was restarted, this is the latest restart.
+
+  // Every press that set it off, or that started or restarted its timers.
+  starting_presses: List<EntryId> = [],
 }
 
 // A condition, and the entry that it was judged by, if any.

@@ -77,7 +77,7 @@ pub fn History.author(self, order: OrderId) -> Author {
 }
 
 fn History.firing_author(self, firing: FiringId) -> Author {
-  press = @press_behind(firing) else return :rule(@firings[firing].run.rule)
+  press = @press_answered_at_once(firing) else return :rule(@firings[firing].run.rule)
   :resident(@entry(press).name)
 }
 
@@ -88,8 +88,9 @@ pub fn History.authors(self, order: OrderId) -> List<Author> {
   authors
 }
 
-// A rule that answers a wall switch at once is only doing what the resident asked for.
-pub fn History.press_behind(self, firing: FiringId) -> EntryId? {
+// Returns the press that set the rule off, but only if the rule fired in that same instant. It's
+// then only doing what the resident asked for.
+pub fn History.press_answered_at_once(self, firing: FiringId) -> EntryId? {
   fired = @firings[firing]
   id = try fired.run.spark.entry()
   if @entry(id).kind is :switch and @entry(id).stamp.at == fired.stamp.at { id } else { none }

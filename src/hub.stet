@@ -318,7 +318,7 @@ fn Hub.set_off(edit self, edit history: History, rule: RuleId, id: EntryId, befo
   presses: List<EntryId> = if entry.kind is :switch { [id] } else { [] }
   for index, trigger in history.home.rules[rule].triggers {
     if trigger is :held(event, hold) and happens(event, before, entry) {
-      run = Run { rule, trigger: index, spark: :logged(id, before), presses: copy presses }
+      run = Run { rule, trigger: index, spark: :logged(id, before), starting_presses: copy presses }
       @start_timer(history, run, :holding(index), stamp, hold)
     }
   }
@@ -327,7 +327,7 @@ fn Hub.set_off(edit self, edit history: History, rule: RuleId, id: EntryId, befo
     trigger is :event(event) and happens(event, before, entry)
   }) else return
 
-  run = Run { rule, trigger: index, spark: :logged(id, before), presses }
+  run = Run { rule, trigger: index, spark: :logged(id, before), starting_presses: presses }
   @wait_or_fire(edit history, run, stamp)
 }
 

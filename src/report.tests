@@ -151,7 +151,7 @@ test "a headline names each rule that called for its command, by a press or by i
       suspects = stories.headline(history, change).cut_text(": ").1?.split_text(", or ").list()
       for firing in change.orders.flat_map(id => history.orders[id].also_fired) {
         name = rule_name(history, firing)
-        press = history.press_behind(firing).map(id => copy history.entry(id).name)
+        press = history.press_answered_at_once(firing).map(id => copy history.entry(id).name)
         expected = if press is some(switch) {
           "a resident at {switch} (through {name})"
         } else {

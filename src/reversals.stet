@@ -3,7 +3,7 @@
 part proofs/reversals
 
 import ./evidence
-import ./history { Author, Change, History, Order, OrderId }
+import ./history { Change, History, Order, OrderId }
 import ./limits { Limits }
 import ./log { EntryId }
 import ./manner { Manner }
@@ -100,23 +100,71 @@ fn judge(
       or (is_human(history, history.orders[earlier]) and is_human(history, history.orders[later]))
   }
 
-  is_one_press = press_of(history, earlier) is some(press) and press_of(history, later) == press
-  if is_one_press and is_rule_by_hand(history, earlier) and is_rule_by_hand(history, later) {
-    return :fight
+  tie = tie_between(history, earlier, later)
+  match verdict_on(role_of(history, earlier), role_of(history, later), tie) {
+    :no_reversal => none
+    :however_late(kind) => kind
+    :if_prompt(kind) => {
+      window = if kind is :fight { limits.fight_within } else { limits.undo_within }
+      if gap <= window { kind } else { none }
+    }
   }
-
-  kind = try kind_between(history.author(earlier), history.author(later))
-  if kind is :undo and is_one_press { return none }  // The hub only sent its commands out of turn.
-  if kind is :override and wears_off(history, earlier, later) { return none }
-  window = if kind is :fight { limits.fight_within } else { limits.undo_within }
-  if gap <= window { kind } else { none }
 }
 
-table kind_between(earlier: Author, later: Author) -> Kind? {
-  :rule(_)     | :resident(_) => :undo
-  :resident(_) | :rule(_)     => :override
-  :rule(_)     | :rule(_)     => :fight
-  _            | _            => none
+type Verdict = no_reversal | if_prompt(Kind) | however_late(Kind)
+
+// Presses make three differences. Two rules that answer one press are fighting, though each counts
+// as the resident. A press doesn't undo a rule that it set off itself, since the hub only sent its
+// commands out of turn. And a timer overrides only a press that's unrelated to it, since one that
+// started it, as on a staircase, was meant to wear off.
+table verdict_on(earlier: Role, later: Role, tie: Tie) -> Verdict {
+  :automatic_rule            | :automatic_rule            | _           => :if_prompt(:fight)
+  :pressed_rule              | :pressed_rule              | :same_press => :however_late(:fight)
+  :automatic_rule            | :resident or :pressed_rule | :same_press => :no_reversal
+  :automatic_rule            | :resident or :pressed_rule | _           => :if_prompt(:undo)
+  :resident or :pressed_rule | :automatic_rule            | :unrelated  => :if_prompt(:override)
+  _                          | _                          | _           => :no_reversal
+}
+
+type Role =
+  | resident        // A wired switch, or a command that names a person.
+  | pressed_rule    // A rule that answered a press at once, and so counts as the resident.
+  | automatic_rule  // Any other rule.
+  | nobody
+
+fn role_of(history: History, id: OrderId) -> Role {
+  match history.orders[id].sender {
+    :wall_switch | :person(_) => :resident
+    :rule(firing) if history.press_answered_at_once(firing) is not none => :pressed_rule
+    :rule(_) => :automatic_rule
+    :unknown => :nobody
+  }
+}
+
+// What the earlier order's latest press has to do with the later order.
+type Tie =
+  | same_press     // It's the later order's latest press too.
+  | started_timer  // It started or restarted that order's timer, but wasn't the last to.
+  | unrelated      // Neither holds, or there was no such press.
+
+fn tie_between(history: History, earlier: OrderId, later: OrderId) -> Tie {
+  press = latest_press(history, earlier) else return :unrelated
+  if latest_press(history, later) == press { return :same_press }
+  :rule(firing) = history.orders[later].sender else return :unrelated
+  if history.firings[firing].run.starting_presses.has(press) { :started_timer } else { :unrelated }
+}
+
+// Returns the press that gave the order, or that was the last thing to set its rule off. If a timer
+// was restarted, that's the latest restart, and Run.starting_presses has the earlier presses too.
+fn latest_press(history: History, id: OrderId) -> EntryId? {
+  order = history.orders[id]
+  entry = if order.sender is :rule(firing) {
+    try history.firings[firing].run.spark.entry()
+  } else {
+    order.entry
+  }
+
+  if history.entry(entry).kind is :switch { entry } else { none }
 }
 
 // A device that's overdue may have got only partway, and can be turned back from there too.
@@ -156,27 +204,4 @@ table usual_level(value: Value) -> F64? {
   :word("closed") => 0.0
   :word("open")   => 100.0
   else            => none
-}
-
-// Returns the press that led straight to the order, or started its timer.
-fn press_of(history: History, id: OrderId) -> EntryId? {
-  order = history.orders[id]
-  entry = if order.sender is :rule(firing) {
-    try history.firings[firing].run.spark.entry()
-  } else {
-    order.entry
-  }
-
-  if history.entry(entry).kind is :switch { entry } else { none }
-}
-
-// A press that also starts or restarts a timer, as on a staircase, was meant to wear off.
-fn wears_off(history: History, earlier: OrderId, later: OrderId) -> Bool {
-  (some(press), :rule(firing)) =
-    (press_of(history, earlier), history.orders[later].sender) else return false
-  history.firings[firing].run.presses.has(press)
-}
-
-fn is_rule_by_hand(history: History, id: OrderId) -> Bool {
-  history.orders[id].sender is :rule(firing) and history.press_behind(firing) is not none
 }

@@ -27,7 +27,10 @@ pub fn Timers.start(edit self, take timer: Timer) {
   // No press that started or restarted the old timer is forgotten.
   spec given = old timer
   spec earlier = (old self).presses_of(given.run.rule, given.stage)
-  spec started = Timer { ..given, run: Run { ..given.run, presses: earlier + given.run.presses } }
+  spec started = Timer {
+    ..given,
+    run: Run { ..given.run, starting_presses: earlier + given.run.starting_presses },
+  }
 
   // Every other timer runs on, and the new one goes after all those that end no later than it does.
   spec others =
@@ -39,8 +42,8 @@ pub fn Timers.start(edit self, take timer: Timer) {
 
   if edit @running.first_where(each => each.is_for(timer.run.rule, timer.stage)) is some(running) {
     // A button may restart a timer for weeks on end, so the list is moved and not copied.
-    running.run.presses.extend(timer.run.presses)
-    swap(edit running.run.presses, edit timer.run.presses)
+    running.run.starting_presses.extend(timer.run.starting_presses)
+    swap(edit running.run.starting_presses, edit timer.run.starting_presses)
   }
 
   _ = @cancel(timer.run.rule, timer.stage)
@@ -49,7 +52,7 @@ pub fn Timers.start(edit self, take timer: Timer) {
 }
 
 spec fn Timers.presses_of(self, rule: RuleId, stage: Stage) -> [EntryId] {
-  @running.first_where(each => each.is_for(rule, stage))?.run.presses else []
+  @running.first_where(each => each.is_for(rule, stage))?.run.starting_presses else []
 }
 
 // Returns whether there was a timer to cancel.

@@ -33,7 +33,7 @@ pub fn sender(history: History, order: Order) -> Text {
 
 fn fired_rule(history: History, firing: FiringId) -> Text {
   name = rule(history, history.firings[firing].run.rule)
-  press = history.press_behind(firing) else return name
+  press = history.press_answered_at_once(firing) else return name
   "a resident at {history.entry(press).name} (through {name})"
 }
 

@@ -100,7 +100,7 @@ spec fn is_of_kind(history: History, kind: Kind, earlier: OrderId, later: OrderI
 // Whether the resident's order came from one of the presses behind the timer that sent the other.
 spec fn has_started(history: History, by_hand: Order, timed: Order) -> Bool {
   :rule(id) = timed.sender else return false
-  history.firings.get(Int(id)) is some(timer) and any press in timer.run.presses {
+  history.firings.get(Int(id)) is some(timer) and any press in timer.run.starting_presses {
     match by_hand.sender {
       :rule(relay) => history.firings.get(Int(relay))?.run.spark.entry() == press
       else => by_hand.entry == press
