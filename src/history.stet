@@ -39,6 +39,23 @@ pub data Change {
   lapsed: List<OrderId>,
 }
 
+// Where a change may confirm several orders, a chain of causes follows the oldest.
+pub fn Change.lead_order(self) -> OrderId? { @orders.first() }
+
+// The order that a story speaks of in the report's own line.
+pub fn Change.reported_order(self) -> OrderId? { @fulfilled else @lead_order() }
+
+// The orders that a story shows, oldest first: one for each list of authors, and the one that it
+// speaks of.
+pub fn Change.shown_orders(self) -> List<OrderId> {
+  var shown = copy @orders
+  if @reported_order() is some(reported) and not shown.has(reported) {
+    shown.insert(shown.partition_point(id => id < reported), reported)
+  }
+
+  shown
+}
+
 // The latest thing that a rule has done.
 pub type Activity =
   | idle
@@ -108,9 +125,9 @@ pub fn History.change_behind(self, spark: Spark) -> ChangeId? {
   if @changes.get(index)?.entry == entry { ChangeId.at(@changes, index) } else { none }
 }
 
-// Returns the firing behind the oldest order that the change may confirm.
+// Returns the firing behind the change's lead order.
 pub fn History.firing_behind(self, change: Change) -> FiringId? {
-  :rule(firing) = @orders[try change.orders.first()].sender else return none
+  :rule(firing) = @orders[try change.lead_order()].sender else return none
   firing
 }
 

@@ -37,7 +37,7 @@ fn ripples_by_sensor(history: History) -> Map<Text, Ripples> {
     profile = history.home.profiles.get(report.name) else continue
 
     // A sensor can notice a change before a late device has reported it.
-    start = if change.orders.first() is some(order) {
+    start = if change.lead_order() is some(order) {
       history.orders[order].entry
     } else {
       change.entry

@@ -64,9 +64,9 @@ fn is_at_target(history: History, state: Value?, order: Order) -> Bool {
 
 // An order that seemed to be a mere repeat can turn out to be the one that moved the device.
 fn note_cause(edit standing: Map<Text, Standing>, history: History, change: Change, next: OrderId) {
-  require change.orders.is_empty() or change.orders[0] < next
+  require change.lead_order() is not some(order) or order < next
 
-  cause = change.orders.first() else return
+  cause = change.lead_order() else return
   order = history.orders[cause]
   if standing.get(order.device) is some(latest) and cause <= latest.order { return }
   since = history.entry(order.entry).stamp.at

@@ -8,6 +8,15 @@ import ./wording
 
 data Step { stamp: Stamp, text: Text }
 
+// One change in a chain of causes.
+data Link { change: read Change, opening: Opening }
+
+// How a story tells what set a rule off.
+type Opening =
+  | plain         // It has a line of its own.
+  | in_loop       // So it does, and that line says why the story goes no further back.
+  | told_already  // It's the report that ends the link before.
+
 pub fn headline(history: History, change: Change, passed: [Change] = []) -> Text {
   report = history.entry(change.entry)
   first = passed.first() else change
@@ -33,70 +42,77 @@ pub fn tell(history: History, change: Change, passed: [Change] = []) -> List<Tex
   story
 }
 
-// Each change in the chain set off the rule behind the next one. Where a change may confirm several
-// orders, the chain follows the oldest.
 fn steps_to(history: History, last: Change, passed: [Change]) -> List<Step> {
-  var change = last, rules_met = List<RuleId>(), steps = change_steps(history, last, passed)
-  while history.firing_behind(change) is some(firing) {
-    run = history.firings[firing].run
-    spark = spark_step(history, run.spark)
-    cause = history.change_behind(run.spark) else {
-      steps.insert(0, spark)
-      break
+  var steps = List<Step>()
+  for link in reverse chain_to(history, last) {
+    tell_orders(edit steps, history, link)
+
+    // Sorting by time is stable, so in their instants these stay between the orders and the report.
+    if link.change.entry == last.entry {
+      for earlier in passed { steps.push(passed_step(history, earlier)) }
     }
 
-    // A rule that comes up again is in a loop with all those since, which may reach back for hours.
-    change = history.changes[cause]
-    if rules_met.find(run.rule) is some(start)
-        and is_by_one_of(history, change, rules_met[start..]) {
-      steps.insert(0, Step { ..spark, text: "{spark.text}, as a feedback loop went on" })
-      break
-    }
-
-    rules_met.push(run.rule)
-    if run.spark.entry() != change.entry { steps.insert(0, spark) }
-    steps = change_steps(history, change) + steps
+    tell_report(edit steps, history, link.change)
   }
 
-  steps.sorted_by(step => step.stamp.at)
+  steps.sort_by(step => step.stamp.at)
+  steps
+}
+
+// Returns the change, then the one that set off the rule behind its lead order, and so on back.
+fn chain_to(history: History, last: Change) -> List<Link> {
+  var chain = List<Link>(), rules_met = List<RuleId>(), change: read Change = last
+  while history.firing_behind(change) is some(firing) {
+    run = history.firings[firing].run
+    cause = history.changes[history.change_behind(run.spark) else break]
+
+    // A rule that comes up again is in a loop with all those since, which may reach back for hours.
+    if rules_met.find(run.rule) is some(start)
+        and is_by_one_of(history, cause, rules_met[start..]) {
+      chain.push(Link { change, opening: :in_loop })
+      return chain
+    }
+
+    is_set_off_by_report = run.spark.entry() == cause.entry
+    chain.push(Link { change, opening: if is_set_off_by_report { :told_already } else { :plain } })
+    rules_met.push(run.rule)
+    change = cause
+  }
+
+  chain.push(Link { change, opening: :plain })
+  chain
 }
 
 fn is_by_one_of(history: History, change: Change, rules: [RuleId]) -> Bool {
-  change.orders.first() is some(order) and history.author(order) is :rule(rule) and rules.has(rule)
+  change.lead_order() is some(order) and history.author(order) is :rule(rule) and rules.has(rule)
 }
 
-fn change_steps(history: History, change: Change, passed: [Change] = []) -> List<Step> {
-  var steps = List<Step>(), shown = copy change.orders
-  if change.fulfilled is some(id) { shown.push_unique(id) }
-  for index, id in shown.sorted() {
+// Tells the change's orders and the rules behind them. The chain goes back only from the lead
+// order, so every other rule has a plain opening.
+fn tell_orders(edit steps: List<Step>, history: History, link: Link) {
+  for id in link.change.shown_orders() {
     order = history.orders[id]
     if order.sender is :rule(firing) {
-      if index > 0 {
-        steps.push(spark_step(history, history.firings[firing].run.spark))
-      }
-
-      steps.append(firing_steps(history, history.firings[firing]))
+      opening = if link.change.lead_order() == id { link.opening } else { Opening.plain }
+      tell_firing(edit steps, history, history.firings[firing], opening)
     }
 
     steps.push(order_step(history, order))
     steps.append(alibi_steps(history, order.entry))
   }
 
-  for firing in history.also_fired(change) {
-    steps.push(spark_step(history, history.firings[firing].run.spark))
-    steps.append(firing_steps(history, history.firings[firing]))
+  for firing in history.also_fired(link.change) {
+    tell_firing(edit steps, history, history.firings[firing], :plain)
   }
+}
 
-  // Sorting by time is stable, so in their instants these stay between the orders and the report.
-  for earlier in passed { steps.push(passed_step(history, earlier)) }
-
+fn tell_report(edit steps: List<Step>, history: History, change: Change) {
   steps.push(report_step(history, change))
   for order in change.lapsed {
     steps.push(lapsed_step(history, change, history.orders[order]))
   }
 
   steps.append(alibi_steps(history, change.entry))
-  steps
 }
 
 fn logged(history: History, id: EntryId, text: Str) -> Step {
@@ -116,18 +132,22 @@ fn spark_step(history: History, spark: Spark) -> Step {
   }
 }
 
-fn firing_steps(history: History, fired: Firing) -> List<Step> {
+fn tell_firing(edit steps: List<Step>, history: History, fired: Firing, opening: Opening) {
+  if opening is not :told_already {
+    var spark = spark_step(history, fired.run.spark)
+    if opening is :in_loop { spark.text += ", as a feedback loop went on" }
+    steps.push(spark)
+  }
+
   rule = wording.rule(history, fired.run.rule)
   text = "{rule} fired, as it does {wording.occasion(history, fired.run)}"
-  var steps: List<Step> = [Step { stamp: fired.stamp, text }]
+  steps.push(Step { stamp: fired.stamp, text })
   for check in fired.checks {
     steps.push(Step {
       stamp: fired.stamp,
       text: "  if {wording.check(history, check, fired.stamp)}",
     })
   }
-
-  steps
 }
 
 fn order_step(history: History, order: Order) -> Step {
@@ -148,9 +168,9 @@ fn passed_step(history: History, change: Change) -> Step {
 fn report_step(history: History, change: Change) -> Step {
   report = history.entry(change.entry)
   news = "{report.name} reported {report.value}"
-  oldest = change.orders.first()
+  id = change.reported_order()
     else return logged(history, change.entry, "{news}, with no order waiting for that")
-  order = history.orders[change.fulfilled else oldest]
+  order = history.orders[id]
   if change.fulfilled is none {
     return logged(history, change.entry, "{news}, on its way to {order.value}")
   }
