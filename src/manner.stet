@@ -80,7 +80,7 @@ fn Manner.is_before(self, from: Value?, value: Value, target: Value) -> Bool {
 }
 
 // Returns false only if that state fulfills no value in the span.
-pub fn Manner.may_fulfill_any(self, state: Value, targets: Span) -> Bool {
+pub inline fn Manner.may_fulfill_any(self, state: Value, targets: Span) -> Bool {
   claim result or every target: Value {
     if targets.has(target) { not @fulfills(state, target) }
   }

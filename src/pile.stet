@@ -115,8 +115,15 @@ fn Pile.nearest(self, end: End, search: Search) -> read Request? {
   is_left_first = node.left.gap_to(end) < node.right.gap_to(end)
   first = if is_left_first { node.left } else { node.right }
   second = if is_left_first { node.right } else { node.left }
-  best = first.nearest(end, search.nearer_than(best, end)) else best
-  second.nearest(end, search.nearer_than(best, end)) else best
+  if first is :node(_) {
+    best = first.nearest(end, search.nearer_than(best, end)) else best
+  }
+
+  if second is :node(_) {
+    best = second.nearest(end, search.nearer_than(best, end)) else best
+  }
+
+  best
 }
 
 // The lower this is, the nearer the pile's orders come to that end.

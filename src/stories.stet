@@ -34,8 +34,11 @@ pub fn headline(history: History, change: Change, passed: [Change] = []) -> Text
 // changes, oldest first.
 pub fn tell(history: History, change: Change, passed: [Change] = []) -> List<Text> {
   report = history.entry(change.entry)
-  var story: List<Text> = [headline(history, change, passed)]
-  for step in steps_to(history, change, passed) {
+  steps = steps_to(history, change, passed)
+  var story = List<Text>()
+  story.reserve(1 + steps.size)
+  story.push(headline(history, change, passed))
+  for step in steps {
     story.push("  {wording.time_beside(step.stamp, report.stamp)}  {step.text}")
   }
 
