@@ -1,10 +1,10 @@
 // Makes up small, busy homes for the models to be tried on. Everything happens within a minute or
 // two of a Friday's midnight, in whole seconds, so ties and near misses are common.
+// blinds.tests makes homes that have only a blind.
 import random { Rng }
 import ./history { History }
 import ./limits { Limits }
 import ./log
-import ./manner { Position }
 import ./replay
 import ./rules { Home, Rule }
 import ./rules_file
@@ -13,6 +13,12 @@ import ./value { Value }
 // `files` has the rules and the log, to `trace` when a seed fails.
 pub data Trial { files: Text, limits: Limits, history: History }
 
+pub fn Trial.of(rules_text: Str, log_text: Str, limits: Limits) -> Trial {
+  history = replay.replay(rules_file.parse(rules_text), log.parse(log_text), limits)
+  Trial { files: "{rules_text}\n{log_text}", limits, history }
+}
+
+// A home with rules of every kind.
 pub fn trial(seed: Int) -> Trial {
   var rng = random.new(seed)
   limits = Limits {
@@ -23,10 +29,7 @@ pub fn trial(seed: Int) -> Trial {
   }
 
   rules_text = made_up_rules(edit rng)
-  home = rules_file.parse(rules_text)
-  log_text = made_up_log(edit rng, home, Thing.all)
-  history = replay.replay(home, log.parse(log_text), limits)
-  Trial { files: "{rules_text}\n{log_text}", limits, history }
+  Trial.of(rules_text, made_up_log(edit rng, rules_file.parse(rules_text), Thing.all), limits)
 }
 
 table Thing | kind: Str | values: Str {
@@ -41,11 +44,12 @@ table Thing | kind: Str | values: Str {
 
 const devices: List<Thing> = [:lamp, :lamp, :fan, :blind]
 
-fn pick<T: Copy>(edit rng: Rng, items: [T]) -> T { items[rng.below(items.size)] }
+pub fn pick<T: Copy>(edit rng: Rng, items: [T]) -> T { items[rng.below(items.size)] }
 
 fn Thing.some_value(self, edit rng: Rng) -> Text { pick(edit rng, @values.words().list()) }
 
-fn clock(second: Int) -> Text {
+// Second 30 is midnight.
+pub fn clock(second: Int) -> Text {
   if second < 30 { return "23:59:{30 + second}" }
   "00:{((second - 30) / 60).zero_pad(2)}:{((second - 30) % 60).zero_pad(2)}"
 }
@@ -272,128 +276,7 @@ pub fn stairs_trial(seed: Int) -> Trial {
   home = rules_file.parse(rules_text)
   log_text = made_up_log(edit rng, home, [:rocker, :rocker, :remote, :motion])
   limits = Limits { sends_within: 2s, reports_within: 4s, undo_within: 20s, fight_within: 4s }
-  history = replay.replay(home, log.parse(log_text), limits)
-  Trial { files: "{rules_text}{log_text}", limits, history }
-}
-
-const positions: List<Text> = ["closed", "off", "0", "20", "50", "80", "100", "open", "on"]
-const passing_states: List<Text> = ["moving", "20", "50", "80"]
-
-// A home with only a blind. Its orders overlap and repeat, and it may stall or wander on its way.
-pub fn blind_trial(seed: Int) -> Trial {
-  var rng = random.new(seed), rules_text = "device blind\nmoves gradually\npasses 50 before on\n"
-  for position in positions { rules_text += "passes moving before {position}\n" }
-
-  for position in positions {
-    rules_text += "rule To {position}\nwhen wish is {position}\nset blind to {position}\n"
-  }
-
-  var log_text = "", second = 30, target = pick(edit rng, positions)
-  for _ in 0..30 {
-    second += rng.below(3)
-    if rng.chance(0.25) { target = pick(edit rng, positions) }
-    lines: List<Text> = match rng.below(8) {
-      0 | 1 => ["sensor wish none", "sensor wish {target}", "command blind {target}"]
-      2 => ["command blind {target} by Anna"]
-      3 | 4 => ["state blind {target}"]
-      5 | 6 => ["state blind {pick(edit rng, passing_states)}"]
-      else => ["state blind {pick(edit rng, positions)}"]
-    }
-
-    for line in lines { log_text += "2027-01-09T{clock(second)} {line}\n" }
-  }
-
-  limits = Limits { reports_within: 3s, undo_within: 8s, fight_within: 6s }
-  history = replay.replay(rules_file.parse(rules_text), log.parse(log_text), limits)
-  Trial { files: "{rules_text}{log_text}", limits, history }
-}
-
-const wishes: List<Text> = ["on", "off", "closed", "0", "30", "32", "34", "100"]
-const stops: List<Text> = ["0", "1", "2", "28", "30", "31", "32", "33", "34", "60", "99", "100"]
-
-// The tests that each value may be confirmed by.
-const confirmations: List<(Text, List<Text>)> = [
-  ("on", ["above 0", "above 31", "not 0", "100", "lit"]),
-  ("off", ["0", "below 2", "below 33"]),
-  ("closed", ["0", "100", "above 60", "lit"]),
-  ("30", ["60", "above 28"]),
-]
-
-// A home with only a blind, which confirms its orders in its own terms, and seldom exactly.
-pub fn inexact_trial(seed: Int) -> Trial {
-  var rng = random.new(seed), rules_text = "device blind\npasses moving before on\n"
-  if rng.chance(0.6) { rules_text += "moves gradually\n" }
-  if rng.chance(0.8) { rules_text += "stops within {rng.between(1, 3)}\n" }
-  for (value, tests) in confirmations {
-    if rng.chance(0.7) {
-      rules_text += "confirms {value} as {pick(edit rng, tests)}\n"
-    }
-  }
-
-  rules_text += "switch rocker\npressed toggles blind\n"
-  for wish in wishes {
-    rules_text += "rule To {wish}\nwhen wish is {wish}\nset blind to {wish}\n"
-  }
-
-  var log_text = "", second = 30, target = pick(edit rng, wishes)
-  for _ in 0..40 {
-    second += pick(edit rng, [0, 0, 1, 1, 2, 4])
-    if rng.chance(0.3) { target = pick(edit rng, wishes) }
-    near = if target.to_int() is some(n) { "{n + rng.below(5) - 2}" } else { pick(edit rng, stops) }
-    lines: List<Text> = match rng.below(12) {
-      0 | 1 => ["sensor wish none", "sensor wish {target}", "command blind {target}"]
-      2 | 3 => ["command blind {target} by {pick(edit rng, ["Anna", "Ben"])}"]
-      4 => ["switch rocker pressed"]
-      5 => ["state blind {target}"]
-      6 | 7 | 8 => ["state blind {near}"]
-      9 | 10 => ["state blind {pick(edit rng, stops)}"]
-      else => ["state blind {pick(edit rng, ["moving", "lit", "unavailable"])}"]
-    }
-
-    for line in lines { log_text += "2027-01-09T{clock(second)} {line}\n" }
-  }
-
-  limits = Limits { reports_within: 1s * rng.between(2, 7), undo_within: 8s, fight_within: 6s }
-  history = replay.replay(rules_file.parse(rules_text), log.parse(log_text), limits)
-  Trial { files: "{rules_text}{log_text}", limits, history }
-}
-
-// The ticket's words for a state that fulfills an order. The made-up numbers are all whole.
-pub fn fulfills(home: Home, device: Str, state: Value?, order: Value) -> Bool {
-  value = state else return false
-  manner = home.manner_of(device)
-  value == order
-    or manner.confirmations.any(((key, test)) => key == order and test.passes(value))
-    or exact_states(home, device, order).any(exact => {
-      (value, exact, manner.tolerance) is (:number(a), :number(b), some(most))
-        and (a - b).abs() <= most
-    })
-}
-
-// An order that's confirmed as X never counts as fulfilling one that's confirmed as `not X`.
-pub fn is_at(home: Home, device: Str, position: Position?, order: Value) -> Bool {
-  here = position else return false
-  lines = home.manner_of(device).confirmations
-  is_opposite = lines.any(((key, test)) => {
-    key == here.value and test is :equals(state) and lines.has((order, :differs(state)))
-  })
-
-  fulfills(home, device, here.value, order) and (here.is_reported or not is_opposite)
-}
-
-pub fn reported(state: Value?) -> Position? {
-  state.map(value => Position { value, is_reported: true })
-}
-
-pub fn ordered(value: Value) -> Position { Position { value, is_reported: false } }
-
-pub fn exact_states(home: Home, device: Str, order: Value) -> List<Value> {
-  var states: List<Value> = [order]
-  for (key, test) in home.manner_of(device).confirmations {
-    if key == order and test is :equals(state) { states.push(state) }
-  }
-
-  states
+  Trial.of(rules_text, log_text, limits)
 }
 
 test "every line of a made-up rules file is read" (seed: Int) {

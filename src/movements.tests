@@ -1,3 +1,4 @@
+import ./blinds
 import ./helpers { history_of }
 import ./homes
 import ./wording
@@ -155,7 +156,7 @@ fn teller(history: History, index: Int, within: Duration) -> Int {
 type Gap = Int where 0 <= it <= 10
 
 test "the movements are the model's" (seed: Int, gap: Gap) {
-  for tried in [homes.trial(seed), homes.blind_trial(seed), homes.inexact_trial(seed)] {
+  for tried in [homes.trial(seed), blinds.wayward_trial(seed), blinds.inexact_trial(seed)] {
     (history, changes) = (tried.history, tried.history.changes)
     tellers = List.filled_by(changes.size, index => teller(history, index, 1s * gap))
     var expected = List<Movement>()

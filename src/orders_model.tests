@@ -1,5 +1,7 @@
 // Works out a made-up home's orders and changes from its firings, by keeping every order in one
 // list and searching that.
+import ./blinds
+import ./fulfilling_model as fulfilling
 import ./history { History }
 import ./homes { Trial }
 import ./limits { Limits }
@@ -67,20 +69,21 @@ fn PlainHome.unanswered(self, device: Str, line: Int) -> List<Int> {
 }
 
 fn PlainHome.target(self, device: Str, line: Int) -> Position? {
-  latest = @under_way(device, line).last() else return homes.reported(@state(device, line))
-  homes.ordered(@told[latest].value)
+  latest = @under_way(device, line).last() else return fulfilling.reported(@state(device, line))
+  fulfilling.ordered(@told[latest].value)
 }
 
 fn PlainHome.tell(edit self, take told: Told) {
   within = @history.home.profiles.get(told.device)?.reports_within else @limits.reports_within
   state = if @is_away(told.device, told.line) { none } else { @state(told.device, told.line) }
-  is_news = not homes.fulfills(@history.home, told.device, state, told.value)
-  is_exact = homes.exact_states(@history.home, told.device, told.value).any(each => each == state)
-  told.from = homes.reported(@state(told.device, told.line))
+  is_news = not fulfilling.fulfills(@history.home, told.device, state, told.value)
+  is_exact =
+    fulfilling.exact_states(@history.home, told.device, told.value).any(each => each == state)
+  told.from = fulfilling.reported(@state(told.device, told.line))
   for id in @under_way(told.device, told.line) {
     next = @told[id].value
-    if not homes.is_at(@history.home, told.device, told.from, next) {
-      told.from = homes.ordered(next)
+    if not fulfilling.is_at(@history.home, told.device, told.from, next) {
+      told.from = fulfilling.ordered(next)
     }
   }
 
@@ -119,7 +122,7 @@ fn PlainHome.read_press(edit self, line: Int) {
     is_unknown = @is_away(wire.device, line) and @under_way(wire.device, line).is_empty()
     here = @target(wire.device, line)
     sides = [Value.word("on"), Value.word("off")]
-    taken = sides.filter(side => homes.is_at(@history.home, wire.device, here, side))
+    taken = sides.filter(side => fulfilling.is_at(@history.home, wire.device, here, side))
     target: Value? = if taken.size == 1 { taken[0] } else { here?.value }
     value = match (wire.effect, target) {
       (:sets(value), _) => value
@@ -135,11 +138,11 @@ fn PlainHome.read_press(edit self, line: Int) {
 
 // Whether the report on that line fulfills the order.
 fn PlainHome.fulfills(self, line: Int, id: Int) -> Bool {
-  homes.fulfills(@history.home, @told[id].device, @entry(line).value, @told[id].value)
+  fulfilling.fulfills(@history.home, @told[id].device, @entry(line).value, @told[id].value)
 }
 
 fn PlainHome.is_exact(self, line: Int, id: Int) -> Bool {
-  homes.exact_states(@history.home, @told[id].device, @told[id].value).has(@entry(line).value)
+  fulfilling.exact_states(@history.home, @told[id].device, @told[id].value).has(@entry(line).value)
 }
 
 fn PlainHome.carries_out(self, line: Int, id: Int) -> Bool {
@@ -159,10 +162,10 @@ fn PlainHome.leads_to(self, line: Int, id: Int, value_only: Bool = false) -> Boo
   state = @state(report.name, line)
   (some(:number(from)), :number(here)) = (state, report.value) else return false
   var ends: List<Value> = [target]
-  if not value_only and not homes.fulfills(@history.home, report.name, state, target) {
+  if not value_only and not fulfilling.fulfills(@history.home, report.name, state, target) {
     ends += List
       .filled_by(120, n => Value.number(F64(n - 10)))
-      .filter(end => homes.fulfills(@history.home, report.name, end, target))
+      .filter(end => fulfilling.fulfills(@history.home, report.name, end, target))
   }
 
   manner.is_gradual and ends.any(end => end is :number(to) and min(from, to) < here < max(from, to))
@@ -191,7 +194,7 @@ fn PlainHome.read_report(edit self, line: Int) {
   settling = answered.filter(id => @told[id].is_settling)
   doubts = settling.flat_map(id => copy @told[id].doubts).filter(id => @fulfills(line, id))
   arrivals = answered.filter(id => {
-    is_new = not homes.fulfills(@history.home, report.name, before, @told[id].value)
+    is_new = not fulfilling.fulfills(@history.home, report.name, before, @told[id].value)
     not settling.has(id)
       and @carries_out(line, id)
       and settling.all(other => is_new or (@is_exact(line, id) and not @is_exact(line, other)))
@@ -283,7 +286,7 @@ fn PlainHome.answer_late(edit self, line: Int) -> List<Int> {
   waiting = @unanswered(report.name, line)
   asking = waiting.filter(id => @fulfills(line, id))
   is_drift = asking[0] != waiting[0]
-    and homes.fulfills(
+    and fulfilling.fulfills(
       @history.home,
       report.name,
       @state(report.name, line),
@@ -384,7 +387,7 @@ fn check_stories(tried: Trial) {
 
 test "a story shows the oldest order that its report fulfills, and speaks of that one" {
   seed = each(0..500)
-  for tried in [homes.trial(seed), homes.blind_trial(seed), homes.inexact_trial(seed)] {
+  for tried in [homes.trial(seed), blinds.wayward_trial(seed), blinds.inexact_trial(seed)] {
     check_stories(tried)
   }
 }
@@ -398,7 +401,7 @@ test "each change is linked to the orders that the model says" (seed: Int) {
 }
 
 test "so it is for a blind that confirms its orders in its own terms" {
-  tried = homes.inexact_trial(each(0..3000))
+  tried = blinds.inexact_trial(each(0..3000))
   check_orders(tried)
   check_changes(tried)
 }

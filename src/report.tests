@@ -1,4 +1,5 @@
 // The proofs end at what the replay finds. These check that the printed report says the same.
+import ./blinds
 import ./helpers { history_of }
 import ./history { Change, FiringId }
 import ./homes
@@ -190,7 +191,7 @@ fn check_joined_blame(own: Str, joined: Str) {
 type Gap = Int where 0 <= it <= 10
 
 test "joining tells each selected change once, and changes nothing else" (seed: Int, gap: Gap) {
-  tried = if seed % 2 == 0 { homes.trial(seed) } else { homes.inexact_trial(seed) }
+  tried = if seed % 2 == 0 { homes.trial(seed) } else { blinds.inexact_trial(seed) }
   history = tried.history
   selection = match seed.floor_mod(3) {
     0 => Selection {}

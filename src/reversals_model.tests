@@ -1,5 +1,7 @@
 // Finds a made-up home's undos, overrides and fights by trying every pair of its orders.
+import ./blinds
 import ./firings_model
+import ./fulfilling_model as fulfilling
 import ./history { Change, History, Order }
 import ./homes { Trial }
 import ./log { Entry }
@@ -42,11 +44,11 @@ fn effect_of(history: History, changes: [Change], order: Order) -> Change? {
 }
 
 fn fulfills(history: History, state: Value?, order: Order) -> Bool {
-  homes.fulfills(history.home, order.device, state, order.value)
+  fulfilling.fulfills(history.home, order.device, state, order.value)
 }
 
 fn is_at(history: History, position: Position?, order: Order) -> Bool {
-  homes.is_at(history.home, order.device, position, order.value)
+  fulfilling.is_at(history.home, order.device, position, order.value)
 }
 
 fn is_new_target(history: History, order: Order) -> Bool { not is_at(history, order.from, order) }
@@ -55,8 +57,8 @@ fn is_opposite(history: History, start: Value?, first: Order, second: Order) -> 
   is_partway = changes_between(history, first, second).last() is some(change)
     and second.from?.value == history.entry(change.entry).value
     and change.orders.any(id => history.orders[id].value == first.value)
-  if is_at(history, homes.ordered(second.value), first)
-      or is_at(history, homes.ordered(first.value), second) {
+  if is_at(history, fulfilling.ordered(second.value), first)
+      or is_at(history, fulfilling.ordered(first.value), second) {
     return false
   }
 
@@ -73,7 +75,7 @@ fn is_opposite(history: History, start: Value?, first: Order, second: Order) -> 
 }
 
 fn level(history: History, device: Str, value: Value?) -> F64? {
-  for state in homes.exact_states(history.home, device, try value) {
+  for state in fulfilling.exact_states(history.home, device, try value) {
     if state is :number(amount) { return amount }
   }
 
@@ -159,14 +161,14 @@ test "every undo, override and fight is found, and nothing else" (seed: Int) {
 }
 
 test "so is every one of a blind that's slow, wayward, and logged in both words and numbers" {
-  tried = homes.blind_trial(each(0..2000))
+  tried = blinds.wayward_trial(each(0..2000))
   expect found_reversals(tried) == expected_reversals(tried)
 }
 
 test "and every one of a blind that confirms its orders in its own terms" {
   // In these rare ones, an order that needed no answer takes effect after other changes.
   rare: List<Int> = [21443, 34187, 35487, 41884, 42713, 64434, 70630, 140547]
-  tried = homes.inexact_trial(each(List.filled_by(3000, seed => seed) + rare))
+  tried = blinds.inexact_trial(each(List.filled_by(3000, seed => seed) + rare))
   expect found_reversals(tried) == expected_reversals(tried)
 }
 
