@@ -1,9 +1,8 @@
+import ./helpers { printed }
 import ./limits { Limits }
 import ./log
 import ./replay
-import ./report
 import ./rules_file
-import ./selection { Selection }
 
 const example_rules: [u8] = embed "../example/home.rules"
 const example_log: [u8] = embed "../example/home.log"
@@ -20,10 +19,7 @@ fn damaged(original: [u8], position: u16, new_byte: u8?) -> Text {
 fn report_on(rules_text: Str, log_text: Str) -> Text? {
   home = rules_file.parse(rules_text) catch _ { return none }
   entries = log.parse(log_text) catch _ { return none }
-  history = replay.replay(home, entries, Limits {})
-  var text = ""
-  report.write(history, Limits {}, Selection {}, line => text.add("{line}\n"))
-  text
+  printed(replay.replay(home, entries, Limits {})).join("\n")
 }
 
 test "a damaged file is reported on or refused" (position: u16, new_byte: u8?) {
@@ -41,5 +37,5 @@ test "the ends of the calendar and the longest delays don't overflow" {
   log_text = "0000-01-01T00:00:00-23:59 sensor b 1\n9999-12-31T23:59:59+23:59 sensor b 2\n"
     + "9999-12-31T23:59:59+23:59 command a 1e+308\n9999-12-31T23:59:59+23:59 state a 1e+308"
   text = report_on(rules.replace("290y", each("290y", "30000y", "1us")), log_text)
-  expect text is some(printed) and printed.starts_with("1 change, 1 unexplained.")
+  expect text is some(report) and report.starts_with("1 change, 1 unexplained.")
 }

@@ -1,7 +1,4 @@
-fn mistake_in(text: Str) -> Text {
-  _ = parse(text) catch mistake { return "{mistake.line}: {mistake.message}" }
-  "no mistake"
-}
+import ./helpers { mistake_in }
 
 test "reads each kind of line" {
   log = parse("""
@@ -25,19 +22,21 @@ test "lines are sorted by instant, and ties keep their order" {
 }
 
 test "a line that can't be read is refused" {
-  expect mistake_in("\n2027-01-08T07:00:00 sensor a") == "2: expected TIME KIND NAME VALUE"
-  expect mistake_in("noon sensor a 1") == "1: noon isn't a time such as 2027-01-08T07:30:00"
-  expect mistake_in("2027-01-08T07:00:00 lamp a 1")
+  expect mistake_in(parse, "\n2027-01-08T07:00:00 sensor a") == "2: expected TIME KIND NAME VALUE"
+  expect mistake_in(parse, "noon sensor a 1") == "1: noon isn't a time such as 2027-01-08T07:30:00"
+  expect mistake_in(parse, "2027-01-08T07:00:00 lamp a 1")
     == "1: lamp isn't sensor, switch, command or state"
-  expect mistake_in("2027-01-08T07:00:00 command a unknown")
+  expect mistake_in(parse, "2027-01-08T07:00:00 command a unknown")
     == "1: a device can't be commanded to be unknown"
-  expect mistake_in("2027-01-08T07:00:00 sensor a 1\n2027-01-08T07:00:01Z sensor a 2")
+  expect mistake_in(parse, "2027-01-08T07:00:00 sensor a 1\n2027-01-08T07:00:01Z sensor a 2")
     == "2: either every time has a UTC offset, or none has"
 }
 
 test "a device's report can't be logged as a person's doing" {
-  expect mistake_in("2027-01-08T07:00:00 state lamp on by Anna")
+  expect mistake_in(parse, "2027-01-08T07:00:00 state lamp on by Anna")
     == "1: only a command's `by PERSON` can follow the value"
-  expect mistake_in("2027-01-08T07:00:00 command lamp on\n2027-01-08T07:00:01 switch lamp on")
-    == "2: lamp is a wall switch here, but was a device before"
+  expect mistake_in(
+    parse,
+    "2027-01-08T07:00:00 command lamp on\n2027-01-08T07:00:01 switch lamp on",
+  ) == "2: lamp is a wall switch here, but was a device before"
 }

@@ -1,5 +1,5 @@
 import ./blinds
-import ./helpers { history_of }
+import ./helpers { Gap, history_of }
 import ./homes
 import ./wording
 
@@ -152,8 +152,6 @@ fn teller(history: History, index: Int, within: Duration) -> Int {
 
   index
 }
-
-type Gap = Int where 0 <= it <= 10
 
 test "the movements are the model's" (seed: Int, gap: Gap) {
   for tried in [homes.trial(seed), blinds.wayward_trial(seed), blinds.inexact_trial(seed)] {

@@ -1,14 +1,8 @@
 // The proofs end at what the replay finds. These check that the printed report says the same.
 import ./blinds
-import ./helpers { history_of }
+import ./helpers { Gap, history_of, printed }
 import ./history { Change, FiringId }
 import ./homes
-
-fn printed(history: History, limits: Limits, selection: Selection = Selection {}) -> List<Text> {
-  var lines = List<Text>()
-  write(history, limits, selection, line => lines.push(line))
-  lines
-}
 
 fn section(lines: [Text], title: Str) -> List<Text> {
   start = lines.find_where(line => line.starts_with("== {title}")) else panic("it has each section")
@@ -126,7 +120,7 @@ fn seesaw() -> History {
 }
 
 test "only a pair's first three fights are listed" {
-  fights = section(printed(seesaw(), Limits {}), Kind.fight.title)
+  fights = section(printed(seesaw()), Kind.fight.title)
   expect fights[1] == "lamp: rule \"Down\" reversed rule \"Up\", 4 times"
   expect fights[7..9] == ["    1s later, rule \"Down\" set it to off (line 13)", "  and 1 more"]
 }
@@ -137,12 +131,11 @@ test "a loop is left out if none of its changes is selected" {
 }
 
 test "a loop between devices rests on no inferred link" {
-  expect not printed(seesaw(), Limits {}).any(line => line.contains("inferred"))
+  expect not printed(seesaw()).any(line => line.contains("inferred"))
 }
 
 test "a story says which day it was" {
-  expect printed(seesaw(), Limits {})
-    .has("  07:00:00    if day is thursday or friday: it was friday")
+  expect printed(seesaw()).has("  07:00:00    if day is thursday or friday: it was friday")
 }
 
 test "a headline names each rule that called for its command, by a press or by itself" {
@@ -187,8 +180,6 @@ fn check_joined_blame(own: Str, joined: Str) {
     expect suspects.all(suspect => joined.contains(suspect.trim_prefix("a late answer to ")))
   }
 }
-
-type Gap = Int where 0 <= it <= 10
 
 test "joining tells each selected change once, and changes nothing else" (seed: Int, gap: Gap) {
   tried = if seed % 2 == 0 { homes.trial(seed) } else { blinds.inexact_trial(seed) }
