@@ -75,7 +75,7 @@ fn run(options: Options) {
   }
 }
 
-fn main() -> u8 {
+pub fn main() -> u8 {
   options = cli.read<Options>("shutters") catch e { return cli.report(e) }
   run(options) catch failure {
     return io.report(failure.exit_code, "shutters: {system.unquoted_line(failure.message)}")
