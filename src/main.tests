@@ -1,6 +1,7 @@
 // Tests the command line, by running the real main on a simulated machine. The tests in cases/ run
 // it too, and compare whole reports.
 import server/scenarios { CommandResult, run_command, write_file }
+import ./cases/check { Report }
 
 const home_rules = """
   rule Hall light
@@ -143,5 +144,57 @@ test "`--join-within` takes 0s, but no time that's negative or can't be read" wi
       expect refused.exit_code == 2 and refused.stdout == ""
       expect refused.stderr.contains("--join-within")
     }
+  })
+}
+
+test "a piped log is sorted, and narrowed to a device whose command came too late for its rule"
+    with scenarios {
+  rules = """
+    rule Door
+      when door is open
+      set lamp to off
+    rule Slow
+      when motion is clear
+      wait 1h
+      set lamp to off
+    rule Quick
+      when motion changes
+      set lamp to off
+    """
+  log = """
+    2027-01-08T10:00:00 state lamp on
+    2027-01-08T10:05:03 command lamp off
+    2027-01-08T10:05:00 sensor motion clear
+    2027-01-08T10:05:04 state lamp off
+    2027-01-08T10:06:00 command fan on by Anna
+    2027-01-08T10:06:01 state fan on
+    """
+  report = Report {
+    summary: """
+      1 change, 1 unexplained.
+      Warning: the log wasn't in order of time, so it was sorted.
+      Warning: the log never mentions door.
+      """,
+    stories: """
+      2027-01-08 10:05:04  lamp on -> off: unexplained
+        10:05:03  no rule or person accounts for the command lamp off (line 2)
+        10:05:03    no link to rule "Door": nothing had set it off
+        10:05:03    no link to rule "Slow": its timer had until 11:05:00 to run
+        10:05:03    no link to rule "Quick": it last fired at 10:05:00
+        10:05:04  lamp reported off, 1s after it was told to (line 4)
+      """,
+  }
+
+  scenarios.run(main, autostart: false, files: [("rules", rules)], () => {
+    expect run_command("rules - --device lamp --sends-within 2s", input: log)
+      == CommandResult { stdout: report.text() }
+  })
+}
+
+test "`--device` refuses a sensor's name" with scenarios {
+  log = "2027-01-08T10:00:00 sensor motion clear\n2027-01-08T10:00:01 state lamp on\n"
+  scenarios.run(main, autostart: false, files: [("rules", ""), ("log", log)], () => {
+    expect run_command("rules log --device motion")
+      == CommandResult { exit_code: 2, stderr: "shutters: the log has no device named motion\n" }
   })
 }

@@ -19,7 +19,7 @@ pub fn check_report(rules: Str, log: Str, report: Report, options: Str = "") {
   })
 }
 
-fn Report.text(self) -> Text {
+pub fn Report.text(self) -> Text {
   "{@summary}\n"
     + section("Residents undoing rules", @undos)
     + section("Rules overriding residents", @overrides)

@@ -96,3 +96,79 @@ test "the change that starts a loop isn't put down to the loop" with scenarios {
 
   check_report(rules, log, report)
 }
+
+test "a loop through a sensor is said to be inferred, and its stories go back through the sensor"
+    with scenarios {
+  rules = """
+    device lamp
+      affects lux within 5s
+    rule Dusk
+      when lux is below 50
+      set lamp to on
+    rule Dawn
+      when lux is above 100
+      wait 2m
+      set lamp to off
+    """
+  log = """
+    2027-01-08T18:00:00 state lamp off
+    2027-01-08T18:00:10 sensor lux 20
+    2027-01-08T18:00:10 command lamp on
+    2027-01-08T18:00:11 state lamp on
+    2027-01-08T18:00:13 sensor lux 200
+    2027-01-08T18:02:13 command lamp off
+    2027-01-08T18:02:14 state lamp off
+    2027-01-08T18:02:16 sensor lux 20
+    2027-01-08T18:02:16 command lamp on
+    2027-01-08T18:02:17 state lamp on
+    """
+  report = Report {
+    summary: "3 changes, 0 unexplained.",
+    fights: """
+      lamp: rule "Dusk" reversed rule "Dawn", once
+        2027-01-08 18:02:13  rule "Dawn" set it to off (line 6)
+          3s later, rule "Dusk" set it to on (line 9)
+      """,
+    loops: """
+      rule "Dusk" -> rule "Dawn" -> rule "Dusk"
+        Went around once, from 2027-01-08 18:00:11 to 2027-01-08 18:02:17, starting with:
+          2027-01-08 18:00:11  lamp off -> on: rule "Dusk"
+          2027-01-08 18:02:14  lamp on -> off: rule "Dawn"
+          2027-01-08 18:02:17  lamp off -> on: rule "Dusk"
+        The link through lux is inferred from an `affects` line in the rules.
+      """,
+    stories: """
+      2027-01-08 18:00:11  lamp off -> on: rule "Dusk"
+        18:00:10  lux first read 20 (line 2)
+        18:00:10  rule "Dusk" fired, as it does when lux is below 50
+        18:00:10  the hub commanded lamp on (line 3)
+        18:00:11  lamp reported on, 1s after it was told to (line 4)
+
+      2027-01-08 18:02:14  lamp on -> off: rule "Dawn"
+        18:00:10  lux first read 20 (line 2)
+        18:00:10  rule "Dusk" fired, as it does when lux is below 50
+        18:00:10  the hub commanded lamp on (line 3)
+        18:00:11  lamp reported on, 1s after it was told to (line 4)
+        18:00:13  lux went from 20 to 200, probably because of lamp (line 5)
+        18:02:13  rule "Dawn" fired, as it does 2m after lux is above 100
+        18:02:13  the hub commanded lamp off (line 6)
+        18:02:14  lamp reported off, 1s after it was told to (line 7)
+
+      2027-01-08 18:02:17  lamp off -> on: rule "Dusk"
+        18:00:10  lux first read 20 (line 2)
+        18:00:10  rule "Dusk" fired, as it does when lux is below 50
+        18:00:10  the hub commanded lamp on (line 3)
+        18:00:11  lamp reported on, 1s after it was told to (line 4)
+        18:00:13  lux went from 20 to 200, probably because of lamp (line 5)
+        18:02:13  rule "Dawn" fired, as it does 2m after lux is above 100
+        18:02:13  the hub commanded lamp off (line 6)
+        18:02:14  lamp reported off, 1s after it was told to (line 7)
+        18:02:16  lux went from 200 to 20, probably because of lamp (line 8)
+        18:02:16  rule "Dusk" fired, as it does when lux is below 50
+        18:02:16  the hub commanded lamp on (line 9)
+        18:02:17  lamp reported on, 1s after it was told to (line 10)
+      """,
+  }
+
+  check_report(rules, log, report)
+}

@@ -175,3 +175,32 @@ test "two timers that one press started can fight" with scenarios {
 
   check_report(rules, log, report, "--no-stories")
 }
+
+test "two rules that answer one press fight, however late the second command is" with scenarios {
+  rules = """
+    rule Welcome
+      when button is pressed
+      set lamp to on
+    rule Leave
+      when button is pressed
+      set lamp to off
+    """
+  log = """
+    2027-01-08T10:00:00 state lamp off
+    2027-01-08T10:00:10 switch button pressed
+    2027-01-08T10:00:10 command lamp on
+    2027-01-08T10:00:11 state lamp on
+    2027-01-08T10:00:14 command lamp off
+    2027-01-08T10:00:15 state lamp off
+    """
+  report = Report {
+    summary: "2 changes, 0 unexplained.",
+    fights: """
+      lamp: a resident at button (through rule "Leave") reversed a resident at button (through rule "Welcome"), once
+        2027-01-08 10:00:10  a resident at button (through rule "Welcome") set it to on (line 3)
+          4s later, a resident at button (through rule "Leave") set it to off (line 5)
+      """,
+  }
+
+  check_report(rules, log, report, "--no-stories --fight-within 1s")
+}
