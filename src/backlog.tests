@@ -40,7 +40,7 @@ test "a resident isn't named alone for what may be a late answer to a command" {
     """
 }
 
-test "that holds however late it is, and however the resident asked" {
+test "a late answer is named beside a resident, however late it is and however they asked" {
   minute = each("10:01", "2031-06-01T10:00")
   order = each("switch rocker up", "switch button pressed", "command lamp on by Anna")
   [cause] = causes(hall_commands_on + "{minute}:00 {order}\n{minute}:01 state lamp on", home)
@@ -48,7 +48,7 @@ test "that holds however late it is, and however the resident asked" {
   expect cause.ends_with(or_hall)
 }
 
-test "it holds whatever happened meanwhile, short of an answer to a later order" {
+test "an unanswered command is named beside a resident until a later order is answered" {
   meanwhile = each(
     "10:01:00 state lamp off",
     "10:01:00 state lamp unavailable",
@@ -63,7 +63,7 @@ test "it holds whatever happened meanwhile, short of an answer to a later order"
     == "on: {resident}"
 }
 
-test "it holds for the states that a device passes through" {
+test "a late answer is named beside a resident for the states that a device passes through" {
   log = hall_commands_on + "10:01:00 switch rocker up\n10:01:01 state lamp warming"
   expect causes(log + "\n10:01:09 state lamp on", home)
     == ["warming: {resident} {or_hall}", "on: {resident} {or_hall}"]
@@ -82,12 +82,12 @@ test "a command that was answered, even late, casts no doubt on a resident" {
   expect causes(log + presses("10:05", "on"), home).last() == "on: {resident}"
 }
 
-test "nor does one that changed nothing" {
+test "a command that changed nothing casts no doubt on a resident" {
   log = "09:00:00 state lamp on\n09:01:00 command lamp on\n09:02:00 state lamp off\n"
   expect causes(log + presses("10:05", "on"), home).last() == "on: {resident}"
 }
 
-test "unless the lamp had already left that state, and was still to say so" {
+test "a needless command casts doubt on a resident if the lamp had already left that state" {
   log = """
     10:00:00 state lamp on
     10:00:05 sensor motion detected
@@ -99,13 +99,13 @@ test "unless the lamp had already left that state, and was still to say so" {
     == ["off: nothing", "on: {resident} {or_hall}"]
 }
 
-test "or it left that state between a command and its repeat" {
+test "a repeat casts doubt on a resident if the lamp left that state before the repeat came" {
   log = hall_commands_on + "10:00:03 command lamp on\n10:00:10 state lamp on\n"
   expect causes(log + "10:00:20 state lamp off\n" + presses("10:01", "on"), home).last()
     == "on: {resident} {or_nobody}"
 }
 
-test "even if that repeat had been named for an earlier change" {
+test "a repeat that's waiting again isn't lost for having been named for an earlier change" {
   log = """
     10:00:00 state lamp off
     10:00:01 command lamp on

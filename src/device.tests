@@ -41,7 +41,7 @@ test "a command that changed nothing isn't blamed for a later change" {
     == ["off: nothing", "on: nothing"]
 }
 
-test "nor is one that only repeats an unanswered order for the state that the device is in" {
+test "repeating an unanswered order for the device's present state explains no later change" {
   start = each(
     "07:01:00 state lamp unavailable\n07:02:00 command lamp on\n07:03:00 state lamp on",
     "07:01:00 command lamp {each("off", "40")}\n07:02:00 command lamp on",
@@ -109,7 +109,7 @@ test "a command to a device that's off the network may change it, whatever it la
     == ["off: nothing", "on: Anna"]
 }
 
-test "a slow device can be given longer" {
+test "`reports within` gives a slow device longer to confirm" {
   log = "07:01:00 command shutter closed by Anna\n07:01:00 state shutter open\n"
   rules = "device shutter\n  reports within 2m"
   expect causes(log + "07:03:00 state shutter closed", rules) == ["closed: Anna"]
@@ -199,7 +199,7 @@ test "an order that's already fulfilled explains only a change that fulfills it 
   expect causes(log, own_terms + "\nmoves gradually") == ["29: Anna", "31: nothing"]
 }
 
-test "it needs no answer, so it isn't outstanding, overdue or a doubt on the next order" {
+test "an order that's already fulfilled isn't outstanding, overdue or a doubt on the next one" {
   log = "07:00:00 state lamp 80\n07:01:00 command lamp on\n07:01:05 command lamp on by Ben\n"
     + "07:01:10 state lamp 60\n"
   minute = each("07:01", "09:00")
@@ -208,18 +208,18 @@ test "it needs no answer, so it isn't outstanding, overdue or a doubt on the nex
   expect not last_story(log + "09:00:00 state lamp 70", own_terms).contains("had asked")
 }
 
-test "it does need one while another order is outstanding" {
+test "an order that's already fulfilled still needs an answer while another is outstanding" {
   minute = each("07:01", "09:00")
   log = "07:00:00 state lamp 80\n07:01:00 command lamp off\n{minute}:05 command lamp on by Anna\n"
   expect causes(log + "{minute}:10 state lamp 60", own_terms) == ["60: Anna"]
 }
 
-test "a resident isn't named alone for what may be its late, exact answer" {
+test "a resident isn't named alone for a late, exact answer to an order that needed none" {
   log = nearly_there + "09:00:00 command blind 30 by Ben\n09:00:02 state blind 30"
   expect causes(log, own_terms) == ["30: Ben or a late answer to Anna"]
 }
 
-test "nor if the device turns out to have left that state" {
+test "an order that needed no answer is named beside a resident if the device had left that state" {
   log = "07:00:00 state lamp 80\n07:01:00 command lamp on by Anna\n07:01:01 state lamp 70\n"
     + "07:01:02 state lamp {each("0", "warming")}\n09:00:00 command lamp on by Ben\n09:00:02 state lamp 80"
   expect causes(log, "device lamp\nconfirms on as above 0\npasses warming before on").last()
@@ -243,7 +243,7 @@ test "a number is on the way if it leads toward any number that would fulfill th
   expect causes_after(100, "half", [40, 45], "confirms half as 50") == ["40: nothing", "45: Anna"]
 }
 
-test "but not if the last state already did" {
+test "a number isn't on the way to an order's test if the last state already fulfilled the order" {
   log =
     "07:00:00 state blind 30\n07:01:00 command blind 0 by Ben\n07:01:00 command blind 30 by Anna\n"
   expect causes(log + "07:01:01 state blind 50", gradual + "confirms 30 as 77") == ["50: nothing"]
@@ -259,13 +259,13 @@ test "a gradual device settles until an exact report, or one that doesn't fulfil
 const settling =
   "07:00:00 state blind 100\n07:01:00 command blind 30 by Anna\n07:01:10 state blind 32\n"
 
-test "or until its deadline" {
+test "a gradual device stops settling at its order's deadline" {
   log = settling + "07:01:30 state blind 31\n07:01:30.001 state blind 30"
   expect causes(log, gradual) == ["32: Anna", "31: Anna", "30: nothing"]
   expect not last_story(log, gradual).contains("had asked")
 }
 
-test "or an answer to a later order, which names both if it fulfills both" {
+test "an answer to a later order ends settling, and names both senders if it fulfills both" {
   log = "07:00:00 state lamp 0\n07:01:00 command lamp on by Anna\n07:01:01 state lamp 50\n"
     + "07:01:02 command lamp 40 by Ben\n07:01:03 state lamp 80\n07:01:04 state lamp "
   dimmer = "device lamp\nmoves gradually\nconfirms on as above 0"
@@ -292,7 +292,7 @@ test "a lamp that's still brightening hasn't got to the orders that came since" 
     == ["20: Anna or Cleo", "50: Anna or Cleo", "80: Anna or Cleo", "0: Ben", "100: Cleo"]
 }
 
-test "a step toward a later order doesn't end that, nor does a repeat of its order" {
+test "settling isn't ended by a step toward a later order, or by a repeat of its own" {
   ending = "07:01:12 state blind 31\n07:01:13 state blind 29"
   expect causes("{settling}07:01:11 command blind 0 by Ben\n{ending}", gradual)[1..]
     == ["31: Anna or Ben", "29: Anna or Ben"]

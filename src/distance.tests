@@ -9,14 +9,21 @@ test "the largest and the smallest numbers are measured exactly" {
   expect is_within(5e-324, 1e-323, 5e-324) and not is_within(-5e-324, 1e-323, 1e-323)
 }
 
-test "it agrees with whole numbers, wherever the point is" (start: i32, limit: u16, places: u8) {
+test "a distance agrees with whole numbers, wherever the point is" (
+  start: i32,
+  limit: u16,
+  places: u8,
+) {
   gap = (Int(limit) + each(-1, 0, 1, 500)) * each(-1, 1)
   [a, b, most] = [Int(start), start + gap, limit].map(n => F64.from_decimal(n, 20 - Int(places)))
     else panic("it has three numbers")
   expect is_within(a, b, most) == (gap.abs() <= limit)
 }
 
-test "it agrees with exact arithmetic on numbers of any size" (digits: [i32; 3], powers: [i8; 3]) {
+test "a distance agrees with exact arithmetic on numbers of any size" (
+  digits: [i32; 3],
+  powers: [i8; 3],
+) {
   [a, b, limit] =
     [0, 1, 2].map(i => F64.from_decimal(digits[i], powers[i] / 8)) else panic("it has three")
   [x, y, most] = [0, 1, 2].map(i => Integer.from_int(10).pow(powers[i] / 8 + 16).mul_int(digits[i]))

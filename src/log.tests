@@ -1,6 +1,6 @@
 import ./helpers { mistake_in }
 
-test "reads each kind of line" {
+test "each kind of line in a log is read" {
   log = parse("""
     2027-01-08T07:00:00 sensor lux 120.50
     2027-01-08T07:00:01 switch rocker up

@@ -61,7 +61,7 @@ test "a story goes around a loop only once" {
   expect story.lines()[1].ends_with("from off to on (line 95), as a feedback loop went on")
 }
 
-test "nor does it go back for good through two loops that share a rule" {
+test "a story doesn't go back for good through two loops that share a rule" {
   rules = """
     rule Stop
       when fan is not off

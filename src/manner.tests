@@ -18,7 +18,7 @@ fn fulfilling(lines: Str, order: Str) -> Text {
     .join(" ")
 }
 
-test "with neither line, only an order's own value fulfills it" {
+test "without `confirms` or `stops within`, only an order's own value fulfills it" {
   order = each("0", "30", "on", "closed")
   expect fulfilling(each("", "moves gradually\npasses 2 before on"), order) == "{order}!"
 }

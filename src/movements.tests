@@ -25,7 +25,7 @@ fn movements_in(log: Str, within: Duration = 5s) -> List<Text> {
 
 const shade = "07:00:00 sensor lux 200\n07:00:00 command blind 30\n"
 
-test "each change has to come in time after the one before, and a repeat doesn't help" {
+test "a movement's changes each come in time after the one before, and a repeat doesn't help" {
   log = """
     07:00:00 state blind 90
     07:00:05 state blind 80
@@ -49,14 +49,14 @@ test "other lines don't break a movement, which takes the place of its last chan
   expect movements_in(shade + log) == ["on", "80 30"]
 }
 
-test "an unexplained change isn't told as somebody's" {
+test "joining doesn't tell an unexplained change as somebody's" {
   log = "06:59:57 state blind 95\n06:59:58 state blind 90\n"
     + each(shade, "07:00:00 command blind 30 by Anna\n")
   expect movements_in(log + "07:00:01 state blind 60\n07:00:02 state blind 30")
     == ["95 90", "60 30"]
 }
 
-test "not even if its command could be behind the last change too" {
+test "an unexplained change isn't joined even if its command could be behind the last change" {
   log = """
     07:00:00 command blind 30
     07:00:01 state blind 60
@@ -66,7 +66,7 @@ test "not even if its command could be behind the last change too" {
   expect movements_in(log) == ["60", "30"]
 }
 
-test "a rule's change isn't told as a resident's, or as another rule's" {
+test "joining doesn't tell a rule's change as a resident's, or as another rule's" {
   log = shade
     + "07:00:01 state blind 60\n07:00:02 state blind 30\n07:00:03 sensor wind high\n"
     + "07:00:03 command blind 100{each("", " by Anna")}\n"
@@ -74,7 +74,7 @@ test "a rule's change isn't told as a resident's, or as another rule's" {
     == ["60 30", "70 100"]
 }
 
-test "nor is one that either of them could have caused" {
+test "joining doesn't tell a change as a resident's alone if a rule could have caused it too" {
   log = """
     07:00:01 command blind 0 by Anna
     07:00:02 state blind 60
@@ -85,7 +85,7 @@ test "nor is one that either of them could have caused" {
   expect movements_in(shade + log) == ["60 30", "10 0"]
 }
 
-test "nor one that may be a late answer to the rule" {
+test "joining doesn't tell a change as a resident's alone if it may be a late answer to a rule" {
   log = """
     07:05:00 command blind 0 by Anna
     07:05:01 state blind 30

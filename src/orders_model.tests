@@ -400,7 +400,7 @@ test "each change is linked to the orders that the model says" (seed: Int) {
   check_changes(homes.trial(seed))
 }
 
-test "so it is for a blind that confirms its orders in its own terms" {
+test "a blind that confirms in its own terms has the orders and changes that the model says" {
   tried = blinds.inexact_trial(each(0..3000))
   check_orders(tried)
   check_changes(tried)

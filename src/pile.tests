@@ -40,7 +40,7 @@ fn check_search(pile: Pile, plain: [Request], search: Search) {
   }
 }
 
-test "each search and removal does just what it would in a plain list" {
+test "each search and removal in a pile does just what it would in a plain list" {
   var rng = random.new(each(0..150)), pile = Pile.empty, plain = List<Request>()
   history = history_of("07:00:00 command lamp on\n".repeat(150))
   for order: OrderId, _ in history.orders {

@@ -36,7 +36,7 @@ test "a resident is never named alone for a report that could confirm a command"
   ) == ["closed: a resident at rocker or rule \"Shade\""]
 }
 
-test "nor for a command that either their press or an automatic rule called for" {
+test "a resident isn't named alone for a command that an automatic rule also called for" {
   rules = "{wiring}\nrule Echo\nwhen rocker is down\nset shutter to closed"
   log = shutter_is_open + "07:00:59 switch rocker down\n" + shade_fires
   expect causes(log + shutter_closes, rules)[0].ends_with("or rule \"Shade\"")
@@ -44,7 +44,7 @@ test "nor for a command that either their press or an automatic rule called for"
     .ends_with("or a late answer to rule \"Shade\"")
 }
 
-test "nor if one rule was set off both by their press and by a sensor" {
+test "a resident isn't named alone if both their press and a sensor set one rule off" {
   log = shutter_is_open + "07:00:59 switch remote down\n" + shade_fires + shutter_closes
   expect causes(log, wiring + "\nwhen remote is down")
     == ["closed: a resident at remote (through rule \"Shade\") or rule \"Shade\""]
@@ -68,7 +68,7 @@ test "a toggle explains nothing if the device's state is unknown" {
   expect causes(log, wiring) == ["off: nothing"]
 }
 
-test "nor is a toggle guessed while the device is off the network" {
+test "a toggle isn't guessed while the device is off the network" {
   log = "07:00:00 state lamp on\n07:01:00 state lamp unavailable\n08:00:00 switch button pressed\n"
   expect causes(log + "08:00:02 state lamp off", wiring) == ["off: nothing"]
 }

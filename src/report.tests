@@ -134,7 +134,7 @@ test "a loop between devices rests on no inferred link" {
   expect not printed(seesaw()).any(line => line.contains("inferred"))
 }
 
-test "a story says which day it was" {
+test "a story says which day a condition on the day was judged by" {
   expect printed(seesaw()).has("  07:00:00    if day is thursday or friday: it was friday")
 }
 

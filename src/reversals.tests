@@ -61,7 +61,7 @@ test "an order that the device got partway through wasn't lost, and can still be
   expect reversals_under(home, log + "up").is_empty()
 }
 
-test "so can one that a dimmer stopped just short of" {
+test "an order that a dimmer stopped just short of can still be undone" {
   log = "06:00:00 state dimmer 0\n07:00:00 sensor door open\n07:00:00 command dimmer 100\n"
     + "07:00:02 state dimmer 97\n07:00:40 command dimmer"
   glow = "device dimmer\nmoves gradually\nrule Glow\nwhen door is open\nset dimmer to 100"
@@ -106,7 +106,7 @@ test "a staircase timer doesn't override the press that started it" {
   expect reversals_in(log, "rule Stairs\nwhen rocker is up\nwait 1m\nset lamp to off").is_empty()
 }
 
-test "whatever has restarted it since, though a timer that starts afresh does" {
+test "a restarted timer doesn't override its first press, but one that starts afresh does" {
   stairs = "rule Stairs\nwhen rocker is up\nwhen gate is open\nwait 1m\ncancel when gate is shut\n"
     + "set lamp to off"
   start = "07:00:00 switch rocker up\n07:00:01 state lamp on\n"
@@ -157,7 +157,7 @@ fn reversals_of_dimmer(levels: [Int], lowest: Str) -> List<Text> {
   reversals_in(log, "rule Glow\nwhen door is open\nset dimmer to {ruled}")
 }
 
-test "it makes no difference whether a dimmer's lowest level is called off or 0" {
+test "a dimmer's reversals are the same whether its lowest level is called off or 0" {
   levels = [each(0..3), each(0..3), each(0..3)]
   expect reversals_of_dimmer(levels, "off") == reversals_of_dimmer(levels, "0")
 }

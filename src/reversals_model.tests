@@ -160,24 +160,24 @@ test "every undo, override and fight is found, and nothing else" (seed: Int) {
   expect found_reversals(tried) == expected_reversals(tried)
 }
 
-test "so is every one of a blind that's slow, wayward, and logged in both words and numbers" {
+test "a slow, wayward blind that's logged in words and numbers has the model's reversals" {
   tried = blinds.wayward_trial(each(0..2000))
   expect found_reversals(tried) == expected_reversals(tried)
 }
 
-test "and every one of a blind that confirms its orders in its own terms" {
+test "a blind that confirms its orders in its own terms has the model's reversals" {
   // In these rare ones, an order that needed no answer takes effect after other changes.
   rare: List<Int> = [21443, 34187, 35487, 41884, 42713, 64434, 70630, 140547]
   tried = blinds.inexact_trial(each(List.filled_by(3000, seed => seed) + rare))
   expect found_reversals(tried) == expected_reversals(tried)
 }
 
-test "and every one on a staircase, whose timers are restarted and canceled" {
+test "a staircase whose timers are restarted and canceled has the model's reversals" {
   tried = homes.stairs_trial(each(0..2000))
   expect found_reversals(tried) == expected_reversals(tried)
 }
 
-test "the made-up homes have plenty of each" {
+test "the made-up homes have plenty of undos, overrides and fights" {
   kinds = List
     .filled_by(100, seed => homes.trial(seed))
     .flat_map(tried => { expected_reversals(tried).map(((kind, _, _)) => kind) })

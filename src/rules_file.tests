@@ -1,6 +1,6 @@
 import ./helpers { mistake_in }
 
-test "reads rules and devices" {
+test "a rules file's rules and devices are read" {
   home = parse("""
     device shutter
       reports within 1m30s

@@ -193,7 +193,7 @@ test "a state that's passed comes after every order of its instant, and before t
     """
 }
 
-test "it doesn't come between a line and the remarks below it" {
+test "a state that's passed doesn't come between a line and the remarks below it" {
   log = """
     07:00:00 command blind 30
     07:00:00 state blind 30
@@ -209,7 +209,7 @@ test "it doesn't come between a line and the remarks below it" {
     """
 }
 
-test "the chain keeps a change that the movement also passed" {
+test "a story's chain keeps a change that its movement also passed" {
   rules = """
     device blind
       moves gradually

@@ -119,7 +119,7 @@ test "a cancel in a timer's last instant wins, even after another device's comma
     """
 }
 
-test "it comes too late after a command for any device that the rule sets" {
+test "a cancel in a timer's last instant loses to an earlier command for a device that it sets" {
   expect last_story(canceled_after_fan, cancelable + "\nset fan to {each("on", "off")}") == """
     2027-01-08 10:05:01  lamp on -> off: rule "Off"
       10:00:00  motion first read clear (line 2)

@@ -81,7 +81,7 @@ test "different ids are different values" (id: u64) {
   expect Value.parse("-{id / 2}") != Value.parse("-{(id / 2) ^ 1}")
 }
 
-test "so are different codes in hex" {
+test "different codes in hex are different values" {
   codes = List.filled_by(0x10000, code => Value.parse(code.hex(4)))
   expect Set.of(codes.map(code => "{code}")).size == codes.size
 }
