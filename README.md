@@ -41,11 +41,7 @@ thing, the unanswered command is named beside them:
 It exits with 0 after a report, 1 for a mistake in a file, 2 for a wrong option or a file that
 can't be read, and 3 if the report couldn't be written. A million lines of log take about two
 seconds and 400 MB. That can reach four seconds and 550 MB if the orders are never answered, or
-600 MB if the changes are all joined into one story. Two things make each line cost more:
-- Many orders to one device within its `reports within`. An order every 10s, with a deadline of an
-  hour, takes 10 to 15 seconds for a million lines.
-- A device that has missed an order, and drifts inside another's `confirms` or `stops within`, while
-  thousands of *different* values that it was told stay unanswered.
+600 MB if the changes are all joined into one story.
 
 ## One story for each movement
 A shutter that reports its position as it goes gets a story for each report. `--join-within TIME`
@@ -159,21 +155,57 @@ with `confirms on as not 0` and `confirms off as 0`, turning the lamp off is one
 A delayed rule never overrides a press that started or restarted its timer, as on a staircase. Two
 delayed rules can fight, even if one press started both.
 
-## What no log can settle
-- A resident can still be named alone for a change that wasn't theirs. That can happen if a device
-  answers an order that was taken as lost, or changes by itself while orders are in flight.
-- The wider a `confirms` test or a `stops within`, the likelier that a change made by an unlogged
-  hand passes for an order's answer.
-- If a device confirms a rule's order too late, the change is unexplained, and a resident who
-  reverses it isn't listed as undoing the rule. A longer `reports within` mends that.
-- If a daily rule's `wait` runs across a clock change, it can be an hour off, or be missed.
-- A device that starts with no level, because its state is unknown or is another word such as `on`,
-  can give a false undo. Any other target then counts as reversing the order.
-- A device whose 100 means closed needs `confirms closed as 100` and `confirms open as 0`, or has to
-  be logged in numbers alone.
+## Limits
+**These can wrongly blame a resident, or invent a loop.**
+- A resident can be named alone for a change that wasn't theirs. That happens if a slow device
+  answers an order that had been taken as lost, or if a device changes by itself while orders are
+  under way.
+- A toggle is misread after a lost command, which can give a false undo. It's also misread if a relay
+  logs its state just before its press, or if the log is pasted in twice. A resident can then be named
+  for a rule's change.
+- A switch that restates its position after being `unavailable` counts as a press, and can undo a rule.
+- Levels can give a false undo. If a device starts with no level, because its state is unknown or is a
+  word such as `on`, any other target reverses the order. `confirms closed as above 95` doesn't move
+  `closed` from level 0. A device whose 100 means closed needs `confirms closed as 100` and
+  `confirms open as 0`, or has to be logged in numbers alone.
+- If a device that `affects` a sensor confirms a resident's order too late, their act can be told as a
+  feedback loop. A longer `reports within` mends that.
+
+**These can hide or mislabel an undo, an override, a fight or a loop.**
+- If a device confirms a rule's order too late, the change is unexplained, and reversing it isn't an
+  undo. Nor is turning back a slow device that's still moving after `--undo-within`, or turning off
+  a device that a rule has only turned down.
 - `confirms on as not 0` can hide an undo unless `off` is confirmed as plain 0. Write `above 0`.
 - A press that both cancels a rule and sets it off starts a new timer, which can override an earlier
   press. Leave that `cancel when` out, since a trigger restarts the wait anyway.
+- A long press, as in `when b is down for 2s`, counts as automatic, so its undo is listed as a fight.
+  Rules that only copy one lamp to another can be listed as fighting too.
+- A clash isn't listed if a rule turns a lamp off at the very press that's wired to turn it on, or if
+  one trigger makes two rules send `off` and then `on` to a lamp that's off.
+- A second device that `affects` the same sensor can take the blame for a reading, and hide a loop.
+
+**These can leave a change unexplained, or make its story mislead.**
+- A routine report of an unchanged state can pass for the answer to a later order. The changes that
+  both orders then make are unexplained.
+- A gradual device's first step from a word, as from `open` to 80, is unexplained.
+- The wider a `confirms` test or a `stops within`, the likelier that a change made by an unlogged
+  hand passes for an order's answer.
+- A story through `affects` can go on to things that happened after its change.
+- `--join-within` hides an order that its own sender turned back.
+- Some slips in the log get no warning: a value with a unit, such as `65%`, a wired switch that's
+  logged as a `sensor`, and a last line that's cut short.
+- If a daily rule's `wait` runs across a clock change, it can be an hour off, or be missed.
+
+**Two small bugs remain.**
+- Across a clock change, "its timer had until" gives a time that's an hour off.
+- Long codes with a plus sign, from `+9007199254740992` up, are taken as numbers. So two that are
+  nearly the same can count as one, and the change between them is missed.
+
+**Two kinds of log are slow.** In any other, twice the lines take about twice the time.
+- One has many orders to a device within its `reports within`. With an order every 10s and a deadline
+  of an hour, a million lines take 10 to 15 seconds.
+- In the other, a device has missed an order, and drifts inside another's `confirms` or
+  `stops within`, while thousands of *different* values that it was told stay unanswered.
 
 ## What's proved, and what's tested
 The proofs start from the rules and the log as they've been read, and end at what the replay finds.
@@ -222,7 +254,7 @@ its parts, and how they fit together is tested.
   change keeps each of those senders.
 - Which orders are open, unanswered or in need of an answer is only tested. So it isn't proved that
   a confirmation is never put down to a resident, and
-  [the limits above](#what-no-log-can-settle) say when one still can be.
+  [the limits above](#limits) say when one still can be.
 
 **Proved of each undo, override and fight that's reported:**
 - It's two orders for one device, and neither's value would fulfill the other.
