@@ -18,7 +18,7 @@ spec fn is_reversal(history: History, limits: Limits, found: Reversal) -> Bool {
       began_at(history, found.earlier, start) and not agrees(manner, start, first, second)
     })
     and is_of_kind(history, found.kind, found.earlier, found.later)
-    and (is_prompt(history, first, second, window_for(found.kind, limits))
+    and (is_in_window(history, first, second, window_for(found.kind, limits))
       or (is_human(history, first) and is_human(history, second)))  // Two rules, over one press.
 }
 
@@ -131,7 +131,7 @@ spec fn is_human(history: History, order: Order) -> Bool {
 }
 
 // Whether the second order came within the limit of a moment that the first can be timed from.
-spec fn is_prompt(history: History, first: Order, second: Order, limit: Duration) -> Bool {
+spec fn is_in_window(history: History, first: Order, second: Order, limit: Duration) -> Bool {
   given = history.log.entries.get(Int(second.entry)) else return false
   any since: Moment {
     is_start(history, first, since) and given.stamp.at - since <= limit
